@@ -1,0 +1,28 @@
+# Notes
+
+## Open questions
+1. **Is an entry made on the day of the loss before it or after it?** The brief gives only a date. Such an entry counts as late, since otherwise the declared total could be raised from the quay that evening. If the assessor also gives the time of the loss, entries made before that time count as declared.
+2. **What is the mutual's yearly reduction?** Here it's a percentage of the purchase price for each full year of age, one for each kind of gear, down to a floor. Until an admin sets it, it's 20% for nets, 10% for pots, 15% for electronics and 10% for other gear, with a floor of 20%. Those are guesses, and a loss keeps the figures that applied when it happened, so set them on the first day.
+3. **Is gear that's set in the sea aboard?** The brief knows only the boat and the boathouse, so it stays with the boat that set it.
+4. **Who is a member?** Anyone can make an account, and gets only an empty register of their own. The app doesn't say who is insured, or what's paid out.
+5. **Should it speak Norwegian?** It's in English, as the brief is, with kroner and Norwegian time.
+
+## Rules that must always hold
+### Who may see and do what
+- A **skipper** sees only their own boats, gear, entries and losses. They can't tell what anyone else has.
+- Only a skipper writes in their own register. Nobody does it for them, not even an admin.
+- An **assessor** reads every register, rebuilds any boat's day, and records and decides losses. They may keep a register too, but nobody records or decides a loss on their own boat.
+- An **admin** does all that an assessor does, and alone sets the yearly reduction and gives out roles.
+- A visitor who isn't signed in sees nothing.
+
+### The register
+- No entry is ever changed or removed. A mistake is corrected or withdrawn by another entry, which says why.
+- Every entry is stamped by the server with when it was made. Nobody chooses their stamp.
+- An entry may tell of an earlier day, but never of a later one.
+- No gear is in two places at once, and nobody moves more than was there.
+
+### After a loss
+- The total declared before a loss never changes because of anything entered afterward, whether that's a backdated entry, a correction, a withdrawal or a new yearly reduction.
+- Every entry made after the loss is shown, apart from what was declared.
+- Gear is never valued above what was paid for it, and never gains value with age.
+- A recorded loss, and what has been said and decided about it, is never changed or removed.
