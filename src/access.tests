@@ -4,6 +4,7 @@ import server/two_worlds
 import ./account { joined, signed_in }
 import ./main { play }
 import ./people { invited }
+import ./entering { fit_out }
 
 // This fails if a user can see or change what's another's, or use what's only for staff. It finds
 // each export by itself, including any that is added later.
@@ -43,6 +44,7 @@ fn set_up_users(name: Str) -> Customer {
   expect signed_out.post("/_calls/sign_out", "").status() == 204
   ((clerk, _), (leaver, leaver_id)) =
     (invited("clerk-{name}", :assessor), invited("left-{name}", :assessor))
+  fit_out(user, "{name}'s boat")
   Customer {
     people: [user],
     staff: [copy admin, copy clerk],  // They may see every user's data.

@@ -1,10 +1,23 @@
+import tasks
 import test_tabs { css }
-import server/scenarios { kill, start }
+import server/scenarios { TestClient, kill, start, stored_rows }
 import ./account { joined }
 import ./inventory
 import ./main { play }
+import ./samples { boat, day, pots }
 
 with scenarios
+
+pub fn load(lot: Int, count: Count, from: Place, to: Place, on: Str) -> Load {
+  Load { from, to, day: day(on), portions: [Portion { gear: lot, count }], note: "" }
+}
+
+// Enters a boat (1) and 60 pots (2), and moves 40 of them aboard (3).
+pub fn fit_out(skipper: TestClient, boat_name: Str = "Havørn") {
+  _ = skipper.send(Server.entering.add_boat(boat(boat_name)))
+  _ = skipper.send(Server.entering.list_gear(pots()))
+  skipper.send(Server.entering.move_gear(load(2, 40, :boathouse, :aboard(1), "2027-02-01")))
+}
 
 test "a skipper adds a boat, which is still there after a restart" with test_tabs {
   play(() => {
@@ -17,5 +30,40 @@ test "a skipper adds a boat, which is still there after a restart" with test_tab
     tab.reload()
     expect tab.texts(css("main li")) == ["Havørn N-45-V"]
     expect joined("ola").send(Server.inventory.mine()).boats.is_empty()
+  })
+}
+
+test "of five moves that race for the last 20 pots, only the two that fit are saved" {
+  play(() => {
+    kari = joined("kari")
+    fit_out(kari)
+    moving = Server.entering.move_gear(load(2, 8, :boathouse, :aboard(1), "2027-03-01"))
+    simulate(only: [], () => {
+      replies = tasks.map_index(5, _ => kari.post_call(moving))
+      expect replies.map(reply => reply.status()).sorted() == [200, 200, 400, 400, 400]
+    })
+  })
+}
+
+test "a load is saved whole or not at all" {
+  play(() => {
+    kari = joined("kari")
+    fit_out(kari)
+    var loading = load(2, 15, :boathouse, :aboard(1), "2027-03-01")
+    loading.portions.push(Portion { gear: each(1, 2, 99), count: 15 })
+    expect kari.send(Server.entering.move_gear(loading)) fails e and e.kind is :invalid
+    expect stored_rows("entries").size == 3
+  })
+}
+
+test "a move is saved once, even if the server crashes or its disk fails" {
+  play(() => {
+    kari = joined("kari")
+    fit_out(kari)
+    same_call = kari.with_header("idempotency-key", "loading")
+    moving = Server.entering.move_gear(load(2, 5, :boathouse, :aboard(1), "2027-03-01"))
+    _ = simulate(() => same_call.post_call(moving))
+    same_call.send(moving)
+    expect stored_rows("entries").size == 4
   })
 }

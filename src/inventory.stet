@@ -2,14 +2,11 @@
 import server/backend { User }
 import ../share/gear { Boat }
 import ./access
+import ./register { Register }
 import ./state { State }
 
 pub data Inventory { boats: List<Boat> }
 
 export query mine(user: User, db: State) -> Inventory {
-  boats = access.entries(db, user, user.id).map(entry => match entry.fact {
-    :boat(boat) => copy boat
-  })
-
-  Inventory { boats }
+  Inventory { boats: Register.of(access.entries(db, user, user.id)).boats.values() }
 }

@@ -1,7 +1,55 @@
-// A skipper's register is a list of entries, to which they can only add.
-import ../share/gear { Boat }
+// A skipper's register is a list of entries, to which they can only add. This works out what a list
+// of entries comes to.
+import time
+import ../share/gear { Boat, Gear, Move, Note, Place }
 
-pub type Fact = boat(Boat)
+pub type Fact = boat(Boat) | gear(Gear) | move(Move)
 
-// A register's entries are numbered from 1, and a boat is known by the number of its entry.
-pub data Entry { number: Int, made_at: Moment, fact: Fact }
+// A register's entries are numbered from 1. A boat or a lot of gear is known by its entry's number.
+pub data Entry { number: Int, made_at: Moment, fact: Fact, note: Note }
+
+// Gear that was listed together, and each time that some of it was moved.
+pub data Lot { gear: Gear, moves: List<Move> = [] }
+
+pub data Register { boats: Map<Int, Boat> = Map(), lots: Map<Int, Lot> = Map() }
+
+// The day that a fact tells of, which may be long before its entry was made.
+pub fn Fact.day(self) -> time.Date? {
+  match self {
+    :gear(listed) => listed.since
+    :move(move) => move.day
+    else => none
+  }
+}
+
+pub fn Register.of(entries: [Entry]) -> Register {
+  var register = Register {}
+  for entry in entries {
+    match entry.fact {
+      :boat(boat) => register.boats[entry.number] = boat
+      :gear(listed) => register.lots[entry.number] = Lot { gear: listed }
+      :move(move) => if edit register.lots.get(move.gear) is some(lot) { lot.moves.push(move) }
+    }
+  }
+
+  register
+}
+
+// How many were at a place when the day ended.
+pub fn Lot.count_at(self, place: Place, day: time.Date) -> Int {
+  listed: Int = if @gear.place == place and @gear.since <= day { @gear.count } else { 0 }
+  arrived =
+    @moves.sum(move => if move.to == place and move.day <= day { Int(move.count) } else { 0 })
+  left =
+    @moves.sum(move => if move.from == place and move.day <= day { Int(move.count) } else { 0 })
+  listed + arrived - left
+}
+
+// Names a place as a sentence would, as in "from the boathouse to Havørn".
+pub fn Register.name_of(self, place: Place) -> Text {
+  match place {
+    :boathouse => "the boathouse"
+    :aboard(boat) => @boats.get(boat)?.name else "boat {boat}"
+    else => "{place}"
+  }
+}

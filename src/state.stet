@@ -4,6 +4,7 @@ import server/members
 import server/private_rows { Private }
 import server/saved_state
 import server/store
+import ./checks
 import ./register { Entry }
 import ./roles { Role }
 
@@ -60,14 +61,25 @@ pub State is saved_state.Stored {
     kept_own_register = tx.keeps_rule("only a skipper writes in their register", only_own_register)
     proved require kept_own_register
 
-    is_stamped = entries.all_changes(before.entries, ((skipper_id, number), _, row) => {
-      stored = row else return true
-      stored.read(private_rows.read_as(skipper_id)) is some(entry)
+    is_stamped = entries.all_changes(before.entries, ((_, number), _, row) => {
+      row is some(stored)
+        and stored.read(private_rows.read_as(stored.owner)) is some(entry)
         and entry.made_at == tx.now
         and entry.number == number
     })
 
     kept_stamps = tx.keeps_rule("an entry is stamped with when it was made", is_stamped)
     proved require kept_stamps
+
+    // One change may add several entries, so the register is checked at the last of them.
+    adds_up = entries.all_changes(before.entries, ((skipper_id, number), _, _) => {
+      if entries.has((skipper_id, number + 1)) { return true }
+      reader = private_rows.read_as(skipper_id)
+      rows = entries.all().under(skipper_id).values()
+      checks.check(rows.filter_map(row => copy row.read(reader))) catch _ { return false }
+      true
+    })
+
+    tx.guard_rule("a register always adds up", adds_up)
   }
 }

@@ -1,11 +1,12 @@
 // These tests break each rule in `State.rules` on purpose. The mutations never do, so nothing else
 // would notice if a rule were weakened or removed.
 import ../share/gear { Boat }
+import ./samples
 
-const now = Moment.epoch() + 1000h
+const now = samples.moment("2027-03-01T09:00:00Z")
 
 fn boat_entry(number: Int, made_at: Moment = now) -> Entry {
-  Entry { number, made_at, fact: :boat(Boat { name: "Boat {number}", mark: "" }) }
+  Entry { number, made_at, fact: :boat(Boat { name: "Boat {number}", mark: "" }), note: "" }
 }
 
 fn put_entry(edit current: State, skipper_id: Str, entry: Entry) {
@@ -46,4 +47,9 @@ test "an entry is stamped with when it was made" {
   entry = boat_entry(2, made_at: now + each(-1ms, 1ms))
   expect broken_rule("kari", db => put_entry(edit db, "kari", entry))
     == "an entry is stamped with when it was made"
+}
+
+test "a register always adds up" {
+  entry = Entry { ..boat_entry(2), fact: :gear(samples.pots(:aboard(9))) }
+  expect broken_rule("kari", db => put_entry(edit db, "kari", entry)) == "a register always adds up"
 }

@@ -1,0 +1,9 @@
+// Days, times and money are written the same way for every reader, so that two people can go
+// through a report together.
+import time
+
+pub fn day(date: time.Date) -> Text {
+  "{date.day} {time.month_names[date.month - 1].first_bytes(3)} {date.year}"
+}
+
+expect day(time.Date { year: 2027, month: 12, day: 4 }) == "4 Dec 2027"

@@ -1,0 +1,43 @@
+// Short ways to write gear and entries in tests.
+import time
+import ../share/gear { Boat, Count, Day, Gear, Move, Place }
+import ./register { Entry, Fact }
+
+pub fn day(text: Str) -> Day {
+  Day.of(time.Date.parse(text) else panic("no date")) else panic("too early")
+}
+
+pub fn moment(text: Str) -> Moment { time.parse(text) else panic("no timestamp") }
+
+pub fn boat(name: Str) -> Boat { Boat { name, mark: "N-45-V" } }
+
+// Sixty pots at 500 kroner, bought on 10 May 2024.
+pub fn pots(place: Place = :boathouse, since: Str = "2027-01-05") -> Gear {
+  Gear {
+    name: "Crab pots",
+    kind: :pots,
+    serial: "",
+    count: 60,
+    price: 500,
+    bought_on: day("2024-05-10"),
+    place,
+    since: day(since),
+  }
+}
+
+pub fn moved(lot: Int, count: Count, from: Place, to: Place, on: Str) -> Fact {
+  :move(Move { gear: lot, count, from, to, day: day(on) })
+}
+
+// Adds an entry to a register. By default it's made on the day that scenes begin.
+pub fn enter(edit entries: List<Entry>, fact: Fact, at: Str = "2027-03-01T09:00:00Z") {
+  entries.push(Entry { number: entries.size + 1, made_at: moment(at), fact, note: "" })
+}
+
+// Havørn is boat 1, and the pots in the boathouse are gear 2.
+pub fn havorn_and_pots() -> List<Entry> {
+  var entries = List<Entry>()
+  enter(edit entries, :boat(boat("Havørn")), at: "2027-01-05T09:00:00Z")
+  enter(edit entries, :gear(pots()), at: "2027-01-05T09:00:00Z")
+  entries
+}
