@@ -1,10 +1,12 @@
 import server/access_test { Customer }
-import server/scenarios { anonymous }
+import server/scenarios { TestClient, anonymous }
 import server/two_worlds
+import ../share/gear { Gear, Move }
 import ./account { joined, signed_in }
 import ./main { play }
 import ./people { invited }
 import ./entering { fit_out }
+import ./samples { day, pots }
 
 // This fails if a user can see or change what's another's, or use what's only for staff. It finds
 // each export by itself, including any that is added later.
@@ -44,7 +46,7 @@ fn set_up_users(name: Str) -> Customer {
   expect signed_out.post("/_calls/sign_out", "").status() == 204
   ((clerk, _), (leaver, leaver_id)) =
     (invited("clerk-{name}", :assessor), invited("left-{name}", :assessor))
-  fit_out(user, "{name}'s boat")
+  keep_a_register(user, name)
   Customer {
     people: [user],
     staff: [copy admin, copy clerk],  // They may see every user's data.
@@ -52,4 +54,14 @@ fn set_up_users(name: Str) -> Customer {
     refused: [(signed_out, "/_calls/account/my_name"), (clerk, only_for_admins)],
     leavers: [(leaver, admin.new_call(Server.people.set_disabled(leaver_id, true)))],
   }
+}
+
+fn keep_a_register(skipper: TestClient, name: Str) {
+  fit_out(skipper, "{name}'s boat")
+  move = Move { gear: 2, count: 30, from: :boathouse, to: :aboard(1), day: day("2027-02-01") }
+  skipper.send(Server.entering.correct_move(3, move, "{name} miscounted"))
+  skipper.send(Server.entering.correct_gear(2, Gear { ..pots(), name: "{name}'s pots" }, "Renamed"))
+  skipper.send(Server.entering.correct_boat(1, samples.boat("{name}'s sjark"), "Renamed"))
+  spare = skipper.send(Server.entering.list_gear(pots()))
+  skipper.send(Server.entering.withdraw(spare, "{name} listed them twice"))
 }

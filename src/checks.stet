@@ -5,10 +5,11 @@ import unicode
 import ../share/gear { Gear, Move, Place }
 import ../share/words
 import ./norway
-import ./register { Entry, Lot, Register }
+import ./register { Entry, Fact, Lot, Register }
 
 pub fn check(entries: [Entry]) {
   for entry in entries { check_not_ahead(entry) }
+  check_subjects(entries)
   register = Register.of(entries)
   check_boats(register)
   for _, lot in register.lots {
@@ -21,6 +22,37 @@ pub fn check(entries: [Entry]) {
 fn check_not_ahead(entry: Entry) {
   if entry.fact.day() is some(day) and day > norway.day_of(entry.made_at) {
     fail calls.invalid("{words.day(day)} hasn't come yet. Enter it once it has happened.")
+  }
+}
+
+fn check_subjects(entries: [Entry]) {
+  var facts = Map<Int, Fact>()
+  for entry in entries {
+    original = facts.get(entry.subject) else entry.fact
+    if original is :move(move) and facts.get(move.gear) is not some(:gear(_)) {
+      fail calls.invalid("That gear isn't in your register.")
+    }
+
+    if facts.get(entry.subject) is some(earlier) {
+      if earlier is :withdrawn {
+        fail calls.invalid("That has been withdrawn. Enter it afresh.")
+      }
+
+      if earlier == entry.fact { fail calls.invalid("That's what the entry says already.") }
+      if not can_replace(earlier, entry.fact) {
+        fail calls.invalid("A correction has to be about the same thing as the entry.")
+      }
+    }
+
+    facts[entry.subject] = entry.fact
+  }
+}
+
+fn can_replace(earlier: Fact, later: Fact) -> Bool {
+  match (earlier, later) {
+    (:boat(_), :boat(_)) | (:gear(_), :gear(_)) | (_, :withdrawn) => true
+    (:move(mistaken), :move(corrected)) => mistaken.gear == corrected.gear
+    else => false
   }
 }
 

@@ -1,5 +1,5 @@
 import ./register { Fact }
-import ./samples { boat, day, enter, havorn_and_pots, moved, pots }
+import ./samples { boat, correct, day, enter, havorn_and_pots, moved, pots }
 
 const havorn = Place.aboard(1)
 
@@ -49,6 +49,32 @@ test "gear is listed somewhere that it's kept, and not before it was bought" {
 
 test "two boats can't share a name, however it's written" {
   expect refusal([:boat(boat("HAVØRN "))]) == "You already have a boat of that name."
+}
+
+// The same for corrections, each with its subject. Subject 3 is a move of 40 pots aboard.
+fn refusal_to_correct(corrections: [(Int, Fact)]) -> Text {
+  var entries = havorn_and_pots()
+  enter(edit entries, moved(2, 40, :boathouse, havorn, "2027-02-10"))
+  for (subject, fact) in corrections { correct(edit entries, subject, fact) }
+  check(entries) catch error { return error.message }
+  ""
+}
+
+test "a correction can't leave a move without its gear or its boat" {
+  expect refusal_to_correct([(2, :gear(Gear { ..pots(), count: 40 }))]) == ""
+  expect refusal_to_correct([(2, :gear(Gear { ..pots(), count: 39 }))]).contains("1 short")
+  expect refusal_to_correct([(2, :gear(pots(since: "2027-02-11")))]).contains("can't have moved")
+  expect refusal_to_correct([(1, :withdrawn)]).contains("a boat that isn't in your register")
+  expect refusal_to_correct([(each(2, 3), :withdrawn), (1, :withdrawn)]) == ""
+}
+
+test "a correction changes something, and keeps to its subject" {
+  expect refusal_to_correct([(2, :gear(pots()))]) == "That's what the entry says already."
+  expect refusal_to_correct([(1, :gear(pots()))]).contains("the same thing")
+  other_gear = moved(9, 40, :boathouse, havorn, "2027-02-10")
+  expect refusal_to_correct([(3, other_gear)]).contains("the same thing")
+  expect refusal_to_correct([(2, :withdrawn), (2, :gear(pots()))]).contains("has been withdrawn")
+  expect refusal_to_correct([(2, :withdrawn), (3, :withdrawn)]).contains("isn't in your register")
 }
 
 const places: [Place] = [:boathouse, :aboard(1), :lost]

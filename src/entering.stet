@@ -2,10 +2,10 @@
 import calls
 import server/backend { Tx, User }
 import server/private_rows { Private }
-import ../share/gear { Boat, Count, Day, Gear, Move, Note, Place }
+import ../share/gear { Boat, Count, Day, Gear, Move, Note, Place, Reason }
 import ./access
 import ./checks
-import ./register { Entry, Fact, Register }
+import ./register { Entry, Fact }
 import ./state { State }
 
 pub data Portion { gear: Int, count: Count }
@@ -33,19 +33,73 @@ export mutation move_gear(user: User, edit db: State, edit tx: Tx, load: Load) {
     fail calls.invalid("Move at most {max_portions} lots at once.")
   }
 
-  lots = Register.of(access.entries(db, user, user.id)).lots
-  if not portions.all(portion => lots.has(portion.gear)) {
-    fail calls.invalid("Some of that gear isn't in your register.")
-  }
-
   moves = portions.map(it => Fact.move(Move { gear: it.gear, count: it.count, from, to, day }))
   _ = add_facts(user, edit db, tx, moves, note)
 }
 
-// Returns the number of the last entry that it makes.
-fn add_facts(user: User, edit db: State, tx: Tx, facts: [Fact], note: Note) -> Int {
+export mutation correct_boat(
+  user: User,
+  edit db: State,
+  edit tx: Tx,
+  entry: Int,
+  boat: Boat,
+  reason: Reason,
+) {
+  correct(user, edit db, tx, entry, :boat(boat), reason)
+}
+
+export mutation correct_gear(
+  user: User,
+  edit db: State,
+  edit tx: Tx,
+  entry: Int,
+  listed: Gear,
+  reason: Reason,
+) {
+  correct(user, edit db, tx, entry, :gear(listed), reason)
+}
+
+export mutation correct_move(
+  user: User,
+  edit db: State,
+  edit tx: Tx,
+  entry: Int,
+  move: Move,
+  reason: Reason,
+) {
+  correct(user, edit db, tx, entry, :move(move), reason)
+}
+
+export mutation withdraw(user: User, edit db: State, edit tx: Tx, entry: Int, reason: Reason) {
+  correct(user, edit db, tx, entry, :withdrawn, reason)
+}
+
+// Only the latest entry on a subject can be corrected, so a screen that's out of date can't undo a
+// correction that it hasn't shown.
+fn correct(user: User, edit db: State, tx: Tx, number: Int, fact: Fact, reason: Reason) {
+  entries = access.entries(db, user, user.id)
+  mistaken = entries.first_where(entry => entry.number == number)
+    else fail calls.not_found("Your logbook has no such entry.")
+  if entries.last_where(entry => entry.subject == mistaken.subject) is some(latest)
+      and latest.number != number {
+    fail calls.invalid("Entry {latest.number} has already corrected this one. Look at that first.")
+  }
+
+  _ = add_facts(user, edit db, tx, [fact], reason, subject: mistaken.subject)
+}
+
+// Returns the number of the last entry that it makes. Only a correction has a `subject` already.
+fn add_facts(
+  user: User,
+  edit db: State,
+  tx: Tx,
+  facts: [Fact],
+  note: Note,
+  subject: Int? = none,
+) -> Int {
   var entries = access.entries(db, user, user.id)
   for fact in facts {
+    // This is for the proof that every entry is stamped with when it was made.
     invariant every key: (Text, Int) {
       db.entries.row(key) == (old db).entries.row(key)
         or (db.entries.row(key) is some(stored)
@@ -54,8 +108,9 @@ fn add_facts(user: User, edit db: State, tx: Tx, facts: [Fact], note: Note) -> I
           and added.number == key.1)
     }
 
-    entry = Entry { number: entries.size + 1, made_at: tx.now, fact, note }
-    db.entries.insert((tx.user_id, entry.number), Private(tx.user_id, entry))
+    number = entries.size + 1
+    entry = Entry { number, subject: subject else number, made_at: tx.now, fact, note }
+    db.entries.insert((tx.user_id, number), Private(tx.user_id, entry))
     entries.push(entry)
   }
 

@@ -1,7 +1,7 @@
 import tasks
 import test_tabs { css }
 import server/scenarios { TestClient, kill, start, stored_rows }
-import ./account { joined }
+import ./account { joined, signed_in }
 import ./inventory
 import ./main { play }
 import ./samples { boat, day, pots }
@@ -65,5 +65,32 @@ test "a move is saved once, even if the server crashes or its disk fails" {
     _ = simulate(() => same_call.post_call(moving))
     same_call.send(moving)
     expect stored_rows("entries").size == 4
+  })
+}
+
+test "a correction is a new entry, and the same entry can't be corrected twice" {
+  play(() => {
+    kari = joined("kari")
+    fit_out(kari)
+    before = stored_rows("entries")
+    kari.send(Server.entering.correct_boat(1, boat("Havørna"), "A slip"))
+    expect stored_rows("entries").size == 4 and stored_rows("entries")[..3] == before
+
+    expect kari.send(Server.entering.correct_boat(1, boat("Terna"), "From an old screen")) fails e
+      and e.message == "Entry 4 has already corrected this one. Look at that first."
+    kari.send(Server.entering.correct_boat(4, boat("Terna"), "Renamed"))
+  })
+}
+
+test "nobody corrects an entry of someone else's, or without saying why" {
+  play(() => {
+    kari = joined("kari")
+    fit_out(kari)
+    for other in [joined("ola"), signed_in("admin")] {
+      expect other.send(Server.entering.withdraw(3, "Mine now")) fails e and e.kind is :not_found
+    }
+
+    expect kari.post("/_calls/entering/withdraw", `{"entry":3,"reason":" "}`).status() == 400
+    expect stored_rows("entries").size == 3
   })
 }

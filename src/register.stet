@@ -3,10 +3,11 @@
 import time
 import ../share/gear { Boat, Gear, Move, Note, Place }
 
-pub type Fact = boat(Boat) | gear(Gear) | move(Move)
+pub type Fact = boat(Boat) | gear(Gear) | move(Move) | withdrawn
 
-// A register's entries are numbered from 1. A boat or a lot of gear is known by its entry's number.
-pub data Entry { number: Int, made_at: Moment, fact: Fact, note: Note }
+// A register's entries are numbered from 1. A boat, a lot of gear or a move is a subject, and is
+// known by the number of its first entry. A later entry on the same subject is a correction.
+pub data Entry { number: Int, subject: Int, made_at: Moment, fact: Fact, note: Note }
 
 // Gear that was listed together, and each time that some of it was moved.
 pub data Lot { gear: Gear, moves: List<Move> = [] }
@@ -22,13 +23,22 @@ pub fn Fact.day(self) -> time.Date? {
   }
 }
 
+// The latest entry on each subject, in the order that the subjects were first entered.
+pub fn standing(entries: [Entry]) -> Map<Int, Entry> {
+  var latest = Map<Int, Entry>()
+  for entry in entries { latest[entry.subject] = entry }
+  latest
+}
+
+// Gear that has been withdrawn takes its moves with it.
 pub fn Register.of(entries: [Entry]) -> Register {
   var register = Register {}
-  for entry in entries {
+  for subject, entry in standing(entries) {
     match entry.fact {
-      :boat(boat) => register.boats[entry.number] = boat
-      :gear(listed) => register.lots[entry.number] = Lot { gear: listed }
+      :boat(boat) => register.boats[subject] = boat
+      :gear(listed) => register.lots[subject] = Lot { gear: listed }
       :move(move) => if edit register.lots.get(move.gear) is some(lot) { lot.moves.push(move) }
+      :withdrawn => {}
     }
   }
 

@@ -31,7 +31,16 @@ pub fn moved(lot: Int, count: Count, from: Place, to: Place, on: Str) -> Fact {
 
 // Adds an entry to a register. By default it's made on the day that scenes begin.
 pub fn enter(edit entries: List<Entry>, fact: Fact, at: Str = "2027-03-01T09:00:00Z") {
-  entries.push(Entry { number: entries.size + 1, made_at: moment(at), fact, note: "" })
+  correct(edit entries, entries.size + 1, fact, at)
+}
+
+pub fn correct(
+  edit entries: List<Entry>,
+  subject: Int,
+  fact: Fact,
+  at: Str = "2027-03-01T09:00:00Z",
+) {
+  entries.push(Entry { number: entries.size + 1, subject, made_at: moment(at), fact, note: "" })
 }
 
 // Havørn is boat 1, and the pots in the boathouse are gear 2.

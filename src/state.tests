@@ -6,7 +6,13 @@ import ./samples
 const now = samples.moment("2027-03-01T09:00:00Z")
 
 fn boat_entry(number: Int, made_at: Moment = now) -> Entry {
-  Entry { number, made_at, fact: :boat(Boat { name: "Boat {number}", mark: "" }), note: "" }
+  Entry {
+    number,
+    subject: number,
+    made_at,
+    fact: :boat(Boat { name: "Boat {number}", mark: "" }),
+    note: "",
+  }
 }
 
 fn put_entry(edit current: State, skipper_id: Str, entry: Entry) {
