@@ -2,6 +2,13 @@
 // through a report together.
 import time
 
+// A moment, as a clock in Norway showed it.
+pub data Stamp { date: time.Date, time: time.TimeOfDay }
+
+pub fn Stamp.text(self) -> Text { "{day(@date)} at {clock(@time)}" }
+
+pub fn clock(at: time.TimeOfDay) -> Text { "{at.hour.zero_pad(2)}:{at.minute.zero_pad(2)}" }
+
 pub fn day(date: time.Date) -> Text {
   "{date.day} {time.month_names[date.month - 1].first_bytes(3)} {date.year}"
 }

@@ -15,3 +15,22 @@
 .sign-in-again > .row { order: -1 }
 .sign-in-again::backdrop { background: var(--background) }
 fieldset[name=code] { display: contents }
+
+/* Forms */
+.fields { display: grid; grid-template-columns: repeat(auto-fit, minmax(9.5rem, 1fr)); gap: 1rem; align-items: start }
+
+/* Each kind of gear has a color of its own. */
+.nets { --kind: light-dark(#0f7f78, #4fd1c5) }
+.pots { --kind: light-dark(#c2570c, #fba55c) }
+.electronics { --kind: light-dark(#4f52c0, #a5a8f7) }
+.other { --kind: light-dark(#5b6b7d, #a3b1c2) }
+.kind-icon { display: inline-grid; place-items: center; flex: none; width: 2rem; height: 2rem; border-radius: var(--radius); color: var(--kind); background: color-mix(in srgb, var(--kind) 13%, transparent) }
+
+/* The yearly reduction */
+.curves { display: grid; grid-template-columns: repeat(auto-fit, minmax(min(22rem, 100%), 1fr)); gap: 1rem }
+.curve { display: grid; gap: 0.75rem; margin: 0 }
+.curve figcaption { display: flex; align-items: center; gap: 0.6rem; font-size: 1rem; color: inherit }
+.curve ol { display: flex; align-items: end; gap: 4px; margin: 0; padding: 0; list-style: none }
+.curve li { flex: 1; display: grid; gap: 2px; margin: 0; text-align: center; font-size: 0.8rem; font-variant-numeric: tabular-nums }
+.curve .bar { border-radius: 3px 3px 0 0; background: var(--kind); opacity: 0.85 }
+.curve li small { color: var(--muted-foreground) }

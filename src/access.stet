@@ -25,3 +25,5 @@ pub fn entries(db: State, user: User, skipper_id: Str) -> List<Entry> {
   if not may_read(user, skipper_id) or not db.names.has(skipper_id) { fail calls.not_found() }
   db.entries.all().under(skipper_id).values().map(stored => open(user, stored))
 }
+
+pub fn may_set_rates(rank: Int) -> Bool { rank >= Role.admin.rank() }

@@ -4,6 +4,7 @@ import server/members
 import server/private_rows { Private }
 import server/saved_state
 import server/store
+import ../share/valuing { Rates }
 import ./checks
 import ./register { Entry }
 import ./roles { Role }
@@ -12,6 +13,8 @@ import ./roles { Role }
 pub type UserName = Text
   where not it.is_blank() and it.char_count() <= 100, "Enter a name of up to 100 characters."
 
+pub data RateChange { rates: Rates, made_at: Moment, author_id: Text }
+
 // A private row's owner is the skipper whom it's about.
 pub type State {
   // By user id. Show these to others, and not email addresses.
@@ -19,6 +22,8 @@ pub type State {
 
   // By skipper and number.
   pub entries: store.Table<(Text, Int), Private<Entry>> = store.Table(),
+
+  pub rate_changes: store.Table<Int, RateChange> = store.Table(),  // numbered from 1
 }
 
 pub State is store.Tables
@@ -42,7 +47,7 @@ pub State is saved_state.Stored {
   // This runs after every change, whichever mutation, job or sign-up made it. If a rule is broken,
   // nothing is saved. state.tests breaks each one on purpose.
   fn rules(before: State, after: State, edit tx: saved_state.Tx) {
-    State { names, entries } = after
+    State { names, entries, rate_changes } = after
 
     only_own_name = names.all_changes(before.names, (member_id, _, _) => member_id == tx.user_id)
     tx.guard_rule(
@@ -81,5 +86,13 @@ pub State is saved_state.Stored {
     })
 
     tx.guard_rule("a register always adds up", adds_up)
+
+    rates_go_forward = rate_changes.all_changes(before.rate_changes, (_, old_change, change) => {
+      old_change is none and change?.made_at == tx.now and tx.role >= Role.admin.rank()
+    })
+
+    kept_rates =
+      tx.keeps_rule("only an admin sets the reduction, and never for the past", rates_go_forward)
+    proved require kept_rates
   }
 }

@@ -15,6 +15,10 @@ fn boat_entry(number: Int, made_at: Moment = now) -> Entry {
   }
 }
 
+fn rate_change(made_at: Moment) -> RateChange {
+  RateChange { rates: valuing.starting_rates, made_at, author_id: "admin" }
+}
+
 fn put_entry(edit current: State, skipper_id: Str, entry: Entry) {
   current.entries.put((skipper_id, entry.number), Private(skipper_id, entry))
 }
@@ -23,6 +27,7 @@ fn put_entry(edit current: State, skipper_id: Str, entry: Entry) {
 fn broken_rule(user_id: Str, role: Role = :skipper, make_edit: fn(edit State)) -> Text? {
   var before = State {}
   put_entry(edit before, "kari", boat_entry(1, made_at: now - 1h))
+  before.rate_changes.put(1, rate_change(now - 1h))
   var after = copy before, tx = saved_state.fake_tx(user_id, now, role.rank())
   make_edit(edit after)
   saved_state.run_rules(before, after, edit tx)
@@ -58,4 +63,13 @@ test "an entry is stamped with when it was made" {
 test "a register always adds up" {
   entry = Entry { ..boat_entry(2), fact: :gear(samples.pots(:aboard(9))) }
   expect broken_rule("kari", db => put_entry(edit db, "kari", entry)) == "a register always adds up"
+}
+
+test "only an admin sets the reduction, and never for the past" {
+  rule = "only an admin sets the reduction, and never for the past"
+  expect broken_rule("admin", :admin, db => db.rate_changes.put(2, rate_change(now))) is none
+  expect broken_rule("astrid", :assessor, db => db.rate_changes.put(2, rate_change(now))) == rule
+  expect broken_rule("admin", :admin, db => db.rate_changes.put(2, rate_change(now - 1ms))) == rule
+  expect broken_rule("admin", :admin, db => db.rate_changes.put(1, rate_change(now))) == rule
+  expect broken_rule("admin", :admin, db => db.rate_changes.remove(1)) == rule
 }

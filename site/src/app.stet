@@ -6,6 +6,7 @@ import ./layout { Doorway }
 import ./account_screen
 import ./gear_screen
 import ./people_screen
+import ./reduction_screen
 import ./reset_screens
 import ./sign_in { SignInForm }
 

@@ -2,6 +2,7 @@
 import avatar { Avatar }
 import icons { Icon }
 import router
+import widgets/toasts
 import ../../src/account
 import ./sign_in { SignInAgain }
 
@@ -23,7 +24,6 @@ pub view Doorway(children: view()) in Layout { <main class="flow narrow">childre
 // Goes around the screens that need an account.
 pub view Shell(children: view()) in Layout {
   live name = await Server.account.my_name()
-  live section = router.segments().first() else ""
 
   // A skipper and an assessor may be looking at the same loss while they talk.
   task live { await Server.follow_changes() }
@@ -32,10 +32,10 @@ pub view Shell(children: view()) in Layout {
     <header>
       <a class="brand" href="/"><Icon name={icons.anchor}/>"Gear Aboard"</a>
       <nav>
-        <a href="/" aria-current={if @section == "" { "page" }}>
-          <Icon name={icons.package}/>
-          "My gear"
-        </a>
+        <NavLink href="/" section=""><Icon name={icons.package}/>"My gear"</NavLink>
+        <NavLink href="/reduction" section="reduction">
+          <Icon name={icons.trending_down}/>"Reduction"
+        </NavLink>
       </nav>
       <div class="row signed-in-as">
         <a href="/account" aria-label="Your account"><Avatar name={@name}/><span>{@name}</span></a>
@@ -46,6 +46,14 @@ pub view Shell(children: view()) in Layout {
     </header>
     <main class="flow">children()</main>
   </div>
+  <toasts.ToastList/>
+}
+
+// `section` is the first part of the addresses that the link stands for.
+view NavLink(section: Str, children: view(), ...a) {
+  <a aria-current={if (router.segments().first() else "") == section { "page" }} ...>
+    children()
+  </a>
 }
 
 // An input and its label. If what's typed is refused, Stet puts the reason after the label, inside

@@ -1,0 +1,46 @@
+import test_tabs { css }
+import server/scenarios
+import ./account { joined, signed_in }
+import ./main { play }
+import ./people { invited }
+
+with scenarios
+
+test "an admin sets the reduction, and a skipper sees what's left each year" with test_tabs {
+  play(() => {
+    (skipper, office) =
+      (joined("kari").open_tab("/reduction"), signed_in("admin").open_tab("/reduction"))
+    expect skipper.has_text(css("main"), "These are starting figures.")
+    office.type("Nets, % a year", "101")
+    office.click("Save")
+    expect office.is_visible("Enter a whole percentage from 0 to 100.")
+    office.type("Nets, % a year", "12")
+    office.type("Never below, %", "25")
+    office.click("Save")
+
+    skipper.reload()
+    expect skipper.texts(css(".curve.nets .left")).join(" ") == "100 88 76 64 52 40 28 25 25 25 25"
+    expect skipper.texts(css(".curve .end"))
+      == ["12% a year", "10% a year", "15% a year", "10% a year"]
+    expect skipper.has_text(css(".settings"), "Set 1 Mar 2027 at 10:00 by Admin")
+    expect not skipper.has_text(css("main"), "starting figures") and not skipper.is_visible("Save")
+  })
+}
+
+test "only an admin sets the reduction, and not over a change that they haven't seen" {
+  play(() => {
+    setting = Server.reduction.set(Edit.of(starting_rates, Rates { ..starting_rates, pots: 1 }))
+    for other in [joined("kari"), invited("astrid", :assessor).0] {
+      expect other.send(setting) fails e and e.kind is :forbidden
+    }
+
+    admin = signed_in("admin")
+    _ = admin.send(Server.reduction.set(Edit.of(starting_rates, Rates {
+      ..starting_rates,
+      pots: 2,
+    })))
+
+    expect admin.send(setting) fails e and e.code == "changed_elsewhere"
+    expect admin.send(Server.reduction.history()).rates.pots == 2
+  })
+}
