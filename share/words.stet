@@ -13,4 +13,9 @@ pub fn day(date: time.Date) -> Text {
   "{date.day} {time.month_names[date.month - 1].first_bytes(3)} {date.year}"
 }
 
+// Thousands are set apart by a space, as in Norway, at which a line doesn't break.
+pub fn number(amount: Int) -> Text { amount.with_commas().replace(",", "\u{a0}") }
+
+pub fn kroner(amount: Int) -> Text { "{number(amount)}\u{a0}kr" }
+
 expect day(time.Date { year: 2027, month: 12, day: 4 }) == "4 Dec 2027"

@@ -17,6 +17,7 @@
 fieldset[name=code] { display: contents }
 
 /* Forms */
+.form-dialog { width: 38rem }
 .fields { display: grid; grid-template-columns: repeat(auto-fit, minmax(9.5rem, 1fr)); gap: 1rem; align-items: start }
 
 /* Each kind of gear has a color of its own. */
@@ -34,3 +35,24 @@ fieldset[name=code] { display: contents }
 .curve li { flex: 1; display: grid; gap: 2px; margin: 0; text-align: center; font-size: 0.8rem; font-variant-numeric: tabular-nums }
 .curve .bar { border-radius: 3px 3px 0 0; background: var(--kind); opacity: 0.85 }
 .curve li small { color: var(--muted-foreground) }
+
+/* Boats and gear */
+.stores { display: grid; grid-template-columns: repeat(auto-fit, minmax(min(17rem, 100%), 1fr)); gap: 1rem }
+.store { display: flex; flex-direction: column; gap: 0.6rem }
+.store header { display: flex; align-items: center; gap: 0.5rem }
+.store header svg { color: var(--primary-text) }
+.store h2 { margin: 0; font-size: 1.05rem; overflow-wrap: anywhere }
+.amount { margin: 0; font-size: 1.75rem; font-weight: 650; letter-spacing: -0.02em; font-variant-numeric: tabular-nums }
+.gear-name { display: inline-flex; align-items: center; gap: 0.6rem }
+.gear-name small { display: block; font-weight: normal }
+.holdings { display: inline-flex; flex-wrap: wrap; gap: 0.3rem }
+
+/* A registration mark is painted white on black, as it is on the bow. */
+.mark { padding: 0.1em 0.45em; border-radius: 3px; background: #1b2430; color: #fff; font-size: 0.75rem; font-weight: 650; letter-spacing: 0.06em; white-space: nowrap; print-color-adjust: exact }
+
+.kind-bar { display: flex; gap: 2px; height: 0.5rem; overflow: hidden; border-radius: 1rem; background: var(--muted); print-color-adjust: exact }
+.kind-bar span { min-width: 3px; background: var(--kind) }
+.legend { display: grid; gap: 0.15rem; margin: 0; padding: 0; list-style: none; font-size: 0.875rem; color: var(--muted-foreground) }
+.legend li { display: flex; align-items: center; gap: 0.5rem; margin: 0 }
+.legend li::before { content: ""; width: 0.5rem; height: 0.5rem; border-radius: 50%; background: var(--kind); print-color-adjust: exact }
+.legend span { margin-inline-start: auto; font-variant-numeric: tabular-nums }

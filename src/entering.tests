@@ -1,5 +1,4 @@
 import tasks
-import test_tabs { css }
 import server/scenarios { TestClient, kill, start, stored_rows }
 import ./account { joined, signed_in }
 import ./inventory
@@ -19,17 +18,14 @@ pub fn fit_out(skipper: TestClient, boat_name: Str = "Havørn") {
   skipper.send(Server.entering.move_gear(load(2, 40, :boathouse, :aboard(1), "2027-02-01")))
 }
 
-test "a skipper adds a boat, which is still there after a restart" with test_tabs {
+test "a skipper's gear is still there after a restart, and nobody else has it" {
   play(() => {
-    tab = joined("kari").open_tab("/")
-    tab.type("Boat's name", "Havørn")
-    tab.type("Registration mark", "N-45-V")
-    tab.click("Add boat")
+    kari = joined("kari")
+    fit_out(kari)
     kill()
     start([])
-    tab.reload()
-    expect tab.texts(css("main li")) == ["Havørn N-45-V"]
-    expect joined("ola").send(Server.inventory.mine()).boats.is_empty()
+    expect kari.send(Server.inventory.mine()).items[0].holdings.map(it => it.count) == [40, 20]
+    expect joined("ola").send(Server.inventory.mine()).items.is_empty()
   })
 }
 

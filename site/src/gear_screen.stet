@@ -1,24 +1,111 @@
-// A skipper's own boats and gear.
-import ../../src/entering
-import ../../src/inventory
-import ./layout { Field, Shell }
+// A skipper's own boats and gear, as they are today.
+import icons { Icon }
+import extra/data_table { DataTable, FilterOption }
+import ../../share/gear { Kind, Place }
+import ../../share/words
+import ../../src/inventory { Holding, Item, Store }
+import ./gear_forms { AddBoat, ListGear }
+import ./layout { Shell }
+import ./parts { GearName, KindBar, Share }
+
+type OpenForm = boat | gear
 
 view GearScreen() at "/" in Shell {
   live stock = await Server.inventory.mine()
+  live kept = @stock.items.filter(item => item.count > 0)
+  live has_boat = @stock.stores.any(store => store.place is :aboard(_))
+  var open_form: OpenForm? = none
 
   <title>"My gear"</title>
-  <h1>"My gear"</h1>
-  <ul class="list">
-    for i, boat in @stock.boats key i { <li>"{boat.name} {boat.mark}"</li> }
-  </ul>
-  <form
-    on.submit={
-      _ = await Server.entering.add_boat(form)
-      form.reset()
+  <header>
+    <hgroup>
+      <h1>"My gear"</h1>
+      <p>"Worth {words.kroner(@kept.sum(item => item.value))} today, {words.day(@stock.today)}"</p>
+    </hgroup>
+    <div class="row">
+      <button class.primary={not @has_boat} on.click={@open_form = :boat}>"Add a boat"</button>
+      <button class.primary={@has_boat} on.click={@open_form = :gear}>
+        <Icon name={icons.plus}/>
+        "List gear"
+      </button>
+    </div>
+  </header>
+  if @has_boat or not @kept.is_empty() {
+    <div class="stores">
+      for store in @stock.stores key "{store.place}" { <StoreCard store={store} items={@kept}/> }
+    </div>
+  }
+  if @kept.is_empty() { <FirstSteps has_boat={@has_boat}/> } else { <GearTable items={@kept}/> }
+  match @open_form {
+    some(:boat) => <AddBoat on.close={@open_form = none}/>
+    some(:gear) => <ListGear stock={@stock} on.close={@open_form = none}/>
+    none => {}
+  }
+}
+
+view FirstSteps(has_boat: Bool) {
+  <div class="empty">
+    <Icon name={icons.ship}/>
+    <h2>
+      if has_boat { "Now list your gear" } else { "Start with your boat" }
+    </h2>
+    <p>
+      "List your nets, pots and electronics, and record each move before you sail. After a loss, what you had entered beforehand counts as declared."
+    </p>
+  </div>
+}
+
+fn share_at(place: Place, item: Item) -> Share? {
+  holding = try item.holdings.first_where(it => it.place == place)
+  Share { kind: item.kind, value: holding.value }
+}
+
+view StoreCard(store: Store, items: List<Item>) {
+  live shares = items.filter_map(item => share_at(store.place, item))
+
+  <article class="card store">
+    <header>
+      <Icon name={if store.place is :boathouse { icons.warehouse } else { icons.ship }}/>
+      <h2>{store.name}</h2>
+      if not store.mark.is_blank() { <span class="mark">{store.mark}</span> }
+    </header>
+    <p class="amount">{words.kroner(@shares.sum(share => share.value))}</p>
+    <KindBar shares={@shares}/>
+  </article>
+}
+
+view GearTable(items: List<Item>) {
+  live kinds = Kind.all.map(kind => FilterOption { value: kind.name, label: kind.label })
+  live columns = [
+    data_table.column("name", "Gear", cell_class: "wrap", also_shows: ["serial"]),
+    data_table.column("kind", "Kind", options: @kinds, cell_class: "wide-only"),
+    data_table.column("where", "Where", cell_class: "wrap", has_data: false),
+    data_table.column("bought_on", "Bought"),
+    data_table.column("price", "Price each"),
+    data_table.column("value", "Worth today"),
+  ]
+  live table = data_table.table(items, item => "{item.number}", @columns, default_sort: "kind,name")
+
+  <DataTable table={@table} label="Gear">
+    view cell(item, field) {
+      match field {
+        "name" => <GearName kind={item.kind} serial={item.serial}>{item.name}</GearName>
+        "where" => <Holdings holdings={item.holdings}/>
+        "bought_on" => "{words.day(item.bought_on)}"
+        "price" => "{words.kroner(item.price)}"
+        "value" => "{words.kroner(item.value)}"
+        else => "{item.kind.label}"
+      }
     }
-  >
-    <Field label="Boat's name" name="name" required/>
-    <Field label="Registration mark" name="mark"/>
-    <button class="primary">"Add boat"</button>
-  </form>
+  </DataTable>
+}
+
+view Holdings(holdings: List<Holding>) {
+  <span class="holdings">
+    for holding in holdings key "{holding.place}" {
+      <span class="badge" class.primary={holding.place is :aboard(_)}>
+        "{holding.place_name} {words.number(holding.count)}"
+      </span>
+    }
+  </span>
 }

@@ -1,6 +1,8 @@
 // Small pieces that several screens draw.
 import icons { Icon }
+import widgets/dialog
 import ../../share/gear { Kind }
+import ../../share/words
 
 pub view KindIcon(kind: Kind) {
   <span class="kind-icon {kind.name}" title={kind.label}>
@@ -11,4 +13,51 @@ pub view KindIcon(kind: Kind) {
       :other => <Icon name={icons.life_buoy}/>
     }
   </span>
+}
+
+pub view GearName(kind: Kind, serial: Str, children: view()) {
+  <span class="gear-name">
+    <KindIcon kind={kind}/>
+    <span>
+      children()
+      if not serial.is_blank() { <small class="muted">{serial}</small> }
+    </span>
+  </span>
+}
+
+pub data Share { kind: Kind, value: Int }
+
+// Shows how a total is made up of nets, pots and the rest.
+pub view KindBar(shares: List<Share>) {
+  live totals = Kind.all
+    .map(kind => Share { kind, value: shares.filter(it => it.kind == kind).sum(it => it.value) })
+    .filter(total => total.value > 0)
+
+  <div class="kind-bar" aria-hidden="true">
+    for total in @totals key total.kind {
+      <span class="{total.kind.name}" style.flex-grow="{total.value}"></span>
+    }
+  </div>
+  <ul class="legend">
+    for total in @totals key total.kind {
+      <li class="{total.kind.name}">
+        "{total.kind.label} " <span>{words.kroner(total.value)}</span>
+      </li>
+    }
+  </ul>
+}
+
+// A stray tap outside it doesn't throw away what has been typed.
+pub view FormDialog(title: Str, children: view(), on.close) {
+  <dialog.AlertDialog class="form-dialog" aria-label={title} on.close={on.close()}>
+    <h2>{title}</h2>
+    children()
+  </dialog.AlertDialog>
+}
+
+pub view FormButtons(children: view(), on.cancel) {
+  <footer>
+    <button type="button" on.click={on.cancel()}>"Cancel"</button>
+    <button class="primary">children()</button>
+  </footer>
 }

@@ -1,0 +1,65 @@
+import test_tabs { BrowserTab, css }
+import server/scenarios
+import ../share/gear { Gear }
+import ./account { joined }
+import ./entering { fit_out, load }
+import ./main { play }
+import ./samples { day, pots }
+
+with scenarios
+
+// The words of what matches, with ordinary spaces between them.
+pub fn shown(tab: BrowserTab, selector: Str) -> List<Text> {
+  tab.texts(css(selector)).map(text => text.replace("\u{a0}", " "))
+}
+
+test "a new skipper adds a boat and lists gear aboard it" with test_tabs {
+  play(() => {
+    tab = joined("kari").open_tab("/")
+    expect tab.is_visible("Start with your boat")
+    tab.click("Add a boat")
+    tab.type("Boat's name", "Havørn")
+    tab.type("Registration mark", "N-45-V")
+    tab.click("Add boat")
+
+    tab.click("List gear")
+    tab.type("What it is", "Plotter")
+    tab.type(css("select[name=kind]"), "electronics")
+    tab.type("Price each, kr", "0")
+    tab.type("Bought on", "2027-03-02")
+    tab.type("Where it is", "boat-1")
+    tab.click("Add to my gear")
+    expect tab.is_visible("Enter whole kroner, from 1 to 100 million.")
+    tab.type("Price each, kr", "48000")
+    tab.click("Add to my gear")
+    expect tab.is_visible("It can't have been there before it was bought.")
+    tab.type("Bought on", "2025-03-01")
+    tab.click("Add to my gear")
+
+    // Two years at 15% leave 70%.
+    expect shown(tab, "tbody td")
+      == ["Plotter", "Electronics", "Havørn 1", "1 Mar 2025", "48 000 kr", "33 600 kr"]
+    expect shown(tab, ".store .amount") == ["33 600 kr", "0 kr"]
+  })
+}
+
+test "each place is worth what's in it, and gear that's written off is worth nothing"
+    with test_tabs {
+  play(() => {
+    kari = joined("kari")
+    fit_out(kari)
+    kari.send(Server.entering.move_gear(load(2, 10, :aboard(1), :lost, "2027-03-01")))
+    nets = Gear { ..pots(:aboard(1)), name: "Cod nets", kind: :nets, count: 5, price: 2_000 }
+    _ = kari.send(Server.entering.list_gear(nets))
+    sold = kari.send(Server.entering.list_gear(Gear { ..nets, name: "Saithe nets" }))
+    kari.send(Server.entering.move_gear(load(sold, 5, :aboard(1), :sold, "2027-02-01")))
+
+    // A pot is worth 400 kr after two years, and a net 1 200 kr.
+    tab = kari.open_tab("/")
+    expect shown(tab, "hgroup p") == ["Worth 26 000 kr today, 1 Mar 2027"]
+    expect shown(tab, ".store .amount") == ["18 000 kr", "8 000 kr"]
+    expect shown(tab, ".legend li") == ["Nets 6 000 kr", "Pots 12 000 kr", "Pots 8 000 kr"]
+    expect shown(tab, ".holdings .badge") == ["Havørn 5", "Havørn 30", "Boathouse 20"]
+    expect shown(tab, "tbody td:last-child") == ["6 000 kr", "20 000 kr"]
+  })
+}
