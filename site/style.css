@@ -42,10 +42,14 @@ fieldset[name=code] { display: contents }
 .store header { display: flex; align-items: center; gap: 0.5rem }
 .store header svg { color: var(--primary-text) }
 .store h2 { margin: 0; font-size: 1.05rem; overflow-wrap: anywhere }
+.store footer { display: flex; flex-wrap: wrap; gap: 0.5rem; margin-top: auto; padding-top: 0.4rem }
 .amount { margin: 0; font-size: 1.75rem; font-weight: 650; letter-spacing: -0.02em; font-variant-numeric: tabular-nums }
 .gear-name { display: inline-flex; align-items: center; gap: 0.6rem }
 .gear-name small { display: block; font-weight: normal }
 .holdings { display: inline-flex; flex-wrap: wrap; gap: 0.3rem }
+.load li { justify-content: space-between }
+.load .how-many { flex: none; display: grid; grid-template-columns: 5rem 5.5rem; gap: 0.5rem; margin-inline-start: auto }
+.load .field-error { grid-column: 1 / -1; order: 1 }
 
 /* A registration mark is painted white on black, as it is on the bow. */
 .mark { padding: 0.1em 0.45em; border-radius: 3px; background: #1b2430; color: #fff; font-size: 0.75rem; font-weight: 650; letter-spacing: 0.06em; white-space: nowrap; print-color-adjust: exact }

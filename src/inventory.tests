@@ -1,5 +1,5 @@
 import test_tabs { BrowserTab, css }
-import server/scenarios
+import server/scenarios { wait }
 import ../share/gear { Gear }
 import ./account { joined }
 import ./entering { fit_out, load }
@@ -61,5 +61,51 @@ test "each place is worth what's in it, and gear that's written off is worth not
     expect shown(tab, ".legend li") == ["Nets 6 000 kr", "Pots 12 000 kr", "Pots 8 000 kr"]
     expect shown(tab, ".holdings .badge") == ["Havørn 5", "Havørn 30", "Boathouse 20"]
     expect shown(tab, "tbody td:last-child") == ["6 000 kr", "20 000 kr"]
+  })
+}
+
+test "a skipper loads two lots at once, and then writes some off" with test_tabs {
+  play(() => {
+    kari = joined("kari")
+    fit_out(kari)
+    _ = kari.send(Server.entering.list_gear(Gear {
+      ..pots(),
+      name: "Cod nets",
+      kind: :nets,
+      count: 5,
+    }))
+
+    tab = kari.open_tab("/")
+    tab.click("Move gear from Boathouse")
+    tab.click("Record the move")
+    expect tab.is_visible("Say how many of something were moved.")
+    tab.type("How many Crab pots", "7")
+    tab.click("All Cod nets")
+    tab.click("Record the move")
+    expect shown(tab, ".holdings .badge") == ["Havørn 5", "Havørn 47", "Boathouse 13"]
+
+    tab.click("Move gear from Havørn")
+    tab.type("To", "lost")
+    tab.type("How many Crab pots", "45")
+    tab.type("Day it happened", "2027-02-20")
+    tab.click("Record the move")
+    expect tab.has_text(css("dialog"), "on 20 Feb 2027, Havørn would be 5 short of Crab pots")
+    tab.type("Day it happened", "2027-03-01")
+    tab.click("Record the move")
+    expect shown(tab, ".holdings .badge") == ["Havørn 5", "Havørn 2", "Boathouse 13"]
+  })
+}
+
+test "a move is made once, whatever the network does" with test_tabs {
+  play(() => {
+    kari = joined("kari")
+    fit_out(kari)
+    tab = kari.open_tab("/")
+    tab.click("Move gear from Boathouse")
+    tab.type("How many Crab pots", "5")
+    tab.set_network(each(:lost_request(1), :lost_reply(1), :repeat(5s)))
+    tab.click("Record the move")
+    wait(45s)
+    expect shown(tab, ".holdings .badge") == ["Havørn 45", "Boathouse 15"]
   })
 }

@@ -6,9 +6,10 @@ import ../../share/words
 import ../../src/inventory { Holding, Item, Store }
 import ./gear_forms { AddBoat, ListGear }
 import ./layout { Shell }
+import ./move_form { MoveGear }
 import ./parts { GearName, KindBar, Share }
 
-type OpenForm = boat | gear
+type OpenForm = boat | gear | move(Store)
 
 view GearScreen() at "/" in Shell {
   live stock = await Server.inventory.mine()
@@ -32,13 +33,16 @@ view GearScreen() at "/" in Shell {
   </header>
   if @has_boat or not @kept.is_empty() {
     <div class="stores">
-      for store in @stock.stores key "{store.place}" { <StoreCard store={store} items={@kept}/> }
+      for store in @stock.stores key "{store.place}" {
+        <StoreCard store={store} items={@kept} on.move={@open_form = :move(store)}/>
+      }
     </div>
   }
   if @kept.is_empty() { <FirstSteps has_boat={@has_boat}/> } else { <GearTable items={@kept}/> }
   match @open_form {
     some(:boat) => <AddBoat on.close={@open_form = none}/>
     some(:gear) => <ListGear stock={@stock} on.close={@open_form = none}/>
+    some(:move(from)) => <MoveGear stock={@stock} from={from} on.close={@open_form = none}/>
     none => {}
   }
 }
@@ -60,7 +64,7 @@ fn share_at(place: Place, item: Item) -> Share? {
   Share { kind: item.kind, value: holding.value }
 }
 
-view StoreCard(store: Store, items: List<Item>) {
+view StoreCard(store: Store, items: List<Item>, on.move) {
   live shares = items.filter_map(item => share_at(store.place, item))
 
   <article class="card store">
@@ -71,6 +75,16 @@ view StoreCard(store: Store, items: List<Item>) {
     </header>
     <p class="amount">{words.kroner(@shares.sum(share => share.value))}</p>
     <KindBar shares={@shares}/>
+    <footer>
+      <button
+        aria-label="Move gear from {store.name}"
+        disabled={@shares.is_empty()}
+        on.click={on.move()}
+      >
+        <Icon name={icons.arrow_left_right}/>
+        "Move gear"
+      </button>
+    </footer>
   </article>
 }
 
