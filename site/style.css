@@ -60,3 +60,12 @@ fieldset[name=code] { display: contents }
 .legend li { display: flex; align-items: center; gap: 0.5rem; margin: 0 }
 .legend li::before { content: ""; width: 0.5rem; height: 0.5rem; border-radius: 50%; background: var(--kind); print-color-adjust: exact }
 .legend span { margin-inline-start: auto; font-variant-numeric: tabular-nums }
+
+/* Entries */
+.entry { display: flex; gap: 0.75rem; padding-block: 0.3rem; font-weight: normal; overflow-wrap: anywhere }
+.entry-number { flex: none; min-width: 1.75rem; color: var(--muted-foreground); font-variant-numeric: tabular-nums }
+.entry strong { margin-inline-end: 0.5rem; font-weight: 550 }
+.entry small, .entry q { display: block; color: var(--muted-foreground) }
+.entry q { font-style: italic }
+.entry.corrected strong { color: var(--muted-foreground); font-weight: normal; text-decoration: line-through }
+.stamp { padding: 0.1em 0.5em; border: 1px solid color-mix(in srgb, currentColor 45%, transparent); border-radius: 3px; color: var(--primary-text); font-size: 0.8rem; font-variant-numeric: tabular-nums; white-space: nowrap }

@@ -5,6 +5,7 @@ import ./account
 import ./account_mail
 import ./entering
 import ./inventory
+import ./logbook
 import ./people
 import ./reduction
 import ./reset
@@ -22,6 +23,7 @@ pub fn add(edit router: backend.Router) {
   account.add_routes(edit router)
   entering.add_routes(edit router)
   inventory.add_routes(edit router)
+  logbook.add_routes(edit router)
   people.add_routes(edit router)
   reduction.add_routes(edit router)
   reset.add_routes(edit router)

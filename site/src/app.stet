@@ -5,6 +5,7 @@ import site
 import ./layout { Doorway }
 import ./account_screen
 import ./gear_screen
+import ./logbook_screens
 import ./people_screen
 import ./reduction_screen
 import ./reset_screens

@@ -98,12 +98,14 @@ view GearTable(items: List<Item>) {
     data_table.column("price", "Price each"),
     data_table.column("value", "Worth today"),
   ]
-  live table = data_table.table(items, item => "{item.number}", @columns, default_sort: "kind,name")
+  live table = data_table.table(items, item => "{item.number}", @columns, default_sort: "kind")
 
   <DataTable table={@table} label="Gear">
     view cell(item, field) {
       match field {
-        "name" => <GearName kind={item.kind} serial={item.serial}>{item.name}</GearName>
+        "name" => <GearName kind={item.kind} serial={item.serial}>
+          <a href="/logbook?about={item.number}">{item.name}</a>
+        </GearName>
         "where" => <Holdings holdings={item.holdings}/>
         "bought_on" => "{words.day(item.bought_on)}"
         "price" => "{words.kroner(item.price)}"
@@ -118,7 +120,7 @@ view Holdings(holdings: List<Holding>) {
   <span class="holdings">
     for holding in holdings key "{holding.place}" {
       <span class="badge" class.primary={holding.place is :aboard(_)}>
-        "{holding.place_name} {words.number(holding.count)}"
+        "{holding.place_name} " <b>{words.number(holding.count)}</b>
       </span>
     }
   </span>

@@ -33,6 +33,7 @@ pub view Shell(children: view()) in Layout {
       <a class="brand" href="/"><Icon name={icons.anchor}/>"Gear Aboard"</a>
       <nav>
         <NavLink href="/" section=""><Icon name={icons.package}/>"My gear"</NavLink>
+        <NavLink href="/logbook" section="logbook"><Icon name={icons.book_open}/>"Logbook"</NavLink>
         <NavLink href="/reduction" section="reduction">
           <Icon name={icons.trending_down}/>"Reduction"
         </NavLink>

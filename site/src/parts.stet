@@ -3,6 +3,7 @@ import icons { Icon }
 import widgets/dialog
 import ../../share/gear { Kind }
 import ../../share/words
+import ../../src/wording { Wording }
 
 pub view KindIcon(kind: Kind) {
   <span class="kind-icon {kind.name}" title={kind.label}>
@@ -45,6 +46,21 @@ pub view KindBar(shares: List<Share>) {
       </li>
     }
   </ul>
+}
+
+pub view EntryText(line: Wording) {
+  <div class="entry" class.corrected={line.corrected_by is not none}>
+    <span class="entry-number">"{line.number}"</span>
+    <div>
+      <strong>{line.title}</strong>
+      if line.corrects is some(number) {
+        <span class="badge warning">"Replaces entry {number}"</span>
+      }
+      if line.corrected_by is some(number) { <span class="badge">"See entry {number}"</span> }
+      if not line.details.is_empty() { <small>{line.details}</small> }
+      if not line.note.is_blank() { <q>{line.note}</q> }
+    </div>
+  </div>
 }
 
 // A stray tap outside it doesn't throw away what has been typed.
