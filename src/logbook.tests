@@ -35,8 +35,68 @@ test "an assessor reads a skipper's logbook, and another skipper can't" with tes
   play(() => {
     (kari, kari_id) = invited("kari")
     fit_out(kari)
-    expect invited("astrid", :assessor).0.open_tab("/fleet/{kari_id}").count(css(".entry")) == 3
+    tab = invited("astrid", :assessor).0.open_tab("/fleet/{kari_id}")
+    expect tab.count(css(".entry")) == 3 and not tab.is_visible("Correct entry 3")
     expect joined("ola").send(Server.logbook.of_skipper(each(kari_id, "nobody"))) fails e
       and e.kind is :not_found
+  })
+}
+
+test "a skipper corrects a boat, some gear and a move, and the old entries stay" with test_tabs {
+  play(() => {
+    kari = joined("kari")
+    fit_out(kari)
+    tab = kari.open_tab("/logbook")
+    corrections = [
+      (1, "Registration mark", "N-54-V"), (2, "Price each, kr", "650"), (3, "How many", "30"),
+    ]
+    for (number, field, text) in corrections {
+      tab.click("Correct entry {number}")
+      tab.type("Why", "A slip")
+      tab.click("Add the correction")
+      expect tab.is_visible("That's what the entry says already.")
+      tab.type(field, text)
+      tab.click("Add the correction")
+      expect not tab.is_visible("Correct entry {number}")
+    }
+
+    expect shown(tab, ".entry:not(.corrected) small")
+      == ["How many: 40 → 30", "Price each: 500 kr → 650 kr", "Mark: N-45-V → N-54-V"]
+    expect tab.count(css(".entry.corrected")) == 3
+    tab.click("My gear")
+    expect shown(tab, ".store .amount") == ["15 600 kr", "15 600 kr"]
+  })
+}
+
+test "withdrawn gear leaves the register with its moves, and stays in the logbook" with test_tabs {
+  play(() => {
+    kari = joined("kari")
+    fit_out(kari)
+    tab = kari.open_tab("/logbook")
+    tab.click("Correct entry 2")
+    tab.click("Withdraw it")
+    tab.type("Why", "They're my brother's")
+    tab.click("Withdraw the entry")
+    expect tab.count(css(".entry")) == 4 and shown(tab, "q") == ["They're my brother's"]
+    expect shown(tab, "tbody button") == ["Correct"] and tab.is_visible("Correct entry 1")
+    expect kari.send(Server.entering.withdraw(each(2, 3, 4), "Again")) fails e
+      and e.kind is :invalid
+    tab.click("My gear")
+    expect tab.is_visible("Now list your gear")
+  })
+}
+
+test "a form that was left open can't undo a correction from another device" with test_tabs {
+  play(() => {
+    kari = joined("kari")
+    fit_out(kari)
+    tab = kari.open_tab("/logbook")
+    tab.click("Correct entry 3")
+    tab.type("How many", "35")
+    tab.type("Why", "Miscounted")
+    kari.send(Server.entering.withdraw(3, "We never sailed"))
+    wait(10s)
+    tab.click("Add the correction")
+    expect tab.is_visible("Entry 4 has already corrected this one. Look at that first.")
   })
 }
