@@ -23,6 +23,8 @@ pub const starting_rates: Rates = Rates {
   floor: 20,
 }
 
+pub data RateChange { rates: Rates, made_at: Moment, author_id: Text }
+
 pub data Valuation { years: Int, percent: Int, value: Int }
 
 pub fn Rates.yearly(self, kind: Kind) -> Percent {

@@ -12,3 +12,12 @@ pub fn stamp(moment: Moment) -> Stamp {
   local = oslo.to_local(moment)
   Stamp { date: local.date, time: local.time }
 }
+
+// With no time, this is the start of the day. Where the clocks change and a time could mean two
+// moments, it's the earlier, so that no entry is taken to be before a loss when it may not be.
+pub fn moment_at(day: time.Date, time_of_day: time.TimeOfDay?) -> Moment {
+  clock = time_of_day else return oslo.start_of_day(day)
+  match oslo.to_moment(zone.LocalTime { date: day, time: clock }) {
+    :unique(moment) | :ambiguous(moment, _) | :skipped(moment, _) => moment
+  }
+}

@@ -1,12 +1,12 @@
 // The mutual's yearly reduction. Everyone may read it, and an admin sets it.
 import calls { Edit }
 import server/backend { Staff, Tx, User }
-import ../share/valuing { Rates, starting_rates }
+import ../share/valuing { RateChange, Rates, starting_rates }
 import ../share/words { Stamp }
 import ./access
 import ./account
 import ./norway
-import ./state { RateChange, State }
+import ./state { State }
 
 pub data Setting { rates: Rates, made: Stamp, author: Text }
 

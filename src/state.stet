@@ -4,7 +4,7 @@ import server/members
 import server/private_rows { Private }
 import server/saved_state
 import server/store
-import ../share/valuing { Rates }
+import ../share/valuing { RateChange }
 import ./checks
 import ./register { Entry }
 import ./roles { Role }
@@ -12,8 +12,6 @@ import ./roles { Role }
 // A form shows the message that follows each `where`.
 pub type UserName = Text
   where not it.is_blank() and it.char_count() <= 100, "Enter a name of up to 100 characters."
-
-pub data RateChange { rates: Rates, made_at: Moment, author_id: Text }
 
 // A private row's owner is the skipper whom it's about.
 pub type State {

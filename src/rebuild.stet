@@ -1,0 +1,120 @@
+// Rebuilds what a boat carried on the day of a loss, and what it was worth.
+//
+// Each entry has two dates: the day that it tells of, which the skipper chooses, and the stamp,
+// which they can't. The stamp decides whether it was declared, and the day decides where gear was.
+import fields
+import time
+import ../share/gear { Kind }
+import ../share/valuing { RateChange, Rates }
+import ./register { Entry, Lot, Register }
+
+// What was entered before `cutoff` is declared. Once a loss is recorded, `last_entry` is the
+// register's last at that time, so that not even a clock that's set back can add to it.
+pub data Loss {
+  boat: Int,
+  day: time.Date,
+  time_of_day: time.TimeOfDay?,
+  cutoff: Moment,
+  rates: Rates,
+  last_entry: Int? = none,
+}
+
+// The part of a lot that was aboard.
+pub data Line {
+  key gear: Int,
+  name: Text,
+  kind: Kind,
+  serial: Text,
+  count: Int,
+  price: Int,
+  bought_on: time.Date,
+  years: Int,
+  percent: Int,
+  value: Int,
+}
+
+pub Line is fields.Fields
+
+pub fn Loss.is_late(self, entry: Entry) -> Bool {
+  entry.made_at >= @cutoff or (@last_entry is some(last) and entry.number > last)
+}
+
+pub fn declared_entries(entries: [Entry], loss: Loss) -> List<Entry> {
+  claim every entry in result { entry.made_at < loss.cutoff }
+
+  // Nothing that a skipper entered in time is left out.
+  claim every entry in entries {
+    if entry.made_at < loss.cutoff and entry.number <= (loss.last_entry else entry.number) {
+      result.has(entry)
+    }
+  }
+
+  entries.filter(entry => not loss.is_late(entry))
+}
+
+// What had been declared before the loss.
+pub fn declared(entries: [Entry], loss: Loss) -> List<Line> {
+  aboard(declared_entries(entries, loss), loss)
+}
+
+// What was aboard, if all of these entries are true.
+pub fn aboard(entries: [Entry], loss: Loss) -> List<Line> {
+  var lines = List<Line>()
+  for number, lot in Register.of(entries).lots {
+    count = count_aboard(lot, loss)
+    if count <= 0 { continue }
+    listed = lot.gear
+    worth = loss.rates.value(listed, count, loss.day)
+    lines.push(Line {
+      gear: number,
+      name: listed.name,
+      kind: listed.kind,
+      serial: listed.serial,
+      count,
+      price: listed.price,
+      bought_on: listed.bought_on,
+      years: worth.years,
+      percent: worth.percent,
+      value: worth.value,
+    })
+  }
+
+  lines
+}
+
+// Gear that was lost that day was aboard that day. Otherwise, writing it off would make it seem
+// never to have been there.
+fn count_aboard(lot: Lot, loss: Loss) -> Int {
+  lost = lot.moves.filter(move => loss.took(move)).sum(move => Int(move.count))
+  lot.count_at(:aboard(loss.boat), loss.day) + lost
+}
+
+// Whether this move writes gear off as lost from that boat on that day.
+pub fn Loss.took(self, move: gear.Move) -> Bool {
+  move.to is :lost and move.from == :aboard(@boat) and move.day == @day
+}
+
+pub fn total(lines: [Line]) -> Int { lines.sum(line => line.value) }
+
+// The yearly reduction that applied at a moment. `changes` has the oldest first.
+pub fn rates_before(changes: [RateChange], cutoff: Moment) -> Rates {
+  changes.filter(change => change.made_at < cutoff).last()?.rates else valuing.starting_rates
+}
+
+// The register had `count` entries at some time, and all the rest came after the loss. Whatever
+// those say, the same gear was declared at the same value.
+pub proof fn later_entries_change_nothing(entries: [Entry], count: Size, loss: Loss) {
+  require count <= entries.size
+  require every entry in entries[count..] {
+    entry.made_at >= loss.cutoff or (loss.last_entry is some(last) and entry.number > last)
+  }
+
+  claim declared(entries, loss) == declared(entries[..count], loss)
+  claim total(declared(entries, loss)) == total(declared(entries[..count], loss))
+}
+
+pub proof fn later_rates_change_nothing(changes: [RateChange], count: Size, cutoff: Moment) {
+  require count <= changes.size
+  require every change in changes[count..] { change.made_at >= cutoff }
+  claim rates_before(changes, cutoff) == rates_before(changes[..count], cutoff)
+}
