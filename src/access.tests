@@ -3,8 +3,9 @@ import server/scenarios { TestClient, anonymous }
 import server/two_worlds
 import ../share/gear { Gear, Move }
 import ./account { joined, signed_in }
+import ./fleet
 import ./main { play }
-import ./people { invited }
+import ./people { id_of, invited }
 import ./entering { fit_out }
 import ./samples { day, pots }
 
@@ -48,10 +49,11 @@ fn set_up_users(name: Str) -> Customer {
   ((clerk, _), (leaver, leaver_id)) =
     (invited("clerk-{name}", :assessor), invited("left-{name}", :assessor))
   keep_a_register(user, name)
+  _ = user.send(Server.fleet.boat_day(id_of(admin, name), 1, day("2027-02-14"), none))
   Customer {
     people: [user],
     staff: [copy admin, copy clerk],  // They may see every user's data.
-    staff_only: ["/_calls/people/*", "/_calls/reduction/set"],
+    staff_only: ["/_calls/people/*", "/_calls/reduction/set", "/_calls/fleet/boats"],
     refused: [(signed_out, "/_calls/account/my_name"), (clerk, only_for_admins)],
     leavers: [(leaver, admin.new_call(Server.people.set_disabled(leaver_id, true)))],
   }

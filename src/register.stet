@@ -45,6 +45,26 @@ pub fn Register.of(entries: [Entry]) -> Register {
   register
 }
 
+// Each boat as it was last described, even if it has since been withdrawn.
+pub fn all_boats(entries: [Entry]) -> Map<Int, Boat> {
+  var boats = Map<Int, Boat>()
+  for entry in entries {
+    if entry.fact is :boat(boat) { boats[entry.subject] = boat }
+  }
+
+  boats
+}
+
+// The same for gear.
+pub fn all_gear(entries: [Entry]) -> Map<Int, Gear> {
+  var lots = Map<Int, Gear>()
+  for entry in entries {
+    if entry.fact is :gear(listed) { lots[entry.subject] = listed }
+  }
+
+  lots
+}
+
 // How many were at a place when the day ended.
 pub fn Lot.count_at(self, place: Place, day: time.Date) -> Int {
   listed: Int = if @gear.place == place and @gear.since <= day { @gear.count } else { 0 }

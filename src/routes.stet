@@ -4,6 +4,7 @@ import server/http
 import ./account
 import ./account_mail
 import ./entering
+import ./fleet
 import ./inventory
 import ./logbook
 import ./people
@@ -22,6 +23,7 @@ pub fn config() -> http.Config {
 pub fn add(edit router: backend.Router) {
   account.add_routes(edit router)
   entering.add_routes(edit router)
+  fleet.add_routes(edit router)
   inventory.add_routes(edit router)
   logbook.add_routes(edit router)
   people.add_routes(edit router)

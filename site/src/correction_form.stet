@@ -35,6 +35,7 @@ pub view CorrectEntry(mistake: Mistake, stock: Inventory, on.close) {
       view label(choice) { "{choice.label}" }
     </tabs.Tabs>
     <tabs.Panel id="remedy">
+      // allow(unchecked-edit): The server refuses to correct an entry that has been corrected since.
       <form
         on.submit={
           match (@remedy, mistake.fact) {

@@ -23,6 +23,7 @@ pub view AddBoat(on.close) {
 
 pub view ListGear(stock: Inventory, on.close) {
   <FormDialog title="List gear" on.close={on.close()}>
+    // allow(unchecked-edit): This adds an entry, and only suggests today's date.
     <form
       on.submit={
         _ = await Server.entering.list_gear(form)

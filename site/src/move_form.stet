@@ -37,6 +37,7 @@ pub view MoveGear(stock: Inventory, from: Store, on.close) {
   }
 
   <FormDialog title="Move gear from {from.name}" on.close={on.close()}>
+    // allow(unchecked-edit): This adds entries, and only suggests a place and a day.
     <form id="move" on.submit={await save(form)}>
       <div class="fields">
         <label>

@@ -1,0 +1,107 @@
+// Picking a boat and a day.
+import calls
+import fields
+import time
+import server/backend { Now, Staff, User }
+import ../share/gear { Boat, Day }
+import ./access
+import ./account
+import ./norway
+import ./rebuild { Loss }
+import ./register { Entry }
+import ./report { Report }
+import ./state { State }
+
+// `former_names` lets a search find a boat by what it was called at the time of a loss.
+pub data FleetBoat {
+  skipper_id: Text,
+  number: Int,
+  name: Text,
+  mark: Text,
+  skipper: Text,
+  former_names: Text,
+  is_withdrawn: Bool,
+  last_entry: time.Date,
+}
+
+pub FleetBoat is fields.Fields
+
+pub data BoatDay { boat: Boat, skipper: Text, today: time.Date, report: Report? }
+
+// Every boat that has ever been entered, so that withdrawing one can't hide it.
+export query boats(staff: Staff, db: State) -> List<FleetBoat> {
+  user = User.of_staff(staff)
+  db.names.all()
+    .keys()
+    .flat_map(id => boats_of(id, account.name_of(db, id), access.entries(db, user, id)))
+}
+
+fn boats_of(skipper_id: Str, skipper: Str, entries: [Entry]) -> List<FleetBoat> {
+  last = entries.last() else return []
+  register.all_boats(entries).map((number, boat) => {
+    history = entries.filter(entry => entry.subject == number)
+    FleetBoat {
+      skipper_id,
+      number,
+      name: boat.name,
+      mark: boat.mark,
+      skipper,
+      former_names: former_names(history, boat).join(", "),
+      is_withdrawn: history.any(entry => entry.fact is :withdrawn),
+      last_entry: norway.day_of(last.made_at),
+    }
+  })
+}
+
+fn former_names(history: [Entry], now: Boat) -> List<Text> {
+  var names = List<Text>()
+  for entry in history {
+    if entry.fact is :boat(was) and was.name != now.name and not names.has(was.name) {
+      names.push(was.name)
+    }
+  }
+
+  names
+}
+
+// Until a day has been picked, there's no report.
+export query boat_day(
+  user: User,
+  db: State,
+  now: Now,
+  skipper_id: Text,
+  boat: Int,
+  day: Day?,
+  time_of_day: time.TimeOfDay?,
+) -> BoatDay {
+  entries = access.entries(db, user, skipper_id)
+  BoatDay {
+    boat: find_boat(entries, boat),
+    skipper: account.name_of(db, skipper_id),
+    today: norway.day_of(now),
+    report: day.map(it => Report.of(entries, loss_at(db, now, boat, it, time_of_day))),
+  }
+}
+
+pub fn find_boat(entries: [Entry], number: Int) -> Boat {
+  register.all_boats(entries).get(number) else fail calls.not_found()
+}
+
+// A loss can't be in the future, since entries could then still be added to what was declared.
+pub fn loss_at(
+  db: State,
+  now: Moment,
+  boat: Int,
+  day: time.Date,
+  time_of_day: time.TimeOfDay?,
+) -> Loss {
+  claim if succeeds { result.cutoff <= now }
+
+  cutoff = norway.moment_at(day, time_of_day)
+  if cutoff > now {
+    fail calls.invalid("That's still in the future. Pick a day and a time that have been.")
+  }
+
+  rates = rebuild.rates_before(db.rate_changes.all().values(), cutoff)
+  Loss { boat, day, time_of_day, cutoff, rates }
+}

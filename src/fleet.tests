@@ -1,0 +1,82 @@
+import calls { Edit }
+import server/scenarios { TestClient, kill, move_clock, start }
+import ../share/gear { Gear }
+import ../share/valuing { Rates, starting_rates }
+import ./account { joined, signed_in }
+import ./entering { fit_out, load }
+import ./main { play }
+import ./people { invited }
+import ./reduction
+import ./samples { boat, day, pots }
+
+with scenarios
+
+// Kari fits out Havørn on 1 March, with 40 pots aboard that are worth 400 kr each. It's then the
+// morning of 4 March. Returns Kari, her id and the assessor.
+pub fn after_the_storm() -> (TestClient, Text, TestClient) {
+  ((kari, kari_id), (astrid, _)) = (invited("kari"), invited("astrid", :assessor))
+  fit_out(kari)
+  move_clock(72h)
+  (kari, kari_id, astrid)
+}
+
+fn report_of(reader: TestClient, skipper_id: Str, on: Str = "2027-03-03") -> Report {
+  reader.send(Server.fleet.boat_day(skipper_id, 1, day(on), none)).report else panic("it has a day")
+}
+
+test "nothing that anyone enters afterward changes what was declared" {
+  play(() => {
+    (kari, kari_id, astrid) = after_the_storm()
+    before = report_of(astrid, kari_id)
+    expect before.declared_total == 16_000 and before.late.is_empty()
+
+    kari.send(Server.entering.move_gear(load(2, 20, :boathouse, :aboard(1), "2027-03-02")))
+    kari.send(Server.entering.correct_gear(2, Gear { ..pots(), price: 900 }, "Found the receipt"))
+    kari.send(Server.entering.correct_boat(1, boat("Terna"), "Renamed"))
+    generous = Rates { ..starting_rates, pots: 0 }
+    _ = signed_in("admin").send(Server.reduction.set(Edit.of(starting_rates, generous)))
+    kill()
+    start([])
+    after = report_of(astrid, kari_id)
+    expect after.declared == before.declared and after.declared_boat == boat("Havørn")
+    expect after.total_with_late == 43_200 and after.late.map(line => line.number) == [4, 5, 6]
+    expect report_of(kari, kari_id) == after
+
+    // By the next day, all of that has been declared.
+    move_clock(24h)
+    expect report_of(astrid, kari_id, on: "2027-03-05").declared_total == 54_000
+  })
+}
+
+test "a boat that's withdrawn with all its gear can still be picked" {
+  play(() => {
+    (kari, kari_id, astrid) = after_the_storm()
+    kari.send(Server.entering.correct_boat(1, boat("Terna"), "Renamed"))
+    for entry in [2, 4] { kari.send(Server.entering.withdraw(entry, "Never mine")) }
+    [listed] = astrid.send(Server.fleet.boats()) else panic("there's one boat")
+    expect listed.is_withdrawn and listed.name == "Terna" and listed.former_names == "Havørn"
+    report = report_of(astrid, kari_id)
+    expect report.declared_total == 16_000 and report.total_with_late == 0
+    expect report.differences.map(it => it.entries.map(line => line.number)) == [[5]]
+  })
+}
+
+test "a day or a time that hasn't come can't be picked" {
+  play(() => {
+    (_, kari_id, astrid) = after_the_storm()
+    (date, clock) = each(("2027-03-05", ""), ("2027-03-04", "10:30"), ("9999-12-31", "23:59"))
+    picking = Server.fleet.boat_day(kari_id, 1, day(date), time.TimeOfDay.parse(clock))
+    expect astrid.send(picking) fails e and e.message.contains("still in the future")
+  })
+}
+
+test "a skipper can't list the fleet, or rebuild someone else's boat" {
+  play(() => {
+    (_, kari_id, astrid) = after_the_storm()
+    ola = joined("ola")
+    expect ola.send(Server.fleet.boats()) fails e and e.kind is :forbidden
+    expect report_of(ola, kari_id) fails e and e.kind is :not_found
+    expect astrid.send(Server.fleet.boat_day(kari_id, 2, none, none)) fails e
+      and e.kind is :not_found
+  })
+}

@@ -1,0 +1,71 @@
+// What a skipper and an assessor both read about one boat's day.
+import time
+import ../share/gear { Boat, Gear, Kind }
+import ../share/valuing { Rates }
+import ./rebuild { Line, Loss }
+import ./register { Entry }
+import ./wording { Wording }
+
+// Gear of which the late entries tell another story. A line is none if that story has none aboard.
+pub data Difference {
+  key gear: Int,
+  name: Text,
+  kind: Kind,
+  declared: Line?,
+  with_late: Line?,
+  entries: List<Wording>,
+}
+
+pub data Report {
+  day: time.Date,
+  time_of_day: time.TimeOfDay?,
+  rates: Rates,
+  declared_boat: Boat?,  // This is none if the boat itself was entered late.
+  declared: List<Line>,
+  declared_total: Int,
+  total_with_late: Int,
+  differences: List<Difference>,
+  lost: List<Wording>,  // These write gear off as lost from the boat that day.
+  late: List<Wording>,  // This has every entry since the loss, whatever it's about.
+}
+
+pub fn Report.of(entries: [Entry], loss: Loss) -> Report {
+  lines = wording.describe(entries)
+  late = entries.filter(entry => loss.is_late(entry)).map(entry => copy lines[entry.number - 1])
+  (declared, with_late) = (rebuild.declared(entries, loss), rebuild.aboard(entries, loss))
+  differences = register.all_gear(entries)
+    .map((number, listed) => Difference {
+      gear: number,
+      name: listed.name,
+      kind: listed.kind,
+      declared: declared.first_where(line => line.gear == number),
+      with_late: with_late.first_where(line => line.gear == number),
+      entries: late.filter(line => line.about == number and bears_on(line, loss.day)),
+    })
+    .filter(it => it.declared != it.with_late)
+
+  Report {
+    day: loss.day,
+    time_of_day: loss.time_of_day,
+    rates: loss.rates,
+    declared_boat: register.all_boats(rebuild.declared_entries(entries, loss)).get(loss.boat),
+    declared,
+    declared_total: rebuild.total(declared),
+    total_with_late: rebuild.total(with_late),
+    differences,
+    lost: write_offs(entries, loss).map(entry => copy lines[entry.number - 1]),
+    late,
+  }
+}
+
+// A correction can take a move away from that day, so it counts whichever day it gives.
+fn bears_on(line: Wording, day: time.Date) -> Bool {
+  line.corrects is not none or (line.day is some(told) and told <= day)
+}
+
+fn write_offs(entries: [Entry], loss: Loss) -> List<Entry> {
+  lots = register.Register.of(entries).lots
+  register.standing(entries).values().filter(entry => {
+    entry.fact is :move(move) and loss.took(move) and lots.has(move.gear)
+  })
+}
