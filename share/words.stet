@@ -18,4 +18,6 @@ pub fn number(amount: Int) -> Text { amount.with_commas().replace(",", "\u{a0}")
 
 pub fn kroner(amount: Int) -> Text { "{number(amount)}\u{a0}kr" }
 
+pub fn change(amount: Int) -> Text { "{if amount < 0 { "−" } else { "+" }}{kroner(amount.abs())}" }
+
 expect day(time.Date { year: 2027, month: 12, day: 4 }) == "4 Dec 2027"

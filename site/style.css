@@ -69,3 +69,34 @@ fieldset[name=code] { display: contents }
 .entry q { font-style: italic }
 .entry.corrected strong { color: var(--muted-foreground); font-weight: normal; text-decoration: line-through }
 .stamp { padding: 0.1em 0.5em; border: 1px solid color-mix(in srgb, currentColor 45%, transparent); border-radius: 3px; color: var(--primary-text); font-size: 0.8rem; font-variant-numeric: tabular-nums; white-space: nowrap }
+
+/* Reports. What was declared is blue, and what came late is amber. */
+:root { --late: light-dark(#a15c07, #f5b83d); --late-ground: light-dark(#fffaf0, #2a2214) }
+h1 .mark { vertical-align: 0.3em; font-size: 0.9rem }
+.day-picker { display: flex; flex-flow: row wrap; align-items: end; gap: 0.75rem; max-width: none }
+.day-picker .form-error { flex-basis: 100% }
+.totals { display: grid; grid-template-columns: repeat(auto-fit, minmax(min(15rem, 100%), 1fr)); gap: 1rem }
+.totals .card { display: flex; flex-direction: column; gap: 0.35rem }
+.totals .card > * { margin: 0 }
+.totals h2 { display: flex; align-items: center; gap: 0.45rem; font-size: 0.95rem }
+.totals .amount { font-size: 2.1rem }
+.totals .declared { border: 2px solid var(--primary-text) }
+.totals .declared h2 { color: var(--primary-text) }
+.totals .with-late, .difference { border: 1px dashed var(--late); background: var(--late-ground) }
+.totals .with-late h2, .late .stamp, .change { color: var(--late) }
+.manifest .legend { display: flex; flex-wrap: wrap; gap: 0.25rem 1.5rem; margin-top: 0.5rem }
+.sum { display: flex; justify-content: space-between; max-width: none; font-size: 1.1rem; font-weight: 550 }
+.difference { display: grid; gap: 0.75rem; break-inside: avoid }
+.difference > * { margin: 0 }
+.difference h3 { margin: 0; font-size: 1rem }
+.difference .change { font-size: 1.15rem; white-space: nowrap }
+.difference dl { display: flex; flex-wrap: wrap; gap: 0.5rem 3rem; font-variant-numeric: tabular-nums }
+.difference dt { color: var(--muted-foreground); font-size: 0.85rem }
+.difference dd { margin: 0 }
+.stamped li { flex-wrap: wrap; align-items: start }
+.stamped .entry { flex: 1 1 20rem }
+.stamped .dates { flex: none; display: grid; justify-items: end; gap: 0.15rem; margin-inline-start: auto }
+
+@media print {
+  .day-picker, button, .signed-in-as { display: none }
+}

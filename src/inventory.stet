@@ -31,13 +31,13 @@ pub data Item {
 
 pub Item is fields.Fields
 
-pub data Inventory { today: time.Date, stores: List<Store>, items: List<Item> }
+pub data Inventory { skipper_id: Text, today: time.Date, stores: List<Store>, items: List<Item> }
 
 export query mine(user: User, db: State, now: Now) -> Inventory {
   register = Register.of(access.entries(db, user, user.id))
   (today, rates, stores) = (norway.day_of(now), reduction.current(db), stores_in(register))
   items = register.lots.map((number, lot) => item(number, lot, stores, rates, today))
-  Inventory { today, stores, items }
+  Inventory { skipper_id: user.id, today, stores, items }
 }
 
 fn stores_in(register: Register) -> List<Store> {

@@ -35,7 +35,7 @@ test "an assessor reads a skipper's logbook, and another skipper can't" with tes
   play(() => {
     (kari, kari_id) = invited("kari")
     fit_out(kari)
-    tab = invited("astrid", :assessor).0.open_tab("/fleet/{kari_id}")
+    tab = invited("astrid", :assessor).0.open_tab("/logbook/{kari_id}")
     expect tab.count(css(".entry")) == 3 and not tab.is_visible("Correct entry 3")
     expect joined("ola").send(Server.logbook.of_skipper(each(kari_id, "nobody"))) fails e
       and e.kind is :not_found

@@ -1,9 +1,12 @@
 // The page. Each screen is a view with an address. To add one, write it in a file of its own and
 // import that file here.
 import calls { CallError }
+import router
 import site
-import ./layout { Doorway }
+import ../../src/account
+import ./layout { Doorway, Shell }
 import ./account_screen
+import ./fleet_screens
 import ./gear_screen
 import ./logbook_screens
 import ./people_screen
@@ -13,6 +16,15 @@ import ./sign_in { SignInForm }
 
 // The page's settings, which an ordinary app leaves as they are.
 const config = site.Config {}
+
+// Staff begin at the fleet, and a skipper at their own gear.
+view Start() at "/" in Shell {
+  live is_staff = await Server.account.is_staff()
+
+  task go_on {
+    if @is_staff { router.replace("/fleet") } else { router.replace("/gear") }
+  }
+}
 
 // This takes a screen's place if there's no such address, or if a query that the screen awaits is
 // refused.

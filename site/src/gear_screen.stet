@@ -11,7 +11,7 @@ import ./parts { GearName, KindBar, Share }
 
 type OpenForm = boat | gear | move(Store)
 
-view GearScreen() at "/" in Shell {
+view GearScreen() at "/gear" in Shell {
   live stock = await Server.inventory.mine()
   live kept = @stock.items.filter(item => item.count > 0)
   live has_boat = @stock.stores.any(store => store.place is :aboard(_))
@@ -34,7 +34,12 @@ view GearScreen() at "/" in Shell {
   if @has_boat or not @kept.is_empty() {
     <div class="stores">
       for store in @stock.stores key "{store.place}" {
-        <StoreCard store={store} items={@kept} on.move={@open_form = :move(store)}/>
+        <StoreCard
+          skipper_id={@stock.skipper_id}
+          store={store}
+          items={@kept}
+          on.move={@open_form = :move(store)}
+        />
       }
     </div>
   }
@@ -64,7 +69,7 @@ fn share_at(place: Place, item: Item) -> Share? {
   Share { kind: item.kind, value: holding.value }
 }
 
-view StoreCard(store: Store, items: List<Item>, on.move) {
+view StoreCard(skipper_id: Str, store: Store, items: List<Item>, on.move) {
   live shares = items.filter_map(item => share_at(store.place, item))
 
   <article class="card store">
@@ -76,6 +81,15 @@ view StoreCard(store: Store, items: List<Item>, on.move) {
     <p class="amount">{words.kroner(@shares.sum(share => share.value))}</p>
     <KindBar shares={@shares}/>
     <footer>
+      if store.place is :aboard(boat) {
+        <a
+          class="button ghost"
+          href="/boats/{skipper_id}/{boat}"
+          aria-label="Look back at {store.name}"
+        >
+          "Look back"
+        </a>
+      }
       <button
         aria-label="Move gear from {store.name}"
         disabled={@shares.is_empty()}

@@ -24,6 +24,7 @@ pub view Doorway(children: view()) in Layout { <main class="flow narrow">childre
 // Goes around the screens that need an account.
 pub view Shell(children: view()) in Layout {
   live name = await Server.account.my_name()
+  live is_staff = await Server.account.is_staff()
 
   // A skipper and an assessor may be looking at the same loss while they talk.
   task live { await Server.follow_changes() }
@@ -32,11 +33,19 @@ pub view Shell(children: view()) in Layout {
     <header>
       <a class="brand" href="/"><Icon name={icons.anchor}/>"Gear Aboard"</a>
       <nav>
-        <NavLink href="/" section=""><Icon name={icons.package}/>"My gear"</NavLink>
+        if @is_staff {
+          <NavLink href="/fleet" section="fleet"><Icon name={icons.ship}/>"Fleet"</NavLink>
+        }
+        <NavLink href="/gear" section="gear"><Icon name={icons.package}/>"My gear"</NavLink>
         <NavLink href="/logbook" section="logbook"><Icon name={icons.book_open}/>"Logbook"</NavLink>
         <NavLink href="/reduction" section="reduction">
           <Icon name={icons.trending_down}/>"Reduction"
         </NavLink>
+        if @is_staff {
+          <NavLink href="/people" section="people" class="wide-only">
+            <Icon name={icons.users}/>"People"
+          </NavLink>
+        }
       </nav>
       <div class="row signed-in-as">
         <a href="/account" aria-label="Your account"><Avatar name={@name}/><span>{@name}</span></a>

@@ -27,7 +27,7 @@ view MyLogbook(about: Int? = none) at "/logbook" in Shell {
   }
 }
 
-view TheirLogbook(skipper_id: Text) at "/fleet/{skipper_id}" in Shell {
+view TheirLogbook(skipper_id: Text) at "/logbook/{skipper_id}" in Shell {
   live book = await Server.logbook.of_skipper(skipper_id)
 
   <title>"{@book.skipper}'s logbook"</title>

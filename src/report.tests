@@ -1,0 +1,102 @@
+import test_tabs { css }
+import server/scenarios { TestClient, move_clock }
+import ../share/gear { Gear }
+import ./entering { load }
+import ./fleet { after_the_storm }
+import ./inventory { shown }
+import ./main { play }
+import ./samples { boat, day, pots }
+
+with scenarios
+
+// Three late entries: 20 more pots aboard (+8 000 kr), a plotter (+7 000 kr), and 10 pots lost.
+pub fn catch_up_on_paperwork(kari: TestClient) {
+  kari.send(Server.entering.move_gear(load(2, 20, :boathouse, :aboard(1), "2027-03-02")))
+  plotter = Gear {
+    ..pots(:aboard(1)),
+    name: "Plotter",
+    kind: :electronics,
+    count: 1,
+    price: 10_000,
+  }
+
+  _ = kari.send(Server.entering.list_gear(plotter))
+  kari.send(Server.entering.move_gear(load(2, 10, :aboard(1), :lost, "2027-03-03")))
+}
+
+test "the assessor picks a boat and a day, and sees the late entries apart" with test_tabs {
+  play(() => {
+    (kari, _, astrid) = after_the_storm()
+    catch_up_on_paperwork(kari)
+    kari.send(Server.entering.move_gear(load(2, 50, :aboard(1), :boathouse, "2027-03-04")))
+    tab = astrid.open_tab("/")
+    expect shown(tab, "tbody td") == ["Havørn", "N-45-V", "kari", "4 Mar 2027"]
+    tab.click("Havørn")
+    tab.type("Day of the loss", "2027-03-05")
+    tab.click("Rebuild that day")
+    expect tab.has_text(css("form"), "That's still in the future.")
+    tab.type("Day of the loss", "2027-03-03")
+    tab.click("Rebuild that day")
+
+    expect shown(tab, ".amount") == ["16 000 kr", "31 000 kr"]
+    expect shown(tab, ".with-late .muted") == ["+15 000 kr, if all of them are right."]
+    expect shown(tab, ".manifest td")
+      == ["Crab pots", "40", "500 kr", "10 May 2024", "2 years", "80%", "16 000 kr"]
+    expect shown(tab, ".sum b") == ["16 000 kr"] and shown(tab, ".legend li") == ["Pots 16 000 kr"]
+    expect shown(tab, ".written-off strong") == ["Lost 10 × Crab pots from Havørn"]
+    expect shown(tab, ".difference .change") == ["+8 000 kr", "+7 000 kr"]
+    expect shown(tab, ".difference dd") == [
+      "40 × 500 kr × 80% = 16 000 kr",
+      "60 × 500 kr × 80% = 24 000 kr",
+      "None aboard",
+      "1 × 10 000 kr × 70% = 7 000 kr",
+    ]
+    expect shown(tab, ".difference .entry-number") == ["4", "6", "5"]
+    expect shown(tab, ".difference .dates small")[0] == "1 day after the loss, about 2 Mar 2027"
+    tab.click("Everything entered since (4)")
+    expect shown(tab, ".all-late .entry-number") == ["4", "5", "6", "7"]
+  })
+}
+
+test "the time of the loss lets in what a skipper entered that morning" with test_tabs {
+  play(() => {
+    (kari, _, _) = after_the_storm()
+    kari.send(Server.entering.move_gear(load(2, 15, :aboard(1), :boathouse, "2027-03-04")))
+    move_clock(5h)
+    tab = kari.open_tab("/")
+    tab.click("Look back at Havørn")
+    tab.type("Day of the loss", "2027-03-04")
+    tab.click("Rebuild that day")
+    expect shown(tab, ".amount") == ["16 000 kr", "10 000 kr"]
+    expect shown(tab, ".change") == ["−6 000 kr"]
+    expect tab.has_text(css(".late"), "since no time was given")
+
+    tab.type("Time, if known", "14:30")
+    tab.click("Rebuild that day")
+    tab.reload()
+    expect shown(tab, ".amount") == ["10 000 kr", "10 000 kr"]
+    expect tab.is_visible("Nothing has been entered since.")
+  })
+}
+
+test "a report says if the boat was renamed since, or hadn't been entered" with test_tabs {
+  play(() => {
+    (kari, kari_id, astrid) = after_the_storm()
+    kari.send(Server.entering.correct_boat(1, boat("Terna"), "Renamed"))
+    tab = astrid.open_tab("/boats/{kari_id}/1?day=2027-03-03")
+    expect tab.has_text(css(".manifest"), "At the time, this boat was entered as Havørn")
+    tab.visit("/boats/{kari_id}/1?day=2027-02-14")
+    expect tab.is_visible("The boat itself was entered after the loss.")
+    expect shown(tab, ".amount") == ["0 kr", "16 000 kr"]
+  })
+}
+
+test "a report on a large register lists every line" with test_tabs {
+  play(() => {
+    (kari, kari_id, astrid) = after_the_storm()
+    for _ in 0..70 { _ = kari.send(Server.entering.list_gear(pots(:aboard(1)))) }
+    move_clock(24h)
+    tab = astrid.open_tab("/boats/{kari_id}/1?day=2027-03-05")
+    expect tab.count(css(".manifest .gear-name")) == 71 and shown(tab, ".sum b") == ["1 696 000 kr"]
+  })
+}
