@@ -10,6 +10,10 @@ pub type Note = Text where it.char_count() <= 1_000, "Use at most 1,000 characte
 pub type Reason = Text
   where not it.is_blank() and it.char_count() <= 1_000, "Say why, in up to 1,000 characters."
 
+pub type Remark = Text
+  where not it.is_blank() and it.char_count() <= 1_000,
+    "Write something, in up to 1,000 characters."
+
 pub type Count = Int where 1 <= it <= 100_000, "Enter a number from 1 to 100 000."
 pub type Price = Int where 1 <= it <= 100_000_000, "Enter whole kroner, from 1 to 100 million."
 

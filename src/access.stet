@@ -1,15 +1,16 @@
 // Who may see and do what. Queries and mutations get their rows from these functions, and don't
 // test the user themselves.
 import calls
-import server/backend { User }
+import server/backend { Tx, User }
 import server/private_rows { Private }
+import ./cases { Case, Step }
 import ./register { Entry }
 import ./roles { Role }
 import ./state { State }
 
-fn may_read(user: User, skipper_id: Str) -> Bool {
-  user.id == skipper_id or user.role >= Role.assessor.rank()
-}
+pub fn is_staff(rank: Int) -> Bool { rank >= Role.assessor.rank() }
+
+fn may_read(user: User, skipper_id: Str) -> Bool { user.id == skipper_id or is_staff(user.role) }
 
 // The only way for a query to look inside a private row.
 pub fn open<T: Copy + Owned>(user: User, stored: Private<T>) -> T {
@@ -24,6 +25,32 @@ pub fn open<T: Copy + Owned>(user: User, stored: Private<T>) -> T {
 pub fn entries(db: State, user: User, skipper_id: Str) -> List<Entry> {
   if not may_read(user, skipper_id) or not db.names.has(skipper_id) { fail calls.not_found() }
   db.entries.all().under(skipper_id).values().map(stored => open(user, stored))
+}
+
+// The losses that a user may read, each with its skipper and its number.
+pub fn cases(db: State, user: User) -> List<(Text, Int, Case)> {
+  rows = if is_staff(user.role) { db.losses.all() } else { db.losses.all().under(user.id) }
+  rows.to_list().map(((key, stored)) => (copy key.0, key.1, open(user, stored)))
+}
+
+pub fn case(db: State, user: User, skipper_id: Str, number: Int) -> Case {
+  open(user, db.losses.get((skipper_id, number)) else fail calls.not_found())
+}
+
+pub fn steps(db: State, user: User, skipper_id: Str, number: Int) -> List<Step> {
+  if not may_read(user, skipper_id) { fail calls.not_found() }
+  db.steps.all().under((skipper_id, number)).values().map(stored => open(user, stored))
+}
+
+// The members insure one another, so an assessor may well have a boat.
+pub fn may_assess(user_id: Str, rank: Int, skipper_id: Str) -> Bool {
+  is_staff(rank) and user_id != skipper_id
+}
+
+pub fn check_assessor(tx: Tx, skipper_id: Str) {
+  if not may_assess(tx.user_id, tx.role, skipper_id) {
+    fail calls.forbidden("Another assessor has to deal with a loss on your own boat.")
+  }
 }
 
 pub fn may_set_rates(rank: Int) -> Bool { rank >= Role.admin.rank() }

@@ -4,6 +4,7 @@ import server/two_worlds
 import ../share/gear { Gear, Move }
 import ./account { joined, signed_in }
 import ./fleet
+import ./losses { LossId }
 import ./main { play }
 import ./people { id_of, invited }
 import ./entering { fit_out }
@@ -49,11 +50,13 @@ fn set_up_users(name: Str) -> Customer {
   ((clerk, _), (leaver, leaver_id)) =
     (invited("clerk-{name}", :assessor), invited("left-{name}", :assessor))
   keep_a_register(user, name)
-  _ = user.send(Server.fleet.boat_day(id_of(admin, name), 1, day("2027-02-14"), none))
+  discuss_a_loss(user, id_of(admin, name), clerk, name)
   Customer {
     people: [user],
     staff: [copy admin, copy clerk],  // They may see every user's data.
-    staff_only: ["/_calls/people/*", "/_calls/reduction/set", "/_calls/fleet/boats"],
+    staff_only: [
+      "/_calls/people/*", "/_calls/reduction/set", "/_calls/fleet/boats", "/_calls/losses/record",
+    ],
     refused: [(signed_out, "/_calls/account/my_name"), (clerk, only_for_admins)],
     leavers: [(leaver, admin.new_call(Server.people.set_disabled(leaver_id, true)))],
   }
@@ -67,4 +70,12 @@ fn keep_a_register(skipper: TestClient, name: Str) {
   skipper.send(Server.entering.correct_boat(1, samples.boat("{name}'s sjark"), "Renamed"))
   spare = skipper.send(Server.entering.list_gear(pots()))
   skipper.send(Server.entering.withdraw(spare, "{name} listed them twice"))
+}
+
+fn discuss_a_loss(skipper: TestClient, skipper_id: Text, assessor: TestClient, name: Str) {
+  _ = skipper.send(Server.fleet.boat_day(skipper_id, 1, day("2027-02-14"), none))
+  recording = Server.losses.record(skipper_id, 1, day("2027-02-14"), none, "{name}'s storm")
+  id = LossId { skipper_id, number: assessor.send(recording) }
+  skipper.send(Server.losses.remark(id, "{name} was late with the paperwork"))
+  _ = skipper.send(Server.losses.one(id))
 }

@@ -105,3 +105,12 @@ pub fn loss_at(
   rates = rebuild.rates_before(db.rate_changes.all().values(), cutoff)
   Loss { boat, day, time_of_day, cutoff, rates }
 }
+
+// Returns the number under which this loss has been recorded, if it has.
+pub fn recorded_as(db: State, user: User, skipper_id: Str, loss: Loss) -> Int? {
+  access.cases(db, user)
+    .first_where(((owner_id, _, case)) => {
+      owner_id == skipper_id and case.loss.boat == loss.boat and case.loss.cutoff == loss.cutoff
+    })
+    .map(found => found.1)
+}

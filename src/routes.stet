@@ -7,6 +7,7 @@ import ./entering
 import ./fleet
 import ./inventory
 import ./logbook
+import ./losses
 import ./people
 import ./reduction
 import ./reset
@@ -26,6 +27,7 @@ pub fn add(edit router: backend.Router) {
   fleet.add_routes(edit router)
   inventory.add_routes(edit router)
   logbook.add_routes(edit router)
+  losses.add_routes(edit router)
   people.add_routes(edit router)
   reduction.add_routes(edit router)
   reset.add_routes(edit router)

@@ -5,6 +5,7 @@ import server/private_rows { Private }
 import server/saved_state
 import server/store
 import ../share/valuing { RateChange }
+import ./cases { Case, Step }
 import ./checks
 import ./register { Entry }
 import ./roles { Role }
@@ -20,6 +21,10 @@ pub type State {
 
   // By skipper and number.
   pub entries: store.Table<(Text, Int), Private<Entry>> = store.Table(),
+  pub losses: store.Table<(Text, Int), Private<Case>> = store.Table(),
+
+  // By skipper, loss and position.
+  pub steps: store.Table<(Text, Int, Int), Private<Step>> = store.Table(),
 
   pub rate_changes: store.Table<Int, RateChange> = store.Table(),  // numbered from 1
 }
@@ -45,7 +50,7 @@ pub State is saved_state.Stored {
   // This runs after every change, whichever mutation, job or sign-up made it. If a rule is broken,
   // nothing is saved. state.tests breaks each one on purpose.
   fn rules(before: State, after: State, edit tx: saved_state.Tx) {
-    State { names, entries, rate_changes } = after
+    State { names, entries, losses, steps, rate_changes } = after
 
     only_own_name = names.all_changes(before.names, (member_id, _, _) => member_id == tx.user_id)
     tx.guard_rule(
@@ -84,6 +89,37 @@ pub State is saved_state.Stored {
     })
 
     tx.guard_rule("a register always adds up", adds_up)
+
+    cases_stay = losses.all_old_rows(before.losses, _ => false)
+      and steps.all_old_rows(before.steps, _ => false)
+    kept_cases = tx.keeps_rule("nothing about a loss is ever changed or removed", cases_stay)
+    proved require kept_cases
+
+    is_assessor = tx.role >= Role.assessor.rank()
+    fairly_recorded = losses.all_changes(before.losses, ((skipper_id, _), _, row) => {
+      is_assessor
+        and skipper_id != tx.user_id
+        and row is some(stored)
+        and stored.read(private_rows.read_as(skipper_id)) is some(case)
+        and case.loss.cutoff <= tx.now
+    })
+
+    kept_recording = tx.keeps_rule(
+      "a loss is recorded afterward, by an assessor whose boat it isn't",
+      fairly_recorded,
+    )
+    proved require kept_recording
+
+    is_signed = steps.all_changes(before.steps, ((skipper_id, _, _), _, row) => {
+      row is some(stored)
+        and stored.read(private_rows.read_as(skipper_id)) is some(step)
+        and step.author_id == tx.user_id
+        and step.made_at == tx.now
+    })
+
+    kept_signatures =
+      tx.keeps_rule("what's said about a loss has its author's name and a stamp", is_signed)
+    proved require kept_signatures
 
     rates_go_forward = rate_changes.all_changes(before.rate_changes, (_, old_change, change) => {
       old_change is none and change?.made_at == tx.now and tx.role >= Role.admin.rank()

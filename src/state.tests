@@ -1,6 +1,8 @@
 // These tests break each rule in `State.rules` on purpose. The mutations never do, so nothing else
 // would notice if a rule were weakened or removed.
 import ../share/gear { Boat }
+import ./cases { Act }
+import ./rebuild { Loss }
 import ./samples
 
 const now = samples.moment("2027-03-01T09:00:00Z")
@@ -23,11 +25,30 @@ fn put_entry(edit current: State, skipper_id: Str, entry: Entry) {
   current.entries.put((skipper_id, entry.number), Private(skipper_id, entry))
 }
 
-// Returns the rule that stops `user_id` from making this edit, in a State where Kari has one boat.
+fn put_loss(edit current: State, number: Int, cutoff: Moment = now) {
+  day = samples.day("2027-03-01")
+  loss = Loss { boat: 1, day, time_of_day: none, cutoff, rates: valuing.starting_rates }
+  case = Case { loss, description: "Storm", assessor_id: "astrid", recorded_at: now }
+  current.losses.put(("kari", number), Private("kari", case))
+}
+
+fn put_step(edit current: State, position: Int, author_id: Str, act: Act, made_at: Moment = now) {
+  current.steps.put(("kari", 1, position), Private("kari", Step {
+    author_id,
+    made_at,
+    act,
+    text: "",
+  }))
+}
+
+// Returns the rule that stops `user_id` from making this edit, in a State where Kari has a boat and
+// a loss.
 fn broken_rule(user_id: Str, role: Role = :skipper, make_edit: fn(edit State)) -> Text? {
   var before = State {}
   put_entry(edit before, "kari", boat_entry(1, made_at: now - 1h))
   before.rate_changes.put(1, rate_change(now - 1h))
+  put_loss(edit before, 1, cutoff: now - 1h)
+  put_step(edit before, 1, "kari", :remark)
   var after = copy before, tx = saved_state.fake_tx(user_id, now, role.rank())
   make_edit(edit after)
   saved_state.run_rules(before, after, edit tx)
@@ -72,4 +93,27 @@ test "only an admin sets the reduction, and never for the past" {
   expect broken_rule("admin", :admin, db => db.rate_changes.put(2, rate_change(now - 1ms))) == rule
   expect broken_rule("admin", :admin, db => db.rate_changes.put(1, rate_change(now))) == rule
   expect broken_rule("admin", :admin, db => db.rate_changes.remove(1)) == rule
+}
+
+test "nothing about a loss is ever changed or removed" {
+  rule = "nothing about a loss is ever changed or removed"
+  expect broken_rule("admin", :admin, db => put_loss(edit db, 1)) == rule
+  expect broken_rule("admin", :admin, db => db.losses.remove(("kari", 1))) == rule
+  expect broken_rule("admin", :admin, db => put_step(edit db, 1, "admin", :remark)) == rule
+  expect broken_rule("kari", db => db.steps.remove(("kari", 1, 1))) == rule
+}
+
+test "a loss is recorded afterward, by an assessor whose boat it isn't" {
+  rule = "a loss is recorded afterward, by an assessor whose boat it isn't"
+  expect broken_rule("astrid", :assessor, db => put_loss(edit db, 2)) is none
+  expect broken_rule("astrid", :assessor, db => put_loss(edit db, 2, cutoff: now + 1ms)) == rule
+  expect broken_rule("kari", each(Role.all), db => put_loss(edit db, 2)) == rule
+  expect broken_rule("ola", db => put_loss(edit db, 2)) == rule
+}
+
+test "what's said about a loss has its author's name and a stamp" {
+  rule = "what's said about a loss has its author's name and a stamp"
+  expect broken_rule("kari", db => put_step(edit db, 2, "kari", :remark)) is none
+  expect broken_rule("kari", db => put_step(edit db, 2, "astrid", :remark)) == rule
+  expect broken_rule("kari", db => put_step(edit db, 2, "kari", :remark, now - 1ms)) == rule
 }

@@ -1,0 +1,113 @@
+// Recording a loss, reading it and talking it over.
+import calls
+import fields
+import time
+import server/backend { Staff, Tx, User }
+import server/private_rows { Private }
+import ../share/gear { Boat, Day, Note, Remark }
+import ../share/words { Stamp }
+import ./access
+import ./account
+import ./cases { Act, Case, Step }
+import ./fleet
+import ./norway
+import ./rebuild { Loss }
+import ./report { Report }
+import ./state { State }
+
+// A skipper's losses are numbered from 1, so that a number says nothing of anyone else's.
+pub data LossId { skipper_id: Text, number: Int }
+
+pub data ListedLoss {
+  id: LossId,
+  day: time.Date,
+  boat: Text,
+  skipper: Text,
+  description: Text,
+  declared_total: Int,
+}
+
+pub ListedLoss is fields.Fields
+
+pub data ShownStep { author: Text, made: Stamp, act: Act, text: Text }
+
+pub data ShownLoss {
+  boat: Boat,
+  skipper: Text,
+  description: Text,
+  assessor: Text,
+  recorded: Stamp,
+  report: Report,
+  steps: List<ShownStep>,
+}
+
+export query list(user: User, db: State) -> List<ListedLoss> {
+  access.cases(db, user).map(((skipper_id, number, case)) => {
+    entries = access.entries(db, user, skipper_id)
+    ListedLoss {
+      id: LossId { skipper_id, number },
+      day: case.loss.day,
+      boat: fleet.find_boat(entries, case.loss.boat).name,
+      skipper: account.name_of(db, skipper_id),
+      description: case.description,
+      declared_total: rebuild.total(rebuild.declared(entries, case.loss)),
+    }
+  })
+}
+
+export query one(user: User, db: State, id: LossId) -> ShownLoss {
+  case = access.case(db, user, id.skipper_id, id.number)
+  entries = access.entries(db, user, id.skipper_id)
+  steps = access.steps(db, user, id.skipper_id, id.number)
+  ShownLoss {
+    boat: fleet.find_boat(entries, case.loss.boat),
+    skipper: account.name_of(db, id.skipper_id),
+    description: case.description,
+    assessor: account.name_of(db, case.assessor_id),
+    recorded: norway.stamp(case.recorded_at),
+    report: Report.of(entries, case.loss),
+    steps: steps.map(step => ShownStep {
+      author: account.name_of(db, step.author_id),
+      made: norway.stamp(step.made_at),
+      act: step.act,
+      text: step.text,
+    }),
+  }
+}
+
+// Returns the loss's number.
+export mutation record(
+  staff: Staff,
+  edit db: State,
+  edit tx: Tx,
+  skipper_id: Text,
+  boat: Int,
+  day: Day,
+  time_of_day: time.TimeOfDay?,
+  description: Remark,
+) -> Int {
+  user = User.of_staff(staff)
+  access.check_assessor(tx, skipper_id)
+  entries = access.entries(db, user, skipper_id)
+  _ = fleet.find_boat(entries, boat)
+  loss = Loss { ..fleet.loss_at(db, tx.now, boat, day, time_of_day), last_entry: entries.size }
+  if fleet.recorded_as(db, user, skipper_id, loss) is not none {
+    fail calls.invalid("That loss has already been recorded.")
+  }
+
+  number = db.losses.count_under(skipper_id) + 1
+  case = Case { loss, description, assessor_id: tx.user_id, recorded_at: tx.now }
+  db.losses.insert((skipper_id, number), Private(skipper_id, case))
+  number
+}
+
+export mutation remark(user: User, edit db: State, edit tx: Tx, id: LossId, text: Remark) {
+  _ = access.case(db, user, id.skipper_id, id.number)
+  add_step(edit db, tx, id, :remark, text)
+}
+
+pub fn add_step(edit db: State, tx: Tx, id: LossId, act: Act, text: Note) {
+  position = db.steps.count_under((id.skipper_id, id.number)) + 1
+  step = Step { author_id: tx.user_id, made_at: tx.now, act, text }
+  db.steps.insert((id.skipper_id, id.number, position), Private(id.skipper_id, step))
+}

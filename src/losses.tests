@@ -1,0 +1,69 @@
+import tasks
+import server/scenarios { TestClient, kill, move_clock, start }
+import ./account { joined }
+import ./entering { fit_out, load }
+import ./fleet { after_the_storm }
+import ./main { play }
+import ./people { invited }
+import ./samples { day }
+
+with scenarios
+
+pub fn record_the_storm(assessor: TestClient, skipper_id: Text) -> LossId {
+  recording = Server.losses.record(skipper_id, 1, day("2027-03-03"), none, "Took a sea off Røst")
+  LossId { skipper_id, number: assessor.send(recording) }
+}
+
+test "a recorded loss keeps its total, even if the server's clock is set back" {
+  play(() => {
+    (kari, kari_id, astrid) = after_the_storm()
+    id = record_the_storm(astrid, kari_id)
+    kill()
+    move_clock(-48h)
+    start([])
+    kari.send(Server.entering.move_gear(load(2, 20, :boathouse, :aboard(1), "2027-03-02")))
+    report = astrid.send(Server.losses.one(id)).report
+    expect report.declared_total == 16_000 and report.total_with_late == 24_000
+  })
+}
+
+test "two assessors who record the same loss at once make one case" {
+  play(() => {
+    (kari, kari_id, astrid) = after_the_storm()
+    assessors = [astrid, invited("bjorn", :assessor).0]
+    recording = Server.losses.record(kari_id, 1, day("2027-03-03"), none, "Storm")
+    simulate(only: [], () => {
+      replies = tasks.map_index(2, i => assessors[i].post_call(recording))
+      expect replies.count(reply => reply.contains("has already been recorded")) == 1
+      expect kari.send(Server.losses.list()).size == 1
+    })
+  })
+}
+
+test "only an assessor records a loss, and never on their own boat or in the future" {
+  play(() => {
+    (kari, kari_id, _) = after_the_storm()
+    (bjorn, bjorn_id) = invited("bjorn", :assessor)
+    fit_out(bjorn)
+    expect record_the_storm(kari, kari_id) fails e and e.kind is :forbidden
+    expect record_the_storm(bjorn, bjorn_id) fails e and e.message.contains("your own boat")
+    expect bjorn.send(Server.losses.record(kari_id, 1, day("2027-03-05"), none, "Soon")) fails e
+      and e.kind is :invalid
+    expect bjorn.send(Server.losses.record(kari_id, 2, day("2027-03-03"), none, "No boat")) fails e
+      and e.kind is :not_found
+  })
+}
+
+test "a loss is between its skipper and the assessors" {
+  play(() => {
+    (kari, kari_id, astrid) = after_the_storm()
+    (id, ola) = (record_the_storm(astrid, kari_id), joined("ola"))
+    astrid.send(Server.losses.remark(id, "When did you load them?"))
+    kari.send(Server.losses.remark(id, "On Tuesday."))
+    expect ola.send(Server.losses.remark(id, "Not so!")) fails e and e.kind is :not_found
+    expect ola.send(Server.losses.one(id)) fails e and e.kind is :not_found
+    expect ola.send(Server.losses.list()).is_empty()
+    expect kari.send(Server.losses.one(id)).steps.map(step => copy step.author)
+      == ["astrid", "kari"]
+  })
+}
