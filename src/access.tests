@@ -1,3 +1,4 @@
+import calls { Seen }
 import server/access_test { Customer }
 import server/scenarios { TestClient, anonymous }
 import server/two_worlds
@@ -8,6 +9,7 @@ import ./losses { LossId }
 import ./main { play }
 import ./people { id_of, invited }
 import ./entering { fit_out }
+import ./settling
 import ./samples { day, pots }
 
 // This fails if a user can see or change what's another's, or use what's only for staff. It finds
@@ -56,6 +58,7 @@ fn set_up_users(name: Str) -> Customer {
     staff: [copy admin, copy clerk],  // They may see every user's data.
     staff_only: [
       "/_calls/people/*", "/_calls/reduction/set", "/_calls/fleet/boats", "/_calls/losses/record",
+      "/_calls/settling/*",
     ],
     refused: [(signed_out, "/_calls/account/my_name"), (clerk, only_for_admins)],
     leavers: [(leaver, admin.new_call(Server.people.set_disabled(leaver_id, true)))],
@@ -77,5 +80,8 @@ fn discuss_a_loss(skipper: TestClient, skipper_id: Text, assessor: TestClient, n
   recording = Server.losses.record(skipper_id, 1, day("2027-02-14"), none, "{name}'s storm")
   id = LossId { skipper_id, number: assessor.send(recording) }
   skipper.send(Server.losses.remark(id, "{name} was late with the paperwork"))
-  _ = skipper.send(Server.losses.one(id))
+  question = skipper.send(Server.losses.one(id)).questions.get(2) else panic("the pots were late")
+  assessor.send(Server.settling.rule(id, Seen.of(question), true, "{name} has a receipt"))
+  assessor.send(Server.settling.close(id, Seen.of(skipper.send(Server.losses.one(id)).standing)))
+  assessor.send(Server.settling.reopen(id, "{name} has more to say"))
 }

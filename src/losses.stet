@@ -8,15 +8,21 @@ import ../share/gear { Boat, Day, Note, Remark }
 import ../share/words { Stamp }
 import ./access
 import ./account
-import ./cases { Act, Case, Step }
+import ./cases { Act, Case, Ruling, Status, Step }
 import ./fleet
 import ./norway
-import ./rebuild { Loss }
-import ./report { Report }
+import ./rebuild { Line, Loss }
+import ./report { Difference, Report }
 import ./state { State }
 
 // A skipper's losses are numbered from 1, so that a number says nothing of anyone else's.
 pub data LossId { skipper_id: Text, number: Int }
+
+// Whether to accept the late entries on one lot. If they've changed since its `ruling`, that still
+// stands, but the question is undecided again.
+pub data Question { gear: Int, name: Text, with_late: Line?, ruling: Ruling?, is_decided: Bool }
+
+pub data Standing { status: Status, agreed_total: Int, undecided: Int }
 
 pub data ListedLoss {
   id: LossId,
@@ -25,6 +31,7 @@ pub data ListedLoss {
   skipper: Text,
   description: Text,
   declared_total: Int,
+  standing: Standing,
 }
 
 pub ListedLoss is fields.Fields
@@ -38,41 +45,70 @@ pub data ShownLoss {
   assessor: Text,
   recorded: Stamp,
   report: Report,
+  questions: Map<Int, Question>,  // There's one for each of the report's differences, by its gear.
+  standing: Standing,
   steps: List<ShownStep>,
+  may_decide: Bool,
 }
 
 export query list(user: User, db: State) -> List<ListedLoss> {
-  access.cases(db, user).map(((skipper_id, number, case)) => {
-    entries = access.entries(db, user, skipper_id)
+  access.cases(db, user).map(((skipper_id, number, _)) => {
+    id = LossId { skipper_id, number }
+    loss = shown(user, db, id)
     ListedLoss {
-      id: LossId { skipper_id, number },
-      day: case.loss.day,
-      boat: fleet.find_boat(entries, case.loss.boat).name,
-      skipper: account.name_of(db, skipper_id),
-      description: case.description,
-      declared_total: rebuild.total(rebuild.declared(entries, case.loss)),
+      id,
+      day: loss.report.day,
+      boat: loss.boat.name,
+      skipper: loss.skipper,
+      description: loss.description,
+      declared_total: loss.report.declared_total,
+      standing: loss.standing,
     }
   })
 }
 
-export query one(user: User, db: State, id: LossId) -> ShownLoss {
+export query one(user: User, db: State, id: LossId) -> ShownLoss { shown(user, db, id) }
+
+pub fn shown(user: User, db: State, id: LossId) -> ShownLoss {
   case = access.case(db, user, id.skipper_id, id.number)
   entries = access.entries(db, user, id.skipper_id)
   steps = access.steps(db, user, id.skipper_id, id.number)
+  accepted = cases.accepted(steps)
+  report = Report.of(entries, case.loss, always: accepted.map(ruling => ruling.gear))
+  questions = questions_in(report, steps)
+  standing = Standing {
+    status: cases.status(steps),
+    agreed_total: cases.agreed_total(report.declared, accepted),
+    undecided: questions.count((_, question) => not question.is_decided),
+  }
+
   ShownLoss {
     boat: fleet.find_boat(entries, case.loss.boat),
     skipper: account.name_of(db, id.skipper_id),
     description: case.description,
     assessor: account.name_of(db, case.assessor_id),
     recorded: norway.stamp(case.recorded_at),
-    report: Report.of(entries, case.loss),
-    steps: steps.map(step => ShownStep {
-      author: account.name_of(db, step.author_id),
-      made: norway.stamp(step.made_at),
-      act: step.act,
-      text: step.text,
-    }),
+    report,
+    questions,
+    standing,
+    steps: steps.map(step => shown_step(db, step)),
+    may_decide: access.may_assess(user.id, user.role, id.skipper_id),
   }
+}
+
+fn questions_in(report: Report, steps: [Step]) -> Map<Int, Question> {
+  rulings = cases.rulings(steps)
+  Map.of(report.differences, difference => {
+    Difference { gear, name, with_late, .. } = difference
+    ruling = rulings.get(gear)
+    is_decided = ruling is some(latest) and latest.line == with_late
+    (gear, Question { gear, name, with_late, ruling, is_decided })
+  })
+}
+
+fn shown_step(db: State, step: Step) -> ShownStep {
+  author = account.name_of(db, step.author_id)
+  ShownStep { author, made: norway.stamp(step.made_at), act: step.act, text: step.text }
 }
 
 // Returns the loss's number.

@@ -29,7 +29,8 @@ pub data Report {
   late: List<Wording>,  // This has every entry since the loss, whatever it's about.
 }
 
-pub fn Report.of(entries: [Entry], loss: Loss) -> Report {
+// The lots in `always` are among the differences even if the late entries no longer change them.
+pub fn Report.of(entries: [Entry], loss: Loss, always: [Int] = []) -> Report {
   lines = wording.describe(entries)
   late = entries.filter(entry => loss.is_late(entry)).map(entry => copy lines[entry.number - 1])
   (declared, with_late) = (rebuild.declared(entries, loss), rebuild.aboard(entries, loss))
@@ -42,7 +43,7 @@ pub fn Report.of(entries: [Entry], loss: Loss) -> Report {
       with_late: with_late.first_where(line => line.gear == number),
       entries: late.filter(line => line.about == number and bears_on(line, loss.day)),
     })
-    .filter(it => it.declared != it.with_late)
+    .filter(it => it.declared != it.with_late or always.has(it.gear))
 
   Report {
     day: loss.day,

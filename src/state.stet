@@ -121,6 +121,16 @@ pub State is saved_state.Stored {
       tx.keeps_rule("what's said about a loss has its author's name and a stamp", is_signed)
     proved require kept_signatures
 
+    fairly_decided = steps.all_changes(before.steps, ((skipper_id, _, _), _, row) => {
+      row is some(stored)
+        and stored.read(private_rows.read_as(skipper_id)) is some(step)
+        and (step.act is :remark or (is_assessor and skipper_id != tx.user_id))
+    })
+
+    kept_deciding =
+      tx.keeps_rule("a loss is decided by an assessor whose boat it isn't", fairly_decided)
+    proved require kept_deciding
+
     rates_go_forward = rate_changes.all_changes(before.rate_changes, (_, old_change, change) => {
       old_change is none and change?.made_at == tx.now and tx.role >= Role.admin.rank()
     })

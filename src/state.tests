@@ -117,3 +117,10 @@ test "what's said about a loss has its author's name and a stamp" {
   expect broken_rule("kari", db => put_step(edit db, 2, "astrid", :remark)) == rule
   expect broken_rule("kari", db => put_step(edit db, 2, "kari", :remark, now - 1ms)) == rule
 }
+
+test "a loss is decided by an assessor whose boat it isn't" {
+  (rule, act) = ("a loss is decided by an assessor whose boat it isn't", each(Act.close(1), :drop))
+  expect broken_rule("astrid", :assessor, db => put_step(edit db, 2, "astrid", act)) is none
+  expect broken_rule("kari", each(Role.all), db => put_step(edit db, 2, "kari", act)) == rule
+  expect broken_rule("ola", db => put_step(edit db, 2, "ola", act)) == rule
+}

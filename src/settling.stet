@@ -1,0 +1,67 @@
+// What an assessor decides about a loss. None of it changes the declared total.
+import calls { Seen }
+import server/backend { Staff, Tx, User }
+import ../share/gear { Note, Reason }
+import ./access
+import ./cases { Act, Ruling }
+import ./losses { LossId, Question, ShownLoss, Standing }
+import ./state { State }
+
+export mutation rule(
+  staff: Staff,
+  edit db: State,
+  edit tx: Tx,
+  id: LossId,
+  seen: Seen<Question>,
+  is_accepted: Bool,
+  note: Note,
+) {
+  loss = loss_to_decide(staff, db, tx, id)
+  question = loss.questions.get(seen.value.gear)
+    else fail calls.invalid("The late entries no longer change anything about that gear.")
+  seen.check_unchanged(question)
+  ruling = Ruling {
+    gear: question.gear,
+    name: question.name,
+    line: question.with_late,
+    is_accepted,
+  }
+
+  decide(edit db, tx, id, loss.standing, :rule(ruling), note)
+}
+
+export mutation close(staff: Staff, edit db: State, edit tx: Tx, id: LossId, seen: Seen<Standing>) {
+  standing = loss_to_decide(staff, db, tx, id).standing
+  seen.check_unchanged(standing)
+  if standing.status is :open and standing.undecided > 0 {
+    fail calls.invalid(
+      "Decide on the late entries first, so that the skipper has an answer to each."
+    )
+  }
+
+  decide(edit db, tx, id, standing, :close(standing.agreed_total), "")
+}
+
+export mutation drop(staff: Staff, edit db: State, edit tx: Tx, id: LossId, reason: Reason) {
+  decide(edit db, tx, id, loss_to_decide(staff, db, tx, id).standing, :drop, reason)
+}
+
+export mutation reopen(staff: Staff, edit db: State, edit tx: Tx, id: LossId, reason: Reason) {
+  decide(edit db, tx, id, loss_to_decide(staff, db, tx, id).standing, :reopen, reason)
+}
+
+fn loss_to_decide(staff: Staff, db: State, tx: Tx, id: LossId) -> ShownLoss {
+  access.check_assessor(tx, id.skipper_id)
+  losses.shown(User.of_staff(staff), db, id)
+}
+
+fn decide(edit db: State, tx: Tx, id: LossId, standing: Standing, act: Act, note: Note) {
+  if not standing.status.allows(act) {
+    fail calls.invalid(match standing.status {
+      :open => "This loss is already open."
+      else => "This loss has been {standing.status.name}. Reopen it first."
+    })
+  }
+
+  losses.add_step(edit db, tx, id, act, note)
+}

@@ -1,0 +1,122 @@
+import tasks
+import server/scenarios { TestClient }
+import ./account { signed_in }
+import ./entering { load }
+import ./fleet { after_the_storm }
+import ./losses { record_the_storm }
+import ./main { play }
+import ./people { invited }
+import ./report { catch_up_on_paperwork }
+import ./samples
+
+with scenarios
+
+// Kari declared 16 000 kr. Her late entries add 8 000 kr to the pots (gear 2) and a plotter at
+// 7 000 kr (gear 5). Returns her, the assessor and the loss.
+pub fn with_late_paperwork() -> (TestClient, TestClient, LossId) {
+  (kari, kari_id, astrid) = after_the_storm()
+  catch_up_on_paperwork(kari)
+  (kari, copy astrid, record_the_storm(astrid, kari_id))
+}
+
+fn standing(reader: TestClient, id: LossId) -> Standing {
+  reader.send(Server.losses.one(id)).standing
+}
+
+fn question(reader: TestClient, id: LossId, lot: Int) -> Seen<Question> {
+  Seen.of(reader.send(Server.losses.one(id)).questions.get(lot) else panic("nothing to decide"))
+}
+
+fn answer(assessor: TestClient, id: LossId, lot: Int, is_accepted: Bool) {
+  assessor.send(Server.settling.rule(id, question(assessor, id, lot), is_accepted, ""))
+}
+
+test "what has been accepted stands until an assessor decides again" {
+  play(() => {
+    (kari, astrid, id) = with_late_paperwork()
+    expect standing(kari, id) == Standing { status: :open, agreed_total: 16_000, undecided: 2 }
+    answer(astrid, id, 2, true)
+    answer(astrid, id, 5, false)
+    expect standing(kari, id) == Standing { status: :open, agreed_total: 24_000, undecided: 0 }
+
+    // Her entries on the pots now agree with what was declared again.
+    kari.send(Server.entering.withdraw(4, "Wrong week"))
+    expect standing(kari, id) == Standing { status: :open, agreed_total: 24_000, undecided: 1 }
+    answer(astrid, id, 2, each(true, false))
+    expect standing(kari, id) == Standing { status: :open, agreed_total: 16_000, undecided: 0 }
+    expect kari.send(Server.losses.one(id)).report.declared_total == 16_000
+  })
+}
+
+test "accepting that gear wasn't aboard lowers the agreed total" {
+  play(() => {
+    (kari, kari_id, astrid) = after_the_storm()
+    kari.send(Server.entering.move_gear(load(2, 40, :aboard(1), :boathouse, "2027-03-02")))
+    id = record_the_storm(astrid, kari_id)
+    answer(astrid, id, 2, true)
+    expect standing(kari, id).agreed_total == 0
+  })
+}
+
+test "an assessor can't accept more than they saw" {
+  play(() => {
+    (kari, astrid, id) = with_late_paperwork()
+    (pots, plotter) = (question(astrid, id, 2), question(astrid, id, 5))
+    kari.send(
+      Server.entering.correct_gear(2, gear.Gear { ..samples.pots(), price: 5_000 }, "A zero")
+    )
+    kari.send(Server.entering.withdraw(5, "It was ashore"))
+    expect astrid.send(Server.settling.rule(id, pots, true, "")) fails e
+      and e.code == "changed_elsewhere"
+    expect astrid.send(Server.settling.rule(id, plotter, true, "")) fails e and e.kind is :invalid
+    expect standing(astrid, id).agreed_total == 16_000
+  })
+}
+
+test "of two assessors who decide at once, the second is stopped" {
+  play(() => {
+    (_, astrid, id) = with_late_paperwork()
+    (seen, assessors) = (question(astrid, id, 2), [astrid, invited("bjorn", :assessor).0])
+    simulate(only: [], () => {
+      replies =
+        tasks.map_index(2, i => assessors[i].post_call(Server.settling.rule(id, seen, i == 0, "")))
+      expect replies.count(reply => reply.status() == 200) == 1
+    })
+  })
+}
+
+test "a loss is closed once all is decided, and its agreed total then stays until it's reopened" {
+  play(() => {
+    (kari, astrid, id) = with_late_paperwork()
+    early = Server.settling.close(id, Seen.of(standing(astrid, id)))
+    expect astrid.send(early) fails e and e.message.contains("Decide on the late entries first")
+    for lot in [2, 5] { answer(astrid, id, lot, true) }
+    expect astrid.send(early) fails e and e.code == "changed_elsewhere"
+    astrid.send(Server.settling.close(id, Seen.of(standing(astrid, id))))
+
+    kari.send(Server.entering.withdraw(5, "It was ashore"))
+    expect standing(kari, id) == Standing { status: :closed, agreed_total: 31_000, undecided: 1 }
+    expect answer(astrid, id, 5, true) fails e and e.message.contains("closed. Reopen it first.")
+    expect astrid.send(Server.settling.drop(id, "No")) fails e and e.kind is :invalid
+    astrid.send(Server.settling.reopen(id, "The plotter was ashore"))
+    expect astrid.send(Server.settling.reopen(id, "Again")) fails e and e.kind is :invalid
+    answer(astrid, id, 5, true)
+    expect standing(kari, id) == Standing { status: :open, agreed_total: 24_000, undecided: 0 }
+  })
+}
+
+test "a skipper can't decide their own loss, even as an admin" {
+  play(() => {
+    (kari, _, id) = with_late_paperwork()
+    signed_in("admin").send(Server.people.set_role(id.skipper_id, each(:skipper, :admin)))
+    expect not kari.send(Server.losses.one(id)).may_decide
+    expect answer(kari, id, 2, true) fails e and e.kind is :forbidden
+    for call in [
+      Server.settling.close(id, Seen.of(standing(kari, id))),
+      Server.settling.drop(id, "Never mind"),
+      Server.settling.reopen(id, "Once more"),
+    ] {
+      expect kari.send(call) fails e and e.kind is :forbidden
+    }
+  })
+}
