@@ -97,6 +97,14 @@ h1 .mark { vertical-align: 0.3em; font-size: 0.9rem }
 .stamped .entry { flex: 1 1 20rem }
 .stamped .dates { flex: none; display: grid; justify-items: end; gap: 0.15rem; margin-inline-start: auto }
 
+/* Losses */
+.summary { display: block; max-width: 22rem; overflow: hidden; font-weight: normal; text-overflow: ellipsis; white-space: nowrap }
+.description, .said { white-space: pre-wrap; overflow-wrap: anywhere }
+.discussion ol { display: grid; gap: 1rem; padding: 0; list-style: none }
+.discussion li { display: flex; gap: 0.75rem; margin: 0 }
+.discussion li p { margin: 0.15rem 0 0 }
+.deed { color: var(--primary-text); font-weight: 550 }
+
 @media print {
-  .day-picker, button, .signed-in-as { display: none }
+  form, button, .signed-in-as { display: none }
 }

@@ -26,7 +26,8 @@ pub data FleetBoat {
 
 pub FleetBoat is fields.Fields
 
-pub data BoatDay { boat: Boat, skipper: Text, today: time.Date, report: Report? }
+// `recorded_as` is the number of the loss at that day and time, if one has been recorded.
+pub data BoatDay { boat: Boat, skipper: Text, report: Report?, recorded_as: Int?, may_record: Bool }
 
 // Every boat that has ever been entered, so that withdrawing one can't hide it.
 export query boats(staff: Staff, db: State) -> List<FleetBoat> {
@@ -75,11 +76,17 @@ export query boat_day(
   time_of_day: time.TimeOfDay?,
 ) -> BoatDay {
   entries = access.entries(db, user, skipper_id)
+  loss = day.map(it => loss_at(db, now, boat, it, time_of_day))
   BoatDay {
     boat: find_boat(entries, boat),
     skipper: account.name_of(db, skipper_id),
-    today: norway.day_of(now),
-    report: day.map(it => Report.of(entries, loss_at(db, now, boat, it, time_of_day))),
+    report: loss.map(it => Report.of(entries, it)),
+    recorded_as: if loss is some(picked) {
+      recorded_as(db, user, skipper_id, picked)
+    } else {
+      none
+    },
+    may_record: access.may_assess(user.id, user.role, skipper_id),
   }
 }
 

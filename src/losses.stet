@@ -54,7 +54,7 @@ pub data ShownLoss {
 export query list(user: User, db: State) -> List<ListedLoss> {
   access.cases(db, user).map(((skipper_id, number, _)) => {
     id = LossId { skipper_id, number }
-    loss = shown(user, db, id)
+    loss = read_loss(user, db, id)
     ListedLoss {
       id,
       day: loss.report.day,
@@ -67,9 +67,9 @@ export query list(user: User, db: State) -> List<ListedLoss> {
   })
 }
 
-export query one(user: User, db: State, id: LossId) -> ShownLoss { shown(user, db, id) }
+export query one(user: User, db: State, id: LossId) -> ShownLoss { read_loss(user, db, id) }
 
-pub fn shown(user: User, db: State, id: LossId) -> ShownLoss {
+pub fn read_loss(user: User, db: State, id: LossId) -> ShownLoss {
   case = access.case(db, user, id.skipper_id, id.number)
   entries = access.entries(db, user, id.skipper_id)
   steps = access.steps(db, user, id.skipper_id, id.number)

@@ -1,8 +1,10 @@
 import tasks
-import server/scenarios { TestClient, kill, move_clock, start }
+import test_tabs { css }
+import server/scenarios { TestClient, becomes_true, kill, move_clock, start }
 import ./account { joined }
 import ./entering { fit_out, load }
 import ./fleet { after_the_storm }
+import ./inventory { shown }
 import ./main { play }
 import ./people { invited }
 import ./samples { day }
@@ -65,5 +67,38 @@ test "a loss is between its skipper and the assessors" {
     expect ola.send(Server.losses.list()).is_empty()
     expect kari.send(Server.losses.one(id)).steps.map(step => copy step.author)
       == ["astrid", "kari"]
+  })
+}
+
+test "an assessor records a loss, and talks it over with the skipper" with test_tabs {
+  play(() => {
+    (kari, kari_id, astrid) = after_the_storm()
+    address: Text = "/boats/{kari_id}/1?day=2027-03-03&clock=14:30"
+    (office, wheelhouse) = (astrid.open_tab(address), kari.open_tab(address))
+    expect not wheelhouse.is_visible("Record as a loss")
+    wheelhouse.click("Losses")
+    expect wheelhouse.is_visible("No losses are recorded")
+
+    office.click("Record as a loss")
+    office.type("What happened", "Took a sea off Røst")
+    office.click("Record the loss")
+    expect office.has_text(css(".declared"), "before 14:30 on 3 Mar 2027")
+    office.type("Add a remark", "Is anything missing?")
+    office.click("Send")
+
+    expect becomes_true(15s, () => wheelhouse.is_visible("Havørn"))
+    expect shown(wheelhouse, "tbody td")[1..] == ["3 Mar 2027", "kari", "Open", "16 000 kr", "–"]
+    wheelhouse.click("Havørn")
+    wheelhouse.type("Add a remark", "Twenty more pots.")
+    wheelhouse.click("Send")
+    expect becomes_true(
+      15s,
+      () => shown(office, ".said") == ["Is anything missing?", "Twenty more pots."],
+    )
+    expect shown(office, ".discussion b") == ["astrid", "kari"]
+
+    office.visit(address)
+    office.click("Go to the recorded loss")
+    expect office.address() == "/losses/{kari_id}/1"
   })
 }

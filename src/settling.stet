@@ -52,7 +52,7 @@ export mutation reopen(staff: Staff, edit db: State, edit tx: Tx, id: LossId, re
 
 fn loss_to_decide(staff: Staff, db: State, tx: Tx, id: LossId) -> ShownLoss {
   access.check_assessor(tx, id.skipper_id)
-  losses.shown(User.of_staff(staff), db, id)
+  losses.read_loss(User.of_staff(staff), db, id)
 }
 
 fn decide(edit db: State, tx: Tx, id: LossId, standing: Standing, act: Act, note: Note) {

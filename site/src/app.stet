@@ -9,6 +9,8 @@ import ./account_screen
 import ./fleet_screens
 import ./gear_screen
 import ./logbook_screens
+import ./loss_screen
+import ./losses_screen
 import ./people_screen
 import ./reduction_screen
 import ./reset_screens

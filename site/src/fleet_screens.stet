@@ -7,6 +7,7 @@ import ../../share/gear { Day }
 import ../../share/words
 import ../../src/fleet { FleetBoat }
 import ./layout { Field, Shell }
+import ./record_form { RecordLoss }
 import ./report_parts { BoatName, Declared, DifferenceCard, LateEntries, PrintButton, Totals }
 
 view FleetScreen() at "/fleet" in Shell {
@@ -57,6 +58,7 @@ view BoatScreen(
   clock: time.TimeOfDay? = none,
 ) at "/boats/{skipper_id}/{number}" in Shell {
   live shown = await Server.fleet.boat_day(skipper_id, number, day, clock)
+  var is_recording = false
 
   // Asking first keeps a refusal in the form, where it would otherwise take the whole screen.
   fn pick(on_day: Day, at_time: time.TimeOfDay?) {
@@ -74,11 +76,20 @@ view BoatScreen(
       <h1><BoatName boat={@shown.boat}/></h1>
       <p>"Skipper {@shown.skipper} · " <a href="/logbook/{skipper_id}">"Read the logbook"</a></p>
     </hgroup>
-    if @shown.report is not none { <PrintButton/> }
+    if @shown.report is not none {
+      <div class="row">
+        <PrintButton/>
+        if @shown.recorded_as is some(loss) {
+          <a class="button primary" href="/losses/{skipper_id}/{loss}">"Go to the recorded loss"</a>
+        } else if @shown.may_record {
+          <button class="primary" on.click={@is_recording = true}>"Record as a loss"</button>
+        }
+      </div>
+    }
   </header>
   <form
     class="day-picker"
-    key="{day else @shown.today} {clock.map(it => words.clock(it)) else ""}"
+    key="{day.map(it => words.day(it)) else ""} {clock.map(it => words.clock(it)) else ""}"
     on.submit={await pick(form)}
   >
     <Field
@@ -104,6 +115,15 @@ view BoatScreen(
         <DifferenceCard difference={difference} day={report.day}/>
       }
     </LateEntries>
+    if @is_recording and day is some(picked) {
+      <RecordLoss
+        skipper_id={skipper_id}
+        boat={number}
+        day={picked}
+        report={report}
+        on.close={@is_recording = false}
+      />
+    }
   } else {
     <div class="empty">
       <Icon name={icons.calendar_search}/>

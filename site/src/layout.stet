@@ -38,6 +38,7 @@ pub view Shell(children: view()) in Layout {
         }
         <NavLink href="/gear" section="gear"><Icon name={icons.package}/>"My gear"</NavLink>
         <NavLink href="/logbook" section="logbook"><Icon name={icons.book_open}/>"Logbook"</NavLink>
+        <NavLink href="/losses" section="losses"><Icon name={icons.life_buoy}/>"Losses"</NavLink>
         <NavLink href="/reduction" section="reduction">
           <Icon name={icons.trending_down}/>"Reduction"
         </NavLink>

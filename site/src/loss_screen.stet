@@ -1,0 +1,88 @@
+// One recorded loss. Its skipper and the assessors see the same figures.
+import avatar { Avatar }
+import ../../share/words
+import ../../src/cases { Act }
+import ../../src/losses { LossId, ShownStep }
+import ./layout { Shell }
+import ./losses_screen { StatusBadge }
+import ./report_parts {
+  BoatName, Declared, DifferenceCard, LateEntries, PrintButton, Totals, sum_of,
+}
+
+view LossScreen(skipper_id: Text, number: Int) at "/losses/{skipper_id}/{number}" in Shell {
+  live loss = await Server.losses.one(LossId { skipper_id, number })
+  live id = LossId { skipper_id, number }
+  live report = @loss.report
+
+  <title>"{@loss.boat.name}, {words.day(@report.day)}"</title>
+  <header>
+    <hgroup>
+      <h1><BoatName boat={@loss.boat}/>" on {words.day(@report.day)}"</h1>
+      <p>
+        "Skipper {@loss.skipper} · Recorded by {@loss.assessor}, {words.day(@loss.recorded.date)} · "
+        <a href="/logbook/{skipper_id}">"Read the logbook"</a>
+      </p>
+    </hgroup>
+    <div class="row"><StatusBadge standing={@loss.standing}/><PrintButton/></div>
+  </header>
+  <p class="description">{@loss.description}</p>
+  <Totals report={@report}/>
+  <Declared report={@report} boat={@loss.boat}/>
+  <LateEntries report={@report}>
+    for difference in @report.differences {
+      <DifferenceCard difference={difference} day={@report.day}/>
+    }
+  </LateEntries>
+  <Discussion id={@id} steps={@loss.steps}/>
+}
+
+view Discussion(id: LossId, steps: List<ShownStep>) {
+  <section class="discussion">
+    <h2>"Discussion"</h2>
+    <ol>
+      for i, step in steps key i { <StepRow step={step}/> }
+    </ol>
+    <form
+      key={1}
+      on.submit={
+        await Server.losses.remark(id, form)
+        form.reset()
+      }
+    >
+      <label>
+        "Add a remark"
+        <textarea name="text" required></textarea>
+      </label>
+      <div class="row">
+        <button>"Send"</button>
+        <small class="muted">
+          "The skipper and the assessors can read it, and it can't be taken back."
+        </small>
+      </div>
+    </form>
+  </section>
+}
+
+view StepRow(step: ShownStep) {
+  <li>
+    <Avatar name={step.author}/>
+    <div>
+      <b>{step.author}</b>
+      <small class="muted">" {step.made.text()}"</small>
+      if deed(step.act) is some(done) { <p class="deed">{done}</p> }
+      if not step.text.is_blank() { <p class="said">{step.text}</p> }
+    </div>
+  </li>
+}
+
+fn deed(act: Act) -> Text? {
+  match act {
+    :remark => none
+    :rule(ruling) if ruling.is_accepted =>
+      "Accepted the late entries on {ruling.name}: {sum_of(ruling.line)}"
+    :rule(ruling) => "Kept {ruling.name} as declared"
+    :close(total) => "Closed the loss at {words.kroner(total)}"
+    :drop => "Dropped the loss"
+    :reopen => "Reopened the loss"
+  }
+}

@@ -1,0 +1,81 @@
+// The recorded losses. A skipper's list has only their own.
+import icons { Icon }
+import extra/data_table { DataTable }
+import ../../share/words
+import ../../src/account
+import ../../src/losses { ListedLoss, Standing }
+import ./layout { Shell }
+
+view LossesScreen() at "/losses" in Shell {
+  live recorded = await Server.losses.list()
+  live is_staff = await Server.account.is_staff()
+
+  <title>"Losses"</title>
+  <header>
+    <h1>"Losses"</h1>
+    if @is_staff { <a class="button primary" href="/fleet">"Pick a boat"</a> }
+  </header>
+  if @recorded.is_empty() {
+    <div class="empty">
+      <Icon name={icons.life_buoy}/>
+      <h2>"No losses are recorded"</h2>
+      <p>
+        if @is_staff {
+          "To record one, pick the boat and rebuild its day."
+        } else {
+          "If you have a loss, tell the mutual's assessor. You'll then both see the same report here."
+        }
+      </p>
+    </div>
+  } else {
+    <LossTable recorded={@recorded}/>
+  }
+}
+
+view LossTable(recorded: List<ListedLoss>) {
+  live columns = [
+    data_table.column("boat", "Boat", cell_class: "wrap", also_shows: ["description"]),
+    data_table.column("day", "Day"),
+    data_table.column("skipper", "Skipper"),
+    data_table.column("standing.status", "Status", filter: true),
+    data_table.column("declared_total", "Declared"),
+    data_table.column("standing.agreed_total", "Agreed"),
+  ]
+  live table = data_table.table(
+    recorded,
+    loss => "{loss.id.skipper_id}/{loss.id.number}",
+    @columns,
+    default_sort: "-day",
+  )
+
+  <DataTable table={@table} label="Losses">
+    view cell(loss, field) {
+      match field {
+        "boat" => {
+          <a class="row-link" href="/losses/{loss.id.skipper_id}/{loss.id.number}">{loss.boat}</a>
+          <small class="muted summary">{loss.description}</small>
+        }
+        "day" => "{words.day(loss.day)}"
+        "skipper" => "{loss.skipper}"
+        "standing.status" => <StatusBadge standing={loss.standing}/>
+        "declared_total" => "{words.kroner(loss.declared_total)}"
+        else => if loss.standing.status is :closed {
+          "{words.kroner(loss.standing.agreed_total)}"
+        } else {
+          "–"
+        }
+      }
+    }
+  </DataTable>
+}
+
+pub view StatusBadge(standing: Standing) {
+  <span
+    class="badge"
+    class.warning={standing.status is :open}
+    class.success={standing.status is :closed}
+  >
+    {standing.status.label}
+    if standing.status is :open and standing.undecided > 0 { ", {standing.undecided} to discuss" }
+  </span>
+}
