@@ -100,6 +100,10 @@ h1 .mark { vertical-align: 0.3em; font-size: 0.9rem }
 /* Losses */
 .summary { display: block; max-width: 22rem; overflow: hidden; font-weight: normal; text-overflow: ellipsis; white-space: nowrap }
 .description, .said { white-space: pre-wrap; overflow-wrap: anywhere }
+.totals .agreed h2 { color: var(--success-text) }
+.answer { display: flex; flex-wrap: wrap; align-items: center; justify-content: space-between; gap: 0.75rem; padding-top: 0.75rem; border-top: 1px solid var(--border) }
+.answer form { max-width: none; margin: 0 }
+.verdict { display: grid; margin: 0 }
 .discussion ol { display: grid; gap: 1rem; padding: 0; list-style: none }
 .discussion li { display: flex; gap: 0.75rem; margin: 0 }
 .discussion li p { margin: 0.15rem 0 0 }

@@ -1,8 +1,10 @@
 import tasks
-import server/scenarios { TestClient }
+import test_tabs { css }
+import server/scenarios { TestClient, becomes_true }
 import ./account { signed_in }
 import ./entering { load }
 import ./fleet { after_the_storm }
+import ./inventory { shown }
 import ./losses { record_the_storm }
 import ./main { play }
 import ./people { invited }
@@ -117,6 +119,71 @@ test "a skipper can't decide their own loss, even as an admin" {
       Server.settling.reopen(id, "Once more"),
     ] {
       expect kari.send(call) fails e and e.kind is :forbidden
+    }
+  })
+}
+
+// ## Through the page
+
+test "an assessor accepts one lot, declines another and closes, as the skipper watches"
+    with test_tabs {
+  play(() => {
+    (kari, astrid, id) = with_late_paperwork()
+    (office, wheelhouse) = (astrid.open_tab("/losses"), kari.open_tab("/losses/{id.skipper_id}/1"))
+    expect office.is_visible("Open, 2 to discuss")
+    office.click("Havørn")
+    office.click("Close at 16\u{a0}000\u{a0}kr")
+    expect office.has_text(css("body"), "Decide on the late entries first")
+    office.type("Reason for Crab pots", "The harbour saw them loaded")
+    office.press_in("Reason for Crab pots", "enter")
+    expect shown(office, ".verdict") == ["Not decided yet", "Not decided yet"]
+    office.click("Accept: Crab pots")
+    office.click("Keep as declared: Plotter")
+    office.click("Close at 24\u{a0}000\u{a0}kr")
+    expect office.count(css(".answer button")) == 0
+
+    expect becomes_true(15s, () => wheelhouse.is_visible("Closed"))
+    expect shown(wheelhouse, ".amount") == ["16 000 kr", "31 000 kr", "24 000 kr"]
+    expect shown(wheelhouse, ".verdict") == ["Accepted", "Kept as declared"]
+    expect shown(wheelhouse, ".said") == ["The harbour saw them loaded"]
+    expect shown(wheelhouse, ".deed") == [
+      "Accepted the late entries on Crab pots: 60 × 500 kr × 80% = 24 000 kr",
+      "Kept Plotter as declared",
+      "Closed the loss at 24 000 kr",
+    ]
+    expect not wheelhouse.is_visible("Reopen")
+    wheelhouse.click("Losses")
+    expect shown(wheelhouse, "tbody td")[3..] == ["Closed", "16 000 kr", "24 000 kr"]
+  })
+}
+
+test "Accept is stopped once if the skipper has just changed the entries" with test_tabs {
+  play(() => {
+    (kari, astrid, id) = with_late_paperwork()
+    answer(astrid, id, 2, true)
+    tab = astrid.open_tab("/losses/{id.skipper_id}/1")
+    kari.send(
+      Server.entering.correct_gear(2, gear.Gear { ..samples.pots(), price: 600 }, "Receipt")
+    )
+    expect becomes_true(15s, () => tab.is_visible("Changed since it was decided"))
+    expect shown(tab, ".verdict small")[0].ends_with("60 × 500 kr × 80% = 24 000 kr")
+    tab.click("Accept: Crab pots")
+    expect shown(tab, ".agreed .amount") == ["24 000 kr"]
+      and tab.has_text(css("body"), "has changed since")
+    tab.click("Accept: Crab pots")
+    expect shown(tab, ".agreed .amount") == ["28 800 kr"]
+  })
+}
+
+test "a loss that was recorded by mistake is dropped, and can be reopened" with test_tabs {
+  play(() => {
+    (_, astrid, id) = with_late_paperwork()
+    tab = astrid.open_tab("/losses/{id.skipper_id}/1")
+    for (verb, status, totals) in [("Drop", "Dropped", 2), ("Reopen", "Open, 2 to discuss", 3)] {
+      tab.click(verb)
+      tab.type("Why", "My mistake")
+      tab.click("{verb} the loss")
+      expect tab.is_visible(status) and tab.count(css(".amount")) == totals
     }
   })
 }

@@ -3,6 +3,7 @@ import avatar { Avatar }
 import ../../share/words
 import ../../src/cases { Act }
 import ../../src/losses { LossId, ShownStep }
+import ./decision_parts { AgreedTotal, Answer, CaseButtons }
 import ./layout { Shell }
 import ./losses_screen { StatusBadge }
 import ./report_parts {
@@ -23,14 +24,28 @@ view LossScreen(skipper_id: Text, number: Int) at "/losses/{skipper_id}/{number}
         <a href="/logbook/{skipper_id}">"Read the logbook"</a>
       </p>
     </hgroup>
-    <div class="row"><StatusBadge standing={@loss.standing}/><PrintButton/></div>
+    <div class="row">
+      <StatusBadge standing={@loss.standing}/>
+      <PrintButton/>
+      if @loss.may_decide { <CaseButtons id={@id} standing={@loss.standing}/> }
+    </div>
   </header>
   <p class="description">{@loss.description}</p>
-  <Totals report={@report}/>
+  <Totals report={@report}>
+    if @loss.standing.status is not :dropped { <AgreedTotal standing={@loss.standing}/> }
+  </Totals>
   <Declared report={@report} boat={@loss.boat}/>
   <LateEntries report={@report}>
     for difference in @report.differences {
-      <DifferenceCard difference={difference} day={@report.day}/>
+      <DifferenceCard difference={difference} day={@report.day}>
+        if @loss.questions.get(difference.gear) is some(question) {
+          <Answer
+            id={@id}
+            question={question}
+            may_answer={@loss.may_decide and @loss.standing.status is :open}
+          />
+        }
+      </DifferenceCard>
     }
   </LateEntries>
   <Discussion id={@id} steps={@loss.steps}/>

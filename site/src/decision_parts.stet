@@ -1,0 +1,113 @@
+// What has been decided about a loss, and the assessor's buttons for deciding it.
+import calls
+import icons { Icon }
+import ../../share/words
+import ../../src/losses { LossId, Question, Standing }
+import ../../src/settling
+import ./layout { Field }
+import ./parts { FormButtons, FormDialog }
+import ./report_parts { sum_of }
+
+pub view AgreedTotal(standing: Standing) {
+  <div class="card agreed">
+    <h2>
+      <Icon name={icons.handshake}/>
+      if standing.status is :closed { "Agreed" } else { "Agreed so far" }
+    </h2>
+    <p class="amount">{words.kroner(standing.agreed_total)}</p>
+    <p class="muted">"What was declared, with the late entries that an assessor has accepted."</p>
+  </div>
+}
+
+pub view Answer(id: LossId, question: Question, may_answer: Bool) {
+  live decision = calls.deciding_on(question)
+
+  <div class="answer">
+    <Verdict question={question}/>
+    if may_answer {
+      <form
+        class="row"
+        on.submit={
+          await Server.settling.rule(id, @decision.seen, form)
+          form.reset()
+        }
+      >
+        // Enter presses a form's first button, and typing a reason mustn't decide anything.
+        <button hidden disabled aria-label="No decision"></button>
+        <div>
+          <input name="note" aria-label="Reason for {question.name}" placeholder="Reason, if any"/>
+        </div>
+        for is_accepted in [false, true] key "{is_accepted}" {
+          label = if is_accepted { "Accept" } else { "Keep as declared" }
+          <button
+            name="is_accepted"
+            value="{is_accepted}"
+            aria-label="{label}: {question.name}"
+            disabled={question.is_decided and question.ruling?.is_accepted == is_accepted}
+          >
+            {label}
+          </button>
+        }
+      </form>
+    }
+  </div>
+}
+
+view Verdict(question: Question) {
+  <p class="verdict">
+    match question.ruling {
+      none => <span class="status warning">"Not decided yet"</span>
+      some(ruling) if not question.is_decided => {
+        <span class="status warning">"Changed since it was decided"</span>
+        if ruling.is_accepted {
+          <small class="muted">
+            "Until it's decided again, this stands: {sum_of(ruling.line)}"
+          </small>
+        }
+      }
+      some(ruling) if ruling.is_accepted => <span class="status success">"Accepted"</span>
+      some(_) => <span class="status">"Kept as declared"</span>
+    }
+  </p>
+}
+
+table Turn | verb: Str | explanation: Str {
+  drop     | "Drop"    | "Drop a loss that shouldn't have been recorded, such as one with the wrong day. It stays on file."
+  reopen   | "Reopen"  | "The late entries can then be decided again. The declared total stays as it is."
+}
+
+pub view CaseButtons(id: LossId, standing: Standing) {
+  live decision = calls.deciding_on(standing)
+  var turn: Turn? = none
+
+  if standing.status is :open {
+    <button class="ghost" on.click={@turn = :drop}>"Drop"</button>
+    <button class="primary" on.click={await Server.settling.close(id, @decision.seen)}>
+      "Close at {words.kroner(standing.agreed_total)}"
+    </button>
+  } else {
+    <button on.click={@turn = :reopen}>"Reopen"</button>
+  }
+  if @turn is some(chosen) {
+    <TurnForm id={id} turn={chosen} on.close={@turn = none}/>
+  }
+}
+
+view TurnForm(id: LossId, turn: Turn, on.close) {
+  <FormDialog title="{turn.verb} this loss?" on.close={on.close()}>
+    <form
+      on.submit={
+        match turn {
+          :drop => await Server.settling.drop(id, form)
+          :reopen => await Server.settling.reopen(id, form)
+        }
+
+        on.close()
+      }
+    >
+      <p>{turn.explanation}</p>
+      <Field label="Why" name="reason" required autofocus/>
+      <FormButtons on.cancel={on.close()}>"{turn.verb} the loss"</FormButtons>
+    </form>
+  </FormDialog>
+}
