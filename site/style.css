@@ -4,10 +4,22 @@
 @palette { color: #14568c; gray: cool }
 
 /* The frame */
+:root { --deep: #0c2a45; --font-size: 15px }
+.shell > header.dark, .shell > header.dark nav { background: var(--deep) }
+.shell > header.dark nav a { color: #c5d6e6 }
+.shell > header.dark nav a[aria-current] { background: #ffffff1f; color: #fff }
+.shell > header.dark nav a[aria-current] svg { color: #fba55c }
+.refusal { display: grid; justify-items: center; gap: 1rem; padding: 4rem 1rem; text-align: center }
 .signed-in-as { flex-wrap: nowrap; justify-content: space-between }
 .signed-in-as a { display: flex; align-items: center; gap: 0.5rem; min-width: 0; color: inherit; text-decoration: none }
 
 /* Signing in */
+.welcome { display: grid; grid-template-columns: repeat(auto-fit, minmax(min(20rem, 100%), 1fr)); place-content: center; align-items: center; gap: 1.5rem; max-width: 58rem; min-height: 100dvh; margin-inline: auto; padding: 1rem }
+.introduction { display: grid; gap: 0.75rem; padding: clamp(1.5rem, 5vw, 3rem); border-radius: 1rem; background: linear-gradient(165deg, var(--deep), #14568c) }
+.introduction > svg { width: 2.5rem; height: 2.5rem; color: #fba55c }
+.introduction > * { margin: 0 }
+.introduction ul { display: grid; gap: 0.6rem; padding: 1rem 0 0; list-style: none }
+.introduction li { display: flex; align-items: center; gap: 0.75rem; margin: 0 }
 .sign-in { width: 100%; max-width: 24rem; margin-inline: auto }
 .signed-out { visibility: hidden }
 .sign-in-again { width: 26rem; border: 0; background: none; box-shadow: none }
@@ -17,6 +29,7 @@
 fieldset[name=code] { display: contents }
 
 /* Forms */
+.short-form { max-width: 32rem }
 .form-dialog { width: 38rem }
 .fields { display: grid; grid-template-columns: repeat(auto-fit, minmax(9.5rem, 1fr)); gap: 1rem; align-items: start }
 
@@ -39,6 +52,7 @@ fieldset[name=code] { display: contents }
 /* Boats and gear */
 .stores { display: grid; grid-template-columns: repeat(auto-fit, minmax(min(17rem, 100%), 1fr)); gap: 1rem }
 .store { display: flex; flex-direction: column; gap: 0.6rem }
+.store > * { margin-block: 0 }
 .store header { display: flex; align-items: center; gap: 0.5rem }
 .store header svg { color: var(--primary-text) }
 .store h2 { margin: 0; font-size: 1.05rem; overflow-wrap: anywhere }
@@ -47,8 +61,9 @@ fieldset[name=code] { display: contents }
 .gear-name { display: inline-flex; align-items: center; gap: 0.6rem }
 .gear-name small { display: block; font-weight: normal }
 .holdings { display: inline-flex; flex-wrap: wrap; gap: 0.3rem }
-.load li { justify-content: space-between }
-.load .how-many { flex: none; display: grid; grid-template-columns: 5rem 5.5rem; gap: 0.5rem; margin-inline-start: auto }
+.load li { flex-wrap: nowrap; align-items: center; justify-content: space-between }
+.load .how-many { flex: none; display: grid; grid-template-columns: 4.25rem 4.75rem; gap: 0.5rem; margin-inline-start: auto }
+.load button { padding-inline: 0.25rem }
 .load .field-error { grid-column: 1 / -1; order: 1 }
 
 /* A registration mark is painted white on black, as it is on the bow. */
@@ -74,6 +89,7 @@ fieldset[name=code] { display: contents }
 :root { --late: light-dark(#a15c07, #f5b83d); --late-ground: light-dark(#fffaf0, #2a2214) }
 h1 .mark { vertical-align: 0.3em; font-size: 0.9rem }
 .day-picker { display: flex; flex-flow: row wrap; align-items: end; gap: 0.75rem; max-width: none }
+.day-picker button { align-self: end }
 .day-picker .form-error { flex-basis: 100% }
 .totals { display: grid; grid-template-columns: repeat(auto-fit, minmax(min(15rem, 100%), 1fr)); gap: 1rem }
 .totals .card { display: flex; flex-direction: column; gap: 0.35rem }
@@ -84,7 +100,7 @@ h1 .mark { vertical-align: 0.3em; font-size: 0.9rem }
 .totals .declared h2 { color: var(--primary-text) }
 .totals .with-late, .difference { border: 1px dashed var(--late); background: var(--late-ground) }
 .totals .with-late h2, .late .stamp, .change { color: var(--late) }
-.manifest .legend { display: flex; flex-wrap: wrap; gap: 0.25rem 1.5rem; margin-top: 0.5rem }
+.manifest .legend { display: flex; flex-wrap: wrap; gap: 0.25rem 1.5rem; margin-block: 0.5rem 1.25rem }
 .sum { display: flex; justify-content: space-between; max-width: none; font-size: 1.1rem; font-weight: 550 }
 .difference { display: grid; gap: 0.75rem; break-inside: avoid }
 .difference > * { margin: 0 }
@@ -93,22 +109,25 @@ h1 .mark { vertical-align: 0.3em; font-size: 0.9rem }
 .difference dl { display: flex; flex-wrap: wrap; gap: 0.5rem 3rem; font-variant-numeric: tabular-nums }
 .difference dt { color: var(--muted-foreground); font-size: 0.85rem }
 .difference dd { margin: 0 }
-.stamped li { flex-wrap: wrap; align-items: start }
+.stamped li { flex-wrap: wrap; row-gap: 0; align-items: start }
 .stamped .entry { flex: 1 1 20rem }
 .stamped .dates { flex: none; display: grid; justify-items: end; gap: 0.15rem; margin-inline-start: auto }
 
 /* Losses */
 .summary { display: block; max-width: 22rem; overflow: hidden; font-weight: normal; text-overflow: ellipsis; white-space: nowrap }
 .description, .said { white-space: pre-wrap; overflow-wrap: anywhere }
-.totals .agreed h2 { color: var(--success-text) }
+.totals .agreed h2 { color: light-dark(#15713d, #5fd692) }
 .answer { display: flex; flex-wrap: wrap; align-items: center; justify-content: space-between; gap: 0.75rem; padding-top: 0.75rem; border-top: 1px solid var(--border) }
-.answer form { max-width: none; margin: 0 }
+.answer form { flex: 0 1 34rem; flex-wrap: wrap; justify-content: end; margin: 0 }
+.answer form > div { flex: 1 1 14rem }
 .verdict { display: grid; margin: 0 }
-.discussion ol { display: grid; gap: 1rem; padding: 0; list-style: none }
+.discussion ol { display: grid; gap: 1rem; margin-block: 1rem 1.5rem; padding: 0; list-style: none }
 .discussion li { display: flex; gap: 0.75rem; margin: 0 }
 .discussion li p { margin: 0.15rem 0 0 }
 .deed { color: var(--primary-text); font-weight: 550 }
 
 @media print {
-  form, button, .signed-in-as { display: none }
+  form, header button, .button, .shell > header { display: none }
+  .totals { grid-template-columns: none; grid-auto-flow: column; grid-auto-columns: 1fr }
+  .totals .amount { font-size: 1.5rem }
 }

@@ -52,7 +52,8 @@ test "the assessor picks a boat and a day, and sees the late entries apart" with
       "1 × 10 000 kr × 70% = 7 000 kr",
     ]
     expect shown(tab, ".difference .entry-number") == ["4", "6", "5"]
-    expect shown(tab, ".difference .dates small")[0] == "1 day after the loss, about 2 Mar 2027"
+    expect shown(tab, ".difference .dates small")[0] == "1 day after the loss"
+    expect shown(tab, ".difference .entry small")[0] == "Happened 2 Mar 2027"
     tab.click("Everything entered since (4)")
     expect shown(tab, ".all-late .entry-number") == ["4", "5", "6", "7"]
   })

@@ -12,7 +12,7 @@ view AccountScreen() at "/account" in Shell {
     if @is_staff { <a class="button" href="/people">"People"</a> }
   </header>
   <form
-    class="card"
+    class="card short-form"
     on.submit={
       @is_changed = false
       await Server.account.change_password(form)

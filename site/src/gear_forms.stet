@@ -85,7 +85,7 @@ pub view GearFields(listed: Gear?, stores: List<Store>, today: time.Date) {
   </div>
   <div class="fields">
     <label>
-      "Where it is"
+      if listed is none { "Where it is" } else { "Where it was when listed" }
       <select name="place" value="{listed?.place else Place.boathouse}">
         <StoreOptions stores={stores}/>
       </select>

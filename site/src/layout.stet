@@ -30,7 +30,7 @@ pub view Shell(children: view()) in Layout {
   task live { await Server.follow_changes() }
 
   <div class="shell side">
-    <header>
+    <header class="dark">
       <a class="brand" href="/"><Icon name={icons.anchor}/>"Gear Aboard"</a>
       <nav>
         if @is_staff {

@@ -11,7 +11,7 @@ pub view KindIcon(kind: Kind) {
       :nets => <Icon name={icons.grid_3x3}/>
       :pots => <Icon name={icons.box}/>
       :electronics => <Icon name={icons.radar}/>
-      :other => <Icon name={icons.life_buoy}/>
+      :other => <Icon name={icons.wrench}/>
     }
   </span>
 }
@@ -48,7 +48,7 @@ pub view KindBar(shares: List<Share>) {
   </ul>
 }
 
-pub view EntryText(line: Wording) {
+pub view EntryText(line: Wording, children: view()) {
   <div class="entry" class.corrected={line.corrected_by is not none}>
     <span class="entry-number">"{line.number}"</span>
     <div>
@@ -57,6 +57,7 @@ pub view EntryText(line: Wording) {
         <span class="badge warning">"Replaces entry {number}"</span>
       }
       if line.corrected_by is some(number) { <span class="badge">"See entry {number}"</span> }
+      children()
       if not line.details.is_empty() { <small>{line.details}</small> }
       if not line.note.is_blank() { <q>{line.note}</q> }
     </div>

@@ -15,7 +15,7 @@ view PeopleScreen() at "/people" in Shell {
   </ul>
   <h2>"Invite someone"</h2>
   <form
-    class="card"
+    class="card short-form"
     on.submit={
       await Server.people.invite(form)
       form.reset()

@@ -91,7 +91,11 @@ view Lines(lines: List<Line>) {
     data_table.column("percent", "Left"),
     data_table.column("value", "Value"),
   ]
-  live table = data_table.table(lines, line => "{line.gear}", @columns, is_paged: false)
+
+  // The page is as long as it can be, so that a printed report has every line.
+  var query = data_table.Query { page_size: data_table.max_server_page_size }
+  live table =
+    data_table.table(lines, line => "{line.gear}", @columns, @query, on.query: @query = value)
 
   <data_table.Table table={@table} label="Declared gear">
     view cell(line, field) {
@@ -106,6 +110,7 @@ view Lines(lines: List<Line>) {
       }
     }
   </data_table.Table>
+  if @table.page_count > 1 { <data_table.Footer table={@table}/> }
 }
 
 // `children` are the cards for the gear that the late entries change.
@@ -159,23 +164,18 @@ view StampedEntries(lines: List<Wording>, day: time.Date) {
   <ul class="list stamped">
     for line in lines {
       <li>
-        <EntryText line={line}/>
+        <EntryText line={line}>
+          if line.day is some(told) { <small>"Happened {words.day(told)}"</small> }
+        </EntryText>
         <div class="dates">
           <span class="stamp">"Entered {line.made.text()}"</span>
-          <small>{dates_of(line, day)}</small>
+          <small>{lateness(time.days_between(day, line.made.date))}</small>
         </div>
       </li>
     }
   </ul>
 }
 
-fn dates_of(line: Wording, loss_day: time.Date) -> Text {
-  days = time.days_between(loss_day, line.made.date)
-  lateness: Text = if days > 0 {
-    "{days.with_noun("day", "days")} after the loss"
-  } else {
-    "On the day of the loss"
-  }
-
-  if line.day is some(day) { "{lateness}, about {words.day(day)}" } else { lateness }
+fn lateness(days: Int) -> Text {
+  if days > 0 { "{days.with_noun("day", "days")} after the loss" } else { "On the day of the loss" }
 }
