@@ -1,8 +1,9 @@
-import calls { Seen }
+import calls { ExportCall, Seen }
 import server/access_test { Customer }
+import server/request_search
 import server/scenarios { TestClient, anonymous }
 import server/two_worlds
-import ../share/gear { Gear, Move }
+import ../share/gear { Gear, Move, Remark }
 import ./account { joined, signed_in }
 import ./fleet
 import ./losses { LossId }
@@ -36,6 +37,30 @@ test "only staff can tell what a member's email address is" with scenarios {
       () => admin.post_call(Server.people.invite("Ann", "amy@example.com", :skipper)),
     )
   })
+}
+
+test "a skipper can't tell that another has a register or a loss" with scenarios {
+  set_time_limit(5m)
+  two_worlds.run(play, worlds => {
+    ((kari, kari_id), (ola, ola_id), admin) = (invited("kari"), invited("ola"), signed_in("admin"))
+    _ = worlds.secretly(owner: kari, outsiders: [ola, anonymous()], () => {
+      fit_out(kari)
+      id = LossId { skipper_id: kari_id, number: admin.send(recording(kari_id, "Storm")) }
+      kari.post_call(Server.losses.remark(id, "All gone"))
+    })
+
+    // These calls need arguments that agree with one another, so the test can't make them up.
+    keep_a_register(ola, "ola")
+    _ = admin.send(recording(ola_id, "Gale"))
+    for skipper_id in [kari_id, ola_id] {
+      _ = ola.post_call(Server.fleet.boat_day(skipper_id, 1, day("2027-02-14"), none))
+    }
+  })
+}
+
+test "no request breaks a rule or panics" (seed: request_search.Seed) with scenarios {
+  set_time_limit(5m)
+  request_search.run(play, seed, set_up_users)
 }
 
 // List what a lower role may use after `except`, so that a route that's added later is refused too.
@@ -75,10 +100,13 @@ fn keep_a_register(skipper: TestClient, name: Str) {
   skipper.send(Server.entering.withdraw(spare, "{name} listed them twice"))
 }
 
+fn recording(skipper_id: Text, description: Remark) -> ExportCall<Int> {
+  Server.losses.record(skipper_id, 1, day("2027-02-14"), none, description)
+}
+
 fn discuss_a_loss(skipper: TestClient, skipper_id: Text, assessor: TestClient, name: Str) {
   _ = skipper.send(Server.fleet.boat_day(skipper_id, 1, day("2027-02-14"), none))
-  recording = Server.losses.record(skipper_id, 1, day("2027-02-14"), none, "{name}'s storm")
-  id = LossId { skipper_id, number: assessor.send(recording) }
+  id = LossId { skipper_id, number: assessor.send(recording(skipper_id, "{name}'s storm")) }
   skipper.send(Server.losses.remark(id, "{name} was late with the paperwork"))
   question = skipper.send(Server.losses.one(id)).questions.get(2) else panic("the pots were late")
   assessor.send(Server.settling.rule(id, Seen.of(question), true, "{name} has a receipt"))

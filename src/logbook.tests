@@ -1,6 +1,6 @@
 import test_tabs { css }
 import server/scenarios { move_clock, wait }
-import ./account { joined }
+import ./account { joined, signed_in }
 import ./entering { fit_out, load }
 import ./inventory { shown }
 import ./main { play }
@@ -98,5 +98,14 @@ test "a form that was left open can't undo a correction from another device" wit
     wait(10s)
     tab.click("Add the correction")
     expect tab.is_visible("Entry 4 has already corrected this one. Look at that first.")
+  })
+}
+
+test "an assessor who is made a skipper again reads no more" {
+  play(() => {
+    ((_, kari_id), (astrid, astrid_id)) = (invited("kari"), invited("astrid", :assessor))
+    _ = astrid.send(Server.logbook.of_skipper(kari_id))
+    signed_in("admin").send(Server.people.set_role(astrid_id, :skipper))
+    expect astrid.send(Server.logbook.of_skipper(kari_id)) fails e and e.kind is :not_found
   })
 }
