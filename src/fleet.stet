@@ -6,6 +6,7 @@ import server/backend { Now, Staff, User }
 import ../share/gear { Boat, Day }
 import ./access
 import ./account
+import ./cases
 import ./norway
 import ./rebuild { Loss }
 import ./register { Entry }
@@ -26,7 +27,7 @@ pub data FleetBoat {
 
 pub FleetBoat is fields.Fields
 
-// `recorded_as` is the number of the loss at that day and time, if one has been recorded.
+// `recorded_as` is the number of the loss on that day, if one has been recorded.
 pub data BoatDay { boat: Boat, skipper: Text, report: Report?, recorded_as: Int?, may_record: Bool }
 
 // Every boat that has ever been entered, so that withdrawing one can't hide it.
@@ -113,11 +114,13 @@ pub fn loss_at(
   Loss { boat, day, time_of_day, cutoff, rates }
 }
 
-// Returns the number under which this loss has been recorded, if it has.
+// Returns the number under which a loss on that boat and day has been recorded. One that was
+// dropped doesn't count, so that it can be recorded again with the right time.
 pub fn recorded_as(db: State, user: User, skipper_id: Str, loss: Loss) -> Int? {
-  access.cases(db, user)
-    .first_where(((owner_id, _, case)) => {
-      owner_id == skipper_id and case.loss.boat == loss.boat and case.loss.cutoff == loss.cutoff
-    })
-    .map(found => found.1)
+  for (owner_id, number, case) in access.cases(db, user) {
+    if (owner_id, case.loss.boat, case.loss.day) != (skipper_id, loss.boat, loss.day) { continue }
+    if cases.status(access.steps(db, user, skipper_id, number)) is not :dropped { return number }
+  }
+
+  none
 }

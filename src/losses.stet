@@ -128,7 +128,7 @@ export mutation record(
   _ = fleet.find_boat(entries, boat)
   loss = Loss { ..fleet.loss_at(db, tx.now, boat, day, time_of_day), last_entry: entries.size }
   if fleet.recorded_as(db, user, skipper_id, loss) is not none {
-    fail calls.invalid("That loss has already been recorded.")
+    fail calls.invalid("A loss on that day has already been recorded for this boat.")
   }
 
   number = db.losses.count_under(skipper_id) + 1

@@ -4,6 +4,7 @@ import server/backend { Staff, Tx, User }
 import ../share/gear { Note, Reason }
 import ./access
 import ./cases { Act, Ruling }
+import ./fleet
 import ./losses { LossId, Question, ShownLoss, Standing }
 import ./state { State }
 
@@ -47,7 +48,14 @@ export mutation drop(staff: Staff, edit db: State, edit tx: Tx, id: LossId, reas
 }
 
 export mutation reopen(staff: Staff, edit db: State, edit tx: Tx, id: LossId, reason: Reason) {
-  decide(edit db, tx, id, loss_to_decide(staff, db, tx, id).standing, :reopen, reason)
+  standing = loss_to_decide(staff, db, tx, id).standing
+  user = User.of_staff(staff)
+  loss = access.case(db, user, id.skipper_id, id.number).loss
+  if fleet.recorded_as(db, user, id.skipper_id, loss) is some(number) and number != id.number {
+    fail calls.invalid("This day's loss has since been recorded again. Drop that one first.")
+  }
+
+  decide(edit db, tx, id, standing, :reopen, reason)
 }
 
 fn loss_to_decide(staff: Staff, db: State, tx: Tx, id: LossId) -> ShownLoss {

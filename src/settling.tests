@@ -1,5 +1,6 @@
 import tasks
 import test_tabs { css }
+import time
 import server/scenarios { TestClient, becomes_true }
 import ./account { signed_in }
 import ./entering { load }
@@ -120,6 +121,24 @@ test "a skipper can't decide their own loss, even as an admin" {
     ] {
       expect kari.send(call) fails e and e.kind is :forbidden
     }
+  })
+}
+
+test "a boat has one loss a day, unless that has been dropped" {
+  play(() => {
+    (_, astrid, id) = with_late_paperwork()
+    at_noon = Server.losses.record(
+      id.skipper_id,
+      1,
+      samples.day("2027-03-03"),
+      time.TimeOfDay.parse("12:00"),
+      "Storm",
+    )
+    expect astrid.send(at_noon) fails e and e.message.contains("already been recorded")
+    astrid.send(Server.settling.drop(id, "We know the time now"))
+    expect astrid.send(at_noon) == 2
+    expect astrid.send(Server.settling.reopen(id, "Both")) fails e
+      and e.message.contains("recorded again")
   })
 }
 
