@@ -9,7 +9,7 @@ import ./account
 import ./cases
 import ./norway
 import ./rebuild { Loss }
-import ./register { Entry }
+import ./register { Entry, Fact }
 import ./report { Report }
 import ./state { State }
 
@@ -40,8 +40,15 @@ export query boats(staff: Staff, db: State) -> List<FleetBoat> {
 
 fn boats_of(skipper_id: Str, skipper: Str, entries: [Entry]) -> List<FleetBoat> {
   last = entries.last() else return []
+  var histories = Map<Int, List<Fact>>()
+  for entry in entries {
+    if entry.fact is :boat(_) | :withdrawn {
+      histories.get_or_insert(entry.subject, []).push(entry.fact)
+    }
+  }
+
   register.all_boats(entries).map((number, boat) => {
-    history = entries.filter(entry => entry.subject == number)
+    history = histories.get(number) else panic("every boat has an entry")
     FleetBoat {
       skipper_id,
       number,
@@ -49,16 +56,16 @@ fn boats_of(skipper_id: Str, skipper: Str, entries: [Entry]) -> List<FleetBoat> 
       mark: boat.mark,
       skipper,
       former_names: former_names(history, boat).join(", "),
-      is_withdrawn: history.any(entry => entry.fact is :withdrawn),
+      is_withdrawn: history.has(:withdrawn),
       last_entry: norway.day_of(last.made_at),
     }
   })
 }
 
-fn former_names(history: [Entry], now: Boat) -> List<Text> {
+fn former_names(history: [Fact], now: Boat) -> List<Text> {
   var names = List<Text>()
-  for entry in history {
-    if entry.fact is :boat(was) and was.name != now.name and not names.has(was.name) {
+  for fact in history {
+    if fact is :boat(was) and was.name != now.name and not names.has(was.name) {
       names.push(was.name)
     }
   }
