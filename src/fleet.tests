@@ -1,6 +1,6 @@
 import calls { Edit }
 import server/scenarios { TestClient, kill, move_clock, start }
-import ../share/gear { Gear }
+import ../share/gear { Gear, Move }
 import ../share/valuing { Rates, starting_rates }
 import ./account { joined, signed_in }
 import ./entering { fit_out, load }
@@ -58,6 +58,16 @@ test "a boat that's withdrawn with all its gear can still be picked" {
     report = report_of(astrid, kari_id)
     expect report.declared_total == 16_000 and report.total_with_late == 0
     expect report.differences.map(it => it.entries.map(line => line.number)) == [[5]]
+  })
+}
+
+test "a correction that moves a loading to after the loss is shown with its gear" {
+  play(() => {
+    (kari, kari_id, astrid) = after_the_storm()
+    later = Move { gear: 2, count: 40, from: :boathouse, to: :aboard(1), day: day("2027-03-04") }
+    kari.send(Server.entering.correct_move(3, later, "Wrong day"))
+    [difference] = report_of(astrid, kari_id).differences else panic("only the pots differ")
+    expect difference.with_late is none and difference.entries.map(line => line.number) == [4]
   })
 }
 

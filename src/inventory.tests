@@ -60,6 +60,7 @@ test "each place is worth what's in it, and gear that's written off is worth not
     expect shown(tab, ".store .amount") == ["18 000 kr", "8 000 kr"]
     expect shown(tab, ".legend li") == ["Nets 6 000 kr", "Pots 12 000 kr", "Pots 8 000 kr"]
     expect shown(tab, ".holdings .badge") == ["Havørn 5", "Havørn 30", "Boathouse 20"]
+    expect tab.attribute(css(".kind-bar .nets"), "style")?.contains("flex-grow: 6000") == true
     expect shown(tab, "tbody td:last-child") == ["6 000 kr", "20 000 kr"]
   })
 }

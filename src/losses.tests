@@ -42,6 +42,17 @@ test "two assessors who record the same loss at once make one case" {
   })
 }
 
+test "two boats can have a loss in the same storm" {
+  play(() => {
+    (_, kari_id, astrid) = after_the_storm()
+    (ola, ola_id) = invited("ola")
+    fit_out(ola, "Nordlys")
+    for skipper_id in [kari_id, ola_id] { expect record_the_storm(astrid, skipper_id).number == 1 }
+    expect astrid.send(Server.losses.list()).size == 2
+    expect ola.send(Server.losses.list()).map(loss => copy loss.boat) == ["Nordlys"]
+  })
+}
+
 test "only an assessor records a loss, and never on their own boat or in the future" {
   play(() => {
     (kari, kari_id, _) = after_the_storm()
