@@ -26,3 +26,18 @@
 - Every entry made after the loss is shown, apart from what was declared.
 - Gear is never valued above what was paid for it, and never gains value with age.
 - A recorded loss, and what has been said and decided about it, is never changed or removed.
+- A late entry adds to the agreed total, or takes from it, only when an assessor accepts it.
+
+## Other rules that a user would notice
+- Days and times are Norwegian. A time that the clocks repeat or skip is taken at its earliest.
+- Gear is listed in lots that were bought together, and part of a lot can be moved. Each skipper has one boathouse and any number of boats, with different names.
+- Prices are whole kroner. A line is rounded once, with half a krone going up. Gear bought on 29 February ages on 1 March in other years.
+- Gear is aboard on a day if it's there when the day ends, or was written off as lost from that boat that day. Gear that was lost, sold or scrapped comes back only by a correction.
+- A late entry has to fit every day since. If it leaves a later move short, that move has to be corrected first.
+- Only the latest entry on something can be corrected. A withdrawal is final, and withdrawn gear takes its moves with it. A boat can be withdrawn only when no standing entry puts gear on it, and assessors can still pick it.
+- A skipper can rebuild the days of their own boats, and sees the same report as the assessor.
+- A day or a time that hasn't come can't be rebuilt.
+- A boat has one recorded loss a day. One with the wrong day or time is dropped, and recorded again.
+- Late entries are accepted or declined for each lot. If the skipper then changes that lot again, the decision stands until an assessor makes another.
+- A loss can be closed once each such lot is decided. Its agreed total is then fixed until it's reopened, but remarks can still be added.
+- The agreed total is the value of what was aboard, and not of what was lost or is to be paid.
