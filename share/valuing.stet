@@ -28,6 +28,11 @@ pub data RateChange { rates: Rates, made_at: Moment, author_id: Text }
 pub data Valuation { years: Int, percent: Int, value: Int }
 
 pub fn Rates.yearly(self, kind: Kind) -> Percent {
+  claim if kind is :nets { result == @nets }
+  claim if kind is :pots { result == @pots }
+  claim if kind is :electronics { result == @electronics }
+  claim if kind is :other { result == @other }
+
   match kind {
     :nets => @nets
     :pots => @pots
@@ -38,6 +43,17 @@ pub fn Rates.yearly(self, kind: Kind) -> Percent {
 
 pub fn Rates.summary(self) -> Text {
   "Nets {@nets}%, pots {@pots}%, electronics {@electronics}% and other gear {@other}% a year, never below {@floor}%"
+}
+
+// Whether the anniversary that's `years` after a purchase has come. In a year with no 29 February,
+// the first day that isn't before it is 1 March.
+spec fn has_turned(years: Int, bought_on: time.Date, day: time.Date) -> Bool {
+  (bought_on.year + years, bought_on.month, bought_on.day) <= (Int(day.year), day.month, day.day)
+}
+
+pub spec fn is_age(years: Int, bought_on: time.Date, day: time.Date) -> Bool {
+  if day < bought_on { return years == 0 }
+  has_turned(years, bought_on, day) and not has_turned(years + 1, bought_on, day)
 }
 
 // Gear becomes a year older on the anniversary of its purchase.
@@ -55,6 +71,7 @@ pub fn Rates.percent_left(self, kind: Kind, years: Int) -> Int {
 pub fn Rates.value(self, listed: Gear, count: Int, day: time.Date) -> Valuation {
   spec paid = count * listed.price
   spec reduction = result.years * @yearly(listed.kind)
+  claim is_age(result.years, listed.bought_on, day)
   claim result.percent == max(Int(@floor), 100 - reduction)
   claim if count >= 0 { -50 < result.value * 100 - paid * result.percent <= 50 }
 

@@ -32,6 +32,12 @@ test "old gear keeps the floor" {
   expect value_on(each("2027-05-10", "9999-12-31"), :nets) == 750
 }
 
+// Every day before an admin's first setting is valued by these, so they can never be edited.
+test "the starting reduction is the one that was first released" {
+  percents = [1, 4, 9].map(years => Kind.all.map(kind => starting_rates.percent_left(kind, years)))
+  expect percents == [[80, 90, 85, 90], [20, 60, 40, 60], [20, 20, 20, 20]]
+}
+
 test "gear that was bought on a leap day ages on 1 March" {
   expect value_on("2025-02-28", :pots, bought: "2024-02-29") == 3_000
   expect value_on("2025-03-01", :pots, bought: "2024-02-29") == 2_700

@@ -98,6 +98,18 @@ pub fn total(lines: [Line]) -> Int { lines.sum(line => line.value) }
 
 // The yearly reduction that applied at a moment. `changes` has the oldest first.
 pub fn rates_before(changes: [RateChange], cutoff: Moment) -> Rates {
+  // It's the last one that was set before then.
+  claim every i, change in changes {
+    if change.made_at < cutoff and changes[i + 1..].all(later => later.made_at >= cutoff) {
+      result == change.rates
+    }
+  }
+
+  // The starting figures are repeated here, so that an edit to them is refused.
+  claim if changes.all(change => change.made_at >= cutoff) {
+    result == Rates { nets: 20, pots: 10, electronics: 15, other: 10, floor: 20 }
+  }
+
   changes.filter(change => change.made_at < cutoff).last()?.rates else valuing.starting_rates
 }
 
