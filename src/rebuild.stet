@@ -4,7 +4,7 @@
 // which they can't. The stamp decides whether it was declared, and the day decides where gear was.
 import fields
 import time
-import ../share/gear { Kind }
+import ../share/gear { Kind, Move }
 import ../share/valuing { RateChange, Rates }
 import ./register { Entry, Lot, Register }
 
@@ -59,6 +59,17 @@ pub fn declared(entries: [Entry], loss: Loss) -> List<Line> {
 
 // What was aboard, if all of these entries are true.
 pub fn aboard(entries: [Entry], loss: Loss) -> List<Line> {
+  // Each lot that was aboard has just one line, and no other lot has any.
+  spec lots = Register.of(entries).lots
+  claim every line in result {
+    lots.get(line.gear) is some(lot) and line.is_right_for(lot, loss)
+  }
+
+  claim every number, lot in lots {
+    result.count(line => line.gear == number)
+      == (if how_many_aboard(lot, loss) > 0 { 1 } else { 0 })
+  }
+
   var lines = List<Line>()
   for number, lot in Register.of(entries).lots {
     count = count_aboard(lot, loss)
@@ -82,15 +93,39 @@ pub fn aboard(entries: [Entry], loss: Loss) -> List<Line> {
   lines
 }
 
+spec fn Line.is_right_for(self, lot: Lot, loss: Loss) -> Bool {
+  listed = lot.gear
+  worth = loss.rates.value(listed, @count, loss.day)
+  @count == how_many_aboard(lot, loss)
+    and (@name, @kind, @serial) == (listed.name, listed.kind, listed.serial)
+    and (@price, @bought_on) == (listed.price, listed.bought_on)
+    and (@years, @percent, @value) == (worth.years, worth.percent, worth.value)
+}
+
+// The rule in NOTES.md, a move at a time. It's kept apart from the code that it checks.
+spec fn how_many_aboard(lot: Lot, loss: Loss) -> Int {
+  is_listed_aboard = lot.gear.place == :aboard(loss.boat) and lot.gear.since <= loss.day
+  (if is_listed_aboard { lot.gear.count } else { 0 }) + lot.moves.sum(move => effect(move, loss))
+}
+
+spec fn effect(move: Move, loss: Loss) -> Int {
+  if move.day > loss.day { return 0 }
+  is_lost_that_day = move.day == loss.day and move.to is :lost
+  (if move.to == :aboard(loss.boat) { move.count } else { 0 })
+    - (if move.from == :aboard(loss.boat) and not is_lost_that_day { move.count } else { 0 })
+}
+
 // Gear that was lost that day was aboard that day. Otherwise, writing it off would make it seem
 // never to have been there.
 fn count_aboard(lot: Lot, loss: Loss) -> Int {
+  claim result == how_many_aboard(lot, loss)
+
   lost = lot.moves.filter(move => loss.took(move)).sum(move => Int(move.count))
   lot.count_at(:aboard(loss.boat), loss.day) + lost
 }
 
 // Whether this move writes gear off as lost from that boat on that day.
-pub fn Loss.took(self, move: gear.Move) -> Bool {
+pub fn Loss.took(self, move: Move) -> Bool {
   move.to is :lost and move.from == :aboard(@boat) and move.day == @day
 }
 

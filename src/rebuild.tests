@@ -43,6 +43,14 @@ test "gear that was lost that day was aboard, and gear that was lost earlier was
   expect aboard(entries, loss_on("2027-02-15"))[0].count == 30
 }
 
+test "gear that was sold, scrapped or taken off that day wasn't aboard" {
+  var entries = loaded()
+  enter(edit entries, :boat(boat("Terna")))
+  to = each(Place.sold, :scrapped, :boathouse, :aboard(4))
+  enter(edit entries, moved(2, 10, havorn, to, "2027-02-14"))
+  expect aboard(entries, loss_on("2027-02-14"))[0].count == 30
+}
+
 test "an entry on the day is declared only if it's known to have come before the loss" {
   (at, clock, count) = each(
     ("2027-02-13T22:59:59Z", "", 45),
@@ -80,7 +88,7 @@ test "a loss has the reduction that was set last before it" {
 
 // ## Against a plain model
 
-const places: [Place] = [:boathouse, :aboard(1), :aboard(3), :lost]
+const places: [Place] = [:boathouse, :aboard(1), :aboard(3), :lost, :sold, :scrapped]
 
 fn february(date: Int) -> Text { "2027-02-{date.zero_pad(2)}" }
 
@@ -110,7 +118,7 @@ test "each day's figures match a count by hand" (steps: [(u8, u8, u8, u8, u8); 2
       gear: 2,
       count: Int(count % 20) + 1,
       from: places[from % 3],
-      to: places[to % 4],
+      to: places[to % 6],
       day: on,
     }
 

@@ -25,6 +25,10 @@ pub fn Fact.day(self) -> time.Date? {
 
 // The latest entry on each subject, in the order that the subjects were first entered.
 pub fn standing(entries: [Entry]) -> Map<Int, Entry> {
+  claim every subject: Int {
+    result.get(subject) == entries.last_where(entry => entry.subject == subject)
+  }
+
   var latest = Map<Int, Entry>()
   for entry in entries { latest[entry.subject] = entry }
   latest
@@ -32,8 +36,31 @@ pub fn standing(entries: [Entry]) -> Map<Int, Entry> {
 
 // Gear that has been withdrawn takes its moves with it.
 pub fn Register.of(entries: [Entry]) -> Register {
+  // A lot is what its latest entry says, so a correction replaces it and a withdrawal ends it.
+  spec facts = standing(entries)
+  claim every number, lot in result.lots { facts.get(number)?.fact == :gear(lot.gear) }
+  claim every number, entry in facts {
+    if entry.fact is :gear(_) { result.lots.has(number) }
+  }
+
+  // It has each standing move of its own that was first entered after it, once.
+  claim every at, item in facts.entry_list() {
+    if result.lots.get(item.key) is some(lot) {
+      lot.moves == moves_of(item.key, facts.entry_list()[at..])
+    }
+  }
+
   var register = Register {}
-  for subject, entry in standing(entries) {
+  latest = standing(entries)
+  spec all = latest.entry_list()
+  for subject, entry in latest {
+    invariant every at in 0..all.size {
+      if register.lots.get(all[at].key) is some(lot) {
+        at < all.size - _rest.size()
+          and lot.moves == moves_of(all[at].key, all[at..all.size - _rest.size()])
+      }
+    }
+
     match entry.fact {
       :boat(boat) => register.boats[subject] = boat
       :gear(listed) => register.lots[subject] = Lot { gear: listed }
@@ -43,6 +70,14 @@ pub fn Register.of(entries: [Entry]) -> Register {
   }
 
   register
+}
+
+spec fn moves_of(number: Int, items: [MapEntry<Int, Entry>]) -> [Move] {
+  items.flat_map(item => if item.value.fact is :move(move) and move.gear == number {
+    [move]
+  } else {
+    []
+  })
 }
 
 // Each boat as it was last described, even if it has since been withdrawn.
