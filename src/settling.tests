@@ -108,6 +108,28 @@ test "a loss is closed once all is decided, and its agreed total then stays unti
   })
 }
 
+test "a dropped loss takes only remarks until it's reopened" {
+  play(() => {
+    (kari, astrid, id) = with_late_paperwork()
+    answer(astrid, id, 2, true)
+    astrid.send(Server.settling.drop(id, "Wrong boat"))
+    for call in [
+      Server.settling.rule(id, question(astrid, id, 2), false, ""),
+      Server.settling.rule(id, question(astrid, id, 5), true, ""),
+      Server.settling.close(id, Seen.of(standing(astrid, id))),
+      Server.settling.drop(id, "Again"),
+    ] {
+      expect astrid.send(call) fails e and e.message.contains("dropped. Reopen it first.")
+    }
+
+    kari.send(Server.losses.remark(id, "It was the right boat."))
+    expect standing(kari, id) == Standing { status: :dropped, agreed_total: 24_000, undecided: 1 }
+    astrid.send(Server.settling.reopen(id, "So it was"))
+    answer(astrid, id, 5, true)
+    expect standing(kari, id) == Standing { status: :open, agreed_total: 31_000, undecided: 0 }
+  })
+}
+
 test "a skipper can't decide their own loss, even as an admin" {
   play(() => {
     (kari, _, id) = with_late_paperwork()
