@@ -16,6 +16,9 @@ fn may_read(user: User, skipper_id: Str) -> Bool { user.id == skipper_id or is_s
 pub fn open<T: Copy + Owned>(user: User, stored: Private<T>) -> T {
   // Any role above rank 0 is the mutual's staff.
   claim succeeds == (stored.owner == user.id or user.role > 0)
+  claim if succeeds {
+    identical(stored.read(private_rows.read_as(stored.owner)), some(result))
+  }
 
   if not may_read(user, stored.owner) { fail calls.not_found() }
   copy (stored.read(private_rows.read_as(stored.owner)) else panic("that's its owner's reader"))
@@ -23,8 +26,18 @@ pub fn open<T: Copy + Owned>(user: User, stored: Private<T>) -> T {
 
 // A skipper's whole register, oldest first. Another skipper can't tell whether it exists.
 pub fn entries(db: State, user: User, skipper_id: Str) -> List<Entry> {
+  claim if succeeds { result.size == db.entries.count_in(:under(skipper_id)) }
+  claim if succeeds and db.is_valid() { db.has_register(skipper_id, result) }
+
   if not may_read(user, skipper_id) or not db.names.has(skipper_id) { fail calls.not_found() }
-  db.entries.all().under(skipper_id).values().map(stored => open(user, stored))
+  rows = db.entries.all().under(skipper_id).to_list()
+  spec numbers = rows.map(row => row.0.1)
+  prove every n: Int {
+    (db.entries.row((skipper_id, n)) is not none) == numbers.has(n)
+  }
+
+  proof if db.is_valid() { state.numbers_have_no_gaps(numbers) }
+  rows.map(((_, stored)) => open(user, stored))
 }
 
 // The losses that a user may read, each with its skipper and its number.

@@ -97,13 +97,18 @@ fn add_facts(
   note: Note,
   subject: Int? = none,
 ) -> Int {
-  var entries = access.entries(db, user, user.id)
+  var entries = access.entries(db, user, tx.user_id)
   for fact in facts {
-    // This is for the proof that every entry is stamped with when it was made.
+    // These are for the proofs that every entry is stamped, and takes the next number.
+    invariant entries.size == db.entries.count_in(:under(tx.user_id))
+    invariant entries.size >= (old db).entries.count_in(:under(tx.user_id))
+    invariant if (old db).is_valid() { db.is_valid() and db.has_register(tx.user_id, entries) }
     invariant every key: (Text, Int) {
       db.entries.row(key) == (old db).entries.row(key)
         or (db.entries.row(key) is some(stored)
-          and stored.read(private_rows.read_as(stored.owner)) is some(added)
+          and key.0 == tx.user_id
+          and (old db).entries.count_in(:under(tx.user_id)) < key.1 <= entries.size
+          and stored.read(private_rows.read_as(tx.user_id)) is some(added)
           and added.made_at == tx.now
           and added.number == key.1)
     }

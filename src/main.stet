@@ -17,8 +17,12 @@ import ./people
 import ./routes
 import ./state { database }
 
-// Only access.open and the store's rules can look inside a skipper's rows.
-claim never uses private_rows.read_as except [access.open, state.State.rules]
+// Only access.open and the store's own checks can look inside a skipper's rows.
+claim never uses private_rows.read_as except [
+  access.open,
+  state.State.rules,
+  state.State.invariants,
+]
 
 fn main() {
   system.private_file_modes()  // so that this machine's other users can't read what it saves

@@ -79,6 +79,13 @@ pub State is saved_state.Stored {
     kept_stamps = tx.keeps_rule("an entry is stamped with when it was made", is_stamped)
     proved require kept_stamps
 
+    is_next = entries.all_changes(before.entries, ((skipper_id, number), _, _) => {
+      before.entries.count_under(skipper_id) < number <= entries.count_under(skipper_id)
+    })
+
+    kept_numbers = tx.keeps_rule("a new entry takes the next number", is_next)
+    proved require kept_numbers
+
     // One change may add several entries, so the register is checked at the last of them.
     adds_up = entries.all_changes(before.entries, ((skipper_id, number), _, _) => {
       if entries.has((skipper_id, number + 1)) { return true }
@@ -139,4 +146,51 @@ pub State is saved_state.Stored {
       tx.keeps_rule("only an admin sets the reduction, and never for the past", rates_go_forward)
     proved require kept_rates
   }
+
+  // These are true of all the rows, so a new release tests them on what's already saved, too.
+  fn invariants(before: State, after: State, edit guards: saved_state.Checks) {
+    State { entries, .. } = after
+
+    in_sequence = entries.all_changes(before.entries, ((skipper_id, number), _, row) => {
+      row is some(stored)
+        and stored.read(private_rows.read_as(skipper_id))?.number == number
+        and (number == 1 or (number > 1 and entries.has((skipper_id, number - 1))))
+    })
+
+    guards.guard_rule("entries are numbered from 1, with no gaps", in_sequence)
+    proved require if before.is_valid() and guards.have_passed() { after.is_valid() }
+  }
+}
+
+// ## What the proofs know of the rows
+
+pub spec fn State.entry(self, skipper_id: Text, number: Int) -> Entry? {
+  (try @entries.row((skipper_id, number))).read(private_rows.read_as(skipper_id))
+}
+
+pub spec fn State.is_valid(self) -> Bool {
+  every skipper_id: Text, number: Int {
+    if @entries.row((skipper_id, number)) is not none {
+      @entry(skipper_id, number)?.number == number
+        and (number == 1 or (number > 1 and @entries.row((skipper_id, number - 1)) is not none))
+    }
+  }
+}
+
+pub proof fn new_state_is_valid() { claim State {}.is_valid() }
+
+// Whether this is the skipper's whole register, in order.
+pub spec fn State.has_register(self, skipper_id: Text, entries: [Entry]) -> Bool {
+  every number: Int { @entry(skipper_id, number) == entries.get(number - 1) }
+}
+
+pub proof fn numbers_have_no_gaps(numbers: [Int]) {
+  require every i in 0..numbers.size {
+    every j in 0..i { numbers[j] < numbers[i] }
+  }
+
+  require every number in numbers { number == 1 or (number > 1 and numbers.has(number - 1)) }
+  claim every i, number in numbers { number == i + 1 }
+
+  if numbers.size > 0 { numbers_have_no_gaps(numbers[..numbers.size - 1]) }
 }

@@ -49,6 +49,10 @@ fn broken_rule(user_id: Str, role: Role = :skipper, make_edit: fn(edit State)) -
   before.rate_changes.put(1, rate_change(now - 1h))
   put_loss(edit before, 1, cutoff: now - 1h)
   put_step(edit before, 1, "kari", :remark)
+  broken_from(before, user_id, role, make_edit)
+}
+
+fn broken_from(before: State, user_id: Str, role: Role, make_edit: fn(edit State)) -> Text? {
   var after = copy before, tx = saved_state.fake_tx(user_id, now, role.rank())
   make_edit(edit after)
   saved_state.run_rules(before, after, edit tx)
@@ -79,6 +83,24 @@ test "an entry is stamped with when it was made" {
   entry = boat_entry(2, made_at: now + each(-1ms, 1ms))
   expect broken_rule("kari", db => put_entry(edit db, "kari", entry))
     == "an entry is stamped with when it was made"
+}
+
+test "a new entry takes the next number" {
+  rule = "a new entry takes the next number"
+  expect broken_rule("kari", db => put_entry(edit db, "kari", boat_entry(each(-1, 0, 3)))) == rule
+  expect broken_rule("ola", db => put_entry(edit db, "ola", boat_entry(2))) == rule
+  for (last, broken) in [(3, none), (4, some(Text(rule)))] {
+    expect broken_rule("kari", db => {
+      for number in [2, last] { put_entry(edit db, "kari", boat_entry(number)) }
+    }) == broken
+  }
+}
+
+test "entries are numbered from 1, with no gaps" {
+  var damaged = State {}
+  put_entry(edit damaged, "kari", boat_entry(7))
+  expect broken_from(damaged, "kari", :skipper, db => put_entry(edit db, "kari", boat_entry(2)))
+    == "entries are numbered from 1, with no gaps"
 }
 
 test "a register always adds up" {
