@@ -1,12 +1,15 @@
+import calls { Edit }
 import tasks
 import test_tabs { css }
 import server/scenarios { TestClient, becomes_true, kill, move_clock, start }
-import ./account { joined }
+import ../share/valuing { Rates, starting_rates }
+import ./account { joined, signed_in }
 import ./entering { fit_out, load }
 import ./fleet { after_the_storm }
 import ./inventory { shown }
 import ./main { play }
 import ./people { invited }
+import ./reduction
 import ./samples { day }
 
 with scenarios
@@ -26,6 +29,22 @@ test "a recorded loss keeps its total, even if the server's clock is set back" {
     kari.send(Server.entering.move_gear(load(2, 20, :boathouse, :aboard(1), "2027-03-02")))
     report = astrid.send(Server.losses.one(id)).report
     expect report.declared_total == 16_000 and report.total_with_late == 24_000
+  })
+}
+
+test "a loss keeps the reduction of its day, though another was set before it was recorded" {
+  play(() => {
+    (_, kari_id, astrid) = after_the_storm()
+    (admin, steeper) = (signed_in("admin"), Rates { ..starting_rates, pots: 25 })
+    _ = admin.send(Server.reduction.set(Edit.of(starting_rates, steeper)))
+    move_clock(48h)
+    earlier = record_the_storm(astrid, kari_id)
+    number = astrid.send(Server.losses.record(kari_id, 1, day("2027-03-05"), none, "A gale"))
+    _ = admin.send(Server.reduction.set(Edit.of(steeper, Rates { ..starting_rates, pots: 0 })))
+
+    expect astrid.send(Server.losses.one(earlier)).report.rates == starting_rates
+    expect astrid.send(Server.losses.one(LossId { ..earlier, number })).report.rates == steeper
+    expect astrid.send(Server.losses.list()).map(loss => loss.declared_total) == [16_000, 10_000]
   })
 }
 

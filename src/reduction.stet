@@ -27,7 +27,7 @@ export query history(user: User, db: State) -> Reduction {
   Reduction { rates: current(db), settings, may_set: access.may_set_rates(user.role) }
 }
 
-export mutation set(staff: Staff, edit db: State, edit tx: Tx, change: Edit<Rates>) -> Rates {
+export mutation set(_: Staff, edit db: State, edit tx: Tx, change: Edit<Rates>) -> Rates {
   if not access.may_set_rates(tx.role) {
     fail calls.forbidden("Only an admin can set the yearly reduction.")
   }
@@ -36,7 +36,7 @@ export mutation set(staff: Staff, edit db: State, edit tx: Tx, change: Edit<Rate
 
   // Saving the starting rates as they are makes them the mutual's own.
   if rates != current(db) or db.rate_changes.size() == 0 {
-    setting = RateChange { rates, made_at: tx.now, author_id: staff.id }
+    setting = RateChange { rates, made_at: tx.now, author_id: tx.user_id }
     db.rate_changes.insert(db.rate_changes.size() + 1, setting)
   }
 

@@ -7,6 +7,8 @@ import server/store
 import ../share/valuing { RateChange }
 import ./cases { Case, Step }
 import ./checks
+import ./norway
+import ./rebuild
 import ./register { Entry }
 import ./roles { Role }
 
@@ -117,6 +119,30 @@ pub State is saved_state.Stored {
     )
     proved require kept_recording
 
+    true_to_its_day = losses.all_changes(before.losses, ((skipper_id, _), _, row) => {
+      row is some(stored)
+        and stored.read(private_rows.read_as(skipper_id))?.loss is some(loss)
+        and loss.cutoff == norway.moment_at(loss.day, loss.time_of_day)
+        and loss.rates == rebuild.rates_before(rate_changes.all().values(), loss.cutoff)
+        and loss.last_entry == before.entries.count_under(skipper_id)
+    })
+
+    kept_figures = tx.keeps_rule(
+      "a loss has its own day's cutoff and reduction, and the register as it stands",
+      true_to_its_day,
+    )
+    proved require kept_figures
+
+    is_record_signed = losses.all_changes(before.losses, ((skipper_id, _), _, row) => {
+      row is some(stored)
+        and stored.read(private_rows.read_as(skipper_id)) is some(case)
+        and case.assessor_id == tx.user_id
+        and case.recorded_at == tx.now
+    })
+
+    kept_recorders = tx.keeps_rule("a loss has its assessor's name and a stamp", is_record_signed)
+    proved require kept_recorders
+
     is_signed = steps.all_changes(before.steps, ((skipper_id, _, _), _, row) => {
       row is some(stored)
         and stored.read(private_rows.read_as(skipper_id)) is some(step)
@@ -145,6 +171,15 @@ pub State is saved_state.Stored {
     kept_rates =
       tx.keeps_rule("only an admin sets the reduction, and never for the past", rates_go_forward)
     proved require kept_rates
+
+    // The setting that applies is found by its number.
+    is_latest = rate_changes.all_changes(before.rate_changes, (number, _, change) => {
+      before.rate_changes.size() < number <= rate_changes.size() and change?.author_id == tx.user_id
+    })
+
+    kept_settings =
+      tx.keeps_rule("a new reduction takes the next number, and has its author's name", is_latest)
+    proved require kept_settings
   }
 
   // These are true of all the rows, so a new release tests them on what's already saved, too.

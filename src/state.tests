@@ -1,11 +1,14 @@
 // These tests break each rule in `State.rules` on purpose. The mutations never do, so nothing else
 // would notice if a rule were weakened or removed.
+import time
 import ../share/gear { Boat }
+import ../share/valuing { Rates }
 import ./cases { Act }
 import ./rebuild { Loss }
 import ./samples
 
 const now = samples.moment("2027-03-01T09:00:00Z")
+const own_rates = Rates { ..valuing.starting_rates, pots: 1 }
 
 fn boat_entry(number: Int, made_at: Moment = now) -> Entry {
   Entry {
@@ -18,17 +21,30 @@ fn boat_entry(number: Int, made_at: Moment = now) -> Entry {
 }
 
 fn rate_change(made_at: Moment) -> RateChange {
-  RateChange { rates: valuing.starting_rates, made_at, author_id: "admin" }
+  RateChange { rates: own_rates, made_at, author_id: "admin" }
 }
 
 fn put_entry(edit current: State, skipper_id: Str, entry: Entry) {
   current.entries.put((skipper_id, entry.number), Private(skipper_id, entry))
 }
 
-fn put_loss(edit current: State, number: Int, cutoff: Moment = now) {
-  day = samples.day("2027-03-01")
-  loss = Loss { boat: 1, day, time_of_day: none, cutoff, rates: valuing.starting_rates }
-  case = Case { loss, description: "Storm", assessor_id: "astrid", recorded_at: now }
+// It's now 10:00 in Norway, and the reduction was set at 09:00.
+fn loss_at(clock: Str, cutoff: Moment, rates: Rates) -> Loss {
+  (day, time_of_day) = (samples.day("2027-03-01"), time.TimeOfDay.parse(clock))
+  Loss { boat: 1, day, time_of_day, cutoff, rates, last_entry: 1 }
+}
+
+const loss_just_now = loss_at("10:00", now, own_rates)
+const loss_before_the_setting = loss_at("09:00", now - 1h, valuing.starting_rates)
+
+fn put_loss(
+  edit current: State,
+  number: Int,
+  loss: Loss = loss_just_now,
+  assessor_id: Str = "astrid",
+  recorded_at: Moment = now,
+) {
+  case = Case { loss, description: "Storm", assessor_id, recorded_at }
   current.losses.put(("kari", number), Private("kari", case))
 }
 
@@ -47,7 +63,7 @@ fn broken_rule(user_id: Str, role: Role = :skipper, make_edit: fn(edit State)) -
   var before = State {}
   put_entry(edit before, "kari", boat_entry(1, made_at: now - 1h))
   before.rate_changes.put(1, rate_change(now - 1h))
-  put_loss(edit before, 1, cutoff: now - 1h)
+  put_loss(edit before, 1, loss_before_the_setting)
   put_step(edit before, 1, "kari", :remark)
   broken_from(before, user_id, role, make_edit)
 }
@@ -117,6 +133,12 @@ test "only an admin sets the reduction, and never for the past" {
   expect broken_rule("admin", :admin, db => db.rate_changes.remove(1)) == rule
 }
 
+test "a new reduction takes the next number, and has its author's name" {
+  (admin_id, number) = each(("admin", 0), ("admin", 3), ("berit", 2))
+  expect broken_rule(admin_id, :admin, db => db.rate_changes.put(number, rate_change(now)))
+    == "a new reduction takes the next number, and has its author's name"
+}
+
 test "nothing about a loss is ever changed or removed" {
   rule = "nothing about a loss is ever changed or removed"
   expect broken_rule("admin", :admin, db => put_loss(edit db, 1)) == rule
@@ -128,9 +150,36 @@ test "nothing about a loss is ever changed or removed" {
 test "a loss is recorded afterward, by an assessor whose boat it isn't" {
   rule = "a loss is recorded afterward, by an assessor whose boat it isn't"
   expect broken_rule("astrid", :assessor, db => put_loss(edit db, 2)) is none
-  expect broken_rule("astrid", :assessor, db => put_loss(edit db, 2, cutoff: now + 1ms)) == rule
+  ahead = Loss { ..loss_just_now, cutoff: now + 1ms }
+  expect broken_rule("astrid", :assessor, db => put_loss(edit db, 2, ahead)) == rule
   expect broken_rule("kari", each(Role.all), db => put_loss(edit db, 2)) == rule
   expect broken_rule("ola", db => put_loss(edit db, 2)) == rule
+}
+
+test "a loss has its own day's cutoff and reduction, and the register as it stands" {
+  fair = loss_before_the_setting
+  expect broken_rule("astrid", :assessor, db => put_loss(edit db, 2, fair)) is none
+  loss = each(
+    Loss { ..fair, rates: own_rates },
+    Loss { ..loss_just_now, rates: valuing.starting_rates },
+    Loss { ..fair, cutoff: fair.cutoff - 1ms },
+    Loss { ..fair, day: samples.day("2027-02-28") },
+    Loss { ..fair, time_of_day: none },
+    Loss { ..fair, last_entry: none },
+    Loss { ..fair, last_entry: 0 },
+    Loss { ..fair, last_entry: 2 },
+  )
+  expect broken_rule("astrid", :assessor, db => put_loss(edit db, 2, loss))
+    == "a loss has its own day's cutoff and reduction, and the register as it stands"
+}
+
+test "a loss has its assessor's name and a stamp" {
+  (assessor_id, recorded_at) = each(("bjorn", now), ("astrid", now - 1ms), ("astrid", now + 1ms))
+  expect broken_rule(
+    "astrid",
+    :assessor,
+    db => put_loss(edit db, 2, assessor_id: assessor_id, recorded_at: recorded_at),
+  ) == "a loss has its assessor's name and a stamp"
 }
 
 test "what's said about a loss has its author's name and a stamp" {
