@@ -47,10 +47,13 @@ pub fn cases(db: State, user: User) -> List<(Text, Int, Case)> {
 }
 
 pub fn case(db: State, user: User, skipper_id: Str, number: Int) -> Case {
+  if not may_read(user, skipper_id) { fail calls.not_found() }
   open(user, db.losses.get((skipper_id, number)) else fail calls.not_found())
 }
 
 pub fn steps(db: State, user: User, skipper_id: Str, number: Int) -> List<Step> {
+  claim if succeeds { identical(result, db.steps_of(skipper_id, number)) }
+
   if not may_read(user, skipper_id) { fail calls.not_found() }
   db.steps.all().under((skipper_id, number)).values().map(stored => open(user, stored))
 }

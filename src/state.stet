@@ -164,6 +164,26 @@ pub State is saved_state.Stored {
       tx.keeps_rule("a loss is decided by an assessor whose boat it isn't", fairly_decided)
     proved require kept_deciding
 
+    is_theirs_to_discuss = steps.all_changes(before.steps, ((skipper_id, number, _), _, _) => {
+      losses.has((skipper_id, number)) and (is_assessor or skipper_id == tx.user_id)
+    })
+
+    kept_discussion =
+      tx.keeps_rule("a loss is between its skipper and the assessors", is_theirs_to_discuss)
+    proved require kept_discussion
+
+    // A change adds at most one step to a loss, so each is judged by all that came before it.
+    is_in_turn = steps.all_changes(before.steps, ((skipper_id, number, position), _, row) => {
+      position == before.steps.count_under((skipper_id, number)) + 1
+        and row is some(stored)
+        and stored.read(private_rows.read_as(skipper_id)) is some(step)
+        and (step.act is :remark
+          or (step.act is :reopen) != (cases.status(before.steps_of(skipper_id, number)) is :open))
+    })
+
+    kept_turns = tx.keeps_rule("a step comes last, and only an open loss is decided", is_in_turn)
+    proved require kept_turns
+
     rates_go_forward = rate_changes.all_changes(before.rate_changes, (_, old_change, change) => {
       old_change is none and change?.made_at == tx.now and tx.role >= Role.admin.rank()
     })
@@ -195,6 +215,13 @@ pub State is saved_state.Stored {
     guards.guard_rule("entries are numbered from 1, with no gaps", in_sequence)
     proved require if before.is_valid() and guards.have_passed() { after.is_valid() }
   }
+}
+
+// Only the rules and claims may call this, since it doesn't ask who is reading.
+pub fn State.steps_of(self, skipper_id: Str, number: Int) -> List<Step> {
+  @steps.all().under((skipper_id, number)).values().map(stored => {
+    copy (stored.read(private_rows.read_as(stored.owner)) else panic("that's its owner's reader"))
+  })
 }
 
 // ## What the proofs know of the rows

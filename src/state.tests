@@ -48,8 +48,15 @@ fn put_loss(
   current.losses.put(("kari", number), Private("kari", case))
 }
 
-fn put_step(edit current: State, position: Int, author_id: Str, act: Act, made_at: Moment = now) {
-  current.steps.put(("kari", 1, position), Private("kari", Step {
+fn put_step(
+  edit current: State,
+  position: Int,
+  author_id: Str,
+  act: Act,
+  made_at: Moment = now,
+  loss: Int = 1,
+) {
+  current.steps.put(("kari", loss, position), Private("kari", Step {
     author_id,
     made_at,
     act,
@@ -57,15 +64,19 @@ fn put_step(edit current: State, position: Int, author_id: Str, act: Act, made_a
   }))
 }
 
-// Returns the rule that stops `user_id` from making this edit, in a State where Kari has a boat and
-// a loss.
-fn broken_rule(user_id: Str, role: Role = :skipper, make_edit: fn(edit State)) -> Text? {
+// Kari has a boat and a loss.
+fn with_a_loss() -> State {
   var before = State {}
   put_entry(edit before, "kari", boat_entry(1, made_at: now - 1h))
   before.rate_changes.put(1, rate_change(now - 1h))
   put_loss(edit before, 1, loss_before_the_setting)
   put_step(edit before, 1, "kari", :remark)
-  broken_from(before, user_id, role, make_edit)
+  before
+}
+
+// Returns the rule that stops `user_id` from making this edit to that State.
+fn broken_rule(user_id: Str, role: Role = :skipper, make_edit: fn(edit State)) -> Text? {
+  broken_from(with_a_loss(), user_id, role, make_edit)
 }
 
 fn broken_from(before: State, user_id: Str, role: Role, make_edit: fn(edit State)) -> Text? {
@@ -194,4 +205,36 @@ test "a loss is decided by an assessor whose boat it isn't" {
   expect broken_rule("astrid", :assessor, db => put_step(edit db, 2, "astrid", act)) is none
   expect broken_rule("kari", each(Role.all), db => put_step(edit db, 2, "kari", act)) == rule
   expect broken_rule("ola", db => put_step(edit db, 2, "ola", act)) == rule
+}
+
+test "a loss is between its skipper and the assessors" {
+  rule = "a loss is between its skipper and the assessors"
+  expect broken_rule("astrid", :assessor, db => put_step(edit db, 2, "astrid", :remark)) is none
+  expect broken_rule("ola", db => put_step(edit db, 2, "ola", :remark)) == rule
+  expect broken_rule("kari", db => put_step(edit db, 1, "kari", :remark, loss: 2)) == rule
+}
+
+const turn_rule = "a step comes last, and only an open loss is decided"
+
+test "a step comes last" {
+  expect broken_rule("kari", db => put_step(edit db, each(0, 3), "kari", :remark)) == turn_rule
+}
+
+test "only an open loss is decided, and only one that isn't open is reopened" {
+  rule = Act.rule(cases.Ruling { gear: 2, name: "Pots", line: none, is_accepted: true })
+  (earlier, is_open) =
+    each((rule, true), (Act.close(1), false), (Act.drop, false), (Act.reopen, true))
+  var before = with_a_loss()
+  put_step(edit before, 2, "astrid", earlier)
+  put_step(edit before, 3, "kari", :remark)
+  for (act, is_allowed) in [
+    (rule, is_open),
+    (Act.close(1), is_open),
+    (Act.drop, is_open),
+    (Act.reopen, not is_open),
+    (Act.remark, true),
+  ] {
+    broken = broken_from(before, "astrid", :assessor, db => put_step(edit db, 4, "astrid", act))
+    if is_allowed { expect broken is none } else { expect broken == turn_rule }
+  }
 }
