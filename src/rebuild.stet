@@ -41,6 +41,9 @@ pub fn Loss.is_late(self, entry: Entry) -> Bool {
 
 pub fn declared_entries(entries: [Entry], loss: Loss) -> List<Entry> {
   claim every entry in result { entry.made_at < loss.cutoff }
+  claim every entry in result {
+    entries.has(entry) and entry.number <= (loss.last_entry else entry.number)
+  }
 
   // Nothing that a skipper entered in time is left out.
   claim every entry in entries {
@@ -54,17 +57,29 @@ pub fn declared_entries(entries: [Entry], loss: Loss) -> List<Entry> {
 
 // What had been declared before the loss.
 pub fn declared(entries: [Entry], loss: Loss) -> List<Line> {
+  claim result == aboard(
+    entries.filter(
+      entry => entry.made_at < loss.cutoff and entry.number <= (loss.last_entry else entry.number)
+    ),
+    loss,
+  )
+
   aboard(declared_entries(entries, loss), loss)
 }
 
 // What was aboard, if all of these entries are true.
 pub fn aboard(entries: [Entry], loss: Loss) -> List<Line> {
+  claim every line in result {
+    any entry in entries { entry.subject == line.gear and entry.fact is :gear(_) }
+  }
+
   // Each lot that was aboard has just one line, and no other lot has any.
   spec lots = Register.of(entries).lots
   claim every line in result {
     lots.get(line.gear) is some(lot) and line.is_right_for(lot, loss)
   }
 
+  claim every line in result { result.first_where(it => it.gear == line.gear) == line }
   claim every number, lot in lots {
     result.count(line => line.gear == number)
       == (if how_many_aboard(lot, loss) > 0 { 1 } else { 0 })

@@ -9,6 +9,10 @@ pub type Fact = boat(Boat) | gear(Gear) | move(Move) | withdrawn
 // known by the number of its first entry. A later entry on the same subject is a correction.
 pub data Entry { number: Int, subject: Int, made_at: Moment, fact: Fact, note: Note }
 
+pub spec fn is_numbered(entries: [Entry]) -> Bool {
+  every i, entry in entries { entry.number == i + 1 }
+}
+
 // Gear that was listed together, and each time that some of it was moved.
 pub data Lot { gear: Gear, moves: List<Move> = [] }
 
@@ -92,6 +96,10 @@ pub fn all_boats(entries: [Entry]) -> Map<Int, Boat> {
 
 // The same for gear.
 pub fn all_gear(entries: [Entry]) -> Map<Int, Gear> {
+  claim every entry in entries {
+    if entry.fact is :gear(_) { result.has(entry.subject) }
+  }
+
   var lots = Map<Int, Gear>()
   for entry in entries {
     if entry.fact is :gear(listed) { lots[entry.subject] = listed }

@@ -29,8 +29,38 @@ pub data Report {
   late: List<Wording>,  // This has every entry since the loss, whatever it's about.
 }
 
+// Whether a report has the right figures for this register and this loss.
+pub spec fn Report.is_of(self, entries: [Entry], loss: Loss) -> Bool {
+  (@day, @time_of_day, @rates) == (loss.day, loss.time_of_day, loss.rates)
+    and @declared == rebuild.declared(entries, loss)
+    and @declared_total == @declared.sum(line => line.value)
+    and @total_with_late == rebuild.aboard(entries, loss).sum(line => line.value)
+    and (if register.is_numbered(entries) { @accounts_for(entries, loss) })
+}
+
+// Each entry is either declared or in the late list, and never both. That list has nothing else.
+spec fn Report.accounts_for(self, entries: [Entry], loss: Loss) -> Bool {
+  declared = rebuild.declared_entries(entries, loss)
+  @late.map(line => line.number)
+    == entries.filter(entry => not declared.has(entry)).map(entry => entry.number)
+}
+
 // The lots in `always` are among the differences even if the late entries no longer change them.
 pub fn Report.of(entries: [Entry], loss: Loss, always: [Int] = []) -> Report {
+  claim result.is_of(entries, loss)
+
+  // The assessor is asked about every lot that the late entries change.
+  spec with_all = rebuild.aboard(entries, loss)
+  claim every line in result.declared + with_all {
+    (result.declared.has(line) and with_all.has(line))
+      or result.differences.any(it => it.gear == line.gear)
+  }
+
+  claim every it in result.differences {
+    it.declared == result.declared.first_where(line => line.gear == it.gear)
+      and it.with_late == with_all.first_where(line => line.gear == it.gear)
+  }
+
   lines = wording.describe(entries)
   late = entries.filter(entry => loss.is_late(entry)).map(entry => copy lines[entry.number - 1])
   (declared, with_late) = (rebuild.declared(entries, loss), rebuild.aboard(entries, loss))
@@ -44,6 +74,22 @@ pub fn Report.of(entries: [Entry], loss: Loss, always: [Int] = []) -> Report {
       entries: late.filter(line => line.about == number and bears_on(line, loss.day)),
     })
     .filter(it => it.declared != it.with_late or always.has(it.gear))
+
+  prove every line in declared { register.all_gear(entries).has(line.gear) }
+  prove every line in with_late { register.all_gear(entries).has(line.gear) }
+  prove every number, _ in register.all_gear(entries) {
+    declared.first_where(line => line.gear == number)
+        == with_late.first_where(line => line.gear == number)
+      or differences.any(it => it.gear == number)
+  }
+
+  prove every line in declared {
+    with_late.has(line) or differences.any(it => it.gear == line.gear)
+  }
+
+  prove every line in with_late {
+    declared.has(line) or differences.any(it => it.gear == line.gear)
+  }
 
   Report {
     day: loss.day,

@@ -28,6 +28,9 @@ type Names = Map<Int, Text>
 
 // Returns one for each entry, in the same order.
 pub fn describe(entries: [Entry]) -> List<Wording> {
+  claim result.size == entries.size
+  claim every i, entry in entries { result[i].number == entry.number }
+
   var names = Names(), latest = Map<Int, Entry>(), lines = List<Wording>()
   for entry in entries {
     match entry.fact {
