@@ -82,7 +82,7 @@ pub fn accepted(steps: [Step]) -> List<Ruling> {
   rulings(steps).values().filter(ruling => ruling.is_accepted)
 }
 
-spec fn is_one_for_each_lot(accepted: [Ruling]) -> Bool {
+pub spec fn is_one_for_each_lot(accepted: [Ruling]) -> Bool {
   every i, ruling in accepted {
     every earlier in accepted[..i] { earlier.gear != ruling.gear }
   }

@@ -83,6 +83,11 @@ export query boat_day(
   day: Day?,
   time_of_day: time.TimeOfDay?,
 ) -> BoatDay {
+  claim if succeeds { (result.report is none) == (day is none) }
+  claim if succeeds and day is some(picked) and result.report is some(report) {
+    report.is_of(access.entries(db, user, skipper_id), loss_at(db, now, boat, picked, time_of_day))
+  }
+
   entries = access.entries(db, user, skipper_id)
   loss = day.map(it => loss_at(db, now, boat, it, time_of_day))
   BoatDay {
@@ -111,6 +116,17 @@ pub fn loss_at(
   time_of_day: time.TimeOfDay?,
 ) -> Loss {
   claim if succeeds { result.cutoff <= now }
+  spec moment = norway.moment_at(day, time_of_day)
+  claim succeeds == (moment <= now)
+  claim if succeeds {
+    result == Loss {
+      boat,
+      day,
+      time_of_day,
+      cutoff: moment,
+      rates: rebuild.rates_before(db.rate_changes.all().values(), moment),
+    }
+  }
 
   cutoff = norway.moment_at(day, time_of_day)
   if cutoff > now {

@@ -52,6 +52,13 @@ pub data ShownLoss {
 }
 
 export query list(user: User, db: State) -> List<ListedLoss> {
+  claim if succeeds {
+    every listed in result {
+      read_loss(user, db, listed.id).report.declared_total == listed.declared_total
+        and read_loss(user, db, listed.id).standing == listed.standing
+    }
+  }
+
   access.cases(db, user).map(((skipper_id, number, _)) => {
     id = LossId { skipper_id, number }
     loss = read_loss(user, db, id)
@@ -67,9 +74,30 @@ export query list(user: User, db: State) -> List<ListedLoss> {
   })
 }
 
-export query one(user: User, db: State, id: LossId) -> ShownLoss { read_loss(user, db, id) }
+export query one(user: User, db: State, id: LossId) -> ShownLoss {
+  claim if succeeds { result.is_true_to(db, user, id) }
+
+  read_loss(user, db, id)
+}
+
+// Whether these are the figures of the loss as it was recorded, and of what's been decided since.
+pub spec fn ShownLoss.is_true_to(self, db: State, user: User, id: LossId) -> Bool
+    fails calls.CallError {
+  steps = db.steps_of(id.skipper_id, id.number)
+  db.case(id.skipper_id, id.number) is some(case)
+    and @report.is_of(access.entries(db, user, id.skipper_id), case.loss)
+    and @standing.status == cases.status(steps)
+    and @standing.agreed_total
+      == @report.declared_total
+        + cases.accepted(steps).sum(ruling => cases.gain(@report.declared, ruling))
+    and (@standing.undecided == 0) == @report.differences.all(
+      it => cases.latest_ruling(steps, it.gear) is some(ruling) and ruling.line == it.with_late
+    )
+}
 
 pub fn read_loss(user: User, db: State, id: LossId) -> ShownLoss {
+  claim if succeeds { result.is_true_to(db, user, id) }
+
   case = access.case(db, user, id.skipper_id, id.number)
   entries = access.entries(db, user, id.skipper_id)
   steps = access.steps(db, user, id.skipper_id, id.number)
@@ -82,6 +110,17 @@ pub fn read_loss(user: User, db: State, id: LossId) -> ShownLoss {
     undecided: questions.count((_, question) => not question.is_decided),
   }
 
+  prove standing.status == cases.status(db.steps_of(id.skipper_id, id.number))
+  prove standing.agreed_total
+    == report.declared_total + accepted.sum(ruling => cases.gain(report.declared, ruling))
+  prove (standing.undecided == 0) == (every _, question in questions { question.is_decided })
+  prove every it in report.differences {
+    questions.get(it.gear) is some(question) and question.with_late == it.with_late
+  }
+
+  prove (standing.undecided == 0) == report.differences.all(
+    it => cases.latest_ruling(steps, it.gear) is some(ruling) and ruling.line == it.with_late
+  )
   ShownLoss {
     boat: fleet.find_boat(entries, case.loss.boat),
     skipper: account.name_of(db, id.skipper_id),
@@ -97,6 +136,15 @@ pub fn read_loss(user: User, db: State, id: LossId) -> ShownLoss {
 }
 
 fn questions_in(report: Report, steps: [Step]) -> Map<Int, Question> {
+  claim every it in report.differences { result.has(it.gear) }
+  claim every lot, question in result {
+    question.gear == lot
+      and question.ruling == cases.latest_ruling(steps, lot)
+      and question.is_decided
+        == (question.ruling is some(ruling) and ruling.line == question.with_late)
+      and any it in report.differences { it.gear == lot and it.with_late == question.with_late }
+  }
+
   rulings = cases.rulings(steps)
   Map.of(report.differences, difference => {
     Difference { gear, name, with_late, .. } = difference

@@ -230,6 +230,11 @@ pub spec fn State.entry(self, skipper_id: Text, number: Int) -> Entry? {
   (try @entries.row((skipper_id, number))).read(private_rows.read_as(skipper_id))
 }
 
+pub spec fn State.case(self, skipper_id: Text, number: Int) -> Case? {
+  stored = try @losses.row((skipper_id, number))
+  stored.read(private_rows.read_as(stored.owner))
+}
+
 pub spec fn State.is_valid(self) -> Bool {
   every skipper_id: Text, number: Int {
     if @entries.row((skipper_id, number)) is not none {
