@@ -104,6 +104,8 @@ export query boat_day(
 }
 
 pub fn find_boat(entries: [Entry], number: Int) -> Boat {
+  claim succeeds == entries.any(entry => entry.subject == number and entry.fact is :boat(_))
+
   register.all_boats(entries).get(number) else fail calls.not_found()
 }
 

@@ -170,10 +170,16 @@ export mutation record(
   time_of_day: time.TimeOfDay?,
   description: Remark,
 ) -> Int {
+  claim if succeeds {
+    db.case(skipper_id, result)?.loss is some(saved)
+      and (saved.boat, saved.day, saved.time_of_day) == (boat, day, time_of_day)
+  }
+
   user = User.of_staff(staff)
   access.check_assessor(tx, skipper_id)
   entries = access.entries(db, user, skipper_id)
   _ = fleet.find_boat(entries, boat)
+  prove if db.is_valid() { db.entry(skipper_id, entries.size) is not none }
   loss = Loss { ..fleet.loss_at(db, tx.now, boat, day, time_of_day), last_entry: entries.size }
   if fleet.recorded_as(db, user, skipper_id, loss) is not none {
     fail calls.invalid("A loss on that day has already been recorded for this boat.")

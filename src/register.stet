@@ -86,6 +86,10 @@ spec fn moves_of(number: Int, items: [MapEntry<Int, Entry>]) -> [Move] {
 
 // Each boat as it was last described, even if it has since been withdrawn.
 pub fn all_boats(entries: [Entry]) -> Map<Int, Boat> {
+  claim every number: Int {
+    result.has(number) == entries.any(entry => entry.subject == number and entry.fact is :boat(_))
+  }
+
   var boats = Map<Int, Boat>()
   for entry in entries {
     if entry.fact is :boat(boat) { boats[entry.subject] = boat }

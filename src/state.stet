@@ -200,11 +200,16 @@ pub State is saved_state.Stored {
     kept_settings =
       tx.keeps_rule("a new reduction takes the next number, and has its author's name", is_latest)
     proved require kept_settings
+
+    // This is what promises.stet needs of a change. The rules above guard it.
+    if not tx.skips_proof {
+      proved require after.follows(before, tx.now)
+    }
   }
 
   // These are true of all the rows, so a new release tests them on what's already saved, too.
   fn invariants(before: State, after: State, edit guards: saved_state.Checks) {
-    State { entries, .. } = after
+    State { entries, losses, .. } = after
 
     in_sequence = entries.all_changes(before.entries, ((skipper_id, number), _, row) => {
       row is some(stored)
@@ -213,6 +218,14 @@ pub State is saved_state.Stored {
     })
 
     guards.guard_rule("entries are numbered from 1, with no gaps", in_sequence)
+
+    has_last_entry = losses.all_changes(before.losses, ((skipper_id, _), _, row) => {
+      row is some(stored)
+        and stored.read(private_rows.read_as(skipper_id))?.loss.last_entry is some(last)
+        and entries.has((skipper_id, last))
+    })
+
+    guards.guard_rule("a loss's last entry is in its register", has_last_entry)
     proved require if before.is_valid() and guards.have_passed() { after.is_valid() }
   }
 }
@@ -235,7 +248,18 @@ pub spec fn State.case(self, skipper_id: Text, number: Int) -> Case? {
   stored.read(private_rows.read_as(stored.owner))
 }
 
-pub spec fn State.is_valid(self) -> Bool {
+pub spec fn State.is_valid(self) -> Bool { @has_numbered_entries() and @has_last_entries() }
+
+spec fn State.has_last_entries(self) -> Bool {
+  every skipper_id: Text, number: Int {
+    if @losses.row((skipper_id, number)) is some(stored) {
+      stored.read(private_rows.read_as(skipper_id))?.loss.last_entry is some(last)
+        and @entries.row((skipper_id, last)) is not none
+    }
+  }
+}
+
+spec fn State.has_numbered_entries(self) -> Bool {
   every skipper_id: Text, number: Int {
     if @entries.row((skipper_id, number)) is not none {
       @entry(skipper_id, number)?.number == number
@@ -245,6 +269,31 @@ pub spec fn State.is_valid(self) -> Bool {
 }
 
 pub proof fn new_state_is_valid() { claim State {}.is_valid() }
+
+// Whether it still has every entry and recorded loss that `earlier` had.
+pub spec fn State.keeps(self, earlier: State) -> Bool {
+  every key: (Text, Int) {
+    (earlier.entries.row(key) is none or @entries.row(key) == earlier.entries.row(key))
+      and (earlier.losses.row(key) is none or @losses.row(key) == earlier.losses.row(key))
+  }
+}
+
+// Whether it also has the same reductions, and any new entry or reduction is stamped `since` or
+// later.
+pub spec fn State.follows(self, earlier: State, since: Moment) -> Bool {
+  @keeps(earlier)
+    and (every skipper_id: Text, number: Int {
+      if @entry(skipper_id, number) is some(entry) {
+        earlier.entry(skipper_id, number) is not none or entry.made_at >= since
+      }
+    })
+    and (every number: Int {
+      @rate_changes.row(number) == earlier.rate_changes.row(number)
+        or (earlier.rate_changes.row(number) is none
+          and @rate_changes.row(number) is some(change)
+          and change.made_at >= since)
+    })
+}
 
 // Whether this is the skipper's whole register, in order.
 pub spec fn State.has_register(self, skipper_id: Text, entries: [Entry]) -> Bool {

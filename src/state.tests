@@ -184,6 +184,12 @@ test "a loss has its own day's cutoff and reduction, and the register as it stan
     == "a loss has its own day's cutoff and reduction, and the register as it stands"
 }
 
+test "a loss's last entry is in its register" {
+  no_entries = Loss { ..loss_at("10:00", now, valuing.starting_rates), last_entry: 0 }
+  expect broken_from(State {}, "astrid", :assessor, db => put_loss(edit db, 1, no_entries))
+    == "a loss's last entry is in its register"
+}
+
 test "a loss has its assessor's name and a stamp" {
   (assessor_id, recorded_at) = each(("bjorn", now), ("astrid", now - 1ms), ("astrid", now + 1ms))
   expect broken_rule(
