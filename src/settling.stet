@@ -1,6 +1,7 @@
 // What an assessor decides about a loss. None of it changes the declared total.
 import calls { Seen }
 import server/backend { Staff, Tx, User }
+import server/private_rows
 import ../share/gear { Note, Reason }
 import ./access
 import ./cases { Act, Ruling }
@@ -17,6 +18,13 @@ export mutation rule(
   is_accepted: Bool,
   note: Note,
 ) {
+  // What's saved is the answer that was given, to the very line that the assessor was shown.
+  claim if succeeds {
+    last_act(db, id) is some(:rule(saved))
+      and (saved.gear, saved.line, saved.is_accepted)
+        == (seen.value.gear, seen.value.with_late, is_accepted)
+  }
+
   loss = loss_to_decide(staff, db, tx, id)
   question = loss.questions.get(seen.value.gear)
     else fail calls.invalid("The late entries no longer change anything about that gear.")
@@ -32,6 +40,13 @@ export mutation rule(
 }
 
 export mutation close(staff: Staff, edit db: State, edit tx: Tx, id: LossId, seen: Seen<Standing>) {
+  // A loss is closed only once all is decided, and at the agreed total that the assessor was shown.
+  claim if succeeds {
+    seen.value == losses.read_loss(User.of_staff(staff), old db, id).standing
+      and seen.value.undecided == 0
+      and last_act(db, id) == :close(seen.value.agreed_total)
+  }
+
   standing = loss_to_decide(staff, db, tx, id).standing
   seen.check_unchanged(standing)
   if standing.status is :open and standing.undecided > 0 {
@@ -72,4 +87,11 @@ fn decide(edit db: State, tx: Tx, id: LossId, standing: Standing, act: Act, note
   }
 
   losses.add_step(edit db, tx, id, act, note)
+}
+
+spec fn last_act(db: State, id: LossId) -> Act? {
+  position = db.steps.count_in(:under((id.skipper_id, id.number)))
+  (try db.steps.row((id.skipper_id, id.number, position))).read(
+    private_rows.read_as(id.skipper_id)
+  )?.act
 }
