@@ -1,6 +1,7 @@
 // Refuses a register that couldn't be true. A late entry changes every day that follows it, so the
 // whole history is checked, and not just today.
 import calls
+import time
 import unicode
 import ../share/gear { Gear, Move, Place }
 import ../share/words
@@ -8,18 +9,50 @@ import ./norway
 import ./register { Entry, Fact, Lot, Register }
 
 pub fn check(entries: [Entry]) {
-  for entry in entries { check_not_ahead(entry) }
+  claim if succeeds {
+    every entry in entries { not is_ahead(entry) }
+  }
+
+  // On no day does any place have fewer than none of a lot, so nobody moved more than was there.
+  claim if succeeds {
+    every _, lot in Register.of(entries).lots { is_never_short(lot) }
+  }
+
+  for i, entry in entries {
+    invariant every earlier in entries[..i] { not is_ahead(earlier) }
+
+    check_not_ahead(entry)
+  }
+
   check_subjects(entries)
   register = Register.of(entries)
   check_boats(register)
   for _, lot in register.lots {
+    invariant every number, done in register.lots { _rest.has(number) or is_never_short(done) }
+
     check_listing(register, lot.gear)
     for move in lot.moves { check_move(register, lot.gear, move) }
     check_never_short(register, lot)
   }
 }
 
+spec fn is_ahead(entry: Entry) -> Bool {
+  opaque
+  match entry.fact {
+    :gear(listed) => listed.since > norway.day_of(entry.made_at)
+    :move(move) => move.day > norway.day_of(entry.made_at)
+    :boat(_) | :withdrawn => false
+  }
+}
+
+spec fn is_never_short(lot: Lot) -> Bool {
+  opaque
+  every place: Place, day: time.Date { lot.count_at(place, day) >= 0 }
+}
+
 fn check_not_ahead(entry: Entry) {
+  claim fails == is_ahead(entry)
+
   if entry.fact.day() is some(day) and day > norway.day_of(entry.made_at) {
     fail calls.invalid("{words.day(day)} hasn't come yet. Enter it once it has happened.")
   }
@@ -81,6 +114,8 @@ fn check_listing(register: Register, listed: Gear) {
 }
 
 fn check_move(register: Register, listed: Gear, move: Move) {
+  claim if succeeds { move.day >= listed.since }
+
   check_place(register, listed, move.from)
   check_place(register, listed, move.to)
   if move.from == move.to { fail calls.invalid("Choose two different places.") }
@@ -103,10 +138,21 @@ fn check_place(register: Register, listed: Gear, place: Place) {
 
 // Entries don't say at what time gear moved, so the counts are tested at the end of each day.
 fn check_never_short(register: Register, lot: Lot) {
+  proved require every move in lot.moves { move.day >= lot.gear.since }
+  claim if succeeds { is_never_short(lot) }
+
   var counts = Map<Place, Int>()
   counts[lot.gear.place] = lot.gear.count
   moves = lot.moves.sorted_by(move => move.day)
   for i, move in moves {
+    invariant every place: Place {
+      (counts.get(place) else 0) == count_after(lot.gear, moves[..i], place)
+    }
+
+    invariant every n in 0..=i, place: Place {
+      if ends_a_day(moves, n) { count_after(lot.gear, moves[..n], place) >= 0 }
+    }
+
     counts.get_or_insert(move.from, 0) -= move.count
     counts.get_or_insert(move.to, 0) += move.count
     if moves.get(i + 1)?.day == move.day { continue }
@@ -116,5 +162,57 @@ fn check_never_short(register: Register, lot: Lot) {
         "That doesn't add up: on {words.day(move.day)}, {register.name_of(place)} would be {-count} short of {lot.gear.name}. If another entry is wrong, correct that one first."
       )
     }
+
+    prove every place: Place { (counts.get(place) else 0) >= 0 }
+    prove every place: Place { count_after(lot.gear, moves[..i + 1], place) >= 0 }
   }
+
+  prove every place: Place, day: time.Date { lot.count_at(place, day) >= 0 } by {
+    days_end_with_a_move(lot, moves, place, day)
+  }
+}
+
+spec fn count_after(listed: Gear, moves: [Move], place: Place) -> Int {
+  (if listed.place == place { listed.count } else { 0 }) + moves.sum(move => gain(move, place))
+}
+
+spec fn gain(move: Move, place: Place) -> Int {
+  (if move.to == place { move.count } else { 0 })
+    - (if move.from == place { move.count } else { 0 })
+}
+
+spec fn ends_a_day(moves: [Move], n: Int) -> Bool {
+  n == 0 or n == moves.size or moves[n - 1].day != moves[n].day
+}
+
+proof fn days_end_with_a_move(lot: Lot, moves: [Move], place: Place, day: time.Date) {
+  require is_permutation(moves, lot.moves)
+  require every i in 0..moves.size {
+    every j in 0..i { moves[j].day <= moves[i].day }
+  }
+
+  require every move in lot.moves { move.day >= lot.gear.since }
+  require every n in 0..=moves.size {
+    if ends_a_day(moves, n) { count_after(lot.gear, moves[..n], place) >= 0 }
+  }
+
+  claim lot.count_at(place, day) >= 0
+
+  n = moves.find_where(move => move.day > day) else moves.size
+  prove ends_a_day(moves, n)
+  prove every move in moves[..n] { move.day <= day }
+  prove every move in moves[n..] { move.day > day }
+  permutation_sum(moves, lot.moves, move => if move.day <= day { gain(move, place) } else { 0 })
+  prove moves.sum(move => if move.day <= day { gain(move, place) } else { 0 })
+    == moves[..n].sum(move => gain(move, place))
+  prove lot.moves.sum(move => if move.day <= day { gain(move, place) } else { 0 })
+    == lot.moves.sum(move => if move.to == place and move.day <= day { Int(move.count) } else { 0 })
+      - lot.moves.sum(move => if move.from == place and move.day <= day {
+        Int(move.count)
+      } else {
+        0
+      })
+
+  prove count_after(lot.gear, moves[..n], place) >= 0
+  prove if day < lot.gear.since { n == 0 }
 }
