@@ -6,7 +6,7 @@ import server/private_rows { Private }
 import ./cases { Case, Step }
 import ./register { Entry }
 import ./roles { Role }
-import ./state { State }
+import ./state { State, inside }
 
 pub fn is_staff(rank: Int) -> Bool { rank >= Role.assessor.rank() }
 
@@ -16,6 +16,7 @@ fn may_read(user: User, skipper_id: Str) -> Bool { user.id == skipper_id or is_s
 pub fn open<T: Copy + Owned>(user: User, stored: Private<T>) -> T {
   // Any role above rank 0 is the mutual's staff.
   claim succeeds == (stored.owner == user.id or user.role > 0)
+  claim if fails refusal { refusal == calls.not_found() }
   claim if succeeds {
     identical(stored.read(private_rows.read_as(stored.owner)), some(result))
   }
@@ -26,11 +27,21 @@ pub fn open<T: Copy + Owned>(user: User, stored: Private<T>) -> T {
 
 // A skipper's whole register, oldest first. Another skipper can't tell whether it exists.
 pub fn entries(db: State, user: User, skipper_id: Str) -> List<Entry> {
+  spec saved = db.entry_rows(skipper_id)
+  claim succeeds
+    == (may_read(user, skipper_id)
+      and db.names.has(skipper_id)
+      and saved.all(row => may_read(user, row.1.owner)))
+  claim if fails refusal { refusal == calls.not_found() }
+  claim if succeeds { identical(result, saved.map(row => inside(row.1))) }
   claim if succeeds { result.size == db.entries.count_in(:under(skipper_id)) }
   claim if succeeds and db.is_valid() { db.has_register(skipper_id, result) }
 
   if not may_read(user, skipper_id) or not db.names.has(skipper_id) { fail calls.not_found() }
   rows = db.entries.all().under(skipper_id).to_list()
+  prove every row in rows { db.entries.entries().has(row) and saved.has(row) }
+  prove every row in saved { db.entries.row(row.0) == row.1 and rows.has(row) }
+  proof same_members_sorted(rows, saved, (x, y) => x.0.1 < y.0.1)
   spec numbers = rows.map(row => row.0.1)
   prove every n: Int {
     (db.entries.row((skipper_id, n)) is not none) == numbers.has(n)
@@ -48,10 +59,28 @@ pub fn entries(db: State, user: User, skipper_id: Str) -> List<Entry> {
   rows.map(((_, stored)) => open(user, stored))
 }
 
+pub spec fn readable_losses(db: State, user: User) -> [((Text, Int), Private<Case>)] {
+  if user.role > 0 { db.losses.entries()[..] } else { db.loss_rows(user.id) }
+}
+
 // The losses that a user may read, each with its skipper and its number.
 pub fn cases(db: State, user: User) -> List<(Text, Int, Case)> {
-  rows = if is_staff(user.role) { db.losses.all() } else { db.losses.all().under(user.id) }
-  rows.to_list().map(((key, stored)) => (copy key.0, key.1, open(user, stored)))
+  spec saved = readable_losses(db, user)
+  claim succeeds == saved.all(row => may_read(user, row.1.owner))
+  claim if fails refusal { refusal == calls.not_found() }
+  claim if succeeds {
+    identical(result, saved.map(row => (row.0.0, row.0.1, inside(row.1))))
+  }
+
+  walk = if is_staff(user.role) { db.losses.all() } else { db.losses.all().under(user.id) }
+  rows = walk.to_list()
+  proof if not is_staff(user.role) {
+    prove every row in rows { db.losses.entries().has(row) and saved.has(row) }
+    prove every row in saved { db.losses.row(row.0) == row.1 and rows.has(row) }
+    same_members_sorted(rows, saved, (x, y) => x.0.1 < y.0.1)
+  }
+
+  rows.map(((key, stored)) => (copy key.0, key.1, open(user, stored)))
 }
 
 pub fn case(db: State, user: User, skipper_id: Str, number: Int) -> Case {
@@ -60,10 +89,23 @@ pub fn case(db: State, user: User, skipper_id: Str, number: Int) -> Case {
 }
 
 pub fn steps(db: State, user: User, skipper_id: Str, number: Int) -> List<Step> {
-  claim if succeeds { identical(result, db.steps_of(skipper_id, number)) }
+  spec saved = db.step_rows(skipper_id, number)
+  claim succeeds == (may_read(user, skipper_id) and saved.all(row => may_read(user, row.1.owner)))
+  claim if fails refusal { refusal == calls.not_found() }
+  claim if succeeds { identical(result, saved.map(row => inside(row.1))) }
 
   if not may_read(user, skipper_id) { fail calls.not_found() }
-  db.steps.all().under((skipper_id, number)).values().map(stored => open(user, stored))
+  rows = db.steps.all().under((skipper_id, number)).to_list()
+  prove every row in rows { db.steps.entries().has(row) and saved.has(row) }
+  prove every row in saved { db.steps.row(row.0) == row.1 and rows.has(row) }
+  proof same_members_sorted(rows, saved, (x, y) => x.0.2 < y.0.2)
+  rows.map(((_, stored)) => open(user, stored))
+}
+
+pub spec fn owns_their_rows(db: State, user: User) -> Bool {
+  db.loss_rows(user.id).all(row => row.1.owner == user.id) and every number: Int {
+    db.step_rows(user.id, number).all(row => row.1.owner == user.id)
+  }
 }
 
 // The members insure one another, so an assessor may well have a boat.

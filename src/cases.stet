@@ -33,7 +33,7 @@ pub proof fn only_an_open_loss_is_decided(standing: Status, act: Act) {
   claim standing.allows(act) == (act is :remark or (act is :reopen) != (standing is :open))
 }
 
-spec fn status_after(steps: [Step]) -> Status {
+pub spec fn status_after(steps: [Step]) -> Status {
   last = steps.last() else return :open
   match last.act {
     :close(_) => :closed

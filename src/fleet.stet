@@ -104,6 +104,7 @@ export query boat_day(
 }
 
 pub fn find_boat(entries: [Entry], number: Int) -> Boat {
+  claim if fails refusal { refusal == calls.not_found() }
   claim succeeds == entries.any(entry => entry.subject == number and entry.fact is :boat(_))
 
   register.all_boats(entries).get(number) else fail calls.not_found()
@@ -142,10 +143,25 @@ pub fn loss_at(
 // Returns the number under which a loss on that boat and day has been recorded. One that was
 // dropped doesn't count, so that it can be recorded again with the right time.
 pub fn recorded_as(db: State, user: User, skipper_id: Str, loss: Loss) -> Int? {
+  claim if fails refusal { refusal == calls.not_found() }
+  claim if access.owns_their_rows(db, user) { succeeds }
+  claim if succeeds { result == first_standing(db, user, skipper_id, loss) }
+
   for (owner_id, number, case) in access.cases(db, user) {
     if (owner_id, case.loss.boat, case.loss.day) != (skipper_id, loss.boat, loss.day) { continue }
     if cases.status(access.steps(db, user, skipper_id, number)) is not :dropped { return number }
   }
 
   none
+}
+
+pub spec fn first_standing(db: State, user: User, skipper_id: Text, loss: Loss) -> Int? {
+  access.readable_losses(db, user)
+    .first_where(row => {
+      (owner_id, number) = row.0
+      owner_id == skipper_id
+        and db.case(owner_id, number) is some(case)
+        and (case.loss.boat, case.loss.day) == (loss.boat, loss.day)
+        and db.status_of(owner_id, number) is not :dropped
+    })?.0.1
 }

@@ -1,5 +1,5 @@
 // Recording a loss, reading it and talking it over.
-import calls
+import calls { CallError }
 import fields
 import time
 import server/backend { Staff, Tx, User }
@@ -52,26 +52,37 @@ pub data ShownLoss {
 }
 
 export query list(user: User, db: State) -> List<ListedLoss> {
+  spec ids =
+    access.readable_losses(db, user).map(row => LossId { skipper_id: row.0.0, number: row.0.1 })
+  claim succeeds == ids.all(id => can_read(db, user, id))
+  claim if fails { fails CallError(refusal) and refusal == calls.not_found() }
+  claim if succeeds { result.size == ids.size }
   claim if succeeds {
-    every listed in result {
-      read_loss(user, db, listed.id).report.declared_total == listed.declared_total
-        and read_loss(user, db, listed.id).standing == listed.standing
-    }
+    every id in ids { read_loss(user, db, id) returns _ }
+  }
+
+  claim if succeeds {
+    every i, id in ids { result[i] == listing(id, read_loss(user, db, id)) }
   }
 
   access.cases(db, user).map(((skipper_id, number, _)) => {
     id = LossId { skipper_id, number }
-    loss = read_loss(user, db, id)
-    ListedLoss {
-      id,
-      day: loss.report.day,
-      boat: loss.boat.name,
-      skipper: loss.skipper,
-      description: loss.description,
-      declared_total: loss.report.declared_total,
-      standing: loss.standing,
-    }
+    listing(id, read_loss(user, db, id))
   })
+}
+
+pub fn listing(id: LossId, loss: ShownLoss) -> ListedLoss {
+  claim result.declared_total == loss.report.declared_total and result.standing == loss.standing
+
+  ListedLoss {
+    id,
+    day: loss.report.day,
+    boat: loss.boat.name,
+    skipper: loss.skipper,
+    description: loss.description,
+    declared_total: loss.report.declared_total,
+    standing: loss.standing,
+  }
 }
 
 export query one(user: User, db: State, id: LossId) -> ShownLoss {
@@ -83,10 +94,10 @@ export query one(user: User, db: State, id: LossId) -> ShownLoss {
 // Whether these are the figures of the loss as it was recorded, and of what's been decided since.
 pub spec fn ShownLoss.is_true_to(self, db: State, user: User, id: LossId) -> Bool
     fails calls.CallError {
-  steps = db.steps_of(id.skipper_id, id.number)
+  steps = access.steps(db, user, id.skipper_id, id.number)
   db.case(id.skipper_id, id.number) is some(case)
     and @report.is_of(access.entries(db, user, id.skipper_id), case.loss)
-    and @standing.status == cases.status(steps)
+    and @standing.status == db.status_of(id.skipper_id, id.number)
     and @standing.agreed_total
       == @report.declared_total
         + cases.accepted(steps).sum(ruling => cases.gain(@report.declared, ruling))
@@ -97,6 +108,8 @@ pub spec fn ShownLoss.is_true_to(self, db: State, user: User, id: LossId) -> Boo
 
 pub fn read_loss(user: User, db: State, id: LossId) -> ShownLoss {
   claim if succeeds { result.is_true_to(db, user, id) }
+  claim if fails refusal { refusal == calls.not_found() }
+  claim succeeds == can_read(db, user, id)
 
   case = access.case(db, user, id.skipper_id, id.number)
   entries = access.entries(db, user, id.skipper_id)
@@ -110,7 +123,7 @@ pub fn read_loss(user: User, db: State, id: LossId) -> ShownLoss {
     undecided: questions.count((_, question) => not question.is_decided),
   }
 
-  prove standing.status == cases.status(db.steps_of(id.skipper_id, id.number))
+  prove standing.status == db.status_of(id.skipper_id, id.number)
   prove standing.agreed_total
     == report.declared_total + accepted.sum(ruling => cases.gain(report.declared, ruling))
   prove (standing.undecided == 0) == (every _, question in questions { question.is_decided })
@@ -133,6 +146,21 @@ pub fn read_loss(user: User, db: State, id: LossId) -> ShownLoss {
     steps: steps.map(step => shown_step(db, step)),
     may_decide: access.may_assess(user.id, user.role, id.skipper_id),
   }
+}
+
+pub spec fn can_read(db: State, user: User, id: LossId) -> Bool {
+  opaque
+  entries = db.entry_rows(id.skipper_id)
+  (user.role > 0
+      or (id.skipper_id == user.id
+        and db.losses.row((user.id, id.number))?.owner == user.id
+        and entries.all(row => row.1.owner == user.id)
+        and db.step_rows(user.id, id.number).all(row => row.1.owner == user.id)))
+    and db.names.has(id.skipper_id)
+    and db.case(id.skipper_id, id.number) is some(case)
+    and entries.any(
+      row => state.inside(row.1).subject == case.loss.boat and state.inside(row.1).fact is :boat(_)
+    )
 }
 
 fn questions_in(report: Report, steps: [Step]) -> Map<Int, Question> {

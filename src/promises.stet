@@ -80,7 +80,10 @@ pub proof fn a_recorded_total_never_changes(
     if access.entries(later, later_reader, id.skipper_id) returns entries {
       register_only_grows(earlier, later, id.skipper_id, was, entries)
       if earlier.case(id.skipper_id, id.number) is some(case) {
+        prove later.case(id.skipper_id, id.number) == case
+        prove case.loss.last_entry is some(last) and last <= was.size
         rebuild.later_entries_change_nothing(entries, was.size, case.loss)
+        prove rebuild.declared(entries, case.loss) == rebuild.declared(was, case.loss)
       }
     }
   }

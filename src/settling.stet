@@ -79,6 +79,8 @@ fn loss_to_decide(staff: Staff, db: State, tx: Tx, id: LossId) -> ShownLoss {
 }
 
 fn decide(edit db: State, tx: Tx, id: LossId, standing: Standing, act: Act, note: Note) {
+  proved require standing.status == db.status_of(id.skipper_id, id.number)
+
   if not standing.status.allows(act) {
     fail calls.invalid(match standing.status {
       :open => "This loss is already open."

@@ -5,7 +5,7 @@ import server/private_rows { Private }
 import server/saved_state
 import server/store
 import ../share/valuing { RateChange }
-import ./cases { Case, Step }
+import ./cases { Case, Status, Step }
 import ./checks
 import ./norway
 import ./rebuild
@@ -178,7 +178,7 @@ pub State is saved_state.Stored {
         and row is some(stored)
         and stored.read(private_rows.read_as(skipper_id)) is some(step)
         and (step.act is :remark
-          or (step.act is :reopen) != (cases.status(before.steps_of(skipper_id, number)) is :open))
+          or (step.act is :reopen) != (before.status(skipper_id, number) is :open))
     })
 
     kept_turns = tx.keeps_rule("a step comes last, and only an open loss is decided", is_in_turn)
@@ -230,11 +230,21 @@ pub State is saved_state.Stored {
   }
 }
 
-// Only the rules and claims may call this, since it doesn't ask who is reading.
-pub fn State.steps_of(self, skipper_id: Str, number: Int) -> List<Step> {
-  @steps.all().under((skipper_id, number)).values().map(stored => {
-    copy (stored.read(private_rows.read_as(stored.owner)) else panic("that's its owner's reader"))
-  })
+// Only rules and claims may call these two, which don't ask who is reading. main.stet enforces
+// that.
+pub fn inside<T: Copy + Owned>(stored: Private<T>) -> T {
+  copy (stored.read(private_rows.read_as(stored.owner)) else panic("that's its owner's reader"))
+}
+
+fn State.status(self, skipper_id: Str, number: Int) -> Status {
+  claim result == @status_of(skipper_id, number)
+
+  rows = @steps.all().under((skipper_id, number)).to_list()
+  spec saved = @step_rows(skipper_id, number)
+  prove every row in rows { @steps.entries().has(row) and saved.has(row) }
+  prove every row in saved { @steps.row(row.0) == row.1 and rows.has(row) }
+  proof same_members_sorted(rows, saved, (x, y) => x.0.2 < y.0.2)
+  cases.status(rows.map(((_, stored)) => inside(stored)))
 }
 
 // ## What the proofs know of the rows
@@ -246,6 +256,26 @@ pub spec fn State.entry(self, skipper_id: Text, number: Int) -> Entry? {
 pub spec fn State.case(self, skipper_id: Text, number: Int) -> Case? {
   stored = try @losses.row((skipper_id, number))
   stored.read(private_rows.read_as(stored.owner))
+}
+
+pub spec fn State.entry_rows(self, skipper_id: Text) -> [((Text, Int), Private<Entry>)] {
+  @entries.entries().filter(row => row.0.0 == skipper_id)
+}
+
+pub spec fn State.loss_rows(self, skipper_id: Text) -> [((Text, Int), Private<Case>)] {
+  @losses.entries().filter(row => row.0.0 == skipper_id)
+}
+
+pub spec fn State.step_rows(
+  self,
+  skipper_id: Text,
+  number: Int,
+) -> [((Text, Int, Int), Private<Step>)] {
+  @steps.entries().filter(row => row.0.0 == skipper_id and row.0.1 == number)
+}
+
+pub spec fn State.status_of(self, skipper_id: Text, number: Int) -> Status {
+  cases.status_after(@step_rows(skipper_id, number).map(row => inside(row.1)))
 }
 
 pub spec fn State.is_valid(self) -> Bool { @has_numbered_entries() and @has_last_entries() }
