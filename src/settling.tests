@@ -88,6 +88,30 @@ test "of two assessors who decide at once, the second is stopped" {
   })
 }
 
+test "a closing that races with a late entry or a decision has the total that then stays" {
+  play(() => {
+    (kari, astrid, id) = with_late_paperwork()
+    for lot in [2, 5] { answer(astrid, id, lot, true) }
+    racers = [
+      (copy astrid, Server.settling.close(id, Seen.of(standing(astrid, id)))),
+      (invited("bjorn", :assessor).0, Server.settling.rule(id, question(astrid, id, 2), false, "")),
+      (copy kari, Server.entering.withdraw(5, "It was ashore")),
+    ]
+    simulate(only: [], () => {
+      [is_closed, is_declined, is_withdrawn] = tasks.map_index(
+        3,
+        i => racers[i].0.post_call(racers[i].1).status() == 200,
+      ) else panic("three raced")
+      expect is_withdrawn and is_closed != is_declined
+      expect standing(kari, id) == Standing {
+        status: if is_closed { :closed } else { :open },
+        agreed_total: if is_closed { 31_000 } else { 23_000 },
+        undecided: 1,
+      }
+    })
+  })
+}
+
 test "a loss is closed once all is decided, and its agreed total then stays until it's reopened" {
   play(() => {
     (kari, astrid, id) = with_late_paperwork()

@@ -1,0 +1,179 @@
+// The proofs would hold of a server that refused everything, or saved something other than it was
+// sent. So this takes the real one through generated histories, beside a model written from
+// NOTES.md.
+import calls { Edit, ExportCall, Seen }
+import server/scenarios { TestClient, kill, move_clock, start }
+import ../share/gear { Gear, Place, Price }
+import ../share/valuing { Percent, Rates, starting_rates }
+import ./account { signed_in }
+import ./cases { Status }
+import ./entering { load }
+import ./fleet { after_the_storm }
+import ./losses { record_the_storm }
+import ./main { play }
+import ./reduction
+import ./samples { day, pots }
+import ./settling
+
+with scenarios
+
+// Each move is of ten pots, and is dated the day of the storm.
+type Action =
+  | take_aboard
+  | put_ashore
+  | lose
+  | sell
+  | correct_price
+  | set_reduction
+  | accept
+  | decline
+  | close
+  | drop
+  | reopen
+  | next_day
+  | crash
+
+// Forty of Kari's sixty pots were declared aboard, at 80% of 500 kr.
+const declared_total = 16_000
+
+// What the pots aboard come to is decided by their count and their price.
+data Model {
+  ashore: Int = 20,
+  aboard: Int = 40,
+  lost: Int = 0,
+  price: Int = 500,
+  listing: Int = 2,  // the latest entry on the pots
+  last_entry: Int = 3,
+  status: Status = :open,
+  ruled_on: (Int, Int)? = none,
+  is_accepted: Bool = false,
+}
+
+fn Model.claimed(self) -> (Int, Int) {
+  if @aboard + @lost == 0 { (0, 0) } else { (@aboard + @lost, @price) }
+}
+
+fn worth(line: (Int, Int)) -> Int { line.0 * line.1 * 80 / 100 }
+
+fn Model.has_question(self) -> Bool { @claimed() != (40, 500) or @is_accepted }
+fn Model.is_undecided(self) -> Bool { @has_question() and @ruled_on != @claimed() }
+
+fn Model.agreed_total(self) -> Int {
+  if @is_accepted and @ruled_on is some(line) { worth(line) } else { declared_total }
+}
+
+// Sends a call, which has to be accepted if it's fair and refused if it isn't. Returns `is_fair`.
+fn attempt(caller: TestClient, call: ExportCall<()>, is_fair: Bool) -> Bool {
+  expect caller.post_call(call).status() == (if is_fair { 200 } else { 400 })
+  is_fair
+}
+
+fn Model.move_ten(edit self, kari: TestClient, from: Place, to: Place) {
+  available = if from is :boathouse { @ashore } else { @aboard }
+  moving = Server.entering.move_gear(load(2, 10, from, to, "2027-03-03"))
+  if not attempt(kari, moving, available >= 10) { return }
+  @last_entry += 1
+  if from is :boathouse { @ashore -= 10 } else { @aboard -= 10 }
+  match to {
+    :boathouse => @ashore += 10
+    :aboard(_) => @aboard += 10
+    :lost => @lost += 10
+    else => {}
+  }
+}
+
+fn Model.raise_price(edit self, kari: TestClient) {
+  @price += 100
+  corrected = Gear { ..pots(), price: Price.of(@price) else panic("that's a fair price") }
+  kari.send(Server.entering.correct_gear(@listing, corrected, "Found a receipt"))
+  @last_entry += 1
+  @listing = @last_entry
+}
+
+fn Model.answer(edit self, astrid: TestClient, id: LossId, is_accepted: Bool) {
+  question = astrid.send(Server.losses.one(id)).questions.get(2) else return
+  if attempt(
+    astrid,
+    Server.settling.rule(id, Seen.of(question), is_accepted, ""),
+    @status is :open,
+  ) {
+    @ruled_on = @claimed()
+    @is_accepted = is_accepted
+  }
+}
+
+fn steepen_the_reduction(admin: TestClient) {
+  rates = admin.send(Server.reduction.history()).rates
+  steeper = Rates {
+    ..rates,
+    pots: Percent.of(rates.pots + 1) else panic("it's raised only so often"),
+  }
+
+  _ = admin.send(Server.reduction.set(Edit.of(rates, steeper)))
+}
+
+fn play_out(actions: [Action]) {
+  play(() => {
+    (kari, kari_id, astrid) = after_the_storm()
+    (id, admin, havorn) = (record_the_storm(astrid, kari_id), signed_in("admin"), Place.aboard(1))
+    var model = Model {}
+    for action in actions {
+      is_open = model.status is :open
+      match action {
+        :take_aboard => model.move_ten(kari, :boathouse, havorn)
+        :put_ashore => model.move_ten(kari, havorn, :boathouse)
+        :lose => model.move_ten(kari, havorn, :lost)
+        :sell => model.move_ten(kari, havorn, :sold)
+        :correct_price => model.raise_price(kari)
+        :set_reduction => steepen_the_reduction(admin)
+        :accept | :decline => model.answer(astrid, id, action is :accept)
+        :close => {
+          closing = Server.settling.close(id, Seen.of(astrid.send(Server.losses.one(id)).standing))
+          if attempt(astrid, closing, is_open and not model.is_undecided()) {
+            model.status = :closed
+          }
+        }
+        :drop => if attempt(astrid, Server.settling.drop(id, "Why"), is_open) {
+          model.status = :dropped
+        }
+        :reopen => if attempt(astrid, Server.settling.reopen(id, "Why"), not is_open) {
+          model.status = :open
+        }
+        :next_day => move_clock(24h)
+        :crash => {
+          kill()
+          start([])
+        }
+      }
+
+      loss = kari.send(Server.losses.one(id))
+      expect loss.questions.has(2) == model.has_question()
+      expect loss.standing == losses.Standing {
+        status: model.status,
+        agreed_total: model.agreed_total(),
+        undecided: if model.is_undecided() { 1 } else { 0 },
+      }
+
+      looked_up = astrid.send(Server.fleet.boat_day(kari_id, 1, day("2027-03-03"), none)).report
+      for report in [loss.report, looked_up else panic("it has a day")] {
+        expect report.declared_total == declared_total and report.rates == starting_rates
+        expect report.total_with_late == worth(model.claimed())
+        expect report.late.map(line => line.number)
+          == List.filled_by(model.last_entry - 3, i => i + 4)
+      }
+    }
+  })
+}
+
+test "a loss follows the model, whatever is entered or decided afterward" (picks: [u8; 24]) {
+  set_time_limit(2m)
+  play_out(picks.map(pick => Action.all[Int(pick) % Action.all.size]))
+}
+
+test "a loss follows the model through every kind of step" {
+  play_out([
+    :take_aboard, :close, :accept, :set_reduction, :close, :correct_price, :accept, :drop, :crash,
+    :reopen, :reopen, :decline, :lose, :sell, :next_day, :drop, :accept, :close, :reopen,
+    :take_aboard, :take_aboard, :put_ashore, :accept, :close,
+  ])
+}
