@@ -146,6 +146,9 @@ pub fn recorded_as(db: State, user: User, skipper_id: Str, loss: Loss) -> Int? {
   claim if fails refusal { refusal == calls.not_found() }
   claim if access.owns_their_rows(db, user) { succeeds }
   claim if succeeds { result == first_standing(db, user, skipper_id, loss) }
+  claim if succeeds and (user.role > 0 or user.id == skipper_id) {
+    (result is none) == is_day_free(db, skipper_id, loss.boat, loss.day)
+  }
 
   for (owner_id, number, case) in access.cases(db, user) {
     if (owner_id, case.loss.boat, case.loss.day) != (skipper_id, loss.boat, loss.day) { continue }
@@ -164,4 +167,14 @@ pub spec fn first_standing(db: State, user: User, skipper_id: Text, loss: Loss) 
         and (case.loss.boat, case.loss.day) == (loss.boat, loss.day)
         and db.status_of(owner_id, number) is not :dropped
     })?.0.1
+}
+
+// Whether every loss that's recorded for this boat and day has been dropped.
+pub spec fn is_day_free(db: State, skipper_id: Text, boat: Int, day: time.Date) -> Bool {
+  every number: Int {
+    if db.case(skipper_id, number) is some(case)
+        and (case.loss.boat, case.loss.day) == (boat, day) {
+      db.status_of(skipper_id, number) is :dropped
+    }
+  }
 }

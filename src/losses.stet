@@ -203,6 +203,8 @@ export mutation record(
       and (saved.boat, saved.day, saved.time_of_day) == (boat, day, time_of_day)
   }
 
+  claim if succeeds { fleet.is_day_free(old db, skipper_id, boat, day) }
+
   user = User.of_staff(staff)
   access.check_assessor(tx, skipper_id)
   entries = access.entries(db, user, skipper_id)

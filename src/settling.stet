@@ -63,6 +63,11 @@ export mutation drop(staff: Staff, edit db: State, edit tx: Tx, id: LossId, reas
 }
 
 export mutation reopen(staff: Staff, edit db: State, edit tx: Tx, id: LossId, reason: Reason) {
+  claim if succeeds and (old db).status_of(id.skipper_id, id.number) is :dropped {
+    (old db).case(id.skipper_id, id.number) is some(case)
+      and fleet.is_day_free(old db, id.skipper_id, case.loss.boat, case.loss.day)
+  }
+
   standing = loss_to_decide(staff, db, tx, id).standing
   user = User.of_staff(staff)
   loss = access.case(db, user, id.skipper_id, id.number).loss
