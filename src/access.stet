@@ -102,7 +102,9 @@ pub fn steps(db: State, user: User, skipper_id: Str, number: Int) -> List<Step> 
   rows.map(((_, stored)) => open(user, stored))
 }
 
+// Whether the losses and steps under a user's id have them as their owner.
 pub spec fn owns_their_rows(db: State, user: User) -> Bool {
+  opaque
   db.loss_rows(user.id).all(row => row.1.owner == user.id) and every number: Int {
     db.step_rows(user.id, number).all(row => row.1.owner == user.id)
   }

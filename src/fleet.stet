@@ -158,7 +158,9 @@ pub fn recorded_as(db: State, user: User, skipper_id: Str, loss: Loss) -> Int? {
   none
 }
 
+// What `recorded_as` finds, in terms of the rows that the user may read.
 pub spec fn first_standing(db: State, user: User, skipper_id: Text, loss: Loss) -> Int? {
+  opaque
   access.readable_losses(db, user)
     .first_where(row => {
       (owner_id, number) = row.0
@@ -171,6 +173,7 @@ pub spec fn first_standing(db: State, user: User, skipper_id: Text, loss: Loss) 
 
 // Whether every loss that's recorded for this boat and day has been dropped.
 pub spec fn is_day_free(db: State, skipper_id: Text, boat: Int, day: time.Date) -> Bool {
+  opaque
   every number: Int {
     if db.case(skipper_id, number) is some(case)
         and (case.loss.boat, case.loss.day) == (boat, day) {

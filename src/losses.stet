@@ -148,6 +148,7 @@ pub fn read_loss(user: User, db: State, id: LossId) -> ShownLoss {
   }
 }
 
+// Whether the loss and its boat exist, and the user may read all that's needed to show it.
 pub spec fn can_read(db: State, user: User, id: LossId) -> Bool {
   opaque
   entries = db.entry_rows(id.skipper_id)
@@ -218,6 +219,13 @@ export mutation record(
   number = db.losses.count_under(skipper_id) + 1
   case = Case { loss, description, assessor_id: tx.user_id, recorded_at: tx.now }
   db.losses.insert((skipper_id, number), Private(skipper_id, case))
+
+  // This keeps the proofs of the rules on a recorded loss short.
+  prove db.losses.row((skipper_id, number)) is some(stored)
+    and stored.read(private_rows.read_as(skipper_id)) is some(added)
+    and added.loss.cutoff <= tx.now
+    and added.assessor_id == tx.user_id
+    and added.recorded_at == tx.now
   number
 }
 
