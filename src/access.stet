@@ -48,13 +48,6 @@ pub fn entries(db: State, user: User, skipper_id: Str) -> List<Entry> {
   }
 
   proof if db.is_valid() { state.numbers_have_no_gaps(numbers) }
-  prove if db.is_valid() {
-    every i in 0..rows.size { rows[i].0 == (skipper_id, i + 1) }
-  }
-
-  prove if db.is_valid() {
-    every n: Int { db.entries.row((skipper_id, n)) == rows.get(n - 1)?.1 }
-  }
 
   rows.map(((_, stored)) => open(user, stored))
 }

@@ -28,8 +28,6 @@ pub fn check(entries: [Entry]) {
   register = Register.of(entries)
   check_boats(register)
   for _, lot in register.lots {
-    invariant every number, done in register.lots { _rest.has(number) or is_never_short(done) }
-
     check_listing(register, lot.gear)
     for move in lot.moves { check_move(register, lot.gear, move) }
     check_never_short(register, lot)
@@ -172,6 +170,8 @@ fn check_never_short(register: Register, lot: Lot) {
   }
 }
 
+// ## The proof of check_never_short
+
 spec fn count_after(listed: Gear, moves: [Move], place: Place) -> Int {
   (if listed.place == place { listed.count } else { 0 }) + moves.sum(move => gain(move, place))
 }
@@ -185,6 +185,7 @@ spec fn ends_a_day(moves: [Move], n: Int) -> Bool {
   n == 0 or n == moves.size or moves[n - 1].day != moves[n].day
 }
 
+// A place's count on any day is its count after the last move up to then, where it was tested.
 proof fn days_end_with_a_move(lot: Lot, moves: [Move], place: Place, day: time.Date) {
   require is_permutation(moves, lot.moves)
   require every i in 0..moves.size {
@@ -202,7 +203,6 @@ proof fn days_end_with_a_move(lot: Lot, moves: [Move], place: Place, day: time.D
   prove ends_a_day(moves, n)
   prove every move in moves[..n] { move.day <= day }
   prove every move in moves[n..] { move.day > day }
-  permutation_sum(moves, lot.moves, move => if move.day <= day { gain(move, place) } else { 0 })
   prove moves.sum(move => if move.day <= day { gain(move, place) } else { 0 })
     == moves[..n].sum(move => gain(move, place))
   prove lot.moves.sum(move => if move.day <= day { gain(move, place) } else { 0 })
@@ -212,7 +212,4 @@ proof fn days_end_with_a_move(lot: Lot, moves: [Move], place: Place, day: time.D
       } else {
         0
       })
-
-  prove count_after(lot.gear, moves[..n], place) >= 0
-  prove if day < lot.gear.since { n == 0 }
 }

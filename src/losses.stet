@@ -71,7 +71,7 @@ export query list(user: User, db: State) -> List<ListedLoss> {
   })
 }
 
-pub fn listing(id: LossId, loss: ShownLoss) -> ListedLoss {
+fn listing(id: LossId, loss: ShownLoss) -> ListedLoss {
   claim result.declared_total == loss.report.declared_total and result.standing == loss.standing
 
   ListedLoss {
@@ -123,7 +123,6 @@ pub fn read_loss(user: User, db: State, id: LossId) -> ShownLoss {
     undecided: questions.count((_, question) => not question.is_decided),
   }
 
-  prove standing.status == db.status_of(id.skipper_id, id.number)
   prove standing.agreed_total
     == report.declared_total + accepted.sum(ruling => cases.gain(report.declared, ruling))
   prove (standing.undecided == 0) == (every _, question in questions { question.is_decided })
@@ -131,9 +130,6 @@ pub fn read_loss(user: User, db: State, id: LossId) -> ShownLoss {
     questions.get(it.gear) is some(question) and question.with_late == it.with_late
   }
 
-  prove (standing.undecided == 0) == report.differences.all(
-    it => cases.latest_ruling(steps, it.gear) is some(ruling) and ruling.line == it.with_late
-  )
   ShownLoss {
     boat: fleet.find_boat(entries, case.loss.boat),
     skipper: account.name_of(db, id.skipper_id),

@@ -116,18 +116,6 @@ pub fn loss_list_hides_others(a: State, b: State, user: User) -> ProofOnly<Bool>
 
   first = outcome(() => losses.list(user, a))
   second = outcome(() => losses.list(user, b))
-  proof if differ_only_in_others(a, b, user) {
-    ids = a.loss_rows(user.id).map(row => LossId { skipper_id: row.0.0, number: row.0.1 })
-    prove ids.all(id => losses.can_read(a, user, id)) == ids.all(id => losses.can_read(b, user, id))
-    prove (first is :replied(_)) == (second is :replied(_))
-    prove first is :replied(_) or identical(first, second)
-    if (first, second) is (:replied(xs), :replied(ys)) {
-      prove xs.size == ids.size and ys.size == ids.size
-      prove every i in 0..ids.size { xs[i] == ys[i] } by {
-        same_listing(a, b, user, ids[i], xs[i], ys[i])
-      }
-    }
-  }
 
   proof_only(if differ_only_in_others(a, b, user) { identical(first, second) })
 }
@@ -163,23 +151,6 @@ proof fn same_loss(a: State, b: State, user: User, id: LossId) {
 
   same_entries(a, b, user)
   same_steps(a, b, user, id.number)
-}
-
-proof fn same_listing(
-  a: State,
-  b: State,
-  user: User,
-  id: LossId,
-  x: losses.ListedLoss,
-  y: losses.ListedLoss,
-) {
-  require differ_only_in_others(a, b, user)
-  require losses.read_loss(user, a, id) returns _ and losses.read_loss(user, b, id) returns _
-  require x == losses.listing(id, losses.read_loss(user, a, id))
-  require y == losses.listing(id, losses.read_loss(user, b, id))
-  claim x == y
-
-  same_loss(a, b, user, id)
 }
 
 proof fn same_recordings(a: State, b: State, user: User) {

@@ -83,7 +83,6 @@ pub proof fn a_recorded_total_never_changes(
         prove later.case(id.skipper_id, id.number) == case
         prove case.loss.last_entry is some(last) and last <= was.size
         rebuild.later_entries_change_nothing(entries, was.size, case.loss)
-        prove rebuild.declared(entries, case.loss) == rebuild.declared(was, case.loss)
       }
     }
   }
@@ -106,9 +105,6 @@ proof fn register_only_grows(
   }
 
   prove later.entry(skipper_id, was.size) == earlier.entry(skipper_id, was.size) or was.size == 0
-  prove every i in 0..was.size {
-    earlier.entry(skipper_id, i + 1) == was[i] and later.entry(skipper_id, i + 1) == entries[i]
-  }
 }
 
 proof fn same_rates_apply(earlier: State, later: State, cutoff: Moment) {
@@ -138,8 +134,6 @@ proof fn same_rates_apply(earlier: State, later: State, cutoff: Moment) {
     if later.rate_changes.all().values() returns changes {
       prove was == old_rows.map(row => row.1)
       prove changes == new_rows.map(row => row.1)
-      prove was.filter(change => change.made_at < cutoff)
-        == changes.filter(change => change.made_at < cutoff)
     }
   }
 }
