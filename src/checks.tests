@@ -36,6 +36,7 @@ test "a move has to be between two real places, after the gear was listed" {
   expect refusal([moved(2, 1, :boathouse, havorn, "2027-01-04")]).contains("listed from 5 Jan 2027")
   expect refusal([moved(2, 1, :boathouse, :boathouse, "2027-02-01")]).contains("two different")
   expect refusal([moved(2, 1, :boathouse, :aboard(2), "2027-02-01")]).contains("isn't in your")
+  expect refusal([moved(2, 1, :aboard(2), :boathouse, "2027-02-01")]).contains("isn't in your")
   sale = moved(2, 1, :boathouse, :sold, "2027-02-01")
   expect refusal([sale, moved(2, 1, :sold, havorn, "2027-02-02")]).contains("written off")
 }

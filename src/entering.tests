@@ -52,6 +52,18 @@ test "a load is saved whole or not at all" {
   })
 }
 
+test "a load has from 1 to 500 portions" {
+  play(() => {
+    kari = joined("kari")
+    _ = kari.send(Server.entering.add_boat(boat("Havørn")))
+    _ = kari.send(Server.entering.list_gear(Gear { ..pots(), count: 1_000 }))
+    (size, status) = each((0, 400), (500, 200), (501, 400))
+    var loading = load(2, 1, :boathouse, :aboard(1), "2027-03-01")
+    loading.portions = List.filled(size, Portion { gear: 2, count: 1 })
+    expect kari.post_call(Server.entering.move_gear(loading)).status() == status
+  })
+}
+
 test "a move is saved once, even if the server crashes or its disk fails" {
   play(() => {
     kari = joined("kari")

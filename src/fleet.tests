@@ -71,6 +71,33 @@ test "a correction that moves a loading to after the loss is shown with its gear
   })
 }
 
+test "a write-off is listed as it now stands, and not once it or its gear is withdrawn" {
+  play(() => {
+    (kari, kari_id, astrid) = after_the_storm()
+    _ = kari.send(Server.entering.list_gear(pots(:aboard(1))))
+    for lot in [2, 2, 4] {
+      kari.send(Server.entering.move_gear(load(lot, 5, :aboard(1), :lost, "2027-03-03")))
+    }
+
+    expect report_of(astrid, kari_id).lost.map(line => line.number) == [5, 6, 7]
+
+    more = Move { gear: 2, count: 9, from: :aboard(1), to: :lost, day: day("2027-03-03") }
+    kari.send(Server.entering.correct_move(5, more, "Counted again"))
+    for entry in [6, 4] { kari.send(Server.entering.withdraw(entry, "A mistake")) }
+    expect report_of(astrid, kari_id).lost.map(line => line.number) == [8]
+  })
+}
+
+test "a boat that's only renamed isn't listed as withdrawn" {
+  play(() => {
+    (kari, _, astrid) = after_the_storm()
+    kari.send(Server.entering.correct_boat(1, boat("Terna"), "Renamed"))
+    kari.send(Server.entering.correct_boat(4, boat("Skarven"), "Renamed again"))
+    [listed] = astrid.send(Server.fleet.boats()) else panic("there's one boat")
+    expect not listed.is_withdrawn and listed.former_names == "Havørn, Terna"
+  })
+}
+
 test "a day or a time that hasn't come can't be picked" {
   play(() => {
     (_, kari_id, astrid) = after_the_storm()

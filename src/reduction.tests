@@ -49,6 +49,16 @@ test "only an admin sets the reduction, and not over a change that they haven't 
   })
 }
 
+test "saving the starting figures makes them the mutual's own, once" {
+  play(() => {
+    admin = signed_in("admin")
+    for _ in 0..2 {
+      _ = admin.send(Server.reduction.set(Edit.of(starting_rates, starting_rates)))
+      expect admin.send(Server.reduction.history()).settings.map(it => it.rates) == [starting_rates]
+    }
+  })
+}
+
 test "a new reduction applies to today's gear, and an earlier day keeps the old one"
     with test_tabs {
   play(() => {
