@@ -23,6 +23,7 @@
 
 ### After a loss
 - The total declared before a loss never changes because of anything entered afterward, whether that's a backdated entry, a correction, a withdrawal or a new yearly reduction.
+- A loss is valued by the reduction that applied when it happened, however much later it's recorded. So the starting figures are never edited.
 - Every entry made after the loss is shown, apart from what was declared.
 - Gear is never valued above what was paid for it, and never gains value with age.
 - A recorded loss, and what has been said and decided about it, is never changed or removed.
@@ -39,5 +40,6 @@
 - A day or a time that hasn't come can't be rebuilt.
 - A boat has one recorded loss a day. One with the wrong day or time is dropped, and recorded again.
 - Late entries are accepted or declined for each lot. If the skipper then changes that lot again, the decision stands until an assessor makes another.
+- A dropped loss takes only remarks until it's reopened.
 - A loss can be closed once each such lot is decided. Its agreed total is then fixed until it's reopened, but remarks can still be added.
 - The agreed total is the value of what was aboard, and not of what was lost or is to be paid.

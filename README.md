@@ -12,29 +12,46 @@ An entry made today is never declared for a loss at the start of today. So to tr
 [NOTES.md](NOTES.md) has the rules, and the questions that the brief left open.
 
 ## What's proved
+**The declared total never changes.** This is proved of the queries that send it, for any reader and any number of later changes.
+- A recorded loss always has the same declared gear and total, even if the server's clock is set back.
+- So does a day that's only looked up, as long as every later entry and reduction is stamped at or after the loss. The stamps are only as good as the server's clock, so keep it right.
+
 For every change that the server can make:
 - No entry is ever changed or removed, and nor is a recorded loss or anything said or decided about it.
-- Only a skipper writes in their register, and each entry is stamped by the server's clock.
-- Only an admin sets the yearly reduction, and each setting is stamped and kept.
-- Only an assessor or an admin records or decides a loss, and never in their own register. Each remark and decision has its author's name and a stamp.
+- Only a skipper writes in their register. Each entry is stamped by the server's clock, and takes the next number.
+- Only an admin sets the yearly reduction. Each setting has their name and a stamp, takes the next number, and is kept.
+- Only an assessor or an admin records or decides a loss, and never in their own register. Only they and its skipper can remark on it. Each of those has its author's name and a stamp.
+- A loss is saved with the cutoff for its own day and time, the reduction that applied then, and the register's last entry.
+- A loss that's closed or dropped takes only remarks until it's reopened.
 
-About the figures:
-- Entries stamped at or after a loss don't change the declared gear or its total, whatever they say. Nor does a reduction that's set after it change which one applies.
-- Every entry that's counted as declared was stamped before the loss, and none that was made in time is left out.
-- A line is never worth more than was paid for it or less than nothing, and never gains value with age. It's the price less the yearly reduction, down to the floor, to the nearest krone.
+About the figures that are sent for a boat's day, a loss and the list of losses:
+- They're worked out from the skipper's whole register. Every entry is either declared or in the late list, and never both. It's declared if it was stamped before the loss, and was there when the loss was recorded.
+- Each lot that was aboard has one line, with the count that its listing and its moves come to, each as last corrected. Gear that was lost from the boat that day counts, and gear that was sold or scrapped doesn't.
+- A line is its price less its kind's reduction for each full year of age, down to the floor, to the nearest krone. It's never worth more than was paid or less than nothing, and never gains value with age.
+- The reduction is the last that was set before the loss, or else the starting one, whose figures a claim repeats.
+- Every lot that the late entries change is among the differences. The agreed total is the declared total, changed by just the lots whose latest decision was to accept them.
+
+About today's mutations, but not one that's added later:
+- A decision saves the answer that was given, to the line that the assessor was shown. A loss is closed only once every difference is decided, and at the agreed total that was shown.
+- A loss is recorded, or a dropped one reopened, only if every other for that boat and day has been dropped.
 
 About privacy:
 - A saved entry, loss or remark can be opened only for its skipper, an assessor or an admin.
+- No query that a skipper may use depends on anyone else's entries, losses or remarks, in its reply or in its refusal. That covers the queries in src/privacy.stet, and says nothing of how long they take.
+
+The proofs stop at the server's functions. They trust Stet's store and sign-in, and say nothing of a call that panics. They take Norway's days and times from src/norway.stet, which is only tested.
+
+## What's checked as it runs
+- A register is checked on every change to it. It's proved that the check passes only if no entry is dated ahead, and no place is short of gear on any day. Its other refusals, and that it passes a fair register, are only tested.
+- A register's numbers have no gaps, and a loss's last entry is one of them. The proofs about totals rest on that, so a new release also checks the rows that are already saved.
+- Only staff set someone else's name.
 
 ## What's only tested
-- That the reports hand the whole register to the proved functions, and turn a Norwegian day and time into the right moment.
-- Where gear was on a day, which is compared with a plain count on generated histories. Counting its years of age, and picking its kind's rate.
-- That a register adds up, with no gear in two places or dated ahead. That's checked on every change.
-- The list of late entries, the agreed total, and that a closed loss takes no more decisions.
-- That a skipper can't learn of another's register from any reply.
+- That a fair mutation is accepted, and that an entry says what the skipper sent. Generated histories of a loss are compared with a plain model.
+- Turning a Norwegian day and time into a moment, on every day of twenty years.
+- The words for each entry, which entries are shown beside a difference, the list of gear that was lost, and a skipper's own list of gear.
+- That a skipper learns nothing of another's register from a mutation, that a visitor sees nothing, and who may list the fleet or change an account.
 - Every screen, with several people at once, lost replies, stale forms, crashes and a register of 11,000 entries.
-
-The stamps are only as good as the server's clock. If that's set back to before a loss, new entries would count as declared when its day is rebuilt. A loss that has been recorded is safe from that too, which is tested.
 
 ## Finding your way
 | | |
@@ -42,6 +59,7 @@ The stamps are only as good as the server's clock. If that's set back to before 
 | src/register.stet, checks.stet | What a list of entries comes to, and which lists are refused |
 | src/rebuild.stet, share/valuing.stet | What was aboard, what was declared, and what it's worth |
 | src/state.stet, access.stet | What's saved and its rules, and who may see it |
+| src/promises.stet, privacy.stet, state_facts.stet | The proofs about totals and privacy, and the words that claims use for saved rows |
 | src/routes.stet | Lists the files that have queries and mutations |
 | site/src/app.stet | Lists the screens |
 
