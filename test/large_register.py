@@ -1,44 +1,11 @@
 #!/usr/bin/env python3
 """Runs the built server on a register of over 10,000 entries, far more than a working life's."""
-import json
-import os
-import subprocess
-import time
-import urllib.request
-import uuid
+from serving import running_server
 
-URL = os.environ["URL"]
 LOTS = 500  # This is the most that one load may have.
-ADMIN = {"email": "admin@example.com", "password": uuid.uuid4().hex}
-browser = urllib.request.build_opener(
-    urllib.request.ProxyHandler({}), urllib.request.HTTPCookieProcessor()
-)
-slowest = {}
 
 
-def call(export, **arguments):
-    headers = {
-        "content-type": "application/json",
-        "origin": URL,
-        "idempotency-key": uuid.uuid4().hex,
-    }
-    request = urllib.request.Request(f"{URL}/_calls/{export}", json.dumps(arguments).encode(), headers)
-    began = time.monotonic()
-    reply = browser.open(request, timeout=30).read()
-    slowest[export] = max(slowest.get(export, 0), time.monotonic() - began)
-    return json.loads(reply or "null")
-
-
-def wait_until_serving():
-    for _ in range(300):
-        try:
-            return browser.open(f"{URL}/healthz")
-        except OSError:
-            time.sleep(0.1)
-    raise SystemExit("the server didn't start")
-
-
-def fill_register():
+def fill_register(call):
     """Lists the dearest gear there can be, and takes it aboard on odd days and ashore on even ones."""
     aboard = f"boat-{call('entering/add_boat', boat={'name': 'Havørn', 'mark': ''})}"
     gear = {
@@ -53,7 +20,7 @@ def fill_register():
         call("entering/move_gear", load=load)
 
 
-def check_figures():
+def check_figures(call):
     skipper_id = call("inventory/mine")["skipper_id"]
     assert len(call("logbook/mine")["lines"]) == 1 + 22 * LOTS
     assert len(call("fleet/boats")) == 1
@@ -62,16 +29,6 @@ def check_figures():
     assert report["total_with_late"] == LOTS * 100_000 * 90_000_000
 
 
-settings = {"ADMIN_EMAIL": ADMIN["email"], "ADMIN_PASSWORD": ADMIN["password"]}
-server = subprocess.Popen([os.environ["PROGRAM"]], env={**os.environ, **settings})
-try:
-    wait_until_serving()
-    call("account/sign_in", **ADMIN)
-    fill_register()
-    check_figures()
-finally:
-    server.terminate()
-    server.wait()
-
-for export, seconds in slowest.items():
-    print(f"{export}: at most {seconds * 1000:.0f} ms")
+with running_server() as admin:
+    fill_register(admin)
+    check_figures(admin)
