@@ -117,3 +117,14 @@ test "a skipper can't list the fleet, or rebuild someone else's boat" {
       and e.kind is :not_found
   })
 }
+
+// Anyone can join, so a stranger could otherwise keep the assessors from picking any boat.
+test "a boat that has had 200,000 names is listed in time" {
+  var entries = List<Entry>()
+  for i in 0..200_000 {
+    samples.correct(edit entries, 1, :boat(boat("{i}".pad_start(80, 'x'))))
+  }
+
+  [listed] = boats_of("kari", "Kari", entries) else panic("there's one boat")
+  expect listed.former_names.split(',').list().size == 199_999
+}

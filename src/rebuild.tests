@@ -6,7 +6,7 @@ import ./samples { boat, correct, day, enter, havorn_and_pots, moment, moved, po
 
 const havorn = Place.aboard(1)
 
-fn loss_on(date: Str, clock: Str = "") -> Loss {
+pub fn loss_on(date: Str, clock: Str = "") -> Loss {
   time_of_day = time.TimeOfDay.parse(clock)
   cutoff = norway.moment_at(day(date), time_of_day)
   Loss { boat: 1, day: day(date), time_of_day, cutoff, rates: valuing.starting_rates }

@@ -5,7 +5,8 @@ import ./entering { load }
 import ./fleet { after_the_storm }
 import ./inventory { shown }
 import ./main { play }
-import ./samples { boat, day, pots }
+import ./rebuild { loss_on }
+import ./samples { boat, day, enter, havorn_and_pots, pots }
 
 with scenarios
 
@@ -100,4 +101,16 @@ test "a report on a large register lists every line" with test_tabs {
     tab = astrid.open_tab("/boats/{kari_id}/1?day=2027-03-05")
     expect tab.count(css(".manifest .gear-name")) == 71 and shown(tab, ".sum b") == ["1 696 000 kr"]
   })
+}
+
+// Comparing each lot with every other would take minutes, and hold up the list of losses.
+test "a report on 200,000 lots is made in time" {
+  var entries = havorn_and_pots()
+  for at in ["2027-01-05T09:00:00Z", "2027-03-01T09:00:00Z"] {
+    for _ in 0..100_000 { enter(edit entries, :gear(pots(:aboard(1))), at) }
+  }
+
+  report = Report.of(entries, loss_on("2027-02-14"))
+  expect report.declared.size == 100_000 and report.differences.size == 100_000
+  expect report.differences.all(it => it.entries.map(line => line.number) == [it.gear])
 }

@@ -1,25 +1,94 @@
 #!/usr/bin/env python3
-"""Whatever a skipper gets the built server to save, the assessors can still work."""
-import contextlib
+"""Whatever a skipper gets the built server to save, they and the assessors can still read it.
+
+Each skipper here adds one sort of entry until the server refuses it, and then does the same with
+remarks. Every screen has to answer after each, and the loss has to be droppable.
+"""
+import itertools
 
 from serving import Refused, joined, running_server
 
-POTS = {
-    "name": "Pots", "kind": "pots", "serial": "", "count": 100_000, "price": 5,
-    "bought_on": "2020-01-01", "place": "boat-1", "since": "2021-01-01",
-}
+# One takes the most memory, and the other the most room in JSON.
+LETTERS = ["🦀", "\x01"]
+DAY = "2021-01-02"
 
-with running_server() as admin:
-    skipper = joined("kari")
-    skipper("entering/add_boat", boat={"name": "Havørn", "mark": ""})
-    skipper("entering/list_gear", listed=POTS)
-    skipper_id = skipper("inventory/mine")["skipper_id"]
-    admin("losses/record", skipper_id=skipper_id, boat=1, day="2021-01-02", description="Storm")
 
-    portions = [{"gear": 2, "count": 1}] * 500
-    load = {"from": "boat-1", "to": "boathouse", "day": "2021-01-02", "portions": portions}
-    with contextlib.suppress(Refused):
-        for _ in range(30):
-            skipper("entering/move_gear", load={**load, "note": "🦀" * 1000})
+def boat(name):
+    return {"name": name, "mark": ""}
 
-    assert len(admin("losses/list")) == 1
+
+def gear(name):
+    return {
+        "name": name, "kind": "pots", "serial": "", "count": 100_000, "price": 5,
+        "bought_on": "2020-01-01", "place": "boat-1", "since": "2021-01-01",
+    }
+
+
+# A way to fill a register gives its calls in turn. Entry 1 is a boat, and entry 2 is gear on it.
+
+
+def write_offs(note):
+    """A report shows each of these three times: as late, as lost, and beside its lot."""
+    portions = [{"gear": 2, "count": 1}] * 200
+    load = {"from": "boat-1", "to": "lost", "day": DAY, "portions": portions, "note": note}
+    return itertools.repeat(("entering/move_gear", {"load": load}))
+
+
+def renamings(letter):
+    for entry in itertools.chain([1], itertools.count(3)):
+        renamed = boat(str(entry).ljust(80, letter))
+        yield "entering/correct_boat", {"entry": entry, "boat": renamed, "reason": longest(letter)}
+
+
+def longest(letter):
+    return "x".ljust(1000, letter)
+
+
+def fill(skipper, calls):
+    for count, (export, arguments) in enumerate(itertools.islice(calls, 100_000)):
+        try:
+            skipper(export, **arguments)
+        except Refused as refusal:
+            print(f"after {count} calls, {refusal}")
+            assert count > 0, "it took none at all"
+            return
+
+
+def read_everything(admin, skipper, loss):
+    skipper("inventory/mine")
+    skipper("logbook/mine")
+    admin("logbook/of_skipper", skipper_id=loss["skipper_id"])
+    assert loss["skipper_id"] in [it["skipper_id"] for it in admin("fleet/boats")]
+    assert loss in [it["id"] for it in admin("losses/list")]
+    for report in [
+        skipper("losses/one", id=loss)["report"],
+        admin("fleet/boat_day", skipper_id=loss["skipper_id"], boat=1, day=DAY)["report"],
+    ]:
+        assert report["declared_total"] == 0 and report["total_with_late"] >= 450_000
+
+
+def try_out(ways):
+    with running_server() as admin:
+        for number, (letter, calls) in enumerate(ways):
+            skipper = joined(f"skipper{number}")
+            skipper("entering/add_boat", boat=boat("A"))
+            skipper("entering/list_gear", listed=gear("B"))
+            skipper_id = skipper("inventory/mine")["skipper_id"]
+            admin("losses/record", skipper_id=skipper_id, boat=1, day=DAY, description="Storm")
+            loss = {"skipper_id": skipper_id, "number": 1}
+            remarks = itertools.repeat(("losses/remark", {"id": loss, "text": longest(letter)}))
+            for additions in [calls, remarks]:
+                fill(skipper, additions)
+                read_everything(admin, skipper, loss)
+
+            admin("settling/drop", id=loss, reason="Enough")
+
+
+if __name__ == "__main__":
+    try_out(
+        (letter, calls)
+        for letter in LETTERS
+        for calls in [
+            write_offs(longest(letter)), write_offs(letter * 85), write_offs(""), renamings(letter),
+        ]
+    )
