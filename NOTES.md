@@ -34,6 +34,7 @@
 - Gear is listed in lots that were bought together, and part of a lot can be moved. Each skipper has one boathouse and any number of boats, with different names.
 - Prices are whole kroner. A line is rounded once, with half a krone going up. Gear bought on 29 February ages on 1 March in other years.
 - Gear is aboard on a day if it's there when the day ends, or was written off as lost from that boat that day. Gear that was lost, sold or scrapped comes back only by a correction.
+- A register can hold 50,000 entries and 5 MB of text, and then takes no more, not even a correction. A move has an entry for each lot. One person can make 500 remarks on a loss.
 - A late entry has to fit every day since. If it leaves a later move short, that move has to be corrected first.
 - Only the latest entry on something can be corrected. A withdrawal is final, and withdrawn gear takes its moves with it. A boat can be withdrawn only when no standing entry puts gear on it, and assessors can still pick it.
 - A skipper can rebuild the days of their own boats, and sees the same report as the assessor.

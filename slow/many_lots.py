@@ -1,5 +1,5 @@
 #!/usr/bin/env python3
-"""Does what test/full_register.py does with lots and boats, which take a call each.
+"""Does what test/full_register.py does with corrections, lots and boats, which take a call each.
 
 It runs for about half an hour. After `stet build`, run it in an empty folder, with
 PROGRAM set to tmp/main's full path, PORT=8090 and URL=http://127.0.0.1:8090.
@@ -9,9 +9,23 @@ import pathlib
 import sys
 
 sys.path.append(str(pathlib.Path(__file__).resolve().parent.parent / "test"))
-from full_register import boat, gear, try_out
+from full_register import LETTERS, boat, gear, longest, try_out
 
-LETTER = "\x01"
-lots = itertools.repeat(("entering/list_gear", {"listed": gear("x".ljust(80, LETTER))}))
-boats = (("entering/add_boat", {"boat": boat(str(n).ljust(80, LETTER))}) for n in itertools.count())
-try_out([(LETTER, lots), (LETTER, boats)])
+
+def renamings(letter):
+    for entry in itertools.chain([1], itertools.count(3)):
+        renamed = boat(str(entry).ljust(80, letter))
+        yield "entering/correct_boat", {"entry": entry, "boat": renamed, "reason": longest(letter)}
+
+
+def lots(letter):
+    return itertools.repeat(("entering/list_gear", {"listed": gear("x".ljust(80, letter))}))
+
+
+def boats(letter):
+    for number in itertools.count():
+        yield "entering/add_boat", {"boat": boat(str(number).ljust(80, letter))}
+
+
+ways = [(letter, way(letter)) for way in [renamings, lots] for letter in LETTERS]
+try_out(ways + [(LETTERS[0], boats(LETTERS[0]))])

@@ -1,5 +1,5 @@
-// Refuses a register that couldn't be true. A late entry changes every day that follows it, so the
-// whole history is checked, and not just today.
+// Refuses a register that couldn't be true, or is too large to show. A late entry changes every day
+// that follows it, so the whole history is checked, and not just today.
 import calls
 import time
 import unicode
@@ -7,6 +7,7 @@ import ../share/gear { Gear, Move, Place }
 import ../share/words
 import ./norway
 import ./register { Entry, Fact, Lot, Register }
+import ./room
 
 pub fn check(entries: [Entry]) {
   claim if succeeds {
@@ -25,6 +26,7 @@ pub fn check(entries: [Entry]) {
   }
 
   check_subjects(entries)
+  room.check_register(entries)
   register = Register.of(entries)
   check_boats(register)
   for _, lot in register.lots {

@@ -63,14 +63,12 @@ fn boats_of(skipper_id: Str, skipper: Str, entries: [Entry]) -> List<FleetBoat> 
 }
 
 fn former_names(history: [Fact], now: Boat) -> List<Text> {
-  var names = List<Text>()
+  var names = Set<Text>()
   for fact in history {
-    if fact is :boat(was) and was.name != now.name and not names.has(was.name) {
-      names.push(was.name)
-    }
+    if fact is :boat(was) and was.name != now.name { names.add(was.name) }
   }
 
-  names
+  names.into_list()
 }
 
 // Until a day has been picked, there's no report.

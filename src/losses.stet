@@ -13,6 +13,7 @@ import ./fleet
 import ./norway
 import ./rebuild { Line, Loss }
 import ./report { Difference, Report }
+import ./room
 import ./state { State }
 
 // A skipper's losses are numbered from 1, so that a number says nothing of anyone else's.
@@ -227,6 +228,7 @@ export mutation record(
 
 export mutation remark(user: User, edit db: State, edit tx: Tx, id: LossId, text: Remark) {
   _ = access.case(db, user, id.skipper_id, id.number)
+  room.check_another_remark(access.steps(db, user, id.skipper_id, id.number), user.id)
   add_step(edit db, tx, id, :remark, text)
 }
 

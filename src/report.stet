@@ -64,14 +64,16 @@ pub fn Report.of(entries: [Entry], loss: Loss, always: [Int] = []) -> Report {
   lines = wording.describe(entries)
   late = entries.filter(entry => loss.is_late(entry)).map(entry => copy lines[entry.number - 1])
   (declared, with_late) = (rebuild.declared(entries, loss), rebuild.aboard(entries, loss))
+  (declared_lots, lots_with_late) = (by_lot(declared), by_lot(with_late))
+  bearing = bearing_on(late, loss.day)
   differences = register.all_gear(entries)
     .map((number, listed) => Difference {
       gear: number,
       name: listed.name,
       kind: listed.kind,
-      declared: declared.first_where(line => line.gear == number),
-      with_late: with_late.first_where(line => line.gear == number),
-      entries: late.filter(line => line.about == number and bears_on(line, loss.day)),
+      declared: declared_lots.get(number),
+      with_late: lots_with_late.get(number),
+      entries: bearing.get(number) else [],
     })
     .filter(it => it.declared != it.with_late or always.has(it.gear))
 
@@ -105,9 +107,30 @@ pub fn Report.of(entries: [Entry], loss: Loss, always: [Int] = []) -> Report {
   }
 }
 
-// A correction can take a move away from that day, so it counts whichever day it gives.
-fn bears_on(line: Wording, day: time.Date) -> Bool {
-  line.corrects is not none or (line.day is some(told) and told <= day)
+fn by_lot(lines: [Line]) -> Map<Int, Line> {
+  claim every number: Int {
+    result.get(number) == lines.first_where(line => line.gear == number)
+  }
+
+  var found = Map<Int, Line>()
+  for line in lines {
+    if not found.has(line.gear) { found[line.gear] = line }
+  }
+
+  found
+}
+
+// The entries that could change what was aboard on a day, by the lot or the boat that they're
+// about. A correction can take a move away from that day, so it counts whichever day it gives.
+fn bearing_on(lines: [Wording], day: time.Date) -> Map<Int, List<Wording>> {
+  var found = Map<Int, List<Wording>>()
+  for line in lines {
+    if line.corrects is not none or (line.day is some(told) and told <= day) {
+      found.get_or_insert(line.about, []).push(line)
+    }
+  }
+
+  found
 }
 
 fn write_offs(entries: [Entry], loss: Loss) -> List<Entry> {

@@ -24,20 +24,11 @@ def gear(name):
     }
 
 
-# A way to fill a register gives its calls in turn. Entry 1 is a boat, and entry 2 is gear on it.
-
-
 def write_offs(note):
     """A report shows each of these three times: as late, as lost, and beside its lot."""
     portions = [{"gear": 2, "count": 1}] * 200
     load = {"from": "boat-1", "to": "lost", "day": DAY, "portions": portions, "note": note}
     return itertools.repeat(("entering/move_gear", {"load": load}))
-
-
-def renamings(letter):
-    for entry in itertools.chain([1], itertools.count(3)):
-        renamed = boat(str(entry).ljust(80, letter))
-        yield "entering/correct_boat", {"entry": entry, "boat": renamed, "reason": longest(letter)}
 
 
 def longest(letter):
@@ -68,6 +59,7 @@ def read_everything(admin, skipper, loss):
 
 
 def try_out(ways):
+    """Each way is a letter, and the calls to make once entry 1 is a boat and 2 is gear on it."""
     with running_server() as admin:
         for number, (letter, calls) in enumerate(ways):
             skipper = joined(f"skipper{number}")
@@ -86,9 +78,7 @@ def try_out(ways):
 
 if __name__ == "__main__":
     try_out(
-        (letter, calls)
+        (letter, write_offs(note))
         for letter in LETTERS
-        for calls in [
-            write_offs(longest(letter)), write_offs(letter * 85), write_offs(""), renamings(letter),
-        ]
+        for note in [longest(letter), letter * 85, ""]
     )
