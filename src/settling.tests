@@ -1,7 +1,7 @@
 import tasks
 import test_tabs { css }
 import time
-import server/scenarios { TestClient, becomes_true }
+import server/scenarios { TestClient, becomes_true, wait }
 import ./account { signed_in }
 import ./entering { load }
 import ./fleet { after_the_storm }
@@ -250,5 +250,55 @@ test "a loss that was recorded by mistake is dropped, and can be reopened" with 
       tab.click("{verb} the loss")
       expect tab.is_visible(status) and tab.count(css(".amount")) == totals
     }
+  })
+}
+
+test "a dialog that was left open can't undo what another assessor has since done" with test_tabs {
+  play(() => {
+    (_, astrid, id) = with_late_paperwork()
+    for lot in [2, 5] { answer(astrid, id, lot, true) }
+    (tab, other_tab) = (
+      astrid.open_tab("/losses/{id.skipper_id}/1"),
+      invited("bjorn", :assessor).0.open_tab("/losses/{id.skipper_id}/1"),
+    )
+    tab.click("Close at 31\u{a0}000\u{a0}kr")
+    tab.click("Reopen")
+    tab.type("Why", "One more receipt")
+
+    other_tab.reload()
+    for verb in ["Reopen", "Drop"] {
+      other_tab.click(verb)
+      other_tab.type("Why", "It was another boat")
+      other_tab.click("{verb} the loss")
+    }
+
+    expect becomes_true(15s, () => tab.has_text(css(".discussion"), "Dropped the loss"))
+    tab.click("Reopen the loss")
+    expect standing(astrid, id).status is :dropped
+      and tab.has_text(css("body"), "has changed since")
+
+    // She has now been told, so her second press counts.
+    tab.click("Reopen the loss")
+    expect standing(astrid, id).status is :open
+  })
+}
+
+test "a closing that's delayed doesn't undo a reopening" with test_tabs {
+  play(() => {
+    (_, astrid, id) = with_late_paperwork()
+    for lot in [2, 5] { answer(astrid, id, lot, true) }
+    (tab, other_tab) = (
+      astrid.open_tab("/losses/{id.skipper_id}/1"),
+      invited("bjorn", :assessor).0.open_tab("/losses/{id.skipper_id}/1"),
+    )
+    tab.set_network(:offline)
+    tab.click("Close at 31\u{a0}000\u{a0}kr")
+
+    for button in ["Close at 31\u{a0}000\u{a0}kr", "Reopen"] { other_tab.click(button) }
+    other_tab.type("Why", "The receipt is forged")
+    other_tab.click("Reopen the loss")
+    tab.set_network(:ok)
+    wait(30s)
+    expect standing(astrid, id).status is :open and tab.has_text(css("body"), "changed")
   })
 }
