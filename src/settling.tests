@@ -1,3 +1,4 @@
+import calls { ExportCall }
 import tasks
 import test_tabs { css }
 import time
@@ -185,6 +186,43 @@ test "a boat has one loss a day, unless that has been dropped" {
     expect astrid.send(at_noon) == 2
     expect astrid.send(Server.settling.reopen(id, "Both")) fails e
       and e.message.contains("recorded again")
+  })
+}
+
+type Decision = accept | decline | close | drop | reopen
+
+fn Decision.is_on_pots(self) -> Bool { self is :accept | :decline }
+
+// The call that an assessor's page would make, while it shows this.
+fn Decision.call(self, id: LossId, loss: ShownLoss) -> ExportCall<()> {
+  pots = Seen.of(loss.questions.get(2) else panic("the pots were late"))
+  match self {
+    :accept | :decline => Server.settling.rule(id, pots, self is :accept, "")
+    :close => Server.settling.close(id, Seen.of(loss.standing))
+    :drop => Server.settling.drop(id, "Why")
+    :reopen => Server.settling.reopen(id, "Why")
+  }
+}
+
+// An answer on one lot only has to have seen the last answer on that lot.
+test "nothing is decided from a screen that has missed a decision" (picks: [u8; 12]) {
+  set_time_limit(2m)
+  play(() => {
+    (_, astrid, id) = with_late_paperwork()
+    for lot in [2, 5] { answer(astrid, id, lot, true) }
+    var old_screens = List<ShownLoss>(), before_last_answer = 0
+    for pick in picks {
+      (decision, loss) = (Decision.all[Int(pick) % 5], astrid.send(Server.losses.one(id)))
+      if astrid.post_call(decision.call(id, loss)).status() != 200 { continue }
+      old_screens.push(loss)
+      if decision.is_on_pots() { before_last_answer = old_screens.size }
+      for i, screen in old_screens {
+        for stale in Decision.all {
+          if stale.is_on_pots() and i >= before_last_answer { continue }
+          expect astrid.send(stale.call(id, screen)) fails e and e.kind is :invalid
+        }
+      }
+    }
   })
 }
 
