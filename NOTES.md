@@ -41,6 +41,7 @@
 - A day or a time that hasn't come can't be rebuilt.
 - A boat has one recorded loss a day. One with the wrong day or time is dropped, and recorded again.
 - Late entries are accepted or declined for each lot. If the skipper then changes that lot again, the decision stands until an assessor makes another.
+- Nobody closes, drops or reopens a loss without having been shown every decision on it, or answers on a lot without having been shown its answers. They're told that it has changed, and can press again.
 - A dropped loss takes only remarks until it's reopened.
 - A loss can be closed once each such lot is decided. Its agreed total is then fixed until it's reopened, but remarks can still be added.
 - The agreed total is the value of what was aboard, and not of what was lost or is to be paid.

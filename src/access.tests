@@ -10,7 +10,7 @@ import ./losses { LossId }
 import ./main { play }
 import ./people { id_of, invited }
 import ./entering { fit_out }
-import ./settling
+import ./settling { seen_by }
 import ./samples { day, pots }
 
 // This fails if a user can see or change what's another's, or use what's only for staff. It finds
@@ -110,6 +110,8 @@ fn discuss_a_loss(skipper: TestClient, skipper_id: Text, assessor: TestClient, n
   skipper.send(Server.losses.remark(id, "{name} was late with the paperwork"))
   question = skipper.send(Server.losses.one(id)).questions.get(2) else panic("the pots were late")
   assessor.send(Server.settling.rule(id, Seen.of(question), true, "{name} has a receipt"))
-  assessor.send(Server.settling.close(id, Seen.of(skipper.send(Server.losses.one(id)).standing)))
-  assessor.send(Server.settling.reopen(id, "{name} has more to say"))
+  assessor.send(Server.settling.close(id, seen_by(skipper, id)))
+  assessor.send(Server.settling.reopen(id, seen_by(skipper, id), "{name} has more to say"))
+  assessor.send(Server.settling.drop(id, seen_by(skipper, id), "{name} stayed in port"))
+  assessor.send(Server.settling.reopen(id, seen_by(skipper, id), "{name} did sail"))
 }

@@ -21,9 +21,18 @@ pub data LossId { skipper_id: Text, number: Int }
 
 // Whether to accept the late entries on one lot. If they've changed since its `ruling`, that still
 // stands, but the question is undecided again.
-pub data Question { gear: Int, name: Text, with_late: Line?, ruling: Ruling?, is_decided: Bool }
+pub data Question {
+  gear: Int,
+  name: Text,
+  with_late: Line?,
+  ruling: Ruling?,
+  is_decided: Bool,
+  decisions: Int,  // on this lot, as in Standing
+}
 
-pub data Standing { status: Status, agreed_total: Int, undecided: Int }
+// `decisions` counts all but remarks. It tells an old screen from a new one when the rest has been
+// changed and changed back, as by closing and reopening.
+pub data Standing { status: Status, agreed_total: Int, undecided: Int, decisions: Int }
 
 pub data ListedLoss {
   id: LossId,
@@ -99,6 +108,7 @@ pub spec fn ShownLoss.is_true_to(self, db: State, user: User, id: LossId) -> Boo
   db.case(id.skipper_id, id.number) is some(case)
     and @report.is_of(access.entries(db, user, id.skipper_id), case.loss)
     and @standing.status == db.status_of(id.skipper_id, id.number)
+    and @standing.decisions == steps.count(step => step.act is not :remark)
     and @standing.agreed_total
       == @report.declared_total
         + cases.accepted(steps).sum(ruling => cases.gain(@report.declared, ruling))
@@ -122,6 +132,7 @@ pub fn read_loss(user: User, db: State, id: LossId) -> ShownLoss {
     status: cases.status(steps),
     agreed_total: cases.agreed_total(report.declared, accepted),
     undecided: questions.count((_, question) => not question.is_decided),
+    decisions: steps.count(step => step.act is not :remark),
   }
 
   prove standing.agreed_total
@@ -176,7 +187,8 @@ fn questions_in(report: Report, steps: [Step]) -> Map<Int, Question> {
     Difference { gear, name, with_late, .. } = difference
     ruling = rulings.get(gear)
     is_decided = ruling is some(latest) and latest.line == with_late
-    (gear, Question { gear, name, with_late, ruling, is_decided })
+    decisions = steps.count(step => step.act is :rule(made) and made.gear == gear)
+    (gear, Question { gear, name, with_late, ruling, is_decided, decisions })
   })
 }
 

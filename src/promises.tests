@@ -13,7 +13,7 @@ import ./losses { record_the_storm }
 import ./main { play }
 import ./reduction
 import ./samples { day, pots }
-import ./settling
+import ./settling { seen_by }
 
 with scenarios
 
@@ -47,6 +47,7 @@ data Model {
   status: Status = :open,
   ruled_on: (Int, Int)? = none,
   is_accepted: Bool = false,
+  decisions: Int = 0,
 }
 
 fn Model.claimed(self) -> (Int, Int) {
@@ -99,7 +100,13 @@ fn Model.answer(edit self, astrid: TestClient, id: LossId, is_accepted: Bool) {
   ) {
     @ruled_on = @claimed()
     @is_accepted = is_accepted
+    @decisions += 1
   }
+}
+
+fn Model.turn(edit self, status: Status) {
+  @status = status
+  @decisions += 1
 }
 
 fn steepen_the_reduction(admin: TestClient) {
@@ -118,7 +125,7 @@ fn play_out(actions: [Action]) {
     (id, admin, havorn) = (record_the_storm(astrid, kari_id), signed_in("admin"), Place.aboard(1))
     var model = Model {}
     for action in actions {
-      is_open = model.status is :open
+      (is_open, seen) = (model.status is :open, seen_by(astrid, id))
       match action {
         :take_aboard => model.move_ten(kari, :boathouse, havorn)
         :put_ashore => model.move_ten(kari, havorn, :boathouse)
@@ -128,16 +135,14 @@ fn play_out(actions: [Action]) {
         :set_reduction => steepen_the_reduction(admin)
         :accept | :decline => model.answer(astrid, id, action is :accept)
         :close => {
-          closing = Server.settling.close(id, Seen.of(astrid.send(Server.losses.one(id)).standing))
-          if attempt(astrid, closing, is_open and not model.is_undecided()) {
-            model.status = :closed
-          }
+          closing = Server.settling.close(id, seen)
+          if attempt(astrid, closing, is_open and not model.is_undecided()) { model.turn(:closed) }
         }
-        :drop => if attempt(astrid, Server.settling.drop(id, "Why"), is_open) {
-          model.status = :dropped
+        :drop => if attempt(astrid, Server.settling.drop(id, seen, "Why"), is_open) {
+          model.turn(:dropped)
         }
-        :reopen => if attempt(astrid, Server.settling.reopen(id, "Why"), not is_open) {
-          model.status = :open
+        :reopen => if attempt(astrid, Server.settling.reopen(id, seen, "Why"), not is_open) {
+          model.turn(:open)
         }
         :next_day => move_clock(24h)
         :crash => {
@@ -152,6 +157,7 @@ fn play_out(actions: [Action]) {
         status: model.status,
         agreed_total: model.agreed_total(),
         undecided: if model.is_undecided() { 1 } else { 0 },
+        decisions: model.decisions,
       }
 
       looked_up = astrid.send(Server.fleet.boat_day(kari_id, 1, day("2027-03-03"), none)).report

@@ -5,7 +5,7 @@ import ./losses { record_the_storm }
 import ./main { play }
 import ./checks
 import ./samples { enter, havorn_and_pots, moved }
-import ./settling
+import ./settling { seen_by }
 
 // Havørn takes the pots out and brings them back, until the register has this many entries.
 fn sailing(size: Int, note: Str) -> List<Entry> {
@@ -39,6 +39,6 @@ test "a skipper who has made 500 remarks leaves the assessor theirs" with scenar
     for _ in 0..500 { kari.send(remarking) }
     expect kari.send(remarking) fails e and e.message.contains("500 remarks")
     astrid.send(remarking)
-    astrid.send(Server.settling.drop(id, "Enough"))
+    astrid.send(Server.settling.drop(id, seen_by(astrid, id), "Enough"))
   })
 }

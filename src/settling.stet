@@ -47,8 +47,7 @@ export mutation close(staff: Staff, edit db: State, edit tx: Tx, id: LossId, see
       and last_act(db, id) == :close(seen.value.agreed_total)
   }
 
-  standing = loss_to_decide(staff, db, tx, id).standing
-  seen.check_unchanged(standing)
+  standing = standing_as_seen(staff, db, tx, id, seen)
   if standing.status is :open and standing.undecided > 0 {
     fail calls.invalid(
       "Decide on the late entries first, so that the skipper has an answer to each."
@@ -58,17 +57,39 @@ export mutation close(staff: Staff, edit db: State, edit tx: Tx, id: LossId, see
   decide(edit db, tx, id, standing, :close(standing.agreed_total), "")
 }
 
-export mutation drop(staff: Staff, edit db: State, edit tx: Tx, id: LossId, reason: Reason) {
-  decide(edit db, tx, id, loss_to_decide(staff, db, tx, id).standing, :drop, reason)
+export mutation drop(
+  staff: Staff,
+  edit db: State,
+  edit tx: Tx,
+  id: LossId,
+  seen: Seen<Standing>,
+  reason: Reason,
+) {
+  claim if succeeds {
+    seen.value == losses.read_loss(User.of_staff(staff), old db, id).standing
+  }
+
+  decide(edit db, tx, id, standing_as_seen(staff, db, tx, id, seen), :drop, reason)
 }
 
-export mutation reopen(staff: Staff, edit db: State, edit tx: Tx, id: LossId, reason: Reason) {
+export mutation reopen(
+  staff: Staff,
+  edit db: State,
+  edit tx: Tx,
+  id: LossId,
+  seen: Seen<Standing>,
+  reason: Reason,
+) {
+  claim if succeeds {
+    seen.value == losses.read_loss(User.of_staff(staff), old db, id).standing
+  }
+
   claim if succeeds and (old db).status_of(id.skipper_id, id.number) is :dropped {
     (old db).case(id.skipper_id, id.number) is some(case)
       and fleet.is_day_free(old db, id.skipper_id, case.loss.boat, case.loss.day)
   }
 
-  standing = loss_to_decide(staff, db, tx, id).standing
+  standing = standing_as_seen(staff, db, tx, id, seen)
   user = User.of_staff(staff)
   loss = access.case(db, user, id.skipper_id, id.number).loss
   if fleet.recorded_as(db, user, id.skipper_id, loss) is some(number) and number != id.number {
@@ -81,6 +102,12 @@ export mutation reopen(staff: Staff, edit db: State, edit tx: Tx, id: LossId, re
 fn loss_to_decide(staff: Staff, db: State, tx: Tx, id: LossId) -> ShownLoss {
   access.check_assessor(tx, id.skipper_id)
   losses.read_loss(User.of_staff(staff), db, id)
+}
+
+fn standing_as_seen(staff: Staff, db: State, tx: Tx, id: LossId, seen: Seen<Standing>) -> Standing {
+  standing = loss_to_decide(staff, db, tx, id).standing
+  seen.check_unchanged(standing)
+  standing
 }
 
 fn decide(edit db: State, tx: Tx, id: LossId, standing: Standing, act: Act, note: Note) {

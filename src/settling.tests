@@ -27,6 +27,8 @@ fn standing(reader: TestClient, id: LossId) -> Standing {
   reader.send(Server.losses.one(id)).standing
 }
 
+pub fn seen_by(reader: TestClient, id: LossId) -> Seen<Standing> { Seen.of(standing(reader, id)) }
+
 fn question(reader: TestClient, id: LossId, lot: Int) -> Seen<Question> {
   Seen.of(reader.send(Server.losses.one(id)).questions.get(lot) else panic("nothing to decide"))
 }
@@ -38,16 +40,20 @@ fn answer(assessor: TestClient, id: LossId, lot: Int, is_accepted: Bool) {
 test "what has been accepted stands until an assessor decides again" {
   play(() => {
     (kari, astrid, id) = with_late_paperwork()
-    expect standing(kari, id) == Standing { status: :open, agreed_total: 16_000, undecided: 2 }
+    expect standing(kari, id)
+      == Standing { status: :open, agreed_total: 16_000, undecided: 2, decisions: 0 }
     answer(astrid, id, 2, true)
     answer(astrid, id, 5, false)
-    expect standing(kari, id) == Standing { status: :open, agreed_total: 24_000, undecided: 0 }
+    expect standing(kari, id)
+      == Standing { status: :open, agreed_total: 24_000, undecided: 0, decisions: 2 }
 
     // Her entries on the pots now agree with what was declared again.
     kari.send(Server.entering.withdraw(4, "Wrong week"))
-    expect standing(kari, id) == Standing { status: :open, agreed_total: 24_000, undecided: 1 }
+    expect standing(kari, id)
+      == Standing { status: :open, agreed_total: 24_000, undecided: 1, decisions: 2 }
     answer(astrid, id, 2, each(true, false))
-    expect standing(kari, id) == Standing { status: :open, agreed_total: 16_000, undecided: 0 }
+    expect standing(kari, id)
+      == Standing { status: :open, agreed_total: 16_000, undecided: 0, decisions: 3 }
     expect kari.send(Server.losses.one(id)).report.declared_total == 16_000
   })
 }
@@ -94,7 +100,7 @@ test "a closing that races with a late entry or a decision has the total that th
     (kari, astrid, id) = with_late_paperwork()
     for lot in [2, 5] { answer(astrid, id, lot, true) }
     racers = [
-      (copy astrid, Server.settling.close(id, Seen.of(standing(astrid, id)))),
+      (copy astrid, Server.settling.close(id, seen_by(astrid, id))),
       (invited("bjorn", :assessor).0, Server.settling.rule(id, question(astrid, id, 2), false, "")),
       (copy kari, Server.entering.withdraw(5, "It was ashore")),
     ]
@@ -108,6 +114,7 @@ test "a closing that races with a late entry or a decision has the total that th
         status: if is_closed { :closed } else { :open },
         agreed_total: if is_closed { 31_000 } else { 23_000 },
         undecided: 1,
+        decisions: 3,
       }
     })
   })
@@ -116,20 +123,24 @@ test "a closing that races with a late entry or a decision has the total that th
 test "a loss is closed once all is decided, and its agreed total then stays until it's reopened" {
   play(() => {
     (kari, astrid, id) = with_late_paperwork()
-    early = Server.settling.close(id, Seen.of(standing(astrid, id)))
+    early = Server.settling.close(id, seen_by(astrid, id))
     expect astrid.send(early) fails e and e.message.contains("Decide on the late entries first")
     for lot in [2, 5] { answer(astrid, id, lot, true) }
     expect astrid.send(early) fails e and e.code == "changed_elsewhere"
-    astrid.send(Server.settling.close(id, Seen.of(standing(astrid, id))))
+    astrid.send(Server.settling.close(id, seen_by(astrid, id)))
 
     kari.send(Server.entering.withdraw(5, "It was ashore"))
-    expect standing(kari, id) == Standing { status: :closed, agreed_total: 31_000, undecided: 1 }
+    expect standing(kari, id)
+      == Standing { status: :closed, agreed_total: 31_000, undecided: 1, decisions: 3 }
     expect answer(astrid, id, 5, true) fails e and e.message.contains("closed. Reopen it first.")
-    expect astrid.send(Server.settling.drop(id, "No")) fails e and e.kind is :invalid
-    astrid.send(Server.settling.reopen(id, "The plotter was ashore"))
-    expect astrid.send(Server.settling.reopen(id, "Again")) fails e and e.kind is :invalid
+    expect astrid.send(Server.settling.drop(id, seen_by(astrid, id), "No")) fails e
+      and e.kind is :invalid
+    astrid.send(Server.settling.reopen(id, seen_by(astrid, id), "The plotter was ashore"))
+    expect astrid.send(Server.settling.reopen(id, seen_by(astrid, id), "Again")) fails e
+      and e.kind is :invalid
     answer(astrid, id, 5, true)
-    expect standing(kari, id) == Standing { status: :open, agreed_total: 24_000, undecided: 0 }
+    expect standing(kari, id)
+      == Standing { status: :open, agreed_total: 24_000, undecided: 0, decisions: 5 }
   })
 }
 
@@ -137,21 +148,23 @@ test "a dropped loss takes only remarks until it's reopened" {
   play(() => {
     (kari, astrid, id) = with_late_paperwork()
     answer(astrid, id, 2, true)
-    astrid.send(Server.settling.drop(id, "Wrong boat"))
+    astrid.send(Server.settling.drop(id, seen_by(astrid, id), "Wrong boat"))
     for call in [
       Server.settling.rule(id, question(astrid, id, 2), false, ""),
       Server.settling.rule(id, question(astrid, id, 5), true, ""),
-      Server.settling.close(id, Seen.of(standing(astrid, id))),
-      Server.settling.drop(id, "Again"),
+      Server.settling.close(id, seen_by(astrid, id)),
+      Server.settling.drop(id, seen_by(astrid, id), "Again"),
     ] {
       expect astrid.send(call) fails e and e.message.contains("dropped. Reopen it first.")
     }
 
     kari.send(Server.losses.remark(id, "It was the right boat."))
-    expect standing(kari, id) == Standing { status: :dropped, agreed_total: 24_000, undecided: 1 }
-    astrid.send(Server.settling.reopen(id, "So it was"))
+    expect standing(kari, id)
+      == Standing { status: :dropped, agreed_total: 24_000, undecided: 1, decisions: 2 }
+    astrid.send(Server.settling.reopen(id, seen_by(astrid, id), "So it was"))
     answer(astrid, id, 5, true)
-    expect standing(kari, id) == Standing { status: :open, agreed_total: 31_000, undecided: 0 }
+    expect standing(kari, id)
+      == Standing { status: :open, agreed_total: 31_000, undecided: 0, decisions: 4 }
   })
 }
 
@@ -162,9 +175,9 @@ test "a skipper can't decide their own loss, even as an admin" {
     expect not kari.send(Server.losses.one(id)).may_decide
     expect answer(kari, id, 2, true) fails e and e.kind is :forbidden
     for call in [
-      Server.settling.close(id, Seen.of(standing(kari, id))),
-      Server.settling.drop(id, "Never mind"),
-      Server.settling.reopen(id, "Once more"),
+      Server.settling.close(id, seen_by(kari, id)),
+      Server.settling.drop(id, seen_by(kari, id), "Never mind"),
+      Server.settling.reopen(id, seen_by(kari, id), "Once more"),
     ] {
       expect kari.send(call) fails e and e.kind is :forbidden
     }
@@ -182,9 +195,9 @@ test "a boat has one loss a day, unless that has been dropped" {
       "Storm",
     )
     expect astrid.send(at_noon) fails e and e.message.contains("already been recorded")
-    astrid.send(Server.settling.drop(id, "We know the time now"))
+    astrid.send(Server.settling.drop(id, seen_by(astrid, id), "We know the time now"))
     expect astrid.send(at_noon) == 2
-    expect astrid.send(Server.settling.reopen(id, "Both")) fails e
+    expect astrid.send(Server.settling.reopen(id, seen_by(astrid, id), "Both")) fails e
       and e.message.contains("recorded again")
   })
 }
@@ -199,8 +212,8 @@ fn Decision.call(self, id: LossId, loss: ShownLoss) -> ExportCall<()> {
   match self {
     :accept | :decline => Server.settling.rule(id, pots, self is :accept, "")
     :close => Server.settling.close(id, Seen.of(loss.standing))
-    :drop => Server.settling.drop(id, "Why")
-    :reopen => Server.settling.reopen(id, "Why")
+    :drop => Server.settling.drop(id, Seen.of(loss.standing), "Why")
+    :reopen => Server.settling.reopen(id, Seen.of(loss.standing), "Why")
   }
 }
 

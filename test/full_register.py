@@ -73,7 +73,8 @@ def try_out(ways):
                 fill(skipper, additions)
                 read_everything(admin, skipper, loss)
 
-            admin("settling/drop", id=loss, reason="Enough")
+            standing = admin("losses/one", id=loss)["standing"]
+            admin("settling/drop", id=loss, seen=standing, reason="Enough")
 
 
 if __name__ == "__main__":

@@ -1,5 +1,5 @@
 // What has been decided about a loss, and the assessor's buttons for deciding it.
-import calls
+import calls { Seen }
 import icons { Icon }
 import ../../share/words
 import ../../src/losses { LossId, Question, Standing }
@@ -89,17 +89,17 @@ pub view CaseButtons(id: LossId, standing: Standing) {
     <button on.click={@turn = :reopen}>"Reopen"</button>
   }
   if @turn is some(chosen) {
-    <TurnForm id={id} turn={chosen} on.close={@turn = none}/>
+    <TurnForm id={id} seen={@decision.seen} turn={chosen} on.close={@turn = none}/>
   }
 }
 
-view TurnForm(id: LossId, turn: Turn, on.close) {
+view TurnForm(id: LossId, seen: Seen<Standing>, turn: Turn, on.close) {
   <FormDialog title="{turn.verb} this loss?" on.close={on.close()}>
     <form
       on.submit={
         match turn {
-          :drop => await Server.settling.drop(id, form)
-          :reopen => await Server.settling.reopen(id, form)
+          :drop => await Server.settling.drop(id, seen, form)
+          :reopen => await Server.settling.reopen(id, seen, form)
         }
 
         on.close()
