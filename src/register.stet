@@ -33,9 +33,18 @@ pub fn standing(entries: [Entry]) -> Map<Int, Entry> {
     result.get(subject) == entries.last_where(entry => entry.subject == subject)
   }
 
+  // A lot only gets the moves that follow it, so a correction mustn't take it out of its turn.
+  claim result.entry_list().map(item => item.key) == subjects_in(entries)
+
   var latest = Map<Int, Entry>()
   for entry in entries { latest[entry.subject] = entry }
   latest
+}
+
+spec fn subjects_in(entries: [Entry]) -> [Int] {
+  last = entries.last() else return []
+  earlier = subjects_in(entries[..entries.size - 1])
+  if earlier.has(last.subject) { earlier } else { earlier + [last.subject] }
 }
 
 // Gear that has been withdrawn takes its moves with it.

@@ -35,7 +35,19 @@ pub spec fn Report.is_of(self, entries: [Entry], loss: Loss) -> Bool {
     and @declared == rebuild.declared(entries, loss)
     and @declared_total == @declared.sum(line => line.value)
     and @total_with_late == rebuild.aboard(entries, loss).sum(line => line.value)
+    and @differs_from(rebuild.aboard(entries, loss))
     and (if register.is_numbered(entries) { @accounts_for(entries, loss) })
+}
+
+// The assessor is asked about every lot that the late entries change, and is shown both its lines.
+spec fn Report.differs_from(self, with_late: [Line]) -> Bool {
+  (every line in @declared + with_late {
+    (@declared.has(line) and with_late.has(line)) or @differences.any(it => it.gear == line.gear)
+  })
+    and every it in @differences {
+      it.declared == @declared.first_where(line => line.gear == it.gear)
+        and it.with_late == with_late.first_where(line => line.gear == it.gear)
+    }
 }
 
 // Each entry is either declared or in the late list, and never both. That list has nothing else.
@@ -48,18 +60,6 @@ spec fn Report.accounts_for(self, entries: [Entry], loss: Loss) -> Bool {
 // The lots in `always` are among the differences even if the late entries no longer change them.
 pub fn Report.of(entries: [Entry], loss: Loss, always: [Int] = []) -> Report {
   claim result.is_of(entries, loss)
-
-  // The assessor is asked about every lot that the late entries change.
-  spec with_all = rebuild.aboard(entries, loss)
-  claim every line in result.declared + with_all {
-    (result.declared.has(line) and with_all.has(line))
-      or result.differences.any(it => it.gear == line.gear)
-  }
-
-  claim every it in result.differences {
-    it.declared == result.declared.first_where(line => line.gear == it.gear)
-      and it.with_late == with_all.first_where(line => line.gear == it.gear)
-  }
 
   lines = wording.describe(entries)
   late = entries.filter(entry => loss.is_late(entry)).map(entry => copy lines[entry.number - 1])
