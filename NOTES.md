@@ -4,8 +4,13 @@
 1. **Is an entry made on the day of the loss before it or after it?** The brief gives only a date. Such an entry counts as late, since otherwise the declared total could be raised from the quay that evening. If the assessor also gives the time of the loss, entries made before that time count as declared.
 2. **What is the mutual's yearly reduction?** Here it's a percentage of the purchase price for each full year of age, one for each kind of gear, down to a floor. Until an admin sets it, it's 20% for nets, 10% for pots, 15% for electronics and 10% for other gear, with a floor of 20%. Those are guesses, and a loss keeps the figures that applied when it happened, so set them on the first day.
 3. **Is gear that's set in the sea aboard?** The brief knows only the boat and the boathouse, so it stays with the boat that set it.
-4. **Who is a member?** Anyone can make an account, and gets only an empty register of their own. The app doesn't say who is insured, or what's paid out.
-5. **Should it speak Norwegian?** It's in English, as the brief is, with kroner and Norwegian time.
+4. **Who is a member?** Anyone can make an account, and gets only an empty register of their own. The app doesn't say who is insured, or what's paid out. But a stranger can copy a member's name and boat, and the fleet shows the two alike, even once the stranger is disabled. A loss that's recorded on the wrong one is theirs to read. Many accounts could also fill the server. To allow only invited people, set `anyone_may_join` to false in share/joining.stet, which is the safer choice online.
+5. **Should it speak Norwegian?** It's in English, as the brief is, with kroner and Norwegian time. A price has to be typed as 1500, and not as 1 500.
+6. **Was gear aboard if it was put ashore later on the day of the loss?** Here it wasn't, even if the time of the loss is given. Say that 40 pots were declared, and late entries load 20 more, lose 10 and land the other 50 that evening. The assessor can then keep 40 or accept 10, but can't agree on the true 60. Counting all that was aboard at any time that day would mend that, but would also count gear that was landed before sailing. Decide before the first real loss, since a change alters past totals.
+7. **Should a move have a time?** Without one, counts are tested only at the end of each day. So a trip out and back on one day can stay in the logbook with more gear than there was, as after a backdated sale. No total is affected.
+8. **What if the server's clock is wrong?** While it's behind, an entry that's made after a loss is stamped before it, and counts as declared unless that loss has already been recorded. The server could refuse entries while its clock is behind its latest stamp. That would catch some of those, but would lock everyone out after the clock had once been ahead.
+9. **Should late entries on different lots be decided together?** A skipper can withdraw a declared lot and list it again. An assessor who keeps the first and accepts the second then counts it twice, and nothing warns them.
+10. **Is a register's limit high enough?** It's 50,000 entries, which is 25 a week for nearly forty years. A full one takes no more, and the skipper would need a new account. Much more would mean showing reports a page at a time.
 
 ## Rules that must always hold
 ### Who may see and do what
@@ -19,7 +24,7 @@
 - No entry is ever changed or removed. A mistake is corrected or withdrawn by another entry, which says why.
 - Every entry is stamped by the server with when it was made. Nobody chooses their stamp.
 - An entry may tell of an earlier day, but never of a later one.
-- No gear is in two places at once, and nobody moves more than was there.
+- No gear is in two places at once, and nobody moves more than was there. Within one day, that isn't fully enforced (question 7).
 
 ### After a loss
 - The total declared before a loss never changes because of anything entered afterward, whether that's a backdated entry, a correction, a withdrawal or a new yearly reduction.

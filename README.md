@@ -5,7 +5,7 @@ A fishing mutual's gear register. Skippers list their nets, pots and electronics
     ADMIN_EMAIL=you@example.com ADMIN_PASSWORD=… stet run --watch    # http://127.0.0.1:8081
     stet prove --thorough && stet test --thorough --scripts
 
-It needs Node 22.15 or later, and one test script needs Python 3. It also starts with no settings, but then has no admin. Anyone can join as a skipper, with a code that's mailed to them, and `stet run` prints the mail. The admin sets the yearly reduction, and names assessors under People. Assessors can invite and disable skippers, and admins can demote or disable each other.
+It needs Node 22.15 or later, and the test scripts need Python 3. It also starts with no settings, but then has no admin. Anyone can join as a skipper, with a code that's mailed to them, and `stet run` prints the mail. The admin sets the yearly reduction, and names assessors under People. Assessors can invite and disable skippers, and admins can demote or disable each other.
 
 An entry made today is never declared for a loss at the start of today. So to try it out, enter some gear, wait a minute, and rebuild today with the time filled in.
 
@@ -13,7 +13,7 @@ An entry made today is never declared for a loss at the start of today. So to tr
 
 ## What's proved
 **The declared total never changes.** This is proved of the queries that send it, for any reader and any number of later changes.
-- A recorded loss always has the same declared gear and total, even if the server's clock is set back.
+- Once a loss is recorded, it always has the same declared gear and total, even if the server's clock is set back.
 - So does a day that's only looked up, as long as every later entry and reduction is stamped at or after the loss. The stamps are only as good as the server's clock, so keep it right.
 
 For every change that the server can make:
@@ -33,16 +33,17 @@ About the figures that are sent for a boat's day, a loss and the list of losses:
 
 About today's mutations, but not one that's added later:
 - A decision saves the answer that was given, to the line that the assessor was shown. A loss is closed only once every difference is decided, and at the agreed total that was shown.
+- A loss is closed, dropped or reopened only if the assessor was shown its present status, agreed total and number of decisions.
 - A loss is recorded, or a dropped one reopened, only if every other for that boat and day has been dropped.
 
 About privacy:
 - A saved entry, loss or remark can be opened only for its skipper, an assessor or an admin.
 - No query that a skipper may use depends on anyone else's entries, losses or remarks, in its reply or in its refusal. That covers the queries in src/privacy.stet, and says nothing of how long they take.
 
-The proofs stop at the server's functions. They trust Stet's store and sign-in, and say nothing of a call that panics. They take Norway's days and times from src/norway.stet, which is only tested.
+The proofs stop at the server's functions. They trust Stet's store and sign-in, and say nothing of a call that panics or runs out of memory. They take Norway's days and times from src/norway.stet, which is only tested. They're about one release: a declared total is worked out afresh each time, so a release that changed how gear is counted or valued would change past totals too.
 
 ## What's checked as it runs
-- A register is checked on every change to it. It's proved that the check passes only if no entry is dated ahead, and no place is short of gear on any day. Its other refusals, and that it passes a fair register, are only tested.
+- A register is checked on every change to it. It's proved that the check passes only if no entry is dated ahead, and no place is short of gear at the end of any day. Its other refusals, such as for its size, and that it passes a fair register, are only tested.
 - A register's numbers have no gaps, and a loss's last entry is one of them. The proofs about totals rest on that, so a new release also checks the rows that are already saved.
 - Only staff set someone else's name.
 
@@ -51,12 +52,14 @@ The proofs stop at the server's functions. They trust Stet's store and sign-in, 
 - Turning a Norwegian day and time into a moment, on every day of twenty years.
 - The words for each entry, which entries are shown beside a difference, the list of gear that was lost, and a skipper's own list of gear.
 - That a skipper learns nothing of another's register from a mutation, that a visitor sees nothing, and who may list the fleet or change an account.
-- Every screen, with several people at once, lost replies, stale forms, crashes and a register of 11,000 entries.
+- That an answer on a lot is refused from a screen that has missed another.
+- That the fullest register, with the most remarks, can still be read. slow/many_lots.py has the cases that are too slow for the gate.
+- Every screen, with several people at once, lost replies, stale forms and crashes.
 
 ## Finding your way
 | | |
 |-|-|
-| src/register.stet, checks.stet | What a list of entries comes to, and which lists are refused |
+| src/register.stet, checks.stet, room.stet | What a list of entries comes to, which lists are refused, and how much they can hold |
 | src/rebuild.stet, share/valuing.stet | What was aboard, what was declared, and what it's worth |
 | src/state.stet, access.stet | What's saved and its rules, and who may see it |
 | src/promises.stet, privacy.stet, state_facts.stet | The proofs about totals and privacy, and the words that claims use for saved rows |

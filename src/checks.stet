@@ -14,7 +14,7 @@ pub fn check(entries: [Entry]) {
     every entry in entries { not is_ahead(entry) }
   }
 
-  // On no day does any place have fewer than none of a lot, so nobody moved more than was there.
+  // No place ends any day with fewer than none of a lot.
   claim if succeeds {
     every _, lot in Register.of(entries).lots { is_never_short(lot) }
   }
