@@ -1,5 +1,5 @@
 #!/usr/bin/env python3
-"""Does what test/full_register.py does with corrections, lots and boats, which take a call each.
+"""The rest of test/full_register.py's cases. Corrections, lots and boats take a call each.
 
 It runs for about half an hour. After `stet build`, run it in an empty folder, with
 PROGRAM set to tmp/main's full path, PORT=8090 and URL=http://127.0.0.1:8090.
@@ -9,7 +9,7 @@ import pathlib
 import sys
 
 sys.path.append(str(pathlib.Path(__file__).resolve().parent.parent / "test"))
-from full_register import LETTERS, boat, gear, longest, try_out
+from full_register import ESCAPED, WIDE, boat, gear, longest, try_out, write_offs
 
 
 def renamings(letter):
@@ -27,5 +27,9 @@ def boats(letter):
         yield "entering/add_boat", {"boat": boat(str(number).ljust(80, letter))}
 
 
-ways = [(letter, way(letter)) for way in [renamings, lots] for letter in LETTERS]
-try_out(ways + [(LETTERS[0], boats(LETTERS[0]))])
+notes = [(WIDE, WIDE * 85), (WIDE, ""), (ESCAPED, longest(ESCAPED)), (ESCAPED, "")]
+try_out(
+    [(letter, write_offs(note)) for letter, note in notes]
+    + [(letter, way(letter)) for way in [renamings, lots] for letter in [WIDE, ESCAPED]]
+    + [(WIDE, boats(WIDE))]
+)

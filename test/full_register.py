@@ -2,14 +2,15 @@
 """Whatever a skipper gets the built server to save, they and the assessors can still read it.
 
 Each skipper here adds one sort of entry until the server refuses it, and then does the same with
-remarks. Every screen has to answer after each, and the loss has to be droppable.
+remarks. Every screen has to answer after each, and the loss has to be droppable. These are
+the two costliest cases that are quick, and slow/many_lots.py has the rest.
 """
 import itertools
 
 from serving import Refused, joined, running_server
 
 # One takes the most memory, and the other the most room in JSON.
-LETTERS = ["🦀", "\x01"]
+WIDE, ESCAPED = "🦀", "\x01"
 DAY = "2021-01-02"
 
 
@@ -26,7 +27,8 @@ def gear(name):
 
 def write_offs(note):
     """A report shows each of these three times: as late, as lost, and beside its lot."""
-    portions = [{"gear": 2, "count": 1}] * 200
+    # Each call checks the whole register, so short entries are sent in the largest loads.
+    portions = [{"gear": 2, "count": 1}] * (500 if len(note) < 100 else 200)
     load = {"from": "boat-1", "to": "lost", "day": DAY, "portions": portions, "note": note}
     return itertools.repeat(("entering/move_gear", {"load": load}))
 
@@ -78,8 +80,4 @@ def try_out(ways):
 
 
 if __name__ == "__main__":
-    try_out(
-        (letter, write_offs(note))
-        for letter in LETTERS
-        for note in [longest(letter), letter * 85, ""]
-    )
+    try_out([(WIDE, write_offs(longest(WIDE))), (ESCAPED, write_offs(ESCAPED * 85))])
