@@ -13,7 +13,7 @@ import urllib.request
 import uuid
 
 URL = os.environ["URL"]
-PASSWORD = uuid.uuid4().hex
+PASSWORD = "only-for-this-test"  # earlier_data.tar.gz has accounts with this one.
 mailed_codes = queue.Queue()
 slowest = {}
 
