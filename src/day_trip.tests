@@ -1,0 +1,79 @@
+// Gear that went on or off the boat on the day of a loss, and the assessor's own count of it.
+import test_tabs { css }
+import time
+import server/scenarios { TestClient, becomes_true, move_clock }
+import ../share/gear { Count, Gear, Place }
+import ./entering { load }
+import ./inventory { shown }
+import ./losses { LossId }
+import ./main { play }
+import ./people { invited }
+import ./samples { boat, day, pots }
+import ./settling { seen_by }
+
+with scenarios
+
+const havorn = Place.aboard(1)
+
+// Kari, her assessor and her loss.
+data Trip { kari: TestClient, astrid: TestClient, id: LossId }
+
+// Forty of Kari's pots (gear 2) were declared aboard, at 400 kr each. The loss was at noon on
+// 10 March, and it's now that evening.
+fn after_the_loss(owned: Count = 60) -> Trip {
+  ((kari, skipper_id), (astrid, _)) = (invited("kari"), invited("astrid", :assessor))
+  _ = kari.send(Server.entering.add_boat(boat("Havørn")))
+  _ = kari.send(Server.entering.list_gear(Gear { ..pots(since: "2027-02-01"), count: owned }))
+  kari.send(Server.entering.move_gear(load(2, 40, :boathouse, havorn, "2027-03-01")))
+  move_clock(24h * 9 + 10h)
+  noon = time.TimeOfDay.parse("12:00")
+  number = astrid.send(Server.losses.record(skipper_id, 1, day("2027-03-10"), noon, "Storm"))
+  Trip { kari, astrid, id: LossId { skipper_id, number } }
+}
+
+fn Trip.move(self, count: Count, from: Place, to: Place, on: Str = "2027-03-10") {
+  @kari.send(Server.entering.move_gear(load(2, count, from, to, on)))
+}
+
+// She loaded 20 more that morning, and lost 10.
+fn Trip.enter_the_day(self, landed: Count = 50) {
+  @move(20, :boathouse, havorn)
+  @move(10, havorn, :lost)
+  @move(landed, havorn, :boathouse)
+}
+
+fn Trip.address(self) -> Text { "/losses/{@id.skipper_id}/{@id.number}" }
+
+test "the assessor agrees on the 60 pots that were aboard, though 50 were landed" with test_tabs {
+  play(() => {
+    trip = after_the_loss()
+    trip.enter_the_day()
+    (office, wheelhouse) =
+      (trip.astrid.open_tab(trip.address()), trip.kari.open_tab(trip.address()))
+    expect shown(office, ".amount") == ["16 000 kr", "4 000 kr", "16 000 kr"]
+    office.click("Give a count: Crab pots")
+    office.type("How many were aboard", "60")
+    office.type("Why", "The harbour saw them loaded")
+    office.click("Agree on this count")
+    office.click("Close at 24\u{a0}000\u{a0}kr")
+
+    expect becomes_true(15s, () => wheelhouse.is_visible("Closed"))
+    expect shown(wheelhouse, ".amount") == ["16 000 kr", "4 000 kr", "24 000 kr"]
+    expect shown(wheelhouse, ".deed") == [
+      "Gave a count for Crab pots: 60 × 500 kr × 80% = 24 000 kr",
+      "Closed the loss at 24 000 kr",
+    ]
+    expect shown(wheelhouse, ".said") == ["The harbour saw them loaded"]
+  })
+}
+
+test "a day trip has to be decided, even if it comes out as declared" {
+  play(() => {
+    trip = after_the_loss()
+    trip.enter_the_day(landed: 20)
+    report = trip.kari.send(Server.losses.one(trip.id)).report
+    expect report.declared_total == 16_000 and report.total_with_late == 16_000
+    expect trip.astrid.send(Server.settling.close(trip.id, seen_by(trip.astrid, trip.id))) fails e
+      and e.message.contains("Decide on the late entries first")
+  })
+}
