@@ -8,7 +8,9 @@ import ./inventory { shown }
 import ./losses { LossId }
 import ./main { play }
 import ./people { invited }
-import ./samples { boat, day, pots }
+import ./rebuild { loss_on }
+import ./report { Report }
+import ./samples { boat, day, enter, havorn_and_pots, moved, pots }
 import ./settling { seen_by }
 
 with scenarios
@@ -76,4 +78,47 @@ test "a day trip has to be decided, even if it comes out as declared" {
     expect trip.astrid.send(Server.settling.close(trip.id, seen_by(trip.astrid, trip.id))) fails e
       and e.message.contains("Decide on the late entries first")
   })
+}
+
+// ## Generated days
+
+// Each is of five pots. Terna is her other boat.
+table Errand   | from: Place | to: Place {
+  take_aboard  | :boathouse  | :aboard(1)
+  put_ashore   | :aboard(1)  | :boathouse
+  lend         | :aboard(1)  | :aboard(3)
+  borrow       | :aboard(3)  | :aboard(1)
+  lose         | :aboard(1)  | :lost
+  sell         | :aboard(1)  | :sold
+  load_terna   | :boathouse  | :aboard(3)
+  scrap_ashore | :boathouse  | :scrapped
+}
+
+// This knows the order in which things happened, as the skipper does and the register doesn't.
+test "whenever in the day the loss came, the true count is declared or the assessor is asked" (
+  errands: List<Errand>,
+) {
+  var entries = havorn_and_pots(), counts = Map<Place, Int>()
+  enter(edit entries, :boat(boat("Terna")))
+  enter(edit entries, moved(2, 40, :boathouse, havorn, "2027-03-01"))
+  counts[havorn] = 40
+  counts[:boathouse] = 20
+
+  // What was lost that day was aboard that day.
+  var true_counts: List<Int> = [40]
+  for errand in errands {
+    if (counts.get(errand.from) else 0) < 5 { continue }
+    counts.get_or_insert(errand.from, 0) -= 5
+    counts.get_or_insert(errand.to, 0) += 5
+    true_counts.push((counts.get(havorn) else 0) + (counts.get(:lost) else 0))
+    enter(
+      edit entries,
+      moved(2, 5, errand.from, errand.to, "2027-03-10"),
+      at: "2027-03-10T19:00:00Z",
+    )
+  }
+
+  report = Report.of(entries, loss_on("2027-03-10", clock: "12:00"))
+  expect report.declared_total == 16_000
+  expect report.differences.is_empty() == true_counts.all(count => count == 40)
 }

@@ -1,6 +1,6 @@
 // What a skipper and an assessor both read about one boat's day.
 import time
-import ../share/gear { Boat, Gear, Kind }
+import ../share/gear { Boat, Gear, Kind, Place }
 import ../share/valuing { Rates }
 import ./rebuild { Line, Loss }
 import ./register { Entry }
@@ -36,6 +36,7 @@ pub spec fn Report.is_of(self, entries: [Entry], loss: Loss) -> Bool {
     and @declared_total == @declared.sum(line => line.value)
     and @total_with_late == rebuild.aboard(entries, loss).sum(line => line.value)
     and @differs_from(rebuild.aboard(entries, loss))
+    and @asks_about_day_trips(entries, loss)
     and (if register.is_numbered(entries) { @accounts_for(entries, loss) })
 }
 
@@ -48,6 +49,29 @@ spec fn Report.differs_from(self, with_late: [Line]) -> Bool {
       it.declared == @declared.first_where(line => line.gear == it.gear)
         and it.with_late == with_late.first_where(line => line.gear == it.gear)
     }
+}
+
+// The assessor is also asked about every lot whose count at the day's end may not be the one at
+// the loss, because of a late move.
+spec fn Report.asks_about_day_trips(self, entries: [Entry], loss: Loss) -> Bool {
+  every entry in entries {
+    if late_trip_of(entry, entries, loss) is some(lot) { @differences.any(it => it.gear == lot) }
+  }
+}
+
+// If this is a late entry on a move that now puts gear on the boat that day, or takes some off
+// other than as lost, this is its lot.
+spec fn late_trip_of(entry: Entry, entries: [Entry], loss: Loss) -> Int? {
+  :move(move) = (try register.standing(entries).get(entry.subject)).fact else return none
+  boat = Place.aboard(loss.boat)
+  if loss.is_late(entry)
+      and move.day == loss.day
+      and (move.to == boat or (move.from == boat and move.to is not :lost))
+      and register.Register.of(entries).lots.has(move.gear) {
+    return move.gear
+  }
+
+  none
 }
 
 // Each entry is either declared or in the late list, and never both. That list has nothing else.
