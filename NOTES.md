@@ -45,6 +45,7 @@
 - A skipper can rebuild the days of their own boats, and sees the same report as the assessor.
 - A day or a time that hasn't come can't be rebuilt.
 - A boat has one recorded loss a day. One with the wrong day or time is dropped, and recorded again.
+- A lot has to be decided if the late entries change its line. It also has to be, even if it comes out as declared, when a move that was entered or corrected late, and still stands, puts some of it on that boat that day, or takes some off other than as lost. The report then says that it moved that day, and that the count is for the day's end.
 - Late entries are accepted or declined for each lot. If the skipper then changes that lot again, the decision stands until an assessor makes another.
 - Nobody closes, drops or reopens a loss without having been shown every decision on it, or answers on a lot without having been shown its answers. They're told that it has changed, and can press again.
 - A dropped loss takes only remarks until it's reopened.

@@ -9,8 +9,9 @@ import ./losses { LossId }
 import ./main { play }
 import ./people { invited }
 import ./rebuild { loss_on }
+import ./register { Fact }
 import ./report { Report }
-import ./samples { boat, day, enter, havorn_and_pots, moved, pots }
+import ./samples { boat, correct, day, enter, havorn_and_pots, moved, pots }
 import ./settling { seen_by }
 
 with scenarios
@@ -78,6 +79,55 @@ test "a day trip has to be decided, even if it comes out as declared" {
     expect trip.astrid.send(Server.settling.close(trip.id, seen_by(trip.astrid, trip.id))) fails e
       and e.message.contains("Decide on the late entries first")
   })
+}
+
+test "a report says that gear moved that day, and that its count is for the day's end"
+    with test_tabs {
+  play(() => {
+    trip = after_the_loss()
+    trip.enter_the_day(landed: 20)
+    look_back: Text = "/boats/{trip.id.skipper_id}/1?day=2027-03-10&clock=12:00"
+    for address in [trip.address(), look_back] {
+      tab = trip.kari.open_tab(address)
+      expect shown(tab, ".day-trip")
+        == ["This gear moved that day. Moves have no time, so the count is for the day's end."]
+      expect shown(tab, ".difference .entry-number") == ["4", "5", "6"]
+    }
+  })
+}
+
+test "gear that was only lost that day leaves nothing to decide" {
+  play(() => {
+    trip = after_the_loss()
+    trip.move(10, havorn, :lost)
+    trip.astrid.send(Server.settling.close(trip.id, seen_by(trip.astrid, trip.id)))
+    expect trip.kari.send(Server.losses.one(trip.id)).standing.agreed_total == 16_000
+  })
+}
+
+test "only a late move that still stands, on that boat and day, is asked about" {
+  (subject, fact, is_asked) = each(
+    (4, moved(2, 20, havorn, :boathouse, "2027-03-11"), false),
+    (4, moved(2, 15, havorn, :boathouse, "2027-03-10"), true),
+    (4, moved(2, 20, havorn, :lost, "2027-03-10"), false),
+    (4, Fact.withdrawn, false),
+    (2, Fact.gear(Gear { ..pots(), price: 600 }), false),
+    (5, moved(2, 5, :boathouse, :sold, "2027-03-10"), false),
+    (5, moved(2, 5, :boathouse, havorn, "2027-03-09"), false),
+    (5, moved(2, 5, :boathouse, havorn, "2027-03-10"), true),
+  )
+
+  // The landing (4) was entered that morning, and so was declared.
+  var entries = havorn_and_pots()
+  enter(edit entries, moved(2, 40, :boathouse, havorn, "2027-03-01"))
+  enter(edit entries, moved(2, 20, havorn, :boathouse, "2027-03-10"), at: "2027-03-10T06:00:00Z")
+  correct(edit entries, subject, fact, at: "2027-03-11T19:00:00Z")
+  loss = loss_on("2027-03-10", clock: "12:00")
+  expect Report.of(entries, loss).differences.any(it => it.moved_that_day) == is_asked
+
+  // Withdrawn gear takes its moves with it.
+  correct(edit entries, 2, :withdrawn, at: "2027-03-11T20:00:00Z")
+  expect not Report.of(entries, loss).differences.any(it => it.moved_that_day)
 }
 
 // ## Generated days

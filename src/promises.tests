@@ -41,6 +41,7 @@ data Model {
   ashore: Int = 20,
   aboard: Int = 40,
   lost: Int = 0,
+  has_moved: Bool = false,  // on or off the boat, other than as lost
   price: Int = 500,
   listing: Int = 2,  // the latest entry on the pots
   last_entry: Int = 3,
@@ -56,7 +57,7 @@ fn Model.claimed(self) -> (Int, Int) {
 
 fn worth(line: (Int, Int)) -> Int { line.0 * line.1 * 80 / 100 }
 
-fn Model.has_question(self) -> Bool { @claimed() != (40, 500) or @is_accepted }
+fn Model.has_question(self) -> Bool { @claimed() != (40, 500) or @has_moved or @is_accepted }
 fn Model.is_undecided(self) -> Bool { @has_question() and @ruled_on != @claimed() }
 
 fn Model.agreed_total(self) -> Int {
@@ -74,6 +75,7 @@ fn Model.move_ten(edit self, kari: TestClient, from: Place, to: Place) {
   moving = Server.entering.move_gear(load(2, 10, from, to, "2027-03-03"))
   if not attempt(kari, moving, available >= 10) { return }
   @last_entry += 1
+  if to is not :lost { @has_moved = true }
   if from is :boathouse { @ashore -= 10 } else { @aboard -= 10 }
   match to {
     :boathouse => @ashore += 10

@@ -144,6 +144,13 @@ pub fn Loss.took(self, move: Move) -> Bool {
   move.to is :lost and move.from == :aboard(@boat) and move.day == @day
 }
 
+// Whether it matters if this move came before the loss or after it. A move has no time to tell by.
+pub fn Loss.is_unsure_of(self, move: Move) -> Bool {
+  move.day == @day
+    and (move.to == :aboard(@boat) or move.from == :aboard(@boat))
+    and not @took(move)
+}
+
 pub fn total(lines: [Line]) -> Int { lines.sum(line => line.value) }
 
 // The yearly reduction that applied at a moment. `changes` has the oldest first.

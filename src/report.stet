@@ -3,16 +3,18 @@ import time
 import ../share/gear { Boat, Gear, Kind, Place }
 import ../share/valuing { Rates }
 import ./rebuild { Line, Loss }
-import ./register { Entry }
+import ./register { Entry, Lot }
 import ./wording { Wording }
 
 // Gear of which the late entries tell another story. A line is none if that story has none aboard.
+// If it `moved_that_day`, its count at the day's end may not be the one at the loss.
 pub data Difference {
   key gear: Int,
   name: Text,
   kind: Kind,
   declared: Line?,
   with_late: Line?,
+  moved_that_day: Bool,
   entries: List<Wording>,
 }
 
@@ -55,7 +57,9 @@ spec fn Report.differs_from(self, with_late: [Line]) -> Bool {
 // the loss, because of a late move.
 spec fn Report.asks_about_day_trips(self, entries: [Entry], loss: Loss) -> Bool {
   every entry in entries {
-    if late_trip_of(entry, entries, loss) is some(lot) { @differences.any(it => it.gear == lot) }
+    if late_trip_of(entry, entries, loss) is some(lot) {
+      @differences.any(it => it.gear == lot and it.moved_that_day)
+    }
   }
 }
 
@@ -90,6 +94,8 @@ pub fn Report.of(entries: [Entry], loss: Loss, always: [Int] = []) -> Report {
   (declared, with_late) = (rebuild.declared(entries, loss), rebuild.aboard(entries, loss))
   (declared_lots, lots_with_late) = (by_lot(declared), by_lot(with_late))
   bearing = bearing_on(late, loss.day)
+  (latest, lots) = (register.standing(entries), register.Register.of(entries).lots)
+  moved = moved_late_that_day(entries, latest, loss)
   differences = register.all_gear(entries)
     .map((number, listed) => Difference {
       gear: number,
@@ -97,9 +103,10 @@ pub fn Report.of(entries: [Entry], loss: Loss, always: [Int] = []) -> Report {
       kind: listed.kind,
       declared: declared_lots.get(number),
       with_late: lots_with_late.get(number),
+      moved_that_day: moved.has(number) and lots.has(number),
       entries: bearing.get(number) else [],
     })
-    .filter(it => it.declared != it.with_late or always.has(it.gear))
+    .filter(it => it.declared != it.with_late or it.moved_that_day or always.has(it.gear))
 
   prove every line in declared { register.all_gear(entries).has(line.gear) }
   prove every line in with_late { register.all_gear(entries).has(line.gear) }
@@ -126,7 +133,7 @@ pub fn Report.of(entries: [Entry], loss: Loss, always: [Int] = []) -> Report {
     declared_total: rebuild.total(declared),
     total_with_late: rebuild.total(with_late),
     differences,
-    lost: write_offs(entries, loss).map(entry => copy lines[entry.number - 1]),
+    lost: write_offs(latest, lots, loss).map(entry => copy lines[entry.number - 1]),
     late,
   }
 }
@@ -157,9 +164,22 @@ fn bearing_on(lines: [Wording], day: time.Date) -> Map<Int, List<Wording>> {
   found
 }
 
-fn write_offs(entries: [Entry], loss: Loss) -> List<Entry> {
-  lots = register.Register.of(entries).lots
-  register.standing(entries).values().filter(entry => {
+// The lots that went on or off the boat that day, by a move that was entered or corrected late.
+fn moved_late_that_day(entries: [Entry], latest: Map<Int, Entry>, loss: Loss) -> Set<Int> {
+  var lots = Set<Int>()
+  for entry in entries {
+    if loss.is_late(entry)
+        and latest.get(entry.subject)?.fact is some(:move(move))
+        and loss.is_unsure_of(move) {
+      lots.add(move.gear)
+    }
+  }
+
+  lots
+}
+
+fn write_offs(latest: Map<Int, Entry>, lots: Map<Int, Lot>, loss: Loss) -> List<Entry> {
+  latest.values().filter(entry => {
     entry.fact is :move(move) and loss.took(move) and lots.has(move.gear)
   })
 }

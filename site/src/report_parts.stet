@@ -149,6 +149,11 @@ pub view DifferenceCard(difference: Difference, day: time.Date, children: view()
       <div><dt>"Declared"</dt><dd>{sum_of(difference.declared)}</dd></div>
       <div><dt>"With the late entries"</dt><dd>{sum_of(difference.with_late)}</dd></div>
     </dl>
+    if difference.moved_that_day {
+      <p class="day-trip">
+        "This gear moved that day. Moves have no time, so the count is for the day's end."
+      </p>
+    }
     <StampedEntries lines={difference.entries} day={day}/>
     children()
   </article>
