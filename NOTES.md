@@ -32,7 +32,9 @@
 - Every entry made after the loss is shown, apart from what was declared.
 - Gear is never valued above what was paid for it, and never gains value with age.
 - A recorded loss, and what has been said and decided about it, is never changed or removed.
-- A late entry adds to the agreed total, or takes from it, only when an assessor accepts it.
+- A late entry adds to the agreed total, or takes from it, only when an assessor accepts it, or gives a count of their own.
+- An assessor can't give a count above what the skipper had of that lot that day.
+- No decision changes a declared total, and no release changes a saved loss's declared or agreed total.
 
 ## Other rules that a user would notice
 - Days and times are Norwegian. A time that the clocks repeat or skip is taken at its earliest.
@@ -46,7 +48,10 @@
 - A day or a time that hasn't come can't be rebuilt.
 - A boat has one recorded loss a day. One with the wrong day or time is dropped, and recorded again.
 - A lot has to be decided if the late entries change its line. It also has to be, even if it comes out as declared, when a move that was entered or corrected late, and still stands, puts some of it on that boat that day, or takes some off other than as lost. The report then says that it moved that day, and that the count is for the day's end.
-- Late entries are accepted or declined for each lot. If the skipper then changes that lot again, the decision stands until an assessor makes another.
+- For each such lot, an assessor keeps what was declared, accepts the late entries, or gives a count with a reason. If the skipper then changes that lot's line, the decision stands until an assessor makes another.
+- A count runs from 0 to what the skipper had of the lot that day, and the screen shows that limit. Going by all entries, it's the lot's count, less what was written off on earlier days. It's 0 if the lot is withdrawn, or listed from a later day.
+- A count is valued as all entries describe the lot, by the loss's own reduction, and replaces the lot's declared line in the agreed total. The skipper sees the count, its value and the reason.
+- A count stands, but is undecided again, if later entries change the lot's count aboard, change what the agreed count is worth, or put the limit below it. A new name alone doesn't do that, as it does to the other two answers.
 - Nobody closes, drops or reopens a loss without having been shown every decision on it, or answers on a lot without having been shown its answers. They're told that it has changed, and can press again.
 - A dropped loss takes only remarks until it's reopened.
 - A loss can be closed once each such lot is decided. Its agreed total is then fixed until it's reopened, but remarks can still be added.

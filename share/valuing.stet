@@ -67,7 +67,7 @@ pub fn Rates.percent_left(self, kind: Kind, years: Int) -> Int {
   max(Int(@floor), 100 - years * @yearly(kind))
 }
 
-// Values `count` of a lot on a day. Half a krone is rounded up.
+// Values `count` of a lot on a day.
 pub fn Rates.value(self, listed: Gear, count: Int, day: time.Date) -> Valuation {
   spec paid = count * listed.price
   spec reduction = result.years * @yearly(listed.kind)
@@ -80,8 +80,11 @@ pub fn Rates.value(self, listed: Gear, count: Int, day: time.Date) -> Valuation 
 
   years = full_years(listed.bought_on, day)
   percent = @percent_left(listed.kind, years)
-  Valuation { years, percent, value: (count * listed.price * percent + 50) / 100 }
+  Valuation { years, percent, value: worth(count, listed.price, percent) }
 }
+
+// Half a krone is rounded up.
+pub fn worth(count: Int, price: Int, percent: Int) -> Int { (count * price * percent + 50) / 100 }
 
 pub proof fn never_gains_with_age(
   rates: Rates,

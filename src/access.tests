@@ -1,4 +1,4 @@
-import calls { ExportCall, Seen }
+import calls { ExportCall }
 import server/access_test { Customer }
 import server/request_search
 import server/scenarios { TestClient, anonymous }
@@ -10,7 +10,7 @@ import ./losses { LossId }
 import ./main { play }
 import ./people { id_of, invited }
 import ./entering { fit_out }
-import ./settling { seen_by }
+import ./settling { question, seen_by }
 import ./samples { day, pots }
 
 // This fails if a user can see or change what's another's, or use what's only for staff. It finds
@@ -108,8 +108,8 @@ fn discuss_a_loss(skipper: TestClient, skipper_id: Text, assessor: TestClient, n
   _ = skipper.send(Server.fleet.boat_day(skipper_id, 1, day("2027-02-14"), none))
   id = LossId { skipper_id, number: assessor.send(recording(skipper_id, "{name}'s storm")) }
   skipper.send(Server.losses.remark(id, "{name} was late with the paperwork"))
-  question = skipper.send(Server.losses.one(id)).questions.get(2) else panic("the pots were late")
-  assessor.send(Server.settling.rule(id, Seen.of(question), true, "{name} has a receipt"))
+  assessor.send(Server.settling.rule(id, question(skipper, id, 2), true, "{name} has a receipt"))
+  assessor.send(Server.settling.give_count(id, question(skipper, id, 2), 20, "{name} was seen"))
   assessor.send(Server.settling.close(id, seen_by(skipper, id)))
   assessor.send(Server.settling.reopen(id, seen_by(skipper, id), "{name} has more to say"))
   assessor.send(Server.settling.drop(id, seen_by(skipper, id), "{name} stayed in port"))

@@ -1,13 +1,27 @@
 // A recorded loss, and the steps that are taken to settle it. Like a register, a case is only ever
 // added to.
 import ../share/gear { Note }
-import ./rebuild { Line, Loss }
+import ./rebuild { Line, Loss, Tally }
 
 pub data Case { loss: Loss, description: Text, assessor_id: Text, recorded_at: Moment }
 
 // An assessor's answer to the late entries on one lot of gear. `line` is what those had aboard at
-// the time, so that what was accepted isn't changed by any that follow.
-pub data Ruling { gear: Int, name: Text, line: Line?, is_accepted: Bool }
+// the time, so that what was accepted isn't changed by any that follow. If they're not accepted,
+// the lot is kept as declared, unless the assessor has `counted` it.
+pub data Ruling { gear: Int, name: Text, line: Line?, is_accepted: Bool, counted: Tally? = none }
+
+pub fn Ruling.replaces_declared(self) -> Bool { @is_accepted or @counted is not none }
+
+// What it puts in place of the declared line, if it replaces that.
+fn Ruling.value(self) -> Int { @counted?.value else @line?.value else 0 }
+
+// Whether it's still an answer to what all the entries say of its lot.
+pub fn Ruling.is_current(self, with_late: Line?, owned: Tally) -> Bool {
+  counted = @counted else return @line == with_late
+  (@line?.count else 0) == (with_late?.count else 0)
+    and owned.with_count(counted.count).value == counted.value
+    and counted.count <= owned.count
+}
 
 // A case that should never have been recorded is dropped.
 pub type Act = remark | rule(Ruling) | close(total: Int) | drop | reopen
@@ -72,47 +86,50 @@ pub fn rulings(steps: [Step]) -> Map<Int, Ruling> {
   latest
 }
 
-pub fn accepted(steps: [Step]) -> List<Ruling> {
+// The latest ruling on each lot that isn't kept as declared.
+pub fn replacements(steps: [Step]) -> List<Ruling> {
   claim every ruling: Ruling {
-    result.has(ruling) == (ruling.is_accepted and latest_ruling(steps, ruling.gear) == ruling)
+    result.has(ruling)
+      == ((ruling.is_accepted or ruling.counted is not none)
+        and latest_ruling(steps, ruling.gear) == ruling)
   }
 
   claim is_one_for_each_lot(result)
 
-  rulings(steps).values().filter(ruling => ruling.is_accepted)
+  rulings(steps).values().filter(ruling => ruling.replaces_declared())
 }
 
-pub spec fn is_one_for_each_lot(accepted: [Ruling]) -> Bool {
-  every i, ruling in accepted {
-    every earlier in accepted[..i] { earlier.gear != ruling.gear }
+pub spec fn is_one_for_each_lot(replacing: [Ruling]) -> Bool {
+  every i, ruling in replacing {
+    every earlier in replacing[..i] { earlier.gear != ruling.gear }
   }
 }
 
-// What accepting a ruling adds to the declared total, or takes from it.
+// What a replacement adds to the declared total, or takes from it.
 pub spec fn gain(declared: [Line], ruling: Ruling) -> Int {
-  (ruling.line?.value else 0)
+  (ruling.counted?.value else ruling.line?.value else 0)
     - declared.sum(line => if line.gear == ruling.gear { line.value } else { 0 })
 }
 
-// What was declared, with each line that has been accepted in place of the declared one.
-pub fn agreed_total(declared: [Line], accepted: [Ruling]) -> Int {
-  claim if accepted.is_empty() { result == rebuild.total(declared) }
-  claim if is_one_for_each_lot(accepted) {
-    result == declared.sum(line => line.value) + accepted.sum(ruling => gain(declared, ruling))
+// What was declared, with each line that has been accepted or counted in place of the declared one.
+pub fn agreed_total(declared: [Line], replacing: [Ruling]) -> Int {
+  claim if replacing.is_empty() { result == rebuild.total(declared) }
+  claim if is_one_for_each_lot(replacing) {
+    result == declared.sum(line => line.value) + replacing.sum(ruling => gain(declared, ruling))
   }
 
-  proof if is_one_for_each_lot(accepted) { each_ruling_replaces_its_lot(declared, accepted) }
-  unchanged = declared.filter(line => not accepted.any(ruling => ruling.gear == line.gear))
-  rebuild.total(unchanged) + accepted.sum(ruling => ruling.line?.value else 0)
+  proof if is_one_for_each_lot(replacing) { each_ruling_replaces_its_lot(declared, replacing) }
+  unchanged = declared.filter(line => not replacing.any(ruling => ruling.gear == line.gear))
+  rebuild.total(unchanged) + replacing.sum(ruling => ruling.value())
 }
 
-proof fn each_ruling_replaces_its_lot(declared: [Line], accepted: [Ruling]) {
-  require is_one_for_each_lot(accepted)
-  claim declared.sum(line => if accepted.any(it => it.gear == line.gear) { 0 } else { line.value })
-      + accepted.sum(ruling => ruling.line?.value else 0)
-    == declared.sum(line => line.value) + accepted.sum(ruling => gain(declared, ruling))
+proof fn each_ruling_replaces_its_lot(declared: [Line], replacing: [Ruling]) {
+  require is_one_for_each_lot(replacing)
+  claim declared.sum(line => if replacing.any(it => it.gear == line.gear) { 0 } else { line.value })
+      + replacing.sum(ruling => ruling.value())
+    == declared.sum(line => line.value) + replacing.sum(ruling => gain(declared, ruling))
 
-  if accepted.size > 0 {
-    each_ruling_replaces_its_lot(declared, accepted[..accepted.size - 1])
+  if replacing.size > 0 {
+    each_ruling_replaces_its_lot(declared, replacing[..replacing.size - 1])
   }
 }

@@ -1,18 +1,23 @@
 // Gear that went on or off the boat on the day of a loss, and the assessor's own count of it.
+import calls { Edit }
+import tasks
 import test_tabs { css }
 import time
 import server/scenarios { TestClient, becomes_true, move_clock }
+import ../share/valuing { Rates, starting_rates }
 import ../share/gear { Count, Gear, Place }
+import ./account { signed_in }
 import ./entering { load }
 import ./inventory { shown }
 import ./losses { LossId }
 import ./main { play }
 import ./people { invited }
 import ./rebuild { loss_on }
+import ./reduction
 import ./register { Fact }
 import ./report { Report }
 import ./samples { boat, correct, day, enter, havorn_and_pots, moved, pots }
-import ./settling { seen_by }
+import ./settling { answer, question, seen_by }
 
 with scenarios
 
@@ -43,6 +48,19 @@ fn Trip.enter_the_day(self, landed: Count = 50) {
   @move(20, :boathouse, havorn)
   @move(10, havorn, :lost)
   @move(landed, havorn, :boathouse)
+}
+
+fn Trip.give_count(self, count: Int) {
+  @astrid.send(Server.settling.give_count(@id, question(@astrid, @id, 2), count, "I asked her"))
+}
+
+fn Trip.limit(self) -> Int { question(@kari, @id, 2).value.owned.count }
+
+// The agreed total, and how many lots are undecided.
+fn Trip.outcome(self) -> (Int, Int) {
+  loss = @kari.send(Server.losses.one(@id))
+  expect loss.report.declared_total == 16_000
+  (loss.standing.agreed_total, loss.standing.undecided)
 }
 
 fn Trip.address(self) -> Text { "/losses/{@id.skipper_id}/{@id.number}" }
@@ -78,6 +96,12 @@ test "a day trip has to be decided, even if it comes out as declared" {
     expect report.declared_total == 16_000 and report.total_with_late == 16_000
     expect trip.astrid.send(Server.settling.close(trip.id, seen_by(trip.astrid, trip.id))) fails e
       and e.message.contains("Decide on the late entries first")
+    answer(trip.astrid, trip.id, 2, false)
+    expect trip.outcome() == (16_000, 0)
+    trip.give_count(60)
+    expect trip.outcome() == (24_000, 0)
+    answer(trip.astrid, trip.id, 2, each(true, false))
+    expect trip.outcome() == (16_000, 0)
   })
 }
 
@@ -130,6 +154,137 @@ test "only a late move that still stands, on that boat and day, is asked about" 
   expect not Report.of(entries, loss).differences.any(it => it.moved_that_day)
 }
 
+// ## The assessor's own count
+
+test "a count runs from 0 to what the skipper had, and needs a reason" {
+  play(() => {
+    trip = after_the_loss()
+    trip.enter_the_day()
+    for count in [61, -1, Int.max_value()] {
+      expect trip.give_count(count) fails e and e.message.contains("from 0 to 60")
+    }
+
+    call = Server.settling.give_count(trip.id, question(trip.astrid, trip.id, 2), 60, "Because")
+    for (reason, status, outcome) in [(" ", 400, (16_000, 1)), ("Seen", 200, (24_000, 0))] {
+      body = call.body.replace("Because", reason)
+      expect trip.astrid.post("/_calls/settling/give_count", body).status() == status
+      expect trip.outcome() == outcome
+    }
+
+    trip.give_count(0)
+    expect trip.outcome() == (0, 0)
+  })
+}
+
+test "a skipper can't give a count, even if she's an assessor" {
+  play(() => {
+    trip = after_the_loss()
+    trip.enter_the_day()
+    signed_in("admin")
+      .send(Server.people.set_role(trip.id.skipper_id, each(:skipper, :assessor, :admin)))
+    call = Server.settling.give_count(trip.id, question(trip.kari, trip.id, 2), 60, "I know")
+    expect trip.kari.send(call) fails e and e.kind is :forbidden
+  })
+}
+
+test "gear that was written off earlier lowers the limit, even after a count" {
+  play(() => {
+    trip = after_the_loss(owned: 70)
+    trip.move(5, :boathouse, :sold, on: "2027-03-02")
+    trip.enter_the_day()
+    expect trip.give_count(66) fails e and e.message.contains("from 0 to 65")
+    trip.give_count(65)
+    expect trip.outcome() == (26_000, 0)
+    trip.move(5, :boathouse, :sold, on: "2027-03-03")
+    expect trip.outcome() == (26_000, 1) and trip.limit() == 60
+  })
+}
+
+test "a count is undecided again only if the count aboard, its worth or its limit goes against it" {
+  play(() => {
+    trip = after_the_loss(owned: 70)
+    trip.enter_the_day()
+    trip.give_count(60)
+    listed = Gear { ..pots(since: "2027-02-01"), count: 70 }
+    (call, undecided) = each(
+      (Server.entering.move_gear(load(2, 1, :boathouse, havorn, "2027-03-10")), 1),
+      (Server.entering.correct_gear(2, Gear { ..listed, price: 501 }, "Receipt"), 1),
+      (Server.entering.correct_gear(2, Gear { ..listed, kind: :nets }, "Nets"), 1),
+      (Server.entering.withdraw(2, "Never mine"), 1),
+      (Server.entering.correct_gear(2, Gear { ..listed, name: "Lobster pots" }, "Renamed"), 0),
+      (Server.entering.correct_gear(2, Gear { ..listed, count: 60 }, "Recounted"), 0),
+      (Server.entering.move_gear(load(2, 50, :boathouse, :sold, "2027-03-10")), 0),
+    )
+    trip.kari.send(call)
+    expect trip.outcome() == (24_000, undecided)
+  })
+}
+
+test "a count stands, and can be changed, once the late moves are withdrawn" {
+  play(() => {
+    trip = after_the_loss()
+    trip.enter_the_day(landed: 20)
+    trip.give_count(60)
+    for entry in [5, 6, 4] {
+      trip.kari.send(Server.entering.withdraw(entry, "Wrong boat"))
+    }
+
+    expect trip.outcome() == (24_000, 0)
+    answer(trip.astrid, trip.id, 2, false)
+    expect trip.outcome() == (16_000, 0)
+  })
+}
+
+test "the limit is 0 for a lot that's withdrawn, or listed from a later day" {
+  play(() => {
+    trip = after_the_loss()
+    move_clock(24h)
+    trip.kari.send(Server.entering.withdraw(3, "Never loaded"))
+    trip.kari.send(
+      each(
+        Server.entering.withdraw(2, "Never mine"),
+        Server.entering.correct_gear(2, pots(since: "2027-03-11"), "They came later"),
+      )
+    )
+    expect trip.give_count(1) fails e and e.message.contains("from 0 to 0")
+    trip.give_count(0)
+    expect trip.outcome() == (0, 0)
+  })
+}
+
+test "a count is valued at the corrected price, by the loss's own reduction, and only as shown" {
+  play(() => {
+    trip = after_the_loss()
+    trip.move(40, havorn, :boathouse)
+    stale = Server.settling.give_count(trip.id, question(trip.astrid, trip.id, 2), 60, "Seen")
+    dearer = Gear { ..pots(since: "2027-02-01"), price: 601 }
+    trip.kari.send(Server.entering.correct_gear(2, dearer, "Receipt"))
+    generous = Rates { ..starting_rates, pots: 0 }
+    _ = signed_in("admin").send(Server.reduction.set(Edit.of(starting_rates, generous)))
+    expect trip.astrid.send(stale) fails e and e.code == "changed_elsewhere"
+    trip.give_count(7)
+    expect trip.outcome() == (3_366, 0)  // 80% of 4 207 kr is 3 365.60 kr.
+  })
+}
+
+test "a count that races with a backdated sale is never decided above the limit" {
+  play(() => {
+    trip = after_the_loss(owned: 70)
+    trip.enter_the_day()
+    racers = [
+      (
+        copy trip.astrid,
+        Server.settling.give_count(trip.id, question(trip.astrid, trip.id, 2), 70, "Seen"),
+      ),
+      (copy trip.kari, Server.entering.move_gear(load(2, 5, :boathouse, :sold, "2027-03-02"))),
+    ]
+    simulate(only: [], () => {
+      is_saved = tasks.map_index(2, i => racers[i].0.post_call(racers[i].1).status() == 200)
+      expect is_saved[1] and trip.outcome() == (if is_saved[0] { 28_000 } else { 16_000 }, 1)
+    })
+  })
+}
+
 // ## Generated days
 
 // Each is of five pots. Terna is her other boat.
@@ -145,7 +300,7 @@ table Errand   | from: Place | to: Place {
 }
 
 // This knows the order in which things happened, as the skipper does and the register doesn't.
-test "whenever in the day the loss came, the true count is declared or the assessor is asked" (
+test "whenever in the day the loss came, the true count is declared or can be agreed" (
   errands: List<Errand>,
 ) {
   var entries = havorn_and_pots(), counts = Map<Place, Int>()
@@ -171,4 +326,7 @@ test "whenever in the day the loss came, the true count is declared or the asses
   report = Report.of(entries, loss_on("2027-03-10", clock: "12:00"))
   expect report.declared_total == 16_000
   expect report.differences.is_empty() == true_counts.all(count => count == 40)
+  for it in report.differences {
+    expect it.owned.count == 60 and true_counts.all(count => count <= it.owned.count)
+  }
 }

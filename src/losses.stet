@@ -11,7 +11,7 @@ import ./account
 import ./cases { Act, Case, Ruling, Status, Step }
 import ./fleet
 import ./norway
-import ./rebuild { Line, Loss }
+import ./rebuild { Line, Loss, Tally }
 import ./report { Difference, Report }
 import ./room
 import ./state { State }
@@ -19,12 +19,13 @@ import ./state { State }
 // A skipper's losses are numbered from 1, so that a number says nothing of anyone else's.
 pub data LossId { skipper_id: Text, number: Int }
 
-// Whether to accept the late entries on one lot. If they've changed since its `ruling`, that still
-// stands, but the question is undecided again.
+// Whether to accept the late entries on one lot, or to give a count of up to `owned`. If they've
+// changed since its `ruling`, that still stands, but the question is undecided again.
 pub data Question {
   gear: Int,
   name: Text,
   with_late: Line?,
+  owned: Tally,
   ruling: Ruling?,
   is_decided: Bool,
   decisions: Int,  // on this lot, as in Standing
@@ -111,10 +112,21 @@ pub spec fn ShownLoss.is_true_to(self, db: State, user: User, id: LossId) -> Boo
     and @standing.decisions == steps.count(step => step.act is not :remark)
     and @standing.agreed_total
       == @report.declared_total
-        + cases.accepted(steps).sum(ruling => cases.gain(@report.declared, ruling))
+        + cases.replacements(steps).sum(ruling => cases.gain(@report.declared, ruling))
     and (@standing.undecided == 0) == @report.differences.all(
-      it => cases.latest_ruling(steps, it.gear) is some(ruling) and ruling.line == it.with_late
+      it => cases.latest_ruling(steps, it.gear) is some(ruling)
+        and settles(ruling, it.with_late, it.owned)
     )
+}
+
+// The rule in NOTES.md for when a lot is undecided again. It's kept apart from the code.
+spec fn settles(ruling: Ruling, with_late: Line?, owned: Tally) -> Bool {
+  match ruling.counted {
+    none => ruling.line == with_late
+    some(agreed) => not ((with_late?.count else 0) != (ruling.line?.count else 0)
+      or (agreed.count * owned.price * owned.percent + 50) / 100 != agreed.value
+      or owned.count < agreed.count)
+  }
 }
 
 pub fn read_loss(user: User, db: State, id: LossId) -> ShownLoss {
@@ -125,21 +137,23 @@ pub fn read_loss(user: User, db: State, id: LossId) -> ShownLoss {
   case = access.case(db, user, id.skipper_id, id.number)
   entries = access.entries(db, user, id.skipper_id)
   steps = access.steps(db, user, id.skipper_id, id.number)
-  accepted = cases.accepted(steps)
-  report = Report.of(entries, case.loss, always: accepted.map(ruling => ruling.gear))
+  replacing = cases.replacements(steps)
+  report = Report.of(entries, case.loss, always: replacing.map(ruling => ruling.gear))
   questions = questions_in(report, steps)
   standing = Standing {
     status: cases.status(steps),
-    agreed_total: cases.agreed_total(report.declared, accepted),
+    agreed_total: cases.agreed_total(report.declared, replacing),
     undecided: questions.count((_, question) => not question.is_decided),
     decisions: steps.count(step => step.act is not :remark),
   }
 
   prove standing.agreed_total
-    == report.declared_total + accepted.sum(ruling => cases.gain(report.declared, ruling))
+    == report.declared_total + replacing.sum(ruling => cases.gain(report.declared, ruling))
   prove (standing.undecided == 0) == (every _, question in questions { question.is_decided })
   prove every it in report.differences {
-    questions.get(it.gear) is some(question) and question.with_late == it.with_late
+    questions.get(it.gear) is some(question)
+      and question.with_late == it.with_late
+      and question.owned == it.owned
   }
 
   ShownLoss {
@@ -178,17 +192,19 @@ fn questions_in(report: Report, steps: [Step]) -> Map<Int, Question> {
     question.gear == lot
       and question.ruling == cases.latest_ruling(steps, lot)
       and question.is_decided
-        == (question.ruling is some(ruling) and ruling.line == question.with_late)
-      and any it in report.differences { it.gear == lot and it.with_late == question.with_late }
+        == (question.ruling is some(ruling) and settles(ruling, question.with_late, question.owned))
+      and any it in report.differences {
+        it.gear == lot and it.with_late == question.with_late and it.owned == question.owned
+      }
   }
 
   rulings = cases.rulings(steps)
   Map.of(report.differences, difference => {
-    Difference { gear, name, with_late, .. } = difference
+    Difference { gear, name, with_late, owned, .. } = difference
     ruling = rulings.get(gear)
-    is_decided = ruling is some(latest) and latest.line == with_late
+    is_decided = ruling is some(latest) and latest.is_current(with_late, owned)
     decisions = steps.count(step => step.act is :rule(made) and made.gear == gear)
-    (gear, Question { gear, name, with_late, ruling, is_decided, decisions })
+    (gear, Question { gear, name, with_late, owned, ruling, is_decided, decisions })
   })
 }
 

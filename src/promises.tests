@@ -17,16 +17,18 @@ import ./settling { seen_by }
 
 with scenarios
 
-// Each move is of ten pots, and is dated the day of the storm.
+// Each move is of ten pots, and all but `sell_earlier` are dated the day of the storm.
 type Action =
   | take_aboard
   | put_ashore
   | lose
   | sell
+  | sell_earlier
   | correct_price
   | set_reduction
   | accept
   | decline
+  | count_fifty
   | close
   | drop
   | reopen
@@ -41,6 +43,7 @@ data Model {
   ashore: Int = 20,
   aboard: Int = 40,
   lost: Int = 0,
+  owned: Int = 60,
   has_moved: Bool = false,  // on or off the boat, other than as lost
   price: Int = 500,
   listing: Int = 2,  // the latest entry on the pots
@@ -48,6 +51,7 @@ data Model {
   status: Status = :open,
   ruled_on: (Int, Int)? = none,
   is_accepted: Bool = false,
+  counted_at: Int? = none,  // the price at which the assessor agreed on fifty
   decisions: Int = 0,
 }
 
@@ -57,10 +61,17 @@ fn Model.claimed(self) -> (Int, Int) {
 
 fn worth(line: (Int, Int)) -> Int { line.0 * line.1 * 80 / 100 }
 
-fn Model.has_question(self) -> Bool { @claimed() != (40, 500) or @has_moved or @is_accepted }
-fn Model.is_undecided(self) -> Bool { @has_question() and @ruled_on != @claimed() }
+fn Model.has_question(self) -> Bool {
+  @claimed() != (40, 500) or @has_moved or @is_accepted or @counted_at is not none
+}
+
+fn Model.is_undecided(self) -> Bool {
+  price = @counted_at else return @has_question() and @ruled_on != @claimed()
+  @ruled_on?.0 != @claimed().0 or price != @price or @owned < 50
+}
 
 fn Model.agreed_total(self) -> Int {
+  if @counted_at is some(price) { return worth((50, price)) }
   if @is_accepted and @ruled_on is some(line) { worth(line) } else { declared_total }
 }
 
@@ -85,6 +96,15 @@ fn Model.move_ten(edit self, kari: TestClient, from: Place, to: Place) {
   }
 }
 
+// The boathouse has to have had them both then and on the evening of the storm.
+fn Model.sell_earlier(edit self, kari: TestClient) {
+  selling = Server.entering.move_gear(load(2, 10, :boathouse, :sold, "2027-03-02"))
+  if not attempt(kari, selling, @owned >= 50 and @ashore >= 10) { return }
+  @last_entry += 1
+  @ashore -= 10
+  @owned -= 10
+}
+
 fn Model.raise_price(edit self, kari: TestClient) {
   @price += 100
   corrected = Gear { ..pots(), price: Price.of(@price) else panic("that's a fair price") }
@@ -102,6 +122,19 @@ fn Model.answer(edit self, astrid: TestClient, id: LossId, is_accepted: Bool) {
   ) {
     @ruled_on = @claimed()
     @is_accepted = is_accepted
+    @counted_at = none
+    @decisions += 1
+  }
+}
+
+fn Model.count_fifty(edit self, astrid: TestClient, id: LossId) {
+  question = astrid.send(Server.losses.one(id)).questions.get(2) else return
+  expect question.owned.count == @owned
+  counting = Server.settling.give_count(id, Seen.of(question), 50, "I asked her")
+  if attempt(astrid, counting, @status is :open and @owned >= 50) {
+    @ruled_on = @claimed()
+    @is_accepted = false
+    @counted_at = @price
     @decisions += 1
   }
 }
@@ -133,9 +166,11 @@ fn play_out(actions: [Action]) {
         :put_ashore => model.move_ten(kari, havorn, :boathouse)
         :lose => model.move_ten(kari, havorn, :lost)
         :sell => model.move_ten(kari, havorn, :sold)
+        :sell_earlier => model.sell_earlier(kari)
         :correct_price => model.raise_price(kari)
         :set_reduction => steepen_the_reduction(admin)
         :accept | :decline => model.answer(astrid, id, action is :accept)
+        :count_fifty => model.count_fifty(astrid, id)
         :close => {
           closing = Server.settling.close(id, seen)
           if attempt(astrid, closing, is_open and not model.is_undecided()) { model.turn(:closed) }
@@ -182,6 +217,8 @@ test "a loss follows the model through every kind of step" {
   play_out([
     :take_aboard, :close, :accept, :set_reduction, :close, :correct_price, :accept, :drop, :crash,
     :reopen, :reopen, :decline, :lose, :sell, :next_day, :drop, :accept, :close, :reopen,
-    :take_aboard, :take_aboard, :put_ashore, :accept, :close,
+    :take_aboard, :take_aboard, :put_ashore, :accept, :close, :count_fifty, :reopen, :put_ashore,
+    :count_fifty, :correct_price, :close, :count_fifty, :sell_earlier, :crash, :close, :reopen,
+    :sell_earlier, :count_fifty, :decline, :close,
   ])
 }

@@ -4,7 +4,7 @@
 // which they can't. The stamp decides whether it was declared, and the day decides where gear was.
 import fields
 import time
-import ../share/gear { Kind, Move }
+import ../share/gear { Gear, Kind, Move }
 import ../share/valuing { RateChange, Rates }
 import ./register { Entry, Lot, Register }
 
@@ -34,6 +34,19 @@ pub data Line {
 }
 
 pub Line is fields.Fields
+
+// So many of a lot, and what they were worth on the day of a loss.
+pub data Tally { count: Int, price: Int, percent: Int, value: Int }
+
+// Values another number of the same lot.
+pub fn Tally.with_count(self, count: Int) -> Tally {
+  Tally { ..self, count, value: valuing.worth(count, @price, @percent) }
+}
+
+pub fn Loss.tally(self, listed: Gear, count: Int) -> Tally {
+  worth = @rates.value(listed, count, @day)
+  Tally { count, price: listed.price, percent: worth.percent, value: worth.value }
+}
 
 pub fn Loss.is_late(self, entry: Entry) -> Bool {
   entry.made_at >= @cutoff or (@last_entry is some(last) and entry.number > last)
@@ -137,6 +150,24 @@ fn count_aboard(lot: Lot, loss: Loss) -> Int {
 
   lost = lot.moves.filter(move => loss.took(move)).sum(move => Int(move.count))
   lot.count_at(:aboard(loss.boat), loss.day) + lost
+}
+
+// How many of a lot the skipper had that day, wherever they were.
+pub fn count_owned(lot: Lot, day: time.Date) -> Int {
+  claim result == how_many_owned(lot, day)
+  claim result <= lot.gear.count
+
+  if lot.gear.since > day { return 0 }
+  written_off = lot.moves.filter(move => move.day < day and not move.to.is_kept())
+  lot.gear.count - written_off.sum(move => Int(move.count))
+}
+
+// The rule in NOTES.md. It's kept apart from the code that it checks.
+pub spec fn how_many_owned(lot: Lot, day: time.Date) -> Int {
+  if day < lot.gear.since { return 0 }
+  lot.gear.count - lot.moves.sum(move => {
+    if move.to is :lost | :sold | :scrapped and move.day < day { Int(move.count) } else { 0 }
+  })
 }
 
 // Whether this move writes gear off as lost from that boat on that day.

@@ -2,7 +2,7 @@
 import time
 import ../share/gear { Boat, Gear, Kind, Place }
 import ../share/valuing { Rates }
-import ./rebuild { Line, Loss }
+import ./rebuild { Line, Loss, Tally }
 import ./register { Entry, Lot }
 import ./wording { Wording }
 
@@ -15,6 +15,7 @@ pub data Difference {
   declared: Line?,
   with_late: Line?,
   moved_that_day: Bool,
+  owned: Tally,  // all that the skipper had of the lot that day, going by all entries
   entries: List<Wording>,
 }
 
@@ -39,6 +40,7 @@ pub spec fn Report.is_of(self, entries: [Entry], loss: Loss) -> Bool {
     and @total_with_late == rebuild.aboard(entries, loss).sum(line => line.value)
     and @differs_from(rebuild.aboard(entries, loss))
     and @asks_about_day_trips(entries, loss)
+    and @differences.all(it => it.has_right_limit(entries, loss))
     and (if register.is_numbered(entries) { @accounts_for(entries, loss) })
 }
 
@@ -78,6 +80,14 @@ spec fn late_trip_of(entry: Entry, entries: [Entry], loss: Loss) -> Int? {
   none
 }
 
+// A lot that has been withdrawn was never had.
+spec fn Difference.has_right_limit(self, entries: [Entry], loss: Loss) -> Bool {
+  lot = register.Register.of(entries).lots.get(@gear) else return @owned.count == 0
+  @owned.count == rebuild.how_many_owned(lot, loss.day)
+    and @owned.price == lot.gear.price
+    and @owned.percent == loss.rates.value(lot.gear, 1, loss.day).percent
+}
+
 // Each entry is either declared or in the late list, and never both. That list has nothing else.
 spec fn Report.accounts_for(self, entries: [Entry], loss: Loss) -> Bool {
   declared = rebuild.declared_entries(entries, loss)
@@ -104,6 +114,10 @@ pub fn Report.of(entries: [Entry], loss: Loss, always: [Int] = []) -> Report {
       declared: declared_lots.get(number),
       with_late: lots_with_late.get(number),
       moved_that_day: moved.has(number) and lots.has(number),
+      owned: match lots.get(number) {
+        some(lot) => loss.tally(lot.gear, rebuild.count_owned(lot, loss.day))
+        none => loss.tally(listed, 0)
+      },
       entries: bearing.get(number) else [],
     })
     .filter(it => it.declared != it.with_late or it.moved_that_day or always.has(it.gear))

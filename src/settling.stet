@@ -3,10 +3,13 @@ import calls { Seen }
 import server/backend { Staff, Tx, User }
 import server/private_rows
 import ../share/gear { Note, Reason }
+import ../share/words
 import ./access
 import ./cases { Act, Ruling }
 import ./fleet
 import ./losses { LossId, Question, ShownLoss, Standing }
+import ./rebuild
+import ./register
 import ./state { State }
 
 export mutation rule(
@@ -23,12 +26,11 @@ export mutation rule(
     last_act(db, id) is some(:rule(saved))
       and (saved.gear, saved.line, saved.is_accepted)
         == (seen.value.gear, seen.value.with_late, is_accepted)
+      and saved.counted is none
   }
 
   loss = loss_to_decide(staff, db, tx, id)
-  question = loss.questions.get(seen.value.gear)
-    else fail calls.invalid("The late entries no longer change anything about that gear.")
-  seen.check_unchanged(question)
+  question = question_as_seen(loss, seen)
   ruling = Ruling {
     gear: question.gear,
     name: question.name,
@@ -37,6 +39,56 @@ export mutation rule(
   }
 
   decide(edit db, tx, id, loss.standing, :rule(ruling), note)
+}
+
+// The assessor's own count of a lot, for when neither what was declared nor the late entries give
+// what was aboard at the loss.
+export mutation give_count(
+  staff: Staff,
+  edit db: State,
+  edit tx: Tx,
+  id: LossId,
+  seen: Seen<Question>,
+  count: Int,
+  reason: Reason,
+) {
+  // What's saved is the count that was given, at the price and the reduction that were shown.
+  claim if succeeds {
+    last_act(db, id) is some(:rule(saved))
+      and (saved.gear, saved.line) == (seen.value.gear, seen.value.with_late)
+      and saved.counted == seen.value.owned.with_count(count)
+  }
+
+  // It's never more than the skipper had that day, and it's valued as any other line is.
+  claim if succeeds {
+    entries = access.entries(old db, User.of_staff(staff), id.skipper_id)
+    (old db).case(id.skipper_id, id.number)?.loss is some(loss)
+      and match register.Register.of(entries).lots.get(seen.value.gear) {
+        some(lot) => 0 <= count <= rebuild.how_many_owned(lot, loss.day)
+          and seen.value.owned.with_count(count).value
+            == loss.rates.value(lot.gear, count, loss.day).value
+        none => count == 0
+      }
+  }
+
+  loss = loss_to_decide(staff, db, tx, id)
+  question = question_as_seen(loss, seen)
+  if count < 0 or count > question.owned.count {
+    fail calls.invalid(
+      "Enter a count from 0 to {words.number(question.owned.count)}, which is what the skipper had that day.",
+      field: "count",
+    )
+  }
+
+  ruling = Ruling {
+    gear: question.gear,
+    name: question.name,
+    line: question.with_late,
+    is_accepted: false,
+    counted: question.owned.with_count(count),
+  }
+
+  decide(edit db, tx, id, loss.standing, :rule(ruling), reason)
 }
 
 export mutation close(staff: Staff, edit db: State, edit tx: Tx, id: LossId, seen: Seen<Standing>) {
@@ -102,6 +154,13 @@ export mutation reopen(
 fn loss_to_decide(staff: Staff, db: State, tx: Tx, id: LossId) -> ShownLoss {
   access.check_assessor(tx, id.skipper_id)
   losses.read_loss(User.of_staff(staff), db, id)
+}
+
+fn question_as_seen(loss: ShownLoss, seen: Seen<Question>) -> Question {
+  question = loss.questions.get(seen.value.gear)
+    else fail calls.invalid("The late entries no longer change anything about that gear.")
+  seen.check_unchanged(question)
+  copy question
 }
 
 fn standing_as_seen(staff: Staff, db: State, tx: Tx, id: LossId, seen: Seen<Standing>) -> Standing {

@@ -29,11 +29,11 @@ fn standing(reader: TestClient, id: LossId) -> Standing {
 
 pub fn seen_by(reader: TestClient, id: LossId) -> Seen<Standing> { Seen.of(standing(reader, id)) }
 
-fn question(reader: TestClient, id: LossId, lot: Int) -> Seen<Question> {
+pub fn question(reader: TestClient, id: LossId, lot: Int) -> Seen<Question> {
   Seen.of(reader.send(Server.losses.one(id)).questions.get(lot) else panic("nothing to decide"))
 }
 
-fn answer(assessor: TestClient, id: LossId, lot: Int, is_accepted: Bool) {
+pub fn answer(assessor: TestClient, id: LossId, lot: Int, is_accepted: Bool) {
   assessor.send(Server.settling.rule(id, question(assessor, id, lot), is_accepted, ""))
 }
 
@@ -152,6 +152,7 @@ test "a dropped loss takes only remarks until it's reopened" {
     for call in [
       Server.settling.rule(id, question(astrid, id, 2), false, ""),
       Server.settling.rule(id, question(astrid, id, 5), true, ""),
+      Server.settling.give_count(id, question(astrid, id, 2), 50, "Counted"),
       Server.settling.close(id, seen_by(astrid, id)),
       Server.settling.drop(id, seen_by(astrid, id), "Again"),
     ] {
@@ -202,15 +203,16 @@ test "a boat has one loss a day, unless that has been dropped" {
   })
 }
 
-type Decision = accept | decline | close | drop | reopen
+type Decision = accept | decline | count | close | drop | reopen
 
-fn Decision.is_on_pots(self) -> Bool { self is :accept | :decline }
+fn Decision.is_on_pots(self) -> Bool { self is :accept | :decline | :count }
 
 // The call that an assessor's page would make, while it shows this.
 fn Decision.call(self, id: LossId, loss: ShownLoss) -> ExportCall<()> {
   pots = Seen.of(loss.questions.get(2) else panic("the pots were late"))
   match self {
     :accept | :decline => Server.settling.rule(id, pots, self is :accept, "")
+    :count => Server.settling.give_count(id, pots, 50, "Why")
     :close => Server.settling.close(id, Seen.of(loss.standing))
     :drop => Server.settling.drop(id, Seen.of(loss.standing), "Why")
     :reopen => Server.settling.reopen(id, Seen.of(loss.standing), "Why")
@@ -225,7 +227,8 @@ test "nothing is decided from a screen that has missed a decision" (picks: [u8; 
     for lot in [2, 5] { answer(astrid, id, lot, true) }
     var old_screens = List<ShownLoss>(), before_last_answer = 0
     for pick in picks {
-      (decision, loss) = (Decision.all[Int(pick) % 5], astrid.send(Server.losses.one(id)))
+      (decision, loss) =
+        (Decision.all[Int(pick) % Decision.all.size], astrid.send(Server.losses.one(id)))
       if astrid.post_call(decision.call(id, loss)).status() != 200 { continue }
       old_screens.push(loss)
       if decision.is_on_pots() { before_last_answer = old_screens.size }
