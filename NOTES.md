@@ -6,7 +6,6 @@
 3. **Is gear that's set in the sea aboard?** The brief knows only the boat and the boathouse, so it stays with the boat that set it.
 4. **Who is a member?** Anyone can make an account, and gets only an empty register of their own. The app doesn't say who is insured, or what's paid out. But a stranger can copy a member's name and boat, and the fleet shows the two alike, even once the stranger is disabled. A loss that's recorded on the wrong one is theirs to read. Many accounts could also fill the server. To allow only invited people, set `anyone_may_join` to false in share/joining.stet, which is the safer choice online.
 5. **Should it speak Norwegian?** It's in English, as the brief is, with kroner and Norwegian time. A price has to be typed as 1500, and not as 1 500.
-6. **Was gear aboard if it was put ashore later on the day of the loss?** Here it wasn't, even if the time of the loss is given. Say that 40 pots were declared, and late entries load 20 more, lose 10 and land the other 50 that evening. The assessor can then keep 40 or accept 10, but can't agree on the true 60. Counting all that was aboard at any time that day would mend that, but would also count gear that was landed before sailing. Decide before the first real loss, since a change alters past totals.
 7. **Should a move have a time?** Without one, counts are tested only at the end of each day. So a trip out and back on one day can stay in the logbook with more gear than there was, as after a backdated sale. No total is affected.
 8. **What if the server's clock is wrong?** While it's behind, an entry that's made after a loss is stamped before it, and counts as declared unless that loss has already been recorded. The server could refuse entries while its clock is behind its latest stamp. That would catch some of those, but would lock everyone out after the clock had once been ahead.
 9. **Should late entries on different lots be decided together?** A skipper can withdraw a declared lot and list it again. An assessor who keeps the first and accepts the second then counts it twice, and nothing warns them.

@@ -85,6 +85,8 @@ test "the assessor agrees on the 60 pots that were aboard, though 50 were landed
       "Closed the loss at 24 000 kr",
     ]
     expect shown(wheelhouse, ".said") == ["The harbour saw them loaded"]
+    expect shown(wheelhouse, ".verdict > *")
+      == ["Counted by the assessor", "60 × 500 kr × 80% = 24 000 kr"]
   })
 }
 
@@ -282,6 +284,59 @@ test "a count that races with a backdated sale is never decided above the limit"
       is_saved = tasks.map_index(2, i => racers[i].0.post_call(racers[i].1).status() == 200)
       expect is_saved[1] and trip.outcome() == (if is_saved[0] { 28_000 } else { 16_000 }, 1)
     })
+  })
+}
+
+test "the page shows the limit, refuses what's outside it, and follows it down" with test_tabs {
+  play(() => {
+    trip = after_the_loss(owned: 70)
+    trip.move(5, :boathouse, :sold, on: "2027-03-02")
+    trip.enter_the_day()
+    expect trip.kari.open_tab(trip.address()).count(css(".answer button")) == 0
+    tab = trip.astrid.open_tab(trip.address())
+    expect tab.has_text(css(".limit"), "The skipper had 65 that day")
+    tab.click("Give a count: Crab pots")
+    expect tab.has_text(css("dialog"), "From 0 to 65.")
+    for (count, reason, refusal) in [
+      ("66", "Seen", "Enter a count from 0 to 65"),
+      ("-1", "Seen", "Enter a count from 0 to 65"),
+      ("65", " ", "Say why"),
+    ] {
+      tab.type("How many were aboard", count)
+      tab.type("Why", reason)
+      tab.click("Agree on this count")
+      expect tab.has_text(css(".field-error"), refusal)
+    }
+
+    tab.type("Why", "Seen")
+    tab.click("Agree on this count")
+    for label in ["Keep as declared", "Accept", "Give a count"] {
+      expect not tab.is_disabled("{label}: Crab pots")
+    }
+
+    trip.move(5, :boathouse, :sold, on: "2027-03-03")
+    expect becomes_true(15s, () => tab.is_visible("Changed since it was decided"))
+    expect shown(tab, ".verdict small")[0].ends_with("stands: 65 × 500 kr × 80% = 26 000 kr")
+    expect shown(tab, ".agreed .amount") == ["26 000 kr"]
+    expect tab.has_text(css(".limit"), "The skipper had 60 that day")
+  })
+}
+
+test "a count that's being typed is stopped once if the price changes" with test_tabs {
+  play(() => {
+    trip = after_the_loss()
+    trip.move(40, havorn, :boathouse)
+    tab = trip.astrid.open_tab(trip.address())
+    tab.click("Give a count: Crab pots")
+    tab.type("How many were aboard", "40")
+    tab.type("Why", "Landed after the storm")
+    dearer = Gear { ..pots(since: "2027-02-01"), price: 600 }
+    trip.kari.send(Server.entering.correct_gear(2, dearer, "Receipt"))
+    expect becomes_true(15s, () => shown(tab, "dialog p")[0].contains("80% of 600 kr"))
+    tab.click("Agree on this count")
+    expect trip.outcome() == (16_000, 1) and tab.has_text(css("body"), "has changed since")
+    tab.click("Agree on this count")
+    expect trip.outcome() == (19_200, 0)
   })
 }
 

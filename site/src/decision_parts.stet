@@ -6,7 +6,7 @@ import ../../src/losses { LossId, Question, Standing }
 import ../../src/settling
 import ./layout { Field }
 import ./parts { FormButtons, FormDialog }
-import ./report_parts { sum_of }
+import ./report_parts { sum_of, working }
 
 pub view AgreedTotal(standing: Standing) {
   <div class="card agreed">
@@ -15,13 +15,17 @@ pub view AgreedTotal(standing: Standing) {
       if standing.status is :closed { "Agreed" } else { "Agreed so far" }
     </h2>
     <p class="amount">{words.kroner(standing.agreed_total)}</p>
-    <p class="muted">"What was declared, with the late entries that an assessor has accepted."</p>
+    <p class="muted">"What was declared, with what an assessor has accepted or counted in its place."</p>
   </div>
 }
 
 pub view Answer(id: LossId, question: Question, may_answer: Bool) {
   live decision = calls.deciding_on(question)
+  var is_counting = false
 
+  <p class="muted limit">
+    "The skipper had {words.number(question.owned.count)} that day, aboard or not, so no more can be agreed."
+  </p>
   <div class="answer">
     <Verdict question={question}/>
     if may_answer {
@@ -43,14 +47,47 @@ pub view Answer(id: LossId, question: Question, may_answer: Bool) {
             name="is_accepted"
             value="{is_accepted}"
             aria-label="{label}: {question.name}"
-            disabled={question.is_decided and question.ruling?.is_accepted == is_accepted}
+            disabled={question.is_decided and question.ruling is some(ruling) and ruling.counted is none and ruling.is_accepted == is_accepted}
           >
             {label}
           </button>
         }
+        <button type="button" aria-label="Give a count: {question.name}" on.click={@is_counting = true}>
+          "Give a count"
+        </button>
       </form>
+      if @is_counting {
+        <CountForm id={id} seen={@decision.seen} question={question} on.close={@is_counting = false}/>
+      }
     }
   </div>
+}
+
+view CountForm(id: LossId, seen: Seen<Question>, question: Question, on.close) {
+  live owned = question.owned
+
+  <FormDialog title="Give a count for {question.name}" on.close={on.close()}>
+    <form
+      on.submit={
+        await Server.settling.give_count(id, seen, form)
+        on.close()
+      }
+    >
+      <p>
+        "It takes the place of what was declared in the agreed total, at {@owned.percent}% of {words.kroner(@owned.price)} each."
+      </p>
+      <Field
+        label="How many were aboard"
+        name="count"
+        inputmode="numeric"
+        hint="From 0 to {words.number(@owned.count)}. Include any that were lost."
+        required
+        autofocus
+      />
+      <Field label="Why" name="reason" hint="The skipper will see this." required/>
+      <FormButtons on.cancel={on.close()}>"Agree on this count"</FormButtons>
+    </form>
+  </FormDialog>
 }
 
 view Verdict(question: Question) {
@@ -59,11 +96,14 @@ view Verdict(question: Question) {
       none => <span class="status warning">"Not decided yet"</span>
       some(ruling) if not question.is_decided => {
         <span class="status warning">"Changed since it was decided"</span>
-        if ruling.is_accepted {
-          <small class="muted">
-            "Until it's decided again, this stands: {sum_of(ruling.line)}"
-          </small>
+        if ruling.is_accepted or ruling.counted is not none {
+          agreed = ruling.counted.map(it => working(it)) else sum_of(ruling.line)
+          <small class="muted">"Until it's decided again, this stands: {agreed}"</small>
         }
+      }
+      some(ruling) if ruling.counted is some(counted) => {
+        <span class="status success">"Counted by the assessor"</span>
+        <small class="muted">{working(counted)}</small>
       }
       some(ruling) if ruling.is_accepted => <span class="status success">"Accepted"</span>
       some(_) => <span class="status">"Kept as declared"</span>

@@ -7,7 +7,7 @@ import ./decision_parts { AgreedTotal, Answer, CaseButtons }
 import ./layout { Shell }
 import ./losses_screen { StatusBadge }
 import ./report_parts {
-  BoatName, Declared, DifferenceCard, LateEntries, PrintButton, Totals, sum_of,
+  BoatName, Declared, DifferenceCard, LateEntries, PrintButton, Totals, sum_of, working,
 }
 
 view LossScreen(skipper_id: Text, number: Int) at "/losses/{skipper_id}/{number}" in Shell {
@@ -93,6 +93,8 @@ view StepRow(step: ShownStep) {
 fn deed(act: Act) -> Text? {
   match act {
     :remark => none
+    :rule(ruling) if ruling.counted is some(counted) =>
+      "Gave a count for {ruling.name}: {working(counted)}"
     :rule(ruling) if ruling.is_accepted =>
       "Accepted the late entries on {ruling.name}: {sum_of(ruling.line)}"
     :rule(ruling) => "Kept {ruling.name} as declared"

@@ -4,7 +4,7 @@ import time
 import extra/data_table
 import ../../share/gear { Boat }
 import ../../share/words
-import ../../src/rebuild { Line }
+import ../../src/rebuild { Line, Tally }
 import ../../src/report { Difference, Report }
 import ../../src/wording { Wording }
 import ./parts { EntryText, GearName, KindBar, Share }
@@ -162,7 +162,11 @@ pub view DifferenceCard(difference: Difference, day: time.Date, children: view()
 // Shows how a line's value is worked out.
 pub fn sum_of(aboard: Line?) -> Text {
   line = aboard else return "None aboard"
-  "{words.number(line.count)} × {words.kroner(line.price)} × {line.percent}% = {words.kroner(line.value)}"
+  working(Tally { count: line.count, price: line.price, percent: line.percent, value: line.value })
+}
+
+pub fn working(tally: Tally) -> Text {
+  "{words.number(tally.count)} × {words.kroner(tally.price)} × {tally.percent}% = {words.kroner(tally.value)}"
 }
 
 view StampedEntries(lines: List<Wording>, day: time.Date) {
