@@ -1,3 +1,4 @@
+import calls { Seen }
 import test_tabs { css }
 import time
 import server/scenarios { TestClient, move_clock }
@@ -63,4 +64,92 @@ test "there's no warning once only one is counted, or if they're of different ki
     tab = astrid.open_tab("/losses/{id.skipper_id}/1")
     expect shown(tab, ".agreed .amount") == [total] and tab.count(css(".doubles")) == 0
   })
+}
+
+// ## Generated histories
+
+type Action = list_pots | list_nets | withdraw | accept | keep | count_five | count_none
+
+// What the rule in NOTES.md needs to know of a lot.
+data ModelLot {
+  number: Int,
+  kind: Kind,
+  is_listed_late: Bool,
+  is_withdrawn: Bool = false,
+  is_counted: Bool,
+}
+
+fn may_be_the_same(gone: ModelLot, new: ModelLot) -> Bool {
+  gone.number != new.number
+    and gone.is_counted
+    and new.is_counted
+    and gone.is_withdrawn
+    and new.is_listed_late
+    and gone.kind == new.kind
+}
+
+// Each step is an action and the lot that it's on. One that makes no sense is left out.
+fn play_out(steps: [(Action, Int)]) {
+  play(() => {
+    (kari, astrid, id) = after_the_loss([forty("Old"), forty("Old", :nets)])
+    var lots: List<ModelLot> = [
+      ModelLot { number: 2, kind: :pots, is_listed_late: false, is_counted: true },
+      ModelLot { number: 3, kind: :nets, is_listed_late: false, is_counted: true },
+    ]
+    tab = astrid.open_tab("/losses/{id.skipper_id}/1")
+    for (action, pick) in steps {
+      if action is :list_pots | :list_nets {
+        kind: Kind = if action is :list_pots { :pots } else { :nets }
+        number = kari.send(Server.entering.list_gear(forty("New", kind)))
+        lots.push(ModelLot { number, kind, is_listed_late: true, is_counted: false })
+      } else {
+        at = pick % lots.size
+        lots[at].undergo(action, kari, astrid, id)
+      }
+
+      tab.reload()
+      named = shown(tab, ".doubles li")
+      suspects = lots.filter(a => lots.any(b => may_be_the_same(a, b) or may_be_the_same(b, a)))
+      expect named.size == suspects.size
+      expect suspects.all(lot => named.any(line => line.contains("(entry {lot.number})")))
+    }
+  })
+}
+
+fn ModelLot.undergo(edit self, action: Action, kari: TestClient, astrid: TestClient, id: LossId) {
+  if action is :withdraw {
+    if not @is_withdrawn { kari.send(Server.entering.withdraw(@number, "A mistake")) }
+    @is_withdrawn = true
+    return
+  }
+
+  question = astrid.send(Server.losses.one(id)).questions.get(@number) else return
+  if action is :accept | :keep {
+    answer(astrid, id, @number, action is :accept)
+    @is_counted = if action is :accept { not @is_withdrawn } else { not @is_listed_late }
+  } else {
+    @is_counted = action is :count_five and not @is_withdrawn
+    count = if @is_counted { 5 } else { 0 }
+    astrid.send(Server.settling.give_count(id, Seen.of(question), count, "I asked her"))
+  }
+}
+
+test "the warning names just the lots that may be counted twice, whatever is entered or decided" (
+  picks: [(u8, u8); 20],
+) with test_tabs {
+  set_time_limit(2m)
+
+  // A warning takes a withdrawal, a listing and an answer, so every history begins with two of
+  // them.
+  opening: List<(Action, Int)> = [(:withdraw, 0), (:list_pots, 0)]
+  play_out(opening + picks.map(((a, b)) => (Action.all[Int(a) % Action.all.size], Int(b))))
+}
+
+test "a lot that's listed late, accepted and withdrawn may be another, but not itself"
+    with test_tabs {
+  play_out([
+    (:list_pots, 0), (:accept, 2), (:withdraw, 2), (:list_pots, 0), (:count_five, 3),
+    (:withdraw, 1), (:list_nets, 0), (:accept, 4), (:count_none, 3), (:withdraw, 0), (:accept, 0),
+    (:keep, 0), (:keep, 2), (:count_none, 1),
+  ])
 }
