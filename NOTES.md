@@ -8,7 +8,6 @@
 5. **Should it speak Norwegian?** It's in English, as the brief is, with kroner and Norwegian time. A price has to be typed as 1500, and not as 1 500.
 7. **Should a move have a time?** Without one, counts are tested only at the end of each day. So a trip out and back on one day can stay in the logbook with more gear than there was, as after a backdated sale. No total is affected.
 8. **What if the server's clock is wrong?** While it's behind, an entry that's made after a loss is stamped before it, and counts as declared unless that loss has already been recorded. The server could refuse entries while its clock is behind its latest stamp. That would catch some of those, but would lock everyone out after the clock had once been ahead.
-9. **Should late entries on different lots be decided together?** A skipper can withdraw a declared lot and list it again. An assessor who keeps the first and accepts the second then counts it twice, and nothing warns them.
 10. **Is a register's limit high enough?** It's 50,000 entries, which is 25 a week for nearly forty years. A full one takes no more, and the skipper would need a new account. Much more would mean showing reports a page at a time.
 
 ## Rules that must always hold
@@ -51,6 +50,7 @@
 - A count runs from 0 to what the skipper had of the lot that day, and the screen shows that limit. Going by all entries, it's the lot's count, less what was written off on earlier days. It's 0 if the lot is withdrawn, or listed from a later day.
 - A count is valued as all entries describe the lot, by the loss's own reduction, and replaces the lot's declared line in the agreed total. The skipper sees the count, its value and the reason.
 - A count stands, but is undecided again, if later entries change the lot's count aboard, change what the agreed count is worth, or put the limit below it. A new name alone doesn't do that, as it does to the other two answers.
+- While the agreed total counts both a lot that was withdrawn late and another of the same kind that was first listed late, the loss's screen names them and says that they may be the same gear. The loss can still be closed. A lot's kind is the one that the agreed total counts it as, and a dropped loss shows neither that total nor the warning.
 - Nobody closes, drops or reopens a loss without having been shown every decision on it, or answers on a lot without having been shown its answers. They're told that it has changed, and can press again.
 - A dropped loss takes only remarks until it's reopened.
 - A loss can be closed once each such lot is decided. Its agreed total is then fixed until it's reopened, but remarks can still be added.

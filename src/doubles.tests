@@ -66,6 +66,27 @@ test "there's no warning once only one is counted, or if they're of different ki
   })
 }
 
+test "a declared lot is of the kind that it's counted as, whatever it's corrected to" {
+  play(() => {
+    (kari, astrid, id) = after_the_loss([forty("Pots")])
+    kari.send(Server.entering.correct_gear(2, forty("Pots", :nets), "They were nets"))
+    kari.send(Server.entering.withdraw(3, "Never mine"))
+    answer(astrid, id, kari.send(Server.entering.list_gear(forty("Crab pots"))), true)
+    expect kari.send(Server.losses.one(id)).doubles.map(it => it.lots.map(lot => lot.gear))
+      == [[2, 5]]
+  })
+}
+
+test "a lot that's only corrected late isn't taken for a new one" {
+  play(() => {
+    (kari, astrid, id) = after_the_loss([forty("Pots"), forty("Crab pots")])
+    kari.send(Server.entering.withdraw(2, "Never mine"))
+    kari.send(Server.entering.correct_gear(3, Gear { ..forty("Crab pots"), price: 600 }, "Receipt"))
+    answer(astrid, id, 3, true)
+    expect kari.send(Server.losses.one(id)).doubles.is_empty()
+  })
+}
+
 // ## Generated histories
 
 type Action = list_pots | list_nets | withdraw | accept | keep | count_five | count_none

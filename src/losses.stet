@@ -9,6 +9,7 @@ import ../share/words { Stamp }
 import ./access
 import ./account
 import ./cases { Act, Case, Ruling, Status, Step }
+import ./doubles { Double }
 import ./fleet
 import ./norway
 import ./rebuild { Line, Loss, Tally }
@@ -58,6 +59,7 @@ pub data ShownLoss {
   report: Report,
   questions: Map<Int, Question>,  // There's one for each of the report's differences, by its gear.
   standing: Standing,
+  doubles: List<Double>,
   steps: List<ShownStep>,
   may_decide: Bool,
 }
@@ -165,6 +167,7 @@ pub fn read_loss(user: User, db: State, id: LossId) -> ShownLoss {
     report,
     questions,
     standing,
+    doubles: doubles.find(entries, case.loss, report.differences, cases.rulings(steps)),
     steps: steps.map(step => shown_step(db, step)),
     may_decide: access.may_assess(user.id, user.role, id.skipper_id),
   }

@@ -2,6 +2,7 @@
 import calls { Seen }
 import icons { Icon }
 import ../../share/words
+import ../../src/doubles { Double }
 import ../../src/losses { LossId, Question, Standing }
 import ../../src/settling
 import ./layout { Field }
@@ -17,6 +18,25 @@ pub view AgreedTotal(standing: Standing) {
     <p class="amount">{words.kroner(standing.agreed_total)}</p>
     <p class="muted">"What was declared, with what an assessor has accepted or counted in its place."</p>
   </div>
+}
+
+pub view DoubleWarning(double: Double) {
+  <div class="alert warning doubles">
+    <div>
+      <b>"{double.kind.label}: these may be the same gear, and the agreed total counts each."</b>
+      <ul>
+        for lot in double.lots {
+          <li>"{lot.name} (entry {lot.gear}), {suspicion(lot.is_new, lot.is_withdrawn)}"</li>
+        }
+      </ul>
+    </div>
+  </div>
+}
+
+table suspicion(is_new: Bool, is_withdrawn: Bool) -> Str {
+  true | true => "first listed late, and then withdrawn"
+  true | false => "first listed late"
+  false | _ => "withdrawn late"
 }
 
 pub view Answer(id: LossId, question: Question, may_answer: Bool) {

@@ -3,7 +3,7 @@ import avatar { Avatar }
 import ../../share/words
 import ../../src/cases { Act }
 import ../../src/losses { LossId, ShownStep }
-import ./decision_parts { AgreedTotal, Answer, CaseButtons }
+import ./decision_parts { AgreedTotal, Answer, CaseButtons, DoubleWarning }
 import ./layout { Shell }
 import ./losses_screen { StatusBadge }
 import ./report_parts {
@@ -34,6 +34,9 @@ view LossScreen(skipper_id: Text, number: Int) at "/losses/{skipper_id}/{number}
   <Totals report={@report}>
     if @loss.standing.status is not :dropped { <AgreedTotal standing={@loss.standing}/> }
   </Totals>
+  if @loss.standing.status is not :dropped {
+    for double in @loss.doubles { <DoubleWarning double={double}/> }
+  }
   <Declared report={@report} boat={@loss.boat}/>
   <LateEntries report={@report}>
     for difference in @report.differences {
