@@ -1,12 +1,15 @@
 import calls { Edit }
-import server/scenarios { TestClient, kill, move_clock, start }
+import test_tabs
+import server/scenarios { TestClient, anonymous, checkpoint, kill, move_clock, start }
 import ../share/gear { Gear, Move }
 import ../share/valuing { Rates, starting_rates }
-import ./account { joined, signed_in }
+import ./account { joined, mailed_code, signed_in }
 import ./entering { fit_out, load }
+import ./inventory { shown }
 import ./main { play }
-import ./people { invited }
+import ./people { id_of, invited }
 import ./reduction
+import ./reset
 import ./samples { boat, day, pots }
 
 with scenarios
@@ -115,6 +118,23 @@ test "a skipper can't list the fleet, or rebuild someone else's boat" {
     expect report_of(ola, kari_id) fails e and e.kind is :not_found
     expect astrid.send(Server.fleet.boat_day(kari_id, 2, none, none)) fails e
       and e.kind is :not_found
+  })
+}
+
+test "the fleet tells apart two skippers with the same name and boat" with test_tabs {
+  play(() => {
+    admin = signed_in("admin")
+    for name in ["ole", "stranger"] {
+      since = checkpoint()
+      admin.send(Server.people.invite("Ole Hansen", "{name}@example.com", :skipper))
+      anonymous().send(Server.reset.set_password(mailed_code(name, since), "a-password"))
+      fit_out(signed_in(name))
+    }
+
+    admin.send(Server.people.set_disabled(id_of(admin, "stranger"), true))
+    tab = admin.open_tab("/fleet")
+    expect shown(tab, "tbody td:nth-child(3)")
+      == ["Ole Hansen ole@example.com", "Ole Hansen Disabled stranger@example.com"]
   })
 }
 
