@@ -16,7 +16,9 @@ pub view AgreedTotal(standing: Standing) {
       if standing.status is :closed { "Agreed" } else { "Agreed so far" }
     </h2>
     <p class="amount">{words.kroner(standing.agreed_total)}</p>
-    <p class="muted">"What was declared, with what an assessor has accepted or counted in its place."</p>
+    <p class="muted">
+      "What was declared, with what an assessor has accepted or counted in its place."
+    </p>
   </div>
 }
 
@@ -34,9 +36,9 @@ pub view DoubleWarning(double: Double) {
 }
 
 table suspicion(is_new: Bool, is_withdrawn: Bool) -> Str {
-  true | true => "first listed late, and then withdrawn"
-  true | false => "first listed late"
-  false | _ => "withdrawn late"
+  true  | true  => "first listed late, and then withdrawn"
+  true  | false => "first listed late"
+  false | _     => "withdrawn late"
 }
 
 pub view Answer(id: LossId, question: Question, may_answer: Bool) {
@@ -67,17 +69,31 @@ pub view Answer(id: LossId, question: Question, may_answer: Bool) {
             name="is_accepted"
             value="{is_accepted}"
             aria-label="{label}: {question.name}"
-            disabled={question.is_decided and question.ruling is some(ruling) and ruling.counted is none and ruling.is_accepted == is_accepted}
+            disabled={
+              question.is_decided
+                and question.ruling is some(ruling)
+                and ruling.counted is none
+                and ruling.is_accepted == is_accepted
+            }
           >
             {label}
           </button>
         }
-        <button type="button" aria-label="Give a count: {question.name}" on.click={@is_counting = true}>
+        <button
+          type="button"
+          aria-label="Give a count: {question.name}"
+          on.click={@is_counting = true}
+        >
           "Give a count"
         </button>
       </form>
       if @is_counting {
-        <CountForm id={id} seen={@decision.seen} question={question} on.close={@is_counting = false}/>
+        <CountForm
+          id={id}
+          seen={@decision.seen}
+          question={question}
+          on.close={@is_counting = false}
+        />
       }
     }
   </div>
