@@ -62,6 +62,11 @@ pub State is saved_state.Stored {
       only_own_name or tx.role >= Role.assessor.rank(),
     )
 
+    // An account gets its name in the change that makes it, and has no register without one. The
+    // first admin's change has an admin's role.
+    nobody_is_new = names.all_changes(before.names, (_, old_name, _) => old_name is not none)
+    tx.guard_rule("only staff add an account", nobody_is_new or tx.role >= Role.assessor.rank())
+
     entries_stay = entries.all_old_rows(before.entries, _ => false)
     kept_entries = tx.keeps_rule("no entry is ever changed or removed", entries_stay)
     proved require kept_entries

@@ -67,6 +67,7 @@ fn put_step(
 // Kari has a boat and a loss.
 fn with_a_loss() -> State {
   var before = State {}
+  before.names.put("kari", "K")
   put_entry(edit before, "kari", boat_entry(1, made_at: now - 1h))
   before.rate_changes.put(1, rate_change(now - 1h))
   put_loss(edit before, 1, loss_before_the_setting)
@@ -90,6 +91,11 @@ test "only staff can set someone else's name" {
   expect broken_rule("kari", db => db.names.put("kari", "Kari")) is none
   expect broken_rule("ola", db => db.names.put("kari", "Kari")) is not none
   expect broken_rule("ola", :assessor, db => db.names.put("kari", "Kari")) is none
+}
+
+test "nobody makes an account for themselves" {
+  expect broken_rule("ola", db => db.names.put("ola", "Kari")) == "only staff add an account"
+  expect broken_rule("astrid", :assessor, db => db.names.put("ola", "Ola")) is none
 }
 
 test "no entry is ever changed or removed" {
