@@ -4,7 +4,6 @@
 1. **Is an entry made on the day of the loss before it or after it?** The brief gives only a date. Such an entry counts as late, since otherwise the declared total could be raised from the quay that evening. If the assessor also gives the time of the loss, entries made before that time count as declared.
 2. **What is the mutual's yearly reduction?** Here it's a percentage of the purchase price for each full year of age, one for each kind of gear, down to a floor. Until an admin sets it, it's 20% for nets, 10% for pots, 15% for electronics and 10% for other gear, with a floor of 20%. Those are guesses, and a loss keeps the figures that applied when it happened, so set them on the first day.
 3. **Is gear that's set in the sea aboard?** The brief knows only the boat and the boathouse, so it stays with the boat that set it.
-4. **Who is a member?** Anyone can make an account, and gets only an empty register of their own. The app doesn't say who is insured, or what's paid out. But a stranger can copy a member's name and boat, and the fleet shows the two alike, even once the stranger is disabled. A loss that's recorded on the wrong one is theirs to read. Many accounts could also fill the server. To allow only invited people, set `anyone_may_join` to false in share/joining.stet, which is the safer choice online.
 5. **Should it speak Norwegian?** It's in English, as the brief is, with kroner and Norwegian time. A price has to be typed as 1500, and not as 1 500.
 7. **Should a move have a time?** Without one, counts are tested only at the end of each day. So a trip out and back on one day can stay in the logbook with more gear than there was, as after a backdated sale. No total is affected.
 8. **What if the server's clock is wrong?** While it's behind, an entry that's made after a loss is stamped before it, and counts as declared unless that loss has already been recorded. The server could refuse entries while its clock is behind its latest stamp. That would catch some of those, but would lock everyone out after the clock had once been ahead.
@@ -17,6 +16,7 @@
 - An **assessor** reads every register, rebuilds any boat's day, and records and decides losses. They may keep a register too, but nobody records or decides a loss on their own boat.
 - An **admin** does all that an assessor does, and alone sets the yearly reduction and gives out roles.
 - A visitor who isn't signed in sees nothing.
+- Nobody makes an account for themselves. Staff invite people, and the server's settings add the first admin.
 
 ### The register
 - No entry is ever changed or removed. A mistake is corrected or withdrawn by another entry, which says why.
@@ -35,6 +35,8 @@
 - No decision changes a declared total, and no release changes a saved loss's declared or agreed total.
 
 ## Other rules that a user would notice
+- The sign-in screen says to ask the mutual for an invitation. Accounts from when anyone could join still work.
+- The fleet shows each skipper's email address, and marks those who are disabled.
 - Days and times are Norwegian. A time that the clocks repeat or skip is taken at its earliest.
 - Gear is listed in lots that were bought together, and part of a lot can be moved. Each skipper has one boathouse and any number of boats, with different names.
 - Prices are whole kroner. A line is rounded once, with half a krone going up. Gear bought on 29 February ages on 1 March in other years.

@@ -5,7 +5,7 @@ A fishing mutual's gear register. Skippers list their nets, pots and electronics
     ADMIN_EMAIL=you@example.com ADMIN_PASSWORD=… stet run --watch    # http://127.0.0.1:8081
     stet prove --thorough && stet test --thorough --scripts
 
-It needs Node 22.15 or later, and the test scripts need Python 3. It also starts with no settings, but then has no admin. Anyone can join as a skipper, with a code that's mailed to them, and `stet run` prints the mail. The admin sets the yearly reduction, and names assessors under People. Assessors can invite and disable skippers, and admins can demote or disable each other.
+It needs Node 22.15 or later, and the test scripts need Python 3. It also starts with no settings, but then has no admin. People join only by invitation, with a link that's mailed to them, and `stet run` prints the mail. The admin sets the yearly reduction, and invites assessors and skippers under People. Assessors can invite and disable skippers, and admins can demote or disable each other.
 
 An entry made today is never declared for a loss at the start of today. So to try it out, enter some gear, wait a minute, and rebuild today with the time filled in.
 

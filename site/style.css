@@ -66,6 +66,8 @@ fieldset[name=code] { display: contents }
 .load button { padding-inline: 0.25rem }
 .load .field-error { grid-column: 1 / -1; order: 1 }
 
+.email { display: block; overflow-wrap: anywhere }
+
 /* A registration mark is painted white on black, as it is on the bow. */
 .mark { padding: 0.1em 0.45em; border-radius: 3px; background: #1b2430; color: #fff; font-size: 0.75rem; font-weight: 650; letter-spacing: 0.06em; white-space: nowrap; print-color-adjust: exact }
 

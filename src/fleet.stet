@@ -3,6 +3,8 @@ import calls
 import fields
 import time
 import server/backend { Now, Staff, User }
+import server/http
+import server/members { Member }
 import ../share/gear { Boat, Day }
 import ./access
 import ./account
@@ -11,15 +13,18 @@ import ./norway
 import ./rebuild { Loss }
 import ./register { Entry, Fact }
 import ./report { Report }
-import ./state { State }
+import ./state { database, State }
 
-// `former_names` lets a search find a boat by what it was called at the time of a loss.
+// `former_names` lets a search find a boat by what it was called at the time of a loss. Two
+// skippers can have the same name and boat, but not the same `email`.
 pub data FleetBoat {
   skipper_id: Text,
   number: Int,
   name: Text,
   mark: Text,
   skipper: Text,
+  email: Text,
+  is_disabled: Bool,
   former_names: Text,
   is_withdrawn: Bool,
   last_entry: time.Date,
@@ -31,14 +36,15 @@ pub FleetBoat is fields.Fields
 pub data BoatDay { boat: Boat, skipper: Text, report: Report?, recorded_as: Int?, may_record: Bool }
 
 // Every boat that has ever been entered, so that withdrawing one can't hide it.
-export query boats(staff: Staff, db: State) -> List<FleetBoat> {
-  user = User.of_staff(staff)
-  db.names.all()
-    .keys()
-    .flat_map(id => boats_of(id, account.name_of(db, id), access.entries(db, user, id)))
+export query boats(staff: Staff, request: http.Request) -> List<FleetBoat> {
+  (user, accounts) = (User.of_staff(staff), database.members())
+  database.read(request, db => db.names.all().keys().flat_map(id => match accounts.get(id) {
+    some(member) => boats_of(member, account.name_of(db, id), access.entries(db, user, id))
+    none => List<FleetBoat>()  // They were invited after this request began.
+  }))
 }
 
-fn boats_of(skipper_id: Str, skipper: Str, entries: [Entry]) -> List<FleetBoat> {
+fn boats_of(member: Member, skipper: Str, entries: [Entry]) -> List<FleetBoat> {
   last = entries.last() else return []
   var histories = Map<Int, List<Fact>>()
   for entry in entries {
@@ -50,11 +56,13 @@ fn boats_of(skipper_id: Str, skipper: Str, entries: [Entry]) -> List<FleetBoat> 
   register.all_boats(entries).map((number, boat) => {
     history = histories.get(number) else panic("every boat has an entry")
     FleetBoat {
-      skipper_id,
+      skipper_id: member.id,
       number,
       name: boat.name,
       mark: boat.mark,
       skipper,
+      email: member.name,
+      is_disabled: member.disabled,
       former_names: former_names(history, boat).join(", "),
       is_withdrawn: history.has(:withdrawn),
       last_entry: norway.day_of(last.made_at),

@@ -1,6 +1,6 @@
 import calls { Edit }
-import test_tabs
-import server/scenarios { TestClient, anonymous, checkpoint, kill, move_clock, start }
+import test_tabs { css }
+import server/scenarios { TestClient, anonymous, becomes_true, checkpoint, kill, move_clock, start }
 import ../share/gear { Gear, Move }
 import ../share/valuing { Rates, starting_rates }
 import ./account { joined, mailed_code, signed_in }
@@ -135,16 +135,19 @@ test "the fleet tells apart two skippers with the same name and boat" with test_
     tab = admin.open_tab("/fleet")
     expect shown(tab, "tbody td:nth-child(3)")
       == ["Ole Hansen ole@example.com", "Ole Hansen Disabled stranger@example.com"]
+    tab.type(css("input[type=search]"), "ole@")
+    expect becomes_true(5s, () => shown(tab, "tbody small") == ["ole@example.com"])
   })
 }
 
-// Anyone can join, so a stranger could otherwise keep the assessors from picking any boat.
+// One skipper could otherwise keep the assessors from picking any boat.
 test "a boat that has had 200,000 names is listed in time" {
   var entries = List<Entry>()
   for i in 0..200_000 {
     samples.correct(edit entries, 1, :boat(boat("{i}".pad_start(80, 'x'))))
   }
 
-  [listed] = boats_of("kari", "Kari", entries) else panic("there's one boat")
+  [listed] = boats_of(Member { id: "kari", name: "", role: 0 }, "Kari", entries)
+    else panic("there's one boat")
   expect listed.former_names.split(',').list().size == 199_999
 }

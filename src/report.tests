@@ -31,7 +31,7 @@ test "the assessor picks a boat and a day, and sees the late entries apart" with
     catch_up_on_paperwork(kari)
     kari.send(Server.entering.move_gear(load(2, 50, :aboard(1), :boathouse, "2027-03-04")))
     tab = astrid.open_tab("/")
-    expect shown(tab, "tbody td") == ["Havørn", "N-45-V", "kari", "4 Mar 2027"]
+    expect shown(tab, "tbody td") == ["Havørn", "N-45-V", "kari kari@example.com", "4 Mar 2027"]
     tab.click("Havørn")
     tab.type("Day of the loss", "2027-03-05")
     tab.click("Rebuild that day")

@@ -20,7 +20,7 @@ pub type UserName = Text
 
 // A private row's owner is the skipper whom it's about.
 pub type State {
-  // By user id. Show these to others, and not email addresses.
+  // By user id. Show these to others. Only staff see email addresses.
   pub names: store.Table<Text, UserName> = store.Table(),
 
   // By skipper and number.

@@ -7,7 +7,7 @@ the two costliest cases that are quick, and slow/many_lots.py has the rest.
 """
 import itertools
 
-from serving import Refused, joined, running_server
+from serving import Refused, invited, running_server
 
 # One takes the most memory, and the other the most room in JSON.
 WIDE, ESCAPED = "🦀", "\x01"
@@ -64,7 +64,7 @@ def try_out(ways):
     """Each way is a letter, and the calls to make once entry 1 is a boat and 2 is gear on it."""
     with running_server() as admin:
         for number, (letter, calls) in enumerate(ways):
-            skipper = joined(f"skipper{number}")
+            skipper = invited(admin, f"skipper{number}")
             skipper("entering/add_boat", boat=boat("A"))
             skipper("entering/list_gear", listed=gear("B"))
             skipper_id = skipper("inventory/mine")["skipper_id"]

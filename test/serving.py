@@ -1,5 +1,6 @@
 """What the scripts share: the built server, a mail relay for it, and people who call it."""
 import contextlib
+import email
 import json
 import os
 import queue
@@ -47,24 +48,25 @@ class Caller:
         return json.loads(reply or "null")
 
 
-def joined(name):
-    skipper = Caller()
-    account = {"name": name, "email": f"{name}@example.com", "password": PASSWORD}
-    skipper("account/join", **account)
-    skipper("account/join", **account, code=mailed_codes.get(timeout=30))
+def invited(admin, name):
+    skipper, address = Caller(), f"{name}@example.com"
+    admin("people/invite", name=name, email=address, role="skipper")
+    skipper("reset/set_password", code=mailed_codes.get(timeout=30), password=PASSWORD)
+    skipper("account/sign_in", email=address, password=PASSWORD)
     return skipper
 
 
 class MailRelay(socketserver.StreamRequestHandler):
-    """Speaks just enough SMTP to be given the code for a new account."""
+    """Speaks just enough SMTP to be given the code in an invitation."""
 
     def handle(self):
         self.wfile.write(b"220 ready\r\n")
         while command := self.rfile.readline():
             if command.startswith(b"DATA"):
                 self.wfile.write(b"354 go on\r\n")
-                mail = b"".join(iter(self.rfile.readline, b".\r\n")).decode()
-                mailed_codes.put(re.search(r"^\w{4}-\w{4}-\w{4}", mail, re.MULTILINE)[0])
+                mail = b"".join(iter(self.rfile.readline, b".\r\n"))
+                text = email.message_from_bytes(mail).get_payload(decode=True).decode()
+                mailed_codes.put(re.search(r"/reset#(\S+)", text)[1])
             self.wfile.write(b"250 ok\r\n")
 
 

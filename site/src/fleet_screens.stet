@@ -15,7 +15,7 @@ view FleetScreen() at "/fleet" in Shell {
   live columns = [
     data_table.column("name", "Boat", cell_class: "wrap", also_shows: ["former_names"]),
     data_table.column("mark", "Mark"),
-    data_table.column("skipper", "Skipper"),
+    data_table.column("skipper", "Skipper", cell_class: "wrap", also_shows: ["email"]),
     data_table.column("last_entry", "Skipper's last entry"),
   ]
   live table = data_table.table(
@@ -37,7 +37,7 @@ view FleetScreen() at "/fleet" in Shell {
       match field {
         "name" => <BoatLink boat={boat}/>
         "mark" => if not boat.mark.is_blank() { <span class="mark">{boat.mark}</span> }
-        "skipper" => "{boat.skipper}"
+        "skipper" => <Skipper boat={boat}/>
         else => "{words.day(boat.last_entry)}"
       }
     }
@@ -49,6 +49,12 @@ view BoatLink(boat: FleetBoat) {
   <a class="row-link" href="/boats/{boat.skipper_id}/{boat.number}">{boat.name}</a>
   if not boat.former_names.is_empty() { <span class="muted">" (once {boat.former_names}) "</span> }
   if boat.is_withdrawn { <span class="badge">"Withdrawn"</span> }
+}
+
+view Skipper(boat: FleetBoat) {
+  "{boat.skipper} "
+  if boat.is_disabled { <span class="badge danger">"Disabled"</span>" " }
+  <small class="muted email">{boat.email}</small>
 }
 
 view BoatScreen(

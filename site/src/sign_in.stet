@@ -32,6 +32,8 @@ pub view SignInForm() {
       <button on.click={@is_joining = not @is_joining}>
         if @is_joining { "Back" } else { "Create an account" }
       </button>
+    } else {
+      <p class="muted">"No account yet? Ask the mutual for an invitation."</p>
     }
   </div>
 }
