@@ -1,9 +1,14 @@
 // Numbers can be typed as the app prints them.
 import test_tabs { BrowserTab, css }
-import server/scenarios { TestClient }
+import server/scenarios { TestClient, move_clock }
+import ../share/gear { Count, Price }
+import ../share/words
 import ./account { joined }
-import ./entering { fit_out }
+import ./entering { fit_out, load }
+import ./losses { record_the_storm }
 import ./main { play }
+import ./people { invited }
+import ./samples { boat }
 import ./inventory
 
 with scenarios, test_tabs
@@ -53,5 +58,41 @@ test "a price that's too high, or has a space elsewhere, is refused by its field
     enter_price(tab, each("15 00", "100 000 001"), each(false, true))
     expect tab.attribute("Price each, kr", "aria-invalid") == "true"
     expect tab.count(css(".fields .field-error")) == 1 and saved_prices(kari) == [500]
+  })
+}
+
+test "every price and count is taken as the app prints it" (count: Count, price: Price) {
+  set_time_limit(2m)
+  play(() => {
+    (kari, kari_id) = invited("kari")
+    _ = kari.send(Server.entering.add_boat(boat("Havørn")))
+    tab = kari.open_tab("/gear")
+    tab.click("List gear")
+    tab.type("What it is", "Floats")
+    tab.type("How many", words.number(count))
+    tab.type("Price each, kr", words.number(price))
+    tab.type("Bought on", "2025-03-01")
+    tab.click("Add to my gear")
+    expect kari.send(Server.inventory.mine()).items.map(it => (it.count, it.price))
+      == [(Int(count), Int(price))]
+
+    move_clock(72h)
+    kari.send(Server.entering.move_gear(load(2, 1, :boathouse, :sold, "2027-03-03")))
+    tab.visit("/logbook")
+    tab.click("Correct entry 3")
+    tab.type("To", "boat-1")
+    tab.type("How many", words.number(count))
+    tab.type("Why", "The wrong line")
+    tab.click("Add the correction")
+
+    astrid = invited("astrid", :assessor).0
+    id = record_the_storm(astrid, kari_id)
+    office = astrid.open_tab("/losses/{kari_id}/1")
+    office.click("Give a count: Floats")
+    office.type("How many were aboard", words.number(count))
+    office.type("Why", "I asked her")
+    office.click("Agree on this count")
+    ruling = astrid.send(Server.losses.one(id)).questions.get(2)?.ruling
+    expect ruling?.line?.count == count and ruling?.counted?.count == count
   })
 }
