@@ -4,7 +4,7 @@
 1. **Is an entry made on the day of the loss before it or after it?** The brief gives only a date. Such an entry counts as late, since otherwise the declared total could be raised from the quay that evening. If the assessor also gives the time of the loss, entries made before that time count as declared.
 2. **What is the mutual's yearly reduction?** Here it's a percentage of the purchase price for each full year of age, one for each kind of gear, down to a floor. Until an admin sets it, it's 20% for nets, 10% for pots, 15% for electronics and 10% for other gear, with a floor of 20%. Those are guesses, and a loss keeps the figures that applied when it happened, so set them on the first day.
 3. **Is gear that's set in the sea aboard?** The brief knows only the boat and the boathouse, so it stays with the boat that set it.
-5. **Should it speak Norwegian?** It's in English, as the brief is, with kroner and Norwegian time. A price has to be typed as 1500, and not as 1 500.
+5. **Should it speak Norwegian?** It's in English, as the brief is, with kroner and Norwegian time.
 7. **Should a move have a time?** Without one, counts are tested only at the end of each day. So a trip out and back on one day can stay in the logbook with more gear than there was, as after a backdated sale. No total is affected.
 8. **What if the server's clock is wrong?** While it's behind, an entry that's made after a loss is stamped before it, and counts as declared unless that loss has already been recorded. The server could refuse entries while its clock is behind its latest stamp. That would catch some of those, but would lock everyone out after the clock had once been ahead.
 10. **Is a register's limit high enough?** It's 50,000 entries, which is 25 a week for nearly forty years. A full one takes no more, and the skipper would need a new account. Much more would mean showing reports a page at a time.
@@ -39,6 +39,7 @@
 - The fleet shows each skipper's email address, and marks those who are disabled.
 - Days and times are Norwegian. A time that the clocks repeat or skip is taken at its earliest.
 - Gear is listed in lots that were bought together, and part of a lot can be moved. Each skipper has one boathouse and any number of boats, with different names.
+- A price may be typed with an ordinary or a no-break space between its thousands, and so may a count when gear is listed, an entry is corrected or an assessor gives one.
 - Prices are whole kroner. A line is rounded once, with half a krone going up. Gear bought on 29 February ages on 1 March in other years.
 - Gear is aboard on a day if it's there when the day ends, or was written off as lost from that boat that day. Gear that was lost, sold or scrapped comes back only by a correction.
 - A register can hold 50,000 entries and 5 MB of text, and then takes no more, not even a correction. A move has an entry for each lot. One person can make 500 remarks on a loss.

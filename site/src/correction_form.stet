@@ -7,7 +7,7 @@ import ../../src/inventory { Inventory }
 import ../../src/register { Fact }
 import ../../src/wording { Wording }
 import ./gear_forms { BoatFields, GearFields, StoreOptions }
-import ./layout { Field }
+import ./layout { Field, NumberField }
 import ./move_form { Destinations }
 import ./parts { EntryText, FormButtons, FormDialog }
 
@@ -93,7 +93,7 @@ view MoveFields(move: Move, stock: Inventory) {
     </label>
   </div>
   <div class="fields">
-    <Field label="How many" name="count" inputmode="numeric" value="{move.count}" required/>
+    <NumberField label="How many" name="count" start={move.count} required/>
     <Field label="Day it happened" name="day" type="date" value="{move.day}" required/>
   </div>
 }

@@ -5,7 +5,7 @@ import ../../share/words
 import ../../src/doubles { Double }
 import ../../src/losses { LossId, Question, Standing }
 import ../../src/settling
-import ./layout { Field }
+import ./layout { Field, NumberField }
 import ./parts { FormButtons, FormDialog }
 import ./report_parts { sum_of, working }
 
@@ -112,10 +112,9 @@ view CountForm(id: LossId, seen: Seen<Question>, question: Question, on.close) {
       <p>
         "It takes the place of what was declared in the agreed total, at {@owned.percent}% of {words.kroner(@owned.price)} each."
       </p>
-      <Field
+      <NumberField
         label="How many were aboard"
         name="count"
-        inputmode="numeric"
         hint="From 0 to {words.number(@owned.count)}. Include any that were lost."
         required
         autofocus

@@ -4,7 +4,7 @@ import widgets/toasts
 import ../../share/gear { Boat, Gear, Kind, Place }
 import ../../src/entering
 import ../../src/inventory { Inventory, Store }
-import ./layout { Field }
+import ./layout { Field, NumberField }
 import ./parts { FormButtons, FormDialog }
 
 pub view AddBoat(on.close) {
@@ -61,20 +61,8 @@ pub view GearFields(listed: Gear?, stores: List<Store>, today: time.Date) {
     <Field label="Serial or marking, if any" name="serial" value={listed?.serial else ""}/>
   </div>
   <div class="fields">
-    <Field
-      label="How many"
-      name="count"
-      inputmode="numeric"
-      value="{listed?.count else 1}"
-      required
-    />
-    <Field
-      label="Price each, kr"
-      name="price"
-      inputmode="numeric"
-      value={listed.map(it => "{it.price}") else ""}
-      required
-    />
+    <NumberField label="How many" name="count" start={listed?.count else 1} required/>
+    <NumberField label="Price each, kr" name="price" start={listed?.price} required/>
     <Field
       label="Bought on"
       name="bought_on"

@@ -3,6 +3,7 @@ import avatar { Avatar }
 import icons { Icon }
 import router
 import widgets/toasts
+import ../../share/words
 import ../../src/account
 import ./sign_in { SignInAgain }
 
@@ -77,4 +78,18 @@ pub view Field(label: Str, hint: Str = "", ...input) {
     </label>
     if not hint.is_empty() { <small class="muted">{hint}</small> }
   </div>
+}
+
+// A field for a whole number, which may be typed as it's printed, as in 1 500.
+pub view NumberField(label: Str, start: Int? = none, hint: Str = "", ...input) {
+  var typed: Text = start.map(it => "{it}") else ""
+
+  <Field
+    label={label}
+    hint={hint}
+    inputmode="numeric"
+    value={edit @typed}
+    form-value={words.ungrouped(@typed)}
+    ...
+  />
 }
