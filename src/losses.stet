@@ -13,7 +13,7 @@ import ./doubles { Double }
 import ./fleet
 import ./norway
 import ./rebuild { Line, Loss, Tally }
-import ./report { Difference, Report }
+import ./report { Difference, Report, is_all_owned }
 import ./room
 import ./state { State }
 
@@ -108,8 +108,12 @@ export query one(user: User, db: State, id: LossId) -> ShownLoss {
 pub spec fn ShownLoss.is_true_to(self, db: State, user: User, id: LossId) -> Bool
     fails calls.CallError {
   steps = access.steps(db, user, id.skipper_id, id.number)
+  entries = access.entries(db, user, id.skipper_id)
   db.case(id.skipper_id, id.number) is some(case)
-    and @report.is_of(access.entries(db, user, id.skipper_id), case.loss)
+    and @report.is_of(entries, case.loss)
+    and (every lot, question in @questions {
+      question.gear == lot and is_all_owned(question.owned, lot, entries, case.loss)
+    })
     and @standing.status == db.status_of(id.skipper_id, id.number)
     and @standing.decisions == steps.count(step => step.act is not :remark)
     and @standing.agreed_total

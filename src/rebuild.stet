@@ -40,6 +40,10 @@ pub data Tally { count: Int, price: Int, percent: Int, value: Int }
 
 // Values another number of the same lot.
 pub fn Tally.with_count(self, count: Int) -> Tally {
+  spec exact = count * @price * @percent
+  claim (result.count, result.price, result.percent) == (count, @price, @percent)
+  claim if exact >= 0 { -50 < result.value * 100 - exact <= 50 }
+
   Tally { ..self, count, value: valuing.worth(count, @price, @percent) }
 }
 

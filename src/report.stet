@@ -40,7 +40,7 @@ pub spec fn Report.is_of(self, entries: [Entry], loss: Loss) -> Bool {
     and @total_with_late == rebuild.aboard(entries, loss).sum(line => line.value)
     and @differs_from(rebuild.aboard(entries, loss))
     and @asks_about_day_trips(entries, loss)
-    and @differences.all(it => it.has_right_limit(entries, loss))
+    and @differences.all(it => is_all_owned(it.owned, it.gear, entries, loss))
     and (if register.is_numbered(entries) { @accounts_for(entries, loss) })
 }
 
@@ -80,12 +80,20 @@ spec fn late_trip_of(entry: Entry, entries: [Entry], loss: Loss) -> Int? {
   none
 }
 
-// A lot that has been withdrawn was never had.
-spec fn Difference.has_right_limit(self, entries: [Entry], loss: Loss) -> Bool {
-  lot = register.Register.of(entries).lots.get(@gear) else return @owned.count == 0
-  @owned.count == rebuild.how_many_owned(lot, loss.day)
-    and @owned.price == lot.gear.price
-    and @owned.percent == loss.rates.value(lot.gear, 1, loss.day).percent
+// Whether this is all that the skipper had of a lot that day, valued as all entries describe it. A
+// lot that has been withdrawn has a count of 0, and its last price.
+pub spec fn is_all_owned(owned: Tally, number: Int, entries: [Entry], loss: Loss) -> Bool {
+  lot = register.Register.of(entries).lots.get(number)
+  described = if lot is some(kept) {
+    some(kept.gear)
+  } else {
+    register.all_gear(entries).get(number)
+  }
+
+  listed = described else return false
+  worth = loss.rates.value(listed, owned.count, loss.day)
+  owned.count == (if lot is some(had) { rebuild.how_many_owned(had, loss.day) } else { 0 })
+    and (owned.price, owned.percent, owned.value) == (listed.price, worth.percent, worth.value)
 }
 
 // Each entry is either declared or in the late list, and never both. That list has nothing else.
@@ -138,6 +146,14 @@ pub fn Report.of(entries: [Entry], loss: Loss, always: [Int] = []) -> Report {
     declared.has(line) or differences.any(it => it.gear == line.gear)
   }
 
+  prove every it in differences { is_all_owned(it.owned, it.gear, entries, loss) }
+  prove every number, _ in lots { register.all_gear(entries).has(number) }
+  prove every number, _ in lots {
+    if moved.has(number) {
+      differences.any(it => it.gear == number and it.moved_that_day)
+    }
+  }
+
   Report {
     day: loss.day,
     time_of_day: loss.time_of_day,
@@ -180,6 +196,11 @@ fn bearing_on(lines: [Wording], day: time.Date) -> Map<Int, List<Wording>> {
 
 // The lots that went on or off the boat that day, by a move that was entered or corrected late.
 fn moved_late_that_day(entries: [Entry], latest: Map<Int, Entry>, loss: Loss) -> Set<Int> {
+  proved require latest == register.standing(entries)
+  claim every entry in entries {
+    if late_trip_of(entry, entries, loss) is some(lot) { result.has(lot) }
+  }
+
   var lots = Set<Int>()
   for entry in entries {
     if loss.is_late(entry)

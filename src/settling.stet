@@ -8,8 +8,7 @@ import ./access
 import ./cases { Act, Ruling }
 import ./fleet
 import ./losses { LossId, Question, ShownLoss, Standing }
-import ./rebuild
-import ./register
+import ./report
 import ./state { State }
 
 export mutation rule(
@@ -59,16 +58,13 @@ export mutation give_count(
       and saved.counted == seen.value.owned.with_count(count)
   }
 
-  // It's never more than the skipper had that day, and it's valued as any other line is.
+  // It's never more than the skipper had that day. That, the price and the reduction are the true
+  // ones, going by all entries.
   claim if succeeds {
     entries = access.entries(old db, User.of_staff(staff), id.skipper_id)
-    (old db).case(id.skipper_id, id.number)?.loss is some(loss)
-      and match register.Register.of(entries).lots.get(seen.value.gear) {
-        some(lot) => 0 <= count <= rebuild.how_many_owned(lot, loss.day)
-          and seen.value.owned.with_count(count).value
-            == loss.rates.value(lot.gear, count, loss.day).value
-        none => count == 0
-      }
+    0 <= count <= seen.value.owned.count
+      and (old db).case(id.skipper_id, id.number) is some(case)
+      and report.is_all_owned(seen.value.owned, seen.value.gear, entries, case.loss)
   }
 
   loss = loss_to_decide(staff, db, tx, id)
