@@ -2,8 +2,8 @@
 """Whatever a skipper gets the built server to save, they and the assessors can still read it.
 
 Each skipper here adds one sort of entry until the server refuses it, and then does the same with
-remarks. Every screen has to answer after each, and the loss has to be droppable. These are
-the two costliest cases that are quick, and slow/many_lots.py has the rest.
+remarks. Every screen has to answer after each, and the loss has to take a count and be dropped.
+These are the two costliest cases that are quick, and slow/many_lots.py has the rest.
 """
 import itertools
 
@@ -75,7 +75,10 @@ def try_out(ways):
                 fill(skipper, additions)
                 read_everything(admin, skipper, loss)
 
+            question = dict(admin("losses/one", id=loss)["questions"])[2]
+            admin("settling/give_count", id=loss, seen=question, count=100_000, reason=longest(letter))
             standing = admin("losses/one", id=loss)["standing"]
+            assert standing["agreed_total"] == 450_000
             admin("settling/drop", id=loss, seen=standing, reason="Enough")
 
 
