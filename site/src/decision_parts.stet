@@ -46,7 +46,7 @@ pub view Answer(id: LossId, question: Question, may_answer: Bool) {
   var is_counting = false
 
   <p class="muted limit">
-    "The skipper had {words.number(question.owned.count)} that day, aboard or not, so no more can be agreed."
+    "The skipper had {words.number(question.owned.count)} that day, aboard or not, going by all entries. An assessor's count can't be higher."
   </p>
   <div class="answer">
     <Verdict question={question}/>

@@ -52,7 +52,7 @@ view BoatLink(boat: FleetBoat) {
 }
 
 view Skipper(boat: FleetBoat) {
-  "{boat.skipper} "
+  <span>"{boat.skipper} "</span>
   if boat.is_disabled { <span class="badge danger">"Disabled"</span>" " }
   <small class="muted email">{boat.email}</small>
 }
