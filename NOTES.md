@@ -1,13 +1,7 @@
 # Notes
 
 ## Open questions
-1. **Is an entry made on the day of the loss before it or after it?** The brief gives only a date. Such an entry counts as late, since otherwise the declared total could be raised from the quay that evening. If the assessor also gives the time of the loss, entries made before that time count as declared.
-2. **What is the mutual's yearly reduction?** Here it's a percentage of the purchase price for each full year of age, one for each kind of gear, down to a floor. Until an admin sets it, it's 20% for nets, 10% for pots, 15% for electronics and 10% for other gear, with a floor of 20%. Those are guesses, and a loss keeps the figures that applied when it happened, so set them on the first day.
-3. **Is gear that's set in the sea aboard?** The brief knows only the boat and the boathouse, so it stays with the boat that set it.
-5. **Should it speak Norwegian?** It's in English, as the brief is, with kroner and Norwegian time.
-7. **Should a move have a time?** Without one, counts are tested only at the end of each day. So a trip out and back on one day can stay in the logbook with more gear than there was, as after a backdated sale. No total is affected.
-8. **What if the server's clock is wrong?** While it's behind, an entry that's made after a loss is stamped before it, and counts as declared unless that loss has already been recorded. The server could refuse entries while its clock is behind its latest stamp. That would catch some of those, but would lock everyone out after the clock had once been ahead.
-10. **Is a register's limit high enough?** It's 50,000 entries, which is 25 a week for nearly forty years. A full one takes no more, and the skipper would need a new account. Much more would mean showing reports a page at a time.
+1. **Should a day trip that's entered after a decision undo it?** Say that a lot has been decided, and the skipper then enters 20 loaded and 20 landed on the day of the loss. Its count aboard hasn't changed, so it stays decided, though its card now says that it moved. Asking again would catch that, but an assessor's count would then be undecided for a fourth reason, beyond the three below.
 
 ## Rules that must always hold
 ### Who may see and do what
@@ -22,7 +16,7 @@
 - No entry is ever changed or removed. A mistake is corrected or withdrawn by another entry, which says why.
 - Every entry is stamped by the server with when it was made. Nobody chooses their stamp.
 - An entry may tell of an earlier day, but never of a later one.
-- No gear is in two places at once, and nobody moves more than was there. Within one day, that isn't fully enforced (question 7).
+- No gear is in two places at once, and nobody moves more than was there. Moves have no time, so that's checked at each day's end.
 
 ### After a loss
 - The total declared before a loss never changes because of anything entered afterward, whether that's a backdated entry, a correction, a withdrawal or a new yearly reduction.
@@ -37,24 +31,27 @@
 ## Other rules that a user would notice
 - The sign-in screen says to ask the mutual for an invitation. Accounts from when anyone could join still work.
 - The fleet shows each skipper's email address, and marks those who are disabled.
-- Days and times are Norwegian. A time that the clocks repeat or skip is taken at its earliest.
+- The app is in English, with kroner. Days and times are Norwegian. A time that the clocks repeat or skip is taken at its earliest.
+- An entry made on the day of a loss is late, unless the assessor gives the time of the loss and the entry was made before that.
+- Stamps follow the server's clock, even when it's wrong. While it's behind, an entry that's made after a loss can be stamped before it, and then counts as declared, unless that loss has already been recorded.
+- The yearly reduction is a percentage of the purchase price for each full year of age, one for each kind of gear, down to a floor. Until an admin sets it, it's 20% for nets, 10% for pots, 15% for electronics and 10% for other gear, with a floor of 20%.
 - Gear is listed in lots that were bought together, and part of a lot can be moved. Each skipper has one boathouse and any number of boats, with different names.
 - A price may be typed with an ordinary or a no-break space between its thousands, and so may a count when gear is listed, an entry is corrected or an assessor gives one.
 - Prices are whole kroner. A line is rounded once, with half a krone going up. Gear bought on 29 February ages on 1 March in other years.
-- Gear is aboard on a day if it's there when the day ends, or was written off as lost from that boat that day. Gear that was lost, sold or scrapped comes back only by a correction.
-- A register can hold 50,000 entries and 5 MB of text, and then takes no more, not even a correction. A move has an entry for each lot. One person can make 500 remarks on a loss.
+- Gear is aboard on a day if it's there when the day ends, or was written off as lost from that boat that day. Gear that's set in the sea stays with the boat that set it. Gear that was lost, sold or scrapped comes back only by a correction.
+- A register can hold 50,000 entries and 5 MB of text, and then takes no more, not even a correction, so the skipper needs a new account. A move has an entry for each lot. One person can make 500 remarks on a loss.
 - A late entry has to fit every day since. If it leaves a later move short, that move has to be corrected first.
 - Only the latest entry on something can be corrected. A withdrawal is final, and withdrawn gear takes its moves with it. A boat can be withdrawn only when no standing entry puts gear on it, and assessors can still pick it.
 - A skipper can rebuild the days of their own boats, and sees the same report as the assessor.
 - A day or a time that hasn't come can't be rebuilt.
 - A boat has one recorded loss a day. One with the wrong day or time is dropped, and recorded again.
 - A lot has to be decided if the late entries change its line. It also has to be, even if it comes out as declared, when a move that was entered or corrected late, and still stands, puts some of it on that boat that day, or takes some off other than as lost. The report then says that it moved that day, and that the count is for the day's end.
-- For each such lot, an assessor keeps what was declared, accepts the late entries, or gives a count with a reason. If the skipper then changes that lot's line, the decision stands until an assessor makes another.
+- For each such lot, an assessor keeps what was declared, accepts the late entries, or gives a count with a reason. If the skipper then changes the line of a lot that was kept or accepted, it's undecided again, but the decision stands until an assessor makes another.
 - A count runs from 0 to what the skipper had of the lot that day, and the screen shows that limit. Going by all entries, it's the lot's count, less what was written off on earlier days. It's 0 if the lot is withdrawn, or listed from a later day.
 - A count is valued as all entries describe the lot, by the loss's own reduction, and replaces the lot's declared line in the agreed total. The skipper sees the count, its value and the reason.
-- A count stands, but is undecided again, if later entries change the lot's count aboard, change what the agreed count is worth, or put the limit below it. A new name alone doesn't do that, as it does to the other two answers.
+- A count stands, but is undecided again, if later entries change the lot's count aboard, change what the agreed count is worth, or put the limit below it. A new name alone doesn't do that.
 - While the agreed total counts both a lot that was withdrawn late and another of the same kind that was first listed late, the loss's screen names them and says that they may be the same gear. The loss can still be closed. A lot's kind is the one that the agreed total counts it as, and a dropped loss shows neither that total nor the warning.
 - Nobody closes, drops or reopens a loss without having been shown every decision on it, or answers on a lot without having been shown its answers. They're told that it has changed, and can press again.
 - A dropped loss takes only remarks until it's reopened.
-- A loss can be closed once each such lot is decided. Its agreed total is then fixed until it's reopened, but remarks can still be added.
+- A loss can be closed once every lot that has to be decided is. Its agreed total is then fixed until it's reopened, even if it shows a lot as undecided, but remarks can still be added.
 - The agreed total is the value of what was aboard, and not of what was lost or is to be paid.

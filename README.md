@@ -1,15 +1,19 @@
 # Gear Aboard That Day
 
-A fishing mutual's gear register. Skippers list their nets, pots and electronics, and record moving them between boat and boathouse. After a loss, an assessor picks the boat and the day. The app rebuilds what had been declared aboard, values it by age, and shows later entries apart. The assessor can then record the loss, talk the late entries over with the skipper, and accept or decline them for each lot of gear.
+A fishing mutual's gear register. Skippers list their nets, pots and electronics, and record moving them between boat and boathouse. After a loss, an assessor picks the boat and the day. The app rebuilds what had been declared aboard, values it by age, and shows later entries apart. The assessor can then record the loss, talk the late entries over with the skipper, and for each lot of gear accept them, decline them or give a count of their own.
 
     ADMIN_EMAIL=you@example.com ADMIN_PASSWORD=… stet run --watch    # http://127.0.0.1:8081
     stet prove --thorough && stet test --thorough --scripts
 
-It needs Node 22.15 or later, and the test scripts need Python 3. It also starts with no settings, but then has no admin. People join only by invitation, with a link that's mailed to them, and `stet run` prints the mail. The admin sets the yearly reduction, and invites assessors and skippers under People. Assessors can invite and disable skippers, and admins can demote or disable each other.
+It needs Node 22.15 or later, and the test scripts need Python 3. It also starts with no settings, but then has no admin. People join only by invitation, with a link that's mailed to them, and `stet run` prints the mail. A loss keeps the yearly reduction that applied when it happened, so the admin should set that on the first day. The admin invites assessors and skippers under People. Assessors can invite and disable skippers, and admins can demote or disable each other.
 
 An entry made today is never declared for a loss at the start of today. So to try it out, enter some gear, wait a minute, and rebuild today with the time filled in.
 
-[NOTES.md](NOTES.md) has the rules, and the questions that the brief left open.
+[NOTES.md](NOTES.md) has the rules, and what's still open.
+
+## Limits
+- **Moves have no time, so counts are checked at each day's end.** A trip out and back on one day can stay in the logbook with more gear than there was, as after a backdated sale. A report's counts are for the day's end too, so if gear moved that day, the assessor has to ask the skipper, and can then give a count.
+- **The warning can miss gear that's listed again.** It only pairs a lot that was withdrawn late with one of the same kind that was first listed late. It says nothing if the gear comes back as another kind or as more of an old lot, or if the first lot is reduced, moved ashore or left as it is. It can also name lots that aren't the same.
 
 ## What's proved
 **The declared total never changes.** This is proved of the queries that send it, for any reader and any number of later changes.
@@ -29,10 +33,14 @@ About the figures that are sent for a boat's day, a loss and the list of losses:
 - Each lot that was aboard has one line, with the count that its listing and its moves come to, each as last corrected. Gear that was lost from the boat that day counts, and gear that was sold or scrapped doesn't.
 - A line is its price less its kind's reduction for each full year of age, down to the floor, to the nearest krone. It's never worth more than was paid or less than nothing, and never gains value with age.
 - The reduction is the last that was set before the loss, or else the starting one, whose figures a claim repeats.
-- Every lot that the late entries change is among the differences. The agreed total is the declared total, changed by just the lots whose latest decision was to accept them.
+- Every lot that the late entries change is among the differences. So is every lot that a late move, as it now stands, takes on or off the boat that day other than as lost, and that one is marked as having moved.
+- The agreed total is the declared total, changed by just the lots whose latest decision was to accept them or to give a count.
+- A loss has nothing undecided exactly when each difference has a decision that still fits. For a count, that's while the count aboard and the count's worth are unchanged, and the limit isn't below it.
 
 About today's mutations, but not one that's added later:
 - A decision saves the answer that was given, to the line that the assessor was shown. A loss is closed only once every difference is decided, and at the agreed total that was shown.
+- An assessor's count is saved as it was given, and is from 0 to what the skipper had of that lot that day, going by all entries. It's valued at the lot's last price, by the loss's own reduction, to the nearest krone.
+- A request to join always fails.
 - A loss is closed, dropped or reopened only if the assessor was shown its present status, agreed total and number of decisions.
 - A loss is recorded, or a dropped one reopened, only if every other for that boat and day has been dropped.
 
@@ -45,11 +53,15 @@ The proofs stop at the server's functions. They trust Stet's store and sign-in, 
 ## What's checked as it runs
 - A register is checked on every change to it. It's proved that the check passes only if no entry is dated ahead, and no place is short of gear at the end of any day. Its other refusals, such as for its size, and that it passes a fair register, are only tested.
 - A register's numbers have no gaps, and a loss's last entry is one of them. The proofs about totals rest on that, so a new release also checks the rows that are already saved.
-- Only staff set someone else's name.
+- Only staff set someone else's name, or give a new account the name without which it has no register.
 
 ## What's only tested
 - That a fair mutation is accepted, and that an entry says what the skipper sent. Generated histories of a loss are compared with a plain model.
 - Turning a Norwegian day and time into a moment, on every day of twenty years.
+- That no other lot has to be decided, and that a count needs a reason.
+- The warning about gear that may be counted twice, against a plain model on generated histories.
+- That a refused request to join sends no mail, the fleet's addresses and marks, and numbers that are typed with spaces.
+- That the first release's data still opens with the same totals, and that someone who joined by themselves can still sign in.
 - The words for each entry, which entries are shown beside a difference, the list of gear that was lost, and a skipper's own list of gear.
 - That a skipper learns nothing of another's register from a mutation, that a visitor sees nothing, and who may list the fleet or change an account.
 - That an answer on a lot is refused from a screen that has missed another.
@@ -61,6 +73,7 @@ The proofs stop at the server's functions. They trust Stet's store and sign-in, 
 |-|-|
 | src/register.stet, checks.stet, room.stet | What a list of entries comes to, which lists are refused, and how much they can hold |
 | src/rebuild.stet, share/valuing.stet | What was aboard, what was declared, and what it's worth |
+| src/report.stet, cases.stet, settling.stet, doubles.stet | What has to be decided, the answers and the agreed total, and the warning |
 | src/state.stet, access.stet | What's saved and its rules, and who may see it |
 | src/promises.stet, privacy.stet, state_facts.stet | The proofs about totals and privacy, and the words that claims use for saved rows |
 | src/routes.stet | Lists the files that have queries and mutations |
@@ -76,4 +89,4 @@ For a hosting service, run `stet release --verify --target x86_64-linux-gnu` and
 - STET_BEHIND_PROXY=https says that a proxy in front of it handles TLS. With no proxy, as on a local network, set it to `none`. Passwords and cookies then travel unencrypted.
 - DATA is the folder that it saves in, which has to be on a disk that lasts. After the first start, set DATA_THERE=1, so that it won't start empty if that disk is missing. Back it up with `out/backup --from FOLDER --to NEW_FOLDER`, and never with cp.
 - ADMIN_EMAIL and ADMIN_PASSWORD add an admin. Use an address that's yours, since its mail can reset the password. If no admin can sign in, a new address adds another.
-- SMTP is the mail relay's HOST:PORT, and SMTP_LOGIN is user:password@HOST if it needs a login. MAIL_FROM is the sender's address, and SITE_URL is where a mail's links lead.
+- SMTP is the mail relay's HOST:PORT, and SMTP_LOGIN is user:password@HOST if it needs a login. MAIL_FROM is the sender's address, and SITE_URL is where a mail's links lead. Nobody can be invited without them.
