@@ -18,6 +18,7 @@ import ./samples { day, pots }
 test "each route keeps users apart" with scenarios {
   set_time_limit(5m)
   access_test.run(play, set_up_users, [
+    :shared("/_calls/account/join"),
     :shared("/_calls/reset/*"),
     :shared("/_calls/reduction/history"),
   ])
