@@ -1,14 +1,16 @@
 # Notes
 
 ## Open questions
-1. **Should a day trip that's entered after a decision undo it?** Say that a lot has been decided, and the skipper then enters 20 loaded and 20 landed on the day of the loss. Its count aboard hasn't changed, so it stays decided, though its card now says that it moved. Asking again would catch that, but an assessor's count would then be undecided for a fourth reason, beyond the three below.
+1. **Does anyone owe money on a loss that has been reopened?** For now, no. Its amount due isn't fixed, so the list shows only what's paid, and the filter leaves it out until it's closed again.
+2. **Should a loss hold its gear until what was overpaid has come back?** For now it lets go as soon as it's closed again, as the ticket's case 7 says. So a second loss can be paid for the same pots while the first still shows money to be paid back.
 
 ## Rules that must always hold
 ### Who may see and do what
-- A **skipper** sees only their own boats, gear, entries and losses. They can't tell what anyone else has.
+- A **skipper** sees only their own boats, gear, entries, losses and payments. They can't tell what anyone else has.
 - Only a skipper writes in their own register. Nobody does it for them, not even an admin.
 - An **assessor** reads every register, rebuilds any boat's day, and records and decides losses. They may keep a register too, but nobody records or decides a loss on their own boat.
-- An **admin** does all that an assessor does, and alone sets the yearly reduction and gives out roles.
+- An **admin** does all that an assessor does, and alone sets the yearly reduction and the deductible, and gives out roles.
+- Only an admin records a payment or a repayment, and never on their own loss.
 - A visitor who isn't signed in sees nothing.
 - Nobody makes an account for themselves. Staff invite people, and the server's settings add the first admin.
 
@@ -28,6 +30,14 @@
 - An assessor can't give a count above what the skipper had of that lot that day.
 - No decision changes a declared total, and no release changes a saved loss's declared or agreed total.
 
+### Settling and paying
+- No gear is settled twice. A loss settles only what other losses have left of a lot's write-offs, and never more than was agreed aboard.
+- A loss uses the deductible that applied when it happened.
+- Closing fixes the settlement that the assessor was shown, and the amount due then stays fixed until the loss is reopened.
+- No payment takes what's paid above what's due, and no repayment takes it below 0. What's paid is payments less repayments.
+- No payment or repayment is ever changed or removed, and a loss can't be dropped while anything is paid.
+- No settlement, ceiling, deductible or payment changes a declared or agreed total.
+
 ## Other rules that a user would notice
 - The sign-in screen says to ask the mutual for an invitation. Accounts from when anyone could join still work.
 - The fleet shows each skipper's email address, and marks those who are disabled.
@@ -36,7 +46,7 @@
 - Stamps follow the server's clock, even when it's wrong. While it's behind, an entry that's made after a loss can be stamped before it, and then counts as declared, unless that loss has already been recorded.
 - The yearly reduction is a percentage of the purchase price for each full year of age, one for each kind of gear, down to a floor. Until an admin sets it, it's 20% for nets, 10% for pots, 15% for electronics and 10% for other gear, with a floor of 20%.
 - Gear is listed in lots that were bought together, and part of a lot can be moved. Each skipper has one boathouse and any number of boats, with different names.
-- A price may be typed with an ordinary or a no-break space between its thousands, and so may a count when gear is listed, an entry is corrected or an assessor gives one.
+- A price, a deductible, a payment or a ceiling may be typed with an ordinary or a no-break space between its thousands, and so may a count when gear is listed, an entry is corrected or an assessor gives one.
 - Prices are whole kroner. A line is rounded once, with half a krone going up. Gear bought on 29 February ages on 1 March in other years.
 - Gear is aboard on a day if it's there when the day ends, or was written off as lost from that boat that day. Gear that's set in the sea stays with the boat that set it. Gear that was lost, sold or scrapped comes back only by a correction.
 - A register can hold 50,000 entries and 5 MB of text, and then takes no more, not even a correction, so the skipper needs a new account. A move has an entry for each lot. One person can make 500 remarks on a loss.
@@ -47,11 +57,22 @@
 - A boat has one recorded loss a day. One with the wrong day or time is dropped, and recorded again.
 - A lot has to be decided if the late entries change its line. It also has to be, even if it comes out as declared, when a move that was entered or corrected late, and still stands, puts some of it on that boat that day, or takes some off other than as lost. The report then says that it moved that day, and that the count is for the day's end.
 - For each such lot, an assessor keeps what was declared, accepts the late entries, or gives a count with a reason. If the skipper then changes the line of a lot that was kept or accepted, it's undecided again, but the decision stands until an assessor makes another.
+- A day trip that's entered after a lot was decided, and leaves its count aboard the same, doesn't undo the decision.
 - A count runs from 0 to what the skipper had of the lot that day, and the screen shows that limit. Going by all entries, it's the lot's count, less what was written off on earlier days. It's 0 if the lot is withdrawn, or listed from a later day.
 - A count is valued as all entries describe the lot, by the loss's own reduction, and replaces the lot's declared line in the agreed total. The skipper sees the count, its value and the reason.
 - A count stands, but is undecided again, if later entries change the lot's count aboard, change what the agreed count is worth, or put the limit below it. A new name alone doesn't do that.
 - While the agreed total counts both a lot that was withdrawn late and another of the same kind that was first listed late, the loss's screen names them and says that they may be the same gear. The loss can still be closed. A lot's kind is the one that the agreed total counts it as, and a dropped loss shows neither that total nor the warning.
-- Nobody closes, drops or reopens a loss without having been shown every decision on it, or answers on a lot without having been shown its answers. They're told that it has changed, and can press again.
-- A dropped loss takes only remarks until it's reopened.
-- A loss can be closed once every lot that has to be decided is. Its agreed total is then fixed until it's reopened, even if it shows a lot as undecided, but remarks can still be added.
-- The agreed total is the value of what was aboard, and not of what was lost or is to be paid.
+- Nobody closes, drops or reopens a loss without having been shown every decision, payment and repayment on it, and nor do they record a payment or a repayment. Nobody answers on a lot without having been shown its answers, or sets a ceiling without having been shown that line as it stands. They're told that it has changed, and can press again.
+- A dropped loss takes only remarks until it's reopened, and shows no settlement.
+- A loss can be closed once every lot that has to be decided is. Its agreed total is then fixed until it's reopened, even if it shows a lot as undecided, but remarks, payments and repayments can still be added.
+- The agreed total is the value of what was aboard. The settlement has a line for each lot that's written off as lost from that boat that day, going by all entries. With no lines, the screen says that lost gear must be written off first, and the loss can be closed with 0 kr due.
+- A line settles the least of: the number written off there that day; the lot's count in the agreed total; all of the lot that's written off as lost, anywhere on any day, less what other losses hold, but at least 0; and the assessor's latest ceiling. It's valued at the lot's price and percentage in the agreed total, and names each limit that's below the number written off.
+- A ceiling runs from 0 to the number written off there that day, and needs a reason, which the skipper sees. It's a decision, so the loss has to be open. No line needs one, and it never becomes undecided. It can be replaced, but not removed.
+- The amount due is the lines' sum less the deductible, but at least 0.
+- The deductible is whole kroner from 0 to 100 million, and starts at 0. Everyone who is signed in sees its history. One that's set on the day of a loss applies only if the loss has a time, and it was set before that.
+- A loss holds the counts that it was closed with until it's closed again or dropped, even while it's reopened. One that's dropped and then reopened holds nothing.
+- A closed loss is marked, on its screen and in the list, while any lot's number written off there that day isn't what it was at the closing. It keeps its figures, and still takes payments.
+- A loss that was closed before there were settlements says that it has none. It holds nothing, isn't marked and takes no payment, until it's reopened and closed again.
+- A payment or a repayment has whole kroner from 1, a day from the loss's day to today, a reference or a reason, its author and a stamp. A payment needs a closed loss, and may be part or all of what's left. A repayment doesn't need one.
+- A loss that's closed below what's paid shows the difference as to be paid back.
+- The list of losses shows what's paid, and for a closed loss what's due and left. It can be filtered to the closed losses where either side owes money.
