@@ -115,3 +115,5 @@ pub fn check_assessor(tx: Tx, skipper_id: Str) {
 }
 
 pub fn may_set_rates(rank: Int) -> Bool { rank >= Role.admin.rank() }
+
+pub fn may_set_deductible(rank: Int) -> Bool { rank >= Role.admin.rank() }

@@ -5,6 +5,7 @@ import server/scenarios { TestClient, anonymous }
 import server/two_worlds
 import ../share/gear { Gear, Move, Remark }
 import ./account { joined, signed_in }
+import ./deductible { set_deductible }
 import ./fleet
 import ./losses { LossId }
 import ./main { play }
@@ -21,6 +22,7 @@ test "each route keeps users apart" with scenarios {
     :shared("/_calls/account/join"),
     :shared("/_calls/reset/*"),
     :shared("/_calls/reduction/history"),
+    :shared("/_calls/deductible/history"),
   ])
 }
 
@@ -65,8 +67,8 @@ test "no request breaks a rule or panics" (seed: request_search.Seed) with scena
 
 // List what a lower role may use after `except`, so that a route that's added later is refused too.
 const only_for_admins = """
-  /_calls/reduction/set /_calls/people/* except /_calls/people/list /_calls/people/invite /_calls/people/withdraw
-  /_calls/people/set_disabled
+  /_calls/reduction/set /_calls/deductible/set /_calls/people/*
+  except /_calls/people/list /_calls/people/invite /_calls/people/withdraw /_calls/people/set_disabled
   """
 
 // This is called for each of two users, on one server. If the test can't make an export work, it
@@ -76,6 +78,7 @@ fn set_up_users(name: Str) -> Customer {
   expect signed_out.post("/_calls/sign_out", "").status() == 204
   ((clerk, _), (leaver, leaver_id)) =
     (invited("clerk-{name}", :assessor), invited("left-{name}", :assessor))
+  set_deductible(admin, 2_000)
   keep_a_register(user, name)
   discuss_a_loss(user, id_of(admin, name), clerk, name)
   Customer {
@@ -83,7 +86,7 @@ fn set_up_users(name: Str) -> Customer {
     staff: [copy admin, copy clerk],  // They may see every user's data.
     staff_only: [
       "/_calls/people/*", "/_calls/reduction/set", "/_calls/fleet/boats", "/_calls/losses/record",
-      "/_calls/settling/*",
+      "/_calls/settling/*", "/_calls/deductible/set",
     ],
     refused: [(signed_out, "/_calls/account/my_name"), (clerk, only_for_admins)],
     leavers: [(leaver, admin.new_call(Server.people.set_disabled(leaver_id, true)))],

@@ -1,9 +1,17 @@
 // A recorded loss, and the steps that are taken to settle it. Like a register, a case is only ever
 // added to.
 import ../share/gear { Note }
+import ./deductible { Deductible }
 import ./rebuild { Line, Loss, Tally }
 
-pub data Case { loss: Loss, description: Text, assessor_id: Text, recorded_at: Moment }
+// `deductible` is the one that applied when the loss happened.
+pub data Case {
+  loss: Loss,
+  description: Text,
+  assessor_id: Text,
+  recorded_at: Moment,
+  deductible: Deductible = 0,
+}
 
 // An assessor's answer to the late entries on one lot of gear. `line` is what those had aboard at
 // the time, so that what was accepted isn't changed by any that follow. If they're not accepted,

@@ -9,6 +9,7 @@ import ../share/words { Stamp }
 import ./access
 import ./account
 import ./cases { Act, Case, Ruling, Status, Step }
+import ./deductible
 import ./doubles { Double }
 import ./fleet
 import ./norway
@@ -249,7 +250,14 @@ export mutation record(
   }
 
   number = db.losses.count_under(skipper_id) + 1
-  case = Case { loss, description, assessor_id: tx.user_id, recorded_at: tx.now }
+  case = Case {
+    loss,
+    description,
+    assessor_id: tx.user_id,
+    recorded_at: tx.now,
+    deductible: deductible.applying_at(db.deductibles.all().values(), loss.cutoff),
+  }
+
   db.losses.insert((skipper_id, number), Private(skipper_id, case))
 
   // This keeps the proofs of the rules on a recorded loss short.

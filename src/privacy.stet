@@ -8,6 +8,7 @@ import server/backend { Now, User }
 import ../share/gear { Day }
 import ./access
 import ./account
+import ./deductible
 import ./fleet
 import ./inventory
 import ./logbook
@@ -16,13 +17,14 @@ import ./rebuild
 import ./reduction
 import ./state { State }
 
-// Everyone's name and the reduction are the same in both, and so are the skipper's own rows.
-// `State.rules` sees to it that the rows under their id are theirs.
+// Everyone's name, the reduction and the deductible are the same in both, and so are the skipper's
+// own rows. `State.rules` sees to it that the rows under their id are theirs.
 spec fn differ_only_in_others(a: State, b: State, user: User) -> Bool {
   user.role <= 0
     and access.owns_their_rows(a, user)
     and identical(a.names, b.names)
     and identical(a.rate_changes, b.rate_changes)
+    and identical(a.deductibles, b.deductibles)
     and (every n: Int { a.entries.row((user.id, n)) == b.entries.row((user.id, n)) })
     and (every n: Int { a.losses.row((user.id, n)) == b.losses.row((user.id, n)) })
     and (every n: Int, at: Int {
@@ -125,6 +127,14 @@ pub fn reduction_hides_others(a: State, b: State, user: User) -> ProofOnly<Bool>
 
   first = outcome(() => reduction.history(user, a))
   second = outcome(() => reduction.history(user, b))
+  proof_only(if differ_only_in_others(a, b, user) { identical(first, second) })
+}
+
+pub fn deductible_hides_others(a: State, b: State, user: User) -> ProofOnly<Bool> fails nothing {
+  claim result
+
+  first = outcome(() => deductible.history(user, a))
+  second = outcome(() => deductible.history(user, b))
   proof_only(if differ_only_in_others(a, b, user) { identical(first, second) })
 }
 

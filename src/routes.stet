@@ -3,6 +3,7 @@ import server/backend
 import server/http
 import ./account
 import ./account_mail
+import ./deductible
 import ./entering
 import ./fleet
 import ./inventory
@@ -24,6 +25,7 @@ pub fn config() -> http.Config {
 // A file's add_routes serves its queries and mutations.
 pub fn add(edit router: backend.Router) {
   account.add_routes(edit router)
+  deductible.add_routes(edit router)
   entering.add_routes(edit router)
   fleet.add_routes(edit router)
   inventory.add_routes(edit router)

@@ -9,6 +9,7 @@ import server/store
 import ../share/valuing { RateChange }
 import ./cases { Case, Status, Step }
 import ./checks
+import ./deductible { DeductibleChange }
 import ./norway
 import ./rebuild
 import ./register { Entry }
@@ -30,7 +31,8 @@ pub type State {
   // By skipper, loss and position.
   pub steps: store.Table<(Text, Int, Int), Private<Step>> = store.Table(),
 
-  pub rate_changes: store.Table<Int, RateChange> = store.Table(),  // numbered from 1
+  pub rate_changes: store.Table<Int, RateChange> = store.Table(),       // numbered from 1
+  pub deductibles: store.Table<Int, DeductibleChange> = store.Table(),  // numbered from 1
 }
 
 pub State is store.Tables
@@ -54,7 +56,7 @@ pub State is saved_state.Stored {
   // This runs after every change, whichever mutation, job or sign-up made it. If a rule is broken,
   // nothing is saved. state.tests breaks each one on purpose.
   fn rules(before: State, after: State, edit tx: saved_state.Tx) {
-    State { names, entries, losses, steps, rate_changes } = after
+    State { names, entries, losses, steps, rate_changes, deductibles } = after
 
     only_own_name = names.all_changes(before.names, (member_id, _, _) => member_id == tx.user_id)
     tx.guard_rule(
@@ -140,6 +142,16 @@ pub State is saved_state.Stored {
     )
     proved require kept_figures
 
+    has_its_deductible = losses.all_changes(before.losses, ((skipper_id, _), _, row) => {
+      row is some(stored)
+        and stored.read(private_rows.read_as(skipper_id)) is some(case)
+        and case.deductible == deductible.applying_at(deductibles.all().values(), case.loss.cutoff)
+    })
+
+    kept_own_deductible =
+      tx.keeps_rule("a loss has the deductible that applied when it happened", has_its_deductible)
+    proved require kept_own_deductible
+
     is_record_signed = losses.all_changes(before.losses, ((skipper_id, _), _, row) => {
       row is some(stored)
         and stored.read(private_rows.read_as(skipper_id)) is some(case)
@@ -207,6 +219,18 @@ pub State is saved_state.Stored {
     kept_settings =
       tx.keeps_rule("a new reduction takes the next number, and has its author's name", is_latest)
     proved require kept_settings
+
+    fairly_set = deductibles.all_changes(before.deductibles, (number, old_change, change) => {
+      old_change is none
+        and before.deductibles.size() < number <= deductibles.size()
+        and change?.made_at == tx.now
+        and change?.author_id == tx.user_id
+        and tx.role >= Role.admin.rank()
+    })
+
+    kept_deductibles =
+      tx.keeps_rule("an admin adds each deductible, in turn, with a name and a stamp", fairly_set)
+    proved require kept_deductibles
 
     // This is what promises.stet needs of a change. The rules above guard it.
     if not tx.skips_proof {

@@ -4,6 +4,7 @@ import time
 import ../share/gear { Boat }
 import ../share/valuing { Rates }
 import ./cases { Act }
+import ./deductible { Deductible }
 import ./rebuild { Loss }
 import ./samples
 
@@ -43,8 +44,9 @@ fn put_loss(
   loss: Loss = loss_just_now,
   assessor_id: Str = "astrid",
   recorded_at: Moment = now,
+  amount: Deductible = 0,
 ) {
-  case = Case { loss, description: "Storm", assessor_id, recorded_at }
+  case = Case { loss, description: "Storm", assessor_id, recorded_at, deductible: amount }
   current.losses.put(("kari", number), Private("kari", case))
 }
 
@@ -154,6 +156,44 @@ test "a new reduction takes the next number, and has its author's name" {
   (admin_id, number) = each(("admin", 0), ("admin", 3), ("berit", 2))
   expect broken_rule(admin_id, :admin, db => db.rate_changes.put(number, rate_change(now)))
     == "a new reduction takes the next number, and has its author's name"
+}
+
+fn put_deductible(edit current: State, number: Int, made_at: Moment = now) {
+  current.deductibles.put(number, DeductibleChange { amount: 2_000, made_at, author_id: "admin" })
+}
+
+// It was set to 2 000 kr at 09:00.
+fn with_a_deductible() -> State {
+  var before = with_a_loss()
+  put_deductible(edit before, 1, made_at: now - 1h)
+  before
+}
+
+test "an admin adds each deductible, in turn, with a name and a stamp" {
+  (rule, before) =
+    ("an admin adds each deductible, in turn, with a name and a stamp", with_a_deductible())
+  expect broken_from(before, "admin", :admin, db => put_deductible(edit db, 2)) is none
+  expect broken_from(before, "admin", :assessor, db => put_deductible(edit db, 2)) == rule
+  expect broken_from(before, "berit", :admin, db => put_deductible(edit db, 2)) == rule
+  expect broken_from(before, "admin", :admin, db => put_deductible(edit db, 2, now - 1ms)) == rule
+  expect broken_from(before, "admin", :admin, db => put_deductible(edit db, each(0, 1, 3))) == rule
+  expect broken_from(before, "admin", :admin, db => db.deductibles.remove(1)) == rule
+}
+
+test "a loss has the deductible that applied when it happened" {
+  (loss, applied) = each((loss_just_now, 2_000), (loss_before_the_setting, 0))
+  amount: Deductible = each(0, 2_000)
+  broken = broken_from(
+    with_a_deductible(),
+    "astrid",
+    :assessor,
+    db => put_loss(edit db, 2, loss, amount: amount),
+  )
+  if amount == applied {
+    expect broken is none
+  } else {
+    expect broken == "a loss has the deductible that applied when it happened"
+  }
 }
 
 test "nothing about a loss is ever changed or removed" {

@@ -7,6 +7,7 @@ import site
 import ../../src/account
 import ./layout { Layout, Shell }
 import ./account_screen
+import ./deductible_screen
 import ./fleet_screens
 import ./gear_screen
 import ./logbook_screens

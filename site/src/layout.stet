@@ -43,6 +43,9 @@ pub view Shell(children: view()) in Layout {
         <NavLink href="/reduction" section="reduction">
           <Icon name={icons.trending_down}/>"Reduction"
         </NavLink>
+        <NavLink href="/deductible" section="deductible">
+          <Icon name={icons.coins}/>"Deductible"
+        </NavLink>
         if @is_staff {
           <NavLink href="/people" section="people" class="wide-only">
             <Icon name={icons.users}/>"People"
