@@ -14,8 +14,10 @@ import ./doubles { Double }
 import ./fleet
 import ./norway
 import ./rebuild { Line, Loss, Tally }
+import ./register { Register }
 import ./report { Difference, Report, is_all_owned }
 import ./room
+import ./settlement { Settlement }
 import ./state { State }
 
 // A skipper's losses are numbered from 1, so that a number says nothing of anyone else's.
@@ -60,6 +62,7 @@ pub data ShownLoss {
   report: Report,
   questions: Map<Int, Question>,  // There's one for each of the report's differences, by its gear.
   standing: Standing,
+  settlement: Settlement?,  // This is none if the loss is dropped.
   doubles: List<Double>,
   steps: List<ShownStep>,
   may_decide: Bool,
@@ -172,6 +175,11 @@ pub fn read_loss(user: User, db: State, id: LossId) -> ShownLoss {
     report,
     questions,
     standing,
+    settlement: if standing.status is :dropped {
+      none
+    } else {
+      Settlement.of(Register.of(entries).lots, case, report.declared, steps)
+    },
     doubles: doubles.find(entries, case.loss, report.differences, cases.rulings(steps)),
     steps: steps.map(step => shown_step(db, step)),
     may_decide: access.may_assess(user.id, user.role, id.skipper_id),

@@ -168,7 +168,7 @@ pub fn Report.of(entries: [Entry], loss: Loss, always: [Int] = []) -> Report {
   }
 }
 
-fn by_lot(lines: [Line]) -> Map<Int, Line> {
+pub fn by_lot(lines: [Line]) -> Map<Int, Line> {
   claim every number: Int {
     result.get(number) == lines.first_where(line => line.gear == number)
   }

@@ -9,6 +9,7 @@ import ./losses_screen { StatusBadge }
 import ./report_parts {
   BoatName, Declared, DifferenceCard, LateEntries, PrintButton, Totals, sum_of, working,
 }
+import ./settlement_parts { SettlementSection }
 
 view LossScreen(skipper_id: Text, number: Int) at "/losses/{skipper_id}/{number}" in Shell {
   live loss = await Server.losses.one(LossId { skipper_id, number })
@@ -36,6 +37,7 @@ view LossScreen(skipper_id: Text, number: Int) at "/losses/{skipper_id}/{number}
   </Totals>
   if @loss.standing.status is not :dropped {
     for double in @loss.doubles { <DoubleWarning double={double}/> }
+    <SettlementSection loss={@loss}/>
   }
   <Declared report={@report} boat={@loss.boat}/>
   <LateEntries report={@report}>

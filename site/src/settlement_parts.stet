@@ -1,0 +1,71 @@
+// What was lost, and what's due for it.
+import extra/data_table
+import ../../share/words
+import ../../src/losses { ShownLoss }
+import ../../src/settlement { LostLot, Settlement }
+import ./report_parts { working }
+
+pub view SettlementSection(loss: ShownLoss) {
+  <section class="settlement">
+    <h2>"Settlement"</h2>
+    if loss.settlement is some(settlement) {
+      if settlement.lines.is_empty() {
+        <p class="empty">
+          "Nothing is written off as lost from this boat that day. Lost gear must be written off first, by the skipper."
+        </p>
+      } else {
+        <LostLots lines={settlement.lines.values()}/>
+      }
+      <AmountDue settlement={settlement} is_fixed={loss.standing.status is :closed}/>
+    }
+  </section>
+}
+
+view LostLots(lines: List<LostLot>) {
+  live columns = [
+    data_table.column("name", "Gear", cell_class: "wrap"),
+    data_table.column("written_off", "Written off"),
+    data_table.column("settled.count", "Settled"),
+    data_table.column("settled.value", "Value"),
+  ]
+
+  // The page is as long as it can be, so that a printed loss has every line.
+  var query = data_table.Query { page_size: data_table.max_server_page_size }
+  live table =
+    data_table.table(lines, line => "{line.gear}", @columns, @query, on.query: @query = value)
+
+  <data_table.Table table={@table} label="Lost gear">
+    view cell(line, field) {
+      match field {
+        "name" => {
+          <span class="lost-name">{line.name}</span>
+          <Limits line={line}/>
+        }
+        "written_off" => "{words.number(line.written_off)}"
+        "settled.count" => "{words.number(line.settled.count)}"
+        else => "{if line.settled.count > 0 { working(line.settled) } else { words.kroner(0) }}"
+      }
+    }
+  </data_table.Table>
+  if @table.page_count > 1 { <data_table.Footer table={@table}/> }
+}
+
+// Why fewer are settled than were written off.
+view Limits(line: LostLot) {
+  if line.aboard < line.written_off {
+    <small class="why">"The agreed total has {words.number(line.aboard)} aboard."</small>
+  }
+}
+
+view AmountDue(settlement: Settlement, is_fixed: Bool) {
+  <dl class="stats">
+    <div><dt>"Settled"</dt><dd>{words.kroner(settlement.total)}</dd></div>
+    <div><dt>"Deductible"</dt><dd>{words.kroner(settlement.deductible)}</dd></div>
+    <div>
+      <dt>
+        if is_fixed { "Due" } else { "Due so far" }
+      </dt>
+      <dd>{words.kroner(settlement.due)}</dd>
+    </div>
+  </dl>
+}

@@ -1,0 +1,177 @@
+import test_tabs { BrowserTab, css }
+import time
+import server/scenarios { TestClient, move_clock }
+import ../share/gear { Count, Gear, Move, Place }
+import ./account { signed_in }
+import ./deductible { set_deductible }
+import ./entering { load }
+import ./inventory { shown }
+import ./losses { LossId, ShownLoss }
+import ./main { play }
+import ./people { invited }
+import ./samples { boat, day, pots }
+import ./settling { answer, question }
+
+with scenarios
+
+pub const havorn = Place.aboard(1)
+
+// Kari, the mutual's staff, and one of her losses.
+pub data Storm { kari: TestClient, astrid: TestClient, admin: TestClient, id: LossId }
+
+// On 1 March the deductible is set to 2 000 kr, and Kari puts some of her 60 pots (gear 2) aboard
+// Havørn (entry 3). Each is worth 400 kr.
+pub fn before_the_storm(aboard: Count = 60) -> Storm {
+  ((kari, skipper_id), (astrid, _)) = (invited("kari"), invited("astrid", :assessor))
+  admin = signed_in("admin")
+  set_deductible(admin, 2_000)
+  _ = kari.send(Server.entering.add_boat(boat("Havørn")))
+  _ = kari.send(Server.entering.list_gear(pots()))
+  kari.send(Server.entering.move_gear(load(2, aboard, :boathouse, havorn, "2027-03-01")))
+  Storm { kari, astrid, admin, id: LossId { skipper_id, number: 1 } }
+}
+
+pub const until_that_evening = 24h * 9 + 10h
+
+// It's now the evening of 10 March, and the loss at noon has been recorded.
+pub fn that_evening(aboard: Count = 60) -> Storm {
+  storm = before_the_storm(aboard)
+  move_clock(until_that_evening)
+  storm.record("2027-03-10")
+}
+
+pub fn Storm.record(self, on: Str) -> Storm {
+  noon = time.TimeOfDay.parse("12:00")
+  number = @astrid.send(Server.losses.record(@id.skipper_id, 1, day(on), noon, "Storm"))
+  Storm { ..self, id: LossId { ..@id, number } }
+}
+
+pub fn Storm.write_off(self, count: Count, lot: Int = 2, on: Str = "2027-03-10") {
+  @kari.send(Server.entering.move_gear(load(lot, count, havorn, :lost, on)))
+}
+
+pub fn Storm.correct_write_off(self, entry: Int, count: Count, on: Str = "2027-03-10") {
+  move = Move { gear: 2, count, from: havorn, to: :lost, day: day(on) }
+  @kari.send(Server.entering.correct_move(entry, move, "My mistake"))
+}
+
+pub fn Storm.loss(self) -> ShownLoss { @kari.send(Server.losses.one(@id)) }
+
+// The count and the value of each line, and the amount due.
+pub fn Storm.figures(self) -> (List<(Int, Int)>, Int) {
+  settled = @loss().settlement else panic("it has no settlement")
+  (settled.lines.map((_, line) => (line.settled.count, line.settled.value)), settled.due)
+}
+
+pub fn Storm.tab(self, reader: TestClient) -> BrowserTab {
+  reader.open_tab("/losses/{@id.skipper_id}/{@id.number}")
+}
+
+test "what was written off is settled, less the deductible of that day" {
+  play(() => {
+    fitted_out = before_the_storm()
+    move_clock(until_that_evening)
+    (lost, value, due) = each((Count(20), 8_000, 6_000), (Count(4), 1_600, 0))
+    fitted_out.write_off(lost)
+    move_clock(24h)
+    set_deductible(fitted_out.admin, 5_000)
+    move_clock(24h)
+    storm = fitted_out.record("2027-03-10")
+    expect storm.loss().standing.agreed_total == 24_000
+    expect storm.figures() == ([(Int(lost), value)], due)
+    expect storm.record("2027-03-12").loss().settlement?.deductible == 5_000
+  })
+}
+
+test "a recorded loss keeps its deductible, even if the server's clock is set back" {
+  play(() => {
+    storm = that_evening()
+    storm.write_off(20)
+    move_clock(-48h)
+    set_deductible(storm.admin, 5_000)
+    expect storm.figures() == ([(20, 8_000)], 6_000)
+  })
+}
+
+test "with no lines, the screen says to write the gear off first" with test_tabs {
+  play(() => {
+    storm = that_evening()
+    move_clock(24h)
+    for (count, from, to, on) in [
+      (Count(5), havorn, Place.lost, "2027-03-09"),
+      (Count(5), havorn, Place.lost, "2027-03-11"),
+      (Count(5), havorn, Place.scrapped, "2027-03-10"),
+      (Count(5), havorn, Place.boathouse, "2027-03-10"),
+      (Count(5), Place.boathouse, Place.lost, "2027-03-10"),
+    ] {
+      storm.kari.send(Server.entering.move_gear(load(2, count, from, to, on)))
+    }
+
+    tab = storm.tab(storm.kari)
+    expect tab.has_text(css(".settlement"), "Lost gear must be written off first")
+    expect shown(tab, ".settlement dd") == ["0 kr", "2 000 kr", "0 kr"]
+  })
+}
+
+test "no more is settled than was agreed aboard, and at the agreed price" with test_tabs {
+  play(() => {
+    storm = that_evening(aboard: 40)
+    storm.kari.send(Server.entering.move_gear(load(2, 20, :boathouse, havorn, "2027-03-09")))
+    storm.write_off(50)
+    storm.kari.send(Server.entering.correct_gear(2, Gear { ..pots(), price: 600 }, "Receipt"))
+    answer(storm.astrid, storm.id, 2, false)
+    expect storm.figures() == ([(40, 16_000)], 14_000)
+    answer(storm.astrid, storm.id, 2, true)
+    expect storm.figures() == ([(50, 24_000)], 22_000)
+    expect storm.tab(storm.kari).count(css(".why")) == 0
+    storm.give_count(2, 45)
+
+    tab = storm.tab(storm.kari)
+    expect shown(tab, ".settlement td")
+      == ["Crab pots The agreed total has 45 aboard.", "50", "45", "45 × 600 kr × 80% = 21 600 kr"]
+    expect shown(tab, ".settlement dd") == ["21 600 kr", "2 000 kr", "19 600 kr"]
+  })
+}
+
+fn Storm.give_count(self, lot: Int, count: Int) {
+  @astrid.send(Server.settling.give_count(@id, question(@astrid, @id, lot), count, "I asked her"))
+}
+
+test "nets that are listed late settle 0 until they're accepted or counted" {
+  play(() => {
+    storm = that_evening()
+    nets = Gear { ..pots(havorn), name: "Nets", kind: :nets, count: 10, price: 1_000 }
+    lot = storm.kari.send(Server.entering.list_gear(nets))
+    storm.write_off(8, lot: lot)
+    expect storm.figures() == ([(0, 0)], 0)
+    answer(storm.astrid, storm.id, lot, false)
+    expect storm.figures() == ([(0, 0)], 0)
+    answer(storm.astrid, storm.id, lot, true)
+    expect storm.figures() == ([(8, 4_800)], 2_800)
+    storm.give_count(lot, 5)
+    expect storm.figures() == ([(5, 3_000)], 1_000)
+    storm.kari.send(Server.entering.withdraw(lot, "They were borrowed"))
+    expect storm.figures() == ([], 0)
+  })
+}
+
+test "each line is rounded once, and the deductible is taken once" {
+  play(() => {
+    fitted_out = before_the_storm()
+    buoys = fitted_out.kari.send(Server.entering.list_gear(Gear {
+      ..pots(havorn),
+      name: "Radio buoys",
+      kind: :electronics,
+      count: 20,
+      price: 333,
+      bought_on: day("2026-03-01"),
+    }))
+
+    move_clock(until_that_evening)
+    fitted_out.write_off(20)
+    fitted_out.write_off(10, lot: buoys)
+    storm = fitted_out.record("2027-03-10")
+    expect storm.figures() == ([(20, 8_000), (10, 2_831)], 8_831)
+    expect storm.loss().settlement?.total == 10_831
+  })
+}
