@@ -11,7 +11,7 @@ import ./losses { LossId }
 import ./main { play }
 import ./people { id_of, invited }
 import ./entering { fit_out }
-import ./settling { question, seen_by }
+import ./settling { closing_seen_by, question, seen_by }
 import ./samples { day, pots }
 
 // This fails if a user can see or change what's another's, or use what's only for staff. It finds
@@ -113,7 +113,7 @@ fn discuss_a_loss(skipper: TestClient, skipper_id: Text, assessor: TestClient, n
   skipper.send(Server.losses.remark(id, "{name} was late with the paperwork"))
   assessor.send(Server.settling.rule(id, question(skipper, id, 2), true, "{name} has a receipt"))
   assessor.send(Server.settling.give_count(id, question(skipper, id, 2), 20, "{name} was seen"))
-  assessor.send(Server.settling.close(id, seen_by(skipper, id)))
+  assessor.send(Server.settling.close(id, closing_seen_by(skipper, id)))
   assessor.send(Server.settling.reopen(id, seen_by(skipper, id), "{name} has more to say"))
   assessor.send(Server.settling.drop(id, seen_by(skipper, id), "{name} stayed in port"))
   assessor.send(Server.settling.reopen(id, seen_by(skipper, id), "{name} did sail"))

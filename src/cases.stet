@@ -3,6 +3,7 @@
 import ../share/gear { Note }
 import ./deductible { Deductible }
 import ./rebuild { Line, Loss, Tally }
+import ./settlement { Settlement }
 
 // `deductible` is the one that applied when the loss happened.
 pub data Case {
@@ -34,7 +35,14 @@ pub fn Ruling.is_current(self, with_late: Line?, owned: Tally) -> Bool {
 // A case that should never have been recorded is dropped.
 pub type Act = remark | rule(Ruling) | close(total: Int) | drop | reopen
 
-pub data Step { author_id: Text, made_at: Moment, act: Act, text: Note }
+// A closing has the `settlement` that it fixed, unless it's from before there were any.
+pub data Step {
+  author_id: Text,
+  made_at: Moment,
+  act: Act,
+  text: Note,
+  settlement: Settlement? = none,
+}
 
 pub table Status | label: Str {
   open           | "Open"
@@ -73,6 +81,12 @@ pub fn status(steps: [Step]) -> Status {
     some(:drop) => :dropped
     else => :open
   }
+}
+
+// What the latest closing fixed. Reopening the loss leaves that in place, but dropping it doesn't.
+pub fn fixed_settlement(steps: [Step]) -> Settlement? {
+  last = try steps.last_where(step => step.act is :close(_) | :drop)
+  if last.act is :close(_) { last.settlement } else { none }
 }
 
 pub spec fn latest_ruling(steps: [Step], lot: Int) -> Ruling? {

@@ -17,7 +17,7 @@ import ./reduction
 import ./register { Fact }
 import ./report { Report }
 import ./samples { boat, correct, day, enter, havorn_and_pots, moved, pots }
-import ./settling { answer, question, seen_by }
+import ./settling { answer, closing_seen_by, question }
 
 with scenarios
 
@@ -76,13 +76,13 @@ test "the assessor agrees on the 60 pots that were aboard, though 50 were landed
     office.type("How many were aboard", "60")
     office.type("Why", "The harbour saw them loaded")
     office.click("Agree on this count")
-    office.click("Close at 24\u{a0}000\u{a0}kr")
+    office.click("Close with 4\u{a0}000\u{a0}kr due")
 
     expect becomes_true(15s, () => wheelhouse.is_visible("Closed"))
     expect shown(wheelhouse, ".amount") == ["16 000 kr", "4 000 kr", "24 000 kr"]
     expect shown(wheelhouse, ".deed") == [
       "Gave a count for Crab pots: 60 × 500 kr × 80% = 24 000 kr",
-      "Closed the loss at 24 000 kr",
+      "Closed the loss at 24 000 kr, with 4 000 kr due",
     ]
     expect shown(wheelhouse, ".said") == ["The harbour saw them loaded"]
     expect shown(wheelhouse, ".verdict > *")
@@ -96,8 +96,9 @@ test "a day trip has to be decided, even if it comes out as declared" {
     trip.enter_the_day(landed: 20)
     report = trip.kari.send(Server.losses.one(trip.id)).report
     expect report.declared_total == 16_000 and report.total_with_late == 16_000
-    expect trip.astrid.send(Server.settling.close(trip.id, seen_by(trip.astrid, trip.id))) fails e
-      and e.message.contains("Decide on the late entries first")
+    expect trip.astrid.send(
+      Server.settling.close(trip.id, closing_seen_by(trip.astrid, trip.id))
+    ) fails e and e.message.contains("Decide on the late entries first")
     answer(trip.astrid, trip.id, 2, false)
     expect trip.outcome() == (16_000, 0)
     trip.give_count(60)
@@ -126,7 +127,7 @@ test "gear that was only lost that day leaves nothing to decide" {
   play(() => {
     trip = after_the_loss()
     trip.move(10, havorn, :lost)
-    trip.astrid.send(Server.settling.close(trip.id, seen_by(trip.astrid, trip.id)))
+    trip.astrid.send(Server.settling.close(trip.id, closing_seen_by(trip.astrid, trip.id)))
     expect trip.kari.send(Server.losses.one(trip.id)).standing.agreed_total == 16_000
   })
 }

@@ -8,7 +8,7 @@ import ./losses { LossId }
 import ./main { play }
 import ./people { invited }
 import ./samples { boat, day, pots }
-import ./settling { answer, seen_by }
+import ./settling { answer, closing_seen_by, seen_by }
 import ./entering
 
 with scenarios
@@ -39,7 +39,7 @@ test "gear that's withdrawn, listed again and agreed twice gets a warning" with 
     is_closed = each(false, true)
     if is_closed {
       answer(astrid, id, 2, false)
-      astrid.send(Server.settling.close(id, seen_by(astrid, id)))
+      astrid.send(Server.settling.close(id, closing_seen_by(astrid, id)))
     }
 
     for reader in [astrid, kari] {

@@ -39,6 +39,9 @@ pub data Question {
 // changed and changed back, as by closing and reopening.
 pub data Standing { status: Status, agreed_total: Int, undecided: Int, decisions: Int }
 
+// All that an assessor has to have been shown, to close a loss.
+pub data Closing { standing: Standing, due: Int, fingerprint: Text }
+
 pub data ListedLoss {
   id: LossId,
   day: time.Date,
@@ -47,11 +50,13 @@ pub data ListedLoss {
   description: Text,
   declared_total: Int,
   standing: Standing,
+  is_outdated: Bool,
 }
 
 pub ListedLoss is fields.Fields
 
-pub data ShownStep { author: Text, made: Stamp, act: Act, text: Text }
+// `due` is what a closing fixed.
+pub data ShownStep { author: Text, made: Stamp, act: Act, text: Text, due: Int? }
 
 pub data ShownLoss {
   boat: Boat,
@@ -62,7 +67,9 @@ pub data ShownLoss {
   report: Report,
   questions: Map<Int, Question>,  // There's one for each of the report's differences, by its gear.
   standing: Standing,
-  settlement: Settlement?,  // This is none if the loss is dropped.
+  settlement: Settlement?,  // This is none if it's dropped, or was closed before there were any.
+  closing: Closing,
+  is_outdated: Bool,  // Whether it's closed, and its write-offs have changed since.
   doubles: List<Double>,
   steps: List<ShownStep>,
   may_decide: Bool,
@@ -99,6 +106,7 @@ fn listing(id: LossId, loss: ShownLoss) -> ListedLoss {
     description: loss.description,
     declared_total: loss.report.declared_total,
     standing: loss.standing,
+    is_outdated: loss.is_outdated,
   }
 }
 
@@ -166,6 +174,13 @@ pub fn read_loss(user: User, db: State, id: LossId) -> ShownLoss {
       and question.owned == it.owned
   }
 
+  lots = Register.of(entries).lots
+  settled = if standing.status is :open {
+    some(Settlement.of(lots, case, report.declared, steps))
+  } else {
+    cases.fixed_settlement(steps)
+  }
+
   ShownLoss {
     boat: fleet.find_boat(entries, case.loss.boat),
     skipper: account.name_of(db, id.skipper_id),
@@ -175,11 +190,15 @@ pub fn read_loss(user: User, db: State, id: LossId) -> ShownLoss {
     report,
     questions,
     standing,
-    settlement: if standing.status is :dropped {
-      none
-    } else {
-      Settlement.of(Register.of(entries).lots, case, report.declared, steps)
+    settlement: settled,
+    closing: Closing {
+      standing,
+      due: settled?.due else 0,
+      fingerprint: settled?.fingerprint() else "",
     },
+    is_outdated: standing.status is :closed
+      and settled is some(fixed)
+      and fixed.is_outdated(lots, case.loss),
     doubles: doubles.find(entries, case.loss, report.differences, cases.rulings(steps)),
     steps: steps.map(step => shown_step(db, step)),
     may_decide: access.may_assess(user.id, user.role, id.skipper_id),
@@ -226,7 +245,13 @@ fn questions_in(report: Report, steps: [Step]) -> Map<Int, Question> {
 
 fn shown_step(db: State, step: Step) -> ShownStep {
   author = account.name_of(db, step.author_id)
-  ShownStep { author, made: norway.stamp(step.made_at), act: step.act, text: step.text }
+  ShownStep {
+    author,
+    made: norway.stamp(step.made_at),
+    act: step.act,
+    text: step.text,
+    due: step.settlement?.due,
+  }
 }
 
 // Returns the loss's number.
@@ -283,8 +308,15 @@ export mutation remark(user: User, edit db: State, edit tx: Tx, id: LossId, text
   add_step(edit db, tx, id, :remark, text)
 }
 
-pub fn add_step(edit db: State, tx: Tx, id: LossId, act: Act, text: Note) {
+pub fn add_step(
+  edit db: State,
+  tx: Tx,
+  id: LossId,
+  act: Act,
+  text: Note,
+  settled: Settlement? = none,
+) {
   position = db.steps.count_under((id.skipper_id, id.number)) + 1
-  step = Step { author_id: tx.user_id, made_at: tx.now, act, text }
+  step = Step { author_id: tx.user_id, made_at: tx.now, act, text, settlement: settled }
   db.steps.insert((id.skipper_id, id.number, position), Private(id.skipper_id, step))
 }

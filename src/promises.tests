@@ -13,7 +13,7 @@ import ./losses { record_the_storm }
 import ./main { play }
 import ./reduction
 import ./samples { day, pots }
-import ./settling { seen_by }
+import ./settling { closing_seen_by, seen_by }
 
 with scenarios
 
@@ -172,7 +172,7 @@ fn play_out(actions: [Action]) {
         :accept | :decline => model.answer(astrid, id, action is :accept)
         :count_fifty => model.count_fifty(astrid, id)
         :close => {
-          closing = Server.settling.close(id, seen)
+          closing = Server.settling.close(id, closing_seen_by(astrid, id))
           if attempt(astrid, closing, is_open and not model.is_undecided()) { model.turn(:closed) }
         }
         :drop => if attempt(astrid, Server.settling.drop(id, seen, "Why"), is_open) {

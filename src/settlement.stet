@@ -1,5 +1,8 @@
 // What was lost, out of all that was aboard, and what's due for it.
+import codec
 import fields
+import json { Json }
+import sha256
 import ./cases { Case, Ruling, Step }
 import ./rebuild { Line, Loss, Tally }
 import ./register { Lot }
@@ -44,6 +47,19 @@ pub fn Settlement.of(
   total = lines.values().sum(line => line.settled.value)
   Settlement { lines, total, deductible: case.deductible, due: max(0, total - case.deductible) }
 }
+
+// Whether any lot's number written off there that day is no longer the one that this has.
+pub fn Settlement.is_outdated(self, lots: Map<Int, Lot>, loss: Loss) -> Bool {
+  @lines.any((gear, _) => not lots.has(gear))
+    or lots.any(
+      (gear, lot) => count_written_off(lot, loss) != (@lines.get(gear)?.written_off else 0)
+    )
+}
+
+Settlement is Json
+
+// Stands for a settlement in a request, which a long one wouldn't fit in.
+pub fn Settlement.fingerprint(self) -> Text { codec.hex(sha256.sha256(json.encode(self))) }
 
 fn count_written_off(lot: Lot, loss: Loss) -> Int {
   lot.moves.sum(move => if loss.took(move) { Int(move.count) } else { 0 })

@@ -1,6 +1,6 @@
 import test_tabs { BrowserTab, css }
 import time
-import server/scenarios { TestClient, move_clock }
+import server/scenarios { TestClient, becomes_true, move_clock }
 import ../share/gear { Count, Gear, Move, Place }
 import ./account { signed_in }
 import ./deductible { set_deductible }
@@ -10,7 +10,7 @@ import ./losses { LossId, ShownLoss }
 import ./main { play }
 import ./people { invited }
 import ./samples { boat, day, pots }
-import ./settling { answer, question }
+import ./settling { answer, closing_seen_by, question, seen_by }
 
 with scenarios
 
@@ -53,6 +53,18 @@ pub fn Storm.write_off(self, count: Count, lot: Int = 2, on: Str = "2027-03-10")
 pub fn Storm.correct_write_off(self, entry: Int, count: Count, on: Str = "2027-03-10") {
   move = Move { gear: 2, count, from: havorn, to: :lost, day: day(on) }
   @kari.send(Server.entering.correct_move(entry, move, "My mistake"))
+}
+
+pub fn Storm.close(self) {
+  @astrid.send(Server.settling.close(@id, closing_seen_by(@astrid, @id)))
+}
+
+pub fn Storm.reopen(self) {
+  @astrid.send(Server.settling.reopen(@id, seen_by(@astrid, @id), "Why"))
+}
+
+pub fn Storm.drop(self) {
+  @astrid.send(Server.settling.drop(@id, seen_by(@astrid, @id), "Why"))
 }
 
 pub fn Storm.loss(self) -> ShownLoss { @kari.send(Server.losses.one(@id)) }
@@ -110,6 +122,9 @@ test "with no lines, the screen says to write the gear off first" with test_tabs
     tab = storm.tab(storm.kari)
     expect tab.has_text(css(".settlement"), "Lost gear must be written off first")
     expect shown(tab, ".settlement dd") == ["0 kr", "2 000 kr", "0 kr"]
+    answer(storm.astrid, storm.id, 2, false)
+    storm.close()
+    expect storm.figures() == ([], 0)
   })
 }
 
@@ -173,5 +188,92 @@ test "each line is rounded once, and the deductible is taken once" {
     storm = fitted_out.record("2027-03-10")
     expect storm.figures() == ([(20, 8_000), (10, 2_831)], 8_831)
     expect storm.loss().settlement?.total == 10_831
+  })
+}
+
+// ## Closing
+
+test "Close is stopped once if a write-off has changed, whether or not the page has heard"
+    with test_tabs {
+  play(() => {
+    storm = that_evening()
+    storm.write_off(25)
+    office = storm.tab(storm.astrid)
+    (stale, fresh) = ("Close with 8\u{a0}000\u{a0}kr due", "Close with 7\u{a0}600\u{a0}kr due")
+    if each(true, false) {
+      storm.correct_write_off(4, 24)
+      expect becomes_true(15s, () => office.is_visible(fresh))
+      office.click(fresh)
+    } else {
+      office.set_network(:offline)
+      storm.correct_write_off(4, 24)
+      office.click(stale)
+      office.set_network(:ok)
+    }
+
+    expect becomes_true(30s, () => office.has_text(css("body"), "changed"))
+    expect storm.loss().standing.status is :open
+    office.click(fresh)
+    expect shown(office, ".deed") == ["Closed the loss at 24 000 kr, with 7 600 kr due"]
+    expect shown(office, ".settlement dt") == ["Settled", "Deductible", "Due"]
+  })
+}
+
+test "Close is stopped if the lines have changed, though the amount due hasn't" {
+  play(() => {
+    storm = that_evening()
+    storm.write_off(3)
+    stale = Server.settling.close(storm.id, closing_seen_by(storm.astrid, storm.id))
+    storm.write_off(1)
+    expect storm.figures() == ([(4, 1_600)], 0)
+    expect storm.astrid.send(stale) fails e and e.code == "changed_elsewhere"
+  })
+}
+
+test "a closed loss keeps its figures, and is marked if a number written off changes" {
+  play(() => {
+    storm = that_evening()
+    storm.write_off(20)
+    nets = storm.kari.send(Server.entering.list_gear(Gear { ..pots(havorn), kind: :nets }))
+    answer(storm.astrid, storm.id, nets, true)
+    storm.close()
+    move_clock(24h)
+    move = Move { gear: 2, count: 20, from: havorn, to: :lost, day: day("2027-03-10") }
+    (call, is_marked) = each(
+      (Server.entering.correct_move(4, Move { ..move, count: 10 }, "Found ten"), true),
+      (Server.entering.correct_move(4, Move { ..move, to: :scrapped }, "Worn"), true),
+      (Server.entering.withdraw(4, "Found them"), true),
+      (Server.entering.withdraw(2, "Never mine"), true),
+      (Server.entering.move_gear(load(2, 1, havorn, :lost, "2027-03-10")), true),
+      (Server.entering.move_gear(load(nets, 1, havorn, :lost, "2027-03-10")), true),
+      (Server.entering.move_gear(load(2, 1, havorn, :lost, "2027-03-11")), false),
+      (Server.entering.correct_gear(2, Gear { ..pots(), price: 600 }, "Receipt"), false),
+      (Server.entering.withdraw(nets, "Never mine"), false),
+    )
+    storm.kari.send(call)
+    expect storm.figures() == ([(20, 8_000)], 6_000) and storm.loss().is_outdated == is_marked
+  })
+}
+
+test "the mark is on the loss's screen and in the list, until it's closed again" with test_tabs {
+  play(() => {
+    storm = that_evening()
+    storm.write_off(20)
+    storm.close()
+    storm.correct_write_off(4, 10)
+    (screen, list) = (storm.tab(storm.kari), storm.astrid.open_tab("/losses"))
+    expect screen.has_text(css(".settlement"), "has changed since the loss was closed")
+    expect shown(screen, ".settlement dd") == ["8 000 kr", "2 000 kr", "6 000 kr"]
+    for tab in [screen, list] {
+      expect shown(tab, "main .badge")[..2] == ["Closed", "Write-offs changed"]
+    }
+
+    storm.reopen()
+    storm.close()
+    for tab in [screen, list] {
+      expect becomes_true(15s, () => not tab.is_visible("Write-offs changed"))
+    }
+
+    expect storm.figures() == ([(10, 4_000)], 2_000)
   })
 }

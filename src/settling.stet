@@ -7,8 +7,9 @@ import ../share/words
 import ./access
 import ./cases { Act, Ruling }
 import ./fleet
-import ./losses { LossId, Question, ShownLoss, Standing }
+import ./losses { Closing, LossId, Question, ShownLoss, Standing }
 import ./report
+import ./settlement { Settlement }
 import ./state { State }
 
 export mutation rule(
@@ -87,22 +88,24 @@ export mutation give_count(
   decide(edit db, tx, id, loss.standing, :rule(ruling), reason)
 }
 
-export mutation close(staff: Staff, edit db: State, edit tx: Tx, id: LossId, seen: Seen<Standing>) {
+export mutation close(staff: Staff, edit db: State, edit tx: Tx, id: LossId, seen: Seen<Closing>) {
   // A loss is closed only once all is decided, and at the agreed total that the assessor was shown.
   claim if succeeds {
-    seen.value == losses.read_loss(User.of_staff(staff), old db, id).standing
-      and seen.value.undecided == 0
-      and last_act(db, id) == :close(seen.value.agreed_total)
+    seen.value.standing == losses.read_loss(User.of_staff(staff), old db, id).standing
+      and seen.value.standing.undecided == 0
+      and last_act(db, id) == :close(seen.value.standing.agreed_total)
   }
 
-  standing = standing_as_seen(staff, db, tx, id, seen)
+  loss = loss_to_decide(staff, db, tx, id)
+  seen.check_unchanged(loss.closing)
+  standing = loss.standing
   if standing.status is :open and standing.undecided > 0 {
     fail calls.invalid(
       "Decide on the late entries first, so that the skipper has an answer to each."
     )
   }
 
-  decide(edit db, tx, id, standing, :close(standing.agreed_total), "")
+  decide(edit db, tx, id, standing, :close(standing.agreed_total), "", settled: loss.settlement)
 }
 
 export mutation drop(
@@ -165,7 +168,15 @@ fn standing_as_seen(staff: Staff, db: State, tx: Tx, id: LossId, seen: Seen<Stan
   standing
 }
 
-fn decide(edit db: State, tx: Tx, id: LossId, standing: Standing, act: Act, note: Note) {
+fn decide(
+  edit db: State,
+  tx: Tx,
+  id: LossId,
+  standing: Standing,
+  act: Act,
+  note: Note,
+  settled: Settlement? = none,
+) {
   proved require standing.status == db.status_of(id.skipper_id, id.number)
 
   if not standing.status.allows(act) {
@@ -175,7 +186,7 @@ fn decide(edit db: State, tx: Tx, id: LossId, standing: Standing, act: Act, note
     })
   }
 
-  losses.add_step(edit db, tx, id, act, note)
+  losses.add_step(edit db, tx, id, act, note, settled: settled)
 }
 
 spec fn last_act(db: State, id: LossId) -> Act? {

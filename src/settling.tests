@@ -29,6 +29,10 @@ fn standing(reader: TestClient, id: LossId) -> Standing {
 
 pub fn seen_by(reader: TestClient, id: LossId) -> Seen<Standing> { Seen.of(standing(reader, id)) }
 
+pub fn closing_seen_by(reader: TestClient, id: LossId) -> Seen<Closing> {
+  Seen.of(reader.send(Server.losses.one(id)).closing)
+}
+
 pub fn question(reader: TestClient, id: LossId, lot: Int) -> Seen<Question> {
   Seen.of(reader.send(Server.losses.one(id)).questions.get(lot) else panic("nothing to decide"))
 }
@@ -100,7 +104,7 @@ test "a closing that races with a late entry or a decision has the total that th
     (kari, astrid, id) = with_late_paperwork()
     for lot in [2, 5] { answer(astrid, id, lot, true) }
     racers = [
-      (copy astrid, Server.settling.close(id, seen_by(astrid, id))),
+      (copy astrid, Server.settling.close(id, closing_seen_by(astrid, id))),
       (invited("bjorn", :assessor).0, Server.settling.rule(id, question(astrid, id, 2), false, "")),
       (copy kari, Server.entering.withdraw(5, "It was ashore")),
     ]
@@ -123,11 +127,11 @@ test "a closing that races with a late entry or a decision has the total that th
 test "a loss is closed once all is decided, and its agreed total then stays until it's reopened" {
   play(() => {
     (kari, astrid, id) = with_late_paperwork()
-    early = Server.settling.close(id, seen_by(astrid, id))
+    early = Server.settling.close(id, closing_seen_by(astrid, id))
     expect astrid.send(early) fails e and e.message.contains("Decide on the late entries first")
     for lot in [2, 5] { answer(astrid, id, lot, true) }
     expect astrid.send(early) fails e and e.code == "changed_elsewhere"
-    astrid.send(Server.settling.close(id, seen_by(astrid, id)))
+    astrid.send(Server.settling.close(id, closing_seen_by(astrid, id)))
 
     kari.send(Server.entering.withdraw(5, "It was ashore"))
     expect standing(kari, id)
@@ -153,7 +157,7 @@ test "a dropped loss takes only remarks until it's reopened" {
       Server.settling.rule(id, question(astrid, id, 2), false, ""),
       Server.settling.rule(id, question(astrid, id, 5), true, ""),
       Server.settling.give_count(id, question(astrid, id, 2), 50, "Counted"),
-      Server.settling.close(id, seen_by(astrid, id)),
+      Server.settling.close(id, closing_seen_by(astrid, id)),
       Server.settling.drop(id, seen_by(astrid, id), "Again"),
     ] {
       expect astrid.send(call) fails e and e.message.contains("dropped. Reopen it first.")
@@ -176,7 +180,7 @@ test "a skipper can't decide their own loss, even as an admin" {
     expect not kari.send(Server.losses.one(id)).may_decide
     expect answer(kari, id, 2, true) fails e and e.kind is :forbidden
     for call in [
-      Server.settling.close(id, seen_by(kari, id)),
+      Server.settling.close(id, closing_seen_by(kari, id)),
       Server.settling.drop(id, seen_by(kari, id), "Never mind"),
       Server.settling.reopen(id, seen_by(kari, id), "Once more"),
     ] {
@@ -213,7 +217,7 @@ fn Decision.call(self, id: LossId, loss: ShownLoss) -> ExportCall<()> {
   match self {
     :accept | :decline => Server.settling.rule(id, pots, self is :accept, "")
     :count => Server.settling.give_count(id, pots, 50, "Why")
-    :close => Server.settling.close(id, Seen.of(loss.standing))
+    :close => Server.settling.close(id, Seen.of(loss.closing))
     :drop => Server.settling.drop(id, Seen.of(loss.standing), "Why")
     :reopen => Server.settling.reopen(id, Seen.of(loss.standing), "Why")
   }
@@ -251,14 +255,14 @@ test "an assessor accepts one lot, declines another and closes, as the skipper w
     (office, wheelhouse) = (astrid.open_tab("/losses"), kari.open_tab("/losses/{id.skipper_id}/1"))
     expect office.is_visible("Open, 2 to discuss")
     office.click("Havørn")
-    office.click("Close at 16\u{a0}000\u{a0}kr")
+    office.click("Close with 4\u{a0}000\u{a0}kr due")
     expect office.has_text(css("body"), "Decide on the late entries first")
     office.type("Reason for Crab pots", "The harbour saw them loaded")
     office.press_in("Reason for Crab pots", "enter")
     expect shown(office, ".verdict") == ["Not decided yet", "Not decided yet"]
     office.click("Accept: Crab pots")
     office.click("Keep as declared: Plotter")
-    office.click("Close at 24\u{a0}000\u{a0}kr")
+    office.click("Close with 4\u{a0}000\u{a0}kr due")
     expect office.count(css(".answer button")) == 0
 
     expect becomes_true(15s, () => wheelhouse.is_visible("Closed"))
@@ -268,7 +272,7 @@ test "an assessor accepts one lot, declines another and closes, as the skipper w
     expect shown(wheelhouse, ".deed") == [
       "Accepted the late entries on Crab pots: 60 × 500 kr × 80% = 24 000 kr",
       "Kept Plotter as declared",
-      "Closed the loss at 24 000 kr",
+      "Closed the loss at 24 000 kr, with 4 000 kr due",
     ]
     expect not wheelhouse.is_visible("Reopen")
     wheelhouse.click("Losses")
@@ -315,7 +319,7 @@ test "a dialog that was left open can't undo what another assessor has since don
       astrid.open_tab("/losses/{id.skipper_id}/1"),
       invited("bjorn", :assessor).0.open_tab("/losses/{id.skipper_id}/1"),
     )
-    tab.click("Close at 31\u{a0}000\u{a0}kr")
+    tab.click("Close with 4\u{a0}000\u{a0}kr due")
     tab.click("Reopen")
     tab.type("Why", "One more receipt")
 
@@ -346,9 +350,9 @@ test "a closing that's delayed doesn't undo a reopening" with test_tabs {
       invited("bjorn", :assessor).0.open_tab("/losses/{id.skipper_id}/1"),
     )
     tab.set_network(:offline)
-    tab.click("Close at 31\u{a0}000\u{a0}kr")
+    tab.click("Close with 4\u{a0}000\u{a0}kr due")
 
-    for button in ["Close at 31\u{a0}000\u{a0}kr", "Reopen"] { other_tab.click(button) }
+    for button in ["Close with 4\u{a0}000\u{a0}kr due", "Reopen"] { other_tab.click(button) }
     other_tab.type("Why", "The receipt is forged")
     other_tab.click("Reopen the loss")
     tab.set_network(:ok)

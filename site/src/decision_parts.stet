@@ -3,7 +3,7 @@ import calls { Seen }
 import icons { Icon }
 import ../../share/words
 import ../../src/doubles { Double }
-import ../../src/losses { LossId, Question, Standing }
+import ../../src/losses { Closing, LossId, Question, Standing }
 import ../../src/settling
 import ./layout { Field, NumberField }
 import ./parts { FormButtons, FormDialog }
@@ -148,17 +148,18 @@ view Verdict(question: Question) {
 
 table Turn | verb: Str | explanation: Str {
   drop     | "Drop"    | "Drop a loss that shouldn't have been recorded, such as one with the wrong day. It stays on file."
-  reopen   | "Reopen"  | "The late entries can then be decided again. The declared total stays as it is."
+  reopen   | "Reopen"  | "The late entries and the settlement can then be decided again. The declared total stays as it is."
 }
 
-pub view CaseButtons(id: LossId, standing: Standing) {
+pub view CaseButtons(id: LossId, standing: Standing, closing: Closing) {
   live decision = calls.deciding_on(standing)
+  live final_decision = calls.deciding_on(closing)
   var turn: Turn? = none
 
   if standing.status is :open {
     <button class="ghost" on.click={@turn = :drop}>"Drop"</button>
-    <button class="primary" on.click={await Server.settling.close(id, @decision.seen)}>
-      "Close at {words.kroner(standing.agreed_total)}"
+    <button class="primary" on.click={await Server.settling.close(id, @final_decision.seen)}>
+      "Close with {words.kroner(closing.due)} due"
     </button>
   } else {
     <button on.click={@turn = :reopen}>"Reopen"</button>

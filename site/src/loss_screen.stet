@@ -1,7 +1,6 @@
 // One recorded loss. Its skipper and the assessors see the same figures.
 import avatar { Avatar }
 import ../../share/words
-import ../../src/cases { Act }
 import ../../src/losses { LossId, ShownStep }
 import ./decision_parts { AgreedTotal, Answer, CaseButtons, DoubleWarning }
 import ./layout { Shell }
@@ -26,9 +25,11 @@ view LossScreen(skipper_id: Text, number: Int) at "/losses/{skipper_id}/{number}
       </p>
     </hgroup>
     <div class="row">
-      <StatusBadge standing={@loss.standing}/>
+      <StatusBadge standing={@loss.standing} is_outdated={@loss.is_outdated}/>
       <PrintButton/>
-      if @loss.may_decide { <CaseButtons id={@id} standing={@loss.standing}/> }
+      if @loss.may_decide {
+        <CaseButtons id={@id} standing={@loss.standing} closing={@loss.closing}/>
+      }
     </div>
   </header>
   <p class="description">{@loss.description}</p>
@@ -89,20 +90,22 @@ view StepRow(step: ShownStep) {
     <div>
       <b>{step.author}</b>
       <small class="muted">" {step.made.text()}"</small>
-      if deed(step.act) is some(done) { <p class="deed">{done}</p> }
+      if deed(step) is some(done) { <p class="deed">{done}</p> }
       if not step.text.is_blank() { <p class="said">{step.text}</p> }
     </div>
   </li>
 }
 
-fn deed(act: Act) -> Text? {
-  match act {
+fn deed(step: ShownStep) -> Text? {
+  match step.act {
     :remark => none
     :rule(ruling) if ruling.counted is some(counted) =>
       "Gave a count for {ruling.name}: {working(counted)}"
     :rule(ruling) if ruling.is_accepted =>
       "Accepted the late entries on {ruling.name}: {sum_of(ruling.line)}"
     :rule(ruling) => "Kept {ruling.name} as declared"
+    :close(total) if step.due is some(due) =>
+      "Closed the loss at {words.kroner(total)}, with {words.kroner(due)} due"
     :close(total) => "Closed the loss at {words.kroner(total)}"
     :drop => "Dropped the loss"
     :reopen => "Reopened the loss"

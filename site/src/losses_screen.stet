@@ -57,7 +57,7 @@ view LossTable(recorded: List<ListedLoss>) {
         }
         "day" => "{words.day(loss.day)}"
         "skipper" => "{loss.skipper}"
-        "standing.status" => <StatusBadge standing={loss.standing}/>
+        "standing.status" => <StatusBadge standing={loss.standing} is_outdated={loss.is_outdated}/>
         "declared_total" => "{words.kroner(loss.declared_total)}"
         else => if loss.standing.status is :closed {
           "{words.kroner(loss.standing.agreed_total)}"
@@ -69,7 +69,7 @@ view LossTable(recorded: List<ListedLoss>) {
   </DataTable>
 }
 
-pub view StatusBadge(standing: Standing) {
+pub view StatusBadge(standing: Standing, is_outdated: Bool) {
   <span
     class="badge"
     class.warning={standing.status is :open}
@@ -78,4 +78,5 @@ pub view StatusBadge(standing: Standing) {
     {standing.status.label}
     if standing.status is :open and standing.undecided > 0 { ", {standing.undecided} to discuss" }
   </span>
+  if is_outdated { " " <span class="badge danger">"Write-offs changed"</span> }
 }

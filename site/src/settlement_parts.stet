@@ -8,6 +8,11 @@ import ./report_parts { working }
 pub view SettlementSection(loss: ShownLoss) {
   <section class="settlement">
     <h2>"Settlement"</h2>
+    if loss.is_outdated {
+      <p class="alert warning">
+        "What's written off as lost from this boat that day has changed since the loss was closed. These figures stand until it's reopened and closed again."
+      </p>
+    }
     if loss.settlement is some(settlement) {
       if settlement.lines.is_empty() {
         <p class="empty">
@@ -17,6 +22,10 @@ pub view SettlementSection(loss: ShownLoss) {
         <LostLots lines={settlement.lines.values()}/>
       }
       <AmountDue settlement={settlement} is_fixed={loss.standing.status is :closed}/>
+    } else {
+      <p class="empty">
+        "This loss has no settlement, since it was closed before the app had them. It gets one if it's reopened and closed again."
+      </p>
     }
   </section>
 }
