@@ -76,6 +76,13 @@ pub fn cases(db: State, user: User) -> List<(Text, Int, Case)> {
   rows.map(((key, stored)) => (copy key.0, key.1, open(user, stored)))
 }
 
+// One skipper's losses, each with its number.
+pub fn cases_of(db: State, user: User, skipper_id: Str) -> List<(Int, Case)> {
+  if not may_read(user, skipper_id) { fail calls.not_found() }
+  rows = db.losses.all().under(skipper_id).to_list()
+  rows.map(((key, stored)) => (key.1, open(user, stored)))
+}
+
 pub fn case(db: State, user: User, skipper_id: Str, number: Int) -> Case {
   if not may_read(user, skipper_id) { fail calls.not_found() }
   open(user, db.losses.get((skipper_id, number)) else fail calls.not_found())

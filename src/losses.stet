@@ -17,7 +17,7 @@ import ./rebuild { Line, Loss, Tally }
 import ./register { Register }
 import ./report { Difference, Report, is_all_owned }
 import ./room
-import ./settlement { Settlement }
+import ./settlement { Hold, Settlement }
 import ./state { State }
 
 // A skipper's losses are numbered from 1, so that a number says nothing of anyone else's.
@@ -176,7 +176,7 @@ pub fn read_loss(user: User, db: State, id: LossId) -> ShownLoss {
 
   lots = Register.of(entries).lots
   settled = if standing.status is :open {
-    some(Settlement.of(lots, case, report.declared, steps))
+    some(Settlement.of(lots, case, report.declared, steps, other_holds(user, db, id)))
   } else {
     cases.fixed_settlement(steps)
   }
@@ -219,6 +219,16 @@ pub spec fn can_read(db: State, user: User, id: LossId) -> Bool {
     and entries.any(
       row => state.inside(row.1).subject == case.loss.boat and state.inside(row.1).fact is :boat(_)
     )
+}
+
+fn other_holds(user: User, db: State, id: LossId) -> List<Hold> {
+  access.cases_of(db, user, id.skipper_id)
+    .map(((number, case)) => Hold {
+      number,
+      day: case.loss.day,
+      fixed: cases.fixed_settlement(access.steps(db, user, id.skipper_id, number)),
+    })
+    .filter(hold => hold.number != id.number)
 }
 
 fn questions_in(report: Report, steps: [Step]) -> Map<Int, Question> {

@@ -3,17 +3,29 @@ import codec
 import fields
 import json { Json }
 import sha256
+import time
 import ./cases { Case, Ruling, Step }
 import ./rebuild { Line, Loss, Tally }
 import ./register { Lot }
 import ./report
+
+// What another of the skipper's losses was closed with. It holds those counts.
+pub data Hold { number: Int, day: time.Date, fixed: Settlement? }
+
+fn Hold.count(self, gear: Int) -> Int { @fixed?.lines.get(gear)?.settled.count else 0 }
+
+// Another loss, and how many of one lot it holds.
+pub data Holder { key number: Int, day: time.Date, count: Int }
 
 // A lot that's written off as lost from the boat that day, and how much of it is settled.
 pub data LostLot {
   key gear: Int,
   name: Text,
   written_off: Int,
-  aboard: Int,  // its count in the agreed total
+  aboard: Int,       // its count in the agreed total
+  lost_in_all: Int,  // written off as lost, anywhere on any day
+  holders: List<Holder>,
+  unheld: Int,  // what they have left of those
   settled: Tally,
 }
 
@@ -28,6 +40,7 @@ pub fn Settlement.of(
   case: Case,
   declared: [Line],
   steps: [Step],
+  others: [Hold],
 ) -> Settlement {
   (declared_lots, rulings) = (report.by_lot(declared), cases.rulings(steps))
   var lines = Map<Int, LostLot>()
@@ -35,12 +48,17 @@ pub fn Settlement.of(
     written_off = count_written_off(lot, case.loss)
     if written_off == 0 { continue }
     agreed = agreed_on(declared_lots.get(gear), rulings.get(gear))
+    lost_in_all = lot.moves.sum(move => if move.to is :lost { Int(move.count) } else { 0 })
+    unheld = max(0, lost_in_all - others.sum(other => other.count(gear)))
     lines[gear] = LostLot {
       gear,
       name: lot.gear.name,
       written_off,
       aboard: agreed.count,
-      settled: agreed.with_count(min(written_off, agreed.count)),
+      lost_in_all,
+      holders: holders_of(gear, others),
+      unheld,
+      settled: agreed.with_count(min(min(written_off, agreed.count), unheld)),
     }
   }
 
@@ -63,6 +81,12 @@ pub fn Settlement.fingerprint(self) -> Text { codec.hex(sha256.sha256(json.encod
 
 fn count_written_off(lot: Lot, loss: Loss) -> Int {
   lot.moves.sum(move => if loss.took(move) { Int(move.count) } else { 0 })
+}
+
+fn holders_of(gear: Int, others: [Hold]) -> List<Holder> {
+  others
+    .map(other => Holder { number: other.number, day: other.day, count: other.count(gear) })
+    .filter(holder => holder.count > 0)
 }
 
 // A lot as the agreed total has it.

@@ -1,3 +1,4 @@
+import tasks
 import test_tabs { BrowserTab, css }
 import time
 import server/scenarios { TestClient, becomes_true, move_clock }
@@ -275,5 +276,107 @@ test "the mark is on the loss's screen and in the list, until it's closed again"
     }
 
     expect storm.figures() == ([(10, 4_000)], 2_000)
+  })
+}
+
+// ## Two losses
+
+// The loss of 10 March is closed with 20 settled, from entry 4. It's now the evening of 12 March.
+fn two_days_after_closing() -> Storm {
+  storm = that_evening()
+  storm.write_off(20)
+  storm.close()
+  move_clock(48h)
+  storm
+}
+
+test "a write-off that's moved to another day is held by the first loss until that lets go"
+    with test_tabs {
+  play(() => {
+    first = two_days_after_closing()
+    if each(true, false) {
+      first.correct_write_off(4, 20, on: "2027-03-12")
+    } else {
+      first.kari.send(Server.entering.withdraw(4, "Wrong day"))
+      first.write_off(20, on: "2027-03-12")
+    }
+
+    second = first.record("2027-03-12")
+    expect shown(second.tab(second.kari), ".settlement td") == [
+      "Crab pots The loss of 10 Mar 2027 holds 20 of the 20 written off as lost in all.",
+      "20",
+      "0",
+      "0 kr",
+    ]
+    first.reopen()
+    expect second.figures() == ([(0, 0)], 0)
+    if each(true, false) { first.close() } else { first.drop() }
+    expect second.figures() == ([(20, 8_000)], 6_000)
+  })
+}
+
+test "a second loss settles its own write-offs" {
+  play(() => {
+    first = two_days_after_closing()
+    first.write_off(15, on: "2027-03-12")
+    expect first.record("2027-03-12").figures() == ([(15, 6_000)], 4_000)
+    expect first.figures() == ([(20, 8_000)], 6_000) and not first.loss().is_outdated
+  })
+}
+
+test "a loss that's dropped and then reopened holds nothing, and its own hold never limits it" {
+  play(() => {
+    first = two_days_after_closing()
+    first.reopen()
+    expect first.figures() == ([(20, 8_000)], 6_000)
+    first.drop()
+    expect first.loss().settlement is none
+    first.reopen()
+    first.correct_write_off(4, 20, on: "2027-03-12")
+    expect first.record("2027-03-12").figures() == ([(20, 8_000)], 6_000)
+  })
+}
+
+test "another skipper's loss holds none of Kari's gear" {
+  play(() => {
+    first = two_days_after_closing()
+    (ola, skipper_id) = invited("ola")
+    entering.fit_out(ola)
+    other = Storm { ..first, kari: ola, id: LossId { skipper_id, number: 1 } }
+    _ = other.record("2027-03-09")
+    other.write_off(20)
+    second = other.record("2027-03-10")
+    answer(second.astrid, second.id, 2, true)
+    expect second.figures() == ([(20, 8_000)], 6_000)
+  })
+}
+
+test "two closings that race with a write-off's new day never settle the same pots twice" {
+  play(() => {
+    first = that_evening()
+    move_clock(48h)
+    second = Storm { ..first.record("2027-03-12"), astrid: invited("bjorn", :assessor).0 }
+
+    // Each assessor's screen is from when the write-off was on the day of that loss.
+    first.write_off(20)
+    answer(second.astrid, second.id, 2, false)
+    closes_first = Server.settling.close(first.id, closing_seen_by(first.astrid, first.id))
+    first.correct_write_off(4, 20, on: "2027-03-12")
+    closes_second = Server.settling.close(second.id, closing_seen_by(second.astrid, second.id))
+    move = Move { gear: 2, count: 20, from: havorn, to: :lost, day: day("2027-03-10") }
+    first.correct_write_off(5, 20)
+    racers = [
+      (copy first.astrid, closes_first),
+      (
+        copy first.kari,
+        Server.entering.correct_move(6, Move { ..move, day: day("2027-03-12") }, "No"),
+      ),
+      (copy second.astrid, closes_second),
+    ]
+    simulate(only: [], () => {
+      is_saved = tasks.map_index(3, i => racers[i].0.post_call(racers[i].1).status() == 200)
+      expect is_saved[1] and not (is_saved[0] and is_saved[2])
+      expect first.figures().1 + second.figures().1 == 6_000
+    })
   })
 }

@@ -38,7 +38,7 @@ view LossScreen(skipper_id: Text, number: Int) at "/losses/{skipper_id}/{number}
   </Totals>
   if @loss.standing.status is not :dropped {
     for double in @loss.doubles { <DoubleWarning double={double}/> }
-    <SettlementSection loss={@loss}/>
+    <SettlementSection id={@id} loss={@loss}/>
   }
   <Declared report={@report} boat={@loss.boat}/>
   <LateEntries report={@report}>

@@ -1,11 +1,13 @@
 // What was lost, and what's due for it.
 import extra/data_table
 import ../../share/words
-import ../../src/losses { ShownLoss }
+import ../../src/losses { LossId, ShownLoss }
 import ../../src/settlement { LostLot, Settlement }
 import ./report_parts { working }
 
-pub view SettlementSection(loss: ShownLoss) {
+pub view SettlementSection(id: LossId, loss: ShownLoss) {
+  live is_fixed = loss.standing.status is :closed
+
   <section class="settlement">
     <h2>"Settlement"</h2>
     if loss.is_outdated {
@@ -19,9 +21,9 @@ pub view SettlementSection(loss: ShownLoss) {
           "Nothing is written off as lost from this boat that day. Lost gear must be written off first, by the skipper."
         </p>
       } else {
-        <LostLots lines={settlement.lines.values()}/>
+        <LostLots id={id} lines={settlement.lines.values()} is_fixed={@is_fixed}/>
       }
-      <AmountDue settlement={settlement} is_fixed={loss.standing.status is :closed}/>
+      <AmountDue settlement={settlement} is_fixed={@is_fixed}/>
     } else {
       <p class="empty">
         "This loss has no settlement, since it was closed before the app had them. It gets one if it's reopened and closed again."
@@ -30,7 +32,7 @@ pub view SettlementSection(loss: ShownLoss) {
   </section>
 }
 
-view LostLots(lines: List<LostLot>) {
+view LostLots(id: LossId, lines: List<LostLot>, is_fixed: Bool) {
   live columns = [
     data_table.column("name", "Gear", cell_class: "wrap"),
     data_table.column("written_off", "Written off"),
@@ -48,7 +50,7 @@ view LostLots(lines: List<LostLot>) {
       match field {
         "name" => {
           <span class="lost-name">{line.name}</span>
-          <Limits line={line}/>
+          <Limits skipper_id={id.skipper_id} line={line} is_fixed={is_fixed}/>
         }
         "written_off" => "{words.number(line.written_off)}"
         "settled.count" => "{words.number(line.settled.count)}"
@@ -60,9 +62,17 @@ view LostLots(lines: List<LostLot>) {
 }
 
 // Why fewer are settled than were written off.
-view Limits(line: LostLot) {
+view Limits(skipper_id: Text, line: LostLot, is_fixed: Bool) {
   if line.aboard < line.written_off {
     <small class="why">"The agreed total has {words.number(line.aboard)} aboard."</small>
+  }
+  if line.unheld < line.written_off {
+    for holder in line.holders {
+      <small class="why">
+        <a href="/losses/{skipper_id}/{holder.number}">"The loss of {words.day(holder.day)}"</a>
+        " {if is_fixed { "then held" } else { "holds" }} {words.number(holder.count)} of the {words.number(line.lost_in_all)} written off as lost in all."
+      </small>
+    }
   }
 }
 
