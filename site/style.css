@@ -131,7 +131,7 @@ h1 .mark { vertical-align: 0.3em; font-size: 0.9rem }
 .deed { color: var(--primary-text); font-weight: 550 }
 
 @media print {
-  form, header button, .button, .shell > header { display: none }
+  form, header button, .settlement button, .button, .shell > header { display: none }
   .totals { grid-template-columns: none; grid-auto-flow: column; grid-auto-columns: 1fr }
   .totals .amount { font-size: 1.5rem }
 }

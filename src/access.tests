@@ -11,6 +11,7 @@ import ./losses { LossId }
 import ./main { play }
 import ./people { id_of, invited }
 import ./entering { fit_out }
+import ./settlement { line_seen_by }
 import ./settling { closing_seen_by, question, seen_by }
 import ./samples { day, pots }
 
@@ -113,6 +114,8 @@ fn discuss_a_loss(skipper: TestClient, skipper_id: Text, assessor: TestClient, n
   skipper.send(Server.losses.remark(id, "{name} was late with the paperwork"))
   assessor.send(Server.settling.rule(id, question(skipper, id, 2), true, "{name} has a receipt"))
   assessor.send(Server.settling.give_count(id, question(skipper, id, 2), 20, "{name} was seen"))
+  skipper.send(Server.entering.move_gear(entering.load(2, 15, :aboard(1), :lost, "2027-02-14")))
+  assessor.send(Server.settling.set_ceiling(id, line_seen_by(skipper, id), 12, "{name} found some"))
   assessor.send(Server.settling.close(id, closing_seen_by(skipper, id)))
   assessor.send(Server.settling.reopen(id, seen_by(skipper, id), "{name} has more to say"))
   assessor.send(Server.settling.drop(id, seen_by(skipper, id), "{name} stayed in port"))

@@ -32,8 +32,11 @@ pub fn Ruling.is_current(self, with_late: Line?, owned: Tally) -> Bool {
     and counted.count <= owned.count
 }
 
+// The most of a lot that an assessor lets this loss settle. Its step's text has the reason.
+pub data Ceiling { gear: Int, name: Text, count: Int }
+
 // A case that should never have been recorded is dropped.
-pub type Act = remark | rule(Ruling) | close(total: Int) | drop | reopen
+pub type Act = remark | rule(Ruling) | close(total: Int) | drop | reopen | limit(Ceiling)
 
 // A closing has the `settlement` that it fixed, unless it's from before there were any.
 pub data Step {
@@ -69,7 +72,7 @@ pub spec fn status_after(steps: [Step]) -> Status {
     :close(_) => :closed
     :drop => :dropped
     :reopen => :open
-    :remark | :rule(_) => status_after(steps[..steps.size - 1])
+    :remark | :rule(_) | :limit(_) => status_after(steps[..steps.size - 1])
   }
 }
 
@@ -103,6 +106,22 @@ pub fn rulings(steps: [Step]) -> Map<Int, Ruling> {
   var latest = Map<Int, Ruling>()
   for step in steps {
     if step.act is :rule(ruling) { latest[ruling.gear] = ruling }
+  }
+
+  latest
+}
+
+// The latest ceiling on a lot. Its `position` among the steps tells it from an earlier one that
+// said the same.
+pub data Limit { count: Int, reason: Text, position: Int }
+
+// The latest ceiling on each lot, by its number.
+pub fn ceilings(steps: [Step]) -> Map<Int, Limit> {
+  var latest = Map<Int, Limit>()
+  for i, step in steps {
+    if step.act is :limit(ceiling) {
+      latest[ceiling.gear] = Limit { count: ceiling.count, reason: step.text, position: i + 1 }
+    }
   }
 
   latest

@@ -4,7 +4,7 @@ import fields
 import json { Json }
 import sha256
 import time
-import ./cases { Case, Ruling, Step }
+import ./cases { Case, Limit, Ruling, Step }
 import ./rebuild { Line, Loss, Tally }
 import ./register { Lot }
 import ./report
@@ -26,6 +26,7 @@ pub data LostLot {
   lost_in_all: Int,  // written off as lost, anywhere on any day
   holders: List<Holder>,
   unheld: Int,  // what they have left of those
+  ceiling: Limit?,
   settled: Tally,
 }
 
@@ -43,6 +44,7 @@ pub fn Settlement.of(
   others: [Hold],
 ) -> Settlement {
   (declared_lots, rulings) = (report.by_lot(declared), cases.rulings(steps))
+  ceilings = cases.ceilings(steps)
   var lines = Map<Int, LostLot>()
   for gear, lot in lots {
     written_off = count_written_off(lot, case.loss)
@@ -50,6 +52,8 @@ pub fn Settlement.of(
     agreed = agreed_on(declared_lots.get(gear), rulings.get(gear))
     lost_in_all = lot.moves.sum(move => if move.to is :lost { Int(move.count) } else { 0 })
     unheld = max(0, lost_in_all - others.sum(other => other.count(gear)))
+    ceiling = ceilings.get(gear)
+    count = min(min(written_off, agreed.count), min(unheld, ceiling?.count else unheld))
     lines[gear] = LostLot {
       gear,
       name: lot.gear.name,
@@ -58,7 +62,8 @@ pub fn Settlement.of(
       lost_in_all,
       holders: holders_of(gear, others),
       unheld,
-      settled: agreed.with_count(min(min(written_off, agreed.count), unheld)),
+      ceiling,
+      settled: agreed.with_count(count),
     }
   }
 

@@ -1,3 +1,4 @@
+import calls { Seen }
 import tasks
 import test_tabs { BrowserTab, css }
 import time
@@ -276,6 +277,92 @@ test "the mark is on the loss's screen and in the list, until it's closed again"
     }
 
     expect storm.figures() == ([(10, 4_000)], 2_000)
+  })
+}
+
+// ## Ceilings
+
+pub fn line_seen_by(reader: TestClient, id: LossId, lot: Int = 2) -> Seen<LostLot> {
+  Seen.of(reader.send(Server.losses.one(id)).settlement?.lines.get(lot) else panic("no such line"))
+}
+
+pub fn Storm.set_ceiling(self, count: Int) {
+  @astrid.send(
+    Server.settling.set_ceiling(@id, line_seen_by(@astrid, @id), count, "Some drifted in")
+  )
+}
+
+test "a ceiling is within what's written off, has a reason, and stands until the next"
+    with test_tabs {
+  play(() => {
+    storm = that_evening()
+    storm.write_off(20)
+    office = storm.tab(storm.astrid)
+    office.click("Set a ceiling: Crab pots")
+    for (count, reason, refusal) in [
+      ("21", "Seen", "Enter a ceiling from 0 to 20"),
+      ("-1", "Seen", "Enter a ceiling from 0 to 20"),
+      ("12", " ", "Say why"),
+    ] {
+      office.type("The most to settle", count)
+      office.type("Why", reason)
+      office.click("Set the ceiling")
+      expect office.has_text(css(".field-error"), refusal)
+    }
+
+    office.type("Why", "Eight drifted ashore")
+    office.click("Set the ceiling")
+    wheelhouse = storm.tab(storm.kari)
+    expect shown(wheelhouse, ".why") == ["The assessor's ceiling is 12: Eight drifted ashore"]
+    expect shown(wheelhouse, ".deed") == ["Set a ceiling of 12 on Crab pots"]
+    expect not wheelhouse.is_visible("Set a ceiling: Crab pots")
+    expect storm.figures() == ([(12, 4_800)], 2_800)
+
+    storm.write_off(5)
+    expect storm.figures() == ([(12, 4_800)], 2_800)
+    storm.set_ceiling(25)
+    expect storm.figures() == ([(25, 10_000)], 8_000)
+    stale = Server.settling.close(storm.id, closing_seen_by(storm.astrid, storm.id))
+    storm.correct_write_off(5, 4)
+    expect storm.astrid.send(stale) fails e and e.code == "changed_elsewhere"
+    storm.close()
+    expect storm.figures() == ([(24, 9_600)], 7_600)
+    expect storm.loss().standing.agreed_total == 24_000
+  })
+}
+
+test "a ceiling is a decision, for an open loss that isn't the assessor's own" {
+  play(() => {
+    storm = that_evening()
+    storm.write_off(20)
+    stale = Server.settling.drop(storm.id, seen_by(storm.astrid, storm.id), "Why")
+    storm.set_ceiling(0)
+    expect storm.figures() == ([(0, 0)], 0)
+    expect storm.astrid.send(stale) fails e and e.code == "changed_elsewhere"
+
+    call = Server.settling.set_ceiling(storm.id, line_seen_by(storm.kari, storm.id), 20, "All")
+    storm.admin.send(Server.people.set_role(storm.id.skipper_id, each(:skipper, :admin)))
+    expect storm.kari.send(call) fails e and e.kind is :forbidden
+    if each(true, false) { storm.close() } else { storm.drop() }
+    expect storm.astrid.send(call) fails e and e.message.contains("Reopen it first.")
+  })
+}
+
+test "a ceiling isn't set from a screen that has missed another, or a changed write-off" {
+  play(() => {
+    storm = that_evening()
+    storm.write_off(20)
+    storm.set_ceiling(12)
+    stale = Server.settling.set_ceiling(storm.id, line_seen_by(storm.astrid, storm.id), 20, "All")
+    if each(true, false) {
+      for count in [5, 12] { storm.set_ceiling(count) }
+    } else {
+      storm.write_off(5)
+    }
+
+    expect storm.astrid.send(stale) fails e and e.code == "changed_elsewhere"
+    storm.kari.send(Server.entering.withdraw(2, "Never mine"))
+    expect storm.astrid.send(stale) fails e and e.message.contains("None of that gear")
   })
 }
 

@@ -5,11 +5,11 @@ import server/private_rows
 import ../share/gear { Note, Reason }
 import ../share/words
 import ./access
-import ./cases { Act, Ruling }
+import ./cases { Act, Ceiling, Ruling, Status }
 import ./fleet
 import ./losses { Closing, LossId, Question, ShownLoss, Standing }
 import ./report
-import ./settlement { Settlement }
+import ./settlement { LostLot, Settlement }
 import ./state { State }
 
 export mutation rule(
@@ -86,6 +86,32 @@ export mutation give_count(
   }
 
   decide(edit db, tx, id, loss.standing, :rule(ruling), reason)
+}
+
+// For when fewer were lost than the skipper has written off.
+export mutation set_ceiling(
+  staff: Staff,
+  edit db: State,
+  edit tx: Tx,
+  id: LossId,
+  seen: Seen<LostLot>,
+  count: Int,
+  reason: Reason,
+) {
+  loss = loss_to_decide(staff, db, tx, id)
+  ceiling = Act.limit(Ceiling { gear: seen.value.gear, name: seen.value.name, count })
+  check_turn(loss.standing.status, ceiling)
+  line = loss.settlement?.lines.get(seen.value.gear)
+    else fail calls.invalid("None of that gear is written off as lost from this boat that day.")
+  seen.check_unchanged(line)
+  if count < 0 or count > line.written_off {
+    fail calls.invalid(
+      "Enter a ceiling from 0 to {words.number(line.written_off)}, which is the number written off.",
+      field: "count",
+    )
+  }
+
+  decide(edit db, tx, id, loss.standing, ceiling, reason)
 }
 
 export mutation close(staff: Staff, edit db: State, edit tx: Tx, id: LossId, seen: Seen<Closing>) {
@@ -179,14 +205,17 @@ fn decide(
 ) {
   proved require standing.status == db.status_of(id.skipper_id, id.number)
 
-  if not standing.status.allows(act) {
-    fail calls.invalid(match standing.status {
+  check_turn(standing.status, act)
+  losses.add_step(edit db, tx, id, act, note, settled: settled)
+}
+
+fn check_turn(status: Status, act: Act) {
+  if not status.allows(act) {
+    fail calls.invalid(match status {
       :open => "This loss is already open."
-      else => "This loss has been {standing.status.name}. Reopen it first."
+      else => "This loss has been {status.name}. Reopen it first."
     })
   }
-
-  losses.add_step(edit db, tx, id, act, note, settled: settled)
 }
 
 spec fn last_act(db: State, id: LossId) -> Act? {

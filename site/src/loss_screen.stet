@@ -104,6 +104,7 @@ fn deed(step: ShownStep) -> Text? {
     :rule(ruling) if ruling.is_accepted =>
       "Accepted the late entries on {ruling.name}: {sum_of(ruling.line)}"
     :rule(ruling) => "Kept {ruling.name} as declared"
+    :limit(ceiling) => "Set a ceiling of {words.number(ceiling.count)} on {ceiling.name}"
     :close(total) if step.due is some(due) =>
       "Closed the loss at {words.kroner(total)}, with {words.kroner(due)} due"
     :close(total) => "Closed the loss at {words.kroner(total)}"

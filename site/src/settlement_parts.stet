@@ -1,8 +1,12 @@
 // What was lost, and what's due for it.
+import calls { Seen }
 import extra/data_table
 import ../../share/words
 import ../../src/losses { LossId, ShownLoss }
 import ../../src/settlement { LostLot, Settlement }
+import ../../src/settling
+import ./layout { Field, NumberField }
+import ./parts { FormButtons, FormDialog }
 import ./report_parts { working }
 
 pub view SettlementSection(id: LossId, loss: ShownLoss) {
@@ -21,7 +25,12 @@ pub view SettlementSection(id: LossId, loss: ShownLoss) {
           "Nothing is written off as lost from this boat that day. Lost gear must be written off first, by the skipper."
         </p>
       } else {
-        <LostLots id={id} lines={settlement.lines.values()} is_fixed={@is_fixed}/>
+        <LostLots
+          id={id}
+          lines={settlement.lines.values()}
+          is_fixed={@is_fixed}
+          may_limit={loss.may_decide and not @is_fixed}
+        />
       }
       <AmountDue settlement={settlement} is_fixed={@is_fixed}/>
     } else {
@@ -32,13 +41,14 @@ pub view SettlementSection(id: LossId, loss: ShownLoss) {
   </section>
 }
 
-view LostLots(id: LossId, lines: List<LostLot>, is_fixed: Bool) {
+view LostLots(id: LossId, lines: List<LostLot>, is_fixed: Bool, may_limit: Bool) {
   live columns = [
     data_table.column("name", "Gear", cell_class: "wrap"),
     data_table.column("written_off", "Written off"),
     data_table.column("settled.count", "Settled"),
     data_table.column("settled.value", "Value"),
-  ]
+    data_table.actions_column("Ceiling", width: 130),
+  ].filter(column => may_limit or not column.is_actions)
 
   // The page is as long as it can be, so that a printed loss has every line.
   var query = data_table.Query { page_size: data_table.max_server_page_size }
@@ -54,7 +64,8 @@ view LostLots(id: LossId, lines: List<LostLot>, is_fixed: Bool) {
         }
         "written_off" => "{words.number(line.written_off)}"
         "settled.count" => "{words.number(line.settled.count)}"
-        else => "{if line.settled.count > 0 { working(line.settled) } else { words.kroner(0) }}"
+        "settled.value" => "{if line.settled.count > 0 { working(line.settled) } else { words.kroner(0) }}"
+        else => <CeilingButton id={id} line={line}/>
       }
     }
   </data_table.Table>
@@ -74,6 +85,45 @@ view Limits(skipper_id: Text, line: LostLot, is_fixed: Bool) {
       </small>
     }
   }
+  if line.ceiling is some(ceiling) {
+    <small class="why">
+      "The assessor's ceiling is {words.number(ceiling.count)}: " <q>{ceiling.reason}</q>
+    </small>
+  }
+}
+
+view CeilingButton(id: LossId, line: LostLot) {
+  live decision = calls.deciding_on(line)
+  var is_asking = false
+
+  <button class="small" aria-label="Set a ceiling: {line.name}" on.click={@is_asking = true}>
+    "Set a ceiling"
+  </button>
+  if @is_asking {
+    <CeilingForm id={id} seen={@decision.seen} line={line} on.close={@is_asking = false}/>
+  }
+}
+
+view CeilingForm(id: LossId, seen: Seen<LostLot>, line: LostLot, on.close) {
+  <FormDialog title="Set a ceiling for {line.name}" on.close={on.close()}>
+    <form
+      on.submit={
+        await Server.settling.set_ceiling(id, seen, form)
+        on.close()
+      }
+    >
+      <p>"No more than this is settled, even if the skipper writes off more."</p>
+      <NumberField
+        label="The most to settle"
+        name="count"
+        hint="From 0 to {words.number(line.written_off)}."
+        required
+        autofocus
+      />
+      <Field label="Why" name="reason" hint="The skipper will see this." required/>
+      <FormButtons on.cancel={on.close()}>"Set the ceiling"</FormButtons>
+    </form>
+  </FormDialog>
 }
 
 view AmountDue(settlement: Settlement, is_fixed: Bool) {
