@@ -14,8 +14,13 @@ pub type Remark = Text
   where not it.is_blank() and it.char_count() <= 1_000,
     "Write something, in up to 1,000 characters."
 
+pub type Reference = Text
+  where not it.is_blank() and it.char_count() <= 1_000,
+    "Give a reference, in up to 1,000 characters."
+
 pub type Count = Int where 1 <= it <= 100_000, "Enter a number from 1 to 100 000."
 pub type Price = Int where 1 <= it <= 100_000_000, "Enter whole kroner, from 1 to 100 million."
+pub type Amount = Int where it >= 1, "Enter whole kroner, from 1."
 
 // The limit catches a year that's typed as 26, which would make gear two thousand years old.
 pub type Day = time.Date where it.year >= 1900, "Enter the year in full."

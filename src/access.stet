@@ -121,6 +121,10 @@ pub fn check_assessor(tx: Tx, skipper_id: Str) {
   }
 }
 
+pub fn may_pay(user_id: Str, rank: Int, skipper_id: Str) -> Bool {
+  rank >= Role.admin.rank() and user_id != skipper_id
+}
+
 pub fn may_set_rates(rank: Int) -> Bool { rank >= Role.admin.rank() }
 
 pub fn may_set_deductible(rank: Int) -> Bool { rank >= Role.admin.rank() }

@@ -14,6 +14,7 @@ import ./entering { fit_out }
 import ./settlement { line_seen_by }
 import ./settling { closing_seen_by, question, seen_by }
 import ./samples { day, pots }
+import ./paying
 
 // This fails if a user can see or change what's another's, or use what's only for staff. It finds
 // each export by itself, including any that is added later.
@@ -68,7 +69,7 @@ test "no request breaks a rule or panics" (seed: request_search.Seed) with scena
 
 // List what a lower role may use after `except`, so that a route that's added later is refused too.
 const only_for_admins = """
-  /_calls/reduction/set /_calls/deductible/set /_calls/people/*
+  /_calls/reduction/set /_calls/deductible/set /_calls/paying/* /_calls/people/*
   except /_calls/people/list /_calls/people/invite /_calls/people/withdraw /_calls/people/set_disabled
   """
 
@@ -81,13 +82,13 @@ fn set_up_users(name: Str) -> Customer {
     (invited("clerk-{name}", :assessor), invited("left-{name}", :assessor))
   set_deductible(admin, 2_000)
   keep_a_register(user, name)
-  discuss_a_loss(user, id_of(admin, name), clerk, name)
+  discuss_a_loss(user, id_of(admin, name), clerk, admin, name)
   Customer {
     people: [user],
     staff: [copy admin, copy clerk],  // They may see every user's data.
     staff_only: [
       "/_calls/people/*", "/_calls/reduction/set", "/_calls/fleet/boats", "/_calls/losses/record",
-      "/_calls/settling/*", "/_calls/deductible/set",
+      "/_calls/settling/*", "/_calls/deductible/set", "/_calls/paying/*",
     ],
     refused: [(signed_out, "/_calls/account/my_name"), (clerk, only_for_admins)],
     leavers: [(leaver, admin.new_call(Server.people.set_disabled(leaver_id, true)))],
@@ -108,7 +109,13 @@ fn recording(skipper_id: Text, description: Remark) -> ExportCall<Int> {
   Server.losses.record(skipper_id, 1, day("2027-02-14"), none, description)
 }
 
-fn discuss_a_loss(skipper: TestClient, skipper_id: Text, assessor: TestClient, name: Str) {
+fn discuss_a_loss(
+  skipper: TestClient,
+  skipper_id: Text,
+  assessor: TestClient,
+  admin: TestClient,
+  name: Str,
+) {
   _ = skipper.send(Server.fleet.boat_day(skipper_id, 1, day("2027-02-14"), none))
   id = LossId { skipper_id, number: assessor.send(recording(skipper_id, "{name}'s storm")) }
   skipper.send(Server.losses.remark(id, "{name} was late with the paperwork"))
@@ -117,6 +124,10 @@ fn discuss_a_loss(skipper: TestClient, skipper_id: Text, assessor: TestClient, n
   skipper.send(Server.entering.move_gear(entering.load(2, 15, :aboard(1), :lost, "2027-02-14")))
   assessor.send(Server.settling.set_ceiling(id, line_seen_by(skipper, id), 12, "{name} found some"))
   assessor.send(Server.settling.close(id, closing_seen_by(skipper, id)))
+  admin.send(Server.paying.pay(id, seen_by(skipper, id), 500, day("2027-02-14"), "{name}'s KID"))
+  admin.send(
+    Server.paying.repay(id, seen_by(skipper, id), 500, day("2027-02-14"), "{name} sent it back")
+  )
   assessor.send(Server.settling.reopen(id, seen_by(skipper, id), "{name} has more to say"))
   assessor.send(Server.settling.drop(id, seen_by(skipper, id), "{name} stayed in port"))
   assessor.send(Server.settling.reopen(id, seen_by(skipper, id), "{name} did sail"))

@@ -1,6 +1,6 @@
 // A recorded loss, and the steps that are taken to settle it. Like a register, a case is only ever
 // added to.
-import ../share/gear { Note }
+import ../share/gear { Amount, Day, Note }
 import ./deductible { Deductible }
 import ./rebuild { Line, Loss, Tally }
 import ./settlement { Settlement }
@@ -35,8 +35,19 @@ pub fn Ruling.is_current(self, with_late: Line?, owned: Tally) -> Bool {
 // The most of a lot that an assessor lets this loss settle. Its step's text has the reason.
 pub data Ceiling { gear: Int, name: Text, count: Int }
 
+// Money that was paid or paid back. Its step's text has the reference or the reason.
+pub data Payment { amount: Amount, day: Day }
+
 // A case that should never have been recorded is dropped.
-pub type Act = remark | rule(Ruling) | close(total: Int) | drop | reopen | limit(Ceiling)
+pub type Act =
+  | remark
+  | rule(Ruling)
+  | close(total: Int)
+  | drop
+  | reopen
+  | limit(Ceiling)
+  | pay(Payment)
+  | repay(Payment)
 
 // A closing has the `settlement` that it fixed, unless it's from before there were any.
 pub data Step {
@@ -54,16 +65,22 @@ pub table Status | label: Str {
 }
 
 pub table Status.allows(self, act: Act) -> Bool {
-  _     | :remark => true
-  :open | :reopen => false
-  :open | _       => true
-  _     | :reopen => true
-  _     | _       => false
+  _       | :remark              => true
+  :closed | :pay(_) or :repay(_) => true
+  :open   | :pay(_) or :reopen   => false
+  :open   | _                    => true
+  _       | :reopen              => true
+  _       | _                    => false
 }
 
-// Only remarks are added to a loss that's closed or dropped, until it's reopened.
+// Nothing is decided about a loss that's closed or dropped, until it's reopened.
 pub proof fn only_an_open_loss_is_decided(standing: Status, act: Act) {
-  claim standing.allows(act) == (act is :remark or (act is :reopen) != (standing is :open))
+  claim if act is not :pay(_) | :repay(_) {
+    standing.allows(act) == (act is :remark or (act is :reopen) != (standing is :open))
+  }
+
+  claim if act is :pay(_) { standing.allows(act) == (standing is :closed) }
+  claim if act is :repay(_) { standing.allows(act) == (standing is not :dropped) }
 }
 
 pub spec fn status_after(steps: [Step]) -> Status {
@@ -72,7 +89,7 @@ pub spec fn status_after(steps: [Step]) -> Status {
     :close(_) => :closed
     :drop => :dropped
     :reopen => :open
-    :remark | :rule(_) | :limit(_) => status_after(steps[..steps.size - 1])
+    :remark | :rule(_) | :limit(_) | :pay(_) | :repay(_) => status_after(steps[..steps.size - 1])
   }
 }
 
@@ -90,6 +107,19 @@ pub fn status(steps: [Step]) -> Status {
 pub fn fixed_settlement(steps: [Step]) -> Settlement? {
   last = try steps.last_where(step => step.act is :close(_) | :drop)
   if last.act is :close(_) { last.settlement } else { none }
+}
+
+// Only a closed loss has an amount due.
+pub fn due(steps: [Step]) -> Int? {
+  if status(steps) is :closed { fixed_settlement(steps)?.due } else { none }
+}
+
+pub fn paid(steps: [Step]) -> Int {
+  steps.sum(step => match step.act {
+    :pay(payment) => Int(payment.amount)
+    :repay(payment) => -Int(payment.amount)
+    else => 0
+  })
 }
 
 pub spec fn latest_ruling(steps: [Step], lot: Int) -> Ruling? {

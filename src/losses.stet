@@ -35,12 +35,16 @@ pub data Question {
   decisions: Int,  // on this lot, as in Standing
 }
 
-// `decisions` counts all but remarks. It tells an old screen from a new one when the rest has been
-// changed and changed back, as by closing and reopening.
+// `decisions` counts all but remarks, so payments too. It tells an old screen from a new one when
+// the rest has been changed and changed back, as by closing and reopening.
 pub data Standing { status: Status, agreed_total: Int, undecided: Int, decisions: Int }
 
 // All that an assessor has to have been shown, to close a loss.
 pub data Closing { standing: Standing, due: Int, fingerprint: Text }
+
+// Only a loss that's closed with a settlement has anything `due` or `left`. What's left is below 0
+// if the skipper has to pay some back.
+pub data Balance { due: Int?, paid: Int, left: Int? }
 
 pub data ListedLoss {
   id: LossId,
@@ -70,9 +74,11 @@ pub data ShownLoss {
   settlement: Settlement?,  // This is none if it's dropped, or was closed before there were any.
   closing: Closing,
   is_outdated: Bool,  // Whether it's closed, and its write-offs have changed since.
+  balance: Balance,
   doubles: List<Double>,
   steps: List<ShownStep>,
   may_decide: Bool,
+  may_pay: Bool,
 }
 
 export query list(user: User, db: State) -> List<ListedLoss> {
@@ -199,9 +205,11 @@ pub fn read_loss(user: User, db: State, id: LossId) -> ShownLoss {
     is_outdated: standing.status is :closed
       and settled is some(fixed)
       and fixed.is_outdated(lots, case.loss),
+    balance: balance_after(steps),
     doubles: doubles.find(entries, case.loss, report.differences, cases.rulings(steps)),
     steps: steps.map(step => shown_step(db, step)),
     may_decide: access.may_assess(user.id, user.role, id.skipper_id),
+    may_pay: access.may_pay(user.id, user.role, id.skipper_id),
   }
 }
 
@@ -219,6 +227,11 @@ pub spec fn can_read(db: State, user: User, id: LossId) -> Bool {
     and entries.any(
       row => state.inside(row.1).subject == case.loss.boat and state.inside(row.1).fact is :boat(_)
     )
+}
+
+fn balance_after(steps: [Step]) -> Balance {
+  (due, paid) = (cases.due(steps), cases.paid(steps))
+  Balance { due, paid, left: due.map(it => it - paid) }
 }
 
 fn other_holds(user: User, db: State, id: LossId) -> List<Hold> {

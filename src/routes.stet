@@ -9,6 +9,7 @@ import ./fleet
 import ./inventory
 import ./logbook
 import ./losses
+import ./paying
 import ./people
 import ./reduction
 import ./reset
@@ -31,6 +32,7 @@ pub fn add(edit router: backend.Router) {
   inventory.add_routes(edit router)
   logbook.add_routes(edit router)
   losses.add_routes(edit router)
+  paying.add_routes(edit router)
   people.add_routes(edit router)
   reduction.add_routes(edit router)
   reset.add_routes(edit router)

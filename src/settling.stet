@@ -146,7 +146,15 @@ export mutation drop(
     seen.value == losses.read_loss(User.of_staff(staff), old db, id).standing
   }
 
-  decide(edit db, tx, id, standing_as_seen(staff, db, tx, id, seen), :drop, reason)
+  loss = loss_to_decide(staff, db, tx, id)
+  seen.check_unchanged(loss.standing)
+  if loss.balance.paid != 0 {
+    fail calls.invalid(
+      "{words.kroner(loss.balance.paid)} has been paid on this loss. An admin has to record that it's paid back first."
+    )
+  }
+
+  decide(edit db, tx, id, loss.standing, :drop, reason)
 }
 
 export mutation reopen(
@@ -166,7 +174,8 @@ export mutation reopen(
       and fleet.is_day_free(old db, id.skipper_id, case.loss.boat, case.loss.day)
   }
 
-  standing = standing_as_seen(staff, db, tx, id, seen)
+  standing = loss_to_decide(staff, db, tx, id).standing
+  seen.check_unchanged(standing)
   user = User.of_staff(staff)
   loss = access.case(db, user, id.skipper_id, id.number).loss
   if fleet.recorded_as(db, user, id.skipper_id, loss) is some(number) and number != id.number {
@@ -186,12 +195,6 @@ fn question_as_seen(loss: ShownLoss, seen: Seen<Question>) -> Question {
     else fail calls.invalid("The late entries no longer change anything about that gear.")
   seen.check_unchanged(question)
   copy question
-}
-
-fn standing_as_seen(staff: Staff, db: State, tx: Tx, id: LossId, seen: Seen<Standing>) -> Standing {
-  standing = loss_to_decide(staff, db, tx, id).standing
-  seen.check_unchanged(standing)
-  standing
 }
 
 fn decide(

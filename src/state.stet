@@ -7,7 +7,7 @@ import server/private_rows { Private }
 import server/saved_state
 import server/store
 import ../share/valuing { RateChange }
-import ./cases { Case, Status, Step }
+import ./cases { Act, Case, Status, Step }
 import ./checks
 import ./deductible { DeductibleChange }
 import ./norway
@@ -197,11 +197,37 @@ pub State is saved_state.Stored {
         and row is some(stored)
         and stored.read(private_rows.read_as(skipper_id)) is some(step)
         and (step.act is :remark
-          or (step.act is :reopen) != (before.status(skipper_id, number) is :open))
+          or is_its_turn(step.act, cases.status(before.history(skipper_id, number))))
     })
 
     kept_turns = tx.keeps_rule("a step comes last, and only an open loss is decided", is_in_turn)
     proved require kept_turns
+
+    fairly_paid = steps.all_changes(before.steps, ((skipper_id, number, _), _, row) => {
+      stored = row else return false
+      :pay(payment) | :repay(payment) = inside(stored).act else return true
+      tx.role >= Role.admin.rank()
+        and before.losses.get((skipper_id, number)) is some(case)
+        and inside(case).loss.day <= payment.day <= norway.day_of(tx.now)
+        and not inside(stored).text.is_blank()
+    })
+
+    kept_paying =
+      tx.keeps_rule("a payment is an admin's, with a text and a day since the loss", fairly_paid)
+    proved require kept_paying
+
+    is_covered = steps.all_changes(before.steps, ((skipper_id, number, _), _, row) => {
+      stored = row else return false
+      act = inside(stored).act
+      act is not :pay(_) | :repay(_) | :drop
+        or fits_the_balance(act, before.history(skipper_id, number))
+    })
+
+    kept_balances = tx.keeps_rule(
+      "no more is paid than is due, or repaid than is paid, and a paid loss isn't dropped",
+      is_covered,
+    )
+    proved require kept_balances
 
     rates_go_forward = rate_changes.all_changes(before.rate_changes, (_, old_change, change) => {
       old_change is none and change?.made_at == tx.now and tx.role >= Role.admin.rank()
@@ -267,13 +293,31 @@ pub fn inside<T: Copy + Owned>(stored: Private<T>) -> T {
   copy (stored.read(private_rows.read_as(stored.owner)) else panic("that's its owner's reader"))
 }
 
-fn State.status(self, skipper_id: Str, number: Int) -> Status {
-  claim result == @status_of(skipper_id, number)
+fn State.history(self, skipper_id: Str, number: Int) -> List<Step> {
+  claim identical(result, @steps_of(skipper_id, number))
 
   rows = @steps.all().under((skipper_id, number)).to_list()
   spec saved = @step_rows(skipper_id, number)
   prove every row in rows { @steps.entries().has(row) and saved.has(row) }
   prove every row in saved { @steps.row(row.0) == row.1 and rows.has(row) }
   proof same_members_sorted(rows, saved, (x, y) => x.0.2 < y.0.2)
-  cases.status(rows.map(((_, stored)) => inside(stored)))
+  rows.map(((_, stored)) => inside(stored))
+}
+
+fn is_its_turn(act: Act, status: Status) -> Bool {
+  match act {
+    :pay(_) => status is :closed
+    :repay(_) => status is not :dropped
+    :reopen => status is not :open
+    else => status is :open
+  }
+}
+
+fn fits_the_balance(act: Act, earlier: [Step]) -> Bool {
+  match act {
+    :pay(payment) => cases.due(earlier) is some(due) and payment.amount <= due - cases.paid(earlier)
+    :repay(payment) => payment.amount <= cases.paid(earlier)
+    :drop => cases.paid(earlier) == 0
+    else => true
+  }
 }

@@ -1,12 +1,13 @@
 // These tests break each rule in `State.rules` on purpose. The mutations never do, so nothing else
 // would notice if a rule were weakened or removed.
 import time
-import ../share/gear { Boat }
+import ../share/gear { Amount, Boat, Note }
 import ../share/valuing { Rates }
-import ./cases { Act }
+import ./cases { Payment }
 import ./deductible { Deductible }
 import ./rebuild { Loss }
 import ./samples
+import ./settlement { Settlement }
 
 const now = samples.moment("2027-03-01T09:00:00Z")
 const own_rates = Rates { ..valuing.starting_rates, pots: 1 }
@@ -283,10 +284,88 @@ test "only an open loss is decided, and only one that isn't open is reopened" {
     (rule, is_open),
     (Act.close(1), is_open),
     (Act.drop, is_open),
+    (Act.limit(cases.Ceiling { gear: 2, name: "Pots", count: 1 }), is_open),
     (Act.reopen, not is_open),
     (Act.remark, true),
   ] {
     broken = broken_from(before, "astrid", :assessor, db => put_step(edit db, 4, "astrid", act))
     if is_allowed { expect broken is none } else { expect broken == turn_rule }
   }
+}
+
+// ## Payments
+
+fn money(amount: Amount, on: Str = "2027-03-01") -> Payment {
+  Payment { amount, day: samples.day(on) }
+}
+
+// Adds the next step to Kari's loss. A closing fixes `due`, if there is one.
+fn push_step(
+  edit current: State,
+  act: Act,
+  author_id: Str = "admin",
+  text: Note = "KID 4711",
+  due: Int? = none,
+) {
+  settlement = due.map(it => Settlement { lines: Map(), total: it, deductible: 0, due: it })
+  step = Step { author_id, made_at: now, act, text, settlement }
+  current.steps.put(("kari", 1, current.steps.size() + 1), Private("kari", step))
+}
+
+// It's closed with 6 000 kr due, of which 2 000 kr is paid. These acts then follow.
+fn partly_paid(acts: [Act] = []) -> State {
+  var before = with_a_loss()
+  push_step(edit before, :close(24_000), due: 6_000)
+  for act in [Act.pay(money(2_500)), Act.repay(money(500))] { push_step(edit before, act) }
+  for act in acts { push_step(edit before, act) }
+  before
+}
+
+fn broken_by_admin(before: State, act: Act) -> Text? {
+  broken_from(before, "admin", :admin, db => push_step(edit db, act))
+}
+
+test "a payment is an admin's, with a text and a day since the loss" {
+  (rule, before) = ("a payment is an admin's, with a text and a day since the loss", partly_paid())
+  act = each(Act.pay(money(1)), Act.repay(money(1)))
+  expect broken_by_admin(before, act) is none
+  expect broken_from(before, "admin", :assessor, db => push_step(edit db, act)) == rule
+  expect broken_from(before, "admin", :admin, db => push_step(edit db, act, text: " ")) == rule
+  expect broken_from(before, "kari", :admin, db => push_step(edit db, act, author_id: "kari"))
+    == "a loss is decided by an assessor whose boat it isn't"
+  for on in ["2027-02-28", "2027-03-02"] {
+    expect broken_by_admin(before, :pay(money(1, on))) == rule
+    expect broken_by_admin(before, :repay(money(1, on))) == rule
+  }
+}
+
+test "no more is paid than is due, or repaid than is paid, and a paid loss isn't dropped" {
+  rule = "no more is paid than is due, or repaid than is paid, and a paid loss isn't dropped"
+  expect broken_by_admin(partly_paid(), :pay(money(4_000))) is none
+  expect broken_by_admin(partly_paid(), :pay(money(4_001))) == rule
+  expect broken_by_admin(partly_paid(), :repay(money(2_000))) is none
+  expect broken_by_admin(partly_paid(), :repay(money(2_001))) == rule
+  expect broken_by_admin(partly_paid([:reopen]), :drop) == rule
+  expect broken_by_admin(partly_paid([:reopen, :repay(money(2_000))]), :drop) is none
+
+  // The last closing has no settlement.
+  expect broken_by_admin(partly_paid([:reopen, :close(24_000)]), :pay(money(1))) == rule
+}
+
+test "only a closed loss takes a payment, and a dropped one takes no repayment" {
+  (reopened, dropped) = (partly_paid([:reopen]), partly_paid([:reopen, :drop]))
+  expect broken_by_admin(each(reopened, dropped), :pay(money(1))) == turn_rule
+  expect broken_by_admin(reopened, :repay(money(1))) is none
+  expect broken_by_admin(dropped, :repay(money(1))) == turn_rule
+}
+
+test "no payment is ever changed or removed" {
+  rule = "nothing about a loss is ever changed or removed"
+  expect broken_from(partly_paid(), "admin", :admin, db => db.steps.remove(("kari", 1, 4))) == rule
+  expect broken_from(
+    partly_paid(),
+    "admin",
+    :admin,
+    db => put_step(edit db, 3, "admin", :pay(money(1))),
+  ) == rule
 }

@@ -27,8 +27,12 @@ pub spec fn State.step_rows(
   @steps.entries().filter(row => row.0.0 == skipper_id and row.0.1 == number)
 }
 
+pub spec fn State.steps_of(self, skipper_id: Text, number: Int) -> [Step] {
+  @step_rows(skipper_id, number).map(row => inside(row.1))
+}
+
 pub spec fn State.status_of(self, skipper_id: Text, number: Int) -> Status {
-  cases.status_after(@step_rows(skipper_id, number).map(row => inside(row.1)))
+  cases.status_after(@steps_of(skipper_id, number))
 }
 
 // `State.invariants` proves this of every change, and of the rows that a server starts with.

@@ -108,6 +108,10 @@ fn deed(step: ShownStep) -> Text? {
     :close(total) if step.due is some(due) =>
       "Closed the loss at {words.kroner(total)}, with {words.kroner(due)} due"
     :close(total) => "Closed the loss at {words.kroner(total)}"
+    :pay(payment) =>
+      "Recorded a payment of {words.kroner(payment.amount)}, on {words.day(payment.day)}"
+    :repay(payment) =>
+      "Recorded a repayment of {words.kroner(payment.amount)}, on {words.day(payment.day)}"
     :drop => "Dropped the loss"
     :reopen => "Reopened the loss"
   }

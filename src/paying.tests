@@ -1,0 +1,163 @@
+import calls { ExportCall }
+import tasks
+import server/scenarios { TestClient, kill, move_clock, start }
+import ./losses { Balance }
+import ./main { play }
+import ./people { invited }
+import ./samples { day }
+import ./settlement { Storm, that_evening }
+import ./settling { seen_by }
+
+with scenarios
+
+// Kari wrote off 20 pots in entry 4, and the loss is closed with 6 000 kr due.
+fn closed() -> Storm {
+  storm = that_evening()
+  storm.write_off(20)
+  storm.close()
+  storm
+}
+
+// The call that a page would make, if it showed the loss as it is now.
+pub fn payment(storm: Storm, amount: Amount, on: Str = "2027-03-10") -> ExportCall<()> {
+  Server.paying.pay(storm.id, seen_by(storm.kari, storm.id), amount, day(on), "KID 4711")
+}
+
+pub fn repayment(storm: Storm, amount: Amount, on: Str = "2027-03-10") -> ExportCall<()> {
+  Server.paying.repay(storm.id, seen_by(storm.kari, storm.id), amount, day(on), "Found the pots")
+}
+
+test "only a closed loss takes a payment, and only up to what's left" {
+  play(() => {
+    storm = that_evening()
+    storm.write_off(20)
+    admin = storm.admin
+    expect admin.send(payment(storm, 1)) fails e and e.message.contains("Only a closed loss")
+    storm.close()
+    admin.send(payment(storm, 2_500))
+    kill()
+    start([])
+    expect storm.loss().balance == Balance { due: 6_000, paid: 2_500, left: 3_500 }
+    for amount in [Amount(3_501), Amount(Int.max_value())] {
+      expect admin.send(payment(storm, amount)) fails e and e.message.contains("3\u{a0}500")
+    }
+
+    admin.send(payment(storm, 3_500))
+    expect admin.send(payment(storm, 1)) fails e and e.message.contains("Nothing is left")
+    expect storm.loss().balance == Balance { due: 6_000, paid: 6_000, left: 0 }
+  })
+}
+
+test "a payment or a repayment has an amount, a day from the loss to today, and a text" {
+  play(() => {
+    storm = closed()
+    storm.admin.send(payment(storm, 3_000))
+    move_clock(4h + 30m)  // It's 11 March in Norway, but not yet in UTC.
+    (path, call, text) = each(
+      ("/_calls/paying/pay", payment(storm, 1_234, on: "2027-03-11"), "KID 4711"),
+      ("/_calls/paying/repay", repayment(storm, 1_234, on: "2027-03-11"), "Found the pots"),
+    )
+    for (fair, unfair) in [
+      ("1234", "0"),
+      ("1234", "-1"),
+      ("1234", "1.5"),
+      (text, " "),
+      ("2027-03-11", "2027-03-09"),
+      ("2027-03-11", "2027-03-12"),
+    ] {
+      expect storm.admin.post(path, call.body.replace(fair, unfair)).status() == 400
+    }
+
+    expect storm.admin.post(path, call.body).status() == 200
+  })
+}
+
+test "only an admin records a payment or a repayment, and never on their own loss" {
+  play(() => {
+    storm = closed()
+    storm.admin.send(payment(storm, 3_000))
+    storm.admin.send(Server.people.set_role(storm.id.skipper_id, each(:skipper, :admin)))
+    for caller in [copy storm.astrid, copy storm.kari] {
+      expect not caller.send(Server.losses.one(storm.id)).may_pay
+      for call in [payment(storm, 1), repayment(storm, 1)] {
+        expect caller.send(call) fails e and e.kind is :forbidden
+      }
+    }
+  })
+}
+
+test "of two admins who pay at once, the second is stopped" {
+  play(() => {
+    storm = closed()
+    (admins, paying) = ([copy storm.admin, invited("berit", :admin).0], payment(storm, 2_500))
+    simulate(only: [], () => {
+      replies = tasks.map_index(2, i => admins[i].post_call(paying))
+      expect replies.count(reply => reply.contains("changed_elsewhere")) == 1
+      expect storm.loss().balance.left == 3_500
+    })
+  })
+}
+
+test "a payment that races with a reopening is saved only if the loss stays closed" {
+  play(() => {
+    storm = closed()
+    racers = [
+      (copy storm.admin, payment(storm, 6_000)),
+      (copy storm.astrid, Server.settling.reopen(storm.id, seen_by(storm.astrid, storm.id), "Why")),
+    ]
+    simulate(only: [], () => {
+      is_saved = tasks.map_index(2, i => racers[i].0.post_call(racers[i].1).status() == 200)
+      expect is_saved[0] != is_saved[1]
+      expect storm.loss().balance
+        == (if is_saved[0] {
+          Balance { due: 6_000, paid: 6_000, left: 0 }
+        } else {
+          Balance { due: none, paid: 0, left: none }
+        })
+    })
+  })
+}
+
+test "an admin is stopped by what they've missed, even if the same is left to pay" {
+  play(() => {
+    storm = closed()
+    storm.admin.send(payment(storm, 1_000))
+    stale = [payment(storm, 500), repayment(storm, 500)]
+    if each(true, false) {
+      storm.admin.send(payment(storm, 700))
+      storm.admin.send(repayment(storm, 700))
+    } else {
+      storm.reopen()
+      storm.close()
+    }
+
+    for call in stale {
+      expect storm.admin.send(call) fails e and e.code == "changed_elsewhere"
+    }
+  })
+}
+
+test "a loss that's closed again below what's paid is owed back, and can't be dropped until it is" {
+  play(() => {
+    storm = closed()
+    admin = storm.admin
+    admin.send(payment(storm, 6_000))
+    storm.correct_write_off(4, 10)
+    expect storm.loss().balance.due == 6_000 and storm.loss().is_outdated
+    storm.reopen()
+    storm.close()
+    expect storm.loss().balance == Balance { due: 2_000, paid: 6_000, left: -4_000 }
+    expect admin.send(payment(storm, 1)) fails e and e.message.contains("Nothing is left")
+
+    storm.reopen()
+    expect storm.drop() fails e and e.message.contains("has been paid")
+    expect admin.send(repayment(storm, 6_001)) fails e and e.message.contains("Only 6\u{a0}000")
+    admin.send(repayment(storm, 6_000))
+    storm.drop()
+    for call in [payment(storm, 1), repayment(storm, 1)] {
+      expect admin.send(call) fails e and e.kind is :invalid
+    }
+
+    expect storm.loss().balance == Balance { due: none, paid: 0, left: none }
+  })
+}
