@@ -54,6 +54,7 @@ pub data ListedLoss {
   description: Text,
   declared_total: Int,
   standing: Standing,
+  balance: Balance,
   is_outdated: Bool,
 }
 
@@ -112,6 +113,7 @@ fn listing(id: LossId, loss: ShownLoss) -> ListedLoss {
     description: loss.description,
     declared_total: loss.report.declared_total,
     standing: loss.standing,
+    balance: loss.balance,
     is_outdated: loss.is_outdated,
   }
 }

@@ -117,7 +117,8 @@ test "an assessor records a loss, and talks it over with the skipper" with test_
     office.click("Send")
 
     expect becomes_true(15s, () => wheelhouse.is_visible("Havørn"))
-    expect shown(wheelhouse, "tbody td")[1..] == ["3 Mar 2027", "kari", "Open", "16 000 kr", "–"]
+    expect shown(wheelhouse, "tbody td")[1..]
+      == ["3 Mar 2027", "kari", "Open", "16 000 kr", "–", "–", "0 kr", "–"]
     wheelhouse.click("Havørn")
     wheelhouse.type("Add a remark", "Twenty more pots.")
     wheelhouse.click("Send")

@@ -1,6 +1,8 @@
 import calls { ExportCall }
 import tasks
-import server/scenarios { TestClient, kill, move_clock, start }
+import test_tabs { BrowserTab, css }
+import server/scenarios { TestClient, becomes_true, kill, move_clock, start, wait }
+import ./inventory { shown }
 import ./losses { Balance }
 import ./main { play }
 import ./people { invited }
@@ -159,5 +161,95 @@ test "a loss that's closed again below what's paid is owed back, and can't be dr
     }
 
     expect storm.loss().balance == Balance { due: none, paid: 0, left: none }
+  })
+}
+
+// ## Through the page
+
+fn fill_in_a_payment(tab: BrowserTab, amount: Str, reference: Str) {
+  tab.click("Record a payment")
+  tab.type("Amount, kr", amount)
+  tab.type("Reference", reference)
+}
+
+// What's due, paid and left of each loss in the list, with or without its filter.
+fn listed(reader: TestClient, only_owed: Bool) -> List<Text> {
+  tab = reader.open_tab("/losses")
+  if only_owed { tab.click("Money is owed") }
+  shown(tab, "tbody td:nth-child(n+7)")
+}
+
+test "two admins pay a loss off, the second is stopped once, and Kari sees both" with test_tabs {
+  play(() => {
+    storm = closed()
+    (first, second) = (storm.tab(storm.admin), storm.tab(invited("berit", :admin).0))
+    for tab in [first, second] {
+      expect shown(tab, ".payments dd") == ["0 kr", "6 000 kr"]
+      fill_in_a_payment(tab, "2 500", "KID 1")
+    }
+
+    first.click("Save the payment")
+    wait(each(0s, 15s))
+    second.click("Save the payment")
+    expect second.has_text(css("dialog"), "changed")
+    expect listed(storm.astrid, only_owed: true) == ["6 000 kr", "2 500 kr", "3 500 kr"]
+
+    second.type("Amount, kr", "3 501")
+    second.type("Reference", "KID 2")
+    second.click("Save the payment")
+    expect shown(second, ".field-error") == ["Only 3 500 kr is left to pay."]
+    second.type("Amount, kr", "3 500")
+    second.click("Save the payment")
+    expect not second.is_visible("Record a payment")
+    expect listed(storm.astrid, only_owed: true).is_empty()
+    expect listed(storm.kari, only_owed: false) == ["6 000 kr", "6 000 kr", "0 kr"]
+
+    wheelhouse = storm.tab(storm.kari)
+    expect shown(wheelhouse, ".payments li") == [
+      "Paid 10 Mar 2027: KID 1 Recorded 10 Mar 2027 at 20:00 by Admin 2 500 kr",
+      "Paid 10 Mar 2027: KID 2 Recorded 10 Mar 2027 at 20:00 by berit 3 500 kr",
+    ]
+    expect wheelhouse.count(css(".payments button")) == 0
+    ola = invited("ola").0
+    expect ola.send(Server.losses.one(storm.id)) fails e and e.kind is :not_found
+    expect ola.send(Server.losses.list()).is_empty()
+  })
+}
+
+test "a payment whose reply is lost is saved once" with test_tabs {
+  play(() => {
+    storm = closed()
+    office = storm.tab(storm.admin)
+    fill_in_a_payment(office, "2500", "KID 1")
+    office.set_network(:lost_reply(1))
+    office.click("Save the payment")
+    expect becomes_true(30s, () => office.count(css("dialog")) == 0)
+    expect storm.loss().balance.paid == 2_500
+  })
+}
+
+test "what's to be paid back is shown and listed as owed, until an admin records it"
+    with test_tabs {
+  play(() => {
+    storm = closed()
+    storm.admin.send(payment(storm, 6_000))
+    storm.correct_write_off(4, 10)
+    storm.reopen()
+    expect listed(storm.kari, only_owed: false) == ["–", "6 000 kr", "–"]
+    storm.close()
+    expect listed(storm.kari, only_owed: true)
+      == ["2 000 kr", "6 000 kr", "4 000 kr to be paid back"]
+
+    office = storm.tab(storm.admin)
+    expect shown(office, ".payments dl div") == ["Paid 6 000 kr", "To be paid back 4 000 kr"]
+    expect not office.is_visible("Record a payment")
+    office.click("Record a repayment")
+    office.type("Amount, kr", "4 000")
+    office.type("Why", "Ten were found")
+    office.click("Save the repayment")
+    expect shown(office, ".payments dl div") == ["Paid 2 000 kr", "Left to pay 0 kr"]
+    expect shown(office, ".payments li")[1]
+      == "Paid back 10 Mar 2027: Ten were found Recorded 10 Mar 2027 at 20:00 by Admin −4 000 kr"
+    expect listed(storm.kari, only_owed: true).is_empty()
   })
 }

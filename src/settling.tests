@@ -276,7 +276,8 @@ test "an assessor accepts one lot, declines another and closes, as the skipper w
     ]
     expect not wheelhouse.is_visible("Reopen")
     wheelhouse.click("Losses")
-    expect shown(wheelhouse, "tbody td")[3..] == ["Closed", "16 000 kr", "24 000 kr"]
+    expect shown(wheelhouse, "tbody td")[3..]
+      == ["Closed", "16 000 kr", "24 000 kr", "4 000 kr", "0 kr", "4 000 kr"]
   })
 }
 

@@ -5,6 +5,7 @@ import ../../src/losses { LossId, ShownStep }
 import ./decision_parts { AgreedTotal, Answer, CaseButtons, DoubleWarning }
 import ./layout { Shell }
 import ./losses_screen { StatusBadge }
+import ./payment_parts { Payments }
 import ./report_parts {
   BoatName, Declared, DifferenceCard, LateEntries, PrintButton, Totals, sum_of, working,
 }
@@ -40,6 +41,7 @@ view LossScreen(skipper_id: Text, number: Int) at "/losses/{skipper_id}/{number}
     for double in @loss.doubles { <DoubleWarning double={double}/> }
     <SettlementSection id={@id} loss={@loss}/>
   }
+  <Payments id={@id} loss={@loss}/>
   <Declared report={@report} boat={@loss.boat}/>
   <LateEntries report={@report}>
     for difference in @report.differences {
@@ -54,7 +56,7 @@ view LossScreen(skipper_id: Text, number: Int) at "/losses/{skipper_id}/{number}
       </DifferenceCard>
     }
   </LateEntries>
-  <Discussion id={@id} steps={@loss.steps}/>
+  <Discussion id={@id} steps={@loss.steps.filter(step => step.act is not :pay(_) | :repay(_))}/>
 }
 
 view Discussion(id: LossId, steps: List<ShownStep>) {
@@ -98,7 +100,7 @@ view StepRow(step: ShownStep) {
 
 fn deed(step: ShownStep) -> Text? {
   match step.act {
-    :remark => none
+    :remark | :pay(_) | :repay(_) => none
     :rule(ruling) if ruling.counted is some(counted) =>
       "Gave a count for {ruling.name}: {working(counted)}"
     :rule(ruling) if ruling.is_accepted =>
@@ -108,10 +110,6 @@ fn deed(step: ShownStep) -> Text? {
     :close(total) if step.due is some(due) =>
       "Closed the loss at {words.kroner(total)}, with {words.kroner(due)} due"
     :close(total) => "Closed the loss at {words.kroner(total)}"
-    :pay(payment) =>
-      "Recorded a payment of {words.kroner(payment.amount)}, on {words.day(payment.day)}"
-    :repay(payment) =>
-      "Recorded a repayment of {words.kroner(payment.amount)}, on {words.day(payment.day)}"
     :drop => "Dropped the loss"
     :reopen => "Reopened the loss"
   }

@@ -40,15 +40,33 @@ view LossTable(recorded: List<ListedLoss>) {
     data_table.column("standing.status", "Status", filter: true),
     data_table.column("declared_total", "Declared"),
     data_table.column("standing.agreed_total", "Agreed"),
+    data_table.column("balance.due", "Due"),
+    data_table.column("balance.paid", "Paid"),
+    data_table.column("balance.left", "Left"),
   ]
+  var query = data_table.Query {}
+  live only_owed = @query.filter_value("owed") == "yes"
   live table = data_table.table(
-    recorded,
+    recorded.filter(loss => not @only_owed or (loss.balance.left is some(left) and left != 0)),
     loss => "{loss.id.skipper_id}/{loss.id.number}",
     @columns,
+    @query,
     default_sort: "-day",
+    own_filters: ["owed"],
+    on.query: @query = value,
   )
 
   <DataTable table={@table} label="Losses">
+    view filters() {
+      <label class="only-owed">
+        <input
+          type="checkbox"
+          checked={@only_owed}
+          on.change={@table.show(@query.with_filter_value("owed", if checked { "yes" } else { "" }))}
+        />
+        "Money is owed"
+      </label>
+    }
     view cell(loss, field) {
       match field {
         "boat" => {
@@ -59,6 +77,15 @@ view LossTable(recorded: List<ListedLoss>) {
         "skipper" => "{loss.skipper}"
         "standing.status" => <StatusBadge standing={loss.standing} is_outdated={loss.is_outdated}/>
         "declared_total" => "{words.kroner(loss.declared_total)}"
+        "balance.due" => "{loss.balance.due.map(due => words.kroner(due)) else "–"}"
+        "balance.paid" => "{words.kroner(loss.balance.paid)}"
+        "balance.left" => match loss.balance.left {
+          none => "–"
+          some(left) => {
+            "{words.kroner(left.abs())}"
+            if left < 0 { <small class="why">"to be paid back"</small> }
+          }
+        }
         else => if loss.standing.status is :closed {
           "{words.kroner(loss.standing.agreed_total)}"
         } else {
