@@ -20,3 +20,6 @@ with running_server():
         for loss in kari("losses/list")
     ]
     assert totals == [("closed", 28_000, 34_000), ("open", 16_000, 32_000)], totals
+    closed, still_open = [kari("losses/one", id=loss["id"]) for loss in kari("losses/list")]
+    assert closed.get("settlement") is None and closed["balance"].get("due") is None, closed
+    assert still_open["settlement"]["deductible"] == 0, still_open

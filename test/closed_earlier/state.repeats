@@ -1,0 +1,1 @@
++Þw)‡Mî¶‘Á‹y.Å–bUI€ïgÖ%zg¸˜Â
