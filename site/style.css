@@ -30,7 +30,7 @@ fieldset[name=code] { display: contents }
 
 /* Forms */
 .short-form { max-width: 32rem }
-.form-dialog { width: 38rem }
+.form-dialog { width: 38rem; text-align: start; white-space: normal }
 .fields { display: grid; grid-template-columns: repeat(auto-fit, minmax(9.5rem, 1fr)); gap: 1rem; align-items: start }
 
 /* Each kind of gear has a color of its own. */
@@ -116,7 +116,13 @@ h1 .mark { vertical-align: 0.3em; font-size: 0.9rem }
 .stamped .dates { flex: none; display: grid; justify-items: end; gap: 0.15rem; margin-inline-start: auto }
 
 /* Losses */
-.summary { display: block; max-width: 22rem; overflow: hidden; font-weight: normal; text-overflow: ellipsis; white-space: nowrap }
+.badges { display: inline-flex; flex-wrap: wrap; gap: 0.25rem }
+@media (min-width: 60rem) {
+  .losses td.wrap { min-width: 5rem }
+  .losses :is(td, th) + :is(td, th) { padding-inline-start: 0.25rem }
+  .losses .badges { flex-direction: column; align-items: start }
+}
+.summary { display: block; max-width: 9rem; overflow: hidden; font-weight: normal; text-overflow: ellipsis; white-space: nowrap }
 .description, .said { white-space: pre-wrap; overflow-wrap: anywhere }
 .totals .agreed h2 { color: light-dark(#15713d, #5fd692) }
 .answer { display: flex; flex-wrap: wrap; align-items: center; justify-content: space-between; gap: 0.75rem; padding-top: 0.75rem; border-top: 1px solid var(--border) }
@@ -131,7 +137,7 @@ h1 .mark { vertical-align: 0.3em; font-size: 0.9rem }
 .deed { color: var(--primary-text); font-weight: 550 }
 
 @media print {
-  form, header button, .settlement button, .button, .shell > header { display: none }
+  form, header button, .settlement td button, .button, .shell > header { display: none }
   .totals { grid-template-columns: none; grid-auto-flow: column; grid-auto-columns: 1fr }
   .totals .amount { font-size: 1.5rem }
 }

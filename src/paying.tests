@@ -253,3 +253,21 @@ test "what's to be paid back is shown and listed as owed, until an admin records
     expect listed(storm.kari, only_owed: true).is_empty()
   })
 }
+
+test "the settlement and the payments print with the loss, without their buttons" with test_tabs {
+  play(() => {
+    storm = closed()
+    storm.admin.send(payment(storm, 2_500))
+    storm.reopen()
+    storm.set_ceiling(12)
+    tab = storm.tab(storm.admin)
+    buttons = ["Set a ceiling: Crab pots", "Record a repayment"]
+    expect buttons.all(label => tab.is_visible(label))
+    tab.set_printing(true)
+    expect not buttons.any(label => tab.is_visible(label))
+    expect shown(tab, ".settlement th")[..4] == ["Gear", "Written off", "Settled", "Value"]
+    for text in ["Some drifted in", "12 × 500 kr × 80% = 4 800 kr", "2 800 kr", "KID 4711"] {
+      expect tab.screen().replace("\u{a0}", " ").contains(text)
+    }
+  })
+}

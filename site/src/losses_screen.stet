@@ -36,7 +36,7 @@ view LossTable(recorded: List<ListedLoss>) {
   live columns = [
     data_table.column("boat", "Boat", cell_class: "wrap", also_shows: ["description"]),
     data_table.column("day", "Day"),
-    data_table.column("skipper", "Skipper"),
+    data_table.column("skipper", "Skipper", cell_class: "wrap"),
     data_table.column("standing.status", "Status", filter: true),
     data_table.column("declared_total", "Declared"),
     data_table.column("standing.agreed_total", "Agreed"),
@@ -56,9 +56,9 @@ view LossTable(recorded: List<ListedLoss>) {
     on.query: @query = value,
   )
 
-  <DataTable table={@table} label="Losses">
+  <DataTable table={@table} label="Losses" class="losses">
     view filters() {
-      <label class="only-owed">
+      <label>
         <input
           type="checkbox"
           checked={@only_owed}
@@ -97,13 +97,11 @@ view LossTable(recorded: List<ListedLoss>) {
 }
 
 pub view StatusBadge(standing: Standing, is_outdated: Bool) {
-  <span
-    class="badge"
-    class.warning={standing.status is :open}
-    class.success={standing.status is :closed}
-  >
-    {standing.status.label}
-    if standing.status is :open and standing.undecided > 0 { ", {standing.undecided} to discuss" }
+  <span class="badges">
+    <span class="badge" class.warning={standing.status is :open} class.success={standing.status is :closed}>
+      {standing.status.label}
+      if standing.status is :open and standing.undecided > 0 { ", {standing.undecided} to discuss" }
+    </span>
+    if is_outdated { <span class="badge danger">"Write-offs changed"</span> }
   </span>
-  if is_outdated { " " <span class="badge danger">"Write-offs changed"</span> }
 }

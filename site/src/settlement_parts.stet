@@ -59,7 +59,7 @@ view LostLots(id: LossId, lines: List<LostLot>, is_fixed: Bool, may_limit: Bool)
     view cell(line, field) {
       match field {
         "name" => {
-          <span class="lost-name">{line.name}</span>
+          <span>{line.name}</span>
           <Limits skipper_id={id.skipper_id} line={line} is_fixed={is_fixed}/>
         }
         "written_off" => "{words.number(line.written_off)}"
