@@ -62,7 +62,9 @@ view LossTable(recorded: List<ListedLoss>) {
         <input
           type="checkbox"
           checked={@only_owed}
-          on.change={@table.show(@query.with_filter_value("owed", if checked { "yes" } else { "" }))}
+          on.change={@table.show(
+            @query.with_filter_value("owed", if checked { "yes" } else { "" })
+          )}
         />
         "Money is owed"
       </label>
@@ -98,7 +100,11 @@ view LossTable(recorded: List<ListedLoss>) {
 
 pub view StatusBadge(standing: Standing, is_outdated: Bool) {
   <span class="badges">
-    <span class="badge" class.warning={standing.status is :open} class.success={standing.status is :closed}>
+    <span
+      class="badge"
+      class.warning={standing.status is :open}
+      class.success={standing.status is :closed}
+    >
       {standing.status.label}
       if standing.status is :open and standing.undecided > 0 { ", {standing.undecided} to discuss" }
     </span>

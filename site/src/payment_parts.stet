@@ -8,8 +8,8 @@ import ./layout { Field, NumberField }
 import ./parts { FormButtons, FormDialog }
 
 table Direction | noun: Str {
-  pay   | "payment"
-  repay | "repayment"
+  pay           | "payment"
+  repay         | "repayment"
 }
 
 pub view Payments(id: LossId, loss: ShownLoss) {
@@ -35,7 +35,9 @@ pub view Payments(id: LossId, loss: ShownLoss) {
       <div><dt>"Paid"</dt><dd>{words.kroner(loss.balance.paid)}</dd></div>
       if loss.balance.left is some(left) {
         <div>
-          <dt>if left < 0 { "To be paid back" } else { "Left to pay" }</dt>
+          <dt>
+            if left < 0 { "To be paid back" } else { "Left to pay" }
+          </dt>
           <dd>{words.kroner(left.abs())}</dd>
         </div>
       }
@@ -96,7 +98,13 @@ view PaymentForm(id: LossId, seen: Seen<Standing>, direction: Direction, most: I
           required
           autofocus
         />
-        <Field label="Day" name="day" type="date" value={@today.map(it => "{it}") else ""} required/>
+        <Field
+          label="Day"
+          name="day"
+          type="date"
+          value={@today.map(it => "{it}") else ""}
+          required
+        />
       </div>
       if direction is :pay {
         <Field label="Reference" name="reference" hint="The skipper will see this." required/>
