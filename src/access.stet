@@ -78,8 +78,18 @@ pub fn cases(db: State, user: User) -> List<(Text, Int, Case)> {
 
 // One skipper's losses, each with its number.
 pub fn cases_of(db: State, user: User, skipper_id: Str) -> List<(Int, Case)> {
+  spec saved = db.loss_rows(skipper_id)
+  claim succeeds == (may_read(user, skipper_id) and saved.all(row => may_read(user, row.1.owner)))
+  claim if fails refusal { refusal == calls.not_found() }
+  claim if succeeds {
+    identical(result, saved.map(row => (row.0.1, inside(row.1))))
+  }
+
   if not may_read(user, skipper_id) { fail calls.not_found() }
   rows = db.losses.all().under(skipper_id).to_list()
+  prove every row in rows { db.losses.entries().has(row) and saved.has(row) }
+  prove every row in saved { db.losses.row(row.0) == row.1 and rows.has(row) }
+  proof same_members_sorted(rows, saved, (x, y) => x.0.1 < y.0.1)
   rows.map(((key, stored)) => (key.1, open(user, stored)))
 }
 

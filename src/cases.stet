@@ -103,18 +103,58 @@ pub fn status(steps: [Step]) -> Status {
   }
 }
 
+pub spec fn fixed_after(steps: [Step]) -> Settlement? {
+  last = try steps.last()
+  match last.act {
+    :close(_) => last.settlement
+    :drop => none
+    else => fixed_after(steps[..steps.size - 1])
+  }
+}
+
 // What the latest closing fixed. Reopening the loss leaves that in place, but dropping it doesn't.
 pub fn fixed_settlement(steps: [Step]) -> Settlement? {
+  claim identical(result, fixed_after(steps))
+
   last = try steps.last_where(step => step.act is :close(_) | :drop)
   if last.act is :close(_) { last.settlement } else { none }
 }
 
+// The loss was closed after `count` steps, and all the rest were in turn. Whatever they are, it has
+// the same settlement unless one of them reopens it.
+pub proof fn closing_fixes_the_settlement(steps: [Step], count: Size) {
+  require count <= steps.size and status_after(steps[..count]) is :closed
+  require every i in count..steps.size {
+    status_after(steps[..i]).allows(steps[i].act) and steps[i].act is not :reopen
+  }
+
+  claim status_after(steps) is :closed and fixed_after(steps) == fixed_after(steps[..count])
+
+  if count < steps.size { closing_fixes_the_settlement(steps[..steps.size - 1], count) }
+}
+
+pub spec fn due_after(steps: [Step]) -> Int? {
+  if status_after(steps) is :closed { fixed_after(steps)?.due } else { none }
+}
+
 // Only a closed loss has an amount due.
 pub fn due(steps: [Step]) -> Int? {
+  claim result == due_after(steps)
+
   if status(steps) is :closed { fixed_settlement(steps)?.due } else { none }
 }
 
+// Payments less repayments.
+pub spec fn paid_after(steps: [Step]) -> Int {
+  steps.sum(step => {
+    (if step.act is :pay(payment) { Int(payment.amount) } else { 0 })
+      - (if step.act is :repay(repayment) { Int(repayment.amount) } else { 0 })
+  })
+}
+
 pub fn paid(steps: [Step]) -> Int {
+  claim result == paid_after(steps)
+
   steps.sum(step => match step.act {
     :pay(payment) => Int(payment.amount)
     :repay(payment) => -Int(payment.amount)
@@ -145,8 +185,16 @@ pub fn rulings(steps: [Step]) -> Map<Int, Ruling> {
 // said the same.
 pub data Limit { count: Int, reason: Text, position: Int }
 
+pub spec fn latest_ceiling(steps: [Step], lot: Int) -> Int? {
+  last = try steps.last()
+  if last.act is :limit(ceiling) and ceiling.gear == lot { return ceiling.count }
+  latest_ceiling(steps[..steps.size - 1], lot)
+}
+
 // The latest ceiling on each lot, by its number.
 pub fn ceilings(steps: [Step]) -> Map<Int, Limit> {
+  claim every lot: Int { result.get(lot)?.count == latest_ceiling(steps, lot) }
+
   var latest = Map<Int, Limit>()
   for i, step in steps {
     if step.act is :limit(ceiling) {

@@ -104,6 +104,7 @@ export query list(user: User, db: State) -> List<ListedLoss> {
 
 fn listing(id: LossId, loss: ShownLoss) -> ListedLoss {
   claim result.declared_total == loss.report.declared_total and result.standing == loss.standing
+  claim result.balance == loss.balance and result.is_outdated == loss.is_outdated
 
   ListedLoss {
     id,
@@ -120,6 +121,7 @@ fn listing(id: LossId, loss: ShownLoss) -> ListedLoss {
 
 export query one(user: User, db: State, id: LossId) -> ShownLoss {
   claim if succeeds { result.is_true_to(db, user, id) }
+  claim if succeeds { result.is_settled_by(db, user, id) }
 
   read_loss(user, db, id)
 }
@@ -145,6 +147,36 @@ pub spec fn ShownLoss.is_true_to(self, db: State, user: User, id: LossId) -> Boo
     )
 }
 
+// Whether it has the settlement that the register and the other losses give while it's open, or
+// else the one that was fixed, and what the saved steps say is due and paid.
+pub spec fn ShownLoss.is_settled_by(self, db: State, user: User, id: LossId) -> Bool
+    fails calls.CallError {
+  steps = db.steps_of(id.skipper_id, id.number)
+  lots = Register.of(access.entries(db, user, id.skipper_id)).lots
+  case = db.case(id.skipper_id, id.number) else return false
+  (if @standing.status is :open {
+    @settlement is some(settled)
+      and settled.is_of(lots, case, @report.declared, steps, holds_beside(db, id))
+  } else {
+    @settlement == cases.fixed_after(steps)
+  })
+    and @is_outdated
+      == (@standing.status is :closed
+        and @settlement is some(fixed)
+        and not fixed.has_the_write_offs(lots, case.loss))
+    and @balance.is_of(steps)
+}
+
+spec fn Balance.is_of(self, steps: [Step]) -> Bool {
+  @due == cases.due_after(steps)
+    and @paid == cases.paid_after(steps)
+    and (if @due is some(due) {
+      @left is some(left) and left == due - @paid
+    } else {
+      @left is none
+    })
+}
+
 // The rule in NOTES.md for when a lot is undecided again. It's kept apart from the code.
 spec fn settles(ruling: Ruling, with_late: Line?, owned: Tally) -> Bool {
   match ruling.counted {
@@ -157,6 +189,7 @@ spec fn settles(ruling: Ruling, with_late: Line?, owned: Tally) -> Bool {
 
 pub fn read_loss(user: User, db: State, id: LossId) -> ShownLoss {
   claim if succeeds { result.is_true_to(db, user, id) }
+  claim if succeeds { result.is_settled_by(db, user, id) }
   claim if fails refusal { refusal == calls.not_found() }
   claim succeeds == can_read(db, user, id)
 
@@ -224,6 +257,8 @@ pub spec fn can_read(db: State, user: User, id: LossId) -> Bool {
         and db.losses.row((user.id, id.number))?.owner == user.id
         and entries.all(row => row.1.owner == user.id)
         and db.step_rows(user.id, id.number).all(row => row.1.owner == user.id)))
+    and (db.status_of(id.skipper_id, id.number) is not :open
+      or can_read_holds(db, user, id.skipper_id))
     and db.names.has(id.skipper_id)
     and db.case(id.skipper_id, id.number) is some(case)
     and entries.any(
@@ -232,11 +267,39 @@ pub spec fn can_read(db: State, user: User, id: LossId) -> Bool {
 }
 
 fn balance_after(steps: [Step]) -> Balance {
+  claim result.is_of(steps)
+
   (due, paid) = (cases.due(steps), cases.paid(steps))
   Balance { due, paid, left: due.map(it => it - paid) }
 }
 
+// What each of the skipper's other losses holds, in terms of the saved rows.
+pub spec fn holds_beside(db: State, id: LossId) -> [Hold] {
+  opaque
+  db.loss_rows(id.skipper_id)
+    .map(row => Hold {
+      number: row.0.1,
+      day: state.inside(row.1).loss.day,
+      fixed: cases.fixed_after(db.steps_of(id.skipper_id, row.0.1)),
+    })
+    .filter(hold => hold.number != id.number)
+}
+
+pub spec fn can_read_holds(db: State, user: User, skipper_id: Text) -> Bool {
+  opaque
+  user.role > 0
+    or (skipper_id == user.id
+      and db.loss_rows(user.id).all(
+        row => row.1.owner == user.id
+          and db.step_rows(user.id, row.0.1).all(step => step.1.owner == user.id)
+      ))
+}
+
 fn other_holds(user: User, db: State, id: LossId) -> List<Hold> {
+  claim succeeds == can_read_holds(db, user, id.skipper_id)
+  claim if fails refusal { refusal == calls.not_found() }
+  claim if succeeds { identical(result, holds_beside(db, id)) }
+
   access.cases_of(db, user, id.skipper_id)
     .map(((number, case)) => Hold {
       number,
@@ -308,12 +371,13 @@ export mutation record(
   }
 
   number = db.losses.count_under(skipper_id) + 1
+  applied = deductible.applying_at(db.deductibles.all().values(), loss.cutoff)
   case = Case {
     loss,
     description,
     assessor_id: tx.user_id,
     recorded_at: tx.now,
-    deductible: deductible.applying_at(db.deductibles.all().values(), loss.cutoff),
+    deductible: applied,
   }
 
   db.losses.insert((skipper_id, number), Private(skipper_id, case))
@@ -324,6 +388,8 @@ export mutation record(
     and added.loss.cutoff <= tx.now
     and added.assessor_id == tx.user_id
     and added.recorded_at == tx.now
+    and added.loss == loss
+    and added.deductible == applied
   number
 }
 
@@ -344,4 +410,17 @@ pub fn add_step(
   position = db.steps.count_under((id.skipper_id, id.number)) + 1
   step = Step { author_id: tx.user_id, made_at: tx.now, act, text, settlement: settled }
   db.steps.insert((id.skipper_id, id.number, position), Private(id.skipper_id, step))
+
+  // This keeps the proofs of the rules on a step short.
+  prove db.steps.row((id.skipper_id, id.number, position)) is some(stored)
+    and stored.read(private_rows.read_as(id.skipper_id)) is some(added)
+    and added.author_id == tx.user_id
+    and added.made_at == tx.now
+    and added.text == text
+    and added.act == act
+}
+
+pub spec fn last_step(db: State, id: LossId) -> Step? {
+  position = db.steps.count_in(:under((id.skipper_id, id.number)))
+  (try db.steps.row((id.skipper_id, id.number, position))).read(private_rows.read_as(id.skipper_id))
 }

@@ -19,6 +19,14 @@ export mutation pay(
   day: Day,
   reference: Reference,
 ) {
+  // What's saved is what was sent, by an admin who had been shown every payment and decision.
+  claim if succeeds {
+    seen.value == losses.read_loss(User.of_staff(staff), old db, id).standing
+      and losses.last_step(db, id) is some(saved)
+      and saved.act == :pay(Payment { amount, day })
+      and saved.text == reference
+  }
+
   loss = loss_as_seen(staff, db, tx, id, seen)
   if loss.standing.status is not :closed {
     fail calls.invalid("Only a closed loss takes a payment.")
@@ -46,6 +54,14 @@ export mutation repay(
   day: Day,
   reason: Reason,
 ) {
+  // What's saved is what was sent, by an admin who had been shown every payment and decision.
+  claim if succeeds {
+    seen.value == losses.read_loss(User.of_staff(staff), old db, id).standing
+      and losses.last_step(db, id) is some(saved)
+      and saved.act == :repay(Payment { amount, day })
+      and saved.text == reason
+  }
+
   loss = loss_as_seen(staff, db, tx, id, seen)
   if loss.standing.status is :dropped { fail calls.invalid("This loss has been dropped.") }
   if amount > loss.balance.paid {

@@ -28,7 +28,7 @@ spec fn differ_only_in_others(a: State, b: State, user: User) -> Bool {
     and (every n: Int { a.entries.row((user.id, n)) == b.entries.row((user.id, n)) })
     and (every n: Int { a.losses.row((user.id, n)) == b.losses.row((user.id, n)) })
     and (every n: Int, at: Int {
-      a.steps.row((user.id, n, at)) == b.steps.row((user.id, n, at))
+      identical(a.steps.row((user.id, n, at)), b.steps.row((user.id, n, at)))
     })
 }
 
@@ -79,6 +79,7 @@ pub fn loss_hides_others(a: State, b: State, user: User, id: LossId) -> ProofOnl
   proof if differ_only_in_others(a, b, user) {
     same_entries(a, b, user)
     same_steps(a, b, user, id.number)
+    same_holds(a, b, user, id)
   }
 
   first = outcome(() => losses.one(user, a, id))
@@ -161,6 +162,23 @@ proof fn same_loss(a: State, b: State, user: User, id: LossId) {
 
   same_entries(a, b, user)
   same_steps(a, b, user, id.number)
+  same_holds(a, b, user, id)
+}
+
+proof fn same_holds(a: State, b: State, user: User, id: LossId) {
+  require differ_only_in_others(a, b, user)
+  claim losses.can_read_holds(a, user, id.skipper_id)
+    == losses.can_read_holds(b, user, id.skipper_id)
+  claim if id.skipper_id == user.id {
+    identical(losses.holds_beside(a, id), losses.holds_beside(b, id))
+  }
+
+  same_losses(a, b, user)
+  prove every number: Int {
+    identical(a.step_rows(user.id, number), b.step_rows(user.id, number))
+  } by {
+    same_steps(a, b, user, number)
+  }
 }
 
 proof fn same_recordings(a: State, b: State, user: User) {
@@ -223,11 +241,11 @@ proof fn same_steps(a: State, b: State, user: User, number: Int) {
   claim identical(in_a, in_b)
 
   prove every row in in_a {
-    b.steps.row(row.0) == row.1 and b.steps.entries().has(row) and in_b.has(row)
+    identical(b.steps.row(row.0), some(row.1)) and b.steps.entries().has(row) and in_b.has(row)
   }
 
   prove every row in in_b {
-    a.steps.row(row.0) == row.1 and a.steps.entries().has(row) and in_a.has(row)
+    identical(a.steps.row(row.0), some(row.1)) and a.steps.entries().has(row) and in_a.has(row)
   }
 
   same_members_sorted(in_a, in_b, (x, y) => x.0.2 < y.0.2)

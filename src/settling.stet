@@ -1,13 +1,14 @@
 // What an assessor decides about a loss. None of it changes the declared total.
 import calls { Seen }
 import server/backend { Staff, Tx, User }
-import server/private_rows
 import ../share/gear { Note, Reason }
 import ../share/words
 import ./access
 import ./cases { Act, Ceiling, Ruling, Status }
 import ./fleet
 import ./losses { Closing, LossId, Question, ShownLoss, Standing }
+import ./rebuild
+import ./register { Register }
 import ./report
 import ./settlement { LostLot, Settlement }
 import ./state { State }
@@ -98,6 +99,15 @@ export mutation set_ceiling(
   count: Int,
   reason: Reason,
 ) {
+  // What's saved is the ceiling that was given, within the line as it stands and was shown.
+  claim if succeeds {
+    last_act(db, id) is some(:limit(saved))
+      and (saved.gear, saved.count) == (seen.value.gear, count)
+      and losses.read_loss(User.of_staff(staff), old db, id).settlement?.lines.get(saved.gear)
+        == seen.value
+      and 0 <= count <= seen.value.written_off
+  }
+
   loss = loss_to_decide(staff, db, tx, id)
   ceiling = Act.limit(Ceiling { gear: seen.value.gear, name: seen.value.name, count })
   check_turn(loss.standing.status, ceiling)
@@ -120,6 +130,32 @@ export mutation close(staff: Staff, edit db: State, edit tx: Tx, id: LossId, see
     seen.value.standing == losses.read_loss(User.of_staff(staff), old db, id).standing
       and seen.value.standing.undecided == 0
       and last_act(db, id) == :close(seen.value.standing.agreed_total)
+  }
+
+  // It fixes the settlement as it stands, whose amount due and fingerprint are those that were
+  // shown.
+  claim if succeeds {
+    shown = losses.read_loss(User.of_staff(staff), old db, id)
+    seen.value == shown.closing
+      and shown.settlement is some(settled)
+      and losses.last_step(db, id)?.settlement == settled
+      and settled.due == seen.value.due
+  }
+
+  // No gear is settled twice, or if it wasn't agreed aboard.
+  claim if succeeds {
+    entries = access.entries(old db, User.of_staff(staff), id.skipper_id)
+    steps = (old db).steps_of(id.skipper_id, id.number)
+    (old db).case(id.skipper_id, id.number) is some(case)
+      and losses.last_step(db, id)?.settlement is some(fixed)
+      and every gear, line in fixed.lines {
+        Register.of(entries).lots.get(gear) is some(lot)
+          and line.settled.count
+            <= settlement.as_agreed(gear, rebuild.declared(entries, case.loss), steps).count
+          and (line.settled.count <= 0
+            or line.settled.count + settlement.held_by(losses.holds_beside(old db, id), gear)
+              <= settlement.lost_anywhere(lot))
+      }
   }
 
   loss = loss_to_decide(staff, db, tx, id)
@@ -221,9 +257,4 @@ fn check_turn(status: Status, act: Act) {
   }
 }
 
-spec fn last_act(db: State, id: LossId) -> Act? {
-  position = db.steps.count_in(:under((id.skipper_id, id.number)))
-  (try db.steps.row((id.skipper_id, id.number, position))).read(
-    private_rows.read_as(id.skipper_id)
-  )?.act
-}
+spec fn last_act(db: State, id: LossId) -> Act? { losses.last_step(db, id)?.act }

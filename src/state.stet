@@ -203,18 +203,27 @@ pub State is saved_state.Stored {
     kept_turns = tx.keeps_rule("a step comes last, and only an open loss is decided", is_in_turn)
     proved require kept_turns
 
-    fairly_paid = steps.all_changes(before.steps, ((skipper_id, number, _), _, row) => {
-      stored = row else return false
-      :pay(payment) | :repay(payment) = inside(stored).act else return true
-      tx.role >= Role.admin.rank()
-        and before.losses.get((skipper_id, number)) is some(case)
-        and inside(case).loss.day <= payment.day <= norway.day_of(tx.now)
-        and not inside(stored).text.is_blank()
+    fairly_paid = steps.all_changes(before.steps, ((skipper_id, _, _), _, row) => {
+      row is some(stored)
+        and stored.read(private_rows.read_as(skipper_id)) is some(step)
+        and (step.act is not :pay(_) | :repay(_)
+          or (tx.role >= Role.admin.rank() and not step.text.is_blank()))
     })
 
     kept_paying =
-      tx.keeps_rule("a payment is an admin's, with a text and a day since the loss", fairly_paid)
+      tx.keeps_rule("a payment is an admin's, and has a reference or a reason", fairly_paid)
     proved require kept_paying
+
+    fairly_dated = steps.all_changes(before.steps, ((skipper_id, number, _), _, row) => {
+      reader = private_rows.read_as(skipper_id)
+      :pay(payment) | :repay(payment) = (row?.read(reader)?.act else return false) else return true
+      losses.get((skipper_id, number)) is some(case)
+        and inside(case).loss.day <= payment.day
+        and payment.day <= norway.day_of(tx.now)
+    })
+
+    kept_days = tx.keeps_rule("a payment's day is from the loss's to today", fairly_dated)
+    proved require kept_days
 
     is_covered = steps.all_changes(before.steps, ((skipper_id, number, _), _, row) => {
       stored = row else return false
@@ -305,6 +314,9 @@ fn State.history(self, skipper_id: Str, number: Int) -> List<Step> {
 }
 
 fn is_its_turn(act: Act, status: Status) -> Bool {
+  // So what cases.stet proves of steps that are in turn holds of those that are saved.
+  claim act is :remark or result == status.allows(act)
+
   match act {
     :pay(_) => status is :closed
     :repay(_) => status is not :dropped

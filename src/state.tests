@@ -325,18 +325,20 @@ fn broken_by_admin(before: State, act: Act) -> Text? {
   broken_from(before, "admin", :admin, db => push_step(edit db, act))
 }
 
-test "a payment is an admin's, with a text and a day since the loss" {
-  (rule, before) = ("a payment is an admin's, with a text and a day since the loss", partly_paid())
+test "a payment is an admin's, and has a reference or a reason" {
+  (rule, before) = ("a payment is an admin's, and has a reference or a reason", partly_paid())
   act = each(Act.pay(money(1)), Act.repay(money(1)))
   expect broken_by_admin(before, act) is none
   expect broken_from(before, "admin", :assessor, db => push_step(edit db, act)) == rule
   expect broken_from(before, "admin", :admin, db => push_step(edit db, act, text: " ")) == rule
   expect broken_from(before, "kari", :admin, db => push_step(edit db, act, author_id: "kari"))
     == "a loss is decided by an assessor whose boat it isn't"
-  for on in ["2027-02-28", "2027-03-02"] {
-    expect broken_by_admin(before, :pay(money(1, on))) == rule
-    expect broken_by_admin(before, :repay(money(1, on))) == rule
-  }
+}
+
+test "a payment's day is from the loss's to today" {
+  payment = money(1, each("2027-02-28", "2027-03-02"))
+  expect broken_by_admin(partly_paid(), each(Act.pay(payment), Act.repay(payment)))
+    == "a payment's day is from the loss's to today"
 }
 
 test "no more is paid than is due, or repaid than is paid, and a paid loss isn't dropped" {
