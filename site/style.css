@@ -131,6 +131,8 @@ h1 .mark { vertical-align: 0.3em; font-size: 0.9rem }
 .doubles ul { margin: 0.35rem 0 0; overflow-wrap: anywhere }
 .verdict { display: grid; margin: 0 }
 .why { display: block; color: var(--muted-foreground); font-weight: normal; overflow-wrap: anywhere }
+.payments q { overflow-wrap: anywhere }
+.payments li b { white-space: nowrap }
 .discussion ol { display: grid; gap: 1rem; margin-block: 1rem 1.5rem; padding: 0; list-style: none }
 .discussion li { display: flex; gap: 0.75rem; margin: 0 }
 .discussion li p { margin: 0.15rem 0 0 }
