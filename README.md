@@ -1,11 +1,11 @@
 # Gear Aboard That Day
 
-A fishing mutual's gear register. Skippers list their nets, pots and electronics, and record moving them between boat and boathouse. After a loss, an assessor picks the boat and the day. The app rebuilds what had been declared aboard, values it by age, and shows later entries apart. The assessor can then record the loss, talk the late entries over with the skipper, and for each lot of gear accept them, decline them or give a count of their own.
+A fishing mutual's gear register. Skippers list their nets, pots and electronics, and record moving them between boat and boathouse. After a loss, an assessor picks the boat and the day. The app rebuilds what had been declared aboard, values it by age, and shows later entries apart. The assessor can then record the loss, talk the late entries over with the skipper, and for each lot of gear accept them, decline them or give a count of their own. What's written off as lost is then settled, less a deductible, and an admin records what's paid.
 
     ADMIN_EMAIL=you@example.com ADMIN_PASSWORD=… stet run --watch    # http://127.0.0.1:8081
     stet prove --thorough && stet test --thorough --scripts
 
-It needs Node 22.15 or later, and the test scripts need Python 3. It also starts with no settings, but then has no admin. People join only by invitation, with a link that's mailed to them, and `stet run` prints the mail. A loss keeps the yearly reduction that applied when it happened, so the admin should set that on the first day. The admin invites assessors and skippers under People. Assessors can invite and disable skippers, and admins can demote or disable each other.
+It needs Node 22.15 or later, and the test scripts need Python 3. It also starts with no settings, but then has no admin. People join only by invitation, with a link that's mailed to them, and `stet run` prints the mail. A loss keeps the yearly reduction and the deductible that applied when it happened, so the admin should set those on the first day. The admin invites assessors and skippers under People. Assessors can invite and disable skippers, and admins can demote or disable each other.
 
 An entry made today is never declared for a loss at the start of today. So to try it out, enter some gear, wait a minute, and rebuild today with the time filled in.
 
@@ -14,6 +14,9 @@ An entry made today is never declared for a loss at the start of today. So to tr
 ## Limits
 - **Moves have no time, so counts are checked at each day's end.** A trip out and back on one day can stay in the logbook with more gear than there was, as after a backdated sale. A report's counts are for the day's end too, so if gear moved that day, the assessor has to ask the skipper, and can then give a count.
 - **The warning can miss gear that's listed again.** It only pairs a lot that was withdrawn late with one of the same kind that was first listed late. It says nothing if the gear comes back as another kind or as more of an old lot, or if the first lot is reduced, moved ashore or left as it is. It can also name lots that aren't the same.
+- **Gear that's listed again as a new lot isn't recognized.** A loss holds counts of a lot. If the skipper lists the same gear again and writes it off, and an assessor agrees that it was aboard, it's settled again.
+- **The app knows nothing of what was settled or paid by hand.** A loss that was closed before there were settlements holds no gear. Once it's reopened and closed again, all that's due shows as left to pay, until an admin records the earlier payments.
+- **A table prints 1,000 lines at a time,** so a longer settlement takes more than one printing.
 
 ## What's proved
 **The declared total never changes.** This is proved of the queries that send it, for any reader and any number of later changes.
@@ -21,12 +24,14 @@ An entry made today is never declared for a loss at the start of today. So to tr
 - So does a day that's only looked up, as long as every later entry and reduction is stamped at or after the loss. The stamps are only as good as the server's clock, so keep it right.
 
 For every change that the server can make:
-- No entry is ever changed or removed, and nor is a recorded loss or anything said or decided about it.
+- No entry is ever changed or removed, and nor is a recorded loss, anything said or decided about it, or a payment or a repayment.
 - Only a skipper writes in their register. Each entry is stamped by the server's clock, and takes the next number.
-- Only an admin sets the yearly reduction. Each setting has their name and a stamp, takes the next number, and is kept.
+- Only an admin sets the yearly reduction or the deductible. Each setting has their name and a stamp, takes the next number, and is kept.
 - Only an assessor or an admin records or decides a loss, and never in their own register. Only they and its skipper can remark on it. Each of those has its author's name and a stamp.
-- A loss is saved with the cutoff for its own day and time, the reduction that applied then, and the register's last entry.
-- A loss that's closed or dropped takes only remarks until it's reopened.
+- A loss is saved with the cutoff for its own day and time, the reduction and the deductible that applied then, and the register's last entry.
+- Until it's reopened, a dropped loss takes only remarks, and a closed one only remarks, payments and repayments. None of those changes a closed loss's settlement or its amount due.
+- Only an admin records a payment or a repayment, and never on their own loss. Each has its author's name, a stamp, a reference or a reason, and a day from the loss's to today.
+- A payment needs a loss that's closed with a settlement, and never takes what's paid above what's due. A repayment is never more than is paid, and a loss isn't dropped while anything is.
 
 About the figures that are sent for a boat's day, a loss and the list of losses:
 - They're worked out from the skipper's whole register. Every entry is either declared or in the late list, and never both. It's declared if it was stamped before the loss, and was there when the loss was recorded.
@@ -36,17 +41,23 @@ About the figures that are sent for a boat's day, a loss and the list of losses:
 - Every lot that the late entries change is among the differences. So is every lot that a late move, as it now stands, takes on or off the boat that day other than as lost, and that one is marked as having moved.
 - The agreed total is the declared total, changed by just the lots whose latest decision was to accept them or to give a count.
 - A loss has nothing undecided exactly when each difference has a decision that still fits. For a count, that's while the count aboard and the count's worth are unchanged, and the limit isn't below it.
+- An open loss's settlement has a line for just the lots that are written off as lost from that boat that day. Each settles the least of the four limits in NOTES.md, at the price and percentage in the agreed total, rounded once. The amount due is their sum less the loss's deductible, but at least 0.
+- A closed loss has the settlement that its last closing saved. It's marked exactly when some lot's number written off there that day differs from that.
+- What's paid is payments less repayments, and what's left is the closed loss's amount due less that.
 
 About today's mutations, but not one that's added later:
 - A decision saves the answer that was given, to the line that the assessor was shown. A loss is closed only once every difference is decided, and at the agreed total that was shown.
 - An assessor's count is saved as it was given, and is from 0 to what the skipper had of that lot that day, going by all entries. It's valued at the lot's last price, by the loss's own reduction, to the nearest krone.
+- Closing saves the settlement as it then stands, with the amount due that the assessor was shown. No line settles more than was agreed aboard, or more than the skipper's other losses have left of that lot's write-offs.
+- A ceiling is saved as it was given, on the line that was shown, and is from 0 to the number written off.
+- A payment or a repayment is saved as it was sent.
 - A request to join always fails.
-- A loss is closed, dropped or reopened only if the assessor was shown its present status, agreed total and number of decisions.
+- A loss is closed, dropped, reopened, paid or repaid only by someone who was shown its present status, agreed total, and number of decisions and payments.
 - A loss is recorded, or a dropped one reopened, only if every other for that boat and day has been dropped.
 
 About privacy:
-- A saved entry, loss or remark can be opened only for its skipper, an assessor or an admin.
-- No query that a skipper may use depends on anyone else's entries, losses or remarks, in its reply or in its refusal. That covers the queries in src/privacy.stet, and says nothing of how long they take.
+- A saved entry, loss, remark or payment can be opened only for its skipper, an assessor or an admin.
+- No query that a skipper may use depends on anyone else's entries, losses, remarks or payments, in its reply or in its refusal. That covers the queries in src/privacy.stet, and says nothing of how long they take.
 
 The proofs stop at the server's functions. They trust Stet's store and sign-in, and say nothing of a call that panics or runs out of memory. They take Norway's days and times from src/norway.stet, which is only tested. They're about one release: a declared total is worked out afresh each time, so a release that changed how gear is counted or valued would change past totals too.
 
@@ -56,16 +67,18 @@ The proofs stop at the server's functions. They trust Stet's store and sign-in, 
 - Only staff set someone else's name, or give a new account the name without which it has no register.
 
 ## What's only tested
-- That a fair mutation is accepted, and that an entry says what the skipper sent. Generated histories of a loss are compared with a plain model.
+- That a fair mutation is accepted, and that an entry says what the skipper sent. Generated histories of a loss, and of two that share a lot, are compared with plain models.
 - Turning a Norwegian day and time into a moment, on every day of twenty years.
-- That no other lot has to be decided, and that a count needs a reason.
+- That no other lot has to be decided, and that a count or a ceiling needs a reason.
+- That closing is stopped if the lines have changed but the amount due hasn't. That goes by a SHA-256 fingerprint of the settlement.
+- Why a line says that its counts differ, the list's filter, and what's printed.
 - The warning about gear that may be counted twice, against a plain model on generated histories.
 - That a refused request to join sends no mail, the fleet's addresses and marks, and numbers that are typed with spaces.
-- That the first release's data still opens with the same totals, and that someone who joined by themselves can still sign in.
+- That the first release's data still opens with the same totals, and that someone who joined by themselves can still sign in. Also that a loss which the last release closed keeps its totals, and can be settled.
 - The words for each entry, which entries are shown beside a difference, the list of gear that was lost, and a skipper's own list of gear.
 - That a skipper learns nothing of another's register from a mutation, that a visitor sees nothing, and who may list the fleet or change an account.
 - That an answer on a lot is refused from a screen that has missed another.
-- That the fullest register, with the most remarks, can still be read. slow/many_lots.py has the cases that are too slow for the gate.
+- That the fullest register, with the most remarks, can still be read. The scripts in slow/ have the cases that are too slow for the gate.
 - Every screen, with several people at once, lost replies, stale forms and crashes.
 
 ## Finding your way
@@ -74,12 +87,13 @@ The proofs stop at the server's functions. They trust Stet's store and sign-in, 
 | src/register.stet, checks.stet, room.stet | What a list of entries comes to, which lists are refused, and how much they can hold |
 | src/rebuild.stet, share/valuing.stet | What was aboard, what was declared, and what it's worth |
 | src/report.stet, cases.stet, settling.stet, doubles.stet | What has to be decided, the answers and the agreed total, and the warning |
+| src/settlement.stet, deductible.stet, paying.stet | What was lost, what's due, and what's paid |
 | src/state.stet, access.stet | What's saved and its rules, and who may see it |
 | src/promises.stet, privacy.stet, state_facts.stet | The proofs about totals and privacy, and the words that claims use for saved rows |
 | src/routes.stet | Lists the files that have queries and mutations |
 | site/src/app.stet | Lists the screens |
 
-The page uses Stet's look, data table, dialogs, tabs, toasts, avatar and icons. It leaves the combobox, since the fleet's table has a search and shows more of each boat, and a skipper has only a few places to choose from. People is the starter's list.
+The page uses Stet's look, data table, dialogs, tabs, toasts, avatar and icons. It leaves the combobox, since the fleet's table has a search and shows more of each boat, and a skipper has only a few places to choose from. People is the starter's list. A loss's payments and the deductible's history are short lists in the order they were made, like the reduction's, and not tables.
 
 ## Putting it online
 Stet's pages are experimental. Keep the server's clock right, since it stamps the entries.

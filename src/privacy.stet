@@ -1,4 +1,4 @@
-// Proves that no query tells a skipper anything about another's entries, losses or remarks. Each
+// Proves that no query tells a skipper anything about another's entries, losses or steps. Each
 // function asks the same of two States that differ only in those, and compares the outcomes,
 // refusals included. Nothing calls this code, so add a function for each new query.
 import calls { CallError }
