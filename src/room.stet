@@ -1,6 +1,6 @@
 // How much one person can add. Nothing is ever removed, and a loss is read whole, with its
 // register. So one that outgrew a request's memory could never be shown again, and nor could the
-// list of losses. After raising a limit, run test/full_register.py and slow/many_lots.py.
+// list of losses. After raising a limit, run test/full_register.py and the scripts in slow/.
 import calls
 import ../share/words
 import ./cases { Step }

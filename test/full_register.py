@@ -2,8 +2,9 @@
 """Whatever a skipper gets the built server to save, they and the assessors can still read it.
 
 Each skipper here adds one sort of entry until the server refuses it, and then does the same with
-remarks. Every screen has to answer after each, and the loss has to take a count and be dropped.
-These are the two costliest cases that are quick, and slow/many_lots.py has the rest.
+remarks. Every screen has to answer after each, and the loss has to take a count, be settled
+and paid if it can be, and be dropped. These are the two costliest cases that are quick, and
+slow/many_lots.py has the rest.
 """
 import itertools
 
@@ -60,6 +61,22 @@ def read_everything(admin, skipper, loss):
         assert report["declared_total"] == 0 and report["total_with_late"] >= 450_000
 
 
+def settle_and_pay(admin, loss, day, text):
+    """Leaves the loss open again, with nothing paid. Returns the settlement that was fixed."""
+    def shown():
+        return admin("losses/one", id=loss)
+
+    _, line = shown()["settlement"]["lines"][0]
+    admin("settling/set_ceiling", id=loss, seen=line, count=line["written_off"], reason=text)
+    admin("settling/close", id=loss, seen=shown()["closing"])
+    closed = shown()
+    money = {"id": loss, "amount": closed["balance"]["due"], "day": day}
+    admin("paying/pay", seen=closed["standing"], reference=text, **money)
+    admin("settling/reopen", id=loss, seen=shown()["standing"], reason=text)
+    admin("paying/repay", seen=shown()["standing"], reason=text, **money)
+    return closed["settlement"]
+
+
 def try_out(ways):
     """Each way is a letter, and the calls to make once entry 1 is a boat and 2 is gear on it."""
     with running_server() as admin:
@@ -77,6 +94,9 @@ def try_out(ways):
 
             question = dict(admin("losses/one", id=loss)["questions"])[2]
             admin("settling/give_count", id=loss, seen=question, count=100_000, reason=longest(letter))
+            if admin("losses/one", id=loss)["settlement"]["lines"]:
+                settled = settle_and_pay(admin, loss, DAY, longest(letter))
+                assert settled["due"] == settled["lines"][0][1]["written_off"] * 5 * 90 // 100
             standing = admin("losses/one", id=loss)["standing"]
             assert standing["agreed_total"] == 450_000
             admin("settling/drop", id=loss, seen=standing, reason="Enough")
