@@ -124,11 +124,13 @@ fn discuss_a_loss(
   skipper.send(Server.entering.move_gear(entering.load(2, 15, :aboard(1), :lost, "2027-02-14")))
   assessor.send(Server.settling.set_ceiling(id, line_seen_by(skipper, id), 12, "{name} found some"))
   assessor.send(Server.settling.close(id, closing_seen_by(skipper, id)))
+  assessor.send(Server.settling.reopen(id, seen_by(skipper, id), "{name} has more to say"))
+  assessor.send(Server.settling.drop(id, seen_by(skipper, id), "{name} stayed in port"))
+  assessor.send(Server.settling.reopen(id, seen_by(skipper, id), "{name} did sail"))
+  assessor.send(Server.settling.close(id, closing_seen_by(skipper, id)))
   admin.send(Server.paying.pay(id, seen_by(skipper, id), 500, day("2027-02-14"), "{name}'s KID"))
   admin.send(
     Server.paying.repay(id, seen_by(skipper, id), 500, day("2027-02-14"), "{name} sent it back")
   )
-  assessor.send(Server.settling.reopen(id, seen_by(skipper, id), "{name} has more to say"))
-  assessor.send(Server.settling.drop(id, seen_by(skipper, id), "{name} stayed in port"))
-  assessor.send(Server.settling.reopen(id, seen_by(skipper, id), "{name} did sail"))
+  admin.send(Server.settling.reopen(id, seen_by(skipper, id), "{name} was overpaid"))
 }
