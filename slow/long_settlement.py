@@ -1,7 +1,7 @@
 #!/usr/bin/env python3
 """The longest settlements: a full register in which every lot is declared aboard and lost.
 
-Each is closed several times, since every closing saves its lines. It runs for about half an hour,
+Each is closed many times, since every closing saves its lines. It runs for about half an hour,
 which mustn't cross a Norwegian midnight. Run it as many_lots.py says.
 """
 import pathlib
@@ -12,7 +12,7 @@ sys.path.append(str(pathlib.Path(__file__).resolve().parent.parent / "test"))
 from full_register import ESCAPED, WIDE, boat, gear, longest, settle_and_pay
 from serving import Refused, invited, running_server
 
-CLOSINGS = 10
+CLOSINGS = 40
 
 
 def list_and_lose(skipper, name, today):

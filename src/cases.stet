@@ -49,13 +49,14 @@ pub type Act =
   | pay(Payment)
   | repay(Payment)
 
-// A closing has the `settlement` that it fixed, unless it's from before there were any.
+// A closing has the `settlement` that it fixed, unless it's from before there were any. That's
+// shared and not copied, so that a loss can be read however often a long one has been fixed.
 pub data Step {
   author_id: Text,
   made_at: Moment,
   act: Act,
   text: Note,
-  settlement: Settlement? = none,
+  settlement: Frozen<Settlement>? = none,
 }
 
 pub table Status | label: Str {
@@ -106,7 +107,7 @@ pub fn status(steps: [Step]) -> Status {
 pub spec fn fixed_after(steps: [Step]) -> Settlement? {
   last = try steps.last()
   match last.act {
-    :close(_) => last.settlement
+    :close(_) => (try last.settlement).value
     :drop => none
     else => fixed_after(steps[..steps.size - 1])
   }
@@ -117,7 +118,7 @@ pub fn fixed_settlement(steps: [Step]) -> Settlement? {
   claim identical(result, fixed_after(steps))
 
   last = try steps.last_where(step => step.act is :close(_) | :drop)
-  if last.act is :close(_) { last.settlement } else { none }
+  if last.act is :close(_) { copy (try last.settlement).value } else { none }
 }
 
 // The loss was closed after `count` steps, and all the rest were in turn. Whatever they are, it has

@@ -408,7 +408,14 @@ pub fn add_step(
   settled: Settlement? = none,
 ) {
   position = db.steps.count_under((id.skipper_id, id.number)) + 1
-  step = Step { author_id: tx.user_id, made_at: tx.now, act, text, settlement: settled }
+  step = Step {
+    author_id: tx.user_id,
+    made_at: tx.now,
+    act,
+    text,
+    settlement: settled.map(it => Frozen.of(it)),
+  }
+
   db.steps.insert((id.skipper_id, id.number, position), Private(id.skipper_id, step))
 
   // This keeps the proofs of the rules on a step short.

@@ -307,7 +307,8 @@ fn push_step(
   text: Note = "KID 4711",
   due: Int? = none,
 ) {
-  settlement = due.map(it => Settlement { lines: Map(), total: it, deductible: 0, due: it })
+  settlement =
+    due.map(it => Frozen.of(Settlement { lines: Map(), total: it, deductible: 0, due: it }))
   step = Step { author_id, made_at: now, act, text, settlement }
   current.steps.put(("kari", 1, current.steps.size() + 1), Private("kari", step))
 }
