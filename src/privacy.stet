@@ -76,12 +76,7 @@ pub fn loss_hides_others(a: State, b: State, user: User, id: LossId) -> ProofOnl
     fails nothing {
   claim result
 
-  proof if differ_only_in_others(a, b, user) {
-    same_entries(a, b, user)
-    same_steps(a, b, user, id.number)
-    same_holds(a, b, user, id)
-  }
-
+  proof if differ_only_in_others(a, b, user) { same_loss(a, b, user, id) }
   first = outcome(() => losses.one(user, a, id))
   second = outcome(() => losses.one(user, b, id))
   proof_only(if differ_only_in_others(a, b, user) { identical(first, second) })
