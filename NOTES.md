@@ -1,8 +1,7 @@
 # Notes
 
 ## Open questions
-1. **Does anyone owe money on a loss that has been reopened?** For now, no. Its amount due isn't fixed, so the list shows only what's paid, and the filter leaves it out until it's closed again.
-2. **Should a loss hold its gear until what was overpaid has come back?** For now it lets go as soon as it's closed again, as the ticket's case 7 says. So a second loss can be paid for the same pots while the first still shows money to be paid back.
+1. **Should a setting be able to apply from today, or from an earlier day?** For now, no. It would start before it was saved, and so change what was declared for a loss in between. If the members' day has passed, the admin saves the figures with no day, and losses until then keep the old ones.
 
 ## Rules that must always hold
 ### Who may see and do what
@@ -19,6 +18,10 @@
 - Every entry is stamped by the server with when it was made. Nobody chooses their stamp.
 - An entry may tell of an earlier day, but never of a later one.
 - No gear is in two places at once, and nobody moves more than was there. Moves have no time, so that's checked at each day's end.
+
+### The reduction and the deductible
+- No setting is used before it starts, and none starts before it's saved.
+- Only an admin saves a setting, and none is ever changed or removed.
 
 ### After a loss
 - The total declared before a loss never changes because of anything entered afterward, whether that's a backdated entry, a correction, a withdrawal or a new yearly reduction.
@@ -45,6 +48,13 @@
 - An entry made on the day of a loss is late, unless the assessor gives the time of the loss and the entry was made before that.
 - Stamps follow the server's clock, even when it's wrong. While it's behind, an entry that's made after a loss can be stamped before it, and then counts as declared, unless that loss has already been recorded.
 - The yearly reduction is a percentage of the purchase price for each full year of age, one for each kind of gear, down to a floor. Until an admin sets it, it's 20% for nets, 10% for pots, 15% for electronics and 10% for other gear, with a floor of 20%.
+- A setting of the reduction or the deductible may have a day, "Applies from". It then starts at the beginning of that day, and a loss on that day uses it, with or without a time. With no day it starts when it's saved, so a loss on that day uses it only if the loss has a time, and it was saved before that.
+- The day runs from tomorrow to the same date in two years, which from 29 February is 28 February. Any other is refused, with the reason beside the field.
+- Of the settings that have started, the one that started last applies, and of two that start together, the one that was saved last. That goes for a loss, a day that's looked up, and what gear is worth today. So a setting with no day doesn't call off one that's still to come.
+- Of two settings with no day, the one that was saved later counts as having started later, even if the server's clock was set back between them. The other is then marked as replaced.
+- A setting with a day is saved even if it repeats today's figures, which is how a change is called off. One with no day isn't, unless it makes the starting reduction the mutual's own.
+- Each screen shows the figures that apply now, and its form starts with those, also after a save. An admin who hasn't been shown those figures, or a setting with a day, is told that it has changed, and can press again.
+- Everyone who is signed in sees both histories, with the last saved first, and each setting's start, author and stamp. A setting is marked as replaced if a later one has the same start, and otherwise as still to come until it starts.
 - Gear is listed in lots that were bought together, and part of a lot can be moved. Each skipper has one boathouse and any number of boats, with different names.
 - A price, a deductible, a payment or a ceiling may be typed with an ordinary or a no-break space between its thousands, and so may a count when gear is listed, an entry is corrected or an assessor gives one.
 - Prices are whole kroner. A line is rounded once, with half a krone going up. Gear bought on 29 February ages on 1 March in other years.
@@ -69,10 +79,10 @@
 - A line settles the least of: the number written off there that day; the lot's count in the agreed total; all of the lot that's written off as lost, anywhere on any day, less what other losses hold, but at least 0; and the assessor's latest ceiling. It's valued at the lot's price and percentage in the agreed total, and names each limit that's below the number written off.
 - A ceiling runs from 0 to the number written off there that day, and needs a reason, which the skipper sees. It's a decision, so the loss has to be open. No line needs one, and it never becomes undecided. It can be replaced, but not removed.
 - The amount due is the lines' sum less the deductible, but at least 0.
-- The deductible is whole kroner from 0 to 100 million, and starts at 0. Everyone who is signed in sees its history. One that's set on the day of a loss applies only if the loss has a time, and it was set before that.
-- A loss holds the counts that it was closed with until it's closed again or dropped, even while it's reopened. One that's dropped and then reopened holds nothing.
+- The deductible is whole kroner from 0 to 100 million, and starts at 0.
+- A loss holds the counts that it was closed with until it's closed again or dropped, even while it's reopened. It lets go of them then, even if money is still to be paid back. One that's dropped and then reopened holds nothing.
 - A closed loss is marked, on its screen and in the list, while any lot's number written off there that day isn't what it was at the closing. It keeps its figures, and still takes payments.
 - A loss that was closed before there were settlements says that it has none. It holds nothing, isn't marked and takes no payment, until it's reopened and closed again.
 - A payment or a repayment has whole kroner from 1, a day from the loss's day to today, a reference or a reason, its author and a stamp. A payment needs a closed loss, and may be part or all of what's left. A repayment doesn't need one.
 - A loss that's closed below what's paid shows the difference as to be paid back.
-- The list of losses shows what's paid, and for a closed loss what's due and left. It can be filtered to the closed losses where either side owes money.
+- The list of losses shows what's paid, and for a closed loss what's due and left. It can be filtered to the closed losses where either side owes money. Nobody owes money on a reopened loss until it's closed again.

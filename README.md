@@ -15,6 +15,7 @@ An entry made today is never declared for a loss at the start of today. So to tr
 - **Moves have no time, so counts are checked at each day's end.** A trip out and back on one day can stay in the logbook with more gear than there was, as after a backdated sale. A report's counts are for the day's end too, so if gear moved that day, the assessor has to ask the skipper, and can then give a count.
 - **The warning can miss gear that's listed again.** It only pairs a lot that was withdrawn late with one of the same kind that was first listed late. It says nothing if the gear comes back as another kind or as more of an old lot, or if the first lot is reduced, moved ashore or left as it is. It can also name lots that aren't the same.
 - **Gear that's listed again as a new lot isn't recognized.** A loss holds counts of a lot. If the skipper lists the same gear again and writes it off, and an assessor agrees that it was aboard, it's settled again.
+- **A second loss can be paid before the first is paid back.** A loss that's closed again with fewer of a lot lets go of the rest at once, even if money is still to be paid back on it. Another loss can then be settled and paid for that gear.
 - **The app knows nothing of what was settled or paid by hand.** A loss that was closed before there were settlements holds no gear. Once it's reopened and closed again, all that's due shows as left to pay, until an admin records the earlier payments.
 - **A table prints 1,000 lines at a time,** so a longer settlement takes more than one printing.
 
