@@ -1,33 +1,53 @@
 // What a skipper bears of each loss. Everyone may read it, and an admin sets it.
 import calls { Seen }
+import time
 import server/backend { Staff, Tx, User }
 import ../share/words { Stamp }
 import ./access
 import ./account
 import ./norway
+import ./schedule { Start }
 import ./state { State }
 
 pub type Deductible = Int where 0 <= it <= 100_000_000, "Enter whole kroner, from 0 to 100 million."
 
-pub data DeductibleChange { amount: Deductible, made_at: Moment, author_id: Text }
+// With no `applies_from`, it starts when it's made.
+pub data DeductibleChange {
+  amount: Deductible,
+  made_at: Moment,
+  author_id: Text,
+  applies_from: time.Date? = none,
+}
 
 pub data Setting { amount: Int, made: Stamp, author: Text }
 
 // `settings` has the newest first, and is empty until an admin sets one.
 pub data History { amount: Int, settings: List<Setting>, may_set: Bool }
 
-// The deductible that applied at a moment. `changes` has the oldest first.
+fn starts_of(changes: [DeductibleChange]) -> List<Start> {
+  changes.map(change => Start.of(change.made_at, change.applies_from))
+}
+
+// The deductible that applies at a moment. `changes` has the oldest first.
+fn amount_at(changes: [DeductibleChange], moment: Moment) -> Deductible {
+  position = schedule.applying(starts_of(changes), moment) else return 0
+  changes[position].amount
+}
+
+// The one for a loss, which goes only by what had been saved before it.
 pub fn applying_at(changes: [DeductibleChange], cutoff: Moment) -> Deductible {
-  // It's the last one that was set before then, or else 0.
-  claim every i, change in changes {
-    if change.made_at < cutoff and changes[i + 1..].all(later => later.made_at >= cutoff) {
-      result == change.amount
+  // If none has a day, it's the last one that was set before then, or else 0.
+  claim if changes.all(change => change.applies_from is none) {
+    every i, change in changes {
+      if change.made_at < cutoff and changes[i + 1..].all(later => later.made_at >= cutoff) {
+        result == change.amount
+      }
     }
   }
 
   claim if changes.all(change => change.made_at >= cutoff) { result == 0 }
 
-  changes.filter(change => change.made_at < cutoff).last()?.amount else 0
+  amount_at(changes.filter(change => change.made_at < cutoff), cutoff)
 }
 
 fn current(db: State) -> Int { db.deductibles.get(db.deductibles.size())?.amount else 0 }

@@ -5,6 +5,7 @@ import ./account { joined, signed_in }
 import ./inventory { shown }
 import ./main { play }
 import ./people { invited }
+import ./samples { day, moment }
 
 with scenarios
 
@@ -42,6 +43,21 @@ test "an admin sets the deductible, and a skipper sees its history" with test_ta
       "0 kr From the start",
     ]
   })
+}
+
+test "a loss at the very start of a setting's day uses it, but not one that's saved just then" {
+  midnight = moment("2027-04-01T00:00:00+02:00")
+  changes = [
+    DeductibleChange {
+      amount: 5_000,
+      made_at: midnight - 24h,
+      author_id: "admin",
+      applies_from: day("2027-04-01"),
+    },
+    DeductibleChange { amount: 9_000, made_at: midnight, author_id: "admin" },
+  ]
+
+  expect [-1ms, 0ms, 1ms].map(by => Int(applying_at(changes, midnight + by))) == [0, 5_000, 9_000]
 }
 
 test "only an admin sets the deductible" {

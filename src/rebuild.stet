@@ -7,6 +7,7 @@ import time
 import ../share/gear { Gear, Kind, Move }
 import ../share/valuing { RateChange, Rates }
 import ./register { Entry, Lot, Register }
+import ./schedule { Start }
 
 // What was entered before `cutoff` is declared. Once a loss is recorded, `last_entry` is the
 // register's last at that time, so that not even a clock that's set back can add to it.
@@ -188,12 +189,24 @@ pub fn Loss.is_unsure_of(self, move: Move) -> Bool {
 
 pub fn total(lines: [Line]) -> Int { lines.sum(line => line.value) }
 
-// The yearly reduction that applied at a moment. `changes` has the oldest first.
+pub fn starts_of(changes: [RateChange]) -> List<Start> {
+  changes.map(change => Start.of(change.made_at, change.applies_from))
+}
+
+// The yearly reduction that applies at a moment. `changes` has the oldest first.
+pub fn rates_at(changes: [RateChange], moment: Moment) -> Rates {
+  position = schedule.applying(starts_of(changes), moment) else return valuing.starting_rates
+  changes[position].rates
+}
+
+// The one for a loss, which goes only by what had been saved before it.
 pub fn rates_before(changes: [RateChange], cutoff: Moment) -> Rates {
-  // It's the last one that was set before then.
-  claim every i, change in changes {
-    if change.made_at < cutoff and changes[i + 1..].all(later => later.made_at >= cutoff) {
-      result == change.rates
+  // If none has a day, it's the last one that was set before then.
+  claim if changes.all(change => change.applies_from is none) {
+    every i, change in changes {
+      if change.made_at < cutoff and changes[i + 1..].all(later => later.made_at >= cutoff) {
+        result == change.rates
+      }
     }
   }
 
@@ -202,7 +215,7 @@ pub fn rates_before(changes: [RateChange], cutoff: Moment) -> Rates {
     result == Rates { nets: 20, pots: 10, electronics: 15, other: 10, floor: 20 }
   }
 
-  changes.filter(change => change.made_at < cutoff).last()?.rates else valuing.starting_rates
+  rates_at(changes.filter(change => change.made_at < cutoff), cutoff)
 }
 
 // The register had `count` entries at some time, and all the rest came after the loss. Whatever
