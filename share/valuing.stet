@@ -24,7 +24,12 @@ pub const starting_rates: Rates = Rates {
 }
 
 // With no `applies_from`, it starts when it's made.
-pub data RateChange { rates: Rates, made_at: Moment, author_id: Text, applies_from: time.Date? = none }
+pub data RateChange {
+  rates: Rates,
+  made_at: Moment,
+  author_id: Text,
+  applies_from: time.Date? = none,
+}
 
 pub data Valuation { years: Int, percent: Int, value: Int }
 

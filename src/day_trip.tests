@@ -13,7 +13,7 @@ import ./losses { LossId }
 import ./main { play }
 import ./people { invited }
 import ./rebuild { loss_on }
-import ./reduction
+import ./reduction { set_reduction }
 import ./register { Fact }
 import ./report { Report }
 import ./samples { boat, correct, day, enter, havorn_and_pots, moved, pots }
@@ -263,7 +263,7 @@ test "a count is valued at the corrected price, by the loss's own reduction, and
     dearer = Gear { ..pots(since: "2027-02-01"), price: 601 }
     trip.kari.send(Server.entering.correct_gear(2, dearer, "Receipt"))
     generous = Rates { ..starting_rates, pots: 0 }
-    _ = signed_in("admin").send(Server.reduction.set(Edit.of(starting_rates, generous)))
+    set_reduction(signed_in("admin"), generous)
     expect trip.astrid.send(stale) fails e and e.code == "changed_elsewhere"
     trip.give_count(7)
     expect trip.outcome() == (3_366, 0)  // 80% of 4 207 kr is 3 365.60 kr.

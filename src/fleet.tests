@@ -8,7 +8,7 @@ import ./entering { fit_out, load }
 import ./inventory { shown }
 import ./main { play }
 import ./people { id_of, invited }
-import ./reduction
+import ./reduction { set_reduction }
 import ./reset
 import ./samples { boat, day, pots }
 
@@ -37,7 +37,7 @@ test "nothing that anyone enters afterward changes what was declared" {
     kari.send(Server.entering.correct_gear(2, Gear { ..pots(), price: 900 }, "Found the receipt"))
     kari.send(Server.entering.correct_boat(1, boat("Terna"), "Renamed"))
     generous = Rates { ..starting_rates, pots: 0 }
-    _ = signed_in("admin").send(Server.reduction.set(Edit.of(starting_rates, generous)))
+    set_reduction(signed_in("admin"), generous)
     kill()
     start([])
     after = report_of(astrid, kari_id)

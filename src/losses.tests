@@ -9,7 +9,7 @@ import ./fleet { after_the_storm }
 import ./inventory { shown }
 import ./main { play }
 import ./people { invited }
-import ./reduction
+import ./reduction { set_reduction }
 import ./samples { day }
 
 with scenarios
@@ -36,11 +36,11 @@ test "a loss keeps the reduction of its day, though another was set before it wa
   play(() => {
     (_, kari_id, astrid) = after_the_storm()
     (admin, steeper) = (signed_in("admin"), Rates { ..starting_rates, pots: 25 })
-    _ = admin.send(Server.reduction.set(Edit.of(starting_rates, steeper)))
+    set_reduction(admin, steeper)
     move_clock(48h)
     earlier = record_the_storm(astrid, kari_id)
     number = astrid.send(Server.losses.record(kari_id, 1, day("2027-03-05"), none, "A gale"))
-    _ = admin.send(Server.reduction.set(Edit.of(steeper, Rates { ..starting_rates, pots: 0 })))
+    set_reduction(admin, Rates { ..starting_rates, pots: 0 })
 
     expect astrid.send(Server.losses.one(earlier)).report.rates == starting_rates
     expect astrid.send(Server.losses.one(LossId { ..earlier, number })).report.rates == steeper

@@ -118,11 +118,12 @@ pub fn loss_list_hides_others(a: State, b: State, user: User) -> ProofOnly<Bool>
   proof_only(if differ_only_in_others(a, b, user) { identical(first, second) })
 }
 
-pub fn reduction_hides_others(a: State, b: State, user: User) -> ProofOnly<Bool> fails nothing {
+pub fn reduction_hides_others(a: State, b: State, user: User, now: Now) -> ProofOnly<Bool>
+    fails nothing {
   claim result
 
-  first = outcome(() => reduction.history(user, a))
-  second = outcome(() => reduction.history(user, b))
+  first = outcome(() => reduction.history(user, a, now))
+  second = outcome(() => reduction.history(user, b, now))
   proof_only(if differ_only_in_others(a, b, user) { identical(first, second) })
 }
 

@@ -11,7 +11,7 @@ import ./entering { load }
 import ./fleet { after_the_storm }
 import ./losses { record_the_storm }
 import ./main { play }
-import ./reduction
+import ./reduction { set_reduction }
 import ./samples { day, pots }
 import ./settling { closing_seen_by, seen_by }
 
@@ -151,7 +151,7 @@ fn steepen_the_reduction(admin: TestClient) {
     pots: Percent.of(rates.pots + 1) else panic("it's raised only so often"),
   }
 
-  _ = admin.send(Server.reduction.set(Edit.of(rates, steeper)))
+  set_reduction(admin, steeper)
 }
 
 fn play_out(actions: [Action]) {

@@ -1,12 +1,31 @@
+import tasks
 import test_tabs { css }
-import server/scenarios
+import server/scenarios { TestClient, move_clock, wait }
+import ../share/valuing { Percent, starting_rates }
 import ./account { joined, signed_in }
 import ./fleet { after_the_storm }
 import ./inventory { shown }
 import ./main { play }
 import ./people { invited }
+import ./samples { day }
+import ./schedule { unusable_days }
 
 with scenarios
+
+pub fn set_reduction(admin: TestClient, rates: Rates, from: Str? = none) {
+  seen = admin.send(Server.reduction.history())
+  _ = admin.send(
+    Server.reduction.set(
+      Seen.of(seen.with_a_day),
+      Edit.of(seen.rates, rates),
+      from.map(it => day(it)),
+    )
+  )
+}
+
+pub fn set_pots(admin: TestClient, pots: Percent, from: Str? = none) {
+  set_reduction(admin, Rates { ..starting_rates, pots }, from: from)
+}
 
 test "an admin sets the reduction, and a skipper sees what's left each year" with test_tabs {
   play(() => {
@@ -33,17 +52,17 @@ test "an admin sets the reduction, and a skipper sees what's left each year" wit
 
 test "only an admin sets the reduction, and not over a change that they haven't seen" {
   play(() => {
-    setting = Server.reduction.set(Edit.of(starting_rates, Rates { ..starting_rates, pots: 1 }))
+    setting = Server.reduction.set(
+      Seen.of(0),
+      Edit.of(starting_rates, Rates { ..starting_rates, pots: 1 }),
+      each(none, some(day("2027-04-01"))),
+    )
     for other in [joined("kari"), invited("astrid", :assessor).0] {
       expect other.send(setting) fails e and e.kind is :forbidden
     }
 
     admin = signed_in("admin")
-    _ = admin.send(Server.reduction.set(Edit.of(starting_rates, Rates {
-      ..starting_rates,
-      pots: 2,
-    })))
-
+    set_pots(admin, 2)
     expect admin.send(setting) fails e and e.code == "changed_elsewhere"
     expect admin.send(Server.reduction.history()).rates.pots == 2
   })
@@ -53,7 +72,7 @@ test "saving the starting figures makes them the mutual's own, once" {
   play(() => {
     admin = signed_in("admin")
     for _ in 0..2 {
-      _ = admin.send(Server.reduction.set(Edit.of(starting_rates, starting_rates)))
+      set_reduction(admin, starting_rates)
       expect admin.send(Server.reduction.history()).settings.map(it => it.rates) == [starting_rates]
     }
   })
@@ -63,12 +82,99 @@ test "a new reduction applies to today's gear, and an earlier day keeps the old 
     with test_tabs {
   play(() => {
     (kari, kari_id, _) = after_the_storm()
-    steeper = Edit.of(starting_rates, Rates { ..starting_rates, pots: 25 })
-    _ = signed_in("admin").send(Server.reduction.set(steeper))
+    set_pots(signed_in("admin"), 25)
     tab = kari.open_tab("/")
     expect shown(tab, ".store .amount") == ["10 000 kr", "5 000 kr"]
     tab.visit("/boats/{kari_id}/1?day=2027-03-03")
     expect shown(tab, ".declared .amount") == ["16 000 kr"]
     expect tab.has_text(css(".manifest"), "Nets 20%, pots 10%, electronics 15%")
+  })
+}
+
+test "a reduction with a day is shown as still to come, and starts by itself" with test_tabs {
+  play(() => {
+    (skipper, office) =
+      (joined("kari").open_tab("/reduction"), signed_in("admin").open_tab("/reduction"))
+    office.type("Pots, % a year", "15")
+    office.type("Applies from", "2027-03-02")
+    office.click("Save")
+    expect office.value("Pots, % a year") == "10" and office.value("Applies from") == ""
+    wait(5s)
+    expect shown(skipper, ".curve.pots .end") == ["10% a year"]
+    expect shown(skipper, ".alert")
+      == ["These are starting figures. The mutual's own are still to come."]
+    expect shown(skipper, ".settings small")
+      == ["From 2 Mar 2027 at 00:00. Set 1 Mar 2027 at 10:00 by Admin"]
+    expect shown(skipper, ".settings .badge") == ["Still to come"]
+
+    move_clock(14h)
+    wait(5s)
+    expect shown(skipper, ".curve.pots .end") == ["15% a year"]
+    expect skipper.count(css(".alert, .settings .badge")) == 0
+    expect office.value("Pots, % a year") == "15"
+  })
+}
+
+test "a change is called off by saving the form as it starts, with the same day" with test_tabs {
+  play(() => {
+    admin = signed_in("admin")
+    set_pots(admin, 12)
+    office = admin.open_tab("/reduction")
+    office.type("Pots, % a year", "15")
+    for _ in 0..2 {
+      office.type("Applies from", "2027-04-01")
+      office.click("Save")
+    }
+
+    expect admin.send(Server.reduction.history()).settings.map(it => Int(it.rates.pots))
+      == [12, 15, 12]
+    expect shown(office, ".settings .badge") == ["Still to come", "Replaced"]
+  })
+}
+
+test "a day that can't be used is refused beside its field, and nothing is saved" with test_tabs {
+  play(() => {
+    admin = signed_in("admin")
+    office = admin.open_tab("/reduction")
+    office.type("Pots, % a year", "15")
+    for (typed, refusal) in unusable_days {
+      office.type("Applies from", typed)
+      office.click("Save")
+      expect shown(office, "label:has([name=applies_from]) + .field-error") == [refusal]
+    }
+
+    expect admin.send(Server.reduction.history()).settings.is_empty()
+    office.type("Applies from", "2029-03-01")
+    office.click("Save")
+    expect admin.send(Server.reduction.history()).settings.map(it => Int(it.rates.pots)) == [15]
+  })
+}
+
+test "the starting figures can be made the mutual's own while a change is to come" {
+  play(() => {
+    admin = signed_in("admin")
+    set_pots(admin, 15, from: "2027-04-01")
+    for _ in 0..2 { set_pots(admin, 10) }
+    seen = admin.send(Server.reduction.history())
+    expect not seen.are_starting_rates
+      and seen.settings.map(it => it.timing.mark) == [none, some(:to_come)]
+  })
+}
+
+test "of two admins who set the reduction for a day at once, the second is stopped" {
+  play(() => {
+    admins = [signed_in("admin"), invited("berit", :admin).0]
+    settings = [Percent(15), Percent(20)].map(
+      pots => Server.reduction.set(
+        Seen.of(0),
+        Edit.of(starting_rates, Rates { ..starting_rates, pots }),
+        day("2027-04-01"),
+      )
+    )
+    simulate(only: [], () => {
+      replies = tasks.map_index(2, i => admins[i].post_call(settings[i]))
+      expect replies.count(reply => reply.contains("changed_elsewhere")) == 1
+      expect admins[0].send(Server.reduction.history()).settings.size == 1
+    })
   })
 }

@@ -2,6 +2,7 @@
 // synced to a log on disk before the reply is sent.
 part state_facts
 
+import time
 import server/members
 import server/private_rows { Private }
 import server/saved_state
@@ -239,14 +240,17 @@ pub State is saved_state.Stored {
     proved require kept_balances
 
     rates_go_forward = rate_changes.all_changes(before.rate_changes, (_, old_change, change) => {
-      old_change is none and change?.made_at == tx.now and tx.role >= Role.admin.rank()
+      old_change is none
+        and change?.made_at == tx.now
+        and is_ahead(change?.applies_from, tx.now)
+        and tx.role >= Role.admin.rank()
     })
 
     kept_rates =
       tx.keeps_rule("only an admin sets the reduction, and never for the past", rates_go_forward)
     proved require kept_rates
 
-    // The setting that applies is found by its number.
+    // Of two settings that start together, the one with the higher number applies.
     is_latest = rate_changes.all_changes(before.rate_changes, (number, _, change) => {
       before.rate_changes.size() < number <= rate_changes.size() and change?.author_id == tx.user_id
     })
@@ -311,6 +315,11 @@ fn State.history(self, skipper_id: Str, number: Int) -> List<Step> {
   prove every row in saved { @steps.row(row.0) == row.1 and rows.has(row) }
   proof same_members_sorted(rows, saved, (x, y) => x.0.2 < y.0.2)
   rows.map(((_, stored)) => inside(stored))
+}
+
+fn is_ahead(applies_from: time.Date?, now: Moment) -> Bool {
+  day = applies_from else return true
+  norway.moment_at(day, none) > now
 }
 
 fn is_its_turn(act: Act, status: Status) -> Bool {

@@ -153,6 +153,18 @@ test "only an admin sets the reduction, and never for the past" {
   expect broken_rule("admin", :admin, db => db.rate_changes.remove(1)) == rule
 }
 
+test "a reduction's day is one that hasn't begun" {
+  for (on, is_fair) in [("2027-02-28", false), ("2027-03-01", false), ("2027-03-02", true)] {
+    change = RateChange { ..rate_change(now), applies_from: samples.day(on) }
+    broken = broken_rule("admin", :admin, db => db.rate_changes.put(2, change))
+    if is_fair {
+      expect broken is none
+    } else {
+      expect broken == "only an admin sets the reduction, and never for the past"
+    }
+  }
+}
+
 test "a new reduction takes the next number, and has its author's name" {
   (admin_id, number) = each(("admin", 0), ("admin", 3), ("berit", 2))
   expect broken_rule(admin_id, :admin, db => db.rate_changes.put(number, rate_change(now)))

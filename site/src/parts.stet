@@ -2,7 +2,8 @@
 import icons { Icon }
 import widgets/dialog
 import ../../share/gear { Kind }
-import ../../share/words
+import ../../share/words { Stamp }
+import ../../src/schedule { Timing }
 import ../../src/wording { Wording }
 
 pub view KindIcon(kind: Kind) {
@@ -62,6 +63,21 @@ pub view EntryText(line: Wording, children: view()) {
       if not line.note.is_blank() { <q>{line.note}</q> }
     </div>
   </div>
+}
+
+// A line in the history of the reduction or the deductible.
+pub view SettingRow(timing: Timing, made: Stamp, author: Str, children: view()) {
+  <li>
+    <div>
+      children()
+      <small>"From {timing.start.text()}. Set {made.text()} by {author}"</small>
+    </div>
+    match timing.mark {
+      some(:to_come) => <span class="badge primary">"Still to come"</span>
+      some(:replaced) => <span class="badge">"Replaced"</span>
+      none => {}
+    }
+  </li>
 }
 
 // A stray tap outside it doesn't throw away what has been typed.

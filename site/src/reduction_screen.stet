@@ -1,11 +1,12 @@
 // The mutual's yearly reduction, and the form with which an admin sets it.
+import calls
 import editing { Draft }
 import widgets/toasts
 import ../../share/gear { Kind }
 import ../../share/valuing { Rates }
-import ../../src/reduction { Setting }
+import ../../src/reduction
 import ./layout { Field, Shell }
-import ./parts { KindIcon }
+import ./parts { KindIcon, SettingRow }
 
 view ReductionScreen() at "/reduction" in Shell {
   live shown = await Server.reduction.history()
@@ -19,18 +20,31 @@ view ReductionScreen() at "/reduction" in Shell {
       </p>
     </hgroup>
   </header>
-  if @shown.settings.is_empty() {
-    <p class="alert warning">"These are starting figures. The mutual hasn't set its own yet."</p>
+  if @shown.are_starting_rates {
+    <p class="alert warning">
+      "These are starting figures. "
+      if @shown.settings.is_empty() {
+        "The mutual hasn't set its own yet."
+      } else {
+        "The mutual's own are still to come."
+      }
+    </p>
   }
   <div class="curves">
     for kind in Kind.all { <Curve kind={kind} rates={@shown.rates}/> }
   </div>
-  if @shown.may_set { <RatesForm rates={@shown.rates}/> }
+  if @shown.may_set {
+    <RatesForm rates={@shown.rates} with_a_day={@shown.with_a_day}/>
+  }
   if not @shown.settings.is_empty() {
     <section>
       <h2>"When it was set"</h2>
       <ul class="list settings">
-        for i, setting in @shown.settings key i { <SettingRow setting={setting}/> }
+        for i, setting in @shown.settings key i {
+          <SettingRow timing={setting.timing} made={setting.made} author={setting.author}>
+            {setting.rates.summary()}
+          </SettingRow>
+        }
       </ul>
     </section>
   }
@@ -58,19 +72,21 @@ view Curve(kind: Kind, rates: Rates) {
   </figure>
 }
 
-view RatesForm(rates: Rates) {
+view RatesForm(rates: Rates, with_a_day: Int) {
   var draft = Draft.of(rates)
+  live decision = calls.deciding_on(with_a_day)
 
   <section>
     <h2>"Set the reduction"</h2>
     <p class="muted">
-      "New figures apply from the moment you save. An earlier loss keeps its own."
+      "New figures apply from the start of the day you give, or with no day, from the moment you save. An earlier loss keeps its own. To call off a change, save today's figures with the same day."
     </p>
     <form
       edits={edit @draft}
       key={1}
       on.submit={
-        await Server.reduction.set(form)
+        await Server.reduction.set(@decision.seen, form)
+        form.reset()
         toasts.show("The yearly reduction is set.", kind: :success)
       }
     >
@@ -80,17 +96,9 @@ view RatesForm(rates: Rates) {
         <Field label="Electronics, % a year" inputmode="numeric" value={edit @draft.electronics}/>
         <Field label="Other gear, % a year" inputmode="numeric" value={edit @draft.other}/>
         <Field label="Never below, %" inputmode="numeric" value={edit @draft.floor}/>
+        <Field label="Applies from" hint="Optional" name="applies_from" type="date"/>
       </div>
       <footer><button class="primary">"Save"</button></footer>
     </form>
   </section>
-}
-
-view SettingRow(setting: Setting) {
-  <li>
-    <div>
-      {setting.rates.summary()}
-      <small>"Set {setting.made.text()} by {setting.author}"</small>
-    </div>
-  </li>
 }
