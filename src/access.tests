@@ -9,6 +9,7 @@ import ./deductible { set_deductible }
 import ./fleet
 import ./losses { LossId }
 import ./main { play }
+import ./reduction { set_pots }
 import ./people { id_of, invited }
 import ./entering { fit_out }
 import ./settlement { line_seen_by }
@@ -81,6 +82,7 @@ fn set_up_users(name: Str) -> Customer {
   ((clerk, _), (leaver, leaver_id)) =
     (invited("clerk-{name}", :assessor), invited("left-{name}", :assessor))
   set_deductible(admin, 2_000)
+  set_pots(admin, 15, from: "2027-04-01")
   keep_a_register(user, name)
   discuss_a_loss(user, id_of(admin, name), clerk, admin, name)
   Customer {

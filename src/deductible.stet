@@ -1,12 +1,13 @@
 // What a skipper bears of each loss. Everyone may read it, and an admin sets it.
 import calls { Seen }
 import time
-import server/backend { Staff, Tx, User }
+import server/backend { Now, Staff, Tx, User }
+import ../share/gear { Day }
 import ../share/words { Stamp }
 import ./access
 import ./account
 import ./norway
-import ./schedule { Start }
+import ./schedule { Start, Timing }
 import ./state { State }
 
 pub type Deductible = Int where 0 <= it <= 100_000_000, "Enter whole kroner, from 0 to 100 million."
@@ -19,10 +20,14 @@ pub data DeductibleChange {
   applies_from: time.Date? = none,
 }
 
-pub data Setting { amount: Int, made: Stamp, author: Text }
+pub data Setting { amount: Int, timing: Timing, made: Stamp, author: Text }
 
-// `settings` has the newest first, and is empty until an admin sets one.
-pub data History { amount: Int, settings: List<Setting>, may_set: Bool }
+// `amount` applies now. `with_a_day` counts the settings that have one, since saving those doesn't
+// change `amount`.
+pub data Standing { amount: Int, with_a_day: Int }
+
+// `settings` has the last saved first, and is empty until an admin sets one.
+pub data History { standing: Standing, settings: List<Setting>, may_set: Bool }
 
 fn starts_of(changes: [DeductibleChange]) -> List<Start> {
   changes.map(change => Start.of(change.made_at, change.applies_from))
@@ -50,25 +55,46 @@ pub fn applying_at(changes: [DeductibleChange], cutoff: Moment) -> Deductible {
   amount_at(changes.filter(change => change.made_at < cutoff), cutoff)
 }
 
-fn current(db: State) -> Int { db.deductibles.get(db.deductibles.size())?.amount else 0 }
-
-export query history(user: User, db: State) -> History {
-  settings = db.deductibles.all().reversed().values().map(change => Setting {
-    amount: change.amount,
-    made: norway.stamp(change.made_at),
-    author: account.name_of(db, change.author_id),
-  })
-
-  History { amount: current(db), settings, may_set: access.may_set_deductible(user.role) }
+fn Standing.of(changes: [DeductibleChange], now: Moment) -> Standing {
+  Standing {
+    amount: amount_at(changes, now),
+    with_a_day: changes.count(it => it.applies_from is not none),
+  }
 }
 
-export mutation set(_: Staff, edit db: State, edit tx: Tx, seen: Seen<Int>, amount: Deductible) {
+export query history(user: User, db: State, now: Now) -> History {
+  changes = db.deductibles.all().values()
+  timings = schedule.timings(starts_of(changes), now)
+  settings = List.filled_by(changes.size, i => Setting {
+    amount: changes[i].amount,
+    timing: timings[i],
+    made: norway.stamp(changes[i].made_at),
+    author: account.name_of(db, changes[i].author_id),
+  })
+
+  History {
+    standing: Standing.of(changes, now),
+    settings: settings.reversed(),
+    may_set: access.may_set_deductible(user.role),
+  }
+}
+
+export mutation set(
+  _: Staff,
+  edit db: State,
+  edit tx: Tx,
+  seen: Seen<Standing>,
+  amount: Deductible,
+  applies_from: Day?,
+) {
   if not access.may_set_deductible(tx.role) {
     fail calls.forbidden("Only an admin can set the deductible.")
   }
 
-  seen.check_unchanged(current(db))
-  if amount == current(db) { return }
-  setting = DeductibleChange { amount, made_at: tx.now, author_id: tx.user_id }
+  schedule.check_day(applies_from, tx.now)
+  standing = Standing.of(db.deductibles.all().values(), tx.now)
+  seen.check_unchanged(standing)
+  if applies_from is none and amount == standing.amount { return }
+  setting = DeductibleChange { amount, made_at: tx.now, author_id: tx.user_id, applies_from }
   db.deductibles.insert(db.deductibles.size() + 1, setting)
 }

@@ -1,16 +1,18 @@
 import tasks
 import test_tabs { css }
-import server/scenarios { TestClient }
+import server/scenarios { TestClient, move_clock, wait }
 import ./account { joined, signed_in }
 import ./inventory { shown }
 import ./main { play }
 import ./people { invited }
 import ./samples { day, moment }
+import ./schedule { unusable_days }
 
 with scenarios
 
-pub fn set_deductible(admin: TestClient, amount: Deductible) {
-  admin.send(Server.deductible.set(Seen.of(admin.send(Server.deductible.history()).amount), amount))
+pub fn set_deductible(admin: TestClient, amount: Deductible, from: Str? = none) {
+  seen = Seen.of(admin.send(Server.deductible.history()).standing)
+  admin.send(Server.deductible.set(seen, amount, from.map(it => day(it))))
 }
 
 test "an admin sets the deductible, and a skipper sees its history" with test_tabs {
@@ -37,9 +39,9 @@ test "an admin sets the deductible, and a skipper sees its history" with test_ta
     skipper.reload()
     expect shown(skipper, ".amount") == ["2 000 kr"] and not skipper.is_visible("Save")
     expect shown(skipper, ".settings li") == [
-      "2 000 kr Set 1 Mar 2027 at 10:00 by Admin",
-      "0 kr Set 1 Mar 2027 at 10:00 by Admin",
-      "100 000 000 kr Set 1 Mar 2027 at 10:00 by Admin",
+      "2 000 kr From 1 Mar 2027 at 10:00. Set 1 Mar 2027 at 10:00 by Admin",
+      "0 kr From 1 Mar 2027 at 10:00. Set 1 Mar 2027 at 10:00 by Admin",
+      "100 000 000 kr From 1 Mar 2027 at 10:00. Set 1 Mar 2027 at 10:00 by Admin",
       "0 kr From the start",
     ]
   })
@@ -63,7 +65,8 @@ test "a loss at the very start of a setting's day uses it, but not one that's sa
 test "only an admin sets the deductible" {
   play(() => {
     other = invited("astrid", each(:skipper, :assessor)).0
-    expect set_deductible(other, 2_000) fails e and e.kind is :forbidden
+    from: Str? = each(none, some("2027-04-01"))
+    expect set_deductible(other, 2_000, from: from) fails e and e.kind is :forbidden
     expect other.send(Server.deductible.history()).settings.is_empty()
   })
 }
@@ -71,11 +74,85 @@ test "only an admin sets the deductible" {
 test "of two admins who set the deductible at once, the second is stopped" {
   play(() => {
     admins = [signed_in("admin"), invited("berit", :admin).0]
-    settings = [Server.deductible.set(Seen.of(0), 1_000), Server.deductible.set(Seen.of(0), 2_000)]
+    (seen, from) =
+      (Seen.of(Standing { amount: 0, with_a_day: 0 }), each(none, some(day("2027-04-01"))))
+    settings = [Server.deductible.set(seen, 1_000, from), Server.deductible.set(seen, 2_000, from)]
     simulate(only: [], () => {
       replies = tasks.map_index(2, i => admins[i].post_call(settings[i]))
       expect replies.count(reply => reply.contains("changed_elsewhere")) == 1
       expect admins[0].send(Server.deductible.history()).settings.size == 1
     })
+  })
+}
+
+test "a deductible with a day is shown as still to come, and starts by itself" with test_tabs {
+  play(() => {
+    (skipper, office) =
+      (joined("kari").open_tab("/deductible"), signed_in("admin").open_tab("/deductible"))
+    office.type("Deductible, kr", "5 000")
+    office.type("Applies from", "2027-03-02")
+    office.click("Save")
+    expect office.value("Deductible, kr") == "0" and office.value("Applies from") == ""
+    wait(5s)
+    expect shown(skipper, ".amount") == ["0 kr"]
+    expect shown(skipper, ".settings li") == [
+      "5 000 kr From 2 Mar 2027 at 00:00. Set 1 Mar 2027 at 10:00 by Admin Still to come",
+      "0 kr From the start",
+    ]
+
+    move_clock(14h)
+    wait(5s)
+    expect shown(skipper, ".amount") == ["5 000 kr"] and skipper.count(css(".settings .badge")) == 0
+    expect office.value("Deductible, kr") == "5000"
+  })
+}
+
+test "a change is called off by saving the form as it starts, with the same day" with test_tabs {
+  play(() => {
+    admin = signed_in("admin")
+    set_deductible(admin, 2_000)
+    office = admin.open_tab("/deductible")
+    office.type("Deductible, kr", "5 000")
+    for _ in 0..2 {
+      office.type("Applies from", "2027-04-01")
+      office.click("Save")
+    }
+
+    expect admin.send(Server.deductible.history()).settings.map(it => it.amount)
+      == [2_000, 5_000, 2_000]
+    expect shown(office, ".settings .badge") == ["Still to come", "Replaced"]
+  })
+}
+
+test "a day that can't be used is refused beside its field, and nothing is saved" with test_tabs {
+  play(() => {
+    admin = signed_in("admin")
+    office = admin.open_tab("/deductible")
+    office.type("Deductible, kr", "5 000")
+    for (typed, refusal) in unusable_days {
+      office.type("Applies from", typed)
+      office.click("Save")
+      expect shown(office, "label:has([name=applies_from]) + .field-error") == [refusal]
+    }
+
+    expect admin.send(Server.deductible.history()).settings.is_empty()
+    office.type("Applies from", "2029-03-01")
+    office.click("Save")
+    expect admin.send(Server.deductible.history()).settings.map(it => it.amount) == [5_000]
+  })
+}
+
+test "an admin who is typing when another plans a change is stopped once" with test_tabs {
+  play(() => {
+    (admin, (berit, _)) = (signed_in("admin"), invited("berit", :admin))
+    office = admin.open_tab("/deductible")
+    office.type("Deductible, kr", "5 000")
+    office.type("Applies from", "2027-04-01")
+    set_deductible(berit, 3_000, from: "2027-04-01")
+    wait(5s)
+    office.click("Save")
+    expect admin.send(Server.deductible.history()).settings.size == 1
+    office.click("Save")
+    expect admin.send(Server.deductible.history()).settings.map(it => it.amount) == [5_000, 3_000]
   })
 }

@@ -127,11 +127,12 @@ pub fn reduction_hides_others(a: State, b: State, user: User, now: Now) -> Proof
   proof_only(if differ_only_in_others(a, b, user) { identical(first, second) })
 }
 
-pub fn deductible_hides_others(a: State, b: State, user: User) -> ProofOnly<Bool> fails nothing {
+pub fn deductible_hides_others(a: State, b: State, user: User, now: Now) -> ProofOnly<Bool>
+    fails nothing {
   claim result
 
-  first = outcome(() => deductible.history(user, a))
-  second = outcome(() => deductible.history(user, b))
+  first = outcome(() => deductible.history(user, a, now))
+  second = outcome(() => deductible.history(user, b, now))
   proof_only(if differ_only_in_others(a, b, user) { identical(first, second) })
 }
 

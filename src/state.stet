@@ -263,6 +263,7 @@ pub State is saved_state.Stored {
       old_change is none
         and before.deductibles.size() < number <= deductibles.size()
         and change?.made_at == tx.now
+        and is_ahead(change?.applies_from, tx.now)
         and change?.author_id == tx.user_id
         and tx.role >= Role.admin.rank()
     })

@@ -193,6 +193,23 @@ test "an admin adds each deductible, in turn, with a name and a stamp" {
   expect broken_from(before, "admin", :admin, db => db.deductibles.remove(1)) == rule
 }
 
+test "a deductible's day is one that hasn't begun" {
+  (on, is_fair) = each(("2027-02-28", false), ("2027-03-01", false), ("2027-03-02", true))
+  change = DeductibleChange {
+    amount: 1,
+    made_at: now,
+    author_id: "admin",
+    applies_from: samples.day(on),
+  }
+
+  broken = broken_rule("admin", :admin, db => db.deductibles.put(1, change))
+  if is_fair {
+    expect broken is none
+  } else {
+    expect broken == "an admin adds each deductible, in turn, with a name and a stamp"
+  }
+}
+
 test "a loss has the deductible that applied when it happened" {
   (loss, applied) = each((loss_just_now, 2_000), (loss_before_the_setting, 0))
   amount: Deductible = each(0, 2_000)
