@@ -48,6 +48,7 @@ fieldset[name=code] { display: contents }
 .curve li { flex: 1; display: grid; gap: 2px; margin: 0; text-align: center; font-size: 0.8rem; font-variant-numeric: tabular-nums }
 .curve .bar { border-radius: 3px 3px 0 0; background: var(--kind); opacity: 0.85 }
 .curve li small { color: var(--muted-foreground) }
+.list.settings li small { white-space: normal; overflow-wrap: anywhere }
 
 /* Boats and gear */
 .stores { display: grid; grid-template-columns: repeat(auto-fit, minmax(min(17rem, 100%), 1fr)); gap: 1rem }

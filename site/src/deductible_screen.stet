@@ -41,7 +41,7 @@ view DeductibleForm(standing: Standing) {
   <section>
     <h2>"Set the deductible"</h2>
     <p class="muted">
-      "It applies from the start of the day you give, or with no day, from the moment you save. An earlier loss keeps its own. To call off a change, save today's amount with the same day."
+      "It applies from the start of the day you give, or with no day, from the moment you save. An earlier loss keeps its own. To call off a change, give its day with the amount that should stay."
     </p>
     <form
       class="short-form"

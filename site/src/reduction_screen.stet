@@ -79,7 +79,7 @@ view RatesForm(rates: Rates, with_a_day: Int) {
   <section>
     <h2>"Set the reduction"</h2>
     <p class="muted">
-      "New figures apply from the start of the day you give, or with no day, from the moment you save. An earlier loss keeps its own. To call off a change, save today's figures with the same day."
+      "New figures apply from the start of the day you give, or with no day, from the moment you save. An earlier loss keeps its own. To call off a change, give its day with the figures that should stay."
     </p>
     <form
       edits={edit @draft}
