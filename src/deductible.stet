@@ -35,12 +35,28 @@ fn starts_of(changes: [DeductibleChange]) -> List<Start> {
 
 // The deductible that applies at a moment. `changes` has the oldest first.
 fn amount_at(changes: [DeductibleChange], moment: Moment) -> Deductible {
+  spec starts = changes.map(change => Start.of(change.made_at, change.applies_from))
+  claim if schedule.applying(starts, moment) is some(i) {
+    result == changes[i].amount
+  } else {
+    result == 0
+  }
+
   position = schedule.applying(starts_of(changes), moment) else return 0
   changes[position].amount
 }
 
 // The one for a loss, which goes only by what had been saved before it.
 pub fn applying_at(changes: [DeductibleChange], cutoff: Moment) -> Deductible {
+  claim result == amount_at(changes.filter(change => change.made_at < cutoff), cutoff)
+
+  // No skipper bears a deductible that was saved after their loss, or whose day hadn't begun.
+  claim result == 0 or any change in changes {
+    change.amount == result
+      and change.made_at < cutoff
+      and (if change.applies_from is some(day) { norway.moment_at(day, none) <= cutoff })
+  }
+
   // If none has a day, it's the last one that was set before then, or else 0.
   claim if changes.all(change => change.applies_from is none) {
     every i, change in changes {
@@ -87,6 +103,13 @@ export mutation set(
   amount: Deductible,
   applies_from: Day?,
 ) {
+  // A setting with a day is saved as it was sent, even if it repeats today's amount.
+  claim if succeeds and applies_from is not none {
+    db.deductibles.row(old db.deductibles.size() + 1) is some(saved)
+      and saved.amount == amount
+      and saved.applies_from == applies_from
+  }
+
   if not access.may_set_deductible(tx.role) {
     fail calls.forbidden("Only an admin can set the deductible.")
   }

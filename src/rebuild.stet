@@ -8,6 +8,7 @@ import ../share/gear { Gear, Kind, Move }
 import ../share/valuing { RateChange, Rates }
 import ./register { Entry, Lot, Register }
 import ./schedule { Start }
+import ./norway
 
 // What was entered before `cutoff` is declared. Once a loss is recorded, `last_entry` is the
 // register's last at that time, so that not even a clock that's set back can add to it.
@@ -195,12 +196,28 @@ pub fn starts_of(changes: [RateChange]) -> List<Start> {
 
 // The yearly reduction that applies at a moment. `changes` has the oldest first.
 pub fn rates_at(changes: [RateChange], moment: Moment) -> Rates {
+  spec starts = changes.map(change => Start.of(change.made_at, change.applies_from))
+  claim if schedule.applying(starts, moment) is some(i) {
+    result == changes[i].rates
+  } else {
+    result == valuing.starting_rates
+  }
+
   position = schedule.applying(starts_of(changes), moment) else return valuing.starting_rates
   changes[position].rates
 }
 
 // The one for a loss, which goes only by what had been saved before it.
 pub fn rates_before(changes: [RateChange], cutoff: Moment) -> Rates {
+  claim result == rates_at(changes.filter(change => change.made_at < cutoff), cutoff)
+
+  // No loss is valued by a setting that was saved after it, or whose day hadn't begun.
+  claim result == valuing.starting_rates or any change in changes {
+    change.rates == result
+      and change.made_at < cutoff
+      and (if change.applies_from is some(day) { norway.moment_at(day, none) <= cutoff })
+  }
+
   // If none has a day, it's the last one that was set before then.
   claim if changes.all(change => change.applies_from is none) {
     every i, change in changes {

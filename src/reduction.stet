@@ -59,6 +59,11 @@ export mutation set(
   change: Edit<Rates>,
   applies_from: Day?,
 ) -> Rates {
+  // A setting with a day is saved with it, even if it repeats today's figures.
+  claim if succeeds and applies_from is not none {
+    db.rate_changes.row(old db.rate_changes.size() + 1)?.applies_from == applies_from
+  }
+
   if not access.may_set_rates(tx.role) {
     fail calls.forbidden("Only an admin can set the yearly reduction.")
   }
