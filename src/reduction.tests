@@ -178,3 +178,22 @@ test "of two admins who set the reduction for a day at once, the second is stopp
     })
   })
 }
+
+test "an admin who is typing when another plans a change is stopped once" with test_tabs {
+  play(() => {
+    (admin, (berit, _)) = (signed_in("admin"), invited("berit", :admin))
+    office = admin.open_tab("/reduction")
+    office.type("Pots, % a year", "15")
+    office.type("Applies from", "2027-04-01")
+    set_pots(berit, 20, from: "2027-04-01")
+    wait(5s)
+    office.click("Save")
+    expect admin.send(Server.reduction.history()).settings.size == 1
+
+    // A setting with a day may repeat the last, so one that's sent again mustn't be saved twice.
+    office.set_network(:lost_reply(1))
+    office.click("Save")
+    wait(1m)
+    expect admin.send(Server.reduction.history()).settings.map(it => Int(it.rates.pots)) == [15, 20]
+  })
+}
