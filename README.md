@@ -5,7 +5,7 @@ A fishing mutual's gear register. Skippers list their nets, pots and electronics
     ADMIN_EMAIL=you@example.com ADMIN_PASSWORD=… stet run --watch    # http://127.0.0.1:8081
     stet prove --thorough && stet test --thorough --scripts
 
-It needs Node 22.15 or later, and the test scripts need Python 3. It also starts with no settings, but then has no admin. People join only by invitation, with a link that's mailed to them, and `stet run` prints the mail. A loss keeps the yearly reduction and the deductible that applied when it happened, so the admin should set those on the first day. The admin invites assessors and skippers under People. Assessors can invite and disable skippers, and admins can demote or disable each other.
+It needs Node 22.15 or later, and the test scripts need Python 3. It also starts with no settings, but then has no admin. People join only by invitation, with a link that's mailed to them, and `stet run` prints the mail. A loss keeps the yearly reduction and the deductible that applied when it happened, so the admin should set those on the first day. After that, a setting can be given the day from which it applies, from tomorrow to two years ahead. The admin invites assessors and skippers under People. Assessors can invite and disable skippers, and admins can demote or disable each other.
 
 An entry made today is never declared for a loss at the start of today. So to try it out, enter some gear, wait a minute, and rebuild today with the time filled in.
 
@@ -17,6 +17,7 @@ An entry made today is never declared for a loss at the start of today. So to tr
 - **Gear that's listed again as a new lot isn't recognized.** A loss holds counts of a lot. If the skipper lists the same gear again and writes it off, and an assessor agrees that it was aboard, it's settled again.
 - **A second loss can be paid before the first is paid back.** A loss that's closed again with fewer of a lot lets go of the rest at once, even if money is still to be paid back on it. Another loss can then be settled and paid for that gear.
 - **The app knows nothing of what was settled or paid by hand.** A loss that was closed before there were settlements holds no gear. Once it's reopened and closed again, all that's due shows as left to pay, until an admin records the earlier payments.
+- **A setting of the reduction has all five figures.** The form starts with those that apply now, so one for a later day has to repeat any change that's to come before it.
 - **A table prints 1,000 lines at a time,** so a longer settlement takes more than one printing.
 
 ## What's proved
@@ -27,7 +28,7 @@ An entry made today is never declared for a loss at the start of today. So to tr
 For every change that the server can make:
 - No entry is ever changed or removed, and nor is a recorded loss, anything said or decided about it, or a payment or a repayment.
 - Only a skipper writes in their register. Each entry is stamped by the server's clock, and takes the next number.
-- Only an admin sets the yearly reduction or the deductible. Each setting has their name and a stamp, takes the next number, and is kept.
+- Only an admin sets the yearly reduction or the deductible. Each setting has their name and a stamp, takes the next number, and is never changed or removed. If it has a day, that day hadn't begun when it was saved.
 - Only an assessor or an admin records or decides a loss, and never in their own register. Only they and its skipper can remark on it. Each of those has its author's name and a stamp.
 - A loss is saved with the cutoff for its own day and time, the reduction and the deductible that applied then, and the register's last entry.
 - Until it's reopened, a dropped loss takes only remarks, and a closed one only remarks, payments and repayments. None of those changes a closed loss's settlement or its amount due.
@@ -38,7 +39,8 @@ About the figures that are sent for a boat's day, a loss and the list of losses:
 - They're worked out from the skipper's whole register. Every entry is either declared or in the late list, and never both. It's declared if it was stamped before the loss, and was there when the loss was recorded.
 - Each lot that was aboard has one line, with the count that its listing and its moves come to, each as last corrected. Gear that was lost from the boat that day counts, and gear that was sold or scrapped doesn't.
 - A line is its price less its kind's reduction for each full year of age, down to the floor, to the nearest krone. It's never worth more than was paid or less than nothing, and never gains value with age.
-- The reduction is the last that was set before the loss, or else the starting one, whose figures a claim repeats.
+- No loss is valued by a reduction, or recorded with a deductible, that was saved after it or whose day hadn't begun.
+- Of the other settings, it has the one that started last, and of two that started together, the one that was saved last. Two with no day go by the order of saving, which only matters if the clock was set back. With none, it has a deductible of 0 and the starting reduction, whose figures a claim repeats.
 - Every lot that the late entries change is among the differences. So is every lot that a late move, as it now stands, takes on or off the boat that day other than as lost, and that one is marked as having moved.
 - The agreed total is the declared total, changed by just the lots whose latest decision was to accept them or to give a count.
 - A loss has nothing undecided exactly when each difference has a decision that still fits. For a count, that's while the count aboard and the count's worth are unchanged, and the limit isn't below it.
@@ -52,6 +54,7 @@ About today's mutations, but not one that's added later:
 - Closing saves the settlement as it then stands, with the amount due that the assessor was shown. No line settles more than was agreed aboard, or more than the skipper's other losses have left of that lot's write-offs.
 - A ceiling is saved as it was given, on the line that was shown, and is from 0 to the number written off.
 - A payment or a repayment is saved as it was sent.
+- A setting with a day is saved with that day whenever it's accepted, even if it repeats today's figures.
 - A request to join always fails.
 - A loss is closed, dropped, reopened, paid or repaid only by someone who was shown its present status, agreed total, and number of decisions and payments.
 - A loss is recorded, or a dropped one reopened, only if every other for that boat and day has been dropped.
@@ -68,14 +71,16 @@ The proofs stop at the server's functions. They trust Stet's store and sign-in, 
 - Only staff set someone else's name, or give a new account the name without which it has no register.
 
 ## What's only tested
-- That a fair mutation is accepted, and that an entry says what the skipper sent. Generated histories of a loss, and of two that share a lot, are compared with plain models.
+- That a fair mutation is accepted, and that an entry or a setting says what was sent. Generated histories of a loss, and of two that share a lot, are compared with plain models.
+- That a skipper's gear and the two screens have the figures that apply now. Those come from the proved rule, and are compared with a calendar on generated histories.
+- A history's starts and marks, and that the forms refuse a day that's over two years ahead.
 - Turning a Norwegian day and time into a moment, on every day of twenty years.
 - That no other lot has to be decided, and that a count or a ceiling needs a reason.
 - That closing is stopped if the lines have changed but the amount due hasn't. That goes by a SHA-256 fingerprint of the settlement.
 - Why a line says that its counts differ, the list's filter, and what's printed.
 - The warning about gear that may be counted twice, against a plain model on generated histories.
 - That a refused request to join sends no mail, the fleet's addresses and marks, and numbers that are typed with spaces.
-- That the first release's data still opens with the same totals, and that someone who joined by themselves can still sign in. Also that a loss which the last release closed keeps its totals, and can be settled.
+- That the first release's data still opens with the same totals, and that someone who joined by themselves can still sign in. Also that a loss which was closed before there were settlements keeps its totals, and can be settled, and that a reduction from before settings had a day starts at its stamp.
 - The words for each entry, which entries are shown beside a difference, the list of gear that was lost, and a skipper's own list of gear.
 - That a skipper learns nothing of another's register from a mutation, that a visitor sees nothing, and who may list the fleet or change an account.
 - That an answer on a lot is refused from a screen that has missed another.
@@ -87,8 +92,9 @@ The proofs stop at the server's functions. They trust Stet's store and sign-in, 
 |-|-|
 | src/register.stet, checks.stet, room.stet | What a list of entries comes to, which lists are refused, and how much they can hold |
 | src/rebuild.stet, share/valuing.stet | What was aboard, what was declared, and what it's worth |
+| src/reduction.stet, deductible.stet, schedule.stet | The settings, when each starts, and which applies |
 | src/report.stet, cases.stet, settling.stet, doubles.stet | What has to be decided, the answers and the agreed total, and the warning |
-| src/settlement.stet, deductible.stet, paying.stet | What was lost, what's due, and what's paid |
+| src/settlement.stet, paying.stet | What was lost, what's due, and what's paid |
 | src/state.stet, access.stet | What's saved and its rules, and who may see it |
 | src/promises.stet, privacy.stet, state_facts.stet | The proofs about totals and privacy, and the words that claims use for saved rows |
 | src/routes.stet | Lists the files that have queries and mutations |
