@@ -15,55 +15,65 @@ An entry made today is never declared for a loss at the start of today. So to tr
 - **Moves have no time, so counts are checked at each day's end.** A trip out and back on one day can stay in the logbook with more gear than there was, as after a backdated sale. A report's counts are for the day's end too, so if gear moved that day, the assessor has to ask the skipper, and can then give a count.
 - **The warning can miss gear that's listed again.** It only pairs a lot that was withdrawn late with one of the same kind that was first listed late. It says nothing if the gear comes back as another kind or as more of an old lot, or if the first lot is reduced, moved ashore or left as it is. It can also name lots that aren't the same.
 - **Gear that's listed again as a new lot isn't recognized.** A loss holds counts of a lot. If the skipper lists the same gear again and writes it off, and an assessor agrees that it was aboard, it's settled again.
+- **A write-off that's moved to another day can be settled again.** That's so if the lot has other write-offs that no loss has settled, since a loss holds a count and not an entry. The first loss is marked, but the second may not mention it.
 - **A second loss can be paid before the first is paid back.** A loss that's closed again with fewer of a lot lets go of the rest at once, even if money is still to be paid back on it. Another loss can then be settled and paid for that gear.
 - **The app knows nothing of what was settled or paid by hand.** A loss that was closed before there were settlements holds no gear. Once it's reopened and closed again, all that's due shows as left to pay, until an admin records the earlier payments.
 - **A setting of the reduction has all five figures.** The form starts with those that apply now, so one for a later day has to repeat any change that's to come before it.
 - **A table prints 1,000 lines at a time,** so a longer settlement takes more than one printing.
 
 ## What's proved
-**The declared total never changes.** This is proved of the queries that send it, for any reader and any number of later changes.
+A *lot* is gear that was bought together. An entry is *declared* if it was stamped before the loss, and was there when the loss was recorded. Any other is *late*. A loss with no time counts as being at the start of its day.
+
+**The declared total never changes,** whoever reads it, and however much is entered later.
 - Once a loss is recorded, it always has the same declared gear and total, even if the server's clock is set back.
 - So does a day that's only looked up, as long as every later entry and reduction is stamped at or after the loss. The stamps are only as good as the server's clock, so keep it right.
 
-For every change that the server can make:
+**Who can change what.** This holds for every change that the server can make, even one that's added later.
 - No entry is ever changed or removed, and nor is a recorded loss, anything said or decided about it, or a payment or a repayment.
 - Only a skipper writes in their register. Each entry is stamped by the server's clock, and takes the next number.
 - Only an admin sets the yearly reduction or the deductible. Each setting has their name and a stamp, takes the next number, and is never changed or removed. If it has a day, that day hadn't begun when it was saved.
-- Only an assessor or an admin records or decides a loss, and never in their own register. Only they and its skipper can remark on it. Each of those has its author's name and a stamp.
-- A loss is saved with the cutoff for its own day and time, the reduction and the deductible that applied then, and the register's last entry.
+- Only an assessor or an admin records or decides a loss, and never on their own boat. Only they and its skipper can remark on it. Each of those has its author's name and a stamp.
+- A recorded loss keeps the moment that it happened, the reduction and the deductible that applied then, and how far the register had got.
 - Until it's reopened, a dropped loss takes only remarks, and a closed one only remarks, payments and repayments. None of those changes a closed loss's settlement or its amount due.
 - Only an admin records a payment or a repayment, and never on their own loss. Each has its author's name, a stamp, a reference or a reason, and a day from the loss's to today.
-- A payment needs a loss that's closed with a settlement, and never takes what's paid above what's due. A repayment is never more than is paid, and a loss isn't dropped while anything is.
+- A payment needs a loss that's closed with a settlement, and never takes what's paid above what's due. A repayment is never more than has been paid, and a loss can't be dropped until all of that is paid back.
 
-About the figures that are sent for a boat's day, a loss and the list of losses:
-- They're worked out from the skipper's whole register. Every entry is either declared or in the late list, and never both. It's declared if it was stamped before the loss, and was there when the loss was recorded.
-- Each lot that was aboard has one line, with the count that its listing and its moves come to, each as last corrected. Gear that was lost from the boat that day counts, and gear that was sold or scrapped doesn't.
-- A line is its price less its kind's reduction for each full year of age, down to the floor, to the nearest krone. It's never worth more than was paid or less than nothing, and never gains value with age.
-- No loss is valued by a reduction, or recorded with a deductible, that was saved after it or whose day hadn't begun.
-- Of the other settings, it has the one that started last, and of two that started together, the one that was saved last. Two with no day go by the order of saving, which only matters if the clock was set back. With none, it has a deductible of 0 and the starting reduction, whose figures a claim repeats.
-- Every lot that the late entries change is among the differences. So is every lot that a late move, as it now stands, takes on or off the boat that day other than as lost, and that one is marked as having moved.
-- The agreed total is the declared total, changed by just the lots whose latest decision was to accept them or to give a count.
-- A loss has nothing undecided exactly when each difference has a decision that still fits. For a count, that's while the count aboard and the count's worth are unchanged, and the limit isn't below it.
-- An open loss's settlement has a line for just the lots that are written off as lost from that boat that day. Each settles the least of the four limits in NOTES.md, at the price and percentage in the agreed total, rounded once. The amount due is their sum less the loss's deductible, but at least 0.
-- A closed loss has the settlement that its last closing saved. It's marked exactly when some lot's number written off there that day differs from that.
+**The figures** for a boat's day, a loss and the list of losses.
+- They're worked out from the skipper's whole register. Every entry is either declared or in the late list, and never both.
+- Each lot that was aboard has one line. Its count is for the day's end, and comes from its listing and its moves, each as last corrected. Gear that was lost from the boat that day counts, and gear that was sold or scrapped doesn't.
+- A line is worth what was paid, less its kind's reduction for each full year of age, down to the floor, to the nearest krone. It's never worth more than was paid or less than nothing, and never gains value with age.
+- No loss uses a reduction or a deductible that was saved after it, or whose day hadn't begun.
+- Of the other settings, it uses the one that started last, or in a tie the one that was saved last. If there's none, it uses the starting reduction and a deductible of 0. If the clock was set back, two settings with no day still go by the order of saving.
+- The assessor is asked about every lot whose line the late entries change. They're also asked about a lot that a late move, as it now stands, takes on or off the boat that day other than as lost. That lot is marked as having moved.
+- The agreed total is the declared total, changed by just the lots whose latest decision was to accept the late entries or to give a count.
+- A loss has nothing undecided exactly when each lot that's asked about has a decision that still fits. Accepting or keeping a lot fits until its line changes. An assessor's count fits until the count aboard changes, its worth changes, or the skipper turns out to have had fewer.
+- An open loss's settlement has a line for just the lots that are written off as lost from that boat that day. Each settles the least of: that number, the count that's agreed aboard, the assessor's ceiling, and what other losses have left of the lot's write-offs.
+- Each of those lines is valued at the price and percentage in the agreed total, and rounded once. The amount due is their sum less the loss's deductible, but at least 0.
+- A closed loss has the settlement that its last closing saved. It's marked exactly when some lot's number written off there that day has changed since. A corrected price doesn't mark it.
 - What's paid is payments less repayments, and what's left is the closed loss's amount due less that.
 
-About today's mutations, but not one that's added later:
-- A decision saves the answer that was given, to the line that the assessor was shown. A loss is closed only once every difference is decided, and at the agreed total that was shown.
+**Deciding, closing and paying.** This holds for today's actions, but not for one that's added later.
+- A decision to accept or keep a lot is saved as it was given, with the line that the assessor was shown. That this line is the one in the register is only tested.
 - An assessor's count is saved as it was given, and is from 0 to what the skipper had of that lot that day, going by all entries. It's valued at the lot's last price, by the loss's own reduction, to the nearest krone.
-- Closing saves the settlement as it then stands, with the amount due that the assessor was shown. No line settles more than was agreed aboard, or more than the skipper's other losses have left of that lot's write-offs.
+- A loss is closed only once every lot that's asked about is decided, and at the agreed total that was shown. If a lot was accepted or counted and its late entries are then withdrawn, it's still asked about, but that's only tested.
+- Closing saves the settlement as it then stands, with the amount due that the assessor was shown.
+- No line settles more than was agreed aboard, or more than the skipper's other losses have left of that lot's write-offs. That goes by counts, so the same gear can still be settled twice, in the two ways under Limits.
 - A ceiling is saved as it was given, on the line that was shown, and is from 0 to the number written off.
 - A payment or a repayment is saved as it was sent.
-- A setting with a day is saved with that day whenever it's accepted, even if it repeats today's figures.
-- A request to join always fails.
 - A loss is closed, dropped, reopened, paid or repaid only by someone who was shown its present status, agreed total, and number of decisions and payments.
 - A loss is recorded, or a dropped one reopened, only if every other for that boat and day has been dropped.
+- A setting with a day is saved with that day whenever it's accepted, even if it repeats today's figures.
+- A request to join always fails.
 
-About privacy:
+**Privacy.**
 - A saved entry, loss, remark or payment can be opened only for its skipper, an assessor or an admin.
-- No query that a skipper may use depends on anyone else's entries, losses, remarks or payments, in its reply or in its refusal. That covers the queries in src/privacy.stet, and says nothing of how long they take.
+- Nothing that a skipper can look up depends on anyone else's entries, losses, remarks or payments, and nor does any refusal to show it. That covers the queries in src/privacy.stet, and says nothing of how long they take.
 
-The proofs stop at the server's functions. They trust Stet's store and sign-in, and say nothing of a call that panics or runs out of memory. They take Norway's days and times from src/norway.stet, which is only tested. They're about one release: a declared total is worked out afresh each time, so a release that changed how gear is counted or valued would change past totals too.
+**Where the proofs stop.**
+- They cover the server, and not the screens. "Shown" means what the page tells the server that it showed.
+- They trust Stet's store and sign-in, and say nothing of a call that panics, or runs out of memory or time.
+- They take Norway's days and times from src/norway.stet, which is only tested.
+- They're about one release. A declared total is worked out afresh each time, so a release that changed how gear is counted or valued would change past totals too.
 
 ## What's checked as it runs
 - A register is checked on every change to it. It's proved that the check passes only if no entry is dated ahead, and no place is short of gear at the end of any day. Its other refusals, such as for its size, and that it passes a fair register, are only tested.
@@ -83,7 +93,7 @@ The proofs stop at the server's functions. They trust Stet's store and sign-in, 
 - That the first release's data still opens with the same totals, and that someone who joined by themselves can still sign in. Also that a loss which was closed before there were settlements keeps its totals, and can be settled, and that a reduction from before settings had a day starts at its stamp.
 - The words for each entry, which entries are shown beside a difference, the list of gear that was lost, and a skipper's own list of gear.
 - That a skipper learns nothing of another's register from a mutation, that a visitor sees nothing, and who may list the fleet or change an account.
-- That an answer on a lot is refused from a screen that has missed another.
+- That an answer on a lot is refused from a screen that has missed another answer, or a change to its line.
 - That the fullest register, with the most remarks, can still be read. The scripts in slow/ have the cases that are too slow for the gate.
 - Every screen, with several people at once, lost replies, stale forms and crashes.
 
