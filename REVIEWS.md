@@ -19,7 +19,7 @@ I found one bug, which needs a large mutual, and no figure that differs from the
 Each of these follows the rules as they're written, and I saw each happen. Unless it says otherwise, Kari has 60 pots aboard that are worth 400 kr each, and the deductible is 2 000 kr.
 
 1. **One write-off can be paid twice, if the lot has another that was never claimed.** Kari writes off 20 pots on 2 March, and no loss is recorded. She writes off 20 more on 10 March, and is paid 6 000 kr. She then corrects that entry's day to 12 March. A loss on 12 March settles the same 20, and pays another 6 000 kr. The first loss is marked, but the second's settlement doesn't mention it. NOTES.md says "No gear is settled twice", but its formula counts the pots of 2 March as still free. Should it? At least, should the second loss name the first?
-2. **A price that's corrected after closing doesn't mark the loss.** It's closed with 6 000 kr due, and Kari corrects the price from 500 kr to 50 kr. The list shows a plain "Closed" with 6 000 kr left, and the payment is accepted. Only the loss's own screen shows the late entry. Should it be marked, as it is when a write-off changes?
+2. **A price that's corrected after closing doesn't mark the loss.** It's closed with 6 000 kr due, and Kari corrects the price from 500 kr to 50 kr. The list shows a plain "Closed" with 6 000 kr left, and the payment is accepted. The loss's screen shows the late entry, but has no warning beside the payment. Should it be marked, as it is when a write-off changes?
 3. **A setting with a day undoes changes that nobody meant it to.** The form gives no warning of either case.
    - The admin sets pots to 15% from 1 April, and then changes only nets, from 1 May. Pots go back to 10% on 1 May, so a loss on 5 May has 24 000 kr declared, and not 21 000 kr.
    - A change for 1 April is called off by saving 10% for that day. On 10 March pots are set to 20% with no day. On 1 April they go back to 10%, so a loss on 2 April has 24 000 kr declared, and not 18 000 kr.
