@@ -1,5 +1,35 @@
 # Reviews
 
+## 9 January 2027, a second review, of commit d402f45
+I looked where the review below didn't, and found no new bug. Its bug is still there: Losses took 11 s with 50 of its skippers. Of the owner's questions, the first two matter most, since each can change what's paid with no warning.
+
+### What I tried
+- **In Chromium:** numbers such as 1.000, 500,00 and 2,5, a move of 100 lots, a loss with 10,000 late entries, links between losses with a remark half typed, odd addresses of a boat's day, and double clicks under People. Also Back after signing out, a second skipper on the same browser, and staff who are demoted or disabled with a loss open.
+- **Printing to A4:** losses of 30, 300 and 1,100 lines, and one in dark mode. A table that's cut at 1,000 lines says so.
+- **Accounts and mail:** odd addresses, inviting twice, a mail relay that's down through a hard kill, an ADMIN_EMAIL that a member has, and a People list of 1,301. Also requests from another site, and two skippers with one idempotency key.
+- **The saved data:** cut short, with a bit flipped, with a file missing, reached by a link, replaced while in use, and opened by a second server. After a hard kill, a copy that's cut short starts without its later entries, and only the log says so. With the other damage it won't start, and a replaced folder makes a save fail.
+- **Two million entries:** the server starts in 2 s, and Fleet takes 0.5 s. A skipper's saves aren't held up while an admin has a slow Losses open.
+- **The scripts in slow/:** both pass, and no call took a second. Run side by side, each took over 50 minutes.
+- **Not tried:** Docker and out/backup, since this copy of Stet lacks the tool that writes them.
+
+### For the owner to decide
+Each of these follows the rules as they're written, and I saw each happen. Unless it says otherwise, Kari has 60 pots declared aboard that are worth 400 kr each, the deductible is 2 000 kr, and the loss is at 12:00 on 10 March.
+
+1. **A loss can be timed after its own write-off, which makes late entries declared.** At 20:00 Kari corrects the price from 500 kr to 5 000 kr, and at 20:05 she writes off 20 as lost. Recorded at 12:00, the loss has 24 000 kr declared, and the price has to be decided. Recorded at 23:00, it has 240 000 kr declared and 78 000 kr due, with nothing to decide. The write-off's stamp is shown, but nothing points out that it's before the loss. Should there be a warning?
+2. **A write-off that's entered the next morning is left out.** The form suggests today. Kari writes off 10 pots that evening, and 10 more in the morning without changing the day. The loss closes with 2 000 kr due, and not 6 000 kr. The other 10 show only inside "Everything entered since", which is folded. Should a settlement name write-offs from that boat on nearby days that no loss has settled?
+3. **Gear that an assessor has refused can be settled on another day.** He sets a ceiling of 0 on her 20 pots, as never lost, and closes. She corrects the write-off's day to 12 March, and a loss on that day has 6 000 kr due. The first loss is marked, but the second's settlement mentions neither it nor the ceiling.
+4. **A closed loss isn't marked when another lets go of its gear.** Her write-off is moved to 12 March, and that day's loss is closed with 0 kr due, since the first holds the pots. The first is then dropped. The second stays a plain "Closed" with 0 kr due, though reopening it gives 6 000 kr.
+5. **Nothing can be settled for a skipper who can't sign in.** Only she can write gear off. If she has died, or has lost both her password and her mailbox, a loss with 24 000 kr declared has 0 kr due. Nobody can change an account's address, or its name once it's in use.
+6. **An assessor can't take a late count without a late price.** With 40 declared, she enters 20 more, corrects the price to 5 000 kr, and writes off all 60. Keeping the lot gives 14 000 kr due, and his own count of 60 gives 238 000 kr. No answer gives 60 at the declared price, which would be 22 000 kr.
+7. **Two skippers of one name look alike where they're paid.** With two called Ole Hansen, each with a Havørn, only the fleet and People show their addresses. The list of losses, the loss and the payment form don't. An assessor can also invite such an account and close its loss, and no screen says who invited it.
+
+### Smaller things
+- A time that's typed without pressing "Rebuild that day" is left out of "Record as a loss", whose dialog names only the day. The loss is saved with no time, and has to be dropped and recorded again.
+- A line that's kept as declared has the late name with the declared price. Pots that were corrected to floats at 20 kr are settled as "Floats, 20 × 500 kr".
+- The form that withdraws a listing doesn't say that this is final, or that its moves and write-offs go with it.
+- If a loading and its write-off both name the wrong boat, neither can be corrected. Each refusal says to correct the other entry first, and not that one has to be withdrawn.
+- A printed loss leaves out "Everything entered since", unless that was opened first.
+
 ## 9 January 2027, of commit 6fa62a0
 I found one bug, which needs a large mutual, and no figure that differs from the rules in NOTES.md. Of the owner's questions, the first matters most, since it pays the same write-off twice.
 
