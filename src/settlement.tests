@@ -10,6 +10,7 @@ import ./entering { load }
 import ./inventory { shown }
 import ./losses { LossId, ShownLoss }
 import ./main { play }
+import ./paying { payment }
 import ./people { invited }
 import ./samples { boat, day, pots }
 import ./settling { answer, closing_seen_by, question, seen_by }
@@ -399,6 +400,60 @@ test "a write-off that's moved to another day is held by the first loss until th
     expect second.figures() == ([(0, 0)], 0)
     if each(true, false) { first.close() } else { first.drop() }
     expect second.figures() == ([(20, 8_000)], 6_000)
+  })
+}
+
+// The same, but she had also written off 20 on 2 March, with no loss. The loss's own is entry 5.
+fn with_an_unclaimed_write_off() -> Storm {
+  fitted_out = before_the_storm()
+  move_clock(24h)
+  fitted_out.write_off(20, on: "2027-03-02")
+  move_clock(until_that_evening - 24h)
+  storm = fitted_out.record("2027-03-10")
+  storm.write_off(20)
+  storm.close()
+  move_clock(48h)
+  storm
+}
+
+test "a write-off that was paid isn't paid again on another day, though another was never claimed"
+    with test_tabs {
+  play(() => {
+    first = with_an_unclaimed_write_off()
+    first.admin.send(payment(first, 6_000))
+    if each(true, false) {
+      first.correct_write_off(5, 20, on: "2027-03-12")
+    } else {
+      first.kari.send(Server.entering.withdraw(5, "Wrong day"))
+      first.write_off(20, on: "2027-03-12")
+    }
+
+    second = first.record("2027-03-12")
+    answer(second.astrid, second.id, 2, false)
+    expect second.figures() == ([(0, 0)], 0)
+    expect shown(second.tab(second.kari), ".why") == ["The loss of 10 Mar 2027 holds 20 back."]
+    first.reopen()
+    first.close()
+    expect second.figures() == ([(20, 8_000)], 6_000)
+  })
+}
+
+test "a loss holds back only what it holds beyond its own write-offs" with test_tabs {
+  play(() => {
+    first = with_an_unclaimed_write_off()
+    first.write_off(12, on: "2027-03-12")
+    second = first.record("2027-03-12")
+    expect second.figures() == ([(12, 4_800)], 2_800)
+    expect second.tab(second.kari).count(css(".why")) == 0
+    if each(true, false) {
+      first.correct_write_off(5, 15)
+      expect second.figures() == ([(7, 2_800)], 800)
+      expect shown(second.tab(second.kari), ".why") == ["The loss of 10 Mar 2027 holds 5 back."]
+    } else {
+      first.correct_write_off(5, 25)
+      expect second.figures() == ([(12, 4_800)], 2_800)
+      expect second.tab(second.kari).count(css(".why")) == 0
+    }
   })
 }
 
