@@ -279,7 +279,7 @@ pub spec fn holds_beside(db: State, id: LossId) -> [Hold] {
   db.loss_rows(id.skipper_id)
     .map(row => Hold {
       number: row.0.1,
-      day: state.inside(row.1).loss.day,
+      loss: state.inside(row.1).loss,
       fixed: cases.fixed_after(db.steps_of(id.skipper_id, row.0.1)),
     })
     .filter(hold => hold.number != id.number)
@@ -303,7 +303,7 @@ fn other_holds(user: User, db: State, id: LossId) -> List<Hold> {
   access.cases_of(db, user, id.skipper_id)
     .map(((number, case)) => Hold {
       number,
-      day: case.loss.day,
+      loss: case.loss,
       fixed: cases.fixed_settlement(access.steps(db, user, id.skipper_id, number)),
     })
     .filter(hold => hold.number != id.number)

@@ -10,7 +10,7 @@ import ./register { Lot }
 import ./report
 
 // What another of the skipper's losses was closed with. It holds those counts.
-pub data Hold { number: Int, day: time.Date, fixed: Settlement? }
+pub data Hold { number: Int, loss: Loss, fixed: Settlement? }
 
 fn Hold.count(self, gear: Int) -> Int { @fixed?.lines.get(gear)?.settled.count else 0 }
 
@@ -64,12 +64,23 @@ spec fn LostLot.is_of(
 ) -> Bool {
   @gear == gear
     and @written_off == lost_there(lot, loss)
+    and @settles_nothing_twice(lot, loss, others)
     and @settles_the_least(
       lot,
       as_agreed(gear, declared, steps),
       cases.latest_ceiling(steps, gear),
       others,
     )
+}
+
+// The harm that mustn't happen. Together with any group of the other losses, this one never has
+// more of the lot than is written off from their own boats on their own days.
+pub spec fn LostLot.settles_nothing_twice(self, lot: Lot, loss: Loss, others: [Hold]) -> Bool {
+  @settled.count <= 0 or every group: [Int] {
+    @settled.count + others.sum(it => if group.has(it.number) { held(it, @gear) } else { 0 })
+      <= lost_there(lot, loss)
+        + others.sum(it => if group.has(it.number) { lost_there(lot, it.loss) } else { 0 })
+  }
 }
 
 spec fn LostLot.settles_the_least(
@@ -103,9 +114,9 @@ pub spec fn lost_anywhere(lot: Lot) -> Int {
   lot.moves.sum(move => if move.to is :lost { Int(move.count) } else { 0 })
 }
 
-pub spec fn held_by(others: [Hold], gear: Int) -> Int {
-  others.sum(other => other.fixed?.lines.get(gear)?.settled.count else 0)
-}
+spec fn held(other: Hold, gear: Int) -> Int { other.fixed?.lines.get(gear)?.settled.count else 0 }
+
+pub spec fn held_by(others: [Hold], gear: Int) -> Int { others.sum(other => held(other, gear)) }
 
 pub spec fn as_agreed(gear: Int, declared: [Line], steps: [Step]) -> Tally {
   line = match cases.latest_ruling(steps, gear) {
@@ -165,6 +176,7 @@ fn LostLot.of(
 ) -> LostLot {
   claim result.gear == gear and result.written_off == lost_there(lot, loss)
   claim result.settles_the_least(lot, agreed, ceiling?.count, others)
+  claim result.settles_nothing_twice(lot, loss, others)
 
   written_off = count_written_off(lot, loss)
   lost_in_all = lot.moves.sum(move => if move.to is :lost { Int(move.count) } else { 0 })
@@ -212,7 +224,7 @@ fn count_written_off(lot: Lot, loss: Loss) -> Int {
 
 fn holders_of(gear: Int, others: [Hold]) -> List<Holder> {
   others
-    .map(other => Holder { number: other.number, day: other.day, count: other.count(gear) })
+    .map(other => Holder { number: other.number, day: other.loss.day, count: other.count(gear) })
     .filter(holder => holder.count > 0)
 }
 

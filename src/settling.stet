@@ -152,6 +152,7 @@ export mutation close(staff: Staff, edit db: State, edit tx: Tx, id: LossId, see
         Register.of(entries).lots.get(gear) is some(lot)
           and line.settled.count
             <= settlement.as_agreed(gear, rebuild.declared(entries, case.loss), steps).count
+          and line.settles_nothing_twice(lot, case.loss, losses.holds_beside(old db, id))
           and (line.settled.count <= 0
             or line.settled.count + settlement.held_by(losses.holds_beside(old db, id), gear)
               <= settlement.lost_anywhere(lot))

@@ -51,7 +51,8 @@ fn Model.written_off(self, which: Int) -> Int { 10 * @write_offs.count(it => it.
 fn Model.settled(self, which: Int) -> Int {
   file = @files[which]
   if file.status is :closed { return file.held }
-  left_over = max(0, 10 * @write_offs.size - @files[1 - which].held)
+  held_back = max(0, @files[1 - which].held - @written_off(1 - which))
+  left_over = max(0, @written_off(which) - held_back)
   [@written_off(which), file.aboard, left_over, file.ceiling].sorted()[0]
 }
 
