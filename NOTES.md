@@ -34,7 +34,8 @@
 - No decision changes a declared total, and no release changes a saved loss's declared or agreed total.
 
 ### Settling and paying
-- No gear is settled twice. A loss settles only what other losses have left of a lot's write-offs, and never more than was agreed aboard.
+- No gear is settled twice. While a loss holds more of a lot than is written off there, no other settles the difference.
+- A loss never settles more than was agreed aboard.
 - A loss uses the deductible that applied when it happened.
 - Closing fixes the settlement that the assessor was shown, and the amount due then stays fixed until the loss is reopened.
 - No payment takes what's paid above what's due, and no repayment takes it below 0. What's paid is payments less repayments.
@@ -76,7 +77,8 @@
 - A dropped loss takes only remarks until it's reopened, and shows no settlement.
 - A loss can be closed once every lot that has to be decided is. Its agreed total is then fixed until it's reopened, even if it shows a lot as undecided, but remarks, payments and repayments can still be added.
 - The agreed total is the value of what was aboard. The settlement has a line for each lot that's written off as lost from that boat that day, going by all entries. With no lines, the screen says that lost gear must be written off first, and the loss can be closed with 0 kr due.
-- A line settles the least of: the number written off there that day; the lot's count in the agreed total; all of the lot that's written off as lost, anywhere on any day, less what other losses hold, but at least 0; and the assessor's latest ceiling. It's valued at the lot's price and percentage in the agreed total, and names each limit that's below the number written off.
+- A line settles the least of: the number written off there that day, less what other losses hold back, but at least 0; the lot's count in the agreed total; and the assessor's latest ceiling. It's valued at the lot's price and percentage in the agreed total, and names each limit that's below the number written off.
+- Another loss holds back what it holds of the lot beyond what's now written off from its own boat on its own day. The line names each such loss, and all that it holds back, even if that's more than the line has. A line that was closed under the earlier limit keeps its figures and its words.
 - A ceiling runs from 0 to the number written off there that day, and needs a reason, which the skipper sees. It's a decision, so the loss has to be open. No line needs one, and it never becomes undecided. It can be replaced, but not removed.
 - The amount due is the lines' sum less the deductible, but at least 0.
 - The deductible is whole kroner from 0 to 100 million, and starts at 0.

@@ -14,7 +14,8 @@ pub data Hold { number: Int, loss: Loss, fixed: Settlement? }
 
 fn Hold.count(self, gear: Int) -> Int { @fixed?.lines.get(gear)?.settled.count else 0 }
 
-// Another loss, and how many of one lot it holds.
+// Another loss, and how many of one lot it holds back: those that it holds beyond what's now
+// written off from its own boat on its own day.
 pub data Holder { key number: Int, day: time.Date, count: Int }
 
 // A lot that's written off as lost from the boat that day, and how much of it is settled.
@@ -22,10 +23,14 @@ pub data LostLot {
   key gear: Int,
   name: Text,
   written_off: Int,
-  aboard: Int,       // its count in the agreed total
-  lost_in_all: Int,  // written off as lost, anywhere on any day
+  aboard: Int,  // its count in the agreed total
+
+  // Only a line that an earlier release closed has this. Its `holders` then have all that they
+  // held, and `unheld` is what they left of this many, written off as lost anywhere on any day.
+  lost_in_all: Int?,
+
   holders: List<Holder>,
-  unheld: Int,  // what they have left of those
+  unheld: Int,  // what they leave of those written off
   ceiling: Limit?,
   settled: Tally,
 }
@@ -65,6 +70,8 @@ spec fn LostLot.is_of(
   @gear == gear
     and @written_off == lost_there(lot, loss)
     and @settles_nothing_twice(lot, loss, others)
+    and @is_within_all_write_offs(lot, loss, others)
+    and are_its_holders(@holders, gear, lot, others)
     and @settles_the_least(
       lot,
       as_agreed(gear, declared, steps),
@@ -83,6 +90,37 @@ pub spec fn LostLot.settles_nothing_twice(self, lot: Lot, loss: Loss, others: [H
   }
 }
 
+// Nor do they have more than is written off in all, as long as a boat has one loss a day.
+pub spec fn LostLot.is_within_all_write_offs(self, lot: Lot, loss: Loss, others: [Hold]) -> Bool {
+  if @settled.count > 0 and are_on_separate_days(loss, others) {
+    @settled.count + others.sum(other => held(other, @gear)) <= lost_anywhere(lot)
+  }
+}
+
+// A loss that holds nothing, such as a dropped one, may share its boat and day with another.
+spec fn are_on_separate_days(loss: Loss, others: [Hold]) -> Bool {
+  every i, other in others {
+    if other.fixed is not none {
+      (other.loss.boat, other.loss.day) != (loss.boat, loss.day) and every earlier in others[..i] {
+        earlier.fixed is none
+          or (earlier.loss.boat, earlier.loss.day) != (other.loss.boat, other.loss.day)
+      }
+    }
+  }
+}
+
+// Whether these are just the losses that hold some of the lot back, each with how many.
+spec fn are_its_holders(holders: [Holder], gear: Int, lot: Lot, others: [Hold]) -> Bool {
+  (every other in others {
+    held_back(other, gear, lot) == 0 or holders.any(it => it.number == other.number)
+  })
+    and every it in holders {
+      it.count > 0 and any other in others {
+        (it.number, it.day, it.count) == (other.number, other.loss.day, held_back(other, gear, lot))
+      }
+    }
+}
+
 spec fn LostLot.settles_the_least(
   self,
   lot: Lot,
@@ -90,7 +128,8 @@ spec fn LostLot.settles_the_least(
   ceiling: Int?,
   others: [Hold],
 ) -> Bool {
-  (count, left) = (@settled.count, max(0, lost_anywhere(lot) - held_by(others, @gear)))
+  left = max(0, @written_off - others.sum(other => held_back(other, @gear, lot)))
+  count = @settled.count
   (count <= @written_off
       and count <= agreed.count
       and count <= left
@@ -110,13 +149,15 @@ pub spec fn lost_there(lot: Lot, loss: Loss) -> Int {
   })
 }
 
-pub spec fn lost_anywhere(lot: Lot) -> Int {
+spec fn lost_anywhere(lot: Lot) -> Int {
   lot.moves.sum(move => if move.to is :lost { Int(move.count) } else { 0 })
 }
 
 spec fn held(other: Hold, gear: Int) -> Int { other.fixed?.lines.get(gear)?.settled.count else 0 }
 
-pub spec fn held_by(others: [Hold], gear: Int) -> Int { others.sum(other => held(other, gear)) }
+spec fn held_back(other: Hold, gear: Int, lot: Lot) -> Int {
+  max(0, held(other, gear) - lost_there(lot, other.loss))
+}
 
 pub spec fn as_agreed(gear: Int, declared: [Line], steps: [Step]) -> Tally {
   line = match cases.latest_ruling(steps, gear) {
@@ -177,21 +218,50 @@ fn LostLot.of(
   claim result.gear == gear and result.written_off == lost_there(lot, loss)
   claim result.settles_the_least(lot, agreed, ceiling?.count, others)
   claim result.settles_nothing_twice(lot, loss, others)
+  claim result.is_within_all_write_offs(lot, loss, others)
+  claim are_its_holders(result.holders, gear, lot, others)
 
+  proof if are_on_separate_days(loss, others) { all_fit_in_the_write_offs(gear, lot, loss, others) }
   written_off = count_written_off(lot, loss)
-  lost_in_all = lot.moves.sum(move => if move.to is :lost { Int(move.count) } else { 0 })
-  unheld = max(0, lost_in_all - others.sum(other => other.count(gear)))
-  count = min(min(written_off, agreed.count), min(unheld, ceiling?.count else unheld))
+  holders = holders_of(gear, lot, others)
+  unheld = max(0, written_off - holders.sum(holder => holder.count))
+  count = min(min(unheld, agreed.count), ceiling?.count else unheld)
   LostLot {
     gear,
     name: lot.gear.name,
     written_off,
     aboard: agreed.count,
-    lost_in_all,
-    holders: holders_of(gear, others),
+    lost_in_all: none,
+    holders,
     unheld,
     ceiling,
     settled: agreed.with_count(count),
+  }
+}
+
+proof fn all_fit_in_the_write_offs(gear: Int, lot: Lot, loss: Loss, others: [Hold]) {
+  require are_on_separate_days(loss, others)
+  claim lost_there(lot, loss) + others.sum(other => held(other, gear))
+    <= lost_anywhere(lot) + others.sum(other => held_back(other, gear, lot))
+
+  days_share_no_write_off(lot, loss, others)
+  on_their_days = others.sum(it => if it.fixed is none { 0 } else { lost_there(lot, it.loss) })
+  prove lost_there(lot, loss) + on_their_days <= lost_anywhere(lot)
+  prove others.sum(other => held(other, gear))
+    <= on_their_days + others.sum(other => held_back(other, gear, lot))
+}
+
+proof fn days_share_no_write_off(lot: Lot, loss: Loss, others: [Hold]) {
+  require are_on_separate_days(loss, others)
+  claim lost_there(lot, loss)
+      + others.sum(it => if it.fixed is none { 0 } else { lost_there(lot, it.loss) })
+    == lot.moves.sum(move => {
+      is_taken = loss.took(move) or others.any(it => it.fixed is not none and it.loss.took(move))
+      if is_taken { Int(move.count) } else { 0 }
+    })
+
+  if others.size > 0 {
+    days_share_no_write_off(lot, loss, others[..others.size - 1])
   }
 }
 
@@ -222,9 +292,16 @@ fn count_written_off(lot: Lot, loss: Loss) -> Int {
   lot.moves.sum(move => if loss.took(move) { Int(move.count) } else { 0 })
 }
 
-fn holders_of(gear: Int, others: [Hold]) -> List<Holder> {
+fn holders_of(gear: Int, lot: Lot, others: [Hold]) -> List<Holder> {
+  claim are_its_holders(result, gear, lot, others)
+  claim result.sum(it => it.count) == others.sum(other => held_back(other, gear, lot))
+
   others
-    .map(other => Holder { number: other.number, day: other.loss.day, count: other.count(gear) })
+    .map(other => Holder {
+      number: other.number,
+      day: other.loss.day,
+      count: other.count(gear) - count_written_off(lot, other.loss),
+    })
     .filter(holder => holder.count > 0)
 }
 

@@ -390,12 +390,8 @@ test "a write-off that's moved to another day is held by the first loss until th
     }
 
     second = first.record("2027-03-12")
-    expect shown(second.tab(second.kari), ".settlement td") == [
-      "Crab pots The loss of 10 Mar 2027 holds 20 of the 20 written off as lost in all.",
-      "20",
-      "0",
-      "0 kr",
-    ]
+    expect shown(second.tab(second.kari), ".settlement td")
+      == ["Crab pots The loss of 10 Mar 2027 holds 20 back.", "20", "0", "0 kr"]
     first.reopen()
     expect second.figures() == ([(0, 0)], 0)
     if each(true, false) { first.close() } else { first.drop() }

@@ -153,9 +153,7 @@ export mutation close(staff: Staff, edit db: State, edit tx: Tx, id: LossId, see
           and line.settled.count
             <= settlement.as_agreed(gear, rebuild.declared(entries, case.loss), steps).count
           and line.settles_nothing_twice(lot, case.loss, losses.holds_beside(old db, id))
-          and (line.settled.count <= 0
-            or line.settled.count + settlement.held_by(losses.holds_beside(old db, id), gear)
-              <= settlement.lost_anywhere(lot))
+          and line.is_within_all_write_offs(lot, case.loss, losses.holds_beside(old db, id))
       }
   }
 

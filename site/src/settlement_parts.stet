@@ -81,7 +81,12 @@ view Limits(skipper_id: Text, line: LostLot, is_fixed: Bool) {
     for holder in line.holders {
       <small class="why">
         <a href="/losses/{skipper_id}/{holder.number}">"The loss of {words.day(holder.day)}"</a>
-        " {if is_fixed { "then held" } else { "holds" }} {words.number(holder.count)} of the {words.number(line.lost_in_all)} written off as lost in all."
+        " {if is_fixed { "then held" } else { "holds" }} {words.number(holder.count)} "
+        if line.lost_in_all is some(all) {
+          "of the {words.number(all)} written off as lost in all."
+        } else {
+          "back."
+        }
       </small>
     }
   }
