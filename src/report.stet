@@ -2,6 +2,8 @@
 import time
 import ../share/gear { Boat, Gear, Kind, Place }
 import ../share/valuing { Rates }
+import ../share/words { Stamp }
+import ./norway
 import ./rebuild { Line, Loss, Tally }
 import ./register { Entry, Lot }
 import ./wording { Wording }
@@ -30,6 +32,10 @@ pub data Report {
   differences: List<Difference>,
   lost: List<Wording>,  // These write gear off as lost from the boat that day.
   late: List<Wording>,  // This has every entry since the loss, whatever it's about.
+
+  // When gear was first written off as lost from the boat that day, if that was before the loss.
+  // The loss's time may then be too late.
+  written_off_before: Stamp?,
 }
 
 // Whether a report has the right figures for this register and this loss.
@@ -42,6 +48,25 @@ pub spec fn Report.is_of(self, entries: [Entry], loss: Loss) -> Bool {
     and @asks_about_day_trips(entries, loss)
     and @differences.all(it => is_all_owned(it.owned, it.gear, entries, loss))
     and (if register.is_numbered(entries) { @accounts_for(entries, loss) })
+    and warns_of_its_time(@written_off_before, entries, loss)
+}
+
+// No entry that counts as made before a loss tells of that loss, unless there's a warning with a
+// stamp that's no later. Any warning has the stamp of such an entry.
+spec fn warns_of_its_time(warning: Stamp?, entries: [Entry], loss: Loss) -> Bool {
+  stamp = warning else return every entry in entries { not foretells(entry, loss) }
+  any first in entries {
+    foretells(first, loss) and stamp == norway.stamp(first.made_at) and every entry in entries {
+      if foretells(entry, loss) { first.made_at <= entry.made_at }
+    }
+  }
+}
+
+spec fn foretells(entry: Entry, loss: Loss) -> Bool {
+  entry.made_at < loss.cutoff
+    and entry.number <= (loss.last_entry else entry.number)
+    and entry.fact is :move(move)
+    and (move.from, move.to, move.day) == (Place.aboard(loss.boat), Place.lost, loss.day)
 }
 
 // The assessor is asked about every lot that the late entries change, and is shown both its lines.
@@ -165,6 +190,7 @@ pub fn Report.of(entries: [Entry], loss: Loss, always: [Int] = []) -> Report {
     differences,
     lost: write_offs(latest, lots, loss).map(entry => copy lines[entry.number - 1]),
     late,
+    written_off_before: none,
   }
 }
 
