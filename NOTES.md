@@ -47,6 +47,7 @@
 - The fleet shows each skipper's email address, and marks those who are disabled.
 - The app is in English, with kroner. Days and times are Norwegian. A time that the clocks repeat or skip is taken at its earliest.
 - An entry made on the day of a loss is late, unless the assessor gives the time of the loss and the entry was made before that.
+- A rebuilt day, and a loss that's open or closed, warn that the time may be too late if an entry that was made before the loss writes gear off as lost from that boat that day, even if it has since been corrected or withdrawn. The warning gives the earliest such stamp. Skipper and staff both see it, it's printed, and it changes no figure and stops no closing.
 - Stamps follow the server's clock, even when it's wrong. While it's behind, an entry that's made after a loss can be stamped before it, and then counts as declared, unless that loss has already been recorded.
 - The yearly reduction is a percentage of the purchase price for each full year of age, one for each kind of gear, down to a floor. Until an admin sets it, it's 20% for nets, 10% for pots, 15% for electronics and 10% for other gear, with a floor of 20%.
 - A setting of the reduction or the deductible may have a day, "Applies from". It then starts at the beginning of that day, and a loss on that day uses it, with or without a time. With no day it starts when it's saved, so a loss on that day uses it only if the loss has a time, and it was saved before that.

@@ -190,7 +190,7 @@ pub fn Report.of(entries: [Entry], loss: Loss, always: [Int] = []) -> Report {
     differences,
     lost: write_offs(latest, lots, loss).map(entry => copy lines[entry.number - 1]),
     late,
-    written_off_before: none,
+    written_off_before: first_write_off_before(entries, loss),
   }
 }
 
@@ -237,6 +237,17 @@ fn moved_late_that_day(entries: [Entry], latest: Map<Int, Entry>, loss: Loss) ->
   }
 
   lots
+}
+
+// An entry counts even if it has been corrected since. The clock may have been set back, so the
+// first entry needn't have the earliest stamp.
+fn first_write_off_before(entries: [Entry], loss: Loss) -> Stamp? {
+  claim warns_of_its_time(result, entries, loss)
+
+  early = entries.filter(
+    entry => not loss.is_late(entry) and entry.fact is :move(move) and loss.took(move)
+  )
+  norway.stamp((try early.min_by(entry => entry.made_at)).made_at)
 }
 
 fn write_offs(latest: Map<Int, Entry>, lots: Map<Int, Lot>, loss: Loss) -> List<Entry> {

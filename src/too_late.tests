@@ -47,9 +47,23 @@ test "a loss that's timed after its write-off has a warning, which changes nothi
     own_day = storm.kari.open_tab("/boats/{storm.id.skipper_id}/1?day=2027-03-10&clock=23:00")
     for tab in [rebuilt(storm, "23:00"), own_day, storm.tab(storm.kari), storm.tab(storm.astrid)] {
       expect shown(tab, ".too-late") == [warning]
+    }
+  })
+}
+
+test "the warning is printed, and a dropped loss doesn't have it" {
+  play(() => {
+    storm = with_a_raised_price()
+    storm.write_off(20)
+    move_clock(3h)
+    record_at(storm, "23:00")
+    for tab in [rebuilt(storm, "23:00"), storm.tab(storm.kari)] {
       tab.set_printing(true)
       expect tab.is_visible(warning)
     }
+
+    storm.drop()
+    expect storm.tab(storm.kari).count(css(".too-late")) == 0
   })
 }
 

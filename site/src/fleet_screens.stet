@@ -8,7 +8,7 @@ import ../../share/words
 import ../../src/fleet { FleetBoat }
 import ./layout { Field, Shell }
 import ./record_form { RecordLoss }
-import ./report_parts { BoatName, Declared, DifferenceCard, LateEntries, PrintButton, Totals }
+import ./report_parts { BoatName, Declared, DifferenceCard, LateEntries, PrintButton, TimeWarning, Totals }
 
 view FleetScreen() at "/fleet" in Shell {
   live boats = await Server.fleet.boats()
@@ -115,6 +115,7 @@ view BoatScreen(
   </form>
   if @shown.report is some(report) {
     <Totals report={report}/>
+    <TimeWarning report={report}/>
     <Declared report={report} boat={@shown.boat}/>
     <LateEntries report={report}>
       for difference in report.differences {

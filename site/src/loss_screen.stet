@@ -7,7 +7,7 @@ import ./layout { Shell }
 import ./losses_screen { StatusBadge }
 import ./payment_parts { Payments }
 import ./report_parts {
-  BoatName, Declared, DifferenceCard, LateEntries, PrintButton, Totals, sum_of, working,
+  BoatName, Declared, DifferenceCard, LateEntries, PrintButton, TimeWarning, Totals, sum_of, working,
 }
 import ./settlement_parts { SettlementSection }
 
@@ -38,6 +38,7 @@ view LossScreen(skipper_id: Text, number: Int) at "/losses/{skipper_id}/{number}
     if @loss.standing.status is not :dropped { <AgreedTotal standing={@loss.standing}/> }
   </Totals>
   if @loss.standing.status is not :dropped {
+    <TimeWarning report={@report}/>
     for double in @loss.doubles { <DoubleWarning double={double}/> }
     <SettlementSection id={@id} loss={@loss}/>
   }

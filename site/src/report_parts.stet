@@ -51,6 +51,14 @@ pub view Totals(report: Report, children: view()) {
   </div>
 }
 
+pub view TimeWarning(report: Report) {
+  if report.written_off_before is some(made) {
+    <p class="alert warning too-late">
+      "The time of the loss may be too late. Gear was written off as lost from this boat that day in an entry made before it, on {made.text()}."
+    </p>
+  }
+}
+
 // `boat` is as the register has it today.
 pub view Declared(report: Report, boat: Boat) {
   <section class="manifest">
