@@ -1,0 +1,33 @@
+#!/usr/bin/env python3
+"""An admin's list of 4,000 losses comes within 10 seconds, with the figures of their own screens.
+
+large_mutual.stet writes the data. After `stet build slow/large_mutual.stet`, run this as
+many_lots.py says, with WRITER set to tmp/large_mutual's full path. It takes a few minutes.
+"""
+import itertools
+import os
+import pathlib
+import shutil
+import subprocess
+import sys
+import time
+
+sys.path.append(str(pathlib.Path(__file__).resolve().parent.parent / "test"))
+from serving import running_server
+
+for history, status in itertools.product(["before", "after"], ["open", "closed"]):
+    settings = {**os.environ, "HISTORY": history, "STATUS": status}
+    subprocess.run([os.environ["WRITER"]], env=settings, check=True, stderr=subprocess.DEVNULL)
+    with running_server() as admin:
+        began = time.monotonic()
+        rows = admin("losses/list")
+        seconds = time.monotonic() - began
+        print(f"{status} losses, with most entries made {history} them: {seconds:.1f} s")
+        assert seconds < 10
+        assert [row["standing"]["status"] for row in rows] == [status] * 4_000
+        for row in rows[::97]:
+            loss = admin("losses/one", id=row["id"])
+            assert row["declared_total"] == loss["report"]["declared_total"] > 0
+            for figure in ["standing", "balance", "is_outdated"]:
+                assert row[figure] == loss[figure]
+    shutil.rmtree("data")
