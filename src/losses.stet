@@ -14,8 +14,8 @@ import ./doubles { Double }
 import ./fleet
 import ./norway
 import ./rebuild { Line, Loss, Tally }
-import ./register { Register }
-import ./report { Difference, Report, is_all_owned }
+import ./register { History, Register }
+import ./report { Comparison, Difference, Report, is_all_owned }
 import ./room
 import ./settlement { Hold, Settlement }
 import ./state { State }
@@ -82,6 +82,19 @@ pub data ShownLoss {
   may_pay: Bool,
 }
 
+// What all of a skipper's losses are worked out from. It takes far longer to read than a loss does.
+data Books { skipper_id: Text, history: History, holds: List<Hold> }
+
+// All that a loss comes to, which its screen and its row in the list both show.
+data Figures {
+  compared: Comparison,
+  questions: Map<Int, Question>,
+  standing: Standing,
+  settlement: Settlement?,
+  is_outdated: Bool,
+  balance: Balance,
+}
+
 export query list(user: User, db: State) -> List<ListedLoss> {
   spec ids =
     access.readable_losses(db, user).map(row => LossId { skipper_id: row.0.0, number: row.0.1 })
@@ -89,23 +102,40 @@ export query list(user: User, db: State) -> List<ListedLoss> {
   claim if fails { fails CallError(refusal) and refusal == calls.not_found() }
   claim if succeeds { result.size == ids.size }
   claim if succeeds {
-    every id in ids { read_loss(user, db, id) returns _ }
+    every i, id in ids {
+      if read_loss(user, db, id) returns loss { result[i] == listing(id, loss) }
+    }
   }
 
-  claim if succeeds {
-    every i, id in ids { result[i] == listing(id, read_loss(user, db, id)) }
+  // A skipper's losses are next to each other, so their books are read once.
+  var rows = List<ListedLoss>(), kept: Books? = none
+  for (skipper_id, number, _) in access.cases(db, user) {
+    if kept?.skipper_id != skipper_id { kept = read_books(user, db, skipper_id) }
+    books = kept else panic("they've been read")
+    rows.push(row_of(user, db, books, LossId { skipper_id, number }))
   }
 
-  access.cases(db, user).map(((skipper_id, number, _)) => {
-    id = LossId { skipper_id, number }
-    listing(id, read_loss(user, db, id))
-  })
+  rows
 }
 
-fn listing(id: LossId, loss: ShownLoss) -> ListedLoss {
-  claim result.declared_total == loss.report.declared_total and result.standing == loss.standing
-  claim result.balance == loss.balance and result.is_outdated == loss.is_outdated
+fn row_of(user: User, db: State, books: Books, id: LossId) -> ListedLoss {
+  case = access.case(db, user, id.skipper_id, id.number)
+  figures = books.figures(id.number, case, access.steps(db, user, id.skipper_id, id.number))
+  ListedLoss {
+    id,
+    day: case.loss.day,
+    boat: fleet.find_boat(books.history.entries, case.loss.boat).name,
+    skipper: account.name_of(db, id.skipper_id),
+    description: case.description,
+    declared_total: rebuild.total(figures.compared.declared),
+    standing: figures.standing,
+    balance: figures.balance,
+    is_outdated: figures.is_outdated,
+  }
+}
 
+// A row says what the loss's own screen does.
+spec fn listing(id: LossId, loss: ShownLoss) -> ListedLoss {
   ListedLoss {
     id,
     day: loss.report.day,
@@ -194,41 +224,18 @@ pub fn read_loss(user: User, db: State, id: LossId) -> ShownLoss {
   claim succeeds == can_read(db, user, id)
 
   case = access.case(db, user, id.skipper_id, id.number)
-  entries = access.entries(db, user, id.skipper_id)
+  books = read_books(user, db, id.skipper_id)
   steps = access.steps(db, user, id.skipper_id, id.number)
-  replacing = cases.replacements(steps)
-  report = Report.of(entries, case.loss, always: replacing.map(ruling => ruling.gear))
-  questions = questions_in(report, steps)
-  standing = Standing {
-    status: cases.status(steps),
-    agreed_total: cases.agreed_total(report.declared, replacing),
-    undecided: questions.count((_, question) => not question.is_decided),
-    decisions: steps.count(step => step.act is not :remark),
-  }
-
-  prove standing.agreed_total
-    == report.declared_total + replacing.sum(ruling => cases.gain(report.declared, ruling))
-  prove (standing.undecided == 0) == (every _, question in questions { question.is_decided })
-  prove every it in report.differences {
-    questions.get(it.gear) is some(question)
-      and question.with_late == it.with_late
-      and question.owned == it.owned
-  }
-
-  lots = Register.of(entries).lots
-  settled = if standing.status is :open {
-    some(Settlement.of(lots, case, report.declared, steps, other_holds(user, db, id)))
-  } else {
-    cases.fixed_settlement(steps)
-  }
-
+  Figures { compared, questions, standing, settlement: settled, is_outdated, balance } =
+    books.figures(id.number, case, steps)
+  entries = books.history.entries
   ShownLoss {
     boat: fleet.find_boat(entries, case.loss.boat),
     skipper: account.name_of(db, id.skipper_id),
     description: case.description,
     assessor: account.name_of(db, case.assessor_id),
     recorded: norway.stamp(case.recorded_at),
-    report,
+    report: Report.worded(books.history, case.loss, compared),
     questions,
     standing,
     settlement: settled,
@@ -237,14 +244,58 @@ pub fn read_loss(user: User, db: State, id: LossId) -> ShownLoss {
       due: settled?.due else 0,
       fingerprint: settled?.fingerprint() else "",
     },
-    is_outdated: standing.status is :closed
-      and settled is some(fixed)
-      and fixed.is_outdated(lots, case.loss),
-    balance: balance_after(steps),
-    doubles: doubles.find(entries, case.loss, report.differences, cases.rulings(steps)),
+    is_outdated,
+    balance,
+    doubles: doubles.find(entries, case.loss, compared.differences, cases.rulings(steps)),
     steps: steps.map(step => shown_step(db, step)),
     may_decide: access.may_assess(user.id, user.role, id.skipper_id),
     may_pay: access.may_pay(user.id, user.role, id.skipper_id),
+  }
+}
+
+fn read_books(user: User, db: State, skipper_id: Str) -> Books {
+  history = History.of(access.entries(db, user, skipper_id))
+  Books { skipper_id, history, holds: read_holds(user, db, skipper_id) }
+}
+
+fn Books.figures(self, number: Int, case: Case, steps: [Step]) -> Figures {
+  replacing = cases.replacements(steps)
+  compared = Comparison.of(@history, case.loss, always: replacing.map(ruling => ruling.gear))
+  questions = questions_in(compared.differences, steps)
+  standing = Standing {
+    status: cases.status(steps),
+    agreed_total: cases.agreed_total(compared.declared, replacing),
+    undecided: questions.count((_, question) => not question.is_decided),
+    decisions: steps.count(step => step.act is not :remark),
+  }
+
+  prove standing.agreed_total
+    == rebuild.total(compared.declared)
+      + replacing.sum(ruling => cases.gain(compared.declared, ruling))
+  prove (standing.undecided == 0) == (every _, question in questions { question.is_decided })
+  prove every it in compared.differences {
+    questions.get(it.gear) is some(question)
+      and question.with_late == it.with_late
+      and question.owned == it.owned
+  }
+
+  lots = @history.lots
+  settled = if standing.status is :open {
+    others = @holds.filter(hold => hold.number != number)
+    some(Settlement.of(lots, case, compared.declared, steps, others))
+  } else {
+    cases.fixed_settlement(steps)
+  }
+
+  is_outdated =
+    standing.status is :closed and settled is some(fixed) and fixed.is_outdated(lots, case.loss)
+  Figures {
+    compared,
+    questions,
+    standing,
+    settlement: settled,
+    is_outdated,
+    balance: balance_after(steps),
   }
 }
 
@@ -257,8 +308,7 @@ pub spec fn can_read(db: State, user: User, id: LossId) -> Bool {
         and db.losses.row((user.id, id.number))?.owner == user.id
         and entries.all(row => row.1.owner == user.id)
         and db.step_rows(user.id, id.number).all(row => row.1.owner == user.id)))
-    and (db.status_of(id.skipper_id, id.number) is not :open
-      or can_read_holds(db, user, id.skipper_id))
+    and can_read_holds(db, user, id.skipper_id)
     and db.names.has(id.skipper_id)
     and db.case(id.skipper_id, id.number) is some(case)
     and entries.any(
@@ -273,16 +323,18 @@ fn balance_after(steps: [Step]) -> Balance {
   Balance { due, paid, left: due.map(it => it - paid) }
 }
 
-// What each of the skipper's other losses holds, in terms of the saved rows.
-pub spec fn holds_beside(db: State, id: LossId) -> [Hold] {
+// What each of a skipper's losses holds, in terms of the saved rows.
+pub spec fn holds_of(db: State, skipper_id: Text) -> [Hold] {
   opaque
-  db.loss_rows(id.skipper_id)
-    .map(row => Hold {
-      number: row.0.1,
-      loss: state.inside(row.1).loss,
-      fixed: cases.fixed_after(db.steps_of(id.skipper_id, row.0.1)),
-    })
-    .filter(hold => hold.number != id.number)
+  db.loss_rows(skipper_id).map(row => Hold {
+    number: row.0.1,
+    loss: state.inside(row.1).loss,
+    fixed: cases.fixed_after(db.steps_of(skipper_id, row.0.1)),
+  })
+}
+
+pub spec fn holds_beside(db: State, id: LossId) -> [Hold] {
+  holds_of(db, id.skipper_id).filter(hold => hold.number != id.number)
 }
 
 pub spec fn can_read_holds(db: State, user: User, skipper_id: Text) -> Bool {
@@ -295,34 +347,32 @@ pub spec fn can_read_holds(db: State, user: User, skipper_id: Text) -> Bool {
       ))
 }
 
-fn other_holds(user: User, db: State, id: LossId) -> List<Hold> {
-  claim succeeds == can_read_holds(db, user, id.skipper_id)
+fn read_holds(user: User, db: State, skipper_id: Str) -> List<Hold> {
+  claim succeeds == can_read_holds(db, user, skipper_id)
   claim if fails refusal { refusal == calls.not_found() }
-  claim if succeeds { identical(result, holds_beside(db, id)) }
+  claim if succeeds { identical(result, holds_of(db, skipper_id)) }
 
-  access.cases_of(db, user, id.skipper_id)
-    .map(((number, case)) => Hold {
-      number,
-      loss: case.loss,
-      fixed: cases.fixed_settlement(access.steps(db, user, id.skipper_id, number)),
-    })
-    .filter(hold => hold.number != id.number)
+  access.cases_of(db, user, skipper_id).map(((number, case)) => Hold {
+    number,
+    loss: case.loss,
+    fixed: cases.fixed_settlement(access.steps(db, user, skipper_id, number)),
+  })
 }
 
-fn questions_in(report: Report, steps: [Step]) -> Map<Int, Question> {
-  claim every it in report.differences { result.has(it.gear) }
+fn questions_in(differences: [Difference], steps: [Step]) -> Map<Int, Question> {
+  claim every it in differences { result.has(it.gear) }
   claim every lot, question in result {
     question.gear == lot
       and question.ruling == cases.latest_ruling(steps, lot)
       and question.is_decided
         == (question.ruling is some(ruling) and settles(ruling, question.with_late, question.owned))
-      and any it in report.differences {
+      and any it in differences {
         it.gear == lot and it.with_late == question.with_late and it.owned == question.owned
       }
   }
 
   rulings = cases.rulings(steps)
-  Map.of(report.differences, difference => {
+  Map.of(differences, difference => {
     Difference { gear, name, with_late, owned, .. } = difference
     ruling = rulings.get(gear)
     is_decided = ruling is some(latest) and latest.is_current(with_late, owned)

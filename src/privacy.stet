@@ -167,7 +167,7 @@ proof fn same_holds(a: State, b: State, user: User, id: LossId) {
   claim losses.can_read_holds(a, user, id.skipper_id)
     == losses.can_read_holds(b, user, id.skipper_id)
   claim if id.skipper_id == user.id {
-    identical(losses.holds_beside(a, id), losses.holds_beside(b, id))
+    identical(losses.holds_of(a, user.id), losses.holds_of(b, user.id))
   }
 
   same_losses(a, b, user)

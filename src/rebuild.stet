@@ -83,6 +83,10 @@ pub fn declared(entries: [Entry], loss: Loss) -> List<Line> {
     loss,
   )
 
+  // The late entries are the last ones, unless the clock was set back, so the rest needn't be
+  // copied.
+  count = entries.find_where(entry => loss.is_late(entry)) else entries.size
+  if entries[count..].all(entry => loss.is_late(entry)) { return aboard(entries[..count], loss) }
   aboard(declared_entries(entries, loss), loss)
 }
 
@@ -92,20 +96,28 @@ pub fn aboard(entries: [Entry], loss: Loss) -> List<Line> {
     any entry in entries { entry.subject == line.gear and entry.fact is :gear(_) }
   }
 
-  // Each lot that was aboard has just one line, and no other lot has any.
-  spec lots = Register.of(entries).lots
-  claim every line in result {
-    lots.get(line.gear) is some(lot) and line.is_right_for(lot, loss)
-  }
+  claim are_the_lines(result, Register.of(entries).lots, loss)
 
-  claim every line in result { result.first_where(it => it.gear == line.gear) == line }
-  claim every number, lot in lots {
-    result.count(line => line.gear == number)
-      == (if how_many_aboard(lot, loss) > 0 { 1 } else { 0 })
-  }
+  lines_of(Register.of(entries).lots, loss)
+}
+
+// Each lot that was aboard has just one line, and no other lot has any.
+spec fn are_the_lines(lines: [Line], lots: Map<Int, Lot>, loss: Loss) -> Bool {
+  (every line in lines {
+    lots.get(line.gear) is some(lot) and line.is_right_for(lot, loss)
+  })
+    and (every line in lines { lines.first_where(it => it.gear == line.gear) == line })
+    and every number, lot in lots {
+      lines.count(line => line.gear == number)
+        == (if how_many_aboard(lot, loss) > 0 { 1 } else { 0 })
+    }
+}
+
+pub fn lines_of(lots: Map<Int, Lot>, loss: Loss) -> List<Line> {
+  claim are_the_lines(result, lots, loss)
 
   var lines = List<Line>()
-  for number, lot in Register.of(entries).lots {
+  for number, lot in lots {
     count = count_aboard(lot, loss)
     if count <= 0 { continue }
     listed = lot.gear

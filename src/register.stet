@@ -18,6 +18,24 @@ pub data Lot { gear: Gear, moves: List<Move> = [] }
 
 pub data Register { boats: Map<Int, Boat> = Map(), lots: Map<Int, Lot> = Map() }
 
+// A register's entries with what they come to, for working that out once and using it many times.
+pub type History {
+  pub readonly entries: List<Entry>,
+  pub readonly latest: Map<Int, Entry>,
+  pub readonly lots: Map<Int, Lot>,
+  pub readonly listings: Map<Int, Gear>,
+}
+  claim identical(@latest, standing(@entries))
+  claim identical(@lots, Register.of(@entries).lots)
+  claim identical(@listings, all_gear(@entries))
+
+pub fn History.of(take entries: List<Entry>) -> History {
+  claim identical(result.entries, entries)
+
+  (latest, lots, listings) = (standing(entries), Register.of(entries).lots, all_gear(entries))
+  History { entries, latest, lots, listings }
+}
+
 // The day that a fact tells of, which may be long before its entry was made.
 pub fn Fact.day(self) -> time.Date? {
   match self {

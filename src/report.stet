@@ -5,7 +5,7 @@ import ../share/valuing { Rates }
 import ../share/words { Stamp }
 import ./norway
 import ./rebuild { Line, Loss, Tally }
-import ./register { Entry, Lot }
+import ./register { Entry, History, Lot }
 import ./wording { Wording }
 
 // Gear of which the late entries tell another story. A line is none if that story has none aboard.
@@ -38,15 +38,23 @@ pub data Report {
   written_off_before: Stamp?,
 }
 
+// A report's figures. Putting the entries into words takes far longer, so these differences have
+// none.
+pub data Comparison { declared: List<Line>, with_late: List<Line>, differences: List<Difference> }
+
+pub spec fn Comparison.is_of(self, entries: [Entry], loss: Loss) -> Bool {
+  @declared == rebuild.declared(entries, loss)
+    and @with_late == rebuild.aboard(entries, loss)
+    and are_the_differences(@differences, entries, loss)
+}
+
 // Whether a report has the right figures for this register and this loss.
 pub spec fn Report.is_of(self, entries: [Entry], loss: Loss) -> Bool {
   (@day, @time_of_day, @rates) == (loss.day, loss.time_of_day, loss.rates)
     and @declared == rebuild.declared(entries, loss)
     and @declared_total == @declared.sum(line => line.value)
     and @total_with_late == rebuild.aboard(entries, loss).sum(line => line.value)
-    and @differs_from(rebuild.aboard(entries, loss))
-    and @asks_about_day_trips(entries, loss)
-    and @differences.all(it => is_all_owned(it.owned, it.gear, entries, loss))
+    and are_the_differences(@differences, entries, loss)
     and (if register.is_numbered(entries) { @accounts_for(entries, loss) })
     and warns_of_its_time(@written_off_before, entries, loss)
 }
@@ -69,23 +77,29 @@ spec fn foretells(entry: Entry, loss: Loss) -> Bool {
     and (move.from, move.to, move.day) == (Place.aboard(loss.boat), Place.lost, loss.day)
 }
 
+spec fn are_the_differences(differences: [Difference], entries: [Entry], loss: Loss) -> Bool {
+  tell_apart(differences, rebuild.declared(entries, loss), rebuild.aboard(entries, loss))
+    and ask_about_day_trips(differences, entries, loss)
+    and differences.all(it => is_all_owned(it.owned, it.gear, entries, loss))
+}
+
 // The assessor is asked about every lot that the late entries change, and is shown both its lines.
-spec fn Report.differs_from(self, with_late: [Line]) -> Bool {
-  (every line in @declared + with_late {
-    (@declared.has(line) and with_late.has(line)) or @differences.any(it => it.gear == line.gear)
+spec fn tell_apart(differences: [Difference], declared: [Line], with_late: [Line]) -> Bool {
+  (every line in declared + with_late {
+    (declared.has(line) and with_late.has(line)) or differences.any(it => it.gear == line.gear)
   })
-    and every it in @differences {
-      it.declared == @declared.first_where(line => line.gear == it.gear)
+    and every it in differences {
+      it.declared == declared.first_where(line => line.gear == it.gear)
         and it.with_late == with_late.first_where(line => line.gear == it.gear)
     }
 }
 
 // The assessor is also asked about every lot whose count at the day's end may not be the one at
 // the loss, because of a late move.
-spec fn Report.asks_about_day_trips(self, entries: [Entry], loss: Loss) -> Bool {
+spec fn ask_about_day_trips(differences: [Difference], entries: [Entry], loss: Loss) -> Bool {
   every entry in entries {
     if late_trip_of(entry, entries, loss) is some(lot) {
-      @differences.any(it => it.gear == lot and it.moved_that_day)
+      differences.any(it => it.gear == lot and it.moved_that_day)
     }
   }
 }
@@ -128,18 +142,22 @@ spec fn Report.accounts_for(self, entries: [Entry], loss: Loss) -> Bool {
     == entries.filter(entry => not declared.has(entry)).map(entry => entry.number)
 }
 
-// The lots in `always` are among the differences even if the late entries no longer change them.
-pub fn Report.of(entries: [Entry], loss: Loss, always: [Int] = []) -> Report {
+pub fn Report.of(entries: [Entry], loss: Loss) -> Report {
   claim result.is_of(entries, loss)
 
-  lines = wording.describe(entries)
-  late = entries.filter(entry => loss.is_late(entry)).map(entry => copy lines[entry.number - 1])
-  (declared, with_late) = (rebuild.declared(entries, loss), rebuild.aboard(entries, loss))
+  history = History.of(entries)
+  Report.worded(history, loss, Comparison.of(history, loss))
+}
+
+// The lots in `always` are among the differences even if the late entries no longer change them.
+pub fn Comparison.of(history: History, loss: Loss, always: [Int] = []) -> Comparison {
+  claim result.is_of(history.entries, loss)
+
+  History { entries, latest, lots, listings } = history
+  (declared, with_late) = (rebuild.declared(entries, loss), rebuild.lines_of(lots, loss))
   (declared_lots, lots_with_late) = (by_lot(declared), by_lot(with_late))
-  bearing = bearing_on(late, loss.day)
-  (latest, lots) = (register.standing(entries), register.Register.of(entries).lots)
   moved = moved_late_that_day(entries, latest, loss)
-  differences = register.all_gear(entries)
+  differences = listings
     .map((number, listed) => Difference {
       gear: number,
       name: listed.name,
@@ -151,13 +169,14 @@ pub fn Report.of(entries: [Entry], loss: Loss, always: [Int] = []) -> Report {
         some(lot) => loss.tally(lot.gear, rebuild.count_owned(lot, loss.day))
         none => loss.tally(listed, 0)
       },
-      entries: bearing.get(number) else [],
+      entries: [],
     })
     .filter(it => it.declared != it.with_late or it.moved_that_day or always.has(it.gear))
 
-  prove every line in declared { register.all_gear(entries).has(line.gear) }
-  prove every line in with_late { register.all_gear(entries).has(line.gear) }
-  prove every number, _ in register.all_gear(entries) {
+  prove with_late == rebuild.aboard(entries, loss)
+  prove every line in declared { listings.has(line.gear) }
+  prove every line in with_late { listings.has(line.gear) }
+  prove every number, _ in listings {
     declared.first_where(line => line.gear == number)
         == with_late.first_where(line => line.gear == number)
       or differences.any(it => it.gear == number)
@@ -172,22 +191,39 @@ pub fn Report.of(entries: [Entry], loss: Loss, always: [Int] = []) -> Report {
   }
 
   prove every it in differences { is_all_owned(it.owned, it.gear, entries, loss) }
-  prove every number, _ in lots { register.all_gear(entries).has(number) }
+  prove every number, _ in lots { listings.has(number) }
   prove every number, _ in lots {
     if moved.has(number) {
       differences.any(it => it.gear == number and it.moved_that_day)
     }
   }
 
+  Comparison { declared, with_late, differences }
+}
+
+pub fn Report.worded(history: History, loss: Loss, compared: Comparison) -> Report {
+  proved require compared.is_of(history.entries, loss)
+  claim result.is_of(history.entries, loss)
+  claim result.declared == compared.declared
+  claim result.differences.map(it => Difference { ..it, entries: [] })
+    == compared.differences.map(it => Difference { ..it, entries: [] })
+
+  History { entries, latest, lots, .. } = history
+  lines = wording.describe(entries)
+  late = entries.filter(entry => loss.is_late(entry)).map(entry => copy lines[entry.number - 1])
+  bearing = bearing_on(late, loss.day)
   Report {
     day: loss.day,
     time_of_day: loss.time_of_day,
     rates: loss.rates,
     declared_boat: register.all_boats(rebuild.declared_entries(entries, loss)).get(loss.boat),
-    declared,
-    declared_total: rebuild.total(declared),
-    total_with_late: rebuild.total(with_late),
-    differences,
+    declared: compared.declared,
+    declared_total: rebuild.total(compared.declared),
+    total_with_late: rebuild.total(compared.with_late),
+    differences: compared.differences.map(it => Difference {
+      ..it,
+      entries: bearing.get(it.gear) else [],
+    }),
     lost: write_offs(latest, lots, loss).map(entry => copy lines[entry.number - 1]),
     late,
     written_off_before: first_write_off_before(entries, loss),

@@ -8,7 +8,9 @@ import ../../share/words
 import ../../src/fleet { FleetBoat }
 import ./layout { Field, Shell }
 import ./record_form { RecordLoss }
-import ./report_parts { BoatName, Declared, DifferenceCard, LateEntries, PrintButton, TimeWarning, Totals }
+import ./report_parts {
+  BoatName, Declared, DifferenceCard, LateEntries, PrintButton, TimeWarning, Totals,
+}
 
 view FleetScreen() at "/fleet" in Shell {
   live boats = await Server.fleet.boats()

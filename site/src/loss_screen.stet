@@ -7,7 +7,8 @@ import ./layout { Shell }
 import ./losses_screen { StatusBadge }
 import ./payment_parts { Payments }
 import ./report_parts {
-  BoatName, Declared, DifferenceCard, LateEntries, PrintButton, TimeWarning, Totals, sum_of, working,
+  BoatName, Declared, DifferenceCard, LateEntries, PrintButton, TimeWarning, Totals, sum_of,
+  working,
 }
 import ./settlement_parts { SettlementSection }
 
