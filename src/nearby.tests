@@ -1,0 +1,109 @@
+// Write-offs on the days around a loss, which it names but doesn't settle.
+import test_tabs { css }
+import server/scenarios { move_clock }
+import ../share/gear { Place }
+import ./entering { load }
+import ./inventory { shown }
+import ./main { play }
+import ./samples { boat, day }
+import ./settlement { Storm, havorn, that_evening }
+import ./losses
+
+with scenarios, test_tabs
+
+fn named(storm: Storm) -> List<Text> { shown(storm.tab(storm.kari), ".nearby li") }
+
+// Kari wrote off 10 pots that evening, and 10 more in the morning (entry 5), for 11 March.
+fn next_morning() -> Storm {
+  storm = that_evening()
+  storm.write_off(10)
+  move_clock(12h)
+  storm.write_off(10, on: "2027-03-11")
+  storm
+}
+
+test "the next morning's write-off is named, before and after closing, and changes nothing" {
+  play(() => {
+    storm = next_morning()
+    if each(false, true) { storm.close() }
+    expect storm.figures() == ([(10, 4_000)], 2_000)
+    for reader in [storm.kari, storm.astrid] {
+      tab = storm.tab(reader)
+      expect shown(tab, ".settlement .nearby li") == ["10 × Crab pots, on 11 Mar 2027"]
+      expect tab.has_text(css(".nearby"), "isn't settled here")
+      expect tab.has_text(css(".nearby"), "the skipper can correct its day")
+    }
+  })
+}
+
+test "once its day is corrected, it's settled and no longer named" {
+  play(() => {
+    storm = next_morning()
+    storm.correct_write_off(5, 10)
+    expect storm.figures() == ([(20, 8_000)], 6_000)
+    expect storm.tab(storm.kari).count(css(".nearby")) == 0
+  })
+}
+
+test "a nearby write-off is printed" {
+  play(() => {
+    storm = next_morning()
+    tab = storm.tab(storm.kari)
+    tab.set_printing(true)
+    expect tab.is_visible("10 × Crab pots, on 11 Mar 2027")
+  })
+}
+
+test "each write-off within seven days is named, even if nothing is settled" {
+  play(() => {
+    storm = that_evening()
+    move_clock(24h * 8)
+    for date in [18, 17, 2, 3, 17] { storm.write_off(date, on: "2027-03-{date.zero_pad(2)}") }
+    expect named(storm) == [
+      "17 × Crab pots, on 17 Mar 2027",
+      "3 × Crab pots, on 3 Mar 2027",
+      "17 × Crab pots, on 17 Mar 2027",
+    ]
+  })
+}
+
+test "only gear that still stands as lost from that boat is named" {
+  play(() => {
+    storm = that_evening()
+    move_clock(24h)
+    terna = Place.aboard(storm.kari.send(Server.entering.add_boat(boat("Terna"))))
+    for (from, to) in [
+      (havorn, Place.lost),  // This is entry 5.
+      (havorn, Place.sold),
+      (havorn, Place.boathouse),
+      (Place.boathouse, Place.lost),
+      (havorn, terna),
+      (terna, Place.lost),
+    ] {
+      storm.kari.send(Server.entering.move_gear(load(2, 5, from, to, "2027-03-11")))
+    }
+
+    expect named(storm) == ["5 × Crab pots, on 11 Mar 2027"]
+    storm.kari.send(Server.entering.withdraw(each(5, 2), "A mistake"))
+    expect named(storm).is_empty()
+  })
+}
+
+test "a day with a loss of its own on that boat isn't named, until that's dropped" {
+  play(() => {
+    first = next_morning()
+    terna = first.kari.send(Server.entering.add_boat(boat("Terna")))
+    skipper_id = first.id.skipper_id
+    _ = first.astrid.send(Server.losses.record(skipper_id, terna, day("2027-03-11"), none, "Gale"))
+    expect named(first) == ["10 × Crab pots, on 11 Mar 2027"]
+
+    move_clock(12h)
+    second = first.record("2027-03-11")
+    expect named(first).is_empty() and named(second).is_empty()
+    second.close()
+    expect named(first).is_empty()
+    second.reopen()
+    second.drop()
+    expect named(first) == ["10 × Crab pots, on 11 Mar 2027"]
+  })
+}
