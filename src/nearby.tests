@@ -5,7 +5,7 @@ import ../share/gear { Place }
 import ./entering { load }
 import ./inventory { shown }
 import ./main { play }
-import ./samples { boat, day }
+import ./samples { boat, day, pots }
 import ./settlement { Storm, havorn, that_evening }
 import ./losses
 
@@ -105,5 +105,52 @@ test "a day with a loss of its own on that boat isn't named, until that's droppe
     second.reopen()
     second.drop()
     expect named(first) == ["10 × Crab pots, on 11 Mar 2027"]
+  })
+}
+
+// ## Generated histories
+
+type Deed = lose | lose_from_terna | scrap | withdraw | record | record_for_terna | drop
+
+// No gear that's lost from the boat within a week of a loss goes unseen. Either a loss on its own
+// day has it, or it's named. Nothing else is.
+test "whatever is written off or recorded, a loss names just what no loss has" (
+  picks: [(u8, u8); 20],
+) {
+  set_time_limit(2m)
+  play(() => {
+    storm = that_evening()
+    Storm { kari, astrid, id, .. } = storm
+    terna = kari.send(Server.entering.add_boat(boat("Terna")))
+    spare = kari.send(Server.entering.list_gear(pots(:aboard(terna))))
+    move_clock(24h * 10)
+
+    // Havørn's write-offs have their entries and dates, and its other losses their dates.
+    var lost = List<(Int, Int)>(), recorded = Map<Int, Storm>(), ternas = Set<Int>()
+    var last_entry = spare
+    for (a, b) in picks {
+      (deed, date) = (Deed.all[Int(a) % Deed.all.size], [11, 2, 3, 9, 10, 17, 18][Int(b) % 7])
+      on: Text = "2027-03-{date.zero_pad(2)}"
+      match deed {
+        :lose => {
+          storm.write_off(1, on: on)
+          lost.push((last_entry + 1, date))
+        }
+        :lose_from_terna =>
+          kari.send(Server.entering.move_gear(load(spare, 1, :aboard(terna), :lost, on)))
+        :scrap => kari.send(Server.entering.move_gear(load(2, 1, havorn, :scrapped, on)))
+        :withdraw => kari.send(Server.entering.withdraw((lost.pop() else continue).0, "Found"))
+        :record => if date != 10 and not recorded.has(date) { recorded[date] = storm.record(on) }
+        :record_for_terna => if not ternas.has(date) {
+          _ = astrid.send(Server.losses.record(id.skipper_id, terna, day(on), none, "Gale"))
+          ternas.add(date)
+        }
+        :drop => (recorded.swap_remove(date) else continue).drop()
+      }
+
+      if deed is :lose | :lose_from_terna | :scrap | :withdraw { last_entry += 1 }
+      unseen = lost.filter(it => 3 <= it.1 <= 17 and it.1 != 10 and not recorded.has(it.1))
+      expect named(storm) == unseen.map(it => "1 × Crab pots, on {it.1} Mar 2027")
+    }
   })
 }
