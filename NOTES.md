@@ -80,12 +80,13 @@
 - The agreed total is the value of what was aboard. The settlement has a line for each lot that's written off as lost from that boat that day, going by all entries. With no lines, the screen says that lost gear must be written off first, and the loss can be closed with 0 kr due.
 - A line settles the least of: the number written off there that day, less what other losses hold back, but at least 0; the lot's count in the agreed total; and the assessor's latest ceiling. It's valued at the lot's price and percentage in the agreed total, and names each limit that's below the number written off.
 - Another loss holds back what it holds of the lot beyond what's now written off from its own boat on its own day. The line names each such loss, and all that it holds back, even if that's more than the line has. A line that was closed under the earlier limit keeps its figures and its words.
+- A settlement, open or closed, names each standing write-off as lost from that boat in the seven days before or after, unless that day has a loss of its own for the boat that isn't dropped. It gives the gear, count and day, and says that it isn't settled here and that the skipper can correct its day. That goes by the register as it is now. Skipper and staff both see it, it's printed, and it changes no figure and stops no closing.
 - A ceiling runs from 0 to the number written off there that day, and needs a reason, which the skipper sees. It's a decision, so the loss has to be open. No line needs one, and it never becomes undecided. It can be replaced, but not removed.
 - The amount due is the lines' sum less the deductible, but at least 0.
 - The deductible is whole kroner from 0 to 100 million, and starts at 0.
 - A loss holds the counts that it was closed with until it's closed again or dropped, even while it's reopened. It lets go of them then, even if money is still to be paid back. One that's dropped and then reopened holds nothing.
 - A closed loss is marked, on its screen and in the list, while any lot's number written off there that day isn't what it was at the closing. It keeps its figures, and still takes payments.
-- A loss that was closed before there were settlements says that it has none. It holds nothing, isn't marked and takes no payment, until it's reopened and closed again.
+- A loss that was closed before there were settlements says that it has none. It holds nothing, isn't marked, names no nearby write-offs and takes no payment, until it's reopened and closed again.
 - A payment or a repayment has whole kroner from 1, a day from the loss's day to today, a reference or a reason, its author and a stamp. A payment needs a closed loss, and may be part or all of what's left. A repayment doesn't need one.
 - A loss that's closed below what's paid shows the difference as to be paid back.
 - The list of losses shows what's paid, and for a closed loss what's due and left. It can be filtered to the closed losses where either side owes money. Nobody owes money on a reopened loss until it's closed again.

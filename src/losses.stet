@@ -12,6 +12,7 @@ import ./cases { Act, Case, Ruling, Status, Step }
 import ./deductible
 import ./doubles { Double }
 import ./fleet
+import ./nearby { NearbyLot }
 import ./norway
 import ./rebuild { Line, Loss, Tally }
 import ./register { History, Register }
@@ -73,6 +74,7 @@ pub data ShownLoss {
   questions: Map<Int, Question>,  // There's one for each of the report's differences, by its gear.
   standing: Standing,
   settlement: Settlement?,  // This is none if it's dropped, or was closed before there were any.
+  nearby: List<NearbyLot>,
   closing: Closing,
   is_outdated: Bool,  // Whether it's closed, and its write-offs have changed since.
   balance: Balance,
@@ -239,6 +241,7 @@ pub fn read_loss(user: User, db: State, id: LossId) -> ShownLoss {
     questions,
     standing,
     settlement: settled,
+    nearby: nearby.find(books.history.lots, case.loss, books.holds.map(hold => hold.loss)),
     closing: Closing {
       standing,
       due: settled?.due else 0,
@@ -323,13 +326,13 @@ fn balance_after(steps: [Step]) -> Balance {
   Balance { due, paid, left: due.map(it => it - paid) }
 }
 
-// What each of a skipper's losses holds, in terms of the saved rows.
+// What each of a skipper's losses holds, unless it's dropped, in terms of the saved rows.
 pub spec fn holds_of(db: State, skipper_id: Text) -> [Hold] {
   opaque
-  db.loss_rows(skipper_id).map(row => Hold {
-    number: row.0.1,
-    loss: state.inside(row.1).loss,
-    fixed: cases.fixed_after(db.steps_of(skipper_id, row.0.1)),
+  db.loss_rows(skipper_id).filter_map(row => {
+    steps = db.steps_of(skipper_id, row.0.1)
+    if cases.status_after(steps) is :dropped { return none }
+    Hold { number: row.0.1, loss: state.inside(row.1).loss, fixed: cases.fixed_after(steps) }
   })
 }
 
@@ -352,10 +355,10 @@ fn read_holds(user: User, db: State, skipper_id: Str) -> List<Hold> {
   claim if fails refusal { refusal == calls.not_found() }
   claim if succeeds { identical(result, holds_of(db, skipper_id)) }
 
-  access.cases_of(db, user, skipper_id).map(((number, case)) => Hold {
-    number,
-    loss: case.loss,
-    fixed: cases.fixed_settlement(access.steps(db, user, skipper_id, number)),
+  access.cases_of(db, user, skipper_id).filter_map(((number, case)) => {
+    steps = access.steps(db, user, skipper_id, number)
+    if cases.status(steps) is :dropped { return none }
+    Hold { number, loss: case.loss, fixed: cases.fixed_settlement(steps) }
   })
 }
 

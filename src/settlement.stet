@@ -9,7 +9,8 @@ import ./rebuild { Line, Loss, Tally }
 import ./register { Lot }
 import ./report
 
-// What another of the skipper's losses was closed with. It holds those counts.
+// Another of the skipper's losses, which isn't dropped. It holds any counts that it was closed
+// with.
 pub data Hold { number: Int, loss: Loss, fixed: Settlement? }
 
 fn Hold.count(self, gear: Int) -> Int { @fixed?.lines.get(gear)?.settled.count else 0 }
@@ -97,14 +98,10 @@ pub spec fn LostLot.is_within_all_write_offs(self, lot: Lot, loss: Loss, others:
   }
 }
 
-// A loss that holds nothing, such as a dropped one, may share its boat and day with another.
 spec fn are_on_separate_days(loss: Loss, others: [Hold]) -> Bool {
   every i, other in others {
-    if other.fixed is not none {
-      (other.loss.boat, other.loss.day) != (loss.boat, loss.day) and every earlier in others[..i] {
-        earlier.fixed is none
-          or (earlier.loss.boat, earlier.loss.day) != (other.loss.boat, other.loss.day)
-      }
+    (other.loss.boat, other.loss.day) != (loss.boat, loss.day) and every earlier in others[..i] {
+      (earlier.loss.boat, earlier.loss.day) != (other.loss.boat, other.loss.day)
     }
   }
 }
@@ -245,7 +242,7 @@ proof fn all_fit_in_the_write_offs(gear: Int, lot: Lot, loss: Loss, others: [Hol
     <= lost_anywhere(lot) + others.sum(other => held_back(other, gear, lot))
 
   days_share_no_write_off(lot, loss, others)
-  on_their_days = others.sum(it => if it.fixed is none { 0 } else { lost_there(lot, it.loss) })
+  on_their_days = others.sum(it => lost_there(lot, it.loss))
   prove lost_there(lot, loss) + on_their_days <= lost_anywhere(lot)
   prove others.sum(other => held(other, gear))
     <= on_their_days + others.sum(other => held_back(other, gear, lot))
@@ -253,10 +250,9 @@ proof fn all_fit_in_the_write_offs(gear: Int, lot: Lot, loss: Loss, others: [Hol
 
 proof fn days_share_no_write_off(lot: Lot, loss: Loss, others: [Hold]) {
   require are_on_separate_days(loss, others)
-  claim lost_there(lot, loss)
-      + others.sum(it => if it.fixed is none { 0 } else { lost_there(lot, it.loss) })
+  claim lost_there(lot, loss) + others.sum(it => lost_there(lot, it.loss))
     == lot.moves.sum(move => {
-      is_taken = loss.took(move) or others.any(it => it.fixed is not none and it.loss.took(move))
+      is_taken = loss.took(move) or others.any(it => it.loss.took(move))
       if is_taken { Int(move.count) } else { 0 }
     })
 

@@ -3,6 +3,7 @@ import calls { Seen }
 import extra/data_table
 import ../../share/words
 import ../../src/losses { LossId, ShownLoss }
+import ../../src/nearby { NearbyLot }
 import ../../src/settlement { LostLot, Settlement }
 import ../../src/settling
 import ./layout { Field, NumberField }
@@ -32,6 +33,7 @@ pub view SettlementSection(id: LossId, loss: ShownLoss) {
           may_limit={loss.may_decide and not @is_fixed}
         />
       }
+      if not loss.nearby.is_empty() { <Nearby lots={loss.nearby}/> }
       <AmountDue settlement={settlement} is_fixed={@is_fixed}/>
     } else {
       <p class="empty">
@@ -95,6 +97,22 @@ view Limits(skipper_id: Text, line: LostLot, is_fixed: Bool) {
       "The assessor's ceiling is {words.number(ceiling.count)}: " <q>{ceiling.reason}</q>
     </small>
   }
+}
+
+view Nearby(lots: List<NearbyLot>) {
+  <div class="alert warning nearby">
+    <div>
+      <b>"This gear is written off as lost from this boat on a nearby day, and isn't settled here."</b>
+      " If it went in this loss, the skipper can correct its day in the logbook."
+      <ul>
+        for lot in lots {
+          for i, move in lot.write_offs key i {
+            <li>"{words.number(move.count)} × {lot.name}, on {words.day(move.day)}"</li>
+          }
+        }
+      </ul>
+    </div>
+  </div>
 }
 
 view CeilingButton(id: LossId, line: LostLot) {
