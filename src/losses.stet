@@ -19,6 +19,7 @@ import ./register { History, Register }
 import ./report { Comparison, Difference, Report, is_all_owned }
 import ./room
 import ./settlement { Hold, Settlement }
+import ./shortfalls { Shortfall }
 import ./state { State }
 
 // A skipper's losses are numbered from 1, so that a number says nothing of anyone else's.
@@ -57,6 +58,7 @@ pub data ListedLoss {
   standing: Standing,
   balance: Balance,
   is_outdated: Bool,
+  would_settle_more: Bool,
 }
 
 pub ListedLoss is fields.Fields
@@ -77,6 +79,7 @@ pub data ShownLoss {
   nearby: List<NearbyLot>,
   closing: Closing,
   is_outdated: Bool,  // Whether it's closed, and its write-offs have changed since.
+  shortfalls: List<Shortfall>,  // Only a loss that's closed with a settlement has any.
   balance: Balance,
   doubles: List<Double>,
   steps: List<ShownStep>,
@@ -133,6 +136,7 @@ fn row_of(user: User, db: State, books: Books, id: LossId) -> ListedLoss {
     standing: figures.standing,
     balance: figures.balance,
     is_outdated: figures.is_outdated,
+    would_settle_more: false,
   }
 }
 
@@ -148,6 +152,7 @@ spec fn listing(id: LossId, loss: ShownLoss) -> ListedLoss {
     standing: loss.standing,
     balance: loss.balance,
     is_outdated: loss.is_outdated,
+    would_settle_more: not loss.shortfalls.is_empty(),
   }
 }
 
@@ -248,6 +253,7 @@ pub fn read_loss(user: User, db: State, id: LossId) -> ShownLoss {
       fingerprint: settled?.fingerprint() else "",
     },
     is_outdated,
+    shortfalls: [],
     balance,
     doubles: doubles.find(entries, case.loss, compared.differences, cases.rulings(steps)),
     steps: steps.map(step => shown_step(db, step)),

@@ -49,8 +49,11 @@ data Model { files: List<File>, write_offs: List<(Int, Int)> = [], last_entry: I
 fn Model.written_off(self, which: Int) -> Int { 10 * @write_offs.count(it => it.1 == which) }
 
 fn Model.settled(self, which: Int) -> Int {
+  if @files[which].status is :closed { @files[which].held } else { @settled_if_open(which) }
+}
+
+fn Model.settled_if_open(self, which: Int) -> Int {
   file = @files[which]
-  if file.status is :closed { return file.held }
   held_back = max(0, @files[1 - which].held - @written_off(1 - which))
   left_over = max(0, @written_off(which) - held_back)
   [@written_off(which), file.aboard, left_over, file.ceiling].sorted()[0]
@@ -166,6 +169,16 @@ fn Model.compare(self, storm: Storm, which: Int) {
   is_closed = file.status is :closed
   expect loss.report.declared_total == 24_000 and loss.standing.agreed_total == file.aboard * 400
   expect loss.is_outdated == (is_closed and file.written_off_at_closing != @written_off(which))
+
+  // Nobody is left with less than they could get, unless both the screen and the list say so.
+  is_short = is_closed and @settled_if_open(which) > file.held
+  expect loss.shortfalls.map(it => (it.settled, it.would_settle))
+    == List.filled(if is_short { 1 } else { 0 }, (file.held, @settled_if_open(which)))
+  expect loss.shortfalls.all(it => it.is_more_written_off or not it.released.is_empty())
+  row = storm.admin.send(Server.losses.list())[which]
+  expect (row.would_settle_more, row.is_outdated) == (is_short, loss.is_outdated)
+  expect (row.standing, row.balance) == (loss.standing, loss.balance)
+
   expect loss.balance
     == (if is_closed {
       Balance { due, paid: file.paid, left: due - file.paid }
