@@ -86,6 +86,7 @@
 - The deductible is whole kroner from 0 to 100 million, and starts at 0.
 - A loss holds the counts that it was closed with until it's closed again or dropped, even while it's reopened. It lets go of them then, even if money is still to be paid back. One that's dropped and then reopened holds nothing.
 - A closed loss is marked, on its screen and in the list, while any lot's number written off there that day isn't what it was at the closing. It keeps its figures, and still takes payments.
+- A closed loss is also marked, in both places, while it would settle more of some lot if it were reopened. Its screen gives both counts and says why: more is written off now, or a named loss holds less back. It can have both marks, keeps its figures, and still takes payments.
 - A loss that was closed before there were settlements says that it has none. It holds nothing, isn't marked, names no nearby write-offs and takes no payment, until it's reopened and closed again.
 - A payment or a repayment has whole kroner from 1, a day from the loss's day to today, a reference or a reason, its author and a stamp. A payment needs a closed loss, and may be part or all of what's left. A repayment doesn't need one.
 - A loss that's closed below what's paid shows the difference as to be paid back.

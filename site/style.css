@@ -129,7 +129,7 @@ h1 .mark { vertical-align: 0.3em; font-size: 0.9rem }
 .answer { display: flex; flex-wrap: wrap; align-items: center; justify-content: space-between; gap: 0.75rem; padding-top: 0.75rem; border-top: 1px solid var(--border) }
 .answer > form { flex: 0 1 40rem; flex-wrap: wrap; justify-content: end; margin: 0 }
 .answer > form > div { flex: 1 1 14rem }
-:is(.doubles, .nearby) ul { margin: 0.35rem 0 0; overflow-wrap: anywhere }
+:is(.doubles, .nearby, .shortfalls) ul { margin: 0.35rem 0 0; overflow-wrap: anywhere }
 .verdict { display: grid; margin: 0 }
 .why { display: block; color: var(--muted-foreground); font-weight: normal; overflow-wrap: anywhere }
 .payments q { overflow-wrap: anywhere }

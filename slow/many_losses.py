@@ -28,6 +28,7 @@ for history, status in itertools.product(["before", "after"], ["open", "closed"]
         for row in rows[::97]:
             loss = admin("losses/one", id=row["id"])
             assert row["declared_total"] == loss["report"]["declared_total"] > 0
+            assert row["would_settle_more"] == bool(loss["shortfalls"])
             for figure in ["standing", "balance", "is_outdated"]:
                 assert row[figure] == loss[figure]
     shutil.rmtree("data")

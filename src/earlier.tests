@@ -42,6 +42,7 @@ test "a loss that was closed earlier has no settlement, until it's reopened and 
     expect shown(tab, ".amount") == ["24 000 kr", "24 000 kr", "24 000 kr"]
     expect tab.has_text(css(".settlement"), "This loss has no settlement")
     expect shown(tab, ".deed") == ["Closed the loss at 24 000 kr"]
+    for marked in [tab, admin.open_tab("/losses")] { expect shown(marked, ".badges") == ["Closed"] }
     expect not tab.is_visible("Record a payment") and not storm.loss().is_outdated
     expect admin.send(payment(storm, 1, on: "2027-03-01")) fails e
       and e.message.contains("no settlement")

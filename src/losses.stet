@@ -78,7 +78,7 @@ pub data ShownLoss {
   settlement: Settlement?,  // This is none if it's dropped, or was closed before there were any.
   nearby: List<NearbyLot>,
   closing: Closing,
-  is_outdated: Bool,  // Whether it's closed, and its write-offs have changed since.
+  is_outdated: Bool,            // Whether it's closed, and its write-offs have changed since.
   shortfalls: List<Shortfall>,  // Only a loss that's closed with a settlement has any.
   balance: Balance,
   doubles: List<Double>,
@@ -97,6 +97,7 @@ data Figures {
   standing: Standing,
   settlement: Settlement?,
   is_outdated: Bool,
+  shortfalls: List<Shortfall>,
   balance: Balance,
 }
 
@@ -136,7 +137,7 @@ fn row_of(user: User, db: State, books: Books, id: LossId) -> ListedLoss {
     standing: figures.standing,
     balance: figures.balance,
     is_outdated: figures.is_outdated,
-    would_settle_more: false,
+    would_settle_more: not figures.shortfalls.is_empty(),
   }
 }
 
@@ -185,7 +186,7 @@ pub spec fn ShownLoss.is_true_to(self, db: State, user: User, id: LossId) -> Boo
 }
 
 // Whether it has the settlement that the register and the other losses give while it's open, or
-// else the one that was fixed, and what the saved steps say is due and paid.
+// else the one that was fixed, with its marks, and what the saved steps say is due and paid.
 pub spec fn ShownLoss.is_settled_by(self, db: State, user: User, id: LossId) -> Bool
     fails calls.CallError {
   steps = db.steps_of(id.skipper_id, id.number)
@@ -201,6 +202,14 @@ pub spec fn ShownLoss.is_settled_by(self, db: State, user: User, id: LossId) -> 
       == (@standing.status is :closed
         and @settlement is some(fixed)
         and not fixed.has_the_write_offs(lots, case.loss))
+    and (if @standing.status is :closed and @settlement is some(fixed) {
+      any reopened: Settlement {
+        reopened.is_of(lots, case, @report.declared, steps, holds_beside(db, id))
+          and shortfalls.are_all(@shortfalls, fixed, reopened)
+      }
+    } else {
+      @shortfalls.is_empty()
+    })
     and @balance.is_of(steps)
 }
 
@@ -233,8 +242,8 @@ pub fn read_loss(user: User, db: State, id: LossId) -> ShownLoss {
   case = access.case(db, user, id.skipper_id, id.number)
   books = read_books(user, db, id.skipper_id)
   steps = access.steps(db, user, id.skipper_id, id.number)
-  Figures { compared, questions, standing, settlement: settled, is_outdated, balance } =
-    books.figures(id.number, case, steps)
+  figures = books.figures(id.number, case, steps)
+  Figures { compared, standing, settlement: settled, .. } = figures
   entries = books.history.entries
   ShownLoss {
     boat: fleet.find_boat(entries, case.loss.boat),
@@ -243,7 +252,7 @@ pub fn read_loss(user: User, db: State, id: LossId) -> ShownLoss {
     assessor: account.name_of(db, case.assessor_id),
     recorded: norway.stamp(case.recorded_at),
     report: Report.worded(books.history, case.loss, compared),
-    questions,
+    questions: figures.questions,
     standing,
     settlement: settled,
     nearby: nearby.find(books.history.lots, case.loss, books.holds.map(hold => hold.loss)),
@@ -252,9 +261,9 @@ pub fn read_loss(user: User, db: State, id: LossId) -> ShownLoss {
       due: settled?.due else 0,
       fingerprint: settled?.fingerprint() else "",
     },
-    is_outdated,
-    shortfalls: [],
-    balance,
+    is_outdated: figures.is_outdated,
+    shortfalls: figures.shortfalls,
+    balance: figures.balance,
     doubles: doubles.find(entries, case.loss, compared.differences, cases.rulings(steps)),
     steps: steps.map(step => shown_step(db, step)),
     may_decide: access.may_assess(user.id, user.role, id.skipper_id),
@@ -288,22 +297,16 @@ fn Books.figures(self, number: Int, case: Case, steps: [Step]) -> Figures {
       and question.owned == it.owned
   }
 
-  lots = @history.lots
-  settled = if standing.status is :open {
-    others = @holds.filter(hold => hold.number != number)
-    some(Settlement.of(lots, case, compared.declared, steps, others))
-  } else {
-    cases.fixed_settlement(steps)
-  }
-
-  is_outdated =
-    standing.status is :closed and settled is some(fixed) and fixed.is_outdated(lots, case.loss)
+  others = @holds.filter(hold => hold.number != number)
+  if_open = Settlement.of(@history.lots, case, compared.declared, steps, others)
+  fixed = if standing.status is :closed { cases.fixed_settlement(steps) } else { none }
   Figures {
     compared,
     questions,
     standing,
-    settlement: settled,
-    is_outdated,
+    is_outdated: fixed is some(it) and it.is_outdated(@history.lots, case.loss),
+    shortfalls: fixed.map(it => shortfalls.find(it, if_open)) else [],
+    settlement: if standing.status is :open { some(if_open) } else { fixed },
     balance: balance_after(steps),
   }
 }

@@ -49,6 +49,16 @@ test "two losses that were paid for one write-off keep their figures, and the fi
   })
 }
 
+test "a loss that was held back under the old limit is marked once the other lets go" {
+  play_on(saved_files, () => {
+    (first, second) = losses_of("ola")
+    first.reopen()
+    first.drop()
+    expect shown(second.tab(second.kari), ".shortfalls li")
+      == ["Crab pots: 20, and not 0. The loss of 10 Mar 2027 no longer holds any back."]
+  })
+}
+
 test "a line that was held back under the old limit still says why" {
   play_on(saved_files, () => {
     (_, second) = losses_of("ola")

@@ -27,7 +27,11 @@ view LossScreen(skipper_id: Text, number: Int) at "/losses/{skipper_id}/{number}
       </p>
     </hgroup>
     <div class="row">
-      <StatusBadge standing={@loss.standing} is_outdated={@loss.is_outdated}/>
+      <StatusBadge
+        standing={@loss.standing}
+        is_outdated={@loss.is_outdated}
+        would_settle_more={not @loss.shortfalls.is_empty()}
+      />
       <PrintButton/>
       if @loss.may_decide {
         <CaseButtons id={@id} standing={@loss.standing} closing={@loss.closing}/>

@@ -77,7 +77,11 @@ view LossTable(recorded: List<ListedLoss>) {
         }
         "day" => "{words.day(loss.day)}"
         "skipper" => "{loss.skipper}"
-        "standing.status" => <StatusBadge standing={loss.standing} is_outdated={loss.is_outdated}/>
+        "standing.status" => <StatusBadge
+          standing={loss.standing}
+          is_outdated={loss.is_outdated}
+          would_settle_more={loss.would_settle_more}
+        />
         "declared_total" => "{words.kroner(loss.declared_total)}"
         "balance.due" => "{loss.balance.due.map(due => words.kroner(due)) else "–"}"
         "balance.paid" => "{words.kroner(loss.balance.paid)}"
@@ -98,7 +102,7 @@ view LossTable(recorded: List<ListedLoss>) {
   </DataTable>
 }
 
-pub view StatusBadge(standing: Standing, is_outdated: Bool) {
+pub view StatusBadge(standing: Standing, is_outdated: Bool, would_settle_more: Bool) {
   <span class="badges">
     <span
       class="badge"
@@ -109,5 +113,6 @@ pub view StatusBadge(standing: Standing, is_outdated: Bool) {
       if standing.status is :open and standing.undecided > 0 { ", {standing.undecided} to discuss" }
     </span>
     if is_outdated { <span class="badge danger">"Write-offs changed"</span> }
+    if would_settle_more { <span class="badge danger">"Would settle more"</span> }
   </span>
 }

@@ -4,8 +4,9 @@ import extra/data_table
 import ../../share/words
 import ../../src/losses { LossId, ShownLoss }
 import ../../src/nearby { NearbyLot }
-import ../../src/settlement { LostLot, Settlement }
+import ../../src/settlement { Holder, LostLot, Settlement }
 import ../../src/settling
+import ../../src/shortfalls { Shortfall }
 import ./layout { Field, NumberField }
 import ./parts { FormButtons, FormDialog }
 import ./report_parts { working }
@@ -19,6 +20,9 @@ pub view SettlementSection(id: LossId, loss: ShownLoss) {
       <p class="alert warning">
         "What's written off as lost from this boat that day has changed since the loss was closed. These figures stand until it's reopened and closed again."
       </p>
+    }
+    if not loss.shortfalls.is_empty() {
+      <Shortfalls skipper_id={id.skipper_id} lots={loss.shortfalls}/>
     }
     if loss.settlement is some(settlement) {
       if settlement.lines.is_empty() {
@@ -41,6 +45,35 @@ pub view SettlementSection(id: LossId, loss: ShownLoss) {
       </p>
     }
   </section>
+}
+
+view Shortfalls(skipper_id: Text, lots: List<Shortfall>) {
+  <div class="alert warning shortfalls">
+    <div>
+      <b>"This loss would settle more if it were reopened."</b>
+      " Its figures stand until then, and it still takes payments."
+      <ul>
+        for lot in lots {
+          <li>
+            "{lot.name}: {words.number(lot.would_settle)}, and not {words.number(lot.settled)}."
+            if lot.is_more_written_off { " More is written off now." }
+            for holder in lot.released {
+              " " <HolderLink skipper_id={skipper_id} holder={holder}/>
+              if holder.count == 0 {
+                " no longer holds any back."
+              } else {
+                " now holds only {words.number(holder.count)} back."
+              }
+            }
+          </li>
+        }
+      </ul>
+    </div>
+  </div>
+}
+
+view HolderLink(skipper_id: Text, holder: Holder) {
+  <a href="/losses/{skipper_id}/{holder.number}">"The loss of {words.day(holder.day)}"</a>
 }
 
 view LostLots(id: LossId, lines: List<LostLot>, is_fixed: Bool, may_limit: Bool) {
@@ -82,7 +115,7 @@ view Limits(skipper_id: Text, line: LostLot, is_fixed: Bool) {
   if line.unheld < line.written_off {
     for holder in line.holders {
       <small class="why">
-        <a href="/losses/{skipper_id}/{holder.number}">"The loss of {words.day(holder.day)}"</a>
+        <HolderLink skipper_id={skipper_id} holder={holder}/>
         " {if is_fixed { "then held" } else { "holds" }} {words.number(holder.count)} "
         if line.lost_in_all is some(all) {
           "of the {words.number(all)} written off as lost in all."
@@ -102,7 +135,9 @@ view Limits(skipper_id: Text, line: LostLot, is_fixed: Bool) {
 view Nearby(lots: List<NearbyLot>) {
   <div class="alert warning nearby">
     <div>
-      <b>"This gear is written off as lost from this boat on a nearby day, and isn't settled here."</b>
+      <b>
+        "This gear is written off as lost from this boat on a nearby day, and isn't settled here."
+      </b>
       " If it went in this loss, the skipper can correct its day in the logbook."
       <ul>
         for lot in lots {
