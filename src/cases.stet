@@ -105,6 +105,8 @@ pub fn status(steps: [Step]) -> Status {
 }
 
 pub spec fn fixed_after(steps: [Step]) -> Settlement? {
+  claim if status_after(steps) is :dropped { result is none }
+
   last = try steps.last()
   match last.act {
     :close(_) => (try last.settlement).value

@@ -15,7 +15,7 @@ import ./fleet
 import ./nearby { NearbyLot }
 import ./norway
 import ./rebuild { Line, Loss, Tally }
-import ./register { History, Register }
+import ./register { History, Lot, Register }
 import ./report { Comparison, Difference, Report, is_all_owned }
 import ./room
 import ./settlement { Hold, Settlement }
@@ -95,11 +95,12 @@ data Figures {
   compared: Comparison,
   questions: Map<Int, Question>,
   standing: Standing,
-  settlement: Settlement?,
-  is_outdated: Bool,
-  shortfalls: List<Shortfall>,
+  settled: Settled,
   balance: Balance,
 }
+
+// A loss's settlement with its marks, as in ShownLoss.
+data Settled { settlement: Settlement?, is_outdated: Bool, shortfalls: List<Shortfall> }
 
 export query list(user: User, db: State) -> List<ListedLoss> {
   spec ids =
@@ -108,40 +109,87 @@ export query list(user: User, db: State) -> List<ListedLoss> {
   claim if fails { fails CallError(refusal) and refusal == calls.not_found() }
   claim if succeeds { result.size == ids.size }
   claim if succeeds {
-    every i, id in ids {
-      if read_loss(user, db, id) returns loss { result[i] == listing(id, loss) }
-    }
+    every i, id in ids { is_its_row(result[i], db, id) }
+  }
+
+  claim if succeeds {
+    every i, id in ids { matches_its_screen(result[i], user, db, id) }
   }
 
   // A skipper's losses are next to each other, so their books are read once.
   var rows = List<ListedLoss>(), kept: Books? = none
-  for (skipper_id, number, _) in access.cases(db, user) {
+  for i, (skipper_id, number, _) in access.cases(db, user) {
+    invariant if kept is some(earlier) {
+      earlier.are_as_saved(db, earlier.skipper_id) and can_read_books(db, user, earlier.skipper_id)
+    }
+
+    invariant rows.size == i
+    invariant every at in 0..i {
+      can_read(db, user, ids[at])
+        and is_its_row(rows[at], db, ids[at])
+        and matches_its_screen(rows[at], user, db, ids[at])
+    }
+
+    id = LossId { skipper_id, number }
     if kept?.skipper_id != skipper_id { kept = read_books(user, db, skipper_id) }
     books = kept else panic("they've been read")
-    rows.push(row_of(user, db, books, LossId { skipper_id, number }))
+    rows.push(read_row(user, db, books, id))
   }
 
   rows
 }
 
-fn row_of(user: User, db: State, books: Books, id: LossId) -> ListedLoss {
+fn read_row(user: User, db: State, books: Books, id: LossId) -> ListedLoss {
+  proved require books.are_as_saved(db, id.skipper_id) and can_read_books(db, user, id.skipper_id)
+  claim succeeds == can_read(db, user, id)
+  claim if fails refusal { refusal == calls.not_found() }
+  claim if succeeds { is_its_row(result, db, id) }
+  claim if succeeds { matches_its_screen(result, user, db, id) }
+
   case = access.case(db, user, id.skipper_id, id.number)
-  figures = books.figures(id.number, case, access.steps(db, user, id.skipper_id, id.number))
+  steps = access.steps(db, user, id.skipper_id, id.number)
+  books.row(id, account.name_of(db, id.skipper_id), case, steps) else fail calls.not_found()
+}
+
+fn Books.row(self, id: LossId, skipper: Text, case: Case, steps: [Step]) -> ListedLoss? {
+  boat = try register.all_boats(@history.entries).get(case.loss.boat)
+  figures = @figures(id.number, case, steps)
   ListedLoss {
     id,
     day: case.loss.day,
-    boat: fleet.find_boat(books.history.entries, case.loss.boat).name,
-    skipper: account.name_of(db, id.skipper_id),
+    boat: boat.name,
+    skipper,
     description: case.description,
     declared_total: rebuild.total(figures.compared.declared),
     standing: figures.standing,
     balance: figures.balance,
-    is_outdated: figures.is_outdated,
-    would_settle_more: not figures.shortfalls.is_empty(),
+    is_outdated: figures.settled.is_outdated,
+    would_settle_more: not figures.settled.shortfalls.is_empty(),
   }
 }
 
-// A row says what the loss's own screen does.
+spec fn Books.are_as_saved(self, db: State, skipper_id: Text) -> Bool {
+  @skipper_id == skipper_id
+    and identical(@history.entries, db.entry_rows(skipper_id).map(row => state.inside(row.1)))
+    and identical(@holds, holds_of(db, skipper_id))
+}
+
+// A row goes only by its own skipper's rows, whichever others came before it.
+pub spec fn is_its_row(row: ListedLoss, db: State, id: LossId) -> Bool {
+  opaque
+  case = db.case(id.skipper_id, id.number) else return false
+  steps = db.steps_of(id.skipper_id, id.number)
+  steps.size <= Size.max_items() and any books: Books {
+    books.are_as_saved(db, id.skipper_id)
+      and books.row(id, account.name_of(db, id.skipper_id), case, steps) == row
+  }
+}
+
+spec fn matches_its_screen(row: ListedLoss, user: User, db: State, id: LossId) -> Bool {
+  opaque
+  if read_loss(user, db, id) returns loss { row == listing(id, loss) }
+}
+
 spec fn listing(id: LossId, loss: ShownLoss) -> ListedLoss {
   ListedLoss {
     id,
@@ -175,11 +223,16 @@ pub spec fn ShownLoss.is_true_to(self, db: State, user: User, id: LossId) -> Boo
       question.gear == lot and is_all_owned(question.owned, lot, entries, case.loss)
     })
     and @standing.status == db.status_of(id.skipper_id, id.number)
-    and @standing.decisions == steps.count(step => step.act is not :remark)
-    and @standing.agreed_total
-      == @report.declared_total
-        + cases.replacements(steps).sum(ruling => cases.gain(@report.declared, ruling))
-    and (@standing.undecided == 0) == @report.differences.all(
+    and @standing.is_of(steps, @report.declared, @report.differences)
+}
+
+spec fn Standing.is_of(self, steps: [Step], declared: [Line], differences: [Difference]) -> Bool {
+  @status == cases.status_after(steps)
+    and @decisions == steps.count(step => step.act is not :remark)
+    and @agreed_total
+      == declared.sum(line => line.value)
+        + cases.replacements(steps).sum(ruling => cases.gain(declared, ruling))
+    and (@undecided == 0) == differences.all(
       it => cases.latest_ruling(steps, it.gear) is some(ruling)
         and settles(ruling, it.with_late, it.owned)
     )
@@ -192,25 +245,32 @@ pub spec fn ShownLoss.is_settled_by(self, db: State, user: User, id: LossId) -> 
   steps = db.steps_of(id.skipper_id, id.number)
   lots = Register.of(access.entries(db, user, id.skipper_id)).lots
   case = db.case(id.skipper_id, id.number) else return false
-  (if @standing.status is :open {
-    @settlement is some(settled)
-      and settled.is_of(lots, case, @report.declared, steps, holds_beside(db, id))
+  settled = Settled { settlement: @settlement, is_outdated: @is_outdated, shortfalls: @shortfalls }
+  settled.is_of(lots, case, @report.declared, steps, holds_beside(db, id)) and @balance.is_of(steps)
+}
+
+spec fn Settled.is_of(
+  self,
+  lots: Map<Int, Lot>,
+  case: Case,
+  declared: [Line],
+  steps: [Step],
+  others: [Hold],
+) -> Bool {
+  status = cases.status_after(steps)
+  (if status is :open {
+    @settlement is some(settled) and settled.is_of(lots, case, declared, steps, others)
   } else {
     @settlement == cases.fixed_after(steps)
   })
-    and @is_outdated
-      == (@standing.status is :closed
-        and @settlement is some(fixed)
-        and not fixed.has_the_write_offs(lots, case.loss))
-    and (if @standing.status is :closed and @settlement is some(fixed) {
-      any reopened: Settlement {
-        reopened.is_of(lots, case, @report.declared, steps, holds_beside(db, id))
+    and (if status is :closed and @settlement is some(fixed) {
+      @is_outdated == not fixed.has_the_write_offs(lots, case.loss) and any reopened: Settlement {
+        reopened.is_of(lots, case, declared, steps, others)
           and shortfalls.are_all(@shortfalls, fixed, reopened)
       }
     } else {
-      @shortfalls.is_empty()
+      not @is_outdated and @shortfalls.is_empty()
     })
-    and @balance.is_of(steps)
 }
 
 spec fn Balance.is_of(self, steps: [Step]) -> Bool {
@@ -243,26 +303,40 @@ pub fn read_loss(user: User, db: State, id: LossId) -> ShownLoss {
   books = read_books(user, db, id.skipper_id)
   steps = access.steps(db, user, id.skipper_id, id.number)
   figures = books.figures(id.number, case, steps)
-  Figures { compared, standing, settlement: settled, .. } = figures
+  Figures { compared, standing, settled, .. } = figures
   entries = books.history.entries
+  report = Report.worded(books.history, case.loss, compared)
+  prove every it in compared.differences {
+    report.differences.any(
+      other => (other.gear, other.with_late, other.owned) == (it.gear, it.with_late, it.owned)
+    )
+  }
+
+  prove every it in report.differences {
+    compared.differences.any(
+      other => (other.gear, other.with_late, other.owned) == (it.gear, it.with_late, it.owned)
+    )
+  }
+
+  prove standing.is_of(steps, report.declared, report.differences)
   ShownLoss {
     boat: fleet.find_boat(entries, case.loss.boat),
     skipper: account.name_of(db, id.skipper_id),
     description: case.description,
     assessor: account.name_of(db, case.assessor_id),
     recorded: norway.stamp(case.recorded_at),
-    report: Report.worded(books.history, case.loss, compared),
+    report,
     questions: figures.questions,
     standing,
-    settlement: settled,
+    settlement: settled.settlement,
     nearby: nearby.find(books.history.lots, case.loss, books.holds.map(hold => hold.loss)),
     closing: Closing {
       standing,
-      due: settled?.due else 0,
-      fingerprint: settled?.fingerprint() else "",
+      due: settled.settlement?.due else 0,
+      fingerprint: settled.settlement?.fingerprint() else "",
     },
-    is_outdated: figures.is_outdated,
-    shortfalls: figures.shortfalls,
+    is_outdated: settled.is_outdated,
+    shortfalls: settled.shortfalls,
     balance: figures.balance,
     doubles: doubles.find(entries, case.loss, compared.differences, cases.rulings(steps)),
     steps: steps.map(step => shown_step(db, step)),
@@ -272,11 +346,32 @@ pub fn read_loss(user: User, db: State, id: LossId) -> ShownLoss {
 }
 
 fn read_books(user: User, db: State, skipper_id: Str) -> Books {
+  claim succeeds == can_read_books(db, user, skipper_id)
+  claim if fails refusal { refusal == calls.not_found() }
+  claim if succeeds { result.are_as_saved(db, skipper_id) }
+  claim if succeeds { access.entries(db, user, skipper_id) returns _ }
+
   history = History.of(access.entries(db, user, skipper_id))
   Books { skipper_id, history, holds: read_holds(user, db, skipper_id) }
 }
 
 fn Books.figures(self, number: Int, case: Case, steps: [Step]) -> Figures {
+  spec declared = result.compared.declared
+  claim result.compared.is_of(@history.entries, case.loss)
+  claim every lot, question in result.questions {
+    question.gear == lot and is_all_owned(question.owned, lot, @history.entries, case.loss)
+  }
+
+  claim result.standing.is_of(steps, declared, result.compared.differences)
+  claim result.settled.is_of(
+    @history.lots,
+    case,
+    declared,
+    steps,
+    @holds.filter(hold => hold.number != number),
+  )
+  claim result.balance.is_of(steps)
+
   replacing = cases.replacements(steps)
   compared = Comparison.of(@history, case.loss, always: replacing.map(ruling => ruling.gear))
   questions = questions_in(compared.differences, steps)
@@ -287,9 +382,6 @@ fn Books.figures(self, number: Int, case: Case, steps: [Step]) -> Figures {
     decisions: steps.count(step => step.act is not :remark),
   }
 
-  prove standing.agreed_total
-    == rebuild.total(compared.declared)
-      + replacing.sum(ruling => cases.gain(compared.declared, ruling))
   prove (standing.undecided == 0) == (every _, question in questions { question.is_decided })
   prove every it in compared.differences {
     questions.get(it.gear) is some(question)
@@ -298,34 +390,51 @@ fn Books.figures(self, number: Int, case: Case, steps: [Step]) -> Figures {
   }
 
   others = @holds.filter(hold => hold.number != number)
-  if_open = Settlement.of(@history.lots, case, compared.declared, steps, others)
-  fixed = if standing.status is :closed { cases.fixed_settlement(steps) } else { none }
-  Figures {
-    compared,
-    questions,
-    standing,
-    is_outdated: fixed is some(it) and it.is_outdated(@history.lots, case.loss),
-    shortfalls: fixed.map(it => shortfalls.find(it, if_open)) else [],
-    settlement: if standing.status is :open { some(if_open) } else { fixed },
-    balance: balance_after(steps),
+  settled = Settled.of(@history.lots, case, compared.declared, steps, others)
+  Figures { compared, questions, standing, settled, balance: balance_after(steps) }
+}
+
+fn Settled.of(
+  lots: Map<Int, Lot>,
+  case: Case,
+  declared: [Line],
+  steps: [Step],
+  others: [Hold],
+) -> Settled {
+  claim result.is_of(lots, case, declared, steps, others)
+
+  unmarked = Settled { settlement: none, is_outdated: false, shortfalls: [] }
+  if cases.status(steps) is :open {
+    return Settled { ..unmarked, settlement: Settlement.of(lots, case, declared, steps, others) }
+  }
+
+  fixed = cases.fixed_settlement(steps) else return unmarked
+  reopened = Settlement.of(lots, case, declared, steps, others)
+  Settled {
+    is_outdated: fixed.is_outdated(lots, case.loss),
+    shortfalls: shortfalls.find(fixed, reopened),
+    settlement: fixed,
   }
 }
 
 // Whether the loss and its boat exist, and the user may read all that's needed to show it.
 pub spec fn can_read(db: State, user: User, id: LossId) -> Bool {
   opaque
-  entries = db.entry_rows(id.skipper_id)
-  (user.role > 0
-      or (id.skipper_id == user.id
-        and db.losses.row((user.id, id.number))?.owner == user.id
-        and entries.all(row => row.1.owner == user.id)
+  can_read_books(db, user, id.skipper_id)
+    and (user.role > 0
+      or (db.losses.row((user.id, id.number))?.owner == user.id
         and db.step_rows(user.id, id.number).all(row => row.1.owner == user.id)))
-    and can_read_holds(db, user, id.skipper_id)
-    and db.names.has(id.skipper_id)
     and db.case(id.skipper_id, id.number) is some(case)
-    and entries.any(
+    and db.entry_rows(id.skipper_id).any(
       row => state.inside(row.1).subject == case.loss.boat and state.inside(row.1).fact is :boat(_)
     )
+}
+
+spec fn can_read_books(db: State, user: User, skipper_id: Text) -> Bool {
+  (user.role > 0
+      or (skipper_id == user.id and db.entry_rows(user.id).all(row => row.1.owner == user.id)))
+    and can_read_holds(db, user, skipper_id)
+    and db.names.has(skipper_id)
 }
 
 fn balance_after(steps: [Step]) -> Balance {
@@ -487,6 +596,7 @@ pub fn add_step(
     and added.made_at == tx.now
     and added.text == text
     and added.act == act
+    and identical(added.settlement?.value, settled)
 }
 
 pub spec fn last_step(db: State, id: LossId) -> Step? {

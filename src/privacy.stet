@@ -12,7 +12,7 @@ import ./deductible
 import ./fleet
 import ./inventory
 import ./logbook
-import ./losses { LossId }
+import ./losses { ListedLoss, LossId }
 import ./rebuild
 import ./reduction
 import ./state { State }
@@ -109,7 +109,7 @@ pub fn loss_list_hides_others(a: State, b: State, user: User) -> ProofOnly<Bool>
 
   proof if differ_only_in_others(a, b, user) {
     same_losses(a, b, user)
-    prove every id: LossId { is_same_loss(a, b, user, id) } by { same_loss(a, b, user, id) }
+    prove every id: LossId { is_same_row(a, b, user, id) } by { same_row(a, b, user, id) }
   }
 
   first = outcome(() => losses.list(user, a))
@@ -156,6 +156,24 @@ spec fn is_same_loss(a: State, b: State, user: User, id: LossId) -> Bool {
 proof fn same_loss(a: State, b: State, user: User, id: LossId) {
   require differ_only_in_others(a, b, user)
   claim is_same_loss(a, b, user, id)
+
+  same_entries(a, b, user)
+  same_steps(a, b, user, id.number)
+  same_holds(a, b, user, id)
+}
+
+spec fn is_same_row(a: State, b: State, user: User, id: LossId) -> Bool {
+  losses.can_read(a, user, id) == losses.can_read(b, user, id)
+    and every x: ListedLoss, y: ListedLoss {
+      if id.skipper_id == user.id and losses.is_its_row(x, a, id) and losses.is_its_row(y, b, id) {
+        x == y
+      }
+    }
+}
+
+proof fn same_row(a: State, b: State, user: User, id: LossId) {
+  require differ_only_in_others(a, b, user)
+  claim is_same_row(a, b, user, id)
 
   same_entries(a, b, user)
   same_steps(a, b, user, id.number)

@@ -96,28 +96,31 @@ pub fn aboard(entries: [Entry], loss: Loss) -> List<Line> {
     any entry in entries { entry.subject == line.gear and entry.fact is :gear(_) }
   }
 
-  claim are_the_lines(result, Register.of(entries).lots, loss)
+  claim result == lines_of(Register.of(entries).lots, loss)
 
   lines_of(Register.of(entries).lots, loss)
 }
 
 // Each lot that was aboard has just one line, and no other lot has any.
-spec fn are_the_lines(lines: [Line], lots: Map<Int, Lot>, loss: Loss) -> Bool {
-  (every line in lines {
-    lots.get(line.gear) is some(lot) and line.is_right_for(lot, loss)
-  })
-    and (every line in lines { lines.first_where(it => it.gear == line.gear) == line })
-    and every number, lot in lots {
-      lines.count(line => line.gear == number)
-        == (if how_many_aboard(lot, loss) > 0 { 1 } else { 0 })
-    }
-}
-
 pub fn lines_of(lots: Map<Int, Lot>, loss: Loss) -> List<Line> {
-  claim are_the_lines(result, lots, loss)
+  claim every line in result {
+    lots.get(line.gear) is some(lot) and line.is_right_for(lot, loss)
+  }
+
+  claim every line in result { result.first_where(it => it.gear == line.gear) == line }
+  claim every number, lot in lots {
+    result.count(line => line.gear == number)
+      == (if how_many_aboard(lot, loss) > 0 { 1 } else { 0 })
+  }
 
   var lines = List<Line>()
   for number, lot in lots {
+    invariant every line in lines { lots.has(line.gear) and not _rest.has(line.gear) }
+    invariant every gear, other in lots {
+      lines.count(line => line.gear == gear)
+        == (if not _rest.has(gear) and how_many_aboard(other, loss) > 0 { 1 } else { 0 })
+    }
+
     count = count_aboard(lot, loss)
     if count <= 0 { continue }
     listed = lot.gear

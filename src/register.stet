@@ -25,9 +25,9 @@ pub type History {
   pub readonly lots: Map<Int, Lot>,
   pub readonly listings: Map<Int, Gear>,
 }
-  claim identical(@latest, standing(@entries))
-  claim identical(@lots, Register.of(@entries).lots)
-  claim identical(@listings, all_gear(@entries))
+  claim standing(@entries) returns _ and identical(@latest, standing(@entries))
+  claim Register.of(@entries) returns _ and identical(@lots, Register.of(@entries).lots)
+  claim all_gear(@entries) returns _ and identical(@listings, all_gear(@entries))
 
 pub fn History.of(take entries: List<Entry>) -> History {
   claim identical(result.entries, entries)

@@ -80,7 +80,7 @@ spec fn foretells(entry: Entry, loss: Loss) -> Bool {
 spec fn are_the_differences(differences: [Difference], entries: [Entry], loss: Loss) -> Bool {
   tell_apart(differences, rebuild.declared(entries, loss), rebuild.aboard(entries, loss))
     and ask_about_day_trips(differences, entries, loss)
-    and differences.all(it => is_all_owned(it.owned, it.gear, entries, loss))
+    and every it in differences { is_all_owned(it.owned, it.gear, entries, loss) }
 }
 
 // The assessor is asked about every lot that the late entries change, and is shown both its lines.
@@ -130,9 +130,10 @@ pub spec fn is_all_owned(owned: Tally, number: Int, entries: [Entry], loss: Loss
   }
 
   listed = described else return false
-  worth = loss.rates.value(listed, owned.count, loss.day)
+  percent = loss.rates.percent_left(listed.kind, valuing.full_years(listed.bought_on, loss.day))
   owned.count == (if lot is some(had) { rebuild.how_many_owned(had, loss.day) } else { 0 })
-    and (owned.price, owned.percent, owned.value) == (listed.price, worth.percent, worth.value)
+    and (owned.price, owned.percent) == (listed.price, percent)
+    and owned.value == (owned.count * listed.price * percent + 50) / 100
 }
 
 // Each entry is either declared or in the late list, and never both. That list has nothing else.
@@ -198,13 +199,15 @@ pub fn Comparison.of(history: History, loss: Loss, always: [Int] = []) -> Compar
     }
   }
 
+  prove tell_apart(differences, rebuild.declared(entries, loss), rebuild.aboard(entries, loss))
+  prove ask_about_day_trips(differences, entries, loss)
+  prove are_the_differences(differences, entries, loss)
   Comparison { declared, with_late, differences }
 }
 
 pub fn Report.worded(history: History, loss: Loss, compared: Comparison) -> Report {
-  proved require compared.is_of(history.entries, loss)
-  claim result.is_of(history.entries, loss)
-  claim result.declared == compared.declared
+  claim if compared.is_of(history.entries, loss) { result.is_of(history.entries, loss) }
+  claim identical(result.declared, compared.declared)
   claim result.differences.map(it => Difference { ..it, entries: [] })
     == compared.differences.map(it => Difference { ..it, entries: [] })
 

@@ -292,11 +292,16 @@ fn holders_of(gear: Int, lot: Lot, others: [Hold]) -> List<Holder> {
   claim are_its_holders(result, gear, lot, others)
   claim result.sum(it => it.count) == others.sum(other => held_back(other, gear, lot))
 
+  write_offs = Lot { gear: lot.gear, moves: lot.moves.filter(move => move.to is :lost) }
+  prove every other in others {
+    lost_there(write_offs, other.loss) == lost_there(lot, other.loss)
+  }
+
   others
     .map(other => Holder {
       number: other.number,
       day: other.loss.day,
-      count: other.count(gear) - count_written_off(lot, other.loss),
+      count: other.count(gear) - count_written_off(write_offs, other.loss),
     })
     .filter(holder => holder.count > 0)
 }

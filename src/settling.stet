@@ -138,7 +138,7 @@ export mutation close(staff: Staff, edit db: State, edit tx: Tx, id: LossId, see
     shown = losses.read_loss(User.of_staff(staff), old db, id)
     seen.value == shown.closing
       and shown.settlement is some(settled)
-      and losses.last_step(db, id)?.settlement?.value == settled
+      and identical(losses.last_step(db, id)?.settlement?.value, some(settled))
       and settled.due == seen.value.due
   }
 
@@ -167,6 +167,7 @@ export mutation close(staff: Staff, edit db: State, edit tx: Tx, id: LossId, see
   }
 
   decide(edit db, tx, id, standing, :close(standing.agreed_total), "", settled: loss.settlement)
+  prove identical(losses.last_step(db, id)?.settlement?.value, loss.settlement)
 }
 
 export mutation drop(
