@@ -1,7 +1,7 @@
 # Notes
 
 ## Open questions
-1. **Should a setting be able to apply from today, or from an earlier day?** For now, no. It would start before it was saved, and so change what was declared for a loss in between. If the members' day has passed, the admin saves the figures with no day, and losses until then keep the old ones.
+None.
 
 ## Rules that must always hold
 ### Who may see and do what
@@ -20,7 +20,7 @@
 - No gear is in two places at once, and nobody moves more than was there. Moves have no time, so that's checked at each day's end.
 
 ### The reduction and the deductible
-- No setting is used before it starts, and none starts before it's saved.
+- No setting is used before it starts, and none starts before it's saved. So none can be given today or an earlier day.
 - Only an admin saves a setting, and none is ever changed or removed.
 
 ### After a loss
@@ -90,4 +90,5 @@
 - A loss that was closed before there were settlements says that it has none. It holds nothing, isn't marked, names no nearby write-offs and takes no payment, until it's reopened and closed again.
 - A payment or a repayment has whole kroner from 1, a day from the loss's day to today, a reference or a reason, its author and a stamp. A payment needs a closed loss, and may be part or all of what's left. A repayment doesn't need one.
 - A loss that's closed below what's paid shows the difference as to be paid back.
-- The list of losses shows what's paid, and for a closed loss what's due and left. It can be filtered to the closed losses where either side owes money. Nobody owes money on a reopened loss until it's closed again.
+- The list of losses has the figures and marks of each loss's own screen. It opens within 10 seconds for 200 skippers who each have 20 losses, and 100 lots that have been moved 100 times.
+- The list shows what's paid, and for a closed loss what's due and left. It can be filtered to the closed losses where either side owes money. Nobody owes money on a reopened loss until it's closed again.

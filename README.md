@@ -15,10 +15,19 @@ An entry made today is never declared for a loss at the start of today. So to tr
 - **Moves have no time, so counts are checked at each day's end.** A trip out and back on one day can stay in the logbook with more gear than there was, as after a backdated sale. A report's counts are for the day's end too, so if gear moved that day, the assessor has to ask the skipper, and can then give a count.
 - **The warning can miss gear that's listed again.** It only pairs a lot that was withdrawn late with one of the same kind that was first listed late. It says nothing if the gear comes back as another kind or as more of an old lot, or if the first lot is reduced, moved ashore or left as it is. It can also name lots that aren't the same.
 - **Gear that's listed again as a new lot isn't recognized.** A loss holds counts of a lot. If the skipper lists the same gear again and writes it off, and an assessor agrees that it was aboard, it's settled again.
-- **A write-off that's moved to another day can be settled again.** That's so if the lot has other write-offs that no loss has settled, since a loss holds a count and not an entry. The first loss is marked, but the second may not mention it.
+- **A loss holds a count, and not an entry.** If a paid write-off is moved to another day, and another of that lot takes its place, nothing is held back.
+- **Gear that an assessor has refused can be settled on another day.** A loss doesn't hold what its ceiling left out. If the skipper changes that write-off's day, another loss can settle it, and says nothing of the ceiling.
 - **A second loss can be paid before the first is paid back.** A loss that's closed again with fewer of a lot lets go of the rest at once, even if money is still to be paid back on it. Another loss can then be settled and paid for that gear.
 - **The app knows nothing of what was settled or paid by hand.** A loss that was closed before there were settlements holds no gear. Once it's reopened and closed again, all that's due shows as left to pay, until an admin records the earlier payments.
-- **A setting of the reduction has all five figures.** The form starts with those that apply now, so one for a later day has to repeat any change that's to come before it.
+- **A settlement names write-offs only from the seven days before and after.** One that's further off, or from the boathouse or another boat, is left out with no warning.
+- **A loss that's timed too late counts the entries in between as declared.** There's a warning only if one of them writes gear off as lost from that boat that day, and the loss can still be closed.
+- **A price that's corrected after closing doesn't mark the loss,** which is still paid at the agreed price.
+- **An assessor can't take a late count without a late price.** Accepting a lot or giving a count uses its latest price, and keeping it uses the declared count.
+- **Only a skipper can write gear off.** So nothing can be settled for one who can't sign in, or whose register is full. Nobody can change an account's address.
+- **A forgotten trip can't be entered late, once all the gear has moved again.** The skipper first has to correct or withdraw the later move, even though it was right.
+- **Two skippers of one name look alike where they're paid.** Only the fleet and People show their addresses. An assessor can also invite an account and close its loss, and no screen says who invited it.
+- **A clock that's set back can change a day's declared total,** until its loss is recorded.
+- **A setting with a day can undo other changes, with no warning.** A reduction has all five figures, and the form starts with those that apply now, so one for a later day has to repeat any change that's to come before it. A setting that calls a change off still starts on its day, and replaces any that was saved in between with no day.
 - **A table prints 1,000 lines at a time,** so a longer settlement takes more than one printing.
 
 ## What's proved
@@ -47,9 +56,11 @@ A *lot* is gear that was bought together. An entry is *declared* if it was stamp
 - The assessor is asked about every lot whose line the late entries change. They're also asked about a lot that a late move, as it now stands, takes on or off the boat that day other than as lost. That lot is marked as having moved.
 - The agreed total is the declared total, changed by just the lots whose latest decision was to accept the late entries or to give a count.
 - A loss has nothing undecided exactly when each lot that's asked about has a decision that still fits. Accepting or keeping a lot fits until its line changes. An assessor's count fits until the count aboard changes, its worth changes, or the skipper turns out to have had fewer.
-- An open loss's settlement has a line for just the lots that are written off as lost from that boat that day. Each settles the least of: that number, the count that's agreed aboard, the assessor's ceiling, and what other losses have left of the lot's write-offs.
+- An open loss's settlement has a line for just the lots that are written off as lost from that boat that day. Each settles the least of: that number less what other losses hold back, the count that's agreed aboard, and the assessor's ceiling. Another loss holds back what it holds beyond what's now written off from its own boat on its own day, and the line names each that does, with how many.
 - Each of those lines is valued at the price and percentage in the agreed total, and rounded once. The amount due is their sum less the loss's deductible, but at least 0.
-- A closed loss has the settlement that its last closing saved. It's marked exactly when some lot's number written off there that day has changed since. A corrected price doesn't mark it.
+- A closed loss has the settlement that its last closing saved. It has one mark exactly when some lot's number written off there that day has changed since, and another exactly when it would settle more of some lot if it were open.
+- A report has the warning about its time exactly when a declared entry writes gear off as lost from that boat that day, even one that's since corrected. It gives the earliest such stamp.
+- The list has a row for each loss that its reader may see, with the figures and marks of that loss's own screen.
 - What's paid is payments less repayments, and what's left is the closed loss's amount due less that.
 
 **Deciding, closing and paying.** This holds for today's actions, but not for one that's added later.
@@ -57,7 +68,7 @@ A *lot* is gear that was bought together. An entry is *declared* if it was stamp
 - An assessor's count is saved as it was given, and is from 0 to what the skipper had of that lot that day, going by all entries. It's valued at the lot's last price, by the loss's own reduction, to the nearest krone.
 - A loss is closed only once every lot that's asked about is decided, and at the agreed total that was shown. If a lot was accepted or counted and its late entries are then withdrawn, it's still asked about, but that's only tested.
 - Closing saves the settlement as it then stands, with the amount due that the assessor was shown.
-- No line settles more than was agreed aboard, or more than the skipper's other losses have left of that lot's write-offs. That goes by counts, so the same gear can still be settled twice, in the two ways under Limits.
+- No line settles more than was agreed aboard. If it settles any, then together with any of the skipper's other losses, it has no more of that lot than is written off from their own boats on their own days. That goes by a lot's counts at the closing, so the same gear can still be paid for twice, in the ways under Limits.
 - A ceiling is saved as it was given, on the line that was shown, and is from 0 to the number written off.
 - A payment or a repayment is saved as it was sent.
 - A loss is closed, dropped, reopened, paid or repaid only by someone who was shown its present status, agreed total, and number of decisions and payments.
@@ -87,10 +98,12 @@ A *lot* is gear that was bought together. An entry is *declared* if it was stamp
 - Turning a Norwegian day and time into a moment, on every day of twenty years.
 - That no other lot has to be decided, and that a count or a ceiling needs a reason.
 - That closing is stopped if the lines have changed but the amount due hasn't. That goes by a SHA-256 fingerprint of the settlement.
-- Why a line says that its counts differ, the list's filter, and what's printed.
+- Why a line says that its counts differ, why a closed loss would settle more, the list's filter, and what's printed.
+- Which write-offs of nearby days a settlement names, against a plain model on generated histories.
+- The list's speed. The gate compares it with the fleet's, and slow/many_losses.py times 4,000 losses on two million entries, which take about 3 seconds.
 - The warning about gear that may be counted twice, against a plain model on generated histories.
 - That a refused request to join sends no mail, the fleet's addresses and marks, and numbers that are typed with spaces.
-- That the first release's data still opens with the same totals, and that someone who joined by themselves can still sign in. Also that a loss which was closed before there were settlements keeps its totals, and can be settled, and that a reduction from before settings had a day starts at its stamp.
+- That the first release's data still opens with the same totals, and that someone who joined by themselves can still sign in. Also that a loss which was closed before there were settlements keeps its totals, and can be settled, that two which were paid for one write-off keep their figures, and that a reduction from before settings had a day starts at its stamp.
 - The words for each entry, which entries are shown beside a difference, the list of gear that was lost, and a skipper's own list of gear.
 - That a skipper learns nothing of another's register from a mutation, that a visitor sees nothing, and who may list the fleet or change an account.
 - That an answer on a lot is refused from a screen that has missed another answer, or a change to its line.
@@ -105,12 +118,14 @@ A *lot* is gear that was bought together. An entry is *declared* if it was stamp
 | src/reduction.stet, deductible.stet, schedule.stet | The settings, when each starts, and which applies |
 | src/report.stet, cases.stet, settling.stet, doubles.stet | What has to be decided, the answers and the agreed total, and the warning |
 | src/settlement.stet, paying.stet | What was lost, what's due, and what's paid |
+| src/nearby.stet, shortfalls.stet | The write-offs of nearby days, and what a closed loss would settle more of |
+| src/losses.stet | A loss's screen and its row in the list, which share their figures |
 | src/state.stet, access.stet | What's saved and its rules, and who may see it |
 | src/promises.stet, privacy.stet, state_facts.stet | The proofs about totals and privacy, and the words that claims use for saved rows |
 | src/routes.stet | Lists the files that have queries and mutations |
 | site/src/app.stet | Lists the screens |
 
-The page uses Stet's look, data table, dialogs, tabs, toasts, avatar and icons. It leaves the combobox, since the fleet's table has a search and shows more of each boat, and a skipper has only a few places to choose from. People is the starter's list. A loss's payments and the deductible's history are short lists in the order they were made, like the reduction's, and not tables.
+The page uses Stet's look, data table, dialogs, tabs, toasts, avatar and icons. It leaves the combobox, since the fleet's table has a search and shows more of each boat, and a skipper has only a few places to choose from. People is the starter's list. A loss's payments and the deductible's history are short lists in the order they were made, like the reduction's, and not tables, and so are the lists in a warning.
 
 ## Putting it online
 Stet's pages are experimental. Keep the server's clock right, since it stamps the entries.
