@@ -150,7 +150,9 @@ test "whatever is written off or recorded, a loss names just what no loss has" (
 
       if deed is :lose | :lose_from_terna | :scrap | :withdraw { last_entry += 1 }
       unseen = lost.filter(it => 3 <= it.1 <= 17 and it.1 != 10 and not recorded.has(it.1))
-      expect named(storm) == unseen.map(it => "1 × Crab pots, on {it.1} Mar 2027")
+      found =
+        storm.loss().nearby.flat_map(lot => lot.write_offs.map(it => (lot.gear, Int(it.day.day))))
+      expect found == unseen.map(it => (2, it.1))
     }
   })
 }
