@@ -166,10 +166,7 @@ pub fn Comparison.of(history: History, loss: Loss, always: [Int] = []) -> Compar
       declared: declared_lots.get(number),
       with_late: lots_with_late.get(number),
       moved_that_day: moved.has(number) and lots.has(number),
-      owned: match lots.get(number) {
-        some(lot) => loss.tally(lot.gear, rebuild.count_owned(lot, loss.day))
-        none => loss.tally(listed, 0)
-      },
+      owned: all_owned(history, number, listed, loss),
       entries: [],
     })
     .filter(it => it.declared != it.with_late or it.moved_that_day or always.has(it.gear))
@@ -214,7 +211,19 @@ pub fn Report.worded(history: History, loss: Loss, compared: Comparison) -> Repo
   History { entries, latest, lots, .. } = history
   lines = wording.describe(entries)
   late = entries.filter(entry => loss.is_late(entry)).map(entry => copy lines[entry.number - 1])
+  spec in_time = rebuild.declared_entries(entries, loss)
+  prove every entry in entries { in_time.has(entry) != loss.is_late(entry) }
+  prove entries.filter(entry => not in_time.has(entry))
+    == entries.filter(entry => loss.is_late(entry))
+  prove if register.is_numbered(entries) {
+    late.map(line => line.number)
+      == entries.filter(entry => loss.is_late(entry)).map(entry => entry.number)
+  }
+
   bearing = bearing_on(late, loss.day)
+  differences =
+    compared.differences.map(it => Difference { ..it, entries: bearing.get(it.gear) else [] })
+
   Report {
     day: loss.day,
     time_of_day: loss.time_of_day,
@@ -223,13 +232,21 @@ pub fn Report.worded(history: History, loss: Loss, compared: Comparison) -> Repo
     declared: compared.declared,
     declared_total: rebuild.total(compared.declared),
     total_with_late: rebuild.total(compared.with_late),
-    differences: compared.differences.map(it => Difference {
-      ..it,
-      entries: bearing.get(it.gear) else [],
-    }),
+    differences,
     lost: write_offs(latest, lots, loss).map(entry => copy lines[entry.number - 1]),
     late,
     written_off_before: first_write_off_before(entries, loss),
+  }
+}
+
+fn all_owned(history: History, number: Int, listed: Gear, loss: Loss) -> Tally {
+  claim if history.listings.get(number) == listed {
+    is_all_owned(result, number, history.entries, loss)
+  }
+
+  match history.lots.get(number) {
+    some(lot) => loss.tally(lot.gear, rebuild.count_owned(lot, loss.day))
+    none => loss.tally(listed, 0)
   }
 }
 

@@ -166,6 +166,13 @@ export mutation close(staff: Staff, edit db: State, edit tx: Tx, id: LossId, see
     )
   }
 
+  spec steps = db.steps_of(id.skipper_id, id.number)
+  prove if standing.status is :open and loss.settlement is some(settled) {
+    every gear, line in settled.lines {
+      line.settled.count <= settlement.as_agreed(gear, loss.report.declared, steps).count
+    }
+  }
+
   decide(edit db, tx, id, standing, :close(standing.agreed_total), "", settled: loss.settlement)
   prove identical(losses.last_step(db, id)?.settlement?.value, loss.settlement)
 }
