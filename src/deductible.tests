@@ -1,7 +1,7 @@
 import tasks
 import test_tabs { css }
 import server/scenarios { TestClient, move_clock, wait }
-import ./account { joined, signed_in }
+import ./account { new_skipper, signed_in }
 import ./inventory { shown }
 import ./main { play }
 import ./people { invited }
@@ -18,7 +18,7 @@ pub fn set_deductible(admin: TestClient, amount: Deductible, from: Str? = none) 
 test "an admin sets the deductible, and a skipper sees its history" with test_tabs {
   play(() => {
     (skipper, office) =
-      (joined("kari").open_tab("/deductible"), signed_in("admin").open_tab("/losses"))
+      (new_skipper("kari").open_tab("/deductible"), signed_in("admin").open_tab("/losses"))
     expect shown(skipper, ".amount") == ["0 kr"]
     office.click("Deductible")
     for (typed, refusal) in [
@@ -88,7 +88,7 @@ test "of two admins who set the deductible at once, the second is stopped" {
 test "a deductible with a day is shown as still to come, and starts by itself" with test_tabs {
   play(() => {
     (skipper, office) =
-      (joined("kari").open_tab("/deductible"), signed_in("admin").open_tab("/deductible"))
+      (new_skipper("kari").open_tab("/deductible"), signed_in("admin").open_tab("/deductible"))
     office.type("Deductible, kr", "5 000")
     office.type("Applies from", "2027-03-02")
     office.click("Save")

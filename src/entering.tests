@@ -1,6 +1,6 @@
 import tasks
 import server/scenarios { TestClient, kill, start, stored_rows }
-import ./account { joined, signed_in }
+import ./account { new_skipper, signed_in }
 import ./inventory
 import ./main { play }
 import ./samples { boat, day, pots }
@@ -20,18 +20,18 @@ pub fn fit_out(skipper: TestClient, boat_name: Str = "Havørn") {
 
 test "a skipper's gear is still there after a restart, and nobody else has it" {
   play(() => {
-    kari = joined("kari")
+    kari = new_skipper("kari")
     fit_out(kari)
     kill()
     start([])
     expect kari.send(Server.inventory.mine()).items[0].holdings.map(it => it.count) == [40, 20]
-    expect joined("ola").send(Server.inventory.mine()).items.is_empty()
+    expect new_skipper("ola").send(Server.inventory.mine()).items.is_empty()
   })
 }
 
 test "of five moves that race for the last 20 pots, only the two that fit are saved" {
   play(() => {
-    kari = joined("kari")
+    kari = new_skipper("kari")
     fit_out(kari)
     moving = Server.entering.move_gear(load(2, 8, :boathouse, :aboard(1), "2027-03-01"))
     simulate(only: [], () => {
@@ -43,7 +43,7 @@ test "of five moves that race for the last 20 pots, only the two that fit are sa
 
 test "a load is saved whole or not at all" {
   play(() => {
-    kari = joined("kari")
+    kari = new_skipper("kari")
     fit_out(kari)
     var loading = load(2, 15, :boathouse, :aboard(1), "2027-03-01")
     loading.portions.push(Portion { gear: each(1, 2, 99), count: 15 })
@@ -54,7 +54,7 @@ test "a load is saved whole or not at all" {
 
 test "a load has from 1 to 500 portions" {
   play(() => {
-    kari = joined("kari")
+    kari = new_skipper("kari")
     _ = kari.send(Server.entering.add_boat(boat("Havørn")))
     _ = kari.send(Server.entering.list_gear(Gear { ..pots(), count: 1_000 }))
     (size, status) = each((0, 400), (500, 200), (501, 400))
@@ -66,7 +66,7 @@ test "a load has from 1 to 500 portions" {
 
 test "a move is saved once, even if the server crashes or its disk fails" {
   play(() => {
-    kari = joined("kari")
+    kari = new_skipper("kari")
     fit_out(kari)
     same_call = kari.with_header("idempotency-key", "loading")
     moving = Server.entering.move_gear(load(2, 5, :boathouse, :aboard(1), "2027-03-01"))
@@ -78,7 +78,7 @@ test "a move is saved once, even if the server crashes or its disk fails" {
 
 test "a correction is a new entry, and the same entry can't be corrected twice" {
   play(() => {
-    kari = joined("kari")
+    kari = new_skipper("kari")
     fit_out(kari)
     before = stored_rows("entries")
     kari.send(Server.entering.correct_boat(1, boat("Havørna"), "A slip"))
@@ -92,9 +92,9 @@ test "a correction is a new entry, and the same entry can't be corrected twice" 
 
 test "nobody corrects an entry of someone else's, or without saying why" {
   play(() => {
-    kari = joined("kari")
+    kari = new_skipper("kari")
     fit_out(kari)
-    for other in [joined("ola"), signed_in("admin")] {
+    for other in [new_skipper("ola"), signed_in("admin")] {
       expect other.send(Server.entering.withdraw(3, "Mine now")) fails e and e.kind is :not_found
     }
 

@@ -3,7 +3,7 @@ import test_tabs { css }
 import server/scenarios { TestClient, anonymous, becomes_true, checkpoint, kill, move_clock, start }
 import ../share/gear { Gear, Move }
 import ../share/valuing { Rates, starting_rates }
-import ./account { joined, mailed_code, signed_in }
+import ./account { new_skipper, mailed_code, signed_in }
 import ./entering { fit_out, load }
 import ./inventory { shown }
 import ./main { play }
@@ -113,7 +113,7 @@ test "a day or a time that hasn't come can't be picked" {
 test "a skipper can't list the fleet, or rebuild someone else's boat" {
   play(() => {
     (_, kari_id, astrid) = after_the_storm()
-    ola = joined("ola")
+    ola = new_skipper("ola")
     expect ola.send(Server.fleet.boats()) fails e and e.kind is :forbidden
     expect report_of(ola, kari_id) fails e and e.kind is :not_found
     expect astrid.send(Server.fleet.boat_day(kari_id, 2, none, none)) fails e

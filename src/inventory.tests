@@ -1,7 +1,7 @@
 import test_tabs { BrowserTab, css }
 import server/scenarios { wait }
 import ../share/gear { Gear }
-import ./account { joined }
+import ./account { new_skipper }
 import ./entering { fit_out, load }
 import ./main { play }
 import ./samples { day, pots }
@@ -15,7 +15,7 @@ pub fn shown(tab: BrowserTab, selector: Str) -> List<Text> {
 
 test "a new skipper adds a boat and lists gear aboard it" with test_tabs {
   play(() => {
-    tab = joined("kari").open_tab("/")
+    tab = new_skipper("kari").open_tab("/")
     expect tab.is_visible("Start with your boat")
     tab.click("Add a boat")
     tab.type("Boat's name", "Havørn")
@@ -46,7 +46,7 @@ test "a new skipper adds a boat and lists gear aboard it" with test_tabs {
 test "each place is worth what's in it, and gear that's written off is worth nothing"
     with test_tabs {
   play(() => {
-    kari = joined("kari")
+    kari = new_skipper("kari")
     fit_out(kari)
     kari.send(Server.entering.move_gear(load(2, 10, :aboard(1), :lost, "2027-03-01")))
     nets = Gear { ..pots(:aboard(1)), name: "Cod nets", kind: :nets, count: 5, price: 2_000 }
@@ -67,7 +67,7 @@ test "each place is worth what's in it, and gear that's written off is worth not
 
 test "a skipper loads two lots at once, and then writes some off" with test_tabs {
   play(() => {
-    kari = joined("kari")
+    kari = new_skipper("kari")
     fit_out(kari)
     _ = kari.send(Server.entering.list_gear(Gear {
       ..pots(),
@@ -99,7 +99,7 @@ test "a skipper loads two lots at once, and then writes some off" with test_tabs
 
 test "a move is made once, whatever the network does" with test_tabs {
   play(() => {
-    kari = joined("kari")
+    kari = new_skipper("kari")
     fit_out(kari)
     tab = kari.open_tab("/")
     tab.click("Move gear from Boathouse")

@@ -1,6 +1,6 @@
 import test_tabs { css }
 import server/scenarios { move_clock, wait }
-import ./account { joined, signed_in }
+import ./account { new_skipper, signed_in }
 import ./entering { fit_out, load }
 import ./inventory { shown }
 import ./main { play }
@@ -11,7 +11,7 @@ with scenarios
 test "the logbook gives the day of each move, and when it was entered by Norway's clock"
     with test_tabs {
   play(() => {
-    kari = joined("kari")
+    kari = new_skipper("kari")
     expect kari.open_tab("/logbook").is_visible("There are no entries yet.")
     fit_out(kari)
     move_clock(14h + 30m)
@@ -37,14 +37,14 @@ test "an assessor reads a skipper's logbook, and another skipper can't" with tes
     fit_out(kari)
     tab = invited("astrid", :assessor).0.open_tab("/logbook/{kari_id}")
     expect tab.count(css(".entry")) == 3 and not tab.is_visible("Correct entry 3")
-    expect joined("ola").send(Server.logbook.of_skipper(each(kari_id, "nobody"))) fails e
+    expect new_skipper("ola").send(Server.logbook.of_skipper(each(kari_id, "nobody"))) fails e
       and e.kind is :not_found
   })
 }
 
 test "a skipper corrects a boat, some gear and a move, and the old entries stay" with test_tabs {
   play(() => {
-    kari = joined("kari")
+    kari = new_skipper("kari")
     fit_out(kari)
     tab = kari.open_tab("/logbook")
     corrections = [
@@ -70,7 +70,7 @@ test "a skipper corrects a boat, some gear and a move, and the old entries stay"
 
 test "withdrawn gear leaves the register with its moves, and stays in the logbook" with test_tabs {
   play(() => {
-    kari = joined("kari")
+    kari = new_skipper("kari")
     fit_out(kari)
     tab = kari.open_tab("/logbook")
     tab.click("Correct entry 2")
@@ -88,7 +88,7 @@ test "withdrawn gear leaves the register with its moves, and stays in the logboo
 
 test "a form that was left open can't undo a correction from another device" with test_tabs {
   play(() => {
-    kari = joined("kari")
+    kari = new_skipper("kari")
     fit_out(kari)
     tab = kari.open_tab("/logbook")
     tab.click("Correct entry 3")

@@ -3,7 +3,7 @@ import tasks
 import test_tabs { css }
 import server/scenarios { TestClient, becomes_true, kill, move_clock, start }
 import ../share/valuing { Rates, starting_rates }
-import ./account { joined, signed_in }
+import ./account { new_skipper, signed_in }
 import ./entering { fit_out, load }
 import ./fleet { after_the_storm }
 import ./inventory { shown }
@@ -89,7 +89,7 @@ test "only an assessor records a loss, and never on their own boat or in the fut
 test "a loss is between its skipper and the assessors" {
   play(() => {
     (kari, kari_id, astrid) = after_the_storm()
-    (id, ola) = (record_the_storm(astrid, kari_id), joined("ola"))
+    (id, ola) = (record_the_storm(astrid, kari_id), new_skipper("ola"))
     astrid.send(Server.losses.remark(id, "When did you load them?"))
     kari.send(Server.losses.remark(id, "On Tuesday."))
     expect ola.send(Server.losses.remark(id, "Not so!")) fails e and e.kind is :not_found

@@ -2,7 +2,7 @@ import tasks
 import test_tabs { css }
 import server/scenarios { TestClient, move_clock, wait }
 import ../share/valuing { Percent, starting_rates }
-import ./account { joined, signed_in }
+import ./account { new_skipper, signed_in }
 import ./fleet { after_the_storm }
 import ./inventory { shown }
 import ./main { play }
@@ -30,7 +30,7 @@ pub fn set_pots(admin: TestClient, pots: Percent, from: Str? = none) {
 test "an admin sets the reduction, and a skipper sees what's left each year" with test_tabs {
   play(() => {
     (skipper, office) =
-      (joined("kari").open_tab("/reduction"), signed_in("admin").open_tab("/reduction"))
+      (new_skipper("kari").open_tab("/reduction"), signed_in("admin").open_tab("/reduction"))
     expect skipper.has_text(css("main"), "These are starting figures.")
     office.type("Nets, % a year", "101")
     office.click("Save")
@@ -57,7 +57,7 @@ test "only an admin sets the reduction, and not over a change that they haven't 
       Edit.of(starting_rates, Rates { ..starting_rates, pots: 1 }),
       each(none, some(day("2027-04-01"))),
     )
-    for other in [joined("kari"), invited("astrid", :assessor).0] {
+    for other in [new_skipper("kari"), invited("astrid", :assessor).0] {
       expect other.send(setting) fails e and e.kind is :forbidden
     }
 
@@ -94,7 +94,7 @@ test "a new reduction applies to today's gear, and an earlier day keeps the old 
 test "a reduction with a day is shown as still to come, and starts by itself" with test_tabs {
   play(() => {
     (skipper, office) =
-      (joined("kari").open_tab("/reduction"), signed_in("admin").open_tab("/reduction"))
+      (new_skipper("kari").open_tab("/reduction"), signed_in("admin").open_tab("/reduction"))
     office.type("Pots, % a year", "15")
     office.type("Applies from", "2027-03-02")
     office.click("Save")

@@ -3,7 +3,7 @@ import test_tabs { BrowserTab, css }
 import server/scenarios { TestClient, move_clock }
 import ../share/gear { Count, Price }
 import ../share/words
-import ./account { joined }
+import ./account { new_skipper }
 import ./entering { fit_out, load }
 import ./losses { record_the_storm }
 import ./main { play }
@@ -35,7 +35,7 @@ fn saved_prices(skipper: TestClient) -> List<Int> {
 
 test "a price may have either sort of space between its thousands" {
   play(() => {
-    kari = joined("kari")
+    kari = new_skipper("kari")
     fit_out(kari)
     (typed, price) = each(
       ("1500", 1_500),
@@ -52,7 +52,7 @@ test "a price may have either sort of space between its thousands" {
 
 test "a price that's too high, or has a space elsewhere, is refused by its field" {
   play(() => {
-    kari = joined("kari")
+    kari = new_skipper("kari")
     fit_out(kari)
     tab = kari.open_tab("/gear")
     enter_price(tab, each("15 00", "100 000 001"), each(false, true))
