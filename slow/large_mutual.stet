@@ -4,6 +4,9 @@
 // The server stamps what it's sent, so it can't be given ten years of history. This store has the
 // same tables and no rules. HISTORY says whether most entries were made `before` the losses or
 // `after`, and STATUS whether those are `open` or `closed`.
+//
+// Stet warns that this program's saved types aren't recorded. Leave them so. With a record, its
+// tables get versions of their own, and the server won't open what it writes.
 import time
 import server/private_rows { Private }
 import server/rules
