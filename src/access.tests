@@ -4,18 +4,18 @@ import server/request_search
 import server/scenarios { TestClient, anonymous }
 import server/two_worlds
 import ../share/gear { Gear, Move, Remark }
-import ./account { new_skipper, signed_in }
-import ./deductible { set_deductible }
+import ./entering
 import ./fleet
 import ./losses { LossId }
 import ./main { play }
-import ./reduction { set_pots }
-import ./people { id_of, invited }
-import ./entering { fit_out }
-import ./settlement { line_seen_by }
-import ./settling { closing_seen_by, question, seen_by }
-import ./samples { day, pots }
 import ./paying
+import ./people
+import ./samples { day, load, pots }
+import ./scenes {
+  closing_seen_by, fit_out, id_of, invited, line_seen_by, new_skipper, question, seen_by,
+  set_deductible, set_pots, signed_in,
+}
+import ./settling
 
 // This fails if a user can see or change what's another's, or use what's only for staff. It finds
 // each export by itself, including any that is added later.
@@ -123,7 +123,7 @@ fn discuss_a_loss(
   skipper.send(Server.losses.remark(id, "{name} was late with the paperwork"))
   assessor.send(Server.settling.rule(id, question(skipper, id, 2), true, "{name} has a receipt"))
   assessor.send(Server.settling.give_count(id, question(skipper, id, 2), 20, "{name} was seen"))
-  skipper.send(Server.entering.move_gear(entering.load(2, 15, :aboard(1), :lost, "2027-02-14")))
+  skipper.send(Server.entering.move_gear(load(2, 15, :aboard(1), :lost, "2027-02-14")))
   assessor.send(Server.settling.set_ceiling(id, line_seen_by(skipper, id), 12, "{name} found some"))
   assessor.send(Server.settling.close(id, closing_seen_by(skipper, id)))
   assessor.send(Server.settling.reopen(id, seen_by(skipper, id), "{name} has more to say"))

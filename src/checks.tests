@@ -1,7 +1,5 @@
 import ./register { Fact }
-import ./samples { boat, correct, day, enter, havorn_and_pots, moved, pots }
-
-const havorn = Place.aboard(1)
+import ./samples { boat, correct, day, enter, havorn, havorn_and_pots, moved, pots }
 
 // Returns why a register with a boat and 60 pots can't take these facts, or "" if it can.
 fn refusal(facts: [Fact], at: Str = "2027-03-01T09:00:00Z") -> Text {

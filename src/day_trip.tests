@@ -1,27 +1,22 @@
 // Gear that went on or off the boat on the day of a loss, and the assessor's own count of it.
-import calls { Edit }
+import calls
 import tasks
 import test_tabs { css }
 import time
 import server/scenarios { TestClient, becomes_true, move_clock }
-import ../share/valuing { Rates, starting_rates }
 import ../share/gear { Count, Gear, Place }
-import ./account { signed_in }
-import ./entering { load }
-import ./inventory { shown }
+import ../share/valuing { Rates, starting_rates }
+import ./entering
 import ./losses { LossId }
 import ./main { play }
-import ./people { invited }
-import ./rebuild { loss_on }
-import ./reduction { set_reduction }
+import ./people
 import ./register { Fact }
 import ./report { Report }
-import ./samples { boat, correct, day, enter, havorn_and_pots, moved, pots }
-import ./settling { answer, closing_seen_by, question }
+import ./samples { boat, correct, day, enter, havorn, havorn_and_pots, load, loss_on, moved, pots }
+import ./scenes { answer, closing_seen_by, invited, question, set_reduction, shown, signed_in }
+import ./settling
 
 with scenarios
-
-const havorn = Place.aboard(1)
 
 // Kari, her assessor and her loss.
 data Trip { kari: TestClient, astrid: TestClient, id: LossId }

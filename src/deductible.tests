@@ -1,19 +1,12 @@
 import tasks
 import test_tabs { css }
-import server/scenarios { TestClient, move_clock, wait }
-import ./account { new_skipper, signed_in }
-import ./inventory { shown }
+import server/scenarios { move_clock, wait }
 import ./main { play }
-import ./people { invited }
 import ./samples { day, moment }
+import ./scenes { invited, new_skipper, set_deductible, shown, signed_in }
 import ./schedule { unusable_days }
 
 with scenarios
-
-pub fn set_deductible(admin: TestClient, amount: Deductible, from: Str? = none) {
-  seen = Seen.of(admin.send(Server.deductible.history()).standing)
-  admin.send(Server.deductible.set(seen, amount, from.map(it => day(it))))
-}
 
 test "an admin sets the deductible, and a skipper sees its history" with test_tabs {
   play(() => {

@@ -3,13 +3,12 @@ import test_tabs { css }
 import time
 import server/scenarios { TestClient, move_clock }
 import ../share/gear { Gear, Kind }
-import ./inventory { shown }
+import ./entering
 import ./losses { LossId }
 import ./main { play }
-import ./people { invited }
 import ./samples { boat, day, pots }
-import ./settling { answer, closing_seen_by, seen_by }
-import ./entering
+import ./scenes { answer, closing_seen_by, invited, shown }
+import ./settling
 
 with scenarios
 

@@ -3,14 +3,11 @@
 // aboard on 9 January 2027, and wrote off 20.
 import test_tabs { css }
 import server/scenarios { TestClient, anonymous, checkpoint }
-import ./account { mailed_code, signed_in }
-import ./deductible { set_deductible }
-import ./inventory { shown }
+import ./karis_loss { Storm, payment }
 import ./losses { Balance }
 import ./main { play_on }
-import ./paying { payment }
-import ./settlement { Storm }
 import ./reset
+import ./scenes { mailed_code, set_deductible, shown, signed_in }
 
 with scenarios, test_tabs
 

@@ -1,22 +1,11 @@
 import tasks
-import server/scenarios { TestClient, kill, start, stored_rows }
-import ./account { new_skipper, signed_in }
+import server/scenarios { kill, start, stored_rows }
 import ./inventory
 import ./main { play }
-import ./samples { boat, day, pots }
+import ./samples { boat, load, pots }
+import ./scenes { fit_out, new_skipper, signed_in }
 
 with scenarios
-
-pub fn load(lot: Int, count: Count, from: Place, to: Place, on: Str) -> Load {
-  Load { from, to, day: day(on), portions: [Portion { gear: lot, count }], note: "" }
-}
-
-// Enters a boat (1) and 60 pots (2), and moves 40 of them aboard (3).
-pub fn fit_out(skipper: TestClient, boat_name: Str = "Havørn") {
-  _ = skipper.send(Server.entering.add_boat(boat(boat_name)))
-  _ = skipper.send(Server.entering.list_gear(pots()))
-  skipper.send(Server.entering.move_gear(load(2, 40, :boathouse, :aboard(1), "2027-02-01")))
-}
 
 test "a skipper's gear is still there after a restart, and nobody else has it" {
   play(() => {

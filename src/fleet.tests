@@ -1,16 +1,16 @@
-import calls { Edit }
+import calls
 import test_tabs { css }
 import server/scenarios { TestClient, anonymous, becomes_true, checkpoint, kill, move_clock, start }
 import ../share/gear { Gear, Move }
 import ../share/valuing { Rates, starting_rates }
-import ./account { new_skipper, mailed_code, signed_in }
-import ./entering { fit_out, load }
-import ./inventory { shown }
+import ./entering
 import ./main { play }
-import ./people { id_of, invited }
-import ./reduction { set_reduction }
+import ./people
 import ./reset
-import ./samples { boat, day, pots }
+import ./samples { boat, day, load, pots }
+import ./scenes {
+  fit_out, id_of, invited, mailed_code, new_skipper, set_reduction, shown, signed_in,
+}
 
 with scenarios
 

@@ -1,18 +1,15 @@
 // Settings with a day, from the admin's call to a loss's figures. In each scene Kari has 60 pots
 // aboard Havørn, which cost 500 kr each and are three years old from 10 May.
 import test_tabs { css }
-import time
 import server/scenarios { kill, move_clock, start, wait }
 import ../share/valuing { Percent }
-import ./account { signed_in }
-import ./deductible { Deductible, set_deductible }
-import ./inventory { shown }
-import ./losses { LossId }
+import ./deductible { Deductible }
+import ./inventory
+import ./karis_loss { Storm, before_the_storm }
 import ./main { play }
-import ./reduction { set_pots }
-import ./samples { day, moment }
-import ./settlement { Storm, before_the_storm }
-import ./fleet
+import ./reduction
+import ./samples { moment }
+import ./scenes { set_deductible, set_pots, shown, signed_in }
 
 with scenarios
 
@@ -20,19 +17,6 @@ with scenarios
 fn Storm.skip(edit self, span: Duration) {
   move_clock(span)
   (@kari, @astrid) = (signed_in("kari"), signed_in("astrid"))
-}
-
-fn Storm.record_at(self, on: Str, clock: Str = "") -> Storm {
-  recording = Server.losses.record(@id.skipper_id, 1, day(on), time.TimeOfDay.parse(clock), "Storm")
-  Storm { ..self, id: LossId { ..@id, number: @astrid.send(recording) } }
-}
-
-// What's declared for a loss, which has to be the same when it's looked up and once it's recorded.
-pub fn declared(storm: Storm, on: Str, clock: Str = "") -> Int {
-  looking_up = Server.fleet.boat_day(storm.id.skipper_id, 1, day(on), time.TimeOfDay.parse(clock))
-  total = storm.record_at(on, clock: clock).loss().report.declared_total
-  expect storm.kari.send(looking_up).report?.declared_total == total
-  total
 }
 
 test "gear is worth less from midnight, with nothing more saved" with test_tabs {
@@ -60,8 +44,8 @@ test "a loss on the setting's day uses it, with or without a time" {
     move_clock(24h)
     set_pots(storm.admin, 15, from: "2027-04-01")
     storm.skip(24h * 34)
-    expect declared(storm, "2027-03-31", clock: "23:59") == 24_000
-    expect declared(storm, "2027-04-01", clock: each("00:00", "12:00", "")) == 21_000
+    expect storm.declared("2027-03-31", clock: "23:59") == 24_000
+    expect storm.declared("2027-04-01", clock: each("00:00", "12:00", "")) == 21_000
   })
 }
 
@@ -74,7 +58,7 @@ test "a loss on the deductible's day uses it too" {
     storm.skip(24h * 34)
     (on, settled, due) = each(("2027-03-31", 8_000, 6_000), ("2027-04-01", 7_000, 2_000))
     storm.write_off(20, on: on)
-    expect storm.record_at(on).figures() == ([(20, settled)], due)
+    expect storm.record(on, clock: "").figures() == ([(20, settled)], due)
   })
 }
 
@@ -86,7 +70,7 @@ test "a setting with no day applies until one that was saved earlier starts" {
     move_clock(24h * 8)
     set_pots(storm.admin, 20)
     storm.skip(24h * 26)
-    expect declared(storm, "2027-03-15") == 18_000 and declared(storm, "2027-04-02") == 21_000
+    expect storm.declared("2027-03-15") == 18_000 and storm.declared("2027-04-02") == 21_000
   })
 }
 
@@ -98,7 +82,7 @@ test "settings apply in the order of their days, whichever was saved first" {
     move_clock(24h)
     set_pots(storm.admin, 15, from: "2027-04-01")
     storm.skip(24h * 64)
-    expect declared(storm, "2027-04-15") == 21_000 and declared(storm, "2027-05-05") == 18_000
+    expect storm.declared("2027-04-15") == 21_000 and storm.declared("2027-05-05") == 18_000
   })
 }
 
@@ -113,7 +97,7 @@ test "a change is called off by a setting of today's figures for the same day" w
 
     storm.skip(24h * 31)
     storm.write_off(20, on: "2027-04-02")
-    expect declared(storm, "2027-04-02") == 24_000 and storm.figures() == ([(20, 8_000)], 6_000)
+    expect storm.declared("2027-04-02") == 24_000 and storm.figures() == ([(20, 8_000)], 6_000)
     expect shown(storm.kari.open_tab("/reduction"), ".settings li") == [
       "Nets 20%, pots 10%, electronics 15% and other gear 10% a year, never below 20% From 1 Apr 2027 at 00:00. Set 3 Mar 2027 at 10:00 by Admin",
       "Nets 20%, pots 15%, electronics 15% and other gear 10% a year, never below 20% From 1 Apr 2027 at 00:00. Set 2 Mar 2027 at 10:00 by Admin Replaced",
@@ -210,7 +194,7 @@ test "every day keeps the figures that a calendar gives it" (steps: [(u8, u8); 1
     for date in 2..today + 4 {
       clock = ["", "00:00", "12:00"][(date + today) % 3]
       (loss, figure) =
-        (storm.record_at(march(date), clock: clock).loss(), calendar.figure(date, clock == "12:00"))
+        (storm.record(march(date), clock: clock).loss(), calendar.figure(date, clock == "12:00"))
       expect loss.report.declared_total == worth_at(figure)
       expect loss.settlement?.deductible == figure * 100
     }

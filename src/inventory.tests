@@ -1,17 +1,12 @@
-import test_tabs { BrowserTab, css }
+import test_tabs { css }
 import server/scenarios { wait }
 import ../share/gear { Gear }
-import ./account { new_skipper }
-import ./entering { fit_out, load }
+import ./entering
 import ./main { play }
-import ./samples { day, pots }
+import ./samples { load, pots }
+import ./scenes { fit_out, new_skipper, shown }
 
 with scenarios
-
-// The words of what matches, with ordinary spaces between them.
-pub fn shown(tab: BrowserTab, selector: Str) -> List<Text> {
-  tab.texts(css(selector)).map(text => text.replace("\u{a0}", " "))
-}
 
 test "a new skipper adds a boat and lists gear aboard it" with test_tabs {
   play(() => {

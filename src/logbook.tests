@@ -1,10 +1,10 @@
 import test_tabs { css }
 import server/scenarios { move_clock, wait }
-import ./account { new_skipper, signed_in }
-import ./entering { fit_out, load }
-import ./inventory { shown }
+import ./entering
 import ./main { play }
-import ./people { invited }
+import ./people
+import ./samples { load }
+import ./scenes { fit_out, invited, new_skipper, shown, signed_in }
 
 with scenarios
 

@@ -1,16 +1,13 @@
-import calls { Edit }
+import calls
 import tasks
 import test_tabs { css }
 import server/scenarios { TestClient, becomes_true, kill, move_clock, start }
 import ../share/valuing { Rates, starting_rates }
-import ./account { new_skipper, signed_in }
-import ./entering { fit_out, load }
+import ./entering
 import ./fleet { after_the_storm }
-import ./inventory { shown }
 import ./main { play }
-import ./people { invited }
-import ./reduction { set_reduction }
-import ./samples { day }
+import ./samples { day, load }
+import ./scenes { fit_out, invited, new_skipper, set_reduction, shown, signed_in }
 
 with scenarios
 

@@ -2,12 +2,12 @@
 import test_tabs { css }
 import server/scenarios { move_clock }
 import ../share/gear { Place }
-import ./entering { load }
-import ./inventory { shown }
-import ./main { play }
-import ./samples { boat, day, pots }
-import ./settlement { Storm, havorn, that_evening }
+import ./entering
+import ./karis_loss { Storm, that_evening }
 import ./losses
+import ./main { play }
+import ./samples { boat, day, havorn, load, pots }
+import ./scenes { shown }
 
 with scenarios, test_tabs
 

@@ -6,12 +6,10 @@
 // closed with 0 kr due.
 import test_tabs
 import server/scenarios { move_clock }
-import ./account { signed_in }
-import ./inventory { shown }
+import ./karis_loss { Storm }
 import ./losses { Balance, LossId }
 import ./main { play_on }
-import ./people { id_of }
-import ./settlement { Storm }
+import ./scenes { id_of, shown, signed_in }
 
 with scenarios, test_tabs
 

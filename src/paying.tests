@@ -1,14 +1,13 @@
-import calls { ExportCall }
+import calls
 import tasks
 import test_tabs { BrowserTab, css }
 import server/scenarios { TestClient, becomes_true, kill, move_clock, start, wait }
-import ./inventory { shown }
+import ./karis_loss { Storm, payment, repayment, that_evening }
 import ./losses { Balance }
 import ./main { play }
-import ./people { invited }
-import ./samples { day }
-import ./settlement { Storm, that_evening }
-import ./settling { seen_by }
+import ./people
+import ./scenes { invited, seen_by, shown }
+import ./settling
 
 with scenarios
 
@@ -18,15 +17,6 @@ fn closed() -> Storm {
   storm.write_off(20)
   storm.close()
   storm
-}
-
-// The call that a page would make, if it showed the loss as it is now.
-pub fn payment(storm: Storm, amount: Amount, on: Str = "2027-03-10") -> ExportCall<()> {
-  Server.paying.pay(storm.id, seen_by(storm.kari, storm.id), amount, day(on), "KID 4711")
-}
-
-pub fn repayment(storm: Storm, amount: Amount, on: Str = "2027-03-10") -> ExportCall<()> {
-  Server.paying.repay(storm.id, seen_by(storm.kari, storm.id), amount, day(on), "Found the pots")
 }
 
 test "only a closed loss takes a payment, and only up to what's left" {

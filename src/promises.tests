@@ -1,19 +1,19 @@
 // The proofs would hold of a server that refused everything, or saved something other than it was
 // sent. So this takes the real one through generated histories, beside a model written from
 // NOTES.md.
-import calls { Edit, ExportCall, Seen }
+import calls { Seen }
 import server/scenarios { TestClient, kill, move_clock, start }
 import ../share/gear { Gear, Place, Price }
 import ../share/valuing { Percent, Rates, starting_rates }
-import ./account { signed_in }
 import ./cases { Status }
-import ./entering { load }
+import ./entering
 import ./fleet { after_the_storm }
 import ./losses { record_the_storm }
 import ./main { play }
-import ./reduction { set_reduction }
-import ./samples { day, pots }
-import ./settling { closing_seen_by, seen_by }
+import ./reduction
+import ./samples { day, havorn, load, pots }
+import ./scenes { attempt, closing_seen_by, seen_by, set_reduction, signed_in }
+import ./settling
 
 with scenarios
 
@@ -73,12 +73,6 @@ fn Model.is_undecided(self) -> Bool {
 fn Model.agreed_total(self) -> Int {
   if @counted_at is some(price) { return worth((50, price)) }
   if @is_accepted and @ruled_on is some(line) { worth(line) } else { declared_total }
-}
-
-// Sends a call, which has to be accepted if it's fair and refused if it isn't. Returns `is_fair`.
-fn attempt(caller: TestClient, call: ExportCall<()>, is_fair: Bool) -> Bool {
-  expect caller.post_call(call).status() == (if is_fair { 200 } else { 400 })
-  is_fair
 }
 
 fn Model.move_ten(edit self, kari: TestClient, from: Place, to: Place) {
@@ -157,7 +151,7 @@ fn steepen_the_reduction(admin: TestClient) {
 fn play_out(actions: [Action]) {
   play(() => {
     (kari, kari_id, astrid) = after_the_storm()
-    (id, admin, havorn) = (record_the_storm(astrid, kari_id), signed_in("admin"), Place.aboard(1))
+    (id, admin) = (record_the_storm(astrid, kari_id), signed_in("admin"))
     var model = Model {}
     for action in actions {
       (is_open, seen) = (model.status is :open, seen_by(astrid, id))

@@ -1,15 +1,8 @@
 import ../share/gear { Gear, Move, Place }
 import ./checks
-import ./norway
 import ./register { Fact }
-import ./samples { boat, correct, day, enter, havorn_and_pots, moment, moved, pots }
-
-const havorn = Place.aboard(1)
-
-pub fn loss_on(date: Str, clock: Str = "") -> Loss {
-  time_of_day = time.TimeOfDay.parse(clock)
-  cutoff = norway.moment_at(day(date), time_of_day)
-  Loss { boat: 1, day: day(date), time_of_day, cutoff, rates: valuing.starting_rates }
+import ./samples {
+  boat, correct, day, enter, havorn, havorn_and_pots, loss_on, moment, moved, pots,
 }
 
 // Havørn has had 40 of the pots aboard since 1 February, each worth 400 kr.

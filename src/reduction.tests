@@ -1,31 +1,14 @@
 import tasks
 import test_tabs { css }
-import server/scenarios { TestClient, move_clock, wait }
+import server/scenarios { move_clock, wait }
 import ../share/valuing { Percent, starting_rates }
-import ./account { new_skipper, signed_in }
 import ./fleet { after_the_storm }
-import ./inventory { shown }
 import ./main { play }
-import ./people { invited }
 import ./samples { day }
+import ./scenes { invited, new_skipper, set_pots, set_reduction, shown, signed_in }
 import ./schedule { unusable_days }
 
 with scenarios
-
-pub fn set_reduction(admin: TestClient, rates: Rates, from: Str? = none) {
-  seen = admin.send(Server.reduction.history())
-  _ = admin.send(
-    Server.reduction.set(
-      Seen.of(seen.with_a_day),
-      Edit.of(seen.rates, rates),
-      from.map(it => day(it)),
-    )
-  )
-}
-
-pub fn set_pots(admin: TestClient, pots: Percent, from: Str? = none) {
-  set_reduction(admin, Rates { ..starting_rates, pots }, from: from)
-}
 
 test "an admin sets the reduction, and a skipper sees what's left each year" with test_tabs {
   play(() => {

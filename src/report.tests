@@ -1,29 +1,13 @@
 import test_tabs { css }
-import server/scenarios { TestClient, move_clock }
-import ../share/gear { Gear }
-import ./entering { load }
+import server/scenarios { move_clock }
+import ./entering
 import ./fleet { after_the_storm }
-import ./inventory { shown }
+import ./karis_loss { catch_up_on_paperwork }
 import ./main { play }
-import ./rebuild { loss_on }
-import ./samples { boat, day, enter, havorn_and_pots, pots }
+import ./samples { boat, enter, havorn_and_pots, load, loss_on, pots }
+import ./scenes { shown }
 
 with scenarios
-
-// Three late entries: 20 more pots aboard (+8 000 kr), a plotter (+7 000 kr), and 10 pots lost.
-pub fn catch_up_on_paperwork(kari: TestClient) {
-  kari.send(Server.entering.move_gear(load(2, 20, :boathouse, :aboard(1), "2027-03-02")))
-  plotter = Gear {
-    ..pots(:aboard(1)),
-    name: "Plotter",
-    kind: :electronics,
-    count: 1,
-    price: 10_000,
-  }
-
-  _ = kari.send(Server.entering.list_gear(plotter))
-  kari.send(Server.entering.move_gear(load(2, 10, :aboard(1), :lost, "2027-03-03")))
-}
 
 test "the assessor picks a boat and a day, and sees the late entries apart" with test_tabs {
   play(() => {

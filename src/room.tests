@@ -1,11 +1,12 @@
 import server/scenarios
 import ../share/gear { Place }
+import ./checks
 import ./fleet { after_the_storm }
 import ./losses { record_the_storm }
 import ./main { play }
-import ./checks
 import ./samples { enter, havorn_and_pots, moved }
-import ./settling { seen_by }
+import ./scenes { seen_by }
+import ./settling
 
 // Havørn takes the pots out and brings them back, until the register has this many entries.
 fn sailing(size: Int, note: Str) -> List<Entry> {

@@ -1,7 +1,13 @@
-// Short ways to write gear and entries in tests.
+// Short ways to write gear, entries and losses in tests.
 import time
 import ../share/gear { Boat, Count, Day, Gear, Move, Place }
+import ../share/valuing
+import ./entering { Load, Portion }
+import ./norway
+import ./rebuild { Loss }
 import ./register { Entry, Fact }
+
+pub const havorn = Place.aboard(1)
 
 pub fn day(text: Str) -> Day {
   Day.of(time.Date.parse(text) else panic("no date")) else panic("too early")
@@ -27,6 +33,16 @@ pub fn pots(place: Place = :boathouse, since: Str = "2027-01-05") -> Gear {
 
 pub fn moved(lot: Int, count: Count, from: Place, to: Place, on: Str) -> Fact {
   :move(Move { gear: lot, count, from, to, day: day(on) })
+}
+
+pub fn load(lot: Int, count: Count, from: Place, to: Place, on: Str) -> Load {
+  Load { from, to, day: day(on), portions: [Portion { gear: lot, count }], note: "" }
+}
+
+pub fn loss_on(date: Str, clock: Str = "") -> Loss {
+  time_of_day = time.TimeOfDay.parse(clock)
+  cutoff = norway.moment_at(day(date), time_of_day)
+  Loss { boat: 1, day: day(date), time_of_day, cutoff, rates: valuing.starting_rates }
 }
 
 // Adds an entry to a register. By default it's made on the day that scenes begin.

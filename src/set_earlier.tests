@@ -3,13 +3,10 @@
 // set pots to 15% at 14:00 on 5 March.
 import test_tabs
 import server/scenarios { move_clock }
-import ./account { signed_in }
-import ./from_a_day { declared }
-import ./inventory { shown }
+import ./karis_loss { Storm }
 import ./losses { LossId }
 import ./main { play_on }
-import ./people { id_of }
-import ./settlement { Storm }
+import ./scenes { id_of, shown, signed_in }
 
 with scenarios, test_tabs
 
@@ -37,7 +34,7 @@ test "a setting that was saved earlier starts at its stamp" {
     expect shown(kari.open_tab("/reduction"), ".settings small")
       == ["From 5 Mar 2027 at 14:00. Set 5 Mar 2027 at 14:00 by Admin"]
     (clock, total) = each(("15:00", 21_000), ("13:00", 24_000), ("", 24_000))
-    expect declared(storm, "2027-03-05", clock: clock) == total
+    expect storm.declared("2027-03-05", clock: clock) == total
     expect storm.loss().settlement?.deductible == 2_000
   })
 }

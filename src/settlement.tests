@@ -1,86 +1,20 @@
-import calls { Seen }
+import calls
 import tasks
-import test_tabs { BrowserTab, css }
-import time
-import server/scenarios { TestClient, becomes_true, move_clock }
+import test_tabs { css }
+import server/scenarios { becomes_true, move_clock }
 import ../share/gear { Count, Gear, Move, Place }
-import ./account { signed_in }
-import ./deductible { set_deductible }
-import ./entering { load }
-import ./inventory { shown }
-import ./losses { LossId, ShownLoss }
+import ./entering
+import ./karis_loss { Storm, before_the_storm, payment, that_evening, until_that_evening }
+import ./losses { LossId }
 import ./main { play }
-import ./paying { payment }
-import ./people { invited }
-import ./samples { boat, day, pots }
-import ./settling { answer, closing_seen_by, question, seen_by }
+import ./people
+import ./samples { day, havorn, load, pots }
+import ./scenes {
+  answer, closing_seen_by, fit_out, invited, line_seen_by, seen_by, set_deductible, shown,
+}
+import ./settling
 
 with scenarios
-
-pub const havorn = Place.aboard(1)
-
-// Kari, the mutual's staff, and one of her losses.
-pub data Storm { kari: TestClient, astrid: TestClient, admin: TestClient, id: LossId }
-
-// On 1 March the deductible is set to 2 000 kr, and Kari puts some of her 60 pots (gear 2) aboard
-// Havørn (entry 3). Each is worth 400 kr.
-pub fn before_the_storm(aboard: Count = 60) -> Storm {
-  ((kari, skipper_id), (astrid, _)) = (invited("kari"), invited("astrid", :assessor))
-  admin = signed_in("admin")
-  set_deductible(admin, 2_000)
-  _ = kari.send(Server.entering.add_boat(boat("Havørn")))
-  _ = kari.send(Server.entering.list_gear(pots()))
-  kari.send(Server.entering.move_gear(load(2, aboard, :boathouse, havorn, "2027-03-01")))
-  Storm { kari, astrid, admin, id: LossId { skipper_id, number: 1 } }
-}
-
-pub const until_that_evening = 24h * 9 + 10h
-
-// It's now the evening of 10 March, and the loss at noon has been recorded.
-pub fn that_evening(aboard: Count = 60) -> Storm {
-  storm = before_the_storm(aboard)
-  move_clock(until_that_evening)
-  storm.record("2027-03-10")
-}
-
-pub fn Storm.record(self, on: Str) -> Storm {
-  noon = time.TimeOfDay.parse("12:00")
-  number = @astrid.send(Server.losses.record(@id.skipper_id, 1, day(on), noon, "Storm"))
-  Storm { ..self, id: LossId { ..@id, number } }
-}
-
-pub fn Storm.write_off(self, count: Count, lot: Int = 2, on: Str = "2027-03-10") {
-  @kari.send(Server.entering.move_gear(load(lot, count, havorn, :lost, on)))
-}
-
-pub fn Storm.correct_write_off(self, entry: Int, count: Count, on: Str = "2027-03-10") {
-  move = Move { gear: 2, count, from: havorn, to: :lost, day: day(on) }
-  @kari.send(Server.entering.correct_move(entry, move, "My mistake"))
-}
-
-pub fn Storm.close(self) {
-  @astrid.send(Server.settling.close(@id, closing_seen_by(@astrid, @id)))
-}
-
-pub fn Storm.reopen(self) {
-  @astrid.send(Server.settling.reopen(@id, seen_by(@astrid, @id), "Why"))
-}
-
-pub fn Storm.drop(self) {
-  @astrid.send(Server.settling.drop(@id, seen_by(@astrid, @id), "Why"))
-}
-
-pub fn Storm.loss(self) -> ShownLoss { @kari.send(Server.losses.one(@id)) }
-
-// The count and the value of each line, and the amount due.
-pub fn Storm.figures(self) -> (List<(Int, Int)>, Int) {
-  settled = @loss().settlement else panic("it has no settlement")
-  (settled.lines.map((_, line) => (line.settled.count, line.settled.value)), settled.due)
-}
-
-pub fn Storm.tab(self, reader: TestClient) -> BrowserTab {
-  reader.open_tab("/losses/{@id.skipper_id}/{@id.number}")
-}
 
 test "what was written off is settled, less the deductible of that day" {
   play(() => {
@@ -149,10 +83,6 @@ test "no more is settled than was agreed aboard, and at the agreed price" with t
       == ["Crab pots The agreed total has 45 aboard.", "50", "45", "45 × 600 kr × 80% = 21 600 kr"]
     expect shown(tab, ".settlement dd") == ["21 600 kr", "2 000 kr", "19 600 kr"]
   })
-}
-
-fn Storm.give_count(self, lot: Int, count: Int) {
-  @astrid.send(Server.settling.give_count(@id, question(@astrid, @id, lot), count, "I asked her"))
 }
 
 test "nets that are listed late settle 0 until they're accepted or counted" {
@@ -282,16 +212,6 @@ test "the mark is on the loss's screen and in the list, until it's closed again"
 }
 
 // ## Ceilings
-
-pub fn line_seen_by(reader: TestClient, id: LossId, lot: Int = 2) -> Seen<LostLot> {
-  Seen.of(reader.send(Server.losses.one(id)).settlement?.lines.get(lot) else panic("no such line"))
-}
-
-pub fn Storm.set_ceiling(self, count: Int) {
-  @astrid.send(
-    Server.settling.set_ceiling(@id, line_seen_by(@astrid, @id), count, "Some drifted in")
-  )
-}
 
 test "a ceiling is within what's written off, has a reason, and stands until the next"
     with test_tabs {
@@ -479,7 +399,7 @@ test "another skipper's loss holds none of Kari's gear" {
   play(() => {
     first = two_days_after_closing()
     (ola, skipper_id) = invited("ola")
-    entering.fit_out(ola)
+    fit_out(ola)
     other = Storm { ..first, kari: ola, id: LossId { skipper_id, number: 1 } }
     _ = other.record("2027-03-09")
     other.write_off(20)

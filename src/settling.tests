@@ -3,15 +3,14 @@ import tasks
 import test_tabs { css }
 import time
 import server/scenarios { TestClient, becomes_true, wait }
-import ./account { signed_in }
-import ./entering { load }
+import ./entering
 import ./fleet { after_the_storm }
-import ./inventory { shown }
+import ./karis_loss { catch_up_on_paperwork }
 import ./losses { record_the_storm }
 import ./main { play }
-import ./people { invited }
-import ./report { catch_up_on_paperwork }
-import ./samples
+import ./people
+import ./samples { load }
+import ./scenes { answer, closing_seen_by, invited, question, seen_by, shown, signed_in }
 
 with scenarios
 
@@ -25,20 +24,6 @@ pub fn with_late_paperwork() -> (TestClient, TestClient, LossId) {
 
 fn standing(reader: TestClient, id: LossId) -> Standing {
   reader.send(Server.losses.one(id)).standing
-}
-
-pub fn seen_by(reader: TestClient, id: LossId) -> Seen<Standing> { Seen.of(standing(reader, id)) }
-
-pub fn closing_seen_by(reader: TestClient, id: LossId) -> Seen<Closing> {
-  Seen.of(reader.send(Server.losses.one(id)).closing)
-}
-
-pub fn question(reader: TestClient, id: LossId, lot: Int) -> Seen<Question> {
-  Seen.of(reader.send(Server.losses.one(id)).questions.get(lot) else panic("nothing to decide"))
-}
-
-pub fn answer(assessor: TestClient, id: LossId, lot: Int, is_accepted: Bool) {
-  assessor.send(Server.settling.rule(id, question(assessor, id, lot), is_accepted, ""))
 }
 
 test "what has been accepted stands until an assessor decides again" {

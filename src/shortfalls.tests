@@ -2,14 +2,12 @@
 import test_tabs { css }
 import server/scenarios { becomes_true, move_clock }
 import ../share/gear { Gear }
-import ./inventory { shown }
+import ./entering
+import ./karis_loss { Storm, payment, that_evening }
 import ./losses { Balance }
 import ./main { play }
-import ./paying { payment }
-import ./samples { pots }
-import ./settlement { Storm, havorn, that_evening }
-import ./settling { answer }
-import ./entering
+import ./samples { havorn, pots }
+import ./scenes { answer, shown }
 
 with scenarios, test_tabs
 

@@ -1,14 +1,12 @@
 // The warning that a loss may be timed after its own write-off.
 import test_tabs { BrowserTab, css }
-import time
 import server/scenarios { move_clock }
 import ../share/gear { Gear, Place }
-import ./entering { load }
-import ./inventory { shown }
+import ./entering
+import ./karis_loss { Storm, before_the_storm, until_that_evening }
 import ./main { play }
-import ./samples { boat, day, pots }
-import ./settlement { Storm, before_the_storm, havorn, until_that_evening }
-import ./losses
+import ./samples { boat, havorn, load, pots }
+import ./scenes { shown }
 
 with scenarios, test_tabs
 
@@ -28,17 +26,12 @@ fn rebuilt(storm: Storm, clock: Str) -> BrowserTab {
   storm.astrid.open_tab(if clock.is_empty() { address } else { "{address}&clock={clock}" })
 }
 
-fn record_at(storm: Storm, clock: Str) {
-  (on, at) = (day("2027-03-10"), time.TimeOfDay.parse(clock))
-  _ = storm.astrid.send(Server.losses.record(storm.id.skipper_id, 1, on, at, "Storm"))
-}
-
 test "a loss that's timed after its write-off has a warning, which changes nothing" {
   play(() => {
     storm = with_a_raised_price()
     storm.write_off(20)
     move_clock(3h + 25m)
-    record_at(storm, "23:00")
+    storm.record(clock: "23:00")
     expect storm.loss().report.declared_total == 240_000
     expect storm.figures() == ([(20, 80_000)], 78_000)
     if each(true, false) { storm.close() }
@@ -56,7 +49,7 @@ test "the warning is printed, and a dropped loss doesn't have it" {
     storm = with_a_raised_price()
     storm.write_off(20)
     move_clock(3h)
-    record_at(storm, "23:00")
+    storm.record(clock: "23:00")
     for tab in [rebuilt(storm, "23:00"), storm.tab(storm.kari)] {
       tab.set_printing(true)
       expect tab.is_visible(warning)
@@ -73,7 +66,7 @@ test "there's no warning unless the write-off was made before the loss" {
     storm.write_off(20)
     move_clock(3h)
     (clock, warnings) = each(("20:06", 1), ("20:05", 0), ("12:00", 0), ("", 0))
-    record_at(storm, clock)
+    storm.record(clock: clock)
     for tab in [rebuilt(storm, clock), storm.tab(storm.kari)] {
       expect tab.count(css(".totals")) == 1 and tab.count(css(".too-late")) == warnings
     }

@@ -1,15 +1,15 @@
 // The real server goes through generated histories of two losses that share a lot, beside a model
 // written from NOTES.md.
-import calls { ExportCall, Seen }
-import server/scenarios { TestClient, kill, move_clock, start }
+import calls { Seen }
+import server/scenarios { kill, move_clock, start }
 import ../share/gear { Amount }
 import ./cases { Status }
+import ./entering
+import ./karis_loss { Storm, payment, repayment, that_evening }
 import ./losses { Balance }
 import ./main { play }
-import ./paying { payment, repayment }
-import ./settlement { Storm, that_evening }
-import ./settling { answer, closing_seen_by, seen_by }
-import ./entering
+import ./scenes { answer, attempt, closing_seen_by, seen_by }
+import ./settling
 
 with scenarios
 
@@ -60,12 +60,6 @@ fn Model.settled_if_open(self, which: Int) -> Int {
 }
 
 fn Model.due(self, which: Int) -> Int { max(0, @settled(which) * 400 - 2_000) }
-
-// Sends a call, which has to be accepted if it's fair and refused if it isn't. Returns `is_fair`.
-fn attempt(caller: TestClient, call: ExportCall<()>, is_fair: Bool) -> Bool {
-  expect caller.post_call(call).status() == (if is_fair { 200 } else { 400 })
-  is_fair
-}
 
 fn Model.write_off(edit self, storm: Storm, on: Int) {
   if @write_offs.size == 6 { return }

@@ -3,13 +3,12 @@ import test_tabs { BrowserTab, css }
 import server/scenarios { TestClient, move_clock }
 import ../share/gear { Count, Price }
 import ../share/words
-import ./account { new_skipper }
-import ./entering { fit_out, load }
+import ./entering
+import ./inventory
 import ./losses { record_the_storm }
 import ./main { play }
-import ./people { invited }
-import ./samples { boat }
-import ./inventory
+import ./samples { boat, load }
+import ./scenes { fit_out, invited, new_skipper }
 
 with scenarios, test_tabs
 

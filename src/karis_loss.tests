@@ -1,0 +1,125 @@
+// The loss that scenes begin with: Kari's, from Havørn, on 10 March 2027.
+import calls { ExportCall }
+import test_tabs { BrowserTab }
+import time
+import server/scenarios { TestClient, move_clock }
+import ../share/gear { Amount, Count, Gear, Move }
+import ./entering
+import ./fleet
+import ./losses { LossId, ShownLoss }
+import ./paying
+import ./samples { boat, day, havorn, load, pots }
+import ./scenes {
+  closing_seen_by, invited, line_seen_by, question, record_loss, seen_by, set_deductible, signed_in,
+}
+import ./settling
+
+// Kari, the mutual's staff, and one of her losses.
+pub data Storm { kari: TestClient, astrid: TestClient, admin: TestClient, id: LossId }
+
+// On 1 March the deductible is set to 2 000 kr, and Kari puts some of her 60 pots (gear 2) aboard
+// Havørn (entry 3). Each is worth 400 kr.
+pub fn before_the_storm(aboard: Count = 60) -> Storm {
+  ((kari, skipper_id), (astrid, _)) = (invited("kari"), invited("astrid", :assessor))
+  admin = signed_in("admin")
+  set_deductible(admin, 2_000)
+  _ = kari.send(Server.entering.add_boat(boat("Havørn")))
+  _ = kari.send(Server.entering.list_gear(pots()))
+  kari.send(Server.entering.move_gear(load(2, aboard, :boathouse, havorn, "2027-03-01")))
+  Storm { kari, astrid, admin, id: LossId { skipper_id, number: 1 } }
+}
+
+pub const until_that_evening = 24h * 9 + 10h
+
+// It's now the evening of 10 March, and the loss at noon has been recorded.
+pub fn that_evening(aboard: Count = 60) -> Storm {
+  storm = before_the_storm(aboard)
+  move_clock(until_that_evening)
+  storm.record()
+}
+
+// ## What Kari does
+
+pub fn Storm.write_off(self, count: Count, lot: Int = 2, on: Str = "2027-03-10") {
+  @kari.send(Server.entering.move_gear(load(lot, count, havorn, :lost, on)))
+}
+
+pub fn Storm.correct_write_off(self, entry: Int, count: Count, on: Str = "2027-03-10") {
+  move = Move { gear: 2, count, from: havorn, to: :lost, day: day(on) }
+  @kari.send(Server.entering.correct_move(entry, move, "My mistake"))
+}
+
+// Three late entries: 20 more pots aboard (+8 000 kr), a plotter (+7 000 kr), and 10 pots lost.
+pub fn catch_up_on_paperwork(kari: TestClient) {
+  kari.send(Server.entering.move_gear(load(2, 20, :boathouse, :aboard(1), "2027-03-02")))
+  plotter = Gear {
+    ..pots(:aboard(1)),
+    name: "Plotter",
+    kind: :electronics,
+    count: 1,
+    price: 10_000,
+  }
+
+  _ = kari.send(Server.entering.list_gear(plotter))
+  kari.send(Server.entering.move_gear(load(2, 10, :aboard(1), :lost, "2027-03-03")))
+}
+
+// ## What the staff do
+
+// Returns the same people, with the new loss. If `clock` is empty, that has no time.
+pub fn Storm.record(self, on: Str = "2027-03-10", clock: Str = "12:00") -> ignorable Storm {
+  Storm { ..self, id: record_loss(@astrid, @id.skipper_id, on, clock: clock) }
+}
+
+pub fn Storm.give_count(self, lot: Int, count: Int) {
+  @astrid.send(Server.settling.give_count(@id, question(@astrid, @id, lot), count, "I asked her"))
+}
+
+pub fn Storm.set_ceiling(self, count: Int) {
+  @astrid.send(
+    Server.settling.set_ceiling(@id, line_seen_by(@astrid, @id), count, "Some drifted in")
+  )
+}
+
+pub fn Storm.close(self) {
+  @astrid.send(Server.settling.close(@id, closing_seen_by(@astrid, @id)))
+}
+
+pub fn Storm.reopen(self) {
+  @astrid.send(Server.settling.reopen(@id, seen_by(@astrid, @id), "Why"))
+}
+
+pub fn Storm.drop(self) {
+  @astrid.send(Server.settling.drop(@id, seen_by(@astrid, @id), "Why"))
+}
+
+// The call that a page would make, if it showed the loss as it is now.
+pub fn payment(storm: Storm, amount: Amount, on: Str = "2027-03-10") -> ExportCall<()> {
+  Server.paying.pay(storm.id, seen_by(storm.kari, storm.id), amount, day(on), "KID 4711")
+}
+
+pub fn repayment(storm: Storm, amount: Amount, on: Str = "2027-03-10") -> ExportCall<()> {
+  Server.paying.repay(storm.id, seen_by(storm.kari, storm.id), amount, day(on), "Found the pots")
+}
+
+// ## What they see
+
+pub fn Storm.loss(self) -> ShownLoss { @kari.send(Server.losses.one(@id)) }
+
+// The count and the value of each line, and the amount due.
+pub fn Storm.figures(self) -> (List<(Int, Int)>, Int) {
+  settled = @loss().settlement else panic("it has no settlement")
+  (settled.lines.map((_, line) => (line.settled.count, line.settled.value)), settled.due)
+}
+
+pub fn Storm.tab(self, reader: TestClient) -> BrowserTab {
+  reader.open_tab("/losses/{@id.skipper_id}/{@id.number}")
+}
+
+// What's declared for a loss, which has to be the same when it's looked up and once it's recorded.
+pub fn Storm.declared(self, on: Str, clock: Str = "") -> Int {
+  looking_up = Server.fleet.boat_day(@id.skipper_id, 1, day(on), time.TimeOfDay.parse(clock))
+  total = @record(on, clock: clock).loss().report.declared_total
+  expect @kari.send(looking_up).report?.declared_total == total
+  total
+}
