@@ -1,71 +1,44 @@
-// Gear that went on or off the boat on the day of a loss, and the assessor's own count of it.
+// Gear that went on or off the boat on the day of a loss, and the assessor's own count of it. In
+// each scene 40 of Kari's pots were declared aboard, which is 16 000 kr.
 import calls
 import tasks
 import test_tabs { css }
-import time
-import server/scenarios { TestClient, becomes_true, move_clock }
+import server/scenarios { becomes_true, move_clock }
 import ../share/gear { Count, Gear, Place }
 import ../share/valuing { Rates, starting_rates }
 import ./entering
-import ./losses { LossId }
+import ./karis_loss { Storm, that_evening }
 import ./main { play }
 import ./people
 import ./register { Fact }
 import ./report { Report }
-import ./samples { boat, correct, day, enter, havorn, havorn_and_pots, load, loss_on, moved, pots }
-import ./scenes { answer, closing_seen_by, invited, question, set_reduction, shown, signed_in }
+import ./samples { boat, correct, enter, havorn, havorn_and_pots, load, loss_on, moved, pots }
+import ./scenes { answer, question, set_reduction, shown }
 import ./settling
 
 with scenarios
 
-// Kari, her assessor and her loss.
-data Trip { kari: TestClient, astrid: TestClient, id: LossId }
-
-// Forty of Kari's pots (gear 2) were declared aboard, at 400 kr each. The loss was at noon on
-// 10 March, and it's now that evening.
-fn after_the_loss(owned: Count = 60) -> Trip {
-  ((kari, skipper_id), (astrid, _)) = (invited("kari"), invited("astrid", :assessor))
-  _ = kari.send(Server.entering.add_boat(boat("Havørn")))
-  _ = kari.send(Server.entering.list_gear(Gear { ..pots(since: "2027-02-01"), count: owned }))
-  kari.send(Server.entering.move_gear(load(2, 40, :boathouse, havorn, "2027-03-01")))
-  move_clock(24h * 9 + 10h)
-  noon = time.TimeOfDay.parse("12:00")
-  number = astrid.send(Server.losses.record(skipper_id, 1, day("2027-03-10"), noon, "Storm"))
-  Trip { kari, astrid, id: LossId { skipper_id, number } }
-}
-
-fn Trip.move(self, count: Count, from: Place, to: Place, on: Str = "2027-03-10") {
-  @kari.send(Server.entering.move_gear(load(2, count, from, to, on)))
-}
-
 // She loaded 20 more that morning, and lost 10.
-fn Trip.enter_the_day(self, landed: Count = 50) {
-  @move(20, :boathouse, havorn)
-  @move(10, havorn, :lost)
-  @move(landed, havorn, :boathouse)
+fn enter_the_day(storm: Storm, landed: Count = 50) {
+  storm.move(20, :boathouse, havorn)
+  storm.move(10, havorn, :lost)
+  storm.move(landed, havorn, :boathouse)
 }
 
-fn Trip.give_count(self, count: Int) {
-  @astrid.send(Server.settling.give_count(@id, question(@astrid, @id, 2), count, "I asked her"))
-}
-
-fn Trip.limit(self) -> Int { question(@kari, @id, 2).value.owned.count }
+fn limit(storm: Storm) -> Int { question(storm.kari, storm.id, 2).value.owned.count }
 
 // The agreed total, and how many lots are undecided.
-fn Trip.outcome(self) -> (Int, Int) {
-  loss = @kari.send(Server.losses.one(@id))
+fn outcome(storm: Storm) -> (Int, Int) {
+  loss = storm.loss()
   expect loss.report.declared_total == 16_000
   (loss.standing.agreed_total, loss.standing.undecided)
 }
 
-fn Trip.address(self) -> Text { "/losses/{@id.skipper_id}/{@id.number}" }
-
 test "the assessor agrees on the 60 pots that were aboard, though 50 were landed" with test_tabs {
   play(() => {
-    trip = after_the_loss()
-    trip.enter_the_day()
-    (office, wheelhouse) =
-      (trip.astrid.open_tab(trip.address()), trip.kari.open_tab(trip.address()))
+    storm = that_evening(aboard: 40, deductible: 0)
+    enter_the_day(storm)
+    (office, wheelhouse) = (storm.tab(storm.astrid), storm.tab(storm.kari))
     expect shown(office, ".amount") == ["16 000 kr", "4 000 kr", "16 000 kr"]
     office.click("Give a count: Crab pots")
     office.type("How many were aboard", "60")
@@ -87,30 +60,27 @@ test "the assessor agrees on the 60 pots that were aboard, though 50 were landed
 
 test "a day trip has to be decided, even if it comes out as declared" {
   play(() => {
-    trip = after_the_loss()
-    trip.enter_the_day(landed: 20)
-    report = trip.kari.send(Server.losses.one(trip.id)).report
+    storm = that_evening(aboard: 40)
+    enter_the_day(storm, landed: 20)
+    report = storm.loss().report
     expect report.declared_total == 16_000 and report.total_with_late == 16_000
-    expect trip.astrid.send(
-      Server.settling.close(trip.id, closing_seen_by(trip.astrid, trip.id))
-    ) fails e and e.message.contains("Decide on the late entries first")
-    answer(trip.astrid, trip.id, 2, false)
-    expect trip.outcome() == (16_000, 0)
-    trip.give_count(60)
-    expect trip.outcome() == (24_000, 0)
-    answer(trip.astrid, trip.id, 2, each(true, false))
-    expect trip.outcome() == (16_000, 0)
+    expect storm.close() fails e and e.message.contains("Decide on the late entries first")
+    answer(storm.astrid, storm.id, 2, false)
+    expect outcome(storm) == (16_000, 0)
+    storm.give_count(60)
+    expect outcome(storm) == (24_000, 0)
+    answer(storm.astrid, storm.id, 2, each(true, false))
+    expect outcome(storm) == (16_000, 0)
   })
 }
 
 test "a report says that gear moved that day, and that its count is for the day's end"
     with test_tabs {
   play(() => {
-    trip = after_the_loss()
-    trip.enter_the_day(landed: 20)
-    look_back: Text = "/boats/{trip.id.skipper_id}/1?day=2027-03-10&clock=12:00"
-    for address in [trip.address(), look_back] {
-      tab = trip.kari.open_tab(address)
+    storm = that_evening(aboard: 40)
+    enter_the_day(storm, landed: 20)
+    look_back: Text = "/boats/{storm.id.skipper_id}/1?day=2027-03-10&clock=12:00"
+    for tab in [storm.tab(storm.kari), storm.kari.open_tab(look_back)] {
       expect shown(tab, ".day-trip")
         == ["This gear moved that day. Moves have no time, so the count is for the day's end."]
       expect shown(tab, ".difference .entry-number") == ["4", "5", "6"]
@@ -120,10 +90,10 @@ test "a report says that gear moved that day, and that its count is for the day'
 
 test "gear that was only lost that day leaves nothing to decide" {
   play(() => {
-    trip = after_the_loss()
-    trip.move(10, havorn, :lost)
-    trip.astrid.send(Server.settling.close(trip.id, closing_seen_by(trip.astrid, trip.id)))
-    expect trip.kari.send(Server.losses.one(trip.id)).standing.agreed_total == 16_000
+    storm = that_evening(aboard: 40)
+    storm.move(10, havorn, :lost)
+    storm.close()
+    expect storm.loss().standing.agreed_total == 16_000
   })
 }
 
@@ -156,54 +126,53 @@ test "only a late move that still stands, on that boat and day, is asked about" 
 
 test "a count runs from 0 to what the skipper had, and needs a reason" {
   play(() => {
-    trip = after_the_loss()
-    trip.enter_the_day()
+    storm = that_evening(aboard: 40)
+    enter_the_day(storm)
     for count in [61, -1, Int.max_value()] {
-      expect trip.give_count(count) fails e and e.message.contains("from 0 to 60")
+      expect storm.give_count(count) fails e and e.message.contains("from 0 to 60")
     }
 
-    call = Server.settling.give_count(trip.id, question(trip.astrid, trip.id, 2), 60, "Because")
-    for (reason, status, outcome) in [(" ", 400, (16_000, 1)), ("Seen", 200, (24_000, 0))] {
+    call = Server.settling.give_count(storm.id, question(storm.astrid, storm.id, 2), 60, "Because")
+    for (reason, status, expected) in [(" ", 400, (16_000, 1)), ("Seen", 200, (24_000, 0))] {
       body = call.body.replace("Because", reason)
-      expect trip.astrid.post("/_calls/settling/give_count", body).status() == status
-      expect trip.outcome() == outcome
+      expect storm.astrid.post("/_calls/settling/give_count", body).status() == status
+      expect outcome(storm) == expected
     }
 
-    trip.give_count(0)
-    expect trip.outcome() == (0, 0)
+    storm.give_count(0)
+    expect outcome(storm) == (0, 0)
   })
 }
 
 test "a skipper can't give a count, even if she's an assessor" {
   play(() => {
-    trip = after_the_loss()
-    trip.enter_the_day()
-    signed_in("admin")
-      .send(Server.people.set_role(trip.id.skipper_id, each(:skipper, :assessor, :admin)))
-    call = Server.settling.give_count(trip.id, question(trip.kari, trip.id, 2), 60, "I know")
-    expect trip.kari.send(call) fails e and e.kind is :forbidden
+    storm = that_evening(aboard: 40)
+    enter_the_day(storm)
+    storm.admin.send(Server.people.set_role(storm.id.skipper_id, each(:skipper, :assessor, :admin)))
+    call = Server.settling.give_count(storm.id, question(storm.kari, storm.id, 2), 60, "I know")
+    expect storm.kari.send(call) fails e and e.kind is :forbidden
   })
 }
 
 test "gear that was written off earlier lowers the limit, even after a count" {
   play(() => {
-    trip = after_the_loss(owned: 70)
-    trip.move(5, :boathouse, :sold, on: "2027-03-02")
-    trip.enter_the_day()
-    expect trip.give_count(66) fails e and e.message.contains("from 0 to 65")
-    trip.give_count(65)
-    expect trip.outcome() == (26_000, 0)
-    trip.move(5, :boathouse, :sold, on: "2027-03-03")
-    expect trip.outcome() == (26_000, 1) and trip.limit() == 60
+    storm = that_evening(aboard: 40, owned: 70)
+    storm.move(5, :boathouse, :sold, on: "2027-03-02")
+    enter_the_day(storm)
+    expect storm.give_count(66) fails e and e.message.contains("from 0 to 65")
+    storm.give_count(65)
+    expect outcome(storm) == (26_000, 0)
+    storm.move(5, :boathouse, :sold, on: "2027-03-03")
+    expect outcome(storm) == (26_000, 1) and limit(storm) == 60
   })
 }
 
 test "a count is undecided again only if the count aboard, its worth or its limit goes against it" {
   play(() => {
-    trip = after_the_loss(owned: 70)
-    trip.enter_the_day()
-    trip.give_count(60)
-    listed = Gear { ..pots(since: "2027-02-01"), count: 70 }
+    storm = that_evening(aboard: 40, owned: 70)
+    enter_the_day(storm)
+    storm.give_count(60)
+    listed = Gear { ..pots(), count: 70 }
     (call, undecided) = each(
       (Server.entering.move_gear(load(2, 1, :boathouse, havorn, "2027-03-10")), 1),
       (Server.entering.correct_gear(2, Gear { ..listed, price: 501 }, "Receipt"), 1),
@@ -213,83 +182,83 @@ test "a count is undecided again only if the count aboard, its worth or its limi
       (Server.entering.correct_gear(2, Gear { ..listed, count: 60 }, "Recounted"), 0),
       (Server.entering.move_gear(load(2, 50, :boathouse, :sold, "2027-03-10")), 0),
     )
-    trip.kari.send(call)
-    expect trip.outcome() == (24_000, undecided)
+    storm.kari.send(call)
+    expect outcome(storm) == (24_000, undecided)
   })
 }
 
 test "a count stands, and can be changed, once the late moves are withdrawn" {
   play(() => {
-    trip = after_the_loss()
-    trip.enter_the_day(landed: 20)
-    trip.give_count(60)
+    storm = that_evening(aboard: 40)
+    enter_the_day(storm, landed: 20)
+    storm.give_count(60)
     for entry in [5, 6, 4] {
-      trip.kari.send(Server.entering.withdraw(entry, "Wrong boat"))
+      storm.kari.send(Server.entering.withdraw(entry, "Wrong boat"))
     }
 
-    expect trip.outcome() == (24_000, 0)
-    answer(trip.astrid, trip.id, 2, false)
-    expect trip.outcome() == (16_000, 0)
+    expect outcome(storm) == (24_000, 0)
+    answer(storm.astrid, storm.id, 2, false)
+    expect outcome(storm) == (16_000, 0)
   })
 }
 
 test "the limit is 0 for a lot that's withdrawn, or listed from a later day" {
   play(() => {
-    trip = after_the_loss()
+    storm = that_evening(aboard: 40)
     move_clock(24h)
-    trip.kari.send(Server.entering.withdraw(3, "Never loaded"))
-    trip.kari.send(
+    storm.kari.send(Server.entering.withdraw(3, "Never loaded"))
+    storm.kari.send(
       each(
         Server.entering.withdraw(2, "Never mine"),
         Server.entering.correct_gear(2, pots(since: "2027-03-11"), "They came later"),
       )
     )
-    expect trip.give_count(1) fails e and e.message.contains("from 0 to 0")
-    trip.give_count(0)
-    expect trip.outcome() == (0, 0)
+    expect storm.give_count(1) fails e and e.message.contains("from 0 to 0")
+    storm.give_count(0)
+    expect outcome(storm) == (0, 0)
   })
 }
 
 test "a count is valued at the corrected price, by the loss's own reduction, and only as shown" {
   play(() => {
-    trip = after_the_loss()
-    trip.move(40, havorn, :boathouse)
-    stale = Server.settling.give_count(trip.id, question(trip.astrid, trip.id, 2), 60, "Seen")
-    dearer = Gear { ..pots(since: "2027-02-01"), price: 601 }
-    trip.kari.send(Server.entering.correct_gear(2, dearer, "Receipt"))
+    storm = that_evening(aboard: 40)
+    storm.move(40, havorn, :boathouse)
+    stale = Server.settling.give_count(storm.id, question(storm.astrid, storm.id, 2), 60, "Seen")
+    dearer = Gear { ..pots(), price: 601 }
+    storm.kari.send(Server.entering.correct_gear(2, dearer, "Receipt"))
     generous = Rates { ..starting_rates, pots: 0 }
-    set_reduction(signed_in("admin"), generous)
-    expect trip.astrid.send(stale) fails e and e.code == "changed_elsewhere"
-    trip.give_count(7)
-    expect trip.outcome() == (3_366, 0)  // 80% of 4 207 kr is 3 365.60 kr.
+    set_reduction(storm.admin, generous)
+    expect storm.astrid.send(stale) fails e and e.code == "changed_elsewhere"
+    storm.give_count(7)
+    expect outcome(storm) == (3_366, 0)  // 80% of 4 207 kr is 3 365.60 kr.
   })
 }
 
 test "a count that races with a backdated sale is never decided above the limit" {
   play(() => {
-    trip = after_the_loss(owned: 70)
-    trip.enter_the_day()
+    storm = that_evening(aboard: 40, owned: 70)
+    enter_the_day(storm)
     racers = [
       (
-        copy trip.astrid,
-        Server.settling.give_count(trip.id, question(trip.astrid, trip.id, 2), 70, "Seen"),
+        copy storm.astrid,
+        Server.settling.give_count(storm.id, question(storm.astrid, storm.id, 2), 70, "Seen"),
       ),
-      (copy trip.kari, Server.entering.move_gear(load(2, 5, :boathouse, :sold, "2027-03-02"))),
+      (copy storm.kari, Server.entering.move_gear(load(2, 5, :boathouse, :sold, "2027-03-02"))),
     ]
     simulate(only: [], () => {
       is_saved = tasks.map_index(2, i => racers[i].0.post_call(racers[i].1).status() == 200)
-      expect is_saved[1] and trip.outcome() == (if is_saved[0] { 28_000 } else { 16_000 }, 1)
+      expect is_saved[1] and outcome(storm) == (if is_saved[0] { 28_000 } else { 16_000 }, 1)
     })
   })
 }
 
 test "the page shows the limit, refuses what's outside it, and follows it down" with test_tabs {
   play(() => {
-    trip = after_the_loss(owned: 70)
-    trip.move(5, :boathouse, :sold, on: "2027-03-02")
-    trip.enter_the_day()
-    expect trip.kari.open_tab(trip.address()).count(css(".answer button")) == 0
-    tab = trip.astrid.open_tab(trip.address())
+    storm = that_evening(aboard: 40, owned: 70)
+    storm.move(5, :boathouse, :sold, on: "2027-03-02")
+    enter_the_day(storm)
+    expect storm.tab(storm.kari).count(css(".answer button")) == 0
+    tab = storm.tab(storm.astrid)
     expect tab.has_text(css(".limit"), "The skipper had 65 that day")
     tab.click("Give a count: Crab pots")
     expect tab.has_text(css("dialog"), "From 0 to 65.")
@@ -310,7 +279,7 @@ test "the page shows the limit, refuses what's outside it, and follows it down" 
       expect not tab.is_disabled("{label}: Crab pots")
     }
 
-    trip.move(5, :boathouse, :sold, on: "2027-03-03")
+    storm.move(5, :boathouse, :sold, on: "2027-03-03")
     expect becomes_true(15s, () => tab.is_visible("Changed since it was decided"))
     expect shown(tab, ".verdict small")[0].ends_with("stands: 65 × 500 kr × 80% = 26 000 kr")
     expect shown(tab, ".agreed .amount") == ["26 000 kr"]
@@ -320,19 +289,19 @@ test "the page shows the limit, refuses what's outside it, and follows it down" 
 
 test "a count that's being typed is stopped once if the price changes" with test_tabs {
   play(() => {
-    trip = after_the_loss()
-    trip.move(40, havorn, :boathouse)
-    tab = trip.astrid.open_tab(trip.address())
+    storm = that_evening(aboard: 40)
+    storm.move(40, havorn, :boathouse)
+    tab = storm.tab(storm.astrid)
     tab.click("Give a count: Crab pots")
     tab.type("How many were aboard", "40")
     tab.type("Why", "Landed after the storm")
-    dearer = Gear { ..pots(since: "2027-02-01"), price: 600 }
-    trip.kari.send(Server.entering.correct_gear(2, dearer, "Receipt"))
+    dearer = Gear { ..pots(), price: 600 }
+    storm.kari.send(Server.entering.correct_gear(2, dearer, "Receipt"))
     expect becomes_true(15s, () => shown(tab, "dialog p")[0].contains("80% of 600 kr"))
     tab.click("Agree on this count")
-    expect trip.outcome() == (16_000, 1) and tab.has_text(css("body"), "has changed since")
+    expect outcome(storm) == (16_000, 1) and tab.has_text(css("body"), "has changed since")
     tab.click("Agree on this count")
-    expect trip.outcome() == (19_200, 0)
+    expect outcome(storm) == (19_200, 0)
   })
 }
 

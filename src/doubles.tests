@@ -1,51 +1,41 @@
 import calls { Seen }
 import test_tabs { css }
-import time
-import server/scenarios { TestClient, move_clock }
+import server/scenarios { move_clock }
 import ../share/gear { Gear, Kind }
 import ./entering
-import ./losses { LossId }
+import ./karis_loss { Storm, before_the_storm, that_evening, until_that_evening }
+import ./losses
 import ./main { play }
-import ./samples { boat, day, pots }
-import ./scenes { answer, closing_seen_by, invited, shown }
+import ./samples { pots }
+import ./scenes { answer, shown }
 import ./settling
 
 with scenarios
 
-// Forty aboard Havørn, which as pots are worth 16 000 kr.
+// Forty more aboard Havørn. As pots they're worth 16 000 kr, like the 40 that Kari declares.
 fn forty(name: Str, kind: Kind = :pots) -> Gear {
   Gear { ..pots(:aboard(1), since: "2027-03-01"), name, kind, count: 40 }
 }
 
-// Kari had declared these lots, from entry 2 on, before her loss at noon on 10 March. Returns her,
-// the assessor and the loss.
-fn after_the_loss(declared: [Gear]) -> (TestClient, TestClient, LossId) {
-  ((kari, skipper_id), (astrid, _)) = (invited("kari"), invited("astrid", :assessor))
-  _ = kari.send(Server.entering.add_boat(boat("Havørn")))
-  for listed in declared { _ = kari.send(Server.entering.list_gear(listed)) }
-  move_clock(24h * 10)
-  noon = time.TimeOfDay.parse("12:00")
-  number = astrid.send(Server.losses.record(skipper_id, 1, day("2027-03-10"), noon, "Storm"))
-  (kari, astrid, LossId { skipper_id, number })
-}
+fn list(storm: Storm, listed: Gear) -> Int { storm.kari.send(Server.entering.list_gear(listed)) }
 
 test "gear that's withdrawn, listed again and agreed twice gets a warning" with test_tabs {
   play(() => {
-    (kari, astrid, id) = after_the_loss([forty("Pots")])
+    storm = that_evening(aboard: 40)
+    Storm { kari, astrid, id, .. } = storm
     kari.send(Server.entering.withdraw(2, "Wrong name"))
-    again = kari.send(Server.entering.list_gear(forty("Crab pots")))
-    answer(astrid, id, again, true)
+    answer(astrid, id, list(storm, forty("Pots")), true)
     is_closed = each(false, true)
     if is_closed {
       answer(astrid, id, 2, false)
-      astrid.send(Server.settling.close(id, closing_seen_by(astrid, id)))
+      storm.close()
     }
 
     for reader in [astrid, kari] {
-      tab = reader.open_tab("/losses/{id.skipper_id}/1")
+      tab = storm.tab(reader)
       expect shown(tab, ".agreed .amount") == ["32 000 kr"]
       expect shown(tab, ".doubles li")
-        == ["Pots (entry 2), withdrawn late", "Crab pots (entry 4), first listed late"]
+        == ["Crab pots (entry 2), withdrawn late", "Pots (entry 5), first listed late"]
       expect tab.has_text(css(".doubles"), "may be the same gear")
     }
   })
@@ -54,35 +44,43 @@ test "gear that's withdrawn, listed again and agreed twice gets a warning" with 
 test "there's no warning once only one is counted, or if they're of different kinds"
     with test_tabs {
   play(() => {
-    (kari, astrid, id) = after_the_loss([forty("Pots")])
+    storm = that_evening(aboard: 40)
+    Storm { kari, astrid, id, .. } = storm
     (kind, is_withdrawal_accepted, total) =
       each((Kind.pots, true, "16 000 kr"), (Kind.nets, false, "28 000 kr"))
     kari.send(Server.entering.withdraw(2, "Wrong name"))
-    answer(astrid, id, kari.send(Server.entering.list_gear(forty("Crab pots", kind))), true)
+    answer(astrid, id, list(storm, forty("Pots", kind)), true)
     answer(astrid, id, 2, is_withdrawal_accepted)
-    tab = astrid.open_tab("/losses/{id.skipper_id}/1")
+    tab = storm.tab(astrid)
     expect shown(tab, ".agreed .amount") == [total] and tab.count(css(".doubles")) == 0
   })
 }
 
 test "a declared lot is of the kind that it's counted as, whatever it's corrected to" {
   play(() => {
-    (kari, astrid, id) = after_the_loss([forty("Pots")])
-    kari.send(Server.entering.correct_gear(2, forty("Pots", :nets), "They were nets"))
-    kari.send(Server.entering.withdraw(3, "Never mine"))
-    answer(astrid, id, kari.send(Server.entering.list_gear(forty("Crab pots"))), true)
-    expect kari.send(Server.losses.one(id)).doubles.map(it => it.lots.map(lot => lot.gear))
-      == [[2, 5]]
+    storm = that_evening(aboard: 40)
+    storm.kari.send(
+      Server.entering.correct_gear(2, Gear { ..pots(), kind: :nets }, "They were nets")
+    )
+    storm.kari.send(Server.entering.withdraw(4, "Never mine"))
+    again = list(storm, forty("Pots"))
+    answer(storm.astrid, storm.id, again, true)
+    expect storm.loss().doubles.map(it => it.lots.map(lot => lot.gear)) == [[2, again]]
   })
 }
 
 test "a lot that's only corrected late isn't taken for a new one" {
   play(() => {
-    (kari, astrid, id) = after_the_loss([forty("Pots"), forty("Crab pots")])
-    kari.send(Server.entering.withdraw(2, "Never mine"))
-    kari.send(Server.entering.correct_gear(3, Gear { ..forty("Crab pots"), price: 600 }, "Receipt"))
-    answer(astrid, id, 3, true)
-    expect kari.send(Server.losses.one(id)).doubles.is_empty()
+    storm = before_the_storm(aboard: 40)
+    other = list(storm, forty("Pots"))
+    move_clock(until_that_evening)
+    storm.record()
+    storm.kari.send(Server.entering.withdraw(2, "Never mine"))
+    storm.kari.send(
+      Server.entering.correct_gear(other, Gear { ..forty("Pots"), price: 600 }, "Receipt")
+    )
+    answer(storm.astrid, storm.id, other, true)
+    expect storm.loss().doubles.is_empty()
   })
 }
 
@@ -111,20 +109,23 @@ fn may_be_the_same(gone: ModelLot, new: ModelLot) -> Bool {
 // Each step is an action and the lot that it's on. One that makes no sense is left out.
 fn play_out(steps: [(Action, Int)]) {
   play(() => {
-    (kari, astrid, id) = after_the_loss([forty("Old"), forty("Old", :nets)])
+    storm = before_the_storm(aboard: 40)
+    nets = list(storm, forty("Old", :nets))
+    move_clock(until_that_evening)
+    storm.record()
     var lots: List<ModelLot> = [
       ModelLot { number: 2, kind: :pots, is_listed_late: false, is_counted: true },
-      ModelLot { number: 3, kind: :nets, is_listed_late: false, is_counted: true },
+      ModelLot { number: nets, kind: :nets, is_listed_late: false, is_counted: true },
     ]
-    tab = astrid.open_tab("/losses/{id.skipper_id}/1")
+    tab = storm.tab(storm.astrid)
     for (action, pick) in steps {
       if action is :list_pots | :list_nets {
         kind: Kind = if action is :list_pots { :pots } else { :nets }
-        number = kari.send(Server.entering.list_gear(forty("New", kind)))
+        number = list(storm, forty("New", kind))
         lots.push(ModelLot { number, kind, is_listed_late: true, is_counted: false })
       } else {
         at = pick % lots.size
-        lots[at].undergo(action, kari, astrid, id)
+        lots[at].undergo(action, storm)
       }
 
       tab.reload()
@@ -136,7 +137,8 @@ fn play_out(steps: [(Action, Int)]) {
   })
 }
 
-fn ModelLot.undergo(edit self, action: Action, kari: TestClient, astrid: TestClient, id: LossId) {
+fn ModelLot.undergo(edit self, action: Action, storm: Storm) {
+  Storm { kari, astrid, id, .. } = storm
   if action is :withdraw {
     if not @is_withdrawn { kari.send(Server.entering.withdraw(@number, "A mistake")) }
     @is_withdrawn = true

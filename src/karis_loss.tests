@@ -3,45 +3,71 @@ import calls { ExportCall }
 import test_tabs { BrowserTab }
 import time
 import server/scenarios { TestClient, move_clock }
-import ../share/gear { Amount, Count, Gear, Move }
+import ../share/gear { Amount, Count, Gear, Move, Place }
+import ./deductible { Deductible }
 import ./entering
 import ./fleet
 import ./losses { LossId, ShownLoss }
 import ./paying
-import ./samples { boat, day, havorn, load, pots }
+import ./samples { day, havorn, load, pots }
 import ./scenes {
-  closing_seen_by, invited, line_seen_by, question, record_loss, seen_by, set_deductible, signed_in,
+  closing_seen_by, fit_out, invited, line_seen_by, question, record_loss, seen_by, set_deductible,
+  signed_in,
 }
 import ./settling
 
 // Kari, the mutual's staff, and one of her losses.
 pub data Storm { kari: TestClient, astrid: TestClient, admin: TestClient, id: LossId }
 
-// On 1 March the deductible is set to 2 000 kr, and Kari puts some of her 60 pots (gear 2) aboard
-// Havørn (entry 3). Each is worth 400 kr.
-pub fn before_the_storm(aboard: Count = 60) -> Storm {
+// On 1 March the deductible is set, and Kari declares that some of her crab pots are aboard Havørn.
+// Each is worth 400 kr. `id` is the one that her first loss will get.
+pub fn before_the_storm(
+  aboard: Count = 60,
+  owned: Count = 60,
+  deductible: Deductible = 2_000,
+) -> Storm {
   ((kari, skipper_id), (astrid, _)) = (invited("kari"), invited("astrid", :assessor))
   admin = signed_in("admin")
-  set_deductible(admin, 2_000)
-  _ = kari.send(Server.entering.add_boat(boat("Havørn")))
-  _ = kari.send(Server.entering.list_gear(pots()))
-  kari.send(Server.entering.move_gear(load(2, aboard, :boathouse, havorn, "2027-03-01")))
+  set_deductible(admin, deductible)
+  fit_out(kari, aboard: aboard, owned: owned)
   Storm { kari, astrid, admin, id: LossId { skipper_id, number: 1 } }
 }
 
 pub const until_that_evening = 24h * 9 + 10h
 
-// It's now the evening of 10 March, and the loss at noon has been recorded.
-pub fn that_evening(aboard: Count = 60) -> Storm {
-  storm = before_the_storm(aboard)
+// The same, but it's now 20:00 on 10 March, and the loss at noon has been recorded.
+pub fn that_evening(
+  aboard: Count = 60,
+  owned: Count = 60,
+  deductible: Deductible = 2_000,
+) -> Storm {
+  storm = before_the_storm(aboard, owned, deductible)
   move_clock(until_that_evening)
   storm.record()
 }
 
+// Or it's 10:00 on 11 March, and the loss is still to be recorded.
+pub fn morning_after(aboard: Count, deductible: Deductible = 2_000) -> Storm {
+  storm = before_the_storm(aboard, deductible: deductible)
+  move_clock(24h * 10)
+  storm
+}
+
 // ## What Kari does
 
+pub fn Storm.move(
+  self,
+  count: Count,
+  from: Place,
+  to: Place,
+  on: Str = "2027-03-10",
+  lot: Int = 2,
+) {
+  @kari.send(Server.entering.move_gear(load(lot, count, from, to, on)))
+}
+
 pub fn Storm.write_off(self, count: Count, lot: Int = 2, on: Str = "2027-03-10") {
-  @kari.send(Server.entering.move_gear(load(lot, count, havorn, :lost, on)))
+  @move(count, havorn, :lost, on, lot)
 }
 
 pub fn Storm.correct_write_off(self, entry: Int, count: Count, on: Str = "2027-03-10") {
@@ -51,7 +77,7 @@ pub fn Storm.correct_write_off(self, entry: Int, count: Count, on: Str = "2027-0
 
 // Three late entries: 20 more pots aboard (+8 000 kr), a plotter (+7 000 kr), and 10 pots lost.
 pub fn catch_up_on_paperwork(kari: TestClient) {
-  kari.send(Server.entering.move_gear(load(2, 20, :boathouse, :aboard(1), "2027-03-02")))
+  kari.send(Server.entering.move_gear(load(2, 20, :boathouse, :aboard(1), "2027-03-09")))
   plotter = Gear {
     ..pots(:aboard(1)),
     name: "Plotter",
@@ -61,7 +87,7 @@ pub fn catch_up_on_paperwork(kari: TestClient) {
   }
 
   _ = kari.send(Server.entering.list_gear(plotter))
-  kari.send(Server.entering.move_gear(load(2, 10, :aboard(1), :lost, "2027-03-03")))
+  kari.send(Server.entering.move_gear(load(2, 10, :aboard(1), :lost, "2027-03-10")))
 }
 
 // ## What the staff do
@@ -71,7 +97,7 @@ pub fn Storm.record(self, on: Str = "2027-03-10", clock: Str = "12:00") -> ignor
   Storm { ..self, id: record_loss(@astrid, @id.skipper_id, on, clock: clock) }
 }
 
-pub fn Storm.give_count(self, lot: Int, count: Int) {
+pub fn Storm.give_count(self, count: Int, lot: Int = 2) {
   @astrid.send(Server.settling.give_count(@id, question(@astrid, @id, lot), count, "I asked her"))
 }
 

@@ -1,29 +1,25 @@
 import calls
 import tasks
 import test_tabs { css }
-import server/scenarios { TestClient, becomes_true, kill, move_clock, start }
+import server/scenarios { becomes_true, kill, move_clock, start }
 import ../share/valuing { Rates, starting_rates }
 import ./entering
-import ./fleet { after_the_storm }
+import ./karis_loss { Storm, morning_after }
 import ./main { play }
 import ./samples { day, load }
-import ./scenes { fit_out, invited, new_skipper, set_reduction, shown, signed_in }
+import ./scenes { fit_out, invited, new_skipper, record_loss, set_reduction, shown }
 
 with scenarios
 
-pub fn record_the_storm(assessor: TestClient, skipper_id: Text) -> LossId {
-  recording = Server.losses.record(skipper_id, 1, day("2027-03-03"), none, "Took a sea off Røst")
-  LossId { skipper_id, number: assessor.send(recording) }
-}
-
 test "a recorded loss keeps its total, even if the server's clock is set back" {
   play(() => {
-    (kari, kari_id, astrid) = after_the_storm()
-    id = record_the_storm(astrid, kari_id)
+    storm = morning_after(aboard: 40)
+    Storm { kari, astrid, id, .. } = storm
+    storm.record(clock: "")
     kill()
     move_clock(-48h)
     start([])
-    kari.send(Server.entering.move_gear(load(2, 20, :boathouse, :aboard(1), "2027-03-02")))
+    kari.send(Server.entering.move_gear(load(2, 20, :boathouse, :aboard(1), "2027-03-09")))
     report = astrid.send(Server.losses.one(id)).report
     expect report.declared_total == 16_000 and report.total_with_late == 24_000
   })
@@ -31,25 +27,24 @@ test "a recorded loss keeps its total, even if the server's clock is set back" {
 
 test "a loss keeps the reduction of its day, though another was set before it was recorded" {
   play(() => {
-    (_, kari_id, astrid) = after_the_storm()
-    (admin, steeper) = (signed_in("admin"), Rates { ..starting_rates, pots: 25 })
+    storm = morning_after(aboard: 40)
+    Storm { astrid, admin, .. } = storm
+    steeper = Rates { ..starting_rates, pots: 25 }
     set_reduction(admin, steeper)
     move_clock(48h)
-    earlier = record_the_storm(astrid, kari_id)
-    number = astrid.send(Server.losses.record(kari_id, 1, day("2027-03-05"), none, "A gale"))
+    (earlier, later) = (storm.record(clock: ""), storm.record("2027-03-12", clock: ""))
     set_reduction(admin, Rates { ..starting_rates, pots: 0 })
 
-    expect astrid.send(Server.losses.one(earlier)).report.rates == starting_rates
-    expect astrid.send(Server.losses.one(LossId { ..earlier, number })).report.rates == steeper
+    expect earlier.loss().report.rates == starting_rates and later.loss().report.rates == steeper
     expect astrid.send(Server.losses.list()).map(loss => loss.declared_total) == [16_000, 10_000]
   })
 }
 
 test "two assessors who record the same loss at once make one case" {
   play(() => {
-    (kari, kari_id, astrid) = after_the_storm()
+    Storm { kari, astrid, id, .. } = morning_after(aboard: 40)
     assessors = [astrid, invited("bjorn", :assessor).0]
-    recording = Server.losses.record(kari_id, 1, day("2027-03-03"), none, "Storm")
+    recording = Server.losses.record(id.skipper_id, 1, day("2027-03-10"), none, "Storm")
     simulate(only: [], () => {
       replies = tasks.map_index(2, i => assessors[i].post_call(recording))
       expect replies.count(reply => reply.contains("has already been recorded")) == 1
@@ -60,10 +55,13 @@ test "two assessors who record the same loss at once make one case" {
 
 test "two boats can have a loss in the same storm" {
   play(() => {
-    (_, kari_id, astrid) = after_the_storm()
+    Storm { astrid, id, .. } = morning_after(aboard: 40)
     (ola, ola_id) = invited("ola")
     fit_out(ola, "Nordlys")
-    for skipper_id in [kari_id, ola_id] { expect record_the_storm(astrid, skipper_id).number == 1 }
+    for skipper_id in [id.skipper_id, ola_id] {
+      expect record_loss(astrid, skipper_id, "2027-03-10").number == 1
+    }
+
     expect astrid.send(Server.losses.list()).size == 2
     expect ola.send(Server.losses.list()).map(loss => copy loss.boat) == ["Nordlys"]
   })
@@ -71,22 +69,25 @@ test "two boats can have a loss in the same storm" {
 
 test "only an assessor records a loss, and never on their own boat or in the future" {
   play(() => {
-    (kari, kari_id, _) = after_the_storm()
+    Storm { kari, id, .. } = morning_after(aboard: 40)
     (bjorn, bjorn_id) = invited("bjorn", :assessor)
     fit_out(bjorn)
-    expect record_the_storm(kari, kari_id) fails e and e.kind is :forbidden
-    expect record_the_storm(bjorn, bjorn_id) fails e and e.message.contains("your own boat")
-    expect bjorn.send(Server.losses.record(kari_id, 1, day("2027-03-05"), none, "Soon")) fails e
-      and e.kind is :invalid
-    expect bjorn.send(Server.losses.record(kari_id, 2, day("2027-03-03"), none, "No boat")) fails e
-      and e.kind is :not_found
+    expect record_loss(kari, id.skipper_id, "2027-03-10") fails e and e.kind is :forbidden
+    expect record_loss(bjorn, bjorn_id, "2027-03-10") fails e
+      and e.message.contains("your own boat")
+    expect record_loss(bjorn, id.skipper_id, "2027-03-12") fails e and e.kind is :invalid
+    expect bjorn.send(
+      Server.losses.record(id.skipper_id, 2, day("2027-03-10"), none, "No boat")
+    ) fails e and e.kind is :not_found
   })
 }
 
 test "a loss is between its skipper and the assessors" {
   play(() => {
-    (kari, kari_id, astrid) = after_the_storm()
-    (id, ola) = (record_the_storm(astrid, kari_id), new_skipper("ola"))
+    storm = morning_after(aboard: 40)
+    Storm { kari, astrid, id, .. } = storm
+    storm.record(clock: "")
+    ola = new_skipper("ola")
     astrid.send(Server.losses.remark(id, "When did you load them?"))
     kari.send(Server.losses.remark(id, "On Tuesday."))
     expect ola.send(Server.losses.remark(id, "Not so!")) fails e and e.kind is :not_found
@@ -99,8 +100,8 @@ test "a loss is between its skipper and the assessors" {
 
 test "an assessor records a loss, and talks it over with the skipper" with test_tabs {
   play(() => {
-    (kari, kari_id, astrid) = after_the_storm()
-    address: Text = "/boats/{kari_id}/1?day=2027-03-03&clock=14:30"
+    Storm { kari, astrid, id, .. } = morning_after(aboard: 40)
+    address: Text = "/boats/{id.skipper_id}/1?day=2027-03-10&clock=14:30"
     (office, wheelhouse) = (astrid.open_tab(address), kari.open_tab(address))
     expect not wheelhouse.is_visible("Record as a loss")
     wheelhouse.click("Losses")
@@ -109,13 +110,13 @@ test "an assessor records a loss, and talks it over with the skipper" with test_
     office.click("Record as a loss")
     office.type("What happened", "Took a sea off Røst")
     office.click("Record the loss")
-    expect office.has_text(css(".declared"), "before 14:30 on 3 Mar 2027")
+    expect office.has_text(css(".declared"), "before 14:30 on 10 Mar 2027")
     office.type("Add a remark", "Is anything missing?")
     office.click("Send")
 
     expect becomes_true(15s, () => wheelhouse.is_visible("Havørn"))
     expect shown(wheelhouse, "tbody td")[1..]
-      == ["3 Mar 2027", "kari", "Open", "16 000 kr", "–", "–", "0 kr", "–"]
+      == ["10 Mar 2027", "kari", "Open", "16 000 kr", "–", "–", "0 kr", "–"]
     wheelhouse.click("Havørn")
     wheelhouse.type("Add a remark", "Twenty more pots.")
     wheelhouse.click("Send")
@@ -127,6 +128,6 @@ test "an assessor records a loss, and talks it over with the skipper" with test_
 
     office.visit(address)
     office.click("Go to the recorded loss")
-    expect office.address() == "/losses/{kari_id}/1"
+    expect office.address() == "/losses/{id.skipper_id}/1"
   })
 }

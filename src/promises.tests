@@ -7,12 +7,13 @@ import ../share/gear { Gear, Place, Price }
 import ../share/valuing { Percent, Rates, starting_rates }
 import ./cases { Status }
 import ./entering
-import ./fleet { after_the_storm }
-import ./losses { record_the_storm }
+import ./fleet
+import ./karis_loss { Storm, morning_after }
+import ./losses
 import ./main { play }
 import ./reduction
 import ./samples { day, havorn, load, pots }
-import ./scenes { attempt, closing_seen_by, seen_by, set_reduction, signed_in }
+import ./scenes { attempt, closing_seen_by, seen_by, set_reduction }
 import ./settling
 
 with scenarios
@@ -77,7 +78,7 @@ fn Model.agreed_total(self) -> Int {
 
 fn Model.move_ten(edit self, kari: TestClient, from: Place, to: Place) {
   available = if from is :boathouse { @ashore } else { @aboard }
-  moving = Server.entering.move_gear(load(2, 10, from, to, "2027-03-03"))
+  moving = Server.entering.move_gear(load(2, 10, from, to, "2027-03-10"))
   if not attempt(kari, moving, available >= 10) { return }
   @last_entry += 1
   if to is not :lost { @has_moved = true }
@@ -92,7 +93,7 @@ fn Model.move_ten(edit self, kari: TestClient, from: Place, to: Place) {
 
 // The boathouse has to have had them both then and on the evening of the storm.
 fn Model.sell_earlier(edit self, kari: TestClient) {
-  selling = Server.entering.move_gear(load(2, 10, :boathouse, :sold, "2027-03-02"))
+  selling = Server.entering.move_gear(load(2, 10, :boathouse, :sold, "2027-03-09"))
   if not attempt(kari, selling, @owned >= 50 and @ashore >= 10) { return }
   @last_entry += 1
   @ashore -= 10
@@ -150,8 +151,9 @@ fn steepen_the_reduction(admin: TestClient) {
 
 fn play_out(actions: [Action]) {
   play(() => {
-    (kari, kari_id, astrid) = after_the_storm()
-    (id, admin) = (record_the_storm(astrid, kari_id), signed_in("admin"))
+    storm = morning_after(aboard: 40)
+    Storm { kari, astrid, admin, id } = storm
+    storm.record(clock: "")
     var model = Model {}
     for action in actions {
       (is_open, seen) = (model.status is :open, seen_by(astrid, id))
@@ -191,7 +193,8 @@ fn play_out(actions: [Action]) {
         decisions: model.decisions,
       }
 
-      looked_up = astrid.send(Server.fleet.boat_day(kari_id, 1, day("2027-03-03"), none)).report
+      looked_up =
+        astrid.send(Server.fleet.boat_day(id.skipper_id, 1, day("2027-03-10"), none)).report
       for report in [loss.report, looked_up else panic("it has a day")] {
         expect report.declared_total == declared_total and report.rates == starting_rates
         expect report.total_with_late == worth(model.claimed())

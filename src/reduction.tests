@@ -2,7 +2,7 @@ import tasks
 import test_tabs { css }
 import server/scenarios { move_clock, wait }
 import ../share/valuing { Percent, starting_rates }
-import ./fleet { after_the_storm }
+import ./karis_loss { Storm, morning_after }
 import ./main { play }
 import ./samples { day }
 import ./scenes { invited, new_skipper, set_pots, set_reduction, shown, signed_in }
@@ -64,11 +64,11 @@ test "saving the starting figures makes them the mutual's own, once" {
 test "a new reduction applies to today's gear, and an earlier day keeps the old one"
     with test_tabs {
   play(() => {
-    (kari, kari_id, _) = after_the_storm()
-    set_pots(signed_in("admin"), 25)
+    Storm { kari, admin, id, .. } = morning_after(aboard: 40)
+    set_pots(admin, 25)
     tab = kari.open_tab("/")
     expect shown(tab, ".store .amount") == ["10 000 kr", "5 000 kr"]
-    tab.visit("/boats/{kari_id}/1?day=2027-03-03")
+    tab.visit("/boats/{id.skipper_id}/1?day=2027-03-10")
     expect shown(tab, ".declared .amount") == ["16 000 kr"]
     expect tab.has_text(css(".manifest"), "Nets 20%, pots 10%, electronics 15%")
   })

@@ -1,8 +1,7 @@
 import test_tabs { css }
 import server/scenarios { move_clock }
 import ./entering
-import ./fleet { after_the_storm }
-import ./karis_loss { catch_up_on_paperwork }
+import ./karis_loss { Storm, catch_up_on_paperwork, morning_after }
 import ./main { play }
 import ./samples { boat, enter, havorn_and_pots, load, loss_on, pots }
 import ./scenes { shown }
@@ -11,16 +10,16 @@ with scenarios
 
 test "the assessor picks a boat and a day, and sees the late entries apart" with test_tabs {
   play(() => {
-    (kari, _, astrid) = after_the_storm()
+    Storm { kari, astrid, .. } = morning_after(aboard: 40)
     catch_up_on_paperwork(kari)
-    kari.send(Server.entering.move_gear(load(2, 50, :aboard(1), :boathouse, "2027-03-04")))
+    kari.send(Server.entering.move_gear(load(2, 50, :aboard(1), :boathouse, "2027-03-11")))
     tab = astrid.open_tab("/")
-    expect shown(tab, "tbody td") == ["Havørn", "N-45-V", "kari kari@example.com", "4 Mar 2027"]
+    expect shown(tab, "tbody td") == ["Havørn", "N-45-V", "kari kari@example.com", "11 Mar 2027"]
     tab.click("Havørn")
-    tab.type("Day of the loss", "2027-03-05")
+    tab.type("Day of the loss", "2027-03-12")
     tab.click("Rebuild that day")
     expect tab.has_text(css("form"), "That's still in the future.")
-    tab.type("Day of the loss", "2027-03-03")
+    tab.type("Day of the loss", "2027-03-10")
     tab.click("Rebuild that day")
 
     expect shown(tab, ".amount") == ["16 000 kr", "31 000 kr"]
@@ -38,7 +37,7 @@ test "the assessor picks a boat and a day, and sees the late entries apart" with
     ]
     expect shown(tab, ".difference .entry-number") == ["4", "6", "5"]
     expect shown(tab, ".difference .dates small")[0] == "1 day after the loss"
-    expect shown(tab, ".difference .entry small")[0] == "Happened 2 Mar 2027"
+    expect shown(tab, ".difference .entry small")[0] == "Happened 9 Mar 2027"
     tab.click("Everything entered since (4)")
     expect shown(tab, ".all-late .entry-number") == ["4", "5", "6", "7"]
   })
@@ -46,12 +45,12 @@ test "the assessor picks a boat and a day, and sees the late entries apart" with
 
 test "the time of the loss lets in what a skipper entered that morning" with test_tabs {
   play(() => {
-    (kari, _, _) = after_the_storm()
-    kari.send(Server.entering.move_gear(load(2, 15, :aboard(1), :boathouse, "2027-03-04")))
+    Storm { kari, .. } = morning_after(aboard: 40)
+    kari.send(Server.entering.move_gear(load(2, 15, :aboard(1), :boathouse, "2027-03-11")))
     move_clock(5h)
     tab = kari.open_tab("/")
     tab.click("Look back at Havørn")
-    tab.type("Day of the loss", "2027-03-04")
+    tab.type("Day of the loss", "2027-03-11")
     tab.click("Rebuild that day")
     expect shown(tab, ".amount") == ["16 000 kr", "10 000 kr"]
     expect shown(tab, ".change") == ["−6 000 kr"]
@@ -67,11 +66,11 @@ test "the time of the loss lets in what a skipper entered that morning" with tes
 
 test "a report says if the boat was renamed since, or hadn't been entered" with test_tabs {
   play(() => {
-    (kari, kari_id, astrid) = after_the_storm()
+    Storm { kari, astrid, id, .. } = morning_after(aboard: 40)
     kari.send(Server.entering.correct_boat(1, boat("Terna"), "Renamed"))
-    tab = astrid.open_tab("/boats/{kari_id}/1?day=2027-03-03")
+    tab = astrid.open_tab("/boats/{id.skipper_id}/1?day=2027-03-10")
     expect tab.has_text(css(".manifest"), "At the time, this boat was entered as Havørn")
-    tab.visit("/boats/{kari_id}/1?day=2027-02-14")
+    tab.visit("/boats/{id.skipper_id}/1?day=2027-02-14")
     expect tab.is_visible("The boat itself was entered after the loss.")
     expect shown(tab, ".amount") == ["0 kr", "16 000 kr"]
   })
@@ -79,10 +78,10 @@ test "a report says if the boat was renamed since, or hadn't been entered" with 
 
 test "a report on a large register lists every line" with test_tabs {
   play(() => {
-    (kari, kari_id, astrid) = after_the_storm()
+    Storm { kari, astrid, id, .. } = morning_after(aboard: 40)
     for _ in 0..70 { _ = kari.send(Server.entering.list_gear(pots(:aboard(1)))) }
     move_clock(24h)
-    tab = astrid.open_tab("/boats/{kari_id}/1?day=2027-03-05")
+    tab = astrid.open_tab("/boats/{id.skipper_id}/1?day=2027-03-12")
     expect tab.count(css(".manifest .gear-name")) == 71 and shown(tab, ".sum b") == ["1 696 000 kr"]
   })
 }

@@ -1,8 +1,8 @@
 import server/scenarios
 import ../share/gear { Place }
 import ./checks
-import ./fleet { after_the_storm }
-import ./losses { record_the_storm }
+import ./karis_loss { Storm, morning_after }
+import ./losses
 import ./main { play }
 import ./samples { enter, havorn_and_pots, moved }
 import ./scenes { seen_by }
@@ -34,8 +34,9 @@ test "a register holds 5 MB of text" {
 
 test "a skipper who has made 500 remarks leaves the assessor theirs" with scenarios {
   play(() => {
-    (kari, kari_id, astrid) = after_the_storm()
-    id = record_the_storm(astrid, kari_id)
+    storm = morning_after(aboard: 40)
+    Storm { kari, astrid, id, .. } = storm
+    storm.record(clock: "")
     remarking = Server.losses.remark(id, "And another thing")
     for _ in 0..500 { kari.send(remarking) }
     expect kari.send(remarking) fails e and e.message.contains("500 remarks")

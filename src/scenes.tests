@@ -8,6 +8,7 @@ import time
 import server/scenarios {
   Checkpoint, TestClient, anonymous, as_user, becomes_true, checkpoint, last_as_reply,
 }
+import ../share/gear { Count, Gear }
 import ../share/valuing { Percent, Rates, starting_rates }
 import ./account
 import ./deductible { Deductible }
@@ -71,11 +72,16 @@ pub fn sign_in_by_form(tab: BrowserTab, name: Str, password: Str) {
 
 // ## Gear and settings
 
-// Enters a boat (1) and 60 pots (2), and moves 40 of them aboard (3).
-pub fn fit_out(skipper: TestClient, boat_name: Str = "Havørn") {
+// Enters a boat (1) and the crab pots (2), and moves some of them aboard (3).
+pub fn fit_out(
+  skipper: TestClient,
+  boat_name: Str = "Havørn",
+  aboard: Count = 40,
+  owned: Count = 60,
+) {
   _ = skipper.send(Server.entering.add_boat(boat(boat_name)))
-  _ = skipper.send(Server.entering.list_gear(pots()))
-  skipper.send(Server.entering.move_gear(load(2, 40, :boathouse, :aboard(1), "2027-02-01")))
+  _ = skipper.send(Server.entering.list_gear(Gear { ..pots(), count: owned }))
+  skipper.send(Server.entering.move_gear(load(2, aboard, :boathouse, :aboard(1), "2027-02-01")))
 }
 
 pub fn set_reduction(admin: TestClient, rates: Rates, from: Str? = none) {

@@ -76,7 +76,7 @@ test "no more is settled than was agreed aboard, and at the agreed price" with t
     answer(storm.astrid, storm.id, 2, true)
     expect storm.figures() == ([(50, 24_000)], 22_000)
     expect storm.tab(storm.kari).count(css(".why")) == 0
-    storm.give_count(2, 45)
+    storm.give_count(45)
 
     tab = storm.tab(storm.kari)
     expect shown(tab, ".settlement td")
@@ -96,7 +96,7 @@ test "nets that are listed late settle 0 until they're accepted or counted" {
     expect storm.figures() == ([(0, 0)], 0)
     answer(storm.astrid, storm.id, lot, true)
     expect storm.figures() == ([(8, 4_800)], 2_800)
-    storm.give_count(lot, 5)
+    storm.give_count(5, lot: lot)
     expect storm.figures() == ([(5, 3_000)], 1_000)
     storm.kari.send(Server.entering.withdraw(lot, "They were borrowed"))
     expect storm.figures() == ([], 0)

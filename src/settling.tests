@@ -4,9 +4,8 @@ import test_tabs { css }
 import time
 import server/scenarios { TestClient, becomes_true, wait }
 import ./entering
-import ./fleet { after_the_storm }
-import ./karis_loss { catch_up_on_paperwork }
-import ./losses { record_the_storm }
+import ./karis_loss { Storm, catch_up_on_paperwork, morning_after }
+import ./losses
 import ./main { play }
 import ./people
 import ./samples { load }
@@ -15,11 +14,11 @@ import ./scenes { answer, closing_seen_by, invited, question, seen_by, shown, si
 with scenarios
 
 // Kari declared 16 000 kr. Her late entries add 8 000 kr to the pots (gear 2) and a plotter at
-// 7 000 kr (gear 5). Returns her, the assessor and the loss.
-pub fn with_late_paperwork() -> (TestClient, TestClient, LossId) {
-  (kari, kari_id, astrid) = after_the_storm()
-  catch_up_on_paperwork(kari)
-  (kari, copy astrid, record_the_storm(astrid, kari_id))
+// 7 000 kr (gear 5). There's no deductible.
+fn with_late_paperwork() -> Storm {
+  storm = morning_after(aboard: 40, deductible: 0)
+  catch_up_on_paperwork(storm.kari)
+  storm.record(clock: "")
 }
 
 fn standing(reader: TestClient, id: LossId) -> Standing {
@@ -28,7 +27,7 @@ fn standing(reader: TestClient, id: LossId) -> Standing {
 
 test "what has been accepted stands until an assessor decides again" {
   play(() => {
-    (kari, astrid, id) = with_late_paperwork()
+    Storm { kari, astrid, id, .. } = with_late_paperwork()
     expect standing(kari, id)
       == Standing { status: :open, agreed_total: 16_000, undecided: 2, decisions: 0 }
     answer(astrid, id, 2, true)
@@ -49,9 +48,10 @@ test "what has been accepted stands until an assessor decides again" {
 
 test "accepting that gear wasn't aboard lowers the agreed total" {
   play(() => {
-    (kari, kari_id, astrid) = after_the_storm()
-    kari.send(Server.entering.move_gear(load(2, 40, :aboard(1), :boathouse, "2027-03-02")))
-    id = record_the_storm(astrid, kari_id)
+    storm = morning_after(aboard: 40)
+    Storm { kari, astrid, id, .. } = storm
+    kari.send(Server.entering.move_gear(load(2, 40, :aboard(1), :boathouse, "2027-03-09")))
+    storm.record(clock: "")
     answer(astrid, id, 2, true)
     expect standing(kari, id).agreed_total == 0
   })
@@ -59,7 +59,7 @@ test "accepting that gear wasn't aboard lowers the agreed total" {
 
 test "an assessor can't accept more than they saw" {
   play(() => {
-    (kari, astrid, id) = with_late_paperwork()
+    Storm { kari, astrid, id, .. } = with_late_paperwork()
     (pots, plotter) = (question(astrid, id, 2), question(astrid, id, 5))
     kari.send(
       Server.entering.correct_gear(2, gear.Gear { ..samples.pots(), price: 5_000 }, "A zero")
@@ -74,7 +74,7 @@ test "an assessor can't accept more than they saw" {
 
 test "of two assessors who decide at once, the second is stopped" {
   play(() => {
-    (_, astrid, id) = with_late_paperwork()
+    Storm { astrid, id, .. } = with_late_paperwork()
     (seen, assessors) = (question(astrid, id, 2), [astrid, invited("bjorn", :assessor).0])
     simulate(only: [], () => {
       replies =
@@ -86,7 +86,7 @@ test "of two assessors who decide at once, the second is stopped" {
 
 test "a closing that races with a late entry or a decision has the total that then stays" {
   play(() => {
-    (kari, astrid, id) = with_late_paperwork()
+    Storm { kari, astrid, id, .. } = with_late_paperwork()
     for lot in [2, 5] { answer(astrid, id, lot, true) }
     racers = [
       (copy astrid, Server.settling.close(id, closing_seen_by(astrid, id))),
@@ -111,7 +111,7 @@ test "a closing that races with a late entry or a decision has the total that th
 
 test "a loss is closed once all is decided, and its agreed total then stays until it's reopened" {
   play(() => {
-    (kari, astrid, id) = with_late_paperwork()
+    Storm { kari, astrid, id, .. } = with_late_paperwork()
     early = Server.settling.close(id, closing_seen_by(astrid, id))
     expect astrid.send(early) fails e and e.message.contains("Decide on the late entries first")
     for lot in [2, 5] { answer(astrid, id, lot, true) }
@@ -135,7 +135,7 @@ test "a loss is closed once all is decided, and its agreed total then stays unti
 
 test "a dropped loss takes only remarks until it's reopened" {
   play(() => {
-    (kari, astrid, id) = with_late_paperwork()
+    Storm { kari, astrid, id, .. } = with_late_paperwork()
     answer(astrid, id, 2, true)
     astrid.send(Server.settling.drop(id, seen_by(astrid, id), "Wrong boat"))
     for call in [
@@ -160,7 +160,7 @@ test "a dropped loss takes only remarks until it's reopened" {
 
 test "a skipper can't decide their own loss, even as an admin" {
   play(() => {
-    (kari, _, id) = with_late_paperwork()
+    Storm { kari, id, .. } = with_late_paperwork()
     signed_in("admin").send(Server.people.set_role(id.skipper_id, each(:skipper, :admin)))
     expect not kari.send(Server.losses.one(id)).may_decide
     expect answer(kari, id, 2, true) fails e and e.kind is :forbidden
@@ -176,11 +176,11 @@ test "a skipper can't decide their own loss, even as an admin" {
 
 test "a boat has one loss a day, unless that has been dropped" {
   play(() => {
-    (_, astrid, id) = with_late_paperwork()
+    Storm { astrid, id, .. } = with_late_paperwork()
     at_noon = Server.losses.record(
       id.skipper_id,
       1,
-      samples.day("2027-03-03"),
+      samples.day("2027-03-10"),
       time.TimeOfDay.parse("12:00"),
       "Storm",
     )
@@ -212,7 +212,7 @@ fn Decision.call(self, id: LossId, loss: ShownLoss) -> ExportCall<()> {
 test "nothing is decided from a screen that has missed a decision" (picks: [u8; 12]) {
   set_time_limit(2m)
   play(() => {
-    (_, astrid, id) = with_late_paperwork()
+    Storm { astrid, id, .. } = with_late_paperwork()
     for lot in [2, 5] { answer(astrid, id, lot, true) }
     var old_screens = List<ShownLoss>(), before_last_answer = 0
     for pick in picks {
@@ -236,7 +236,7 @@ test "nothing is decided from a screen that has missed a decision" (picks: [u8; 
 test "an assessor accepts one lot, declines another and closes, as the skipper watches"
     with test_tabs {
   play(() => {
-    (kari, astrid, id) = with_late_paperwork()
+    Storm { kari, astrid, id, .. } = with_late_paperwork()
     (office, wheelhouse) = (astrid.open_tab("/losses"), kari.open_tab("/losses/{id.skipper_id}/1"))
     expect office.is_visible("Open, 2 to discuss")
     office.click("Havørn")
@@ -268,7 +268,7 @@ test "an assessor accepts one lot, declines another and closes, as the skipper w
 
 test "Accept is stopped once if the skipper has just changed the entries" with test_tabs {
   play(() => {
-    (kari, astrid, id) = with_late_paperwork()
+    Storm { kari, astrid, id, .. } = with_late_paperwork()
     answer(astrid, id, 2, true)
     tab = astrid.open_tab("/losses/{id.skipper_id}/1")
     kari.send(
@@ -286,7 +286,7 @@ test "Accept is stopped once if the skipper has just changed the entries" with t
 
 test "a loss that was recorded by mistake is dropped, and can be reopened" with test_tabs {
   play(() => {
-    (_, astrid, id) = with_late_paperwork()
+    Storm { astrid, id, .. } = with_late_paperwork()
     tab = astrid.open_tab("/losses/{id.skipper_id}/1")
     for (verb, status, totals) in [("Drop", "Dropped", 2), ("Reopen", "Open, 2 to discuss", 3)] {
       tab.click(verb)
@@ -299,7 +299,7 @@ test "a loss that was recorded by mistake is dropped, and can be reopened" with 
 
 test "a dialog that was left open can't undo what another assessor has since done" with test_tabs {
   play(() => {
-    (_, astrid, id) = with_late_paperwork()
+    Storm { astrid, id, .. } = with_late_paperwork()
     for lot in [2, 5] { answer(astrid, id, lot, true) }
     (tab, other_tab) = (
       astrid.open_tab("/losses/{id.skipper_id}/1"),
@@ -329,7 +329,7 @@ test "a dialog that was left open can't undo what another assessor has since don
 
 test "a closing that's delayed doesn't undo a reopening" with test_tabs {
   play(() => {
-    (_, astrid, id) = with_late_paperwork()
+    Storm { astrid, id, .. } = with_late_paperwork()
     for lot in [2, 5] { answer(astrid, id, lot, true) }
     (tab, other_tab) = (
       astrid.open_tab("/losses/{id.skipper_id}/1"),

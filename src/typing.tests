@@ -5,10 +5,10 @@ import ../share/gear { Count, Price }
 import ../share/words
 import ./entering
 import ./inventory
-import ./losses { record_the_storm }
+import ./losses
 import ./main { play }
 import ./samples { boat, load }
-import ./scenes { fit_out, invited, new_skipper }
+import ./scenes { fit_out, invited, new_skipper, record_loss }
 
 with scenarios, test_tabs
 
@@ -85,7 +85,7 @@ test "every price and count is taken as the app prints it" (count: Count, price:
     tab.click("Add the correction")
 
     astrid = invited("astrid", :assessor).0
-    id = record_the_storm(astrid, kari_id)
+    id = record_loss(astrid, kari_id, "2027-03-03")
     office = astrid.open_tab("/losses/{kari_id}/1")
     office.click("Give a count: Floats")
     office.type("How many were aboard", words.number(count))
