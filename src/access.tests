@@ -10,7 +10,7 @@ import ./losses { LossId }
 import ./main { play }
 import ./paying
 import ./people
-import ./samples { day, load, pots }
+import ./samples { crab_pots, day, first_loading, havorn, havorn_number, load, pots }
 import ./scenes {
   closing_seen_by, fit_out, id_of, invited, line_seen_by, new_skipper, question, seen_by,
   set_deductible, set_pots, signed_in,
@@ -58,7 +58,7 @@ test "a skipper can't tell that another has a register or a loss" with scenarios
     keep_a_register(ola, "ola")
     _ = admin.send(recording(ola_id, "Gale"))
     for skipper_id in [kari_id, ola_id] {
-      _ = ola.post_call(Server.fleet.boat_day(skipper_id, 1, day("2027-02-14"), none))
+      _ = ola.post_call(Server.fleet.boat_day(skipper_id, havorn_number, day("2027-02-14"), none))
     }
   })
 }
@@ -99,16 +99,20 @@ fn set_up_users(name: Str) -> Customer {
 
 fn keep_a_register(skipper: TestClient, name: Str) {
   fit_out(skipper, "{name}'s boat")
-  move = Move { gear: 2, count: 30, from: :boathouse, to: :aboard(1), day: day("2027-02-01") }
-  skipper.send(Server.entering.correct_move(3, move, "{name} miscounted"))
-  skipper.send(Server.entering.correct_gear(2, Gear { ..pots(), name: "{name}'s pots" }, "Renamed"))
-  skipper.send(Server.entering.correct_boat(1, samples.boat("{name}'s sjark"), "Renamed"))
+  move = Move { gear: crab_pots, count: 30, from: :boathouse, to: havorn, day: day("2027-02-01") }
+  skipper.send(Server.entering.correct_move(first_loading, move, "{name} miscounted"))
+  skipper.send(
+    Server.entering.correct_gear(crab_pots, Gear { ..pots(), name: "{name}'s pots" }, "Renamed")
+  )
+  skipper.send(
+    Server.entering.correct_boat(havorn_number, samples.boat("{name}'s sjark"), "Renamed")
+  )
   spare = skipper.send(Server.entering.list_gear(pots()))
   skipper.send(Server.entering.withdraw(spare, "{name} listed them twice"))
 }
 
 fn recording(skipper_id: Text, description: Remark) -> ExportCall<Int> {
-  Server.losses.record(skipper_id, 1, day("2027-02-14"), none, description)
+  Server.losses.record(skipper_id, havorn_number, day("2027-02-14"), none, description)
 }
 
 fn discuss_a_loss(
@@ -118,12 +122,16 @@ fn discuss_a_loss(
   admin: TestClient,
   name: Str,
 ) {
-  _ = skipper.send(Server.fleet.boat_day(skipper_id, 1, day("2027-02-14"), none))
+  _ = skipper.send(Server.fleet.boat_day(skipper_id, havorn_number, day("2027-02-14"), none))
   id = LossId { skipper_id, number: assessor.send(recording(skipper_id, "{name}'s storm")) }
   skipper.send(Server.losses.remark(id, "{name} was late with the paperwork"))
-  assessor.send(Server.settling.rule(id, question(skipper, id, 2), true, "{name} has a receipt"))
-  assessor.send(Server.settling.give_count(id, question(skipper, id, 2), 20, "{name} was seen"))
-  skipper.send(Server.entering.move_gear(load(2, 15, :aboard(1), :lost, "2027-02-14")))
+  assessor.send(
+    Server.settling.rule(id, question(skipper, id, crab_pots), true, "{name} has a receipt")
+  )
+  assessor.send(
+    Server.settling.give_count(id, question(skipper, id, crab_pots), 20, "{name} was seen")
+  )
+  skipper.send(Server.entering.move_gear(load(crab_pots, 15, havorn, :lost, "2027-02-14")))
   assessor.send(Server.settling.set_ceiling(id, line_seen_by(skipper, id), 12, "{name} found some"))
   assessor.send(Server.settling.close(id, closing_seen_by(skipper, id)))
   assessor.send(Server.settling.reopen(id, seen_by(skipper, id), "{name} has more to say"))

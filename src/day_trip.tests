@@ -12,20 +12,21 @@ import ./main { play }
 import ./people
 import ./register { Fact }
 import ./report { Report }
-import ./samples { boat, correct, enter, havorn, havorn_and_pots, load, loss_on, moved, pots }
+import ./samples {
+  boat, correct, crab_pots, enter, first_loading, havorn, havorn_and_pots, load, loss_on, moved,
+  pots,
+}
 import ./scenes { answer, question, set_reduction, shown }
 import ./settling
 
 with scenarios
 
-// She loaded 20 more that morning, and lost 10.
-fn enter_the_day(storm: Storm, landed: Count = 50) {
-  storm.move(20, :boathouse, havorn)
-  storm.move(10, havorn, :lost)
-  storm.move(landed, havorn, :boathouse)
+// She loaded 20 more that morning, and lost 10. Returns the entries: loaded, lost and landed.
+fn enter_the_day(storm: Storm, landed: Count = 50) -> ignorable (Int, Int, Int) {
+  (storm.move(20, :boathouse, havorn), storm.write_off(10), storm.move(landed, havorn, :boathouse))
 }
 
-fn limit(storm: Storm) -> Int { question(storm.kari, storm.id, 2).value.owned.count }
+fn limit(storm: Storm) -> Int { question(storm.kari, storm.id, crab_pots).value.owned.count }
 
 // The agreed total, and how many lots are undecided.
 fn outcome(storm: Storm) -> (Int, Int) {
@@ -65,11 +66,11 @@ test "a day trip has to be decided, even if it comes out as declared" {
     report = storm.loss().report
     expect report.declared_total == 16_000 and report.total_with_late == 16_000
     expect storm.close() fails e and e.message.contains("Decide on the late entries first")
-    answer(storm.astrid, storm.id, 2, false)
+    answer(storm.astrid, storm.id, crab_pots, false)
     expect outcome(storm) == (16_000, 0)
     storm.give_count(60)
     expect outcome(storm) == (24_000, 0)
-    answer(storm.astrid, storm.id, 2, each(true, false))
+    answer(storm.astrid, storm.id, crab_pots, each(true, false))
     expect outcome(storm) == (16_000, 0)
   })
 }
@@ -78,12 +79,12 @@ test "a report says that gear moved that day, and that its count is for the day'
     with test_tabs {
   play(() => {
     storm = that_evening(aboard: 40)
-    enter_the_day(storm, landed: 20)
+    (loaded, lost, landed) = enter_the_day(storm, landed: 20)
     look_back: Text = "/boats/{storm.id.skipper_id}/1?day=2027-03-10&clock=12:00"
     for tab in [storm.tab(storm.kari), storm.kari.open_tab(look_back)] {
       expect shown(tab, ".day-trip")
         == ["This gear moved that day. Moves have no time, so the count is for the day's end."]
-      expect shown(tab, ".difference .entry-number") == ["4", "5", "6"]
+      expect shown(tab, ".difference .entry-number") == ["{loaded}", "{lost}", "{landed}"]
     }
   })
 }
@@ -98,27 +99,32 @@ test "gear that was only lost that day leaves nothing to decide" {
 }
 
 test "only a late move that still stands, on that boat and day, is asked about" {
+  (landing, new_move) = (first_loading + 1, first_loading + 2)
   (subject, fact, is_asked) = each(
-    (4, moved(2, 20, havorn, :boathouse, "2027-03-11"), false),
-    (4, moved(2, 15, havorn, :boathouse, "2027-03-10"), true),
-    (4, moved(2, 20, havorn, :lost, "2027-03-10"), false),
-    (4, Fact.withdrawn, false),
-    (2, Fact.gear(Gear { ..pots(), price: 600 }), false),
-    (5, moved(2, 5, :boathouse, :sold, "2027-03-10"), false),
-    (5, moved(2, 5, :boathouse, havorn, "2027-03-09"), false),
-    (5, moved(2, 5, :boathouse, havorn, "2027-03-10"), true),
+    (landing, moved(crab_pots, 20, havorn, :boathouse, "2027-03-11"), false),
+    (landing, moved(crab_pots, 15, havorn, :boathouse, "2027-03-10"), true),
+    (landing, moved(crab_pots, 20, havorn, :lost, "2027-03-10"), false),
+    (landing, Fact.withdrawn, false),
+    (crab_pots, Fact.gear(Gear { ..pots(), price: 600 }), false),
+    (new_move, moved(crab_pots, 5, :boathouse, :sold, "2027-03-10"), false),
+    (new_move, moved(crab_pots, 5, :boathouse, havorn, "2027-03-09"), false),
+    (new_move, moved(crab_pots, 5, :boathouse, havorn, "2027-03-10"), true),
   )
 
-  // The landing (4) was entered that morning, and so was declared.
+  // The landing was entered that morning, and so was declared.
   var entries = havorn_and_pots()
-  enter(edit entries, moved(2, 40, :boathouse, havorn, "2027-03-01"))
-  enter(edit entries, moved(2, 20, havorn, :boathouse, "2027-03-10"), at: "2027-03-10T06:00:00Z")
+  enter(edit entries, moved(crab_pots, 40, :boathouse, havorn, "2027-03-01"))
+  enter(
+    edit entries,
+    moved(crab_pots, 20, havorn, :boathouse, "2027-03-10"),
+    at: "2027-03-10T06:00:00Z",
+  )
   correct(edit entries, subject, fact, at: "2027-03-11T19:00:00Z")
   loss = loss_on("2027-03-10", clock: "12:00")
   expect Report.of(entries, loss).differences.any(it => it.moved_that_day) == is_asked
 
   // Withdrawn gear takes its moves with it.
-  correct(edit entries, 2, :withdrawn, at: "2027-03-11T20:00:00Z")
+  correct(edit entries, crab_pots, :withdrawn, at: "2027-03-11T20:00:00Z")
   expect not Report.of(entries, loss).differences.any(it => it.moved_that_day)
 }
 
@@ -132,7 +138,12 @@ test "a count runs from 0 to what the skipper had, and needs a reason" {
       expect storm.give_count(count) fails e and e.message.contains("from 0 to 60")
     }
 
-    call = Server.settling.give_count(storm.id, question(storm.astrid, storm.id, 2), 60, "Because")
+    call = Server.settling.give_count(
+      storm.id,
+      question(storm.astrid, storm.id, crab_pots),
+      60,
+      "Because",
+    )
     for (reason, status, expected) in [(" ", 400, (16_000, 1)), ("Seen", 200, (24_000, 0))] {
       body = call.body.replace("Because", reason)
       expect storm.astrid.post("/_calls/settling/give_count", body).status() == status
@@ -149,7 +160,8 @@ test "a skipper can't give a count, even if she's an assessor" {
     storm = that_evening(aboard: 40)
     enter_the_day(storm)
     storm.admin.send(Server.people.set_role(storm.id.skipper_id, each(:skipper, :assessor, :admin)))
-    call = Server.settling.give_count(storm.id, question(storm.kari, storm.id, 2), 60, "I know")
+    call =
+      Server.settling.give_count(storm.id, question(storm.kari, storm.id, crab_pots), 60, "I know")
     expect storm.kari.send(call) fails e and e.kind is :forbidden
   })
 }
@@ -174,13 +186,16 @@ test "a count is undecided again only if the count aboard, its worth or its limi
     storm.give_count(60)
     listed = Gear { ..pots(), count: 70 }
     (call, undecided) = each(
-      (Server.entering.move_gear(load(2, 1, :boathouse, havorn, "2027-03-10")), 1),
-      (Server.entering.correct_gear(2, Gear { ..listed, price: 501 }, "Receipt"), 1),
-      (Server.entering.correct_gear(2, Gear { ..listed, kind: :nets }, "Nets"), 1),
-      (Server.entering.withdraw(2, "Never mine"), 1),
-      (Server.entering.correct_gear(2, Gear { ..listed, name: "Lobster pots" }, "Renamed"), 0),
-      (Server.entering.correct_gear(2, Gear { ..listed, count: 60 }, "Recounted"), 0),
-      (Server.entering.move_gear(load(2, 50, :boathouse, :sold, "2027-03-10")), 0),
+      (Server.entering.move_gear(load(crab_pots, 1, :boathouse, havorn, "2027-03-10")), 1),
+      (Server.entering.correct_gear(crab_pots, Gear { ..listed, price: 501 }, "Receipt"), 1),
+      (Server.entering.correct_gear(crab_pots, Gear { ..listed, kind: :nets }, "Nets"), 1),
+      (Server.entering.withdraw(crab_pots, "Never mine"), 1),
+      (
+        Server.entering.correct_gear(crab_pots, Gear { ..listed, name: "Lobster pots" }, "Renamed"),
+        0,
+      ),
+      (Server.entering.correct_gear(crab_pots, Gear { ..listed, count: 60 }, "Recounted"), 0),
+      (Server.entering.move_gear(load(crab_pots, 50, :boathouse, :sold, "2027-03-10")), 0),
     )
     storm.kari.send(call)
     expect outcome(storm) == (24_000, undecided)
@@ -190,14 +205,11 @@ test "a count is undecided again only if the count aboard, its worth or its limi
 test "a count stands, and can be changed, once the late moves are withdrawn" {
   play(() => {
     storm = that_evening(aboard: 40)
-    enter_the_day(storm, landed: 20)
+    (loaded, lost, landed) = enter_the_day(storm, landed: 20)
     storm.give_count(60)
-    for entry in [5, 6, 4] {
-      storm.kari.send(Server.entering.withdraw(entry, "Wrong boat"))
-    }
-
+    for entry in [lost, landed, loaded] { storm.withdraw(entry) }
     expect outcome(storm) == (24_000, 0)
-    answer(storm.astrid, storm.id, 2, false)
+    answer(storm.astrid, storm.id, crab_pots, false)
     expect outcome(storm) == (16_000, 0)
   })
 }
@@ -206,11 +218,11 @@ test "the limit is 0 for a lot that's withdrawn, or listed from a later day" {
   play(() => {
     storm = that_evening(aboard: 40)
     move_clock(24h)
-    storm.kari.send(Server.entering.withdraw(3, "Never loaded"))
+    storm.kari.send(Server.entering.withdraw(first_loading, "Never loaded"))
     storm.kari.send(
       each(
-        Server.entering.withdraw(2, "Never mine"),
-        Server.entering.correct_gear(2, pots(since: "2027-03-11"), "They came later"),
+        Server.entering.withdraw(crab_pots, "Never mine"),
+        Server.entering.correct_gear(crab_pots, pots(since: "2027-03-11"), "They came later"),
       )
     )
     expect storm.give_count(1) fails e and e.message.contains("from 0 to 0")
@@ -223,9 +235,10 @@ test "a count is valued at the corrected price, by the loss's own reduction, and
   play(() => {
     storm = that_evening(aboard: 40)
     storm.move(40, havorn, :boathouse)
-    stale = Server.settling.give_count(storm.id, question(storm.astrid, storm.id, 2), 60, "Seen")
+    stale =
+      Server.settling.give_count(storm.id, question(storm.astrid, storm.id, crab_pots), 60, "Seen")
     dearer = Gear { ..pots(), price: 601 }
-    storm.kari.send(Server.entering.correct_gear(2, dearer, "Receipt"))
+    storm.kari.send(Server.entering.correct_gear(crab_pots, dearer, "Receipt"))
     generous = Rates { ..starting_rates, pots: 0 }
     set_reduction(storm.admin, generous)
     expect storm.astrid.send(stale) fails e and e.code == "changed_elsewhere"
@@ -241,9 +254,17 @@ test "a count that races with a backdated sale is never decided above the limit"
     racers = [
       (
         copy storm.astrid,
-        Server.settling.give_count(storm.id, question(storm.astrid, storm.id, 2), 70, "Seen"),
+        Server.settling.give_count(
+          storm.id,
+          question(storm.astrid, storm.id, crab_pots),
+          70,
+          "Seen",
+        ),
       ),
-      (copy storm.kari, Server.entering.move_gear(load(2, 5, :boathouse, :sold, "2027-03-02"))),
+      (
+        copy storm.kari,
+        Server.entering.move_gear(load(crab_pots, 5, :boathouse, :sold, "2027-03-02")),
+      ),
     ]
     simulate(only: [], () => {
       is_saved = tasks.map_index(2, i => racers[i].0.post_call(racers[i].1).status() == 200)
@@ -296,7 +317,7 @@ test "a count that's being typed is stopped once if the price changes" with test
     tab.type("How many were aboard", "40")
     tab.type("Why", "Landed after the storm")
     dearer = Gear { ..pots(), price: 600 }
-    storm.kari.send(Server.entering.correct_gear(2, dearer, "Receipt"))
+    storm.kari.send(Server.entering.correct_gear(crab_pots, dearer, "Receipt"))
     expect becomes_true(15s, () => shown(tab, "dialog p")[0].contains("80% of 600 kr"))
     tab.click("Agree on this count")
     expect outcome(storm) == (16_000, 1) and tab.has_text(css("body"), "has changed since")
@@ -325,7 +346,7 @@ test "whenever in the day the loss came, the true count is declared or can be ag
 ) {
   var entries = havorn_and_pots(), counts = Map<Place, Int>()
   enter(edit entries, :boat(boat("Terna")))
-  enter(edit entries, moved(2, 40, :boathouse, havorn, "2027-03-01"))
+  enter(edit entries, moved(crab_pots, 40, :boathouse, havorn, "2027-03-01"))
   counts[havorn] = 40
   counts[:boathouse] = 20
 
@@ -338,7 +359,7 @@ test "whenever in the day the loss came, the true count is declared or can be ag
     true_counts.push((counts.get(havorn) else 0) + (counts.get(:lost) else 0))
     enter(
       edit entries,
-      moved(2, 5, errand.from, errand.to, "2027-03-10"),
+      moved(crab_pots, 5, errand.from, errand.to, "2027-03-10"),
       at: "2027-03-10T19:00:00Z",
     )
   }

@@ -6,15 +6,15 @@ import ./entering
 import ./karis_loss { Storm, before_the_storm, that_evening, until_that_evening }
 import ./losses
 import ./main { play }
-import ./samples { pots }
-import ./scenes { answer, shown }
+import ./samples { crab_pots, havorn, pots }
+import ./scenes { answer, last_entry, shown }
 import ./settling
 
 with scenarios
 
 // Forty more aboard Havørn. As pots they're worth 16 000 kr, like the 40 that Kari declares.
 fn forty(name: Str, kind: Kind = :pots) -> Gear {
-  Gear { ..pots(:aboard(1), since: "2027-03-01"), name, kind, count: 40 }
+  Gear { ..pots(havorn, since: "2027-03-01"), name, kind, count: 40 }
 }
 
 fn list(storm: Storm, listed: Gear) -> Int { storm.kari.send(Server.entering.list_gear(listed)) }
@@ -23,11 +23,11 @@ test "gear that's withdrawn, listed again and agreed twice gets a warning" with 
   play(() => {
     storm = that_evening(aboard: 40)
     Storm { kari, astrid, id, .. } = storm
-    kari.send(Server.entering.withdraw(2, "Wrong name"))
+    kari.send(Server.entering.withdraw(crab_pots, "Wrong name"))
     answer(astrid, id, list(storm, forty("Pots")), true)
     is_closed = each(false, true)
     if is_closed {
-      answer(astrid, id, 2, false)
+      answer(astrid, id, crab_pots, false)
       storm.close()
     }
 
@@ -48,9 +48,9 @@ test "there's no warning once only one is counted, or if they're of different ki
     Storm { kari, astrid, id, .. } = storm
     (kind, is_withdrawal_accepted, total) =
       each((Kind.pots, true, "16 000 kr"), (Kind.nets, false, "28 000 kr"))
-    kari.send(Server.entering.withdraw(2, "Wrong name"))
+    kari.send(Server.entering.withdraw(crab_pots, "Wrong name"))
     answer(astrid, id, list(storm, forty("Pots", kind)), true)
-    answer(astrid, id, 2, is_withdrawal_accepted)
+    answer(astrid, id, crab_pots, is_withdrawal_accepted)
     tab = storm.tab(astrid)
     expect shown(tab, ".agreed .amount") == [total] and tab.count(css(".doubles")) == 0
   })
@@ -60,12 +60,12 @@ test "a declared lot is of the kind that it's counted as, whatever it's correcte
   play(() => {
     storm = that_evening(aboard: 40)
     storm.kari.send(
-      Server.entering.correct_gear(2, Gear { ..pots(), kind: :nets }, "They were nets")
+      Server.entering.correct_gear(crab_pots, Gear { ..pots(), kind: :nets }, "They were nets")
     )
-    storm.kari.send(Server.entering.withdraw(4, "Never mine"))
+    storm.kari.send(Server.entering.withdraw(last_entry(storm.kari), "Never mine"))
     again = list(storm, forty("Pots"))
     answer(storm.astrid, storm.id, again, true)
-    expect storm.loss().doubles.map(it => it.lots.map(lot => lot.gear)) == [[2, again]]
+    expect storm.loss().doubles.map(it => it.lots.map(lot => lot.gear)) == [[crab_pots, again]]
   })
 }
 
@@ -75,7 +75,7 @@ test "a lot that's only corrected late isn't taken for a new one" {
     other = list(storm, forty("Pots"))
     move_clock(until_that_evening)
     storm.record()
-    storm.kari.send(Server.entering.withdraw(2, "Never mine"))
+    storm.kari.send(Server.entering.withdraw(crab_pots, "Never mine"))
     storm.kari.send(
       Server.entering.correct_gear(other, Gear { ..forty("Pots"), price: 600 }, "Receipt")
     )
@@ -114,7 +114,7 @@ fn play_out(steps: [(Action, Int)]) {
     move_clock(until_that_evening)
     storm.record()
     var lots: List<ModelLot> = [
-      ModelLot { number: 2, kind: :pots, is_listed_late: false, is_counted: true },
+      ModelLot { number: crab_pots, kind: :pots, is_listed_late: false, is_counted: true },
       ModelLot { number: nets, kind: :nets, is_listed_late: false, is_counted: true },
     ]
     tab = storm.tab(storm.astrid)

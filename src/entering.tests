@@ -2,8 +2,8 @@ import tasks
 import server/scenarios { kill, start, stored_rows }
 import ./inventory
 import ./main { play }
-import ./samples { boat, load, pots }
-import ./scenes { fit_out, new_skipper, signed_in }
+import ./samples { boat, crab_pots, first_loading, havorn, havorn_number, load, pots }
+import ./scenes { fit_out, last_entry, new_skipper, signed_in }
 
 with scenarios
 
@@ -22,7 +22,7 @@ test "of five moves that race for the last 20 pots, only the two that fit are sa
   play(() => {
     kari = new_skipper("kari")
     fit_out(kari)
-    moving = Server.entering.move_gear(load(2, 8, :boathouse, :aboard(1), "2027-03-01"))
+    moving = Server.entering.move_gear(load(crab_pots, 8, :boathouse, havorn, "2027-03-01"))
     simulate(only: [], () => {
       replies = tasks.map_index(5, _ => kari.post_call(moving))
       expect replies.map(reply => reply.status()).sorted() == [200, 200, 400, 400, 400]
@@ -34,8 +34,8 @@ test "a load is saved whole or not at all" {
   play(() => {
     kari = new_skipper("kari")
     fit_out(kari)
-    var loading = load(2, 15, :boathouse, :aboard(1), "2027-03-01")
-    loading.portions.push(Portion { gear: each(1, 2, 99), count: 15 })
+    var loading = load(crab_pots, 15, :boathouse, havorn, "2027-03-01")
+    loading.portions.push(Portion { gear: each(havorn_number, crab_pots, 99), count: 15 })
     expect kari.send(Server.entering.move_gear(loading)) fails e and e.kind is :invalid
     expect stored_rows("entries").size == 3
   })
@@ -47,8 +47,8 @@ test "a load has from 1 to 500 portions" {
     _ = kari.send(Server.entering.add_boat(boat("Havørn")))
     _ = kari.send(Server.entering.list_gear(Gear { ..pots(), count: 1_000 }))
     (size, status) = each((0, 400), (500, 200), (501, 400))
-    var loading = load(2, 1, :boathouse, :aboard(1), "2027-03-01")
-    loading.portions = List.filled(size, Portion { gear: 2, count: 1 })
+    var loading = load(crab_pots, 1, :boathouse, havorn, "2027-03-01")
+    loading.portions = List.filled(size, Portion { gear: crab_pots, count: 1 })
     expect kari.post_call(Server.entering.move_gear(loading)).status() == status
   })
 }
@@ -58,7 +58,7 @@ test "a move is saved once, even if the server crashes or its disk fails" {
     kari = new_skipper("kari")
     fit_out(kari)
     same_call = kari.with_header("idempotency-key", "loading")
-    moving = Server.entering.move_gear(load(2, 5, :boathouse, :aboard(1), "2027-03-01"))
+    moving = Server.entering.move_gear(load(crab_pots, 5, :boathouse, havorn, "2027-03-01"))
     _ = simulate(() => same_call.post_call(moving))
     same_call.send(moving)
     expect stored_rows("entries").size == 4
@@ -70,12 +70,13 @@ test "a correction is a new entry, and the same entry can't be corrected twice" 
     kari = new_skipper("kari")
     fit_out(kari)
     before = stored_rows("entries")
-    kari.send(Server.entering.correct_boat(1, boat("Havørna"), "A slip"))
+    kari.send(Server.entering.correct_boat(havorn_number, boat("Havørna"), "A slip"))
     expect stored_rows("entries").size == 4 and stored_rows("entries")[..3] == before
 
-    expect kari.send(Server.entering.correct_boat(1, boat("Terna"), "From an old screen")) fails e
-      and e.message == "Entry 4 has already corrected this one. Look at that first."
-    kari.send(Server.entering.correct_boat(4, boat("Terna"), "Renamed"))
+    expect kari.send(
+      Server.entering.correct_boat(havorn_number, boat("Terna"), "From an old screen")
+    ) fails e and e.message == "Entry 4 has already corrected this one. Look at that first."
+    kari.send(Server.entering.correct_boat(last_entry(kari), boat("Terna"), "Renamed"))
   })
 }
 
@@ -84,7 +85,8 @@ test "nobody corrects an entry of someone else's, or without saying why" {
     kari = new_skipper("kari")
     fit_out(kari)
     for other in [new_skipper("ola"), signed_in("admin")] {
-      expect other.send(Server.entering.withdraw(3, "Mine now")) fails e and e.kind is :not_found
+      expect other.send(Server.entering.withdraw(first_loading, "Mine now")) fails e
+        and e.kind is :not_found
     }
 
     expect kari.post("/_calls/entering/withdraw", `{"entry":3,"reason":" "}`).status() == 400

@@ -3,7 +3,7 @@ import server/scenarios { wait }
 import ../share/gear { Gear }
 import ./entering
 import ./main { play }
-import ./samples { load, pots }
+import ./samples { crab_pots, havorn, load, pots }
 import ./scenes { fit_out, new_skipper, shown }
 
 with scenarios
@@ -43,11 +43,11 @@ test "each place is worth what's in it, and gear that's written off is worth not
   play(() => {
     kari = new_skipper("kari")
     fit_out(kari)
-    kari.send(Server.entering.move_gear(load(2, 10, :aboard(1), :lost, "2027-03-01")))
-    nets = Gear { ..pots(:aboard(1)), name: "Cod nets", kind: :nets, count: 5, price: 2_000 }
+    kari.send(Server.entering.move_gear(load(crab_pots, 10, havorn, :lost, "2027-03-01")))
+    nets = Gear { ..pots(havorn), name: "Cod nets", kind: :nets, count: 5, price: 2_000 }
     _ = kari.send(Server.entering.list_gear(nets))
     sold = kari.send(Server.entering.list_gear(Gear { ..nets, name: "Saithe nets" }))
-    kari.send(Server.entering.move_gear(load(sold, 5, :aboard(1), :sold, "2027-02-01")))
+    kari.send(Server.entering.move_gear(load(sold, 5, havorn, :sold, "2027-02-01")))
 
     // A pot is worth 400 kr after two years, and a net 1 200 kr.
     tab = kari.open_tab("/")

@@ -7,12 +7,13 @@ import ../share/gear { Amount, Count, Gear, Move, Place }
 import ./deductible { Deductible }
 import ./entering
 import ./fleet
+import ./logbook
 import ./losses { LossId, ShownLoss }
 import ./paying
-import ./samples { day, havorn, load, pots }
+import ./samples { crab_pots, day, first_loading, havorn, havorn_number, load, pots }
 import ./scenes {
-  closing_seen_by, fit_out, invited, line_seen_by, question, record_loss, seen_by, set_deductible,
-  signed_in,
+  closing_seen_by, fit_out, invited, last_entry, line_seen_by, question, record_loss, seen_by,
+  set_deductible, signed_in,
 }
 import ./settling
 
@@ -55,39 +56,61 @@ pub fn morning_after(aboard: Count, deductible: Deductible = 2_000) -> Storm {
 
 // ## What Kari does
 
+// These three return the number of the entry that they make.
 pub fn Storm.move(
   self,
   count: Count,
   from: Place,
   to: Place,
   on: Str = "2027-03-10",
-  lot: Int = 2,
-) {
+  lot: Int = crab_pots,
+) -> ignorable Int {
   @kari.send(Server.entering.move_gear(load(lot, count, from, to, on)))
+  last_entry(@kari)
 }
 
-pub fn Storm.write_off(self, count: Count, lot: Int = 2, on: Str = "2027-03-10") {
+pub fn Storm.write_off(
+  self,
+  count: Count,
+  lot: Int = crab_pots,
+  on: Str = "2027-03-10",
+) -> ignorable Int {
   @move(count, havorn, :lost, on, lot)
 }
 
-pub fn Storm.correct_write_off(self, entry: Int, count: Count, on: Str = "2027-03-10") {
-  move = Move { gear: 2, count, from: havorn, to: :lost, day: day(on) }
+pub fn Storm.correct_write_off(
+  self,
+  entry: Int,
+  count: Count,
+  on: Str = "2027-03-10",
+) -> ignorable Int {
+  move = Move { gear: crab_pots, count, from: havorn, to: :lost, day: day(on) }
   @kari.send(Server.entering.correct_move(entry, move, "My mistake"))
+  last_entry(@kari)
 }
 
-// Three late entries: 20 more pots aboard (+8 000 kr), a plotter (+7 000 kr), and 10 pots lost.
+// Finds the entry that now writes gear off on that day.
+pub fn Storm.write_off_on(self, on: Str) -> Int {
+  facts = @kari.send(Server.logbook.mine()).correctable
+  [entry] = facts.keys()
+      .filter(it => facts.get(it) is some(:move(move)) and move.to is :lost and move.day == day(on))
+    else panic("that day has just one write-off")
+  entry
+}
+
+pub fn Storm.withdraw(self, entry: Int) { @kari.send(Server.entering.withdraw(entry, "A mistake")) }
+
+// Three late entries: 20 more pots aboard (+8 000 kr), a plotter (+7 000 kr), and 10 pots lost. If
+// they're the first since `before_the_storm`, these are the numbers of the first two.
+pub const late_loading = first_loading + 1
+pub const late_plotter = first_loading + 2
+
 pub fn catch_up_on_paperwork(kari: TestClient) {
-  kari.send(Server.entering.move_gear(load(2, 20, :boathouse, :aboard(1), "2027-03-09")))
-  plotter = Gear {
-    ..pots(:aboard(1)),
-    name: "Plotter",
-    kind: :electronics,
-    count: 1,
-    price: 10_000,
-  }
+  kari.send(Server.entering.move_gear(load(crab_pots, 20, :boathouse, havorn, "2027-03-09")))
+  plotter = Gear { ..pots(havorn), name: "Plotter", kind: :electronics, count: 1, price: 10_000 }
 
   _ = kari.send(Server.entering.list_gear(plotter))
-  kari.send(Server.entering.move_gear(load(2, 10, :aboard(1), :lost, "2027-03-10")))
+  kari.send(Server.entering.move_gear(load(crab_pots, 10, havorn, :lost, "2027-03-10")))
 }
 
 // ## What the staff do
@@ -97,7 +120,7 @@ pub fn Storm.record(self, on: Str = "2027-03-10", clock: Str = "12:00") -> ignor
   Storm { ..self, id: record_loss(@astrid, @id.skipper_id, on, clock: clock) }
 }
 
-pub fn Storm.give_count(self, count: Int, lot: Int = 2) {
+pub fn Storm.give_count(self, count: Int, lot: Int = crab_pots) {
   @astrid.send(Server.settling.give_count(@id, question(@astrid, @id, lot), count, "I asked her"))
 }
 
@@ -144,7 +167,8 @@ pub fn Storm.tab(self, reader: TestClient) -> BrowserTab {
 
 // What's declared for a loss, which has to be the same when it's looked up and once it's recorded.
 pub fn Storm.declared(self, on: Str, clock: Str = "") -> Int {
-  looking_up = Server.fleet.boat_day(@id.skipper_id, 1, day(on), time.TimeOfDay.parse(clock))
+  looking_up =
+    Server.fleet.boat_day(@id.skipper_id, havorn_number, day(on), time.TimeOfDay.parse(clock))
   total = @record(on, clock: clock).loss().report.declared_total
   expect @kari.send(looking_up).report?.declared_total == total
   total

@@ -3,8 +3,8 @@ import server/scenarios { move_clock, wait }
 import ./entering
 import ./main { play }
 import ./people
-import ./samples { load }
-import ./scenes { fit_out, invited, new_skipper, shown, signed_in }
+import ./samples { crab_pots, first_loading, havorn, havorn_number, load }
+import ./scenes { fit_out, invited, last_entry, new_skipper, shown, signed_in }
 
 with scenarios
 
@@ -15,7 +15,7 @@ test "the logbook gives the day of each move, and when it was entered by Norway'
     expect kari.open_tab("/logbook").is_visible("There are no entries yet.")
     fit_out(kari)
     move_clock(14h + 30m)
-    kari.send(Server.entering.move_gear(load(2, 3, :aboard(1), :lost, "2027-02-14")))
+    kari.send(Server.entering.move_gear(load(crab_pots, 3, havorn, :lost, "2027-02-14")))
 
     tab = kari.open_tab("/")
     tab.click("Crab pots")
@@ -36,7 +36,7 @@ test "an assessor reads a skipper's logbook, and another skipper can't" with tes
     (kari, kari_id) = invited("kari")
     fit_out(kari)
     tab = invited("astrid", :assessor).0.open_tab("/logbook/{kari_id}")
-    expect tab.count(css(".entry")) == 3 and not tab.is_visible("Correct entry 3")
+    expect tab.count(css(".entry")) == 3 and not tab.is_visible("Correct entry {first_loading}")
     expect new_skipper("ola").send(Server.logbook.of_skipper(each(kari_id, "nobody"))) fails e
       and e.kind is :not_found
   })
@@ -48,7 +48,9 @@ test "a skipper corrects a boat, some gear and a move, and the old entries stay"
     fit_out(kari)
     tab = kari.open_tab("/logbook")
     corrections = [
-      (1, "Registration mark", "N-54-V"), (2, "Price each, kr", "650"), (3, "How many", "30"),
+      (havorn_number, "Registration mark", "N-54-V"),
+      (crab_pots, "Price each, kr", "650"),
+      (first_loading, "How many", "30"),
     ]
     for (number, field, text) in corrections {
       tab.click("Correct entry {number}")
@@ -73,14 +75,16 @@ test "withdrawn gear leaves the register with its moves, and stays in the logboo
     kari = new_skipper("kari")
     fit_out(kari)
     tab = kari.open_tab("/logbook")
-    tab.click("Correct entry 2")
+    tab.click("Correct entry {crab_pots}")
     tab.click("Withdraw it")
     tab.type("Why", "They're my brother's")
     tab.click("Withdraw the entry")
     expect tab.count(css(".entry")) == 4 and shown(tab, "q") == ["They're my brother's"]
-    expect shown(tab, "tbody button") == ["Correct"] and tab.is_visible("Correct entry 1")
-    expect kari.send(Server.entering.withdraw(each(2, 3, 4), "Again")) fails e
-      and e.kind is :invalid
+    expect shown(tab, "tbody button") == ["Correct"]
+      and tab.is_visible("Correct entry {havorn_number}")
+    expect kari.send(
+      Server.entering.withdraw(each(crab_pots, first_loading, last_entry(kari)), "Again")
+    ) fails e and e.kind is :invalid
     tab.click("My gear")
     expect tab.is_visible("Now list your gear")
   })
@@ -91,10 +95,10 @@ test "a form that was left open can't undo a correction from another device" wit
     kari = new_skipper("kari")
     fit_out(kari)
     tab = kari.open_tab("/logbook")
-    tab.click("Correct entry 3")
+    tab.click("Correct entry {first_loading}")
     tab.type("How many", "35")
     tab.type("Why", "Miscounted")
-    kari.send(Server.entering.withdraw(3, "We never sailed"))
+    kari.send(Server.entering.withdraw(first_loading, "We never sailed"))
     wait(10s)
     tab.click("Add the correction")
     expect tab.is_visible("Entry 4 has already corrected this one. Look at that first.")

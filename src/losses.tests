@@ -6,7 +6,7 @@ import ../share/valuing { Rates, starting_rates }
 import ./entering
 import ./karis_loss { Storm, morning_after }
 import ./main { play }
-import ./samples { day, load }
+import ./samples { crab_pots, day, havorn, havorn_number, load }
 import ./scenes { fit_out, invited, new_skipper, record_loss, set_reduction, shown }
 
 with scenarios
@@ -19,7 +19,7 @@ test "a recorded loss keeps its total, even if the server's clock is set back" {
     kill()
     move_clock(-48h)
     start([])
-    kari.send(Server.entering.move_gear(load(2, 20, :boathouse, :aboard(1), "2027-03-09")))
+    kari.send(Server.entering.move_gear(load(crab_pots, 20, :boathouse, havorn, "2027-03-09")))
     report = astrid.send(Server.losses.one(id)).report
     expect report.declared_total == 16_000 and report.total_with_late == 24_000
   })
@@ -44,7 +44,7 @@ test "two assessors who record the same loss at once make one case" {
   play(() => {
     Storm { kari, astrid, id, .. } = morning_after(aboard: 40)
     assessors = [astrid, invited("bjorn", :assessor).0]
-    recording = Server.losses.record(id.skipper_id, 1, day("2027-03-10"), none, "Storm")
+    recording = Server.losses.record(id.skipper_id, havorn_number, day("2027-03-10"), none, "Storm")
     simulate(only: [], () => {
       replies = tasks.map_index(2, i => assessors[i].post_call(recording))
       expect replies.count(reply => reply.contains("has already been recorded")) == 1
@@ -77,7 +77,7 @@ test "only an assessor records a loss, and never on their own boat or in the fut
       and e.message.contains("your own boat")
     expect record_loss(bjorn, id.skipper_id, "2027-03-12") fails e and e.kind is :invalid
     expect bjorn.send(
-      Server.losses.record(id.skipper_id, 2, day("2027-03-10"), none, "No boat")
+      Server.losses.record(id.skipper_id, crab_pots, day("2027-03-10"), none, "No boat")
     ) fails e and e.kind is :not_found
   })
 }

@@ -6,14 +6,14 @@ import ./entering
 import ./karis_loss { Storm, that_evening }
 import ./losses
 import ./main { play }
-import ./samples { boat, day, havorn, load, pots }
+import ./samples { boat, crab_pots, day, havorn, load, pots }
 import ./scenes { shown }
 
 with scenarios, test_tabs
 
 fn named(storm: Storm) -> List<Text> { shown(storm.tab(storm.kari), ".nearby li") }
 
-// Kari wrote off 10 pots that evening, and 10 more in the morning (entry 5), for 11 March.
+// Kari wrote off 10 pots that evening, and 10 more in the morning, for 11 March.
 fn next_morning() -> Storm {
   storm = that_evening()
   storm.write_off(10)
@@ -39,7 +39,7 @@ test "the next morning's write-off is named, before and after closing, and chang
 test "once its day is corrected, it's settled and no longer named" {
   play(() => {
     storm = next_morning()
-    storm.correct_write_off(5, 10)
+    storm.correct_write_off(storm.write_off_on("2027-03-11"), 10)
     expect storm.figures() == ([(20, 8_000)], 6_000)
     expect storm.tab(storm.kari).count(css(".nearby")) == 0
   })
@@ -72,19 +72,19 @@ test "only gear that still stands as lost from that boat is named" {
     storm = that_evening()
     move_clock(24h)
     terna = Place.aboard(storm.kari.send(Server.entering.add_boat(boat("Terna"))))
+    lost = storm.write_off(5, on: "2027-03-11")
     for (from, to) in [
-      (havorn, Place.lost),  // This is entry 5.
       (havorn, Place.sold),
       (havorn, Place.boathouse),
       (Place.boathouse, Place.lost),
       (havorn, terna),
       (terna, Place.lost),
     ] {
-      storm.kari.send(Server.entering.move_gear(load(2, 5, from, to, "2027-03-11")))
+      storm.kari.send(Server.entering.move_gear(load(crab_pots, 5, from, to, "2027-03-11")))
     }
 
     expect named(storm) == ["5 × Crab pots, on 11 Mar 2027"]
-    storm.kari.send(Server.entering.withdraw(each(5, 2), "A mistake"))
+    storm.withdraw(each(lost, crab_pots))
     expect named(storm).is_empty()
   })
 }
@@ -127,18 +127,14 @@ test "whatever is written off or recorded, a loss names just what no loss has" (
 
     // Havørn's write-offs have their entries and dates, and its other losses their dates.
     var lost = List<(Int, Int)>(), recorded = Map<Int, Storm>(), ternas = Set<Int>()
-    var last_entry = spare
     for (a, b) in picks {
       (deed, date) = (Deed.all[Int(a) % Deed.all.size], [11, 2, 3, 9, 10, 17, 18][Int(b) % 7])
       on: Text = "2027-03-{date.zero_pad(2)}"
       match deed {
-        :lose => {
-          storm.write_off(1, on: on)
-          lost.push((last_entry + 1, date))
-        }
+        :lose => lost.push((storm.write_off(1, on: on), date))
         :lose_from_terna =>
           kari.send(Server.entering.move_gear(load(spare, 1, :aboard(terna), :lost, on)))
-        :scrap => kari.send(Server.entering.move_gear(load(2, 1, havorn, :scrapped, on)))
+        :scrap => kari.send(Server.entering.move_gear(load(crab_pots, 1, havorn, :scrapped, on)))
         :withdraw => kari.send(Server.entering.withdraw((lost.pop() else continue).0, "Found"))
         :record => if date != 10 and not recorded.has(date) { recorded[date] = storm.record(on) }
         :record_for_terna => if not ternas.has(date) {
@@ -148,11 +144,10 @@ test "whatever is written off or recorded, a loss names just what no loss has" (
         :drop => (recorded.swap_remove(date) else continue).drop()
       }
 
-      if deed is :lose | :lose_from_terna | :scrap | :withdraw { last_entry += 1 }
       unseen = lost.filter(it => 3 <= it.1 <= 17 and it.1 != 10 and not recorded.has(it.1))
       found =
         storm.loss().nearby.flat_map(lot => lot.write_offs.map(it => (lot.gear, Int(it.day.day))))
-      expect found == unseen.map(it => (2, it.1))
+      expect found == unseen.map(it => (crab_pots, it.1))
     }
   })
 }

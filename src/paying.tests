@@ -11,7 +11,7 @@ import ./settling
 
 with scenarios
 
-// Kari wrote off 20 pots in entry 4, and the loss is closed with 6 000 kr due.
+// Kari wrote off 20 pots, and the loss is closed with 6 000 kr due.
 fn closed() -> Storm {
   storm = that_evening()
   storm.write_off(20)
@@ -134,7 +134,7 @@ test "a loss that's closed again below what's paid is owed back, and can't be dr
     storm = closed()
     admin = storm.admin
     admin.send(payment(storm, 6_000))
-    storm.correct_write_off(4, 10)
+    storm.correct_write_off(storm.write_off_on("2027-03-10"), 10)
     expect storm.loss().balance.due == 6_000 and storm.loss().is_outdated
     storm.reopen()
     storm.close()
@@ -223,7 +223,7 @@ test "what's to be paid back is shown and listed as owed, until an admin records
   play(() => {
     storm = closed()
     storm.admin.send(payment(storm, 6_000))
-    storm.correct_write_off(4, 10)
+    storm.correct_write_off(storm.write_off_on("2027-03-10"), 10)
     storm.reopen()
     expect listed(storm.kari, only_owed: false) == ["–", "6 000 kr", "–"]
     storm.close()

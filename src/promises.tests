@@ -12,7 +12,7 @@ import ./karis_loss { Storm, morning_after }
 import ./losses
 import ./main { play }
 import ./reduction
-import ./samples { day, havorn, load, pots }
+import ./samples { crab_pots, day, first_loading, havorn, havorn_number, load, pots }
 import ./scenes { attempt, closing_seen_by, seen_by, set_reduction }
 import ./settling
 
@@ -47,8 +47,8 @@ data Model {
   owned: Int = 60,
   has_moved: Bool = false,  // on or off the boat, other than as lost
   price: Int = 500,
-  listing: Int = 2,  // the latest entry on the pots
-  last_entry: Int = 3,
+  listing: Int = crab_pots,  // the latest entry on the pots
+  last_entry: Int = first_loading,
   status: Status = :open,
   ruled_on: (Int, Int)? = none,
   is_accepted: Bool = false,
@@ -78,7 +78,7 @@ fn Model.agreed_total(self) -> Int {
 
 fn Model.move_ten(edit self, kari: TestClient, from: Place, to: Place) {
   available = if from is :boathouse { @ashore } else { @aboard }
-  moving = Server.entering.move_gear(load(2, 10, from, to, "2027-03-10"))
+  moving = Server.entering.move_gear(load(crab_pots, 10, from, to, "2027-03-10"))
   if not attempt(kari, moving, available >= 10) { return }
   @last_entry += 1
   if to is not :lost { @has_moved = true }
@@ -93,7 +93,7 @@ fn Model.move_ten(edit self, kari: TestClient, from: Place, to: Place) {
 
 // The boathouse has to have had them both then and on the evening of the storm.
 fn Model.sell_earlier(edit self, kari: TestClient) {
-  selling = Server.entering.move_gear(load(2, 10, :boathouse, :sold, "2027-03-09"))
+  selling = Server.entering.move_gear(load(crab_pots, 10, :boathouse, :sold, "2027-03-09"))
   if not attempt(kari, selling, @owned >= 50 and @ashore >= 10) { return }
   @last_entry += 1
   @ashore -= 10
@@ -109,7 +109,7 @@ fn Model.raise_price(edit self, kari: TestClient) {
 }
 
 fn Model.answer(edit self, astrid: TestClient, id: LossId, is_accepted: Bool) {
-  question = astrid.send(Server.losses.one(id)).questions.get(2) else return
+  question = astrid.send(Server.losses.one(id)).questions.get(crab_pots) else return
   if attempt(
     astrid,
     Server.settling.rule(id, Seen.of(question), is_accepted, ""),
@@ -123,7 +123,7 @@ fn Model.answer(edit self, astrid: TestClient, id: LossId, is_accepted: Bool) {
 }
 
 fn Model.count_fifty(edit self, astrid: TestClient, id: LossId) {
-  question = astrid.send(Server.losses.one(id)).questions.get(2) else return
+  question = astrid.send(Server.losses.one(id)).questions.get(crab_pots) else return
   expect question.owned.count == @owned
   counting = Server.settling.give_count(id, Seen.of(question), 50, "I asked her")
   if attempt(astrid, counting, @status is :open and @owned >= 50) {
@@ -185,7 +185,7 @@ fn play_out(actions: [Action]) {
       }
 
       loss = kari.send(Server.losses.one(id))
-      expect loss.questions.has(2) == model.has_question()
+      expect loss.questions.has(crab_pots) == model.has_question()
       expect loss.standing == losses.Standing {
         status: model.status,
         agreed_total: model.agreed_total(),
@@ -193,8 +193,9 @@ fn play_out(actions: [Action]) {
         decisions: model.decisions,
       }
 
-      looked_up =
-        astrid.send(Server.fleet.boat_day(id.skipper_id, 1, day("2027-03-10"), none)).report
+      looked_up = astrid.send(
+        Server.fleet.boat_day(id.skipper_id, havorn_number, day("2027-03-10"), none)
+      ).report
       for report in [loss.report, looked_up else panic("it has a day")] {
         expect report.declared_total == declared_total and report.rates == starting_rates
         expect report.total_with_late == worth(model.claimed())

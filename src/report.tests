@@ -3,7 +3,9 @@ import server/scenarios { move_clock }
 import ./entering
 import ./karis_loss { Storm, catch_up_on_paperwork, morning_after }
 import ./main { play }
-import ./samples { boat, enter, havorn_and_pots, load, loss_on, pots }
+import ./samples {
+  boat, crab_pots, enter, havorn, havorn_and_pots, havorn_number, load, loss_on, pots,
+}
 import ./scenes { shown }
 
 with scenarios
@@ -12,7 +14,7 @@ test "the assessor picks a boat and a day, and sees the late entries apart" with
   play(() => {
     Storm { kari, astrid, .. } = morning_after(aboard: 40)
     catch_up_on_paperwork(kari)
-    kari.send(Server.entering.move_gear(load(2, 50, :aboard(1), :boathouse, "2027-03-11")))
+    kari.send(Server.entering.move_gear(load(crab_pots, 50, havorn, :boathouse, "2027-03-11")))
     tab = astrid.open_tab("/")
     expect shown(tab, "tbody td") == ["Havørn", "N-45-V", "kari kari@example.com", "11 Mar 2027"]
     tab.click("Havørn")
@@ -46,7 +48,7 @@ test "the assessor picks a boat and a day, and sees the late entries apart" with
 test "the time of the loss lets in what a skipper entered that morning" with test_tabs {
   play(() => {
     Storm { kari, .. } = morning_after(aboard: 40)
-    kari.send(Server.entering.move_gear(load(2, 15, :aboard(1), :boathouse, "2027-03-11")))
+    kari.send(Server.entering.move_gear(load(crab_pots, 15, havorn, :boathouse, "2027-03-11")))
     move_clock(5h)
     tab = kari.open_tab("/")
     tab.click("Look back at Havørn")
@@ -67,7 +69,7 @@ test "the time of the loss lets in what a skipper entered that morning" with tes
 test "a report says if the boat was renamed since, or hadn't been entered" with test_tabs {
   play(() => {
     Storm { kari, astrid, id, .. } = morning_after(aboard: 40)
-    kari.send(Server.entering.correct_boat(1, boat("Terna"), "Renamed"))
+    kari.send(Server.entering.correct_boat(havorn_number, boat("Terna"), "Renamed"))
     tab = astrid.open_tab("/boats/{id.skipper_id}/1?day=2027-03-10")
     expect tab.has_text(css(".manifest"), "At the time, this boat was entered as Havørn")
     tab.visit("/boats/{id.skipper_id}/1?day=2027-02-14")
@@ -79,7 +81,7 @@ test "a report says if the boat was renamed since, or hadn't been entered" with 
 test "a report on a large register lists every line" with test_tabs {
   play(() => {
     Storm { kari, astrid, id, .. } = morning_after(aboard: 40)
-    for _ in 0..70 { _ = kari.send(Server.entering.list_gear(pots(:aboard(1)))) }
+    for _ in 0..70 { _ = kari.send(Server.entering.list_gear(pots(havorn))) }
     move_clock(24h)
     tab = astrid.open_tab("/boats/{id.skipper_id}/1?day=2027-03-12")
     expect tab.count(css(".manifest .gear-name")) == 71 and shown(tab, ".sum b") == ["1 696 000 kr"]
@@ -90,7 +92,7 @@ test "a report on a large register lists every line" with test_tabs {
 test "a report on 200,000 lots is made in time" {
   var entries = havorn_and_pots()
   for at in ["2027-01-05T09:00:00Z", "2027-03-01T09:00:00Z"] {
-    for _ in 0..100_000 { enter(edit entries, :gear(pots(:aboard(1))), at) }
+    for _ in 0..100_000 { enter(edit entries, :gear(pots(havorn)), at) }
   }
 
   report = Report.of(entries, loss_on("2027-02-14"))

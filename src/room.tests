@@ -4,15 +4,15 @@ import ./checks
 import ./karis_loss { Storm, morning_after }
 import ./losses
 import ./main { play }
-import ./samples { enter, havorn_and_pots, moved }
+import ./samples { crab_pots, enter, havorn, havorn_and_pots, moved }
 import ./scenes { seen_by }
 import ./settling
 
 // Havørn takes the pots out and brings them back, until the register has this many entries.
 fn sailing(size: Int, note: Str) -> List<Entry> {
-  var entries = havorn_and_pots(), from = Place.boathouse, to = Place.aboard(1)
+  var entries = havorn_and_pots(), from = Place.boathouse, to = havorn
   while entries.size < size {
-    enter(edit entries, moved(2, 60, from, to, "2027-02-01"))
+    enter(edit entries, moved(crab_pots, 60, from, to, "2027-02-01"))
     entries[entries.size - 1].note = note
     (from, to) = (to, from)
   }

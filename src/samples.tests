@@ -7,7 +7,12 @@ import ./norway
 import ./rebuild { Loss }
 import ./register { Entry, Fact }
 
-pub const havorn = Place.aboard(1)
+// A register in a test begins with these entries. A boat or a lot goes by its first entry's number.
+pub const havorn_number = 1
+pub const crab_pots = 2
+pub const first_loading = 3
+
+pub const havorn = Place.aboard(havorn_number)
 
 pub fn day(text: Str) -> Day {
   Day.of(time.Date.parse(text) else panic("no date")) else panic("too early")
@@ -42,7 +47,7 @@ pub fn load(lot: Int, count: Count, from: Place, to: Place, on: Str) -> Load {
 pub fn loss_on(date: Str, clock: Str = "") -> Loss {
   time_of_day = time.TimeOfDay.parse(clock)
   cutoff = norway.moment_at(day(date), time_of_day)
-  Loss { boat: 1, day: day(date), time_of_day, cutoff, rates: valuing.starting_rates }
+  Loss { boat: havorn_number, day: day(date), time_of_day, cutoff, rates: valuing.starting_rates }
 }
 
 // Adds an entry to a register. By default it's made on the day that scenes begin.
@@ -59,7 +64,7 @@ pub fn correct(
   entries.push(Entry { number: entries.size + 1, subject, made_at: moment(at), fact, note: "" })
 }
 
-// Havørn is boat 1, and the pots in the boathouse are gear 2.
+// The pots are in the boathouse.
 pub fn havorn_and_pots() -> List<Entry> {
   var entries = List<Entry>()
   enter(edit entries, :boat(boat("Havørn")), at: "2027-01-05T09:00:00Z")

@@ -13,12 +13,13 @@ import ../share/valuing { Percent, Rates, starting_rates }
 import ./account
 import ./deductible { Deductible }
 import ./entering
+import ./logbook
 import ./losses { Closing, LossId, Question, Standing }
 import ./people
 import ./reduction
 import ./reset
 import ./roles { Role }
-import ./samples { boat, day, load, pots }
+import ./samples { boat, crab_pots, day, havorn, havorn_number, load, pots }
 import ./settlement { LostLot }
 import ./settling
 
@@ -72,7 +73,7 @@ pub fn sign_in_by_form(tab: BrowserTab, name: Str, password: Str) {
 
 // ## Gear and settings
 
-// Enters a boat (1) and the crab pots (2), and moves some of them aboard (3).
+// Makes the three entries that samples.tests names: a boat, the crab pots and their first loading.
 pub fn fit_out(
   skipper: TestClient,
   boat_name: Str = "Havørn",
@@ -81,8 +82,10 @@ pub fn fit_out(
 ) {
   _ = skipper.send(Server.entering.add_boat(boat(boat_name)))
   _ = skipper.send(Server.entering.list_gear(Gear { ..pots(), count: owned }))
-  skipper.send(Server.entering.move_gear(load(2, aboard, :boathouse, :aboard(1), "2027-02-01")))
+  skipper.send(Server.entering.move_gear(load(crab_pots, aboard, :boathouse, havorn, "2027-02-01")))
 }
+
+pub fn last_entry(skipper: TestClient) -> Int { skipper.send(Server.logbook.mine()).lines.size }
 
 pub fn set_reduction(admin: TestClient, rates: Rates, from: Str? = none) {
   seen = admin.send(Server.reduction.history())
@@ -108,7 +111,8 @@ pub fn set_deductible(admin: TestClient, amount: Deductible, from: Str? = none) 
 
 // With no `clock`, the loss has no time.
 pub fn record_loss(assessor: TestClient, skipper_id: Text, on: Str, clock: Str = "") -> LossId {
-  recording = Server.losses.record(skipper_id, 1, day(on), time.TimeOfDay.parse(clock), "Storm")
+  recording =
+    Server.losses.record(skipper_id, havorn_number, day(on), time.TimeOfDay.parse(clock), "Storm")
   LossId { skipper_id, number: assessor.send(recording) }
 }
 
@@ -125,7 +129,7 @@ pub fn question(reader: TestClient, id: LossId, lot: Int) -> Seen<Question> {
   Seen.of(reader.send(Server.losses.one(id)).questions.get(lot) else panic("nothing to decide"))
 }
 
-pub fn line_seen_by(reader: TestClient, id: LossId, lot: Int = 2) -> Seen<LostLot> {
+pub fn line_seen_by(reader: TestClient, id: LossId, lot: Int = crab_pots) -> Seen<LostLot> {
   Seen.of(reader.send(Server.losses.one(id)).settlement?.lines.get(lot) else panic("no such line"))
 }
 

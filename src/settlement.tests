@@ -8,7 +8,7 @@ import ./karis_loss { Storm, before_the_storm, payment, that_evening, until_that
 import ./losses { LossId }
 import ./main { play }
 import ./people
-import ./samples { day, havorn, load, pots }
+import ./samples { crab_pots, day, havorn, load, pots }
 import ./scenes {
   answer, closing_seen_by, fit_out, invited, line_seen_by, seen_by, set_deductible, shown,
 }
@@ -25,7 +25,7 @@ test "what was written off is settled, less the deductible of that day" {
     move_clock(24h)
     set_deductible(fitted_out.admin, 5_000)
     move_clock(24h)
-    storm = fitted_out.record("2027-03-10")
+    storm = fitted_out.record()
     expect storm.loss().standing.agreed_total == 24_000
     expect storm.figures() == ([(Int(lost), value)], due)
     expect storm.record("2027-03-12").loss().settlement?.deductible == 5_000
@@ -53,13 +53,13 @@ test "with no lines, the screen says to write the gear off first" with test_tabs
       (Count(5), havorn, Place.boathouse, "2027-03-10"),
       (Count(5), Place.boathouse, Place.lost, "2027-03-10"),
     ] {
-      storm.kari.send(Server.entering.move_gear(load(2, count, from, to, on)))
+      storm.kari.send(Server.entering.move_gear(load(crab_pots, count, from, to, on)))
     }
 
     tab = storm.tab(storm.kari)
     expect tab.has_text(css(".settlement"), "Lost gear must be written off first")
     expect shown(tab, ".settlement dd") == ["0 kr", "2 000 kr", "0 kr"]
-    answer(storm.astrid, storm.id, 2, false)
+    answer(storm.astrid, storm.id, crab_pots, false)
     storm.close()
     expect storm.figures() == ([], 0)
   })
@@ -68,12 +68,16 @@ test "with no lines, the screen says to write the gear off first" with test_tabs
 test "no more is settled than was agreed aboard, and at the agreed price" with test_tabs {
   play(() => {
     storm = that_evening(aboard: 40)
-    storm.kari.send(Server.entering.move_gear(load(2, 20, :boathouse, havorn, "2027-03-09")))
+    storm.kari.send(
+      Server.entering.move_gear(load(crab_pots, 20, :boathouse, havorn, "2027-03-09"))
+    )
     storm.write_off(50)
-    storm.kari.send(Server.entering.correct_gear(2, Gear { ..pots(), price: 600 }, "Receipt"))
-    answer(storm.astrid, storm.id, 2, false)
+    storm.kari.send(
+      Server.entering.correct_gear(crab_pots, Gear { ..pots(), price: 600 }, "Receipt")
+    )
+    answer(storm.astrid, storm.id, crab_pots, false)
     expect storm.figures() == ([(40, 16_000)], 14_000)
-    answer(storm.astrid, storm.id, 2, true)
+    answer(storm.astrid, storm.id, crab_pots, true)
     expect storm.figures() == ([(50, 24_000)], 22_000)
     expect storm.tab(storm.kari).count(css(".why")) == 0
     storm.give_count(45)
@@ -118,7 +122,7 @@ test "each line is rounded once, and the deductible is taken once" {
     move_clock(until_that_evening)
     fitted_out.write_off(20)
     fitted_out.write_off(10, lot: buoys)
-    storm = fitted_out.record("2027-03-10")
+    storm = fitted_out.record()
     expect storm.figures() == ([(20, 8_000), (10, 2_831)], 8_831)
     expect storm.loss().settlement?.total == 10_831
   })
@@ -130,16 +134,16 @@ test "Close is stopped once if a write-off has changed, whether or not the page 
     with test_tabs {
   play(() => {
     storm = that_evening()
-    storm.write_off(25)
+    lost = storm.write_off(25)
     office = storm.tab(storm.astrid)
     (stale, fresh) = ("Close with 8\u{a0}000\u{a0}kr due", "Close with 7\u{a0}600\u{a0}kr due")
     if each(true, false) {
-      storm.correct_write_off(4, 24)
+      storm.correct_write_off(lost, 24)
       expect becomes_true(15s, () => office.is_visible(fresh))
       office.click(fresh)
     } else {
       office.set_network(:offline)
-      storm.correct_write_off(4, 24)
+      storm.correct_write_off(lost, 24)
       office.click(stale)
       office.set_network(:ok)
     }
@@ -166,21 +170,21 @@ test "Close is stopped if the lines have changed, though the amount due hasn't" 
 test "a closed loss keeps its figures, and is marked if a number written off changes" {
   play(() => {
     storm = that_evening()
-    storm.write_off(20)
+    lost = storm.write_off(20)
     nets = storm.kari.send(Server.entering.list_gear(Gear { ..pots(havorn), kind: :nets }))
     answer(storm.astrid, storm.id, nets, true)
     storm.close()
     move_clock(24h)
-    move = Move { gear: 2, count: 20, from: havorn, to: :lost, day: day("2027-03-10") }
+    move = Move { gear: crab_pots, count: 20, from: havorn, to: :lost, day: day("2027-03-10") }
     (call, is_marked) = each(
-      (Server.entering.correct_move(4, Move { ..move, count: 10 }, "Found ten"), true),
-      (Server.entering.correct_move(4, Move { ..move, to: :scrapped }, "Worn"), true),
-      (Server.entering.withdraw(4, "Found them"), true),
-      (Server.entering.withdraw(2, "Never mine"), true),
-      (Server.entering.move_gear(load(2, 1, havorn, :lost, "2027-03-10")), true),
+      (Server.entering.correct_move(lost, Move { ..move, count: 10 }, "Found ten"), true),
+      (Server.entering.correct_move(lost, Move { ..move, to: :scrapped }, "Worn"), true),
+      (Server.entering.withdraw(lost, "Found them"), true),
+      (Server.entering.withdraw(crab_pots, "Never mine"), true),
+      (Server.entering.move_gear(load(crab_pots, 1, havorn, :lost, "2027-03-10")), true),
       (Server.entering.move_gear(load(nets, 1, havorn, :lost, "2027-03-10")), true),
-      (Server.entering.move_gear(load(2, 1, havorn, :lost, "2027-03-11")), false),
-      (Server.entering.correct_gear(2, Gear { ..pots(), price: 600 }, "Receipt"), false),
+      (Server.entering.move_gear(load(crab_pots, 1, havorn, :lost, "2027-03-11")), false),
+      (Server.entering.correct_gear(crab_pots, Gear { ..pots(), price: 600 }, "Receipt"), false),
       (Server.entering.withdraw(nets, "Never mine"), false),
     )
     storm.kari.send(call)
@@ -191,9 +195,9 @@ test "a closed loss keeps its figures, and is marked if a number written off cha
 test "the mark is on the loss's screen and in the list, until it's closed again" with test_tabs {
   play(() => {
     storm = that_evening()
-    storm.write_off(20)
+    lost = storm.write_off(20)
     storm.close()
-    storm.correct_write_off(4, 10)
+    storm.correct_write_off(lost, 10)
     (screen, list) = (storm.tab(storm.kari), storm.astrid.open_tab("/losses"))
     expect screen.has_text(css(".settlement"), "has changed since the loss was closed")
     expect shown(screen, ".settlement dd") == ["8 000 kr", "2 000 kr", "6 000 kr"]
@@ -239,12 +243,12 @@ test "a ceiling is within what's written off, has a reason, and stands until the
     expect not wheelhouse.is_visible("Set a ceiling: Crab pots")
     expect storm.figures() == ([(12, 4_800)], 2_800)
 
-    storm.write_off(5)
+    five_more = storm.write_off(5)
     expect storm.figures() == ([(12, 4_800)], 2_800)
     storm.set_ceiling(25)
     expect storm.figures() == ([(25, 10_000)], 8_000)
     stale = Server.settling.close(storm.id, closing_seen_by(storm.astrid, storm.id))
-    storm.correct_write_off(5, 4)
+    storm.correct_write_off(five_more, 4)
     expect storm.astrid.send(stale) fails e and e.code == "changed_elsewhere"
     storm.close()
     expect storm.figures() == ([(24, 9_600)], 7_600)
@@ -282,14 +286,14 @@ test "a ceiling isn't set from a screen that has missed another, or a changed wr
     }
 
     expect storm.astrid.send(stale) fails e and e.code == "changed_elsewhere"
-    storm.kari.send(Server.entering.withdraw(2, "Never mine"))
+    storm.kari.send(Server.entering.withdraw(crab_pots, "Never mine"))
     expect storm.astrid.send(stale) fails e and e.message.contains("None of that gear")
   })
 }
 
 // ## Two losses
 
-// The loss of 10 March is closed with 20 settled, from entry 4. It's now the evening of 12 March.
+// The loss of 10 March is closed with 20 settled. It's now the evening of 12 March.
 fn two_days_after_closing() -> Storm {
   storm = that_evening()
   storm.write_off(20)
@@ -302,10 +306,11 @@ test "a write-off that's moved to another day is held by the first loss until th
     with test_tabs {
   play(() => {
     first = two_days_after_closing()
+    settled = first.write_off_on("2027-03-10")
     if each(true, false) {
-      first.correct_write_off(4, 20, on: "2027-03-12")
+      first.correct_write_off(settled, 20, on: "2027-03-12")
     } else {
-      first.kari.send(Server.entering.withdraw(4, "Wrong day"))
+      first.withdraw(settled)
       first.write_off(20, on: "2027-03-12")
     }
 
@@ -319,13 +324,13 @@ test "a write-off that's moved to another day is held by the first loss until th
   })
 }
 
-// The same, but she had also written off 20 on 2 March, with no loss. The loss's own is entry 5.
+// The same, but she had also written off 20 on 2 March, with no loss.
 fn with_an_unclaimed_write_off() -> Storm {
   fitted_out = before_the_storm()
   move_clock(24h)
   fitted_out.write_off(20, on: "2027-03-02")
   move_clock(until_that_evening - 24h)
-  storm = fitted_out.record("2027-03-10")
+  storm = fitted_out.record()
   storm.write_off(20)
   storm.close()
   move_clock(48h)
@@ -337,15 +342,16 @@ test "a write-off that was paid isn't paid again on another day, though another 
   play(() => {
     first = with_an_unclaimed_write_off()
     first.admin.send(payment(first, 6_000))
+    settled = first.write_off_on("2027-03-10")
     if each(true, false) {
-      first.correct_write_off(5, 20, on: "2027-03-12")
+      first.correct_write_off(settled, 20, on: "2027-03-12")
     } else {
-      first.kari.send(Server.entering.withdraw(5, "Wrong day"))
+      first.withdraw(settled)
       first.write_off(20, on: "2027-03-12")
     }
 
     second = first.record("2027-03-12")
-    answer(second.astrid, second.id, 2, false)
+    answer(second.astrid, second.id, crab_pots, false)
     expect second.figures() == ([(0, 0)], 0)
     expect shown(second.tab(second.kari), ".why") == ["The loss of 10 Mar 2027 holds 20 back."]
     first.reopen()
@@ -362,11 +368,11 @@ test "a loss holds back only what it holds beyond its own write-offs" with test_
     expect second.figures() == ([(12, 4_800)], 2_800)
     expect second.tab(second.kari).count(css(".why")) == 0
     if each(true, false) {
-      first.correct_write_off(5, 15)
+      first.correct_write_off(first.write_off_on("2027-03-10"), 15)
       expect second.figures() == ([(7, 2_800)], 800)
       expect shown(second.tab(second.kari), ".why") == ["The loss of 10 Mar 2027 holds 5 back."]
     } else {
-      first.correct_write_off(5, 25)
+      first.correct_write_off(first.write_off_on("2027-03-10"), 25)
       expect second.figures() == ([(12, 4_800)], 2_800)
       expect second.tab(second.kari).count(css(".why")) == 0
     }
@@ -390,7 +396,7 @@ test "a loss that's dropped and then reopened holds nothing, and its own hold ne
     first.drop()
     expect first.loss().settlement is none
     first.reopen()
-    first.correct_write_off(4, 20, on: "2027-03-12")
+    first.correct_write_off(first.write_off_on("2027-03-10"), 20, on: "2027-03-12")
     expect first.record("2027-03-12").figures() == ([(20, 8_000)], 6_000)
   })
 }
@@ -403,8 +409,8 @@ test "another skipper's loss holds none of Kari's gear" {
     other = Storm { ..first, kari: ola, id: LossId { skipper_id, number: 1 } }
     _ = other.record("2027-03-09")
     other.write_off(20)
-    second = other.record("2027-03-10")
-    answer(second.astrid, second.id, 2, true)
+    second = other.record()
+    answer(second.astrid, second.id, crab_pots, true)
     expect second.figures() == ([(20, 8_000)], 6_000)
   })
 }
@@ -416,18 +422,18 @@ test "two closings that race with a write-off's new day never settle the same po
     second = Storm { ..first.record("2027-03-12"), astrid: invited("bjorn", :assessor).0 }
 
     // Each assessor's screen is from when the write-off was on the day of that loss.
-    first.write_off(20)
-    answer(second.astrid, second.id, 2, false)
+    lost = first.write_off(20)
+    answer(second.astrid, second.id, crab_pots, false)
     closes_first = Server.settling.close(first.id, closing_seen_by(first.astrid, first.id))
-    first.correct_write_off(4, 20, on: "2027-03-12")
+    moved_on = first.correct_write_off(lost, 20, on: "2027-03-12")
     closes_second = Server.settling.close(second.id, closing_seen_by(second.astrid, second.id))
-    move = Move { gear: 2, count: 20, from: havorn, to: :lost, day: day("2027-03-10") }
-    first.correct_write_off(5, 20)
+    move = Move { gear: crab_pots, count: 20, from: havorn, to: :lost, day: day("2027-03-10") }
+    moved_back = first.correct_write_off(moved_on, 20)
     racers = [
       (copy first.astrid, closes_first),
       (
         copy first.kari,
-        Server.entering.correct_move(6, Move { ..move, day: day("2027-03-12") }, "No"),
+        Server.entering.correct_move(moved_back, Move { ..move, day: day("2027-03-12") }, "No"),
       ),
       (copy second.astrid, closes_second),
     ]

@@ -4,17 +4,17 @@ import test_tabs { css }
 import time
 import server/scenarios { TestClient, becomes_true, wait }
 import ./entering
-import ./karis_loss { Storm, catch_up_on_paperwork, morning_after }
+import ./karis_loss { Storm, catch_up_on_paperwork, late_loading, late_plotter, morning_after }
 import ./losses
 import ./main { play }
 import ./people
-import ./samples { load }
+import ./samples { crab_pots, havorn, havorn_number, load }
 import ./scenes { answer, closing_seen_by, invited, question, seen_by, shown, signed_in }
 
 with scenarios
 
-// Kari declared 16 000 kr. Her late entries add 8 000 kr to the pots (gear 2) and a plotter at
-// 7 000 kr (gear 5). There's no deductible.
+// Kari declared 16 000 kr. Her late entries add 8 000 kr to the pots, and a plotter at 7 000 kr.
+// There's no deductible.
 fn with_late_paperwork() -> Storm {
   storm = morning_after(aboard: 40, deductible: 0)
   catch_up_on_paperwork(storm.kari)
@@ -30,16 +30,16 @@ test "what has been accepted stands until an assessor decides again" {
     Storm { kari, astrid, id, .. } = with_late_paperwork()
     expect standing(kari, id)
       == Standing { status: :open, agreed_total: 16_000, undecided: 2, decisions: 0 }
-    answer(astrid, id, 2, true)
-    answer(astrid, id, 5, false)
+    answer(astrid, id, crab_pots, true)
+    answer(astrid, id, late_plotter, false)
     expect standing(kari, id)
       == Standing { status: :open, agreed_total: 24_000, undecided: 0, decisions: 2 }
 
     // Her entries on the pots now agree with what was declared again.
-    kari.send(Server.entering.withdraw(4, "Wrong week"))
+    kari.send(Server.entering.withdraw(late_loading, "Wrong week"))
     expect standing(kari, id)
       == Standing { status: :open, agreed_total: 24_000, undecided: 1, decisions: 2 }
-    answer(astrid, id, 2, each(true, false))
+    answer(astrid, id, crab_pots, each(true, false))
     expect standing(kari, id)
       == Standing { status: :open, agreed_total: 16_000, undecided: 0, decisions: 3 }
     expect kari.send(Server.losses.one(id)).report.declared_total == 16_000
@@ -50,9 +50,9 @@ test "accepting that gear wasn't aboard lowers the agreed total" {
   play(() => {
     storm = morning_after(aboard: 40)
     Storm { kari, astrid, id, .. } = storm
-    kari.send(Server.entering.move_gear(load(2, 40, :aboard(1), :boathouse, "2027-03-09")))
+    kari.send(Server.entering.move_gear(load(crab_pots, 40, havorn, :boathouse, "2027-03-09")))
     storm.record(clock: "")
-    answer(astrid, id, 2, true)
+    answer(astrid, id, crab_pots, true)
     expect standing(kari, id).agreed_total == 0
   })
 }
@@ -60,11 +60,15 @@ test "accepting that gear wasn't aboard lowers the agreed total" {
 test "an assessor can't accept more than they saw" {
   play(() => {
     Storm { kari, astrid, id, .. } = with_late_paperwork()
-    (pots, plotter) = (question(astrid, id, 2), question(astrid, id, 5))
+    (pots, plotter) = (question(astrid, id, crab_pots), question(astrid, id, late_plotter))
     kari.send(
-      Server.entering.correct_gear(2, gear.Gear { ..samples.pots(), price: 5_000 }, "A zero")
+      Server.entering.correct_gear(
+        crab_pots,
+        gear.Gear { ..samples.pots(), price: 5_000 },
+        "A zero",
+      )
     )
-    kari.send(Server.entering.withdraw(5, "It was ashore"))
+    kari.send(Server.entering.withdraw(late_plotter, "It was ashore"))
     expect astrid.send(Server.settling.rule(id, pots, true, "")) fails e
       and e.code == "changed_elsewhere"
     expect astrid.send(Server.settling.rule(id, plotter, true, "")) fails e and e.kind is :invalid
@@ -75,7 +79,7 @@ test "an assessor can't accept more than they saw" {
 test "of two assessors who decide at once, the second is stopped" {
   play(() => {
     Storm { astrid, id, .. } = with_late_paperwork()
-    (seen, assessors) = (question(astrid, id, 2), [astrid, invited("bjorn", :assessor).0])
+    (seen, assessors) = (question(astrid, id, crab_pots), [astrid, invited("bjorn", :assessor).0])
     simulate(only: [], () => {
       replies =
         tasks.map_index(2, i => assessors[i].post_call(Server.settling.rule(id, seen, i == 0, "")))
@@ -87,11 +91,14 @@ test "of two assessors who decide at once, the second is stopped" {
 test "a closing that races with a late entry or a decision has the total that then stays" {
   play(() => {
     Storm { kari, astrid, id, .. } = with_late_paperwork()
-    for lot in [2, 5] { answer(astrid, id, lot, true) }
+    for lot in [crab_pots, late_plotter] { answer(astrid, id, lot, true) }
     racers = [
       (copy astrid, Server.settling.close(id, closing_seen_by(astrid, id))),
-      (invited("bjorn", :assessor).0, Server.settling.rule(id, question(astrid, id, 2), false, "")),
-      (copy kari, Server.entering.withdraw(5, "It was ashore")),
+      (
+        invited("bjorn", :assessor).0,
+        Server.settling.rule(id, question(astrid, id, crab_pots), false, ""),
+      ),
+      (copy kari, Server.entering.withdraw(late_plotter, "It was ashore")),
     ]
     simulate(only: [], () => {
       [is_closed, is_declined, is_withdrawn] = tasks.map_index(
@@ -114,20 +121,21 @@ test "a loss is closed once all is decided, and its agreed total then stays unti
     Storm { kari, astrid, id, .. } = with_late_paperwork()
     early = Server.settling.close(id, closing_seen_by(astrid, id))
     expect astrid.send(early) fails e and e.message.contains("Decide on the late entries first")
-    for lot in [2, 5] { answer(astrid, id, lot, true) }
+    for lot in [crab_pots, late_plotter] { answer(astrid, id, lot, true) }
     expect astrid.send(early) fails e and e.code == "changed_elsewhere"
     astrid.send(Server.settling.close(id, closing_seen_by(astrid, id)))
 
-    kari.send(Server.entering.withdraw(5, "It was ashore"))
+    kari.send(Server.entering.withdraw(late_plotter, "It was ashore"))
     expect standing(kari, id)
       == Standing { status: :closed, agreed_total: 31_000, undecided: 1, decisions: 3 }
-    expect answer(astrid, id, 5, true) fails e and e.message.contains("closed. Reopen it first.")
+    expect answer(astrid, id, late_plotter, true) fails e
+      and e.message.contains("closed. Reopen it first.")
     expect astrid.send(Server.settling.drop(id, seen_by(astrid, id), "No")) fails e
       and e.kind is :invalid
     astrid.send(Server.settling.reopen(id, seen_by(astrid, id), "The plotter was ashore"))
     expect astrid.send(Server.settling.reopen(id, seen_by(astrid, id), "Again")) fails e
       and e.kind is :invalid
-    answer(astrid, id, 5, true)
+    answer(astrid, id, late_plotter, true)
     expect standing(kari, id)
       == Standing { status: :open, agreed_total: 24_000, undecided: 0, decisions: 5 }
   })
@@ -136,12 +144,12 @@ test "a loss is closed once all is decided, and its agreed total then stays unti
 test "a dropped loss takes only remarks until it's reopened" {
   play(() => {
     Storm { kari, astrid, id, .. } = with_late_paperwork()
-    answer(astrid, id, 2, true)
+    answer(astrid, id, crab_pots, true)
     astrid.send(Server.settling.drop(id, seen_by(astrid, id), "Wrong boat"))
     for call in [
-      Server.settling.rule(id, question(astrid, id, 2), false, ""),
-      Server.settling.rule(id, question(astrid, id, 5), true, ""),
-      Server.settling.give_count(id, question(astrid, id, 2), 50, "Counted"),
+      Server.settling.rule(id, question(astrid, id, crab_pots), false, ""),
+      Server.settling.rule(id, question(astrid, id, late_plotter), true, ""),
+      Server.settling.give_count(id, question(astrid, id, crab_pots), 50, "Counted"),
       Server.settling.close(id, closing_seen_by(astrid, id)),
       Server.settling.drop(id, seen_by(astrid, id), "Again"),
     ] {
@@ -152,7 +160,7 @@ test "a dropped loss takes only remarks until it's reopened" {
     expect standing(kari, id)
       == Standing { status: :dropped, agreed_total: 24_000, undecided: 1, decisions: 2 }
     astrid.send(Server.settling.reopen(id, seen_by(astrid, id), "So it was"))
-    answer(astrid, id, 5, true)
+    answer(astrid, id, late_plotter, true)
     expect standing(kari, id)
       == Standing { status: :open, agreed_total: 31_000, undecided: 0, decisions: 4 }
   })
@@ -163,7 +171,7 @@ test "a skipper can't decide their own loss, even as an admin" {
     Storm { kari, id, .. } = with_late_paperwork()
     signed_in("admin").send(Server.people.set_role(id.skipper_id, each(:skipper, :admin)))
     expect not kari.send(Server.losses.one(id)).may_decide
-    expect answer(kari, id, 2, true) fails e and e.kind is :forbidden
+    expect answer(kari, id, crab_pots, true) fails e and e.kind is :forbidden
     for call in [
       Server.settling.close(id, closing_seen_by(kari, id)),
       Server.settling.drop(id, seen_by(kari, id), "Never mind"),
@@ -179,7 +187,7 @@ test "a boat has one loss a day, unless that has been dropped" {
     Storm { astrid, id, .. } = with_late_paperwork()
     at_noon = Server.losses.record(
       id.skipper_id,
-      1,
+      havorn_number,
       samples.day("2027-03-10"),
       time.TimeOfDay.parse("12:00"),
       "Storm",
@@ -198,7 +206,7 @@ fn Decision.is_on_pots(self) -> Bool { self is :accept | :decline | :count }
 
 // The call that an assessor's page would make, while it shows this.
 fn Decision.call(self, id: LossId, loss: ShownLoss) -> ExportCall<()> {
-  pots = Seen.of(loss.questions.get(2) else panic("the pots were late"))
+  pots = Seen.of(loss.questions.get(crab_pots) else panic("the pots were late"))
   match self {
     :accept | :decline => Server.settling.rule(id, pots, self is :accept, "")
     :count => Server.settling.give_count(id, pots, 50, "Why")
@@ -213,7 +221,7 @@ test "nothing is decided from a screen that has missed a decision" (picks: [u8; 
   set_time_limit(2m)
   play(() => {
     Storm { astrid, id, .. } = with_late_paperwork()
-    for lot in [2, 5] { answer(astrid, id, lot, true) }
+    for lot in [crab_pots, late_plotter] { answer(astrid, id, lot, true) }
     var old_screens = List<ShownLoss>(), before_last_answer = 0
     for pick in picks {
       (decision, loss) =
@@ -269,10 +277,10 @@ test "an assessor accepts one lot, declines another and closes, as the skipper w
 test "Accept is stopped once if the skipper has just changed the entries" with test_tabs {
   play(() => {
     Storm { kari, astrid, id, .. } = with_late_paperwork()
-    answer(astrid, id, 2, true)
+    answer(astrid, id, crab_pots, true)
     tab = astrid.open_tab("/losses/{id.skipper_id}/1")
     kari.send(
-      Server.entering.correct_gear(2, gear.Gear { ..samples.pots(), price: 600 }, "Receipt")
+      Server.entering.correct_gear(crab_pots, gear.Gear { ..samples.pots(), price: 600 }, "Receipt")
     )
     expect becomes_true(15s, () => tab.is_visible("Changed since it was decided"))
     expect shown(tab, ".verdict small")[0].ends_with("60 × 500 kr × 80% = 24 000 kr")
@@ -300,7 +308,7 @@ test "a loss that was recorded by mistake is dropped, and can be reopened" with 
 test "a dialog that was left open can't undo what another assessor has since done" with test_tabs {
   play(() => {
     Storm { astrid, id, .. } = with_late_paperwork()
-    for lot in [2, 5] { answer(astrid, id, lot, true) }
+    for lot in [crab_pots, late_plotter] { answer(astrid, id, lot, true) }
     (tab, other_tab) = (
       astrid.open_tab("/losses/{id.skipper_id}/1"),
       invited("bjorn", :assessor).0.open_tab("/losses/{id.skipper_id}/1"),
@@ -330,7 +338,7 @@ test "a dialog that was left open can't undo what another assessor has since don
 test "a closing that's delayed doesn't undo a reopening" with test_tabs {
   play(() => {
     Storm { astrid, id, .. } = with_late_paperwork()
-    for lot in [2, 5] { answer(astrid, id, lot, true) }
+    for lot in [crab_pots, late_plotter] { answer(astrid, id, lot, true) }
     (tab, other_tab) = (
       astrid.open_tab("/losses/{id.skipper_id}/1"),
       invited("bjorn", :assessor).0.open_tab("/losses/{id.skipper_id}/1"),

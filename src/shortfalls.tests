@@ -6,23 +6,23 @@ import ./entering
 import ./karis_loss { Storm, payment, that_evening }
 import ./losses { Balance }
 import ./main { play }
-import ./samples { havorn, pots }
+import ./samples { crab_pots, havorn, pots }
 import ./scenes { answer, shown }
 
 with scenarios, test_tabs
 
 const mark = "Would settle more"
 
-// The first loss is closed with 20 settled. That write-off is now for 12 March (entry 5), and the
+// The first loss is closed with 20 settled. That write-off is now for 12 March, and the
 // second loss is closed with none settled.
 fn held_back() -> (Storm, Storm) {
   first = that_evening()
-  first.write_off(20)
+  lost = first.write_off(20)
   first.close()
   move_clock(48h)
-  first.correct_write_off(4, 20, on: "2027-03-12")
+  first.correct_write_off(lost, 20, on: "2027-03-12")
   second = first.record("2027-03-12")
-  answer(second.astrid, second.id, 2, false)
+  answer(second.astrid, second.id, crab_pots, false)
   second.close()
   (first, second)
 }
@@ -54,10 +54,10 @@ test "a loss that was held back is marked once the other lets go, until it's clo
 test "it's marked when the other holds less back, and no longer once that's undone" {
   play(() => {
     (first, second) = held_back()
-    first.write_off(15)
+    lost = first.write_off(15)
     expect reasons(second)
       == ["Crab pots: 15, and not 0. The loss of 10 Mar 2027 now holds only 5 back."]
-    first.kari.send(Server.entering.withdraw(6, "Found them"))
+    first.withdraw(lost)
     expect not second.tab(second.kari).is_visible(mark)
   })
 }

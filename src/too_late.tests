@@ -5,7 +5,7 @@ import ../share/gear { Gear, Place }
 import ./entering
 import ./karis_loss { Storm, before_the_storm, until_that_evening }
 import ./main { play }
-import ./samples { boat, havorn, load, pots }
+import ./samples { boat, crab_pots, havorn, load, pots }
 import ./scenes { shown }
 
 with scenarios, test_tabs
@@ -16,7 +16,9 @@ const warning = "The time of the loss may be too late. Gear was written off as l
 fn with_a_raised_price() -> Storm {
   storm = before_the_storm()
   move_clock(until_that_evening)
-  storm.kari.send(Server.entering.correct_gear(2, Gear { ..pots(), price: 5_000 }, "Receipt"))
+  storm.kari.send(
+    Server.entering.correct_gear(crab_pots, Gear { ..pots(), price: 5_000 }, "Receipt")
+  )
   move_clock(5m)
   storm
 }
@@ -29,13 +31,13 @@ fn rebuilt(storm: Storm, clock: Str) -> BrowserTab {
 test "a loss that's timed after its write-off has a warning, which changes nothing" {
   play(() => {
     storm = with_a_raised_price()
-    storm.write_off(20)
+    lost = storm.write_off(20)
     move_clock(3h + 25m)
     storm.record(clock: "23:00")
     expect storm.loss().report.declared_total == 240_000
     expect storm.figures() == ([(20, 80_000)], 78_000)
     if each(true, false) { storm.close() }
-    if each(true, false) { storm.kari.send(Server.entering.withdraw(5, "Found them")) }
+    if each(true, false) { storm.withdraw(lost) }
 
     own_day = storm.kari.open_tab("/boats/{storm.id.skipper_id}/1?day=2027-03-10&clock=23:00")
     for tab in [rebuilt(storm, "23:00"), own_day, storm.tab(storm.kari), storm.tab(storm.astrid)] {
@@ -77,13 +79,13 @@ test "there's no warning for gear that's scrapped, or lost from another boat or 
   play(() => {
     storm = with_a_raised_price()
     terna = Place.aboard(storm.kari.send(Server.entering.add_boat(boat("Terna"))))
-    storm.kari.send(Server.entering.move_gear(load(2, 20, havorn, terna, "2027-03-02")))
+    storm.kari.send(Server.entering.move_gear(load(crab_pots, 20, havorn, terna, "2027-03-02")))
     storm.kari.send(
       Server.entering.move_gear(
         each(
-          load(2, 20, havorn, :scrapped, "2027-03-10"),
-          load(2, 20, terna, :lost, "2027-03-10"),
-          load(2, 20, havorn, :lost, "2027-03-09"),
+          load(crab_pots, 20, havorn, :scrapped, "2027-03-10"),
+          load(crab_pots, 20, terna, :lost, "2027-03-10"),
+          load(crab_pots, 20, havorn, :lost, "2027-03-09"),
         )
       )
     )
@@ -96,9 +98,9 @@ test "there's no warning for gear that's scrapped, or lost from another boat or 
 test "the warning has the earliest stamp, even of an entry that was corrected before the loss" {
   play(() => {
     storm = with_a_raised_price()
-    storm.write_off(20)
+    lost = storm.write_off(20)
     move_clock(10m)
-    storm.correct_write_off(5, 20, on: "2027-03-09")
+    storm.correct_write_off(lost, 20, on: "2027-03-09")
     storm.write_off(5)
     move_clock(3h)
     expect shown(rebuilt(storm, "23:00"), ".too-late") == [warning]

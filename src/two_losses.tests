@@ -4,10 +4,10 @@ import calls { Seen }
 import server/scenarios { kill, move_clock, start }
 import ../share/gear { Amount }
 import ./cases { Status }
-import ./entering
 import ./karis_loss { Storm, payment, repayment, that_evening }
 import ./losses { Balance }
 import ./main { play }
+import ./samples { crab_pots }
 import ./scenes { answer, attempt, closing_seen_by, seen_by }
 import ./settling
 
@@ -44,7 +44,7 @@ data File {
 }
 
 // `write_offs` has each one's latest entry, and its place in `days`.
-data Model { files: List<File>, write_offs: List<(Int, Int)> = [], last_entry: Int = 3 }
+data Model { files: List<File>, write_offs: List<(Int, Int)> = [] }
 
 fn Model.written_off(self, which: Int) -> Int { 10 * @write_offs.count(it => it.1 == which) }
 
@@ -63,28 +63,24 @@ fn Model.due(self, which: Int) -> Int { max(0, @settled(which) * 400 - 2_000) }
 
 fn Model.write_off(edit self, storm: Storm, on: Int) {
   if @write_offs.size == 6 { return }
-  storm.write_off(10, on: days[on])
-  @last_entry += 1
-  @write_offs.push((@last_entry, on))
+  @write_offs.push((storm.write_off(10, on: days[on]), on))
 }
 
 fn Model.take_over(edit self, storm: Storm, which: Int) {
   at = @write_offs.find_where(it => it.1 != which) else return
-  storm.correct_write_off(@write_offs[at].0, 10, on: days[which])
-  @last_entry += 1
-  @write_offs[at] = (@last_entry, which)
+  entry = storm.correct_write_off(@write_offs[at].0, 10, on: days[which])
+  @write_offs[at] = (entry, which)
 }
 
 fn Model.withdraw(edit self, storm: Storm, which: Int) {
   at = @write_offs.find_where(it => it.1 == which) else return
-  storm.kari.send(Server.entering.withdraw(@write_offs.remove(at).0, "Found them"))
-  @last_entry += 1
+  storm.withdraw(@write_offs.remove(at).0)
 }
 
 fn Model.close(edit self, storm: Storm, which: Int) {
   is_open = @files[which].status is :open
   if is_open and storm.loss().standing.undecided > 0 {
-    answer(storm.astrid, storm.id, 2, false)
+    answer(storm.astrid, storm.id, crab_pots, false)
     @files[which].aboard = 60
   }
 
@@ -121,13 +117,13 @@ fn Model.act(edit self, storm: Storm, which: Int, deed: Deed) {
     :write_off_between => @write_off(storm, 2)
     :take_over_a_write_off => @take_over(storm, which)
     :withdraw_a_write_off => @withdraw(storm, which)
-    :count_fifteen => if loss.questions.get(2) is some(question) {
+    :count_fifteen => if loss.questions.get(crab_pots) is some(question) {
       counting = Server.settling.give_count(id, Seen.of(question), 15, "Why")
       if attempt(astrid, counting, is_open and question.owned.count >= 15) {
         @files[which].aboard = 15
       }
     }
-    :ceiling_of_twelve => if loss.settlement?.lines.get(2) is some(line) {
+    :ceiling_of_twelve => if loss.settlement?.lines.get(crab_pots) is some(line) {
       limiting = Server.settling.set_ceiling(id, Seen.of(line), 12, "Why")
       if attempt(astrid, limiting, is_open and @written_off(which) >= 12) {
         @files[which].ceiling = 12

@@ -7,8 +7,8 @@ import ./entering
 import ./inventory
 import ./losses
 import ./main { play }
-import ./samples { boat, load }
-import ./scenes { fit_out, invited, new_skipper, record_loss }
+import ./samples { boat, crab_pots, load }
+import ./scenes { fit_out, invited, last_entry, new_skipper, record_loss }
 
 with scenarios, test_tabs
 
@@ -16,7 +16,7 @@ with scenarios, test_tabs
 fn enter_price(tab: BrowserTab, price: Str, is_correction: Bool) {
   if is_correction {
     tab.visit("/logbook")
-    tab.click("Correct entry 2")
+    tab.click("Correct entry {crab_pots}")
     tab.type("Why", "Found the receipt")
   } else {
     tab.click("List gear")
@@ -75,10 +75,11 @@ test "every price and count is taken as the app prints it" (count: Count, price:
     expect kari.send(Server.inventory.mine()).items.map(it => (it.count, it.price))
       == [(Int(count), Int(price))]
 
+    floats = last_entry(kari)
     move_clock(72h)
-    kari.send(Server.entering.move_gear(load(2, 1, :boathouse, :sold, "2027-03-03")))
+    kari.send(Server.entering.move_gear(load(floats, 1, :boathouse, :sold, "2027-03-03")))
     tab.visit("/logbook")
-    tab.click("Correct entry 3")
+    tab.click("Correct entry {last_entry(kari)}")
     tab.type("To", "boat-1")
     tab.type("How many", words.number(count))
     tab.type("Why", "The wrong line")
@@ -91,7 +92,7 @@ test "every price and count is taken as the app prints it" (count: Count, price:
     office.type("How many were aboard", words.number(count))
     office.type("Why", "I asked her")
     office.click("Agree on this count")
-    ruling = astrid.send(Server.losses.one(id)).questions.get(2)?.ruling
+    ruling = astrid.send(Server.losses.one(id)).questions.get(floats)?.ruling
     expect ruling?.line?.count == count and ruling?.counted?.count == count
   })
 }
