@@ -2,14 +2,14 @@
 // aboard Havørn, which cost 500 kr each and are three years old from 10 May.
 import test_tabs { css }
 import server/scenarios { kill, move_clock, start, wait }
-import ../share/valuing { Percent }
+import ../share/valuing { Percent, Rates }
 import ./deductible { Deductible }
 import ./inventory
 import ./karis_loss { Storm, before_the_storm }
 import ./main { play }
 import ./reduction
 import ./samples { moment }
-import ./scenes { set_deductible, set_pots, shown, signed_in }
+import ./scenes { set_deductible, set_pots, set_reduction, shown, signed_in }
 
 with scenarios
 
@@ -35,6 +35,35 @@ test "gear is worth less from midnight, with nothing more saved" with test_tabs 
     wait(2m)
     expect shown(gear, ".store .amount") == ["21 000 kr", "0 kr"]
     expect shown(rates, ".curve.pots .end") == ["15% a year"] and rates.count(css(".badge")) == 0
+  })
+}
+
+test "the deductible's screen has the new amount from midnight" with test_tabs {
+  play(() => {
+    var storm = before_the_storm()
+    set_deductible(storm.admin, 5_000, from: "2027-04-01")
+    storm.skip(moment("2027-03-31T23:59:00+02:00") - moment("2027-03-01T10:00:00+01:00"))
+    tab = storm.kari.open_tab("/deductible")
+    expect shown(tab, ".amount") == ["2 000 kr"] and shown(tab, ".badge") == ["Still to come"]
+    expect shown(tab, ".settings li")[0]
+      == "5 000 kr From 1 Apr 2027 at 00:00. Set 1 Mar 2027 at 10:00 by Admin Still to come"
+
+    wait(2m)
+    expect shown(tab, ".amount") == ["5 000 kr"] and tab.count(css(".badge")) == 0
+  })
+}
+
+test "one setting changes all five figures from its day" with test_tabs {
+  play(() => {
+    var storm = before_the_storm()
+    rates = Rates { nets: 25, pots: 30, electronics: 20, other: 5, floor: 45 }
+    set_reduction(storm.admin, rates, from: "2027-04-01")
+    storm.skip(24h * 32)
+    expect storm.declared("2027-03-31", clock: "12:00") == 24_000
+    expect storm.declared("2027-04-01", clock: "12:00") == 13_500
+    tab = storm.kari.open_tab("/reduction")
+    expect shown(tab, ".curve .end") == ["25% a year", "30% a year", "20% a year", "5% a year"]
+    expect tab.has_text(css("hgroup p"), "until 45% is left")
   })
 }
 

@@ -1,9 +1,9 @@
 // Write-offs on the days around a loss, which it names but doesn't settle.
 import test_tabs { css }
 import server/scenarios { move_clock }
-import ../share/gear { Place }
+import ../share/gear { Gear, Place }
 import ./entering
-import ./karis_loss { Storm, that_evening }
+import ./karis_loss { Storm, before_the_storm, that_evening, until_that_evening }
 import ./losses
 import ./main { play }
 import ./samples { boat, crab_pots, day, havorn, load, pots }
@@ -42,6 +42,22 @@ test "once its day is corrected, it's settled and no longer named" {
     storm.correct_write_off(storm.write_off_on("2027-03-11"), 10)
     expect storm.figures() == ([(20, 8_000)], 6_000)
     expect storm.tab(storm.kari).count(css(".nearby")) == 0
+  })
+}
+
+test "the nearby write-offs of each lot are named" {
+  play(() => {
+    storm = before_the_storm()
+    ten_nets = Gear { ..pots(havorn), name: "Cod nets", kind: :nets, count: 10 }
+    nets = storm.kari.send(Server.entering.list_gear(ten_nets))
+    move_clock(until_that_evening)
+    storm.write_off(20)
+    storm.record()
+    move_clock(24h)
+    storm.write_off(4, on: "2027-03-11")
+    storm.write_off(3, lot: nets, on: "2027-03-11")
+    expect storm.figures() == ([(20, 8_000)], 6_000)
+    expect named(storm) == ["4 × Crab pots, on 11 Mar 2027", "3 × Cod nets, on 11 Mar 2027"]
   })
 }
 

@@ -61,6 +61,44 @@ test "saving the starting figures makes them the mutual's own, once" {
   })
 }
 
+test "saving both forms as they start makes a setting of the reduction, and none of the deductible"
+    with test_tabs {
+  play(() => {
+    office = signed_in("admin").open_tab("/reduction")
+    office.click("Save")
+    expect office.count(css(".settings li")) == 1
+    expect not office.has_text(css("main"), "starting figures")
+
+    office.click("Deductible")
+    office.click("Save")
+    expect office.is_visible("The deductible is set.")
+    expect shown(office, ".settings li") == ["0 kr From the start"]
+  })
+}
+
+test "an admin who is typing one figure is told that another admin has changed another"
+    with test_tabs {
+  play(() => {
+    (admin, (berit, _)) = (signed_in("admin"), invited("berit", :admin))
+    office = admin.open_tab("/reduction")
+    office.type("Pots, % a year", "15")
+    steeper_nets = Rates { ..starting_rates, nets: 25 }
+    set_reduction(berit, steeper_nets)
+
+    // The words depend on whether the page has heard of the change by then.
+    (pause, beside_nets, refusal) = each(
+      (0s, "This changed to “25” while you were editing.", "That didn't go through"),
+      (5s, "This changed while you were editing.", "That wasn't saved"),
+    )
+    wait(pause)
+    office.click("Save")
+    form = shown(office, "form")[0]
+    expect form.starts_with("Nets, % a year {beside_nets} Pots") and form.contains(refusal)
+    expect admin.send(Server.reduction.history()).settings.map(it => (it.rates, copy it.author))
+      == [(steeper_nets, Text("berit"))]
+  })
+}
+
 test "a new reduction applies to today's gear, and an earlier day keeps the old one"
     with test_tabs {
   play(() => {

@@ -1,9 +1,10 @@
-// The mark on a closed loss that would settle more if it were reopened.
+// What other losses hold back, and the mark on a closed loss that would settle more if it were
+// reopened.
 import test_tabs { css }
 import server/scenarios { becomes_true, move_clock }
-import ../share/gear { Gear }
+import ../share/gear { Count, Gear }
 import ./entering
-import ./karis_loss { Storm, payment, that_evening }
+import ./karis_loss { Storm, before_the_storm, payment, that_evening, until_that_evening }
 import ./losses { Balance }
 import ./main { play }
 import ./samples { crab_pots, havorn, pots }
@@ -90,5 +91,57 @@ test "it isn't marked if a ceiling would keep it where it is" {
     first.drop()
     expect shown(second.tab(second.kari), ".badges") == ["Closed"]
     expect second.tab(second.kari).count(css(".shortfalls")) == 0
+  })
+}
+
+// ## Several losses that hold back
+
+// The losses of 10, 12 and 13 March were closed with 20, 10 and 5 settled. Kari has since corrected
+// the first two write-offs to 12 and 7, and written off 25 on 14 March. Returns that day's loss.
+fn fourth_loss() -> Storm {
+  storm = before_the_storm()
+  move_clock(until_that_evening)
+  for (count, on, until_the_next) in [
+    (Count(20), "2027-03-10", 48h),
+    (Count(10), "2027-03-12", 24h),
+    (Count(5), "2027-03-13", 24h),
+  ] {
+    storm.write_off(count, on: on)
+    storm.record(on).close()
+    move_clock(until_the_next)
+  }
+
+  for (count, on) in [(Count(12), "2027-03-10"), (Count(7), "2027-03-12")] {
+    storm.correct_write_off(storm.write_off_on(on), count, on: on)
+  }
+
+  storm.write_off(25, on: "2027-03-14")
+  fourth = storm.record("2027-03-14")
+  answer(fourth.astrid, fourth.id, crab_pots, false)
+  fourth
+}
+
+test "a line names each loss that holds some back, and no other" {
+  play(() => {
+    fourth = fourth_loss()
+    expect fourth.loss().report.declared_total == 10_000
+    expect fourth.figures() == ([(14, 5_600)], 3_600)
+    expect shown(fourth.tab(fourth.kari), ".why")
+      == ["The loss of 10 Mar 2027 holds 8 back.", "The loss of 12 Mar 2027 holds 3 back."]
+  })
+}
+
+test "the reason names only the loss that has let go, and the line still names both" {
+  play(() => {
+    fourth = fourth_loss()
+    fourth.close()
+    fourth.correct_write_off(fourth.write_off_on("2027-03-10"), 20)
+    expect fourth.loss().balance.due == 3_600
+    tab = fourth.tab(fourth.kari)
+    expect shown(tab, ".badges") == ["Closed Would settle more"]
+    expect reasons(fourth)
+      == ["Crab pots: 22, and not 14. The loss of 10 Mar 2027 no longer holds any back."]
+    expect shown(tab, ".why")
+      == ["The loss of 10 Mar 2027 then held 8 back.", "The loss of 12 Mar 2027 then held 3 back."]
   })
 }
