@@ -23,14 +23,6 @@ pub const starting_rates: Rates = Rates {
   floor: 20,
 }
 
-// With no `applies_from`, it starts when it's made.
-pub data RateChange {
-  rates: Rates,
-  made_at: Moment,
-  author_id: Text,
-  applies_from: time.Date? = none,
-}
-
 pub data Valuation { years: Int, percent: Int, value: Int }
 
 pub fn Rates.yearly(self, kind: Kind) -> Percent {

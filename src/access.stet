@@ -135,6 +135,5 @@ pub fn may_pay(user_id: Str, rank: Int, skipper_id: Str) -> Bool {
   rank >= Role.admin.rank() and user_id != skipper_id
 }
 
-pub fn may_set_rates(rank: Int) -> Bool { rank >= Role.admin.rank() }
-
-pub fn may_set_deductible(rank: Int) -> Bool { rank >= Role.admin.rank() }
+// That goes for both the reduction and the deductible.
+pub fn may_add_settings(rank: Int) -> Bool { rank >= Role.admin.rank() }

@@ -1,18 +1,19 @@
 // What a skipper bears of each loss. Everyone may read it, and an admin sets it.
+//
+// It works as the reduction does, by setting.stet. reduction.stet says where the two differ.
 import calls { Seen }
 import time
 import server/backend { Now, Staff, Tx, User }
 import ../share/gear { Day }
 import ../share/words { Stamp }
 import ./access
-import ./account
 import ./norway
-import ./schedule { Start, Timing }
+import ./schedule { Timing }
+import ./setting { Saving, Setting }
 import ./state { State }
 
 pub type Deductible = Int where 0 <= it <= 100_000_000, "Enter whole kroner, from 0 to 100 million."
 
-// With no `applies_from`, it starts when it's made.
 pub data DeductibleChange {
   amount: Deductible,
   made_at: Moment,
@@ -20,35 +21,29 @@ pub data DeductibleChange {
   applies_from: time.Date? = none,
 }
 
-pub data Setting { amount: Int, timing: Timing, made: Stamp, author: Text }
-
-// `amount` applies now. `with_a_day` counts the settings that have one, since saving those doesn't
-// change `amount`.
-pub data Standing { amount: Int, with_a_day: Int }
-
-// `settings` has the last saved first, and is empty until an admin sets one.
-pub data History { standing: Standing, settings: List<Setting>, may_set: Bool }
-
-fn starts_of(changes: [DeductibleChange]) -> List<Start> {
-  changes.map(change => Start.of(change.made_at, change.applies_from))
-}
-
-// The deductible that applies at a moment. `changes` has the oldest first.
-fn amount_at(changes: [DeductibleChange], moment: Moment) -> Deductible {
-  spec starts = changes.map(change => Start.of(change.made_at, change.applies_from))
-  claim if schedule.applying(starts, moment) is some(i) {
-    result == changes[i].amount
-  } else {
-    result == 0
+pub DeductibleChange is Setting {
+  fn saving(self) -> Saving {
+    Saving { made_at: @made_at, author_id: @author_id, applies_from: @applies_from }
   }
-
-  position = schedule.applying(starts_of(changes), moment) else return 0
-  changes[position].amount
 }
 
-// The one for a loss, which goes only by what had been saved before it.
-pub fn applying_at(changes: [DeductibleChange], cutoff: Moment) -> Deductible {
-  claim result == amount_at(changes.filter(change => change.made_at < cutoff), cutoff)
+pub data ShownSetting { amount: Int, timing: Timing, made: Stamp, author: Text }
+
+// The amount that applies now, and how many settings have a day. The form has to have shown both.
+pub data Current { amount: Int, with_a_day: Int }
+
+// `settings` is empty until an admin sets one. The reply fixes the name `standing`, which here has
+// nothing to do with a loss's.
+pub data ShownDeductible { standing: Current, settings: List<ShownSetting>, may_set: Bool }
+
+fn applying_at(changes: [DeductibleChange], moment: Moment) -> Deductible {
+  claim result == (setting.applying_at(changes, moment)?.amount else 0)
+
+  setting.applying_at(changes, moment)?.amount else 0
+}
+
+pub fn for_a_loss(changes: [DeductibleChange], cutoff: Moment) -> Deductible {
+  claim result == (setting.for_a_loss(changes, cutoff)?.amount else 0)
 
   // No skipper bears a deductible that was saved after their loss, or whose day hadn't begun.
   claim result == 0 or any change in changes {
@@ -57,41 +52,23 @@ pub fn applying_at(changes: [DeductibleChange], cutoff: Moment) -> Deductible {
       and (if change.applies_from is some(day) { norway.moment_at(day, none) <= cutoff })
   }
 
-  // If none has a day, it's the last one that was set before then, or else 0.
-  claim if changes.all(change => change.applies_from is none) {
-    every i, change in changes {
-      if change.made_at < cutoff and changes[i + 1..].all(later => later.made_at >= cutoff) {
-        result == change.amount
-      }
-    }
-  }
-
   claim if changes.all(change => change.made_at >= cutoff) { result == 0 }
 
-  amount_at(changes.filter(change => change.made_at < cutoff), cutoff)
+  setting.for_a_loss(changes, cutoff)?.amount else 0
 }
 
-fn Standing.of(changes: [DeductibleChange], now: Moment) -> Standing {
-  Standing {
-    amount: amount_at(changes, now),
-    with_a_day: changes.count(it => it.applies_from is not none),
-  }
+fn Current.of(changes: [DeductibleChange], now: Moment) -> Current {
+  Current { amount: applying_at(changes, now), with_a_day: setting.count_with_a_day(changes) }
 }
 
-export query history(user: User, db: State, now: Now) -> History {
+export query history(user: User, db: State, now: Now) -> ShownDeductible {
   changes = db.deductibles.all().values()
-  timings = schedule.timings(starts_of(changes), now)
-  settings = List.filled_by(changes.size, i => Setting {
-    amount: changes[i].amount,
-    timing: timings[i],
-    made: norway.stamp(changes[i].made_at),
-    author: account.name_of(db, changes[i].author_id),
-  })
-
-  History {
-    standing: Standing.of(changes, now),
-    settings: settings.reversed(),
-    may_set: access.may_set_deductible(user.role),
+  ShownDeductible {
+    standing: Current.of(changes, now),
+    settings: setting.history(db, changes, now, (change, timing, made, author) => {
+      ShownSetting { amount: change.amount, timing, made, author }
+    }),
+    may_set: access.may_add_settings(user.role),
   }
 }
 
@@ -99,7 +76,7 @@ export mutation set(
   _: Staff,
   edit db: State,
   edit tx: Tx,
-  seen: Seen<Standing>,
+  seen: Seen<Current>,
   amount: Deductible,
   applies_from: Day?,
 ) {
@@ -110,14 +87,17 @@ export mutation set(
       and saved.applies_from == applies_from
   }
 
-  if not access.may_set_deductible(tx.role) {
+  if not access.may_add_settings(tx.role) {
     fail calls.forbidden("Only an admin can set the deductible.")
   }
 
   schedule.check_day(applies_from, tx.now)
-  standing = Standing.of(db.deductibles.all().values(), tx.now)
-  seen.check_unchanged(standing)
-  if applies_from is none and amount == standing.amount { return }
-  setting = DeductibleChange { amount, made_at: tx.now, author_id: tx.user_id, applies_from }
-  db.deductibles.insert(db.deductibles.size() + 1, setting)
+  current = Current.of(db.deductibles.all().values(), tx.now)
+  seen.check_unchanged(current)
+
+  // Unlike the reduction, the starting 0 kr isn't saved if it's unchanged.
+  if applies_from is not none or amount != current.amount {
+    added = DeductibleChange { amount, made_at: tx.now, author_id: tx.user_id, applies_from }
+    db.deductibles.insert(db.deductibles.size() + 1, added)
+  }
 }

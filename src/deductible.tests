@@ -52,7 +52,7 @@ test "a loss at the very start of a setting's day uses it, but not one that's sa
     DeductibleChange { amount: 9_000, made_at: midnight, author_id: "admin" },
   ]
 
-  expect [-1ms, 0ms, 1ms].map(by => Int(applying_at(changes, midnight + by))) == [0, 5_000, 9_000]
+  expect [-1ms, 0ms, 1ms].map(by => Int(for_a_loss(changes, midnight + by))) == [0, 5_000, 9_000]
 }
 
 test "only an admin sets the deductible" {
@@ -68,7 +68,7 @@ test "of two admins who set the deductible at once, the second is stopped" {
   play(() => {
     admins = [signed_in("admin"), invited("berit", :admin).0]
     (seen, from) =
-      (Seen.of(Standing { amount: 0, with_a_day: 0 }), each(none, some(day("2027-04-01"))))
+      (Seen.of(Current { amount: 0, with_a_day: 0 }), each(none, some(day("2027-04-01"))))
     settings = [Server.deductible.set(seen, 1_000, from), Server.deductible.set(seen, 2_000, from)]
     simulate(only: [], () => {
       replies = tasks.map_index(2, i => admins[i].post_call(settings[i]))

@@ -11,9 +11,10 @@ import ./account
 import ./cases
 import ./norway
 import ./rebuild { Loss }
+import ./reduction
 import ./register { Entry, Fact }
 import ./report { Report }
-import ./state { database, State }
+import ./state { State, database }
 
 // `former_names` lets a search find a boat by what it was called at the time of a loss. Two
 // skippers can have the same name and boat, but not the same `email`.
@@ -133,7 +134,7 @@ pub fn loss_at(
       day,
       time_of_day,
       cutoff: moment,
-      rates: rebuild.rates_before(db.rate_changes.all().values(), moment),
+      rates: reduction.for_a_loss(db.rate_changes.all().values(), moment),
     }
   }
 
@@ -142,7 +143,7 @@ pub fn loss_at(
     fail calls.invalid("That's still in the future. Pick a day and a time that have been.")
   }
 
-  rates = rebuild.rates_before(db.rate_changes.all().values(), cutoff)
+  rates = reduction.for_a_loss(db.rate_changes.all().values(), cutoff)
   Loss { boat, day, time_of_day, cutoff, rates }
 }
 

@@ -35,7 +35,8 @@ pub data Inventory { skipper_id: Text, today: time.Date, stores: List<Store>, it
 
 export query mine(user: User, db: State, now: Now) -> Inventory {
   register = Register.of(access.entries(db, user, user.id))
-  (today, rates, stores) = (norway.day_of(now), reduction.current(db, now), stores_in(register))
+  (today, stores) = (norway.day_of(now), stores_in(register))
+  rates = reduction.applying_at(db.rate_changes.all().values(), now)
   items = register.lots.map((number, lot) => item(number, lot, stores, rates, today))
   Inventory { skipper_id: user.id, today, stores, items }
 }

@@ -542,7 +542,7 @@ export mutation record(
   }
 
   number = db.losses.count_under(skipper_id) + 1
-  applied = deductible.applying_at(db.deductibles.all().values(), loss.cutoff)
+  applied = deductible.for_a_loss(db.deductibles.all().values(), loss.cutoff)
   case = Case {
     loss,
     description,

@@ -6,12 +6,12 @@
 import time
 import server/backend { Now, User }
 import ../share/gear { Day }
-import ../share/valuing { RateChange }
 import ./access
 import ./fleet
 import ./losses { LossId }
 import ./norway
 import ./rebuild { Loss }
+import ./reduction { RateChange }
 import ./register { Entry }
 import ./state { State }
 
@@ -111,7 +111,7 @@ proof fn same_rates_apply(earlier: State, later: State, cutoff: Moment) {
   require later.follows(earlier, cutoff)
   claim if earlier.rate_changes.all().values() returns was {
     if later.rate_changes.all().values() returns changes {
-      rebuild.rates_before(was, cutoff) == rebuild.rates_before(changes, cutoff)
+      reduction.for_a_loss(was, cutoff) == reduction.for_a_loss(changes, cutoff)
     }
   }
 

@@ -5,10 +5,8 @@
 import fields
 import time
 import ../share/gear { Gear, Kind, Move }
-import ../share/valuing { RateChange, Rates }
+import ../share/valuing { Rates }
 import ./register { Entry, Lot, Register }
-import ./schedule { Start }
-import ./norway
 
 // What was entered before `cutoff` is declared. Once a loss is recorded, `last_entry` is the
 // register's last at that time, so that not even a clock that's set back can add to it.
@@ -205,51 +203,6 @@ pub fn Loss.is_unsure_of(self, move: Move) -> Bool {
 
 pub fn total(lines: [Line]) -> Int { lines.sum(line => line.value) }
 
-pub fn starts_of(changes: [RateChange]) -> List<Start> {
-  changes.map(change => Start.of(change.made_at, change.applies_from))
-}
-
-// The yearly reduction that applies at a moment. `changes` has the oldest first.
-pub fn rates_at(changes: [RateChange], moment: Moment) -> Rates {
-  spec starts = changes.map(change => Start.of(change.made_at, change.applies_from))
-  claim if schedule.applying(starts, moment) is some(i) {
-    result == changes[i].rates
-  } else {
-    result == valuing.starting_rates
-  }
-
-  position = schedule.applying(starts_of(changes), moment) else return valuing.starting_rates
-  changes[position].rates
-}
-
-// The one for a loss, which goes only by what had been saved before it.
-pub fn rates_before(changes: [RateChange], cutoff: Moment) -> Rates {
-  claim result == rates_at(changes.filter(change => change.made_at < cutoff), cutoff)
-
-  // No loss is valued by a setting that was saved after it, or whose day hadn't begun.
-  claim result == valuing.starting_rates or any change in changes {
-    change.rates == result
-      and change.made_at < cutoff
-      and (if change.applies_from is some(day) { norway.moment_at(day, none) <= cutoff })
-  }
-
-  // If none has a day, it's the last one that was set before then.
-  claim if changes.all(change => change.applies_from is none) {
-    every i, change in changes {
-      if change.made_at < cutoff and changes[i + 1..].all(later => later.made_at >= cutoff) {
-        result == change.rates
-      }
-    }
-  }
-
-  // The starting figures are repeated here, so that an edit to them is refused.
-  claim if changes.all(change => change.made_at >= cutoff) {
-    result == Rates { nets: 20, pots: 10, electronics: 15, other: 10, floor: 20 }
-  }
-
-  rates_at(changes.filter(change => change.made_at < cutoff), cutoff)
-}
-
 // The register had `count` entries at some time, and all the rest came after the loss. Whatever
 // those say, the same gear was declared at the same value.
 pub proof fn later_entries_change_nothing(entries: [Entry], count: Size, loss: Loss) {
@@ -260,10 +213,4 @@ pub proof fn later_entries_change_nothing(entries: [Entry], count: Size, loss: L
 
   claim declared(entries, loss) == declared(entries[..count], loss)
   claim total(declared(entries, loss)) == total(declared(entries[..count], loss))
-}
-
-pub proof fn later_rates_change_nothing(changes: [RateChange], count: Size, cutoff: Moment) {
-  require count <= changes.size
-  require every change in changes[count..] { change.made_at >= cutoff }
-  claim rates_before(changes, cutoff) == rates_before(changes[..count], cutoff)
 }

@@ -68,37 +68,6 @@ test "gear is valued at its age on the day of the loss" {
   expect declared(loaded(), loss_on("2027-01-31")).is_empty()
 }
 
-test "a loss has the reduction that was set last before it" {
-  changes = [1, 2, 3].map(n => RateChange {
-    rates: Rates { ..valuing.starting_rates, pots: n },
-    made_at: Moment.epoch() + 1h * n,
-    author_id: "admin",
-  })
-
-  expect [0, 1, 2, 3, 4].map(n => Int(rates_before(changes, Moment.epoch() + 1h * n).pots))
-    == [10, 10, 1, 2, 3]
-}
-
-test "a loss at the very start of a setting's day uses it, but not one that's saved just then" {
-  (april, rates) = (loss_on("2027-04-01"), valuing.starting_rates)
-  planned = RateChange {
-    rates: Rates { ..rates, pots: 15 },
-    made_at: april.cutoff - 24h,
-    author_id: "admin",
-    applies_from: april.day,
-  }
-
-  at_midnight = RateChange {
-    rates: Rates { ..rates, pots: 20 },
-    made_at: april.cutoff,
-    author_id: "admin",
-  }
-
-  expect [-1ms, 0ms, 1ms].map(
-    by => Int(rates_before([planned, at_midnight], april.cutoff + by).pots)
-  ) == [10, 15, 20]
-}
-
 // ## Against a plain model
 
 const places: [Place] = [:boathouse, :aboard(1), :aboard(3), :lost, :sold, :scrapped]

@@ -1,10 +1,10 @@
 import tasks
 import test_tabs { css }
 import server/scenarios { move_clock, wait }
-import ../share/valuing { Percent, starting_rates }
+import ../share/valuing { Percent }
 import ./karis_loss { Storm, morning_after }
 import ./main { play }
-import ./samples { day }
+import ./samples { day, loss_on }
 import ./scenes { invited, new_skipper, set_pots, set_reduction, shown, signed_in }
 import ./schedule { unusable_days }
 
@@ -217,4 +217,34 @@ test "an admin who is typing when another plans a change is stopped once" with t
     wait(1m)
     expect admin.send(Server.reduction.history()).settings.map(it => Int(it.rates.pots)) == [15, 20]
   })
+}
+
+test "a loss has the reduction that was set last before it" {
+  changes = [1, 2, 3].map(n => RateChange {
+    rates: Rates { ..starting_rates, pots: n },
+    made_at: Moment.epoch() + 1h * n,
+    author_id: "admin",
+  })
+
+  expect [0, 1, 2, 3, 4].map(n => Int(for_a_loss(changes, Moment.epoch() + 1h * n).pots))
+    == [10, 10, 1, 2, 3]
+}
+
+test "a loss at the very start of a setting's day uses it, but not one that's saved just then" {
+  (april, rates) = (loss_on("2027-04-01"), starting_rates)
+  planned = RateChange {
+    rates: Rates { ..rates, pots: 15 },
+    made_at: april.cutoff - 24h,
+    author_id: "admin",
+    applies_from: april.day,
+  }
+
+  at_midnight = RateChange {
+    rates: Rates { ..rates, pots: 20 },
+    made_at: april.cutoff,
+    author_id: "admin",
+  }
+
+  expect [-1ms, 0ms, 1ms].map(by => Int(for_a_loss([planned, at_midnight], april.cutoff + by).pots))
+    == [10, 15, 20]
 }

@@ -7,12 +7,11 @@ import server/members
 import server/private_rows { Private }
 import server/saved_state
 import server/store
-import ../share/valuing { RateChange }
 import ./cases { Act, Case, Status, Step }
 import ./checks
 import ./deductible { DeductibleChange }
 import ./norway
-import ./rebuild
+import ./reduction { RateChange }
 import ./register { Entry }
 import ./roles { Role }
 
@@ -133,7 +132,7 @@ pub State is saved_state.Stored {
       row is some(stored)
         and stored.read(private_rows.read_as(skipper_id))?.loss is some(loss)
         and loss.cutoff == norway.moment_at(loss.day, loss.time_of_day)
-        and loss.rates == rebuild.rates_before(rate_changes.all().values(), loss.cutoff)
+        and loss.rates == reduction.for_a_loss(rate_changes.all().values(), loss.cutoff)
         and loss.last_entry == before.entries.count_under(skipper_id)
     })
 
@@ -146,7 +145,7 @@ pub State is saved_state.Stored {
     has_its_deductible = losses.all_changes(before.losses, ((skipper_id, _), _, row) => {
       row is some(stored)
         and stored.read(private_rows.read_as(skipper_id)) is some(case)
-        and case.deductible == deductible.applying_at(deductibles.all().values(), case.loss.cutoff)
+        and case.deductible == deductible.for_a_loss(deductibles.all().values(), case.loss.cutoff)
     })
 
     kept_own_deductible =

@@ -2,7 +2,7 @@
 import calls
 import widgets/toasts
 import ../../share/words
-import ../../src/deductible { Standing }
+import ../../src/deductible { Current }
 import ./layout { Field, Shell }
 import ./parts { SettingRow }
 
@@ -17,7 +17,7 @@ view DeductibleScreen() at "/deductible" in Shell {
     </hgroup>
   </header>
   <p class="amount">{words.kroner(@shown.standing.amount)}</p>
-  if @shown.may_set { <DeductibleForm standing={@shown.standing}/> }
+  if @shown.may_set { <DeductibleForm current={@shown.standing}/> }
   <section>
     <h2>"When it was set"</h2>
     <ul class="list settings">
@@ -31,12 +31,12 @@ view DeductibleScreen() at "/deductible" in Shell {
   </section>
 }
 
-view DeductibleForm(standing: Standing) {
-  live decision = calls.deciding_on(standing)
+view DeductibleForm(current: Current) {
+  live decision = calls.deciding_on(current)
 
   // Until something is typed, the field follows the amount that applies.
   var typed: Text? = none
-  live amount = @typed else "{standing.amount}"
+  live amount = @typed else "{current.amount}"
 
   <section>
     <h2>"Set the deductible"</h2>
