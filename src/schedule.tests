@@ -1,14 +1,5 @@
 import ./samples { day, moment }
 
-// What a form says of each on 1 March 2027, when scenes begin.
-pub const unusable_days: [(Str, Str)] = [
-  ("2027-03-01", "Pick a day after today, or leave it empty to start now."),
-  ("2029-03-02", "Pick a day within two years, up to 1 Mar 2029."),
-  ("2027-02-28", "Pick a day after today, or leave it empty to start now."),
-  ("9999-12-31", "Pick a day within two years, up to 1 Mar 2029."),
-  ("0027-04-01", "Enter the year in full."),
-]
-
 fn saved_at(at: Str) -> Start { Start.of(moment(at), none) }
 
 fn from_day(on: Str) -> Start { Start.of(moment("2027-03-02T09:00:00Z"), day(on)) }
