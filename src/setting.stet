@@ -11,14 +11,14 @@ import ./state { State }
 pub data Saving { made_at: Moment, author_id: Str, applies_from: time.Date? }
 
 // The saved rows fix their own fields' names, so each table has its own type.
-pub trait Setting { saving(self) -> Saving }
+pub trait Setting: Copy + Owned { saving(self) -> Saving }
 
 pub fn starts_of<S: Setting>(settings: [S]) -> List<Start> {
   settings.map(it => Start.of(it.saving().made_at, it.saving().applies_from))
 }
 
 // The setting that applies at a moment, if any has started.
-pub fn applying_at<S: Setting + Copy + Owned>(settings: [S], moment: Moment) -> S? {
+pub fn applying_at<S: Setting>(settings: [S], moment: Moment) -> S? {
   spec starts = settings.map(it => Start.of(it.saving().made_at, it.saving().applies_from))
   claim if schedule.applying(starts, moment) is some(i) {
     identical(result, some(settings[i]))
@@ -30,7 +30,7 @@ pub fn applying_at<S: Setting + Copy + Owned>(settings: [S], moment: Moment) -> 
 }
 
 // The one for a loss, which goes only by what had been saved before it.
-pub fn for_a_loss<S: Setting + Copy + Owned>(settings: [S], cutoff: Moment) -> S? {
+pub fn for_a_loss<S: Setting>(settings: [S], cutoff: Moment) -> S? {
   claim identical(result, applying_at(settings.filter(it => it.saving().made_at < cutoff), cutoff))
 
   // If none has a day, it's the last one that was set before then.

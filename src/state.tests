@@ -144,8 +144,11 @@ test "a register always adds up" {
   expect broken_rule("kari", db => put_entry(edit db, "kari", entry)) == "a register always adds up"
 }
 
+const reduction_rule =
+  "an admin adds each reduction in turn, with a name and a stamp, and never for the past"
+
 test "only an admin sets the reduction, and never for the past" {
-  rule = "only an admin sets the reduction, and never for the past"
+  rule = reduction_rule
   expect broken_rule("admin", :admin, db => db.rate_changes.put(2, rate_change(now))) is none
   expect broken_rule("astrid", :assessor, db => db.rate_changes.put(2, rate_change(now))) == rule
   expect broken_rule("admin", :admin, db => db.rate_changes.put(2, rate_change(now - 1ms))) == rule
@@ -157,18 +160,14 @@ test "a reduction's day is one that hasn't begun" {
   for (on, is_fair) in [("2027-02-28", false), ("2027-03-01", false), ("2027-03-02", true)] {
     change = RateChange { ..rate_change(now), applies_from: samples.day(on) }
     broken = broken_rule("admin", :admin, db => db.rate_changes.put(2, change))
-    if is_fair {
-      expect broken is none
-    } else {
-      expect broken == "only an admin sets the reduction, and never for the past"
-    }
+    if is_fair { expect broken is none } else { expect broken == reduction_rule }
   }
 }
 
 test "a new reduction takes the next number, and has its author's name" {
   (admin_id, number) = each(("admin", 0), ("admin", 3), ("berit", 2))
   expect broken_rule(admin_id, :admin, db => db.rate_changes.put(number, rate_change(now)))
-    == "a new reduction takes the next number, and has its author's name"
+    == reduction_rule
 }
 
 fn put_deductible(edit current: State, number: Int, made_at: Moment = now) {
@@ -182,9 +181,11 @@ fn with_a_deductible() -> State {
   before
 }
 
+const deductible_rule =
+  "an admin adds each deductible in turn, with a name and a stamp, and never for the past"
+
 test "an admin adds each deductible, in turn, with a name and a stamp" {
-  (rule, before) =
-    ("an admin adds each deductible, in turn, with a name and a stamp", with_a_deductible())
+  (rule, before) = (deductible_rule, with_a_deductible())
   expect broken_from(before, "admin", :admin, db => put_deductible(edit db, 2)) is none
   expect broken_from(before, "admin", :assessor, db => put_deductible(edit db, 2)) == rule
   expect broken_from(before, "berit", :admin, db => put_deductible(edit db, 2)) == rule
@@ -203,11 +204,7 @@ test "a deductible's day is one that hasn't begun" {
   }
 
   broken = broken_rule("admin", :admin, db => db.deductibles.put(1, change))
-  if is_fair {
-    expect broken is none
-  } else {
-    expect broken == "an admin adds each deductible, in turn, with a name and a stamp"
-  }
+  if is_fair { expect broken is none } else { expect broken == deductible_rule }
 }
 
 test "a loss has the deductible that applied when it happened" {
@@ -227,9 +224,11 @@ test "a loss has the deductible that applied when it happened" {
 }
 
 test "nothing about a loss is ever changed or removed" {
-  rule = "nothing about a loss is ever changed or removed"
-  expect broken_rule("admin", :admin, db => put_loss(edit db, 1)) == rule
-  expect broken_rule("admin", :admin, db => db.losses.remove(("kari", 1))) == rule
+  for_losses = "no recorded loss is ever changed or removed"
+  expect broken_rule("admin", :admin, db => put_loss(edit db, 1)) == for_losses
+  expect broken_rule("admin", :admin, db => db.losses.remove(("kari", 1))) == for_losses
+
+  rule = "no step is ever changed or removed"
   expect broken_rule("admin", :admin, db => put_step(edit db, 1, "admin", :remark)) == rule
   expect broken_rule("kari", db => db.steps.remove(("kari", 1, 1))) == rule
 }
@@ -294,6 +293,18 @@ test "a loss is between its skipper and the assessors" {
   expect broken_rule("astrid", :assessor, db => put_step(edit db, 2, "astrid", :remark)) is none
   expect broken_rule("ola", db => put_step(edit db, 2, "ola", :remark)) == rule
   expect broken_rule("kari", db => put_step(edit db, 1, "kari", :remark, loss: 2)) == rule
+}
+
+test "a loss or a step belongs to the skipper in its key" {
+  case = Case { loss: loss_just_now, description: "Storm", assessor_id: "astrid", recorded_at: now }
+  step = Step { author_id: "astrid", made_at: now, act: :remark, text: "" }
+  for (owner, is_fair) in [("kari", true), ("ola", false)] {
+    broken = [
+      broken_rule("astrid", :assessor, db => db.losses.put(("kari", 2), Private(owner, case))),
+      broken_rule("astrid", :assessor, db => db.steps.put(("kari", 1, 2), Private(owner, step))),
+    ]
+    expect broken.all(rule => (rule is none) == is_fair)
+  }
 }
 
 const turn_rule = "a step comes last, and only an open loss is decided"
@@ -392,7 +403,7 @@ test "only a closed loss takes a payment, and a dropped one takes no repayment" 
 }
 
 test "no payment is ever changed or removed" {
-  rule = "nothing about a loss is ever changed or removed"
+  rule = "no step is ever changed or removed"
   expect broken_from(partly_paid(), "admin", :admin, db => db.steps.remove(("kari", 1, 4))) == rule
   expect broken_from(
     partly_paid(),
