@@ -38,7 +38,8 @@ pub data Ceiling { gear: Int, name: Text, count: Int }
 // Money that was paid or paid back. Its step's text has the reference or the reason.
 pub data Payment { amount: Amount, day: Day }
 
-// A case that should never have been recorded is dropped.
+// A case that should never have been recorded is dropped. `limit` sets a ceiling, and keeps that
+// name because saved steps and replies have it.
 pub type Act =
   | remark
   | rule(Ruling)
@@ -75,13 +76,13 @@ pub table Status.allows(self, act: Act) -> Bool {
 }
 
 // Nothing is decided about a loss that's closed or dropped, until it's reopened.
-pub proof fn only_an_open_loss_is_decided(standing: Status, act: Act) {
+pub proof fn only_an_open_loss_is_decided(status: Status, act: Act) {
   claim if act is not :pay(_) | :repay(_) {
-    standing.allows(act) == (act is :remark or (act is :reopen) != (standing is :open))
+    status.allows(act) == (act is :remark or (act is :reopen) != (status is :open))
   }
 
-  claim if act is :pay(_) { standing.allows(act) == (standing is :closed) }
-  claim if act is :repay(_) { standing.allows(act) == (standing is not :dropped) }
+  claim if act is :pay(_) { status.allows(act) == (status is :closed) }
+  claim if act is :repay(_) { status.allows(act) == (status is not :dropped) }
 }
 
 pub spec fn status_after(steps: [Step]) -> Status {
@@ -186,7 +187,7 @@ pub fn rulings(steps: [Step]) -> Map<Int, Ruling> {
 
 // The latest ceiling on a lot. Its `position` among the steps tells it from an earlier one that
 // said the same.
-pub data Limit { count: Int, reason: Text, position: Int }
+pub data LatestCeiling { count: Int, reason: Text, position: Int }
 
 pub spec fn latest_ceiling(steps: [Step], lot: Int) -> Int? {
   last = try steps.last()
@@ -195,13 +196,17 @@ pub spec fn latest_ceiling(steps: [Step], lot: Int) -> Int? {
 }
 
 // The latest ceiling on each lot, by its number.
-pub fn ceilings(steps: [Step]) -> Map<Int, Limit> {
+pub fn ceilings(steps: [Step]) -> Map<Int, LatestCeiling> {
   claim every lot: Int { result.get(lot)?.count == latest_ceiling(steps, lot) }
 
-  var latest = Map<Int, Limit>()
+  var latest = Map<Int, LatestCeiling>()
   for i, step in steps {
     if step.act is :limit(ceiling) {
-      latest[ceiling.gear] = Limit { count: ceiling.count, reason: step.text, position: i + 1 }
+      latest[ceiling.gear] = LatestCeiling {
+        count: ceiling.count,
+        reason: step.text,
+        position: i + 1,
+      }
     }
   }
 

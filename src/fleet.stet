@@ -47,15 +47,15 @@ export query boats(staff: Staff, request: http.Request) -> List<FleetBoat> {
 
 fn boats_of(member: Member, skipper: Str, entries: [Entry]) -> List<FleetBoat> {
   last = entries.last() else return []
-  var histories = Map<Int, List<Fact>>()
+  var facts_by_boat = Map<Int, List<Fact>>()
   for entry in entries {
     if entry.fact is :boat(_) | :withdrawn {
-      histories.get_or_insert(entry.subject, []).push(entry.fact)
+      facts_by_boat.get_or_insert(entry.subject, []).push(entry.fact)
     }
   }
 
   register.all_boats(entries).map((number, boat) => {
-    history = histories.get(number) else panic("every boat has an entry")
+    facts = facts_by_boat.get(number) else panic("every boat has an entry")
     FleetBoat {
       skipper_id: member.id,
       number,
@@ -64,16 +64,16 @@ fn boats_of(member: Member, skipper: Str, entries: [Entry]) -> List<FleetBoat> {
       skipper,
       email: member.name,
       is_disabled: member.disabled,
-      former_names: former_names(history, boat).join(", "),
-      is_withdrawn: history.has(:withdrawn),
+      former_names: former_names(facts, boat).join(", "),
+      is_withdrawn: facts.has(:withdrawn),
       last_entry: norway.day_of(last.made_at),
     }
   })
 }
 
-fn former_names(history: [Fact], now: Boat) -> List<Text> {
+fn former_names(facts: [Fact], now: Boat) -> List<Text> {
   var names = Set<Text>()
-  for fact in history {
+  for fact in facts {
     if fact is :boat(was) and was.name != now.name { names.add(was.name) }
   }
 
@@ -152,7 +152,7 @@ pub fn loss_at(
 pub fn recorded_as(db: State, user: User, skipper_id: Str, loss: Loss) -> Int? {
   claim if fails refusal { refusal == calls.not_found() }
   claim if access.owns_their_rows(db, user) { succeeds }
-  claim if succeeds { result == first_standing(db, user, skipper_id, loss) }
+  claim if succeeds { result == first_not_dropped(db, user, skipper_id, loss) }
   claim if succeeds and (user.role > 0 or user.id == skipper_id) {
     (result is none) == is_day_free(db, skipper_id, loss.boat, loss.day)
   }
@@ -166,7 +166,7 @@ pub fn recorded_as(db: State, user: User, skipper_id: Str, loss: Loss) -> Int? {
 }
 
 // What `recorded_as` finds, in terms of the rows that the user may read.
-pub spec fn first_standing(db: State, user: User, skipper_id: Text, loss: Loss) -> Int? {
+pub spec fn first_not_dropped(db: State, user: User, skipper_id: Text, loss: Loss) -> Int? {
   opaque
   access.readable_losses(db, user)
     .first_where(row => {

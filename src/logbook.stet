@@ -26,7 +26,7 @@ export query of_skipper(user: User, db: State, skipper_id: Text) -> Logbook {
 fn correctable(entries: [Entry]) -> Map<Int, Fact> {
   lots = Register.of(entries).lots
   var facts = Map<Int, Fact>()
-  for _, entry in register.standing(entries) {
+  for _, entry in register.latest_entries(entries) {
     if entry.fact is :withdrawn { continue }
     if entry.fact is :move(move) and not lots.has(move.gear) { continue }
     facts[entry.number] = entry.fact

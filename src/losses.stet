@@ -15,10 +15,10 @@ import ./fleet
 import ./nearby { NearbyLot }
 import ./norway
 import ./rebuild { Line, Loss, Tally }
-import ./register { History, Lot, Register }
+import ./register { Ledger, Lot, Register }
 import ./report { Comparison, Difference, Report, is_all_owned }
 import ./room
-import ./settlement { Hold, Settlement }
+import ./settlement { LiveLoss, Settlement }
 import ./shortfalls { Shortfall }
 import ./state { State }
 
@@ -78,8 +78,12 @@ pub data ShownLoss {
   settlement: Settlement?,  // This is none if it's dropped, or was closed before there were any.
   nearby: List<NearbyLot>,
   closing: Closing,
-  is_outdated: Bool,            // Whether it's closed, and its write-offs have changed since.
-  shortfalls: List<Shortfall>,  // Only a loss that's closed with a settlement has any.
+
+  // A closed loss can have two marks. `is_outdated` is "Write-offs changed", under the name that
+  // replies have always had. Any shortfall gives it "Would settle more".
+  is_outdated: Bool,
+  shortfalls: List<Shortfall>,
+
   balance: Balance,
   doubles: List<Double>,
   steps: List<ShownStep>,
@@ -88,7 +92,7 @@ pub data ShownLoss {
 }
 
 // What all of a skipper's losses are worked out from. It takes far longer to read than a loss does.
-data Books { skipper_id: Text, history: History, holds: List<Hold> }
+data Books { skipper_id: Text, ledger: Ledger, losses: List<LiveLoss> }
 
 // All that a loss comes to, which its screen and its row in the list both show.
 data Figures {
@@ -100,7 +104,7 @@ data Figures {
 }
 
 // A loss's settlement with its marks, as in ShownLoss.
-data Settled { settlement: Settlement?, is_outdated: Bool, shortfalls: List<Shortfall> }
+data Settled { settlement: Settlement?, write_offs_changed: Bool, shortfalls: List<Shortfall> }
 
 export query list(user: User, db: State) -> List<ListedLoss> {
   spec ids =
@@ -152,7 +156,7 @@ fn read_row(user: User, db: State, books: Books, id: LossId) -> ListedLoss {
 }
 
 fn Books.row(self, id: LossId, skipper: Text, case: Case, steps: [Step]) -> ListedLoss? {
-  boat = try register.all_boats(@history.entries).get(case.loss.boat)
+  boat = try register.all_boats(@ledger.entries).get(case.loss.boat)
   figures = @figures(id.number, case, steps)
   ListedLoss {
     id,
@@ -163,15 +167,15 @@ fn Books.row(self, id: LossId, skipper: Text, case: Case, steps: [Step]) -> List
     declared_total: rebuild.total(figures.compared.declared),
     standing: figures.standing,
     balance: figures.balance,
-    is_outdated: figures.settled.is_outdated,
+    is_outdated: figures.settled.write_offs_changed,
     would_settle_more: not figures.settled.shortfalls.is_empty(),
   }
 }
 
 spec fn Books.are_as_saved(self, db: State, skipper_id: Text) -> Bool {
   @skipper_id == skipper_id
-    and identical(@history.entries, db.entry_rows(skipper_id).map(row => state.inside(row.1)))
-    and identical(@holds, holds_of(db, skipper_id))
+    and identical(@ledger.entries, db.entry_rows(skipper_id).map(row => state.inside(row.1)))
+    and identical(@losses, live_losses(db, skipper_id))
 }
 
 // A row goes only by its own skipper's rows, whichever others came before it.
@@ -245,8 +249,13 @@ pub spec fn ShownLoss.is_settled_by(self, db: State, user: User, id: LossId) -> 
   steps = db.steps_of(id.skipper_id, id.number)
   lots = Register.of(access.entries(db, user, id.skipper_id)).lots
   case = db.case(id.skipper_id, id.number) else return false
-  settled = Settled { settlement: @settlement, is_outdated: @is_outdated, shortfalls: @shortfalls }
-  settled.is_of(lots, case, @report.declared, steps, holds_beside(db, id)) and @balance.is_of(steps)
+  settled = Settled {
+    settlement: @settlement,
+    write_offs_changed: @is_outdated,
+    shortfalls: @shortfalls,
+  }
+
+  settled.is_of(lots, case, @report.declared, steps, other_losses(db, id)) and @balance.is_of(steps)
 }
 
 spec fn Settled.is_of(
@@ -255,7 +264,7 @@ spec fn Settled.is_of(
   case: Case,
   declared: [Line],
   steps: [Step],
-  others: [Hold],
+  others: [LiveLoss],
 ) -> Bool {
   status = cases.status_after(steps)
   (if status is :open {
@@ -264,12 +273,13 @@ spec fn Settled.is_of(
     @settlement == cases.fixed_after(steps)
   })
     and (if status is :closed and @settlement is some(fixed) {
-      @is_outdated == not fixed.has_the_write_offs(lots, case.loss) and any reopened: Settlement {
-        reopened.is_of(lots, case, declared, steps, others)
-          and shortfalls.are_all(@shortfalls, fixed, reopened)
-      }
+      @write_offs_changed == not fixed.has_the_write_offs(lots, case.loss)
+        and any reopened: Settlement {
+          reopened.is_of(lots, case, declared, steps, others)
+            and shortfalls.are_all(@shortfalls, fixed, reopened)
+        }
     } else {
-      not @is_outdated and @shortfalls.is_empty()
+      not @write_offs_changed and @shortfalls.is_empty()
     })
 }
 
@@ -304,8 +314,8 @@ pub fn read_loss(user: User, db: State, id: LossId) -> ShownLoss {
   steps = access.steps(db, user, id.skipper_id, id.number)
   figures = books.figures(id.number, case, steps)
   Figures { compared, standing, settled, .. } = figures
-  entries = books.history.entries
-  report = Report.worded(books.history, case.loss, compared)
+  entries = books.ledger.entries
+  report = Report.worded(books.ledger, case.loss, compared)
   prove every it in compared.differences {
     report.differences.any(
       other => (other.gear, other.with_late, other.owned) == (it.gear, it.with_late, it.owned)
@@ -329,13 +339,13 @@ pub fn read_loss(user: User, db: State, id: LossId) -> ShownLoss {
     questions: figures.questions,
     standing,
     settlement: settled.settlement,
-    nearby: nearby.find(books.history.lots, case.loss, books.holds.map(hold => hold.loss)),
+    nearby: nearby.find(books.ledger.lots, case.loss, books.losses.map(other => other.loss)),
     closing: Closing {
       standing,
       due: settled.settlement?.due else 0,
       fingerprint: settled.settlement?.fingerprint() else "",
     },
-    is_outdated: settled.is_outdated,
+    is_outdated: settled.write_offs_changed,
     shortfalls: settled.shortfalls,
     balance: figures.balance,
     doubles: doubles.find(entries, case.loss, compared.differences, cases.rulings(steps)),
@@ -351,29 +361,29 @@ fn read_books(user: User, db: State, skipper_id: Str) -> Books {
   claim if succeeds { result.are_as_saved(db, skipper_id) }
   claim if succeeds { access.entries(db, user, skipper_id) returns _ }
 
-  history = History.of(access.entries(db, user, skipper_id))
-  Books { skipper_id, history, holds: read_holds(user, db, skipper_id) }
+  ledger = Ledger.of(access.entries(db, user, skipper_id))
+  Books { skipper_id, ledger: ledger, losses: read_live_losses(user, db, skipper_id) }
 }
 
 fn Books.figures(self, number: Int, case: Case, steps: [Step]) -> Figures {
   spec declared = result.compared.declared
-  claim result.compared.is_of(@history.entries, case.loss)
+  claim result.compared.is_of(@ledger.entries, case.loss)
   claim every lot, question in result.questions {
-    question.gear == lot and is_all_owned(question.owned, lot, @history.entries, case.loss)
+    question.gear == lot and is_all_owned(question.owned, lot, @ledger.entries, case.loss)
   }
 
   claim result.standing.is_of(steps, declared, result.compared.differences)
   claim result.settled.is_of(
-    @history.lots,
+    @ledger.lots,
     case,
     declared,
     steps,
-    @holds.filter(hold => hold.number != number),
+    @losses.filter(other => other.number != number),
   )
   claim result.balance.is_of(steps)
 
   replacing = cases.replacements(steps)
-  compared = Comparison.of(@history, case.loss, always: replacing.map(ruling => ruling.gear))
+  compared = Comparison.of(@ledger, case.loss, always: replacing.map(ruling => ruling.gear))
   questions = questions_in(compared.differences, steps)
   standing = Standing {
     status: cases.status(steps),
@@ -389,8 +399,8 @@ fn Books.figures(self, number: Int, case: Case, steps: [Step]) -> Figures {
       and question.owned == it.owned
   }
 
-  others = @holds.filter(hold => hold.number != number)
-  settled = Settled.of(@history.lots, case, compared.declared, steps, others)
+  others = @losses.filter(other => other.number != number)
+  settled = Settled.of(@ledger.lots, case, compared.declared, steps, others)
   Figures { compared, questions, standing, settled, balance: balance_after(steps) }
 }
 
@@ -399,11 +409,11 @@ fn Settled.of(
   case: Case,
   declared: [Line],
   steps: [Step],
-  others: [Hold],
+  others: [LiveLoss],
 ) -> Settled {
   claim result.is_of(lots, case, declared, steps, others)
 
-  unmarked = Settled { settlement: none, is_outdated: false, shortfalls: [] }
+  unmarked = Settled { settlement: none, write_offs_changed: false, shortfalls: [] }
   if cases.status(steps) is :open {
     return Settled { ..unmarked, settlement: Settlement.of(lots, case, declared, steps, others) }
   }
@@ -411,7 +421,7 @@ fn Settled.of(
   fixed = cases.fixed_settlement(steps) else return unmarked
   reopened = Settlement.of(lots, case, declared, steps, others)
   Settled {
-    is_outdated: fixed.is_outdated(lots, case.loss),
+    write_offs_changed: fixed.have_write_offs_changed(lots, case.loss),
     shortfalls: shortfalls.find(fixed, reopened),
     settlement: fixed,
   }
@@ -433,7 +443,7 @@ pub spec fn can_read(db: State, user: User, id: LossId) -> Bool {
 spec fn can_read_books(db: State, user: User, skipper_id: Text) -> Bool {
   (user.role > 0
       or (skipper_id == user.id and db.entry_rows(user.id).all(row => row.1.owner == user.id)))
-    and can_read_holds(db, user, skipper_id)
+    and can_read_losses(db, user, skipper_id)
     and db.names.has(skipper_id)
 }
 
@@ -444,21 +454,21 @@ fn balance_after(steps: [Step]) -> Balance {
   Balance { due, paid, left: due.map(it => it - paid) }
 }
 
-// What each of a skipper's losses holds, unless it's dropped, in terms of the saved rows.
-pub spec fn holds_of(db: State, skipper_id: Text) -> [Hold] {
+// A skipper's losses that aren't dropped, in terms of the saved rows.
+pub spec fn live_losses(db: State, skipper_id: Text) -> [LiveLoss] {
   opaque
   db.loss_rows(skipper_id).filter_map(row => {
     steps = db.steps_of(skipper_id, row.0.1)
     if cases.status_after(steps) is :dropped { return none }
-    Hold { number: row.0.1, loss: state.inside(row.1).loss, fixed: cases.fixed_after(steps) }
+    LiveLoss { number: row.0.1, loss: state.inside(row.1).loss, fixed: cases.fixed_after(steps) }
   })
 }
 
-pub spec fn holds_beside(db: State, id: LossId) -> [Hold] {
-  holds_of(db, id.skipper_id).filter(hold => hold.number != id.number)
+pub spec fn other_losses(db: State, id: LossId) -> [LiveLoss] {
+  live_losses(db, id.skipper_id).filter(other => other.number != id.number)
 }
 
-pub spec fn can_read_holds(db: State, user: User, skipper_id: Text) -> Bool {
+pub spec fn can_read_losses(db: State, user: User, skipper_id: Text) -> Bool {
   opaque
   user.role > 0
     or (skipper_id == user.id
@@ -468,15 +478,15 @@ pub spec fn can_read_holds(db: State, user: User, skipper_id: Text) -> Bool {
       ))
 }
 
-fn read_holds(user: User, db: State, skipper_id: Str) -> List<Hold> {
-  claim succeeds == can_read_holds(db, user, skipper_id)
+fn read_live_losses(user: User, db: State, skipper_id: Str) -> List<LiveLoss> {
+  claim succeeds == can_read_losses(db, user, skipper_id)
   claim if fails refusal { refusal == calls.not_found() }
-  claim if succeeds { identical(result, holds_of(db, skipper_id)) }
+  claim if succeeds { identical(result, live_losses(db, skipper_id)) }
 
   access.cases_of(db, user, skipper_id).filter_map(((number, case)) => {
     steps = access.steps(db, user, skipper_id, number)
     if cases.status(steps) is :dropped { return none }
-    Hold { number, loss: case.loss, fixed: cases.fixed_settlement(steps) }
+    LiveLoss { number, loss: case.loss, fixed: cases.fixed_settlement(steps) }
   })
 }
 

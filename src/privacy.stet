@@ -159,7 +159,7 @@ proof fn same_loss(a: State, b: State, user: User, id: LossId) {
 
   same_entries(a, b, user)
   same_steps(a, b, user, id.number)
-  same_holds(a, b, user, id)
+  same_live_losses(a, b, user, id)
 }
 
 spec fn is_same_row(a: State, b: State, user: User, id: LossId) -> Bool {
@@ -177,15 +177,15 @@ proof fn same_row(a: State, b: State, user: User, id: LossId) {
 
   same_entries(a, b, user)
   same_steps(a, b, user, id.number)
-  same_holds(a, b, user, id)
+  same_live_losses(a, b, user, id)
 }
 
-proof fn same_holds(a: State, b: State, user: User, id: LossId) {
+proof fn same_live_losses(a: State, b: State, user: User, id: LossId) {
   require differ_only_in_others(a, b, user)
-  claim losses.can_read_holds(a, user, id.skipper_id)
-    == losses.can_read_holds(b, user, id.skipper_id)
+  claim losses.can_read_losses(a, user, id.skipper_id)
+    == losses.can_read_losses(b, user, id.skipper_id)
   claim if id.skipper_id == user.id {
-    identical(losses.holds_of(a, user.id), losses.holds_of(b, user.id))
+    identical(losses.live_losses(a, user.id), losses.live_losses(b, user.id))
   }
 
   same_losses(a, b, user)
@@ -200,8 +200,8 @@ proof fn same_recordings(a: State, b: State, user: User) {
   require differ_only_in_others(a, b, user)
   claim access.owns_their_rows(b, user)
   claim every skipper_id: Text, loss: rebuild.Loss {
-    fleet.first_standing(a, user, skipper_id, loss)
-      == fleet.first_standing(b, user, skipper_id, loss)
+    fleet.first_not_dropped(a, user, skipper_id, loss)
+      == fleet.first_not_dropped(b, user, skipper_id, loss)
   }
 
   same_losses(a, b, user)

@@ -19,21 +19,21 @@ pub data Lot { gear: Gear, moves: List<Move> = [] }
 pub data Register { boats: Map<Int, Boat> = Map(), lots: Map<Int, Lot> = Map() }
 
 // A register's entries with what they come to, for working that out once and using it many times.
-pub type History {
+pub type Ledger {
   pub readonly entries: List<Entry>,
   pub readonly latest: Map<Int, Entry>,
   pub readonly lots: Map<Int, Lot>,
   pub readonly listings: Map<Int, Gear>,
 }
-  claim standing(@entries) returns _ and identical(@latest, standing(@entries))
+  claim latest_entries(@entries) returns _ and identical(@latest, latest_entries(@entries))
   claim Register.of(@entries) returns _ and identical(@lots, Register.of(@entries).lots)
   claim all_gear(@entries) returns _ and identical(@listings, all_gear(@entries))
 
-pub fn History.of(take entries: List<Entry>) -> History {
+pub fn Ledger.of(take entries: List<Entry>) -> Ledger {
   claim identical(result.entries, entries)
 
-  (latest, lots, listings) = (standing(entries), Register.of(entries).lots, all_gear(entries))
-  History { entries, latest, lots, listings }
+  (latest, lots, listings) = (latest_entries(entries), Register.of(entries).lots, all_gear(entries))
+  Ledger { entries, latest, lots, listings }
 }
 
 // The day that a fact tells of, which may be long before its entry was made.
@@ -46,7 +46,7 @@ pub fn Fact.day(self) -> time.Date? {
 }
 
 // The latest entry on each subject, in the order that the subjects were first entered.
-pub fn standing(entries: [Entry]) -> Map<Int, Entry> {
+pub fn latest_entries(entries: [Entry]) -> Map<Int, Entry> {
   claim every subject: Int {
     result.get(subject) == entries.last_where(entry => entry.subject == subject)
   }
@@ -68,13 +68,13 @@ spec fn subjects_in(entries: [Entry]) -> [Int] {
 // Gear that has been withdrawn takes its moves with it.
 pub fn Register.of(entries: [Entry]) -> Register {
   // A lot is what its latest entry says, so a correction replaces it and a withdrawal ends it.
-  spec facts = standing(entries)
+  spec facts = latest_entries(entries)
   claim every number, lot in result.lots { facts.get(number)?.fact == :gear(lot.gear) }
   claim every number, entry in facts {
     if entry.fact is :gear(_) { result.lots.has(number) }
   }
 
-  // It has each standing move of its own that was first entered after it, once.
+  // It has each move of its own that was first entered after it, once, as last corrected.
   claim every at, item in facts.entry_list() {
     if result.lots.get(item.key) is some(lot) {
       lot.moves == moves_of(item.key, facts.entry_list()[at..])
@@ -82,7 +82,7 @@ pub fn Register.of(entries: [Entry]) -> Register {
   }
 
   var register = Register {}
-  latest = standing(entries)
+  latest = latest_entries(entries)
   spec all = latest.entry_list()
   for subject, entry in latest {
     invariant every at in 0..all.size {

@@ -5,7 +5,7 @@ import ../share/valuing { Rates }
 import ../share/words { Stamp }
 import ./norway
 import ./rebuild { Line, Loss, Tally }
-import ./register { Entry, History, Lot }
+import ./register { Entry, Ledger, Lot }
 import ./wording { Wording }
 
 // Gear of which the late entries tell another story. A line is none if that story has none aboard.
@@ -107,7 +107,7 @@ spec fn ask_about_day_trips(differences: [Difference], entries: [Entry], loss: L
 // If this is a late entry on a move that now puts gear on the boat that day, or takes some off
 // other than as lost, this is its lot.
 spec fn late_trip_of(entry: Entry, entries: [Entry], loss: Loss) -> Int? {
-  :move(move) = (try register.standing(entries).get(entry.subject)).fact else return none
+  :move(move) = (try register.latest_entries(entries).get(entry.subject)).fact else return none
   boat = Place.aboard(loss.boat)
   if loss.is_late(entry)
       and move.day == loss.day
@@ -146,15 +146,15 @@ spec fn Report.accounts_for(self, entries: [Entry], loss: Loss) -> Bool {
 pub fn Report.of(entries: [Entry], loss: Loss) -> Report {
   claim result.is_of(entries, loss)
 
-  history = History.of(entries)
-  Report.worded(history, loss, Comparison.of(history, loss))
+  ledger = Ledger.of(entries)
+  Report.worded(ledger, loss, Comparison.of(ledger, loss))
 }
 
 // The lots in `always` are among the differences even if the late entries no longer change them.
-pub fn Comparison.of(history: History, loss: Loss, always: [Int] = []) -> Comparison {
-  claim result.is_of(history.entries, loss)
+pub fn Comparison.of(ledger: Ledger, loss: Loss, always: [Int] = []) -> Comparison {
+  claim result.is_of(ledger.entries, loss)
 
-  History { entries, latest, lots, listings } = history
+  Ledger { entries, latest, lots, listings } = ledger
   (declared, with_late) = (rebuild.declared(entries, loss), rebuild.lines_of(lots, loss))
   (declared_lots, lots_with_late) = (by_lot(declared), by_lot(with_late))
   moved = moved_late_that_day(entries, latest, loss)
@@ -166,7 +166,7 @@ pub fn Comparison.of(history: History, loss: Loss, always: [Int] = []) -> Compar
       declared: declared_lots.get(number),
       with_late: lots_with_late.get(number),
       moved_that_day: moved.has(number) and lots.has(number),
-      owned: all_owned(history, number, listed, loss),
+      owned: all_owned(ledger, number, listed, loss),
       entries: [],
     })
     .filter(it => it.declared != it.with_late or it.moved_that_day or always.has(it.gear))
@@ -202,13 +202,13 @@ pub fn Comparison.of(history: History, loss: Loss, always: [Int] = []) -> Compar
   Comparison { declared, with_late, differences }
 }
 
-pub fn Report.worded(history: History, loss: Loss, compared: Comparison) -> Report {
-  claim if compared.is_of(history.entries, loss) { result.is_of(history.entries, loss) }
+pub fn Report.worded(ledger: Ledger, loss: Loss, compared: Comparison) -> Report {
+  claim if compared.is_of(ledger.entries, loss) { result.is_of(ledger.entries, loss) }
   claim identical(result.declared, compared.declared)
   claim result.differences.map(it => Difference { ..it, entries: [] })
     == compared.differences.map(it => Difference { ..it, entries: [] })
 
-  History { entries, latest, lots, .. } = history
+  Ledger { entries, latest, lots, .. } = ledger
   lines = wording.describe(entries)
   late = entries.filter(entry => loss.is_late(entry)).map(entry => copy lines[entry.number - 1])
   spec in_time = rebuild.declared_entries(entries, loss)
@@ -239,12 +239,12 @@ pub fn Report.worded(history: History, loss: Loss, compared: Comparison) -> Repo
   }
 }
 
-fn all_owned(history: History, number: Int, listed: Gear, loss: Loss) -> Tally {
-  claim if history.listings.get(number) == listed {
-    is_all_owned(result, number, history.entries, loss)
+fn all_owned(ledger: Ledger, number: Int, listed: Gear, loss: Loss) -> Tally {
+  claim if ledger.listings.get(number) == listed {
+    is_all_owned(result, number, ledger.entries, loss)
   }
 
-  match history.lots.get(number) {
+  match ledger.lots.get(number) {
     some(lot) => loss.tally(lot.gear, rebuild.count_owned(lot, loss.day))
     none => loss.tally(listed, 0)
   }
@@ -278,7 +278,7 @@ fn bearing_on(lines: [Wording], day: time.Date) -> Map<Int, List<Wording>> {
 
 // The lots that went on or off the boat that day, by a move that was entered or corrected late.
 fn moved_late_that_day(entries: [Entry], latest: Map<Int, Entry>, loss: Loss) -> Set<Int> {
-  proved require latest == register.standing(entries)
+  proved require latest == register.latest_entries(entries)
   claim every entry in entries {
     if late_trip_of(entry, entries, loss) is some(lot) { result.has(lot) }
   }

@@ -27,8 +27,8 @@ pub fn applying(starts: [Start], moment: Moment) -> Int? {
 
   // It's the one that started last, or of two that started together, the one that was saved last.
   claim if result is some(i) {
-    is_standing(starts, i, moment) and every j in 0..starts.size {
-      if is_standing(starts, j, moment) {
+    is_in_the_running(starts, i, moment) and every j in 0..starts.size {
+      if is_in_the_running(starts, j, moment) {
         starts[j].at < starts[i].at or (starts[j].at == starts[i].at and j <= i)
       }
     }
@@ -39,9 +39,9 @@ pub fn applying(starts: [Start], moment: Moment) -> Int? {
   last_with_no_day = starts.find_last_where(start => not start.has_day and start.at <= moment)
   var latest: Int? = none
   for i, start in starts {
-    invariant if latest is some(best) { 0 <= best < i and is_standing(starts, best, moment) }
+    invariant if latest is some(best) { 0 <= best < i and is_in_the_running(starts, best, moment) }
     invariant every j in 0..i {
-      if is_standing(starts, j, moment) {
+      if is_in_the_running(starts, j, moment) {
         latest is some(best)
           and (starts[j].at < starts[best].at or (starts[j].at == starts[best].at and j <= best))
       }
@@ -56,13 +56,13 @@ pub fn applying(starts: [Start], moment: Moment) -> Int? {
 }
 
 // Whether it has started and, if it has no day, no other such setting that was saved later has.
-pub spec fn is_standing(starts: [Start], i: Int, moment: Moment) -> Bool {
+pub spec fn is_in_the_running(starts: [Start], i: Int, moment: Moment) -> Bool {
   starts[i].at <= moment
     and (starts[i].has_day
       or every j in i + 1..starts.size { starts[j].has_day or starts[j].at > moment })
 }
 
-// The exception in `is_standing` makes no difference unless the server's clock has been set back.
+// The exception in `is_in_the_running` only matters if the server's clock has been set back.
 pub proof fn the_last_to_start_applies(starts: [Start], moment: Moment) {
   require every i in 0..starts.size {
     every j in 0..i {

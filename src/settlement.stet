@@ -4,16 +4,16 @@ import fields
 import json { Json }
 import sha256
 import time
-import ./cases { Case, Limit, Ruling, Step }
+import ./cases { Case, LatestCeiling, Ruling, Step }
 import ./rebuild { Line, Loss, Tally }
 import ./register { Lot }
 import ./report
 
-// Another of the skipper's losses, which isn't dropped. It holds any counts that it was closed
-// with.
-pub data Hold { number: Int, loss: Loss, fixed: Settlement? }
+// A loss that's open or closed, and not dropped. If it has been closed with a settlement, that's
+// `fixed`, and it holds the counts in it. Otherwise it holds nothing.
+pub data LiveLoss { number: Int, loss: Loss, fixed: Settlement? }
 
-fn Hold.count(self, gear: Int) -> Int { @fixed?.lines.get(gear)?.settled.count else 0 }
+fn LiveLoss.count(self, gear: Int) -> Int { @fixed?.lines.get(gear)?.settled.count else 0 }
 
 // Another loss, and how many of one lot it holds back: those that it holds beyond what's now
 // written off from its own boat on its own day.
@@ -32,7 +32,7 @@ pub data LostLot {
 
   holders: List<Holder>,
   unheld: Int,  // what they leave of those written off
-  ceiling: Limit?,
+  ceiling: LatestCeiling?,
   settled: Tally,
 }
 
@@ -48,7 +48,7 @@ pub spec fn Settlement.is_of(
   case: Case,
   declared: [Line],
   steps: [Step],
-  others: [Hold],
+  others: [LiveLoss],
 ) -> Bool {
   (every gear, lot in lots { @lines.has(gear) == (lost_there(lot, case.loss) != 0) })
     and (every gear, line in @lines {
@@ -66,7 +66,7 @@ spec fn LostLot.is_of(
   loss: Loss,
   declared: [Line],
   steps: [Step],
-  others: [Hold],
+  others: [LiveLoss],
 ) -> Bool {
   @gear == gear
     and @written_off == lost_there(lot, loss)
@@ -83,7 +83,7 @@ spec fn LostLot.is_of(
 
 // The harm that mustn't happen. Together with any group of the other losses, this one never has
 // more of the lot than is written off from their own boats on their own days.
-pub spec fn LostLot.settles_nothing_twice(self, lot: Lot, loss: Loss, others: [Hold]) -> Bool {
+pub spec fn LostLot.settles_nothing_twice(self, lot: Lot, loss: Loss, others: [LiveLoss]) -> Bool {
   @settled.count <= 0 or every group: [Int] {
     @settled.count + others.sum(it => if group.has(it.number) { held(it, @gear) } else { 0 })
       <= lost_there(lot, loss)
@@ -92,13 +92,18 @@ pub spec fn LostLot.settles_nothing_twice(self, lot: Lot, loss: Loss, others: [H
 }
 
 // Nor do they have more than is written off in all, as long as a boat has one loss a day.
-pub spec fn LostLot.is_within_all_write_offs(self, lot: Lot, loss: Loss, others: [Hold]) -> Bool {
+pub spec fn LostLot.is_within_all_write_offs(
+  self,
+  lot: Lot,
+  loss: Loss,
+  others: [LiveLoss],
+) -> Bool {
   if @settled.count > 0 and are_on_separate_days(loss, others) {
     @settled.count + others.sum(other => held(other, @gear)) <= lost_anywhere(lot)
   }
 }
 
-spec fn are_on_separate_days(loss: Loss, others: [Hold]) -> Bool {
+spec fn are_on_separate_days(loss: Loss, others: [LiveLoss]) -> Bool {
   every i, other in others {
     (other.loss.boat, other.loss.day) != (loss.boat, loss.day) and every earlier in others[..i] {
       (earlier.loss.boat, earlier.loss.day) != (other.loss.boat, other.loss.day)
@@ -107,7 +112,7 @@ spec fn are_on_separate_days(loss: Loss, others: [Hold]) -> Bool {
 }
 
 // Whether these are just the losses that hold some of the lot back, each with how many.
-spec fn are_its_holders(holders: [Holder], gear: Int, lot: Lot, others: [Hold]) -> Bool {
+spec fn are_its_holders(holders: [Holder], gear: Int, lot: Lot, others: [LiveLoss]) -> Bool {
   (every other in others {
     held_back(other, gear, lot) == 0 or holders.any(it => it.number == other.number)
   })
@@ -123,7 +128,7 @@ spec fn LostLot.settles_the_least(
   lot: Lot,
   agreed: Tally,
   ceiling: Int?,
-  others: [Hold],
+  others: [LiveLoss],
 ) -> Bool {
   left = max(0, @written_off - others.sum(other => held_back(other, @gear, lot)))
   count = @settled.count
@@ -150,9 +155,11 @@ spec fn lost_anywhere(lot: Lot) -> Int {
   lot.moves.sum(move => if move.to is :lost { Int(move.count) } else { 0 })
 }
 
-spec fn held(other: Hold, gear: Int) -> Int { other.fixed?.lines.get(gear)?.settled.count else 0 }
+spec fn held(other: LiveLoss, gear: Int) -> Int {
+  other.fixed?.lines.get(gear)?.settled.count else 0
+}
 
-spec fn held_back(other: Hold, gear: Int, lot: Lot) -> Int {
+spec fn held_back(other: LiveLoss, gear: Int, lot: Lot) -> Int {
   max(0, held(other, gear) - lost_there(lot, other.loss))
 }
 
@@ -177,7 +184,7 @@ pub fn Settlement.of(
   case: Case,
   declared: [Line],
   steps: [Step],
-  others: [Hold],
+  others: [LiveLoss],
 ) -> Settlement {
   claim result.is_of(lots, case, declared, steps, others)
 
@@ -209,8 +216,8 @@ fn LostLot.of(
   lot: Lot,
   loss: Loss,
   agreed: Tally,
-  ceiling: Limit?,
-  others: [Hold],
+  ceiling: LatestCeiling?,
+  others: [LiveLoss],
 ) -> LostLot {
   claim result.gear == gear and result.written_off == lost_there(lot, loss)
   claim result.settles_the_least(lot, agreed, ceiling?.count, others)
@@ -236,7 +243,7 @@ fn LostLot.of(
   }
 }
 
-proof fn all_fit_in_the_write_offs(gear: Int, lot: Lot, loss: Loss, others: [Hold]) {
+proof fn all_fit_in_the_write_offs(gear: Int, lot: Lot, loss: Loss, others: [LiveLoss]) {
   require are_on_separate_days(loss, others)
   claim lost_there(lot, loss) + others.sum(other => held(other, gear))
     <= lost_anywhere(lot) + others.sum(other => held_back(other, gear, lot))
@@ -248,7 +255,7 @@ proof fn all_fit_in_the_write_offs(gear: Int, lot: Lot, loss: Loss, others: [Hol
     <= on_their_days + others.sum(other => held_back(other, gear, lot))
 }
 
-proof fn days_share_no_write_off(lot: Lot, loss: Loss, others: [Hold]) {
+proof fn days_share_no_write_off(lot: Lot, loss: Loss, others: [LiveLoss]) {
   require are_on_separate_days(loss, others)
   claim lost_there(lot, loss) + others.sum(it => lost_there(lot, it.loss))
     == lot.moves.sum(move => {
@@ -268,7 +275,7 @@ pub spec fn Settlement.has_the_write_offs(self, lots: Map<Int, Lot>, loss: Loss)
 }
 
 // Whether any lot's number written off there that day is no longer the one that this has.
-pub fn Settlement.is_outdated(self, lots: Map<Int, Lot>, loss: Loss) -> Bool {
+pub fn Settlement.have_write_offs_changed(self, lots: Map<Int, Lot>, loss: Loss) -> Bool {
   claim result == not @has_the_write_offs(lots, loss)
 
   @lines.any((gear, _) => not lots.has(gear))
@@ -288,7 +295,7 @@ fn count_written_off(lot: Lot, loss: Loss) -> Int {
   lot.moves.sum(move => if loss.took(move) { Int(move.count) } else { 0 })
 }
 
-fn holders_of(gear: Int, lot: Lot, others: [Hold]) -> List<Holder> {
+fn holders_of(gear: Int, lot: Lot, others: [LiveLoss]) -> List<Holder> {
   claim are_its_holders(result, gear, lot, others)
   claim result.sum(it => it.count) == others.sum(other => held_back(other, gear, lot))
 

@@ -152,8 +152,8 @@ export mutation close(staff: Staff, edit db: State, edit tx: Tx, id: LossId, see
         Register.of(entries).lots.get(gear) is some(lot)
           and line.settled.count
             <= settlement.as_agreed(gear, rebuild.declared(entries, case.loss), steps).count
-          and line.settles_nothing_twice(lot, case.loss, losses.holds_beside(old db, id))
-          and line.is_within_all_write_offs(lot, case.loss, losses.holds_beside(old db, id))
+          and line.settles_nothing_twice(lot, case.loss, losses.other_losses(old db, id))
+          and line.is_within_all_write_offs(lot, case.loss, losses.other_losses(old db, id))
       }
   }
 

@@ -124,8 +124,8 @@ fn Model.act(edit self, storm: Storm, which: Int, deed: Deed) {
       }
     }
     :ceiling_of_twelve => if loss.settlement?.lines.get(crab_pots) is some(line) {
-      limiting = Server.settling.set_ceiling(id, Seen.of(line), 12, "Why")
-      if attempt(astrid, limiting, is_open and @written_off(which) >= 12) {
+      setting_it = Server.settling.set_ceiling(id, Seen.of(line), 12, "Why")
+      if attempt(astrid, setting_it, is_open and @written_off(which) >= 12) {
         @files[which].ceiling = 12
       }
     }

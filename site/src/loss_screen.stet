@@ -29,7 +29,7 @@ view LossScreen(skipper_id: Text, number: Int) at "/losses/{skipper_id}/{number}
     <div class="row">
       <StatusBadge
         standing={@loss.standing}
-        is_outdated={@loss.is_outdated}
+        write_offs_changed={@loss.is_outdated}
         would_settle_more={not @loss.shortfalls.is_empty()}
       />
       <PrintButton/>

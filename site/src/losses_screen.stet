@@ -79,7 +79,7 @@ view LossTable(recorded: List<ListedLoss>) {
         "skipper" => "{loss.skipper}"
         "standing.status" => <StatusBadge
           standing={loss.standing}
-          is_outdated={loss.is_outdated}
+          write_offs_changed={loss.is_outdated}
           would_settle_more={loss.would_settle_more}
         />
         "declared_total" => "{words.kroner(loss.declared_total)}"
@@ -102,7 +102,7 @@ view LossTable(recorded: List<ListedLoss>) {
   </DataTable>
 }
 
-pub view StatusBadge(standing: Standing, is_outdated: Bool, would_settle_more: Bool) {
+pub view StatusBadge(standing: Standing, write_offs_changed: Bool, would_settle_more: Bool) {
   <span class="badges">
     <span
       class="badge"
@@ -112,7 +112,7 @@ pub view StatusBadge(standing: Standing, is_outdated: Bool, would_settle_more: B
       {standing.status.label}
       if standing.status is :open and standing.undecided > 0 { ", {standing.undecided} to discuss" }
     </span>
-    if is_outdated { <span class="badge danger">"Write-offs changed"</span> }
+    if write_offs_changed { <span class="badge danger">"Write-offs changed"</span> }
     if would_settle_more { <span class="badge danger">"Would settle more"</span> }
   </span>
 }

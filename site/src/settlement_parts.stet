@@ -34,7 +34,7 @@ pub view SettlementSection(id: LossId, loss: ShownLoss) {
           id={id}
           lines={settlement.lines.values()}
           is_fixed={@is_fixed}
-          may_limit={loss.may_decide and not @is_fixed}
+          may_set_ceiling={loss.may_decide and not @is_fixed}
         />
       }
       if not loss.nearby.is_empty() { <Nearby lots={loss.nearby}/> }
@@ -76,14 +76,14 @@ view HolderLink(skipper_id: Text, holder: Holder) {
   <a href="/losses/{skipper_id}/{holder.number}">"The loss of {words.day(holder.day)}"</a>
 }
 
-view LostLots(id: LossId, lines: List<LostLot>, is_fixed: Bool, may_limit: Bool) {
+view LostLots(id: LossId, lines: List<LostLot>, is_fixed: Bool, may_set_ceiling: Bool) {
   live columns = [
     data_table.column("name", "Gear", cell_class: "wrap"),
     data_table.column("written_off", "Written off"),
     data_table.column("settled.count", "Settled"),
     data_table.column("settled.value", "Value"),
     data_table.actions_column("Ceiling", width: 130),
-  ].filter(column => may_limit or not column.is_actions)
+  ].filter(column => may_set_ceiling or not column.is_actions)
 
   // The page is as long as it can be, so that a printed loss has every line.
   var query = data_table.Query { page_size: data_table.max_server_page_size }
@@ -95,7 +95,7 @@ view LostLots(id: LossId, lines: List<LostLot>, is_fixed: Bool, may_limit: Bool)
       match field {
         "name" => {
           <span>{line.name}</span>
-          <Limits skipper_id={id.skipper_id} line={line} is_fixed={is_fixed}/>
+          <WhyFewer skipper_id={id.skipper_id} line={line} is_fixed={is_fixed}/>
         }
         "written_off" => "{words.number(line.written_off)}"
         "settled.count" => "{words.number(line.settled.count)}"
@@ -108,7 +108,7 @@ view LostLots(id: LossId, lines: List<LostLot>, is_fixed: Bool, may_limit: Bool)
 }
 
 // Why fewer are settled than were written off.
-view Limits(skipper_id: Text, line: LostLot, is_fixed: Bool) {
+view WhyFewer(skipper_id: Text, line: LostLot, is_fixed: Bool) {
   if line.aboard < line.written_off {
     <small class="why">"The agreed total has {words.number(line.aboard)} aboard."</small>
   }
