@@ -94,3 +94,15 @@ pub proof fn never_gains_with_age(
   require day <= later
   claim rates.value(listed, count, later).value <= rates.value(listed, count, day).value
 }
+
+// So many of a lot, and what they were worth on the day of a loss.
+pub data Tally { count: Int, price: Int, percent: Int, value: Int }
+
+// Values another number of the same lot.
+pub fn Tally.with_count(self, count: Int) -> Tally {
+  spec exact = count * @price * @percent
+  claim (result.count, result.price, result.percent) == (count, @price, @percent)
+  claim if exact >= 0 { -50 < result.value * 100 - exact <= 50 }
+
+  Tally { ..self, count, value: worth(count, @price, @percent) }
+}

@@ -1,8 +1,10 @@
 // A recorded loss, and the steps that are taken to settle it. Like a register, a case is only ever
 // added to.
 import ../share/gear { Amount, Day, Note }
+import ../share/lost_lot { LatestCeiling }
+import ../share/valuing { Tally }
 import ./deductible { Deductible }
-import ./rebuild { Line, Loss, Tally }
+import ./rebuild { Line, Loss }
 import ./settlement { Settlement }
 
 // `deductible` is the one that applied when the loss happened.
@@ -184,10 +186,6 @@ pub fn rulings(steps: [Step]) -> Map<Int, Ruling> {
 
   latest
 }
-
-// The latest ceiling on a lot. Its `position` among the steps tells it from an earlier one that
-// said the same.
-pub data LatestCeiling { count: Int, reason: Text, position: Int }
 
 pub spec fn latest_ceiling(steps: [Step], lot: Int) -> Int? {
   last = try steps.last()

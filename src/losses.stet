@@ -5,6 +5,7 @@ import time
 import server/backend { Staff, Tx, User }
 import server/private_rows { Private }
 import ../share/gear { Boat, Day, Note, Remark }
+import ../share/valuing { Tally }
 import ../share/words { Stamp }
 import ./access
 import ./account
@@ -14,7 +15,7 @@ import ./doubles { Double }
 import ./fleet
 import ./nearby { NearbyLot }
 import ./norway
-import ./rebuild { Line, Loss, Tally }
+import ./rebuild { Line, Loss }
 import ./register { Ledger, Lot, Register }
 import ./report { Comparison, Difference, Report, is_all_owned }
 import ./room

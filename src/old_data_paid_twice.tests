@@ -9,6 +9,7 @@ import server/scenarios { move_clock }
 import ./karis_loss { Storm }
 import ./losses { Balance, LossId }
 import ./main { play_on }
+import ./samples { crab_pots }
 import ./scenes { id_of, shown, signed_in }
 
 with scenarios, test_tabs
@@ -44,6 +45,15 @@ test "two losses that were paid for one write-off keep their figures, and the fi
     expect shown(second.tab(first.kari), "header .badge") == ["Closed"]
     expect shown(first.admin.open_tab("/losses"), ".badges")
       == ["Closed", "Closed", "Closed Write-offs changed", "Closed Write-offs changed"]
+  })
+}
+
+test "an old line doesn't name a loss that held some of its lot, but cost it nothing" {
+  play_on(saved_files, () => {
+    (_, second) = losses_of("kari")
+    line = second.loss().settlement?.lines.get(crab_pots) else panic("the pots were lost")
+    expect line.holders.map(it => it.count) == [20] and line.held_back_by().is_empty()
+    expect shown(second.tab(second.kari), ".why").is_empty()
   })
 }
 

@@ -5,7 +5,7 @@
 import fields
 import time
 import ../share/gear { Gear, Kind, Move }
-import ../share/valuing { Rates }
+import ../share/valuing { Rates, Tally }
 import ./register { Entry, Lot, Register }
 
 // What was entered before `cutoff` is declared. Once a loss is recorded, `last_entry` is the
@@ -34,18 +34,6 @@ pub data Line {
 }
 
 pub Line is fields.Fields
-
-// So many of a lot, and what they were worth on the day of a loss.
-pub data Tally { count: Int, price: Int, percent: Int, value: Int }
-
-// Values another number of the same lot.
-pub fn Tally.with_count(self, count: Int) -> Tally {
-  spec exact = count * @price * @percent
-  claim (result.count, result.price, result.percent) == (count, @price, @percent)
-  claim if exact >= 0 { -50 < result.value * 100 - exact <= 50 }
-
-  Tally { ..self, count, value: valuing.worth(count, @price, @percent) }
-}
 
 pub fn Loss.tally(self, listed: Gear, count: Int) -> Tally {
   worth = @rates.value(listed, count, @day)

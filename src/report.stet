@@ -1,10 +1,10 @@
 // What a skipper and an assessor both read about one boat's day.
 import time
 import ../share/gear { Boat, Gear, Kind, Place }
-import ../share/valuing { Rates }
+import ../share/valuing { Rates, Tally }
 import ../share/words { Stamp }
 import ./norway
-import ./rebuild { Line, Loss, Tally }
+import ./rebuild { Line, Loss }
 import ./register { Entry, Ledger, Lot }
 import ./wording { Wording }
 

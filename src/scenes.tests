@@ -9,6 +9,7 @@ import server/scenarios {
   Checkpoint, TestClient, anonymous, as_user, becomes_true, checkpoint, last_as_reply,
 }
 import ../share/gear { Count, Gear }
+import ../share/lost_lot { LostLot }
 import ../share/valuing { Percent, Rates, starting_rates }
 import ./account
 import ./deductible { Deductible }
@@ -20,7 +21,6 @@ import ./reduction
 import ./reset
 import ./roles { Role }
 import ./samples { boat, crab_pots, day, havorn, havorn_number, load, pots }
-import ./settlement { LostLot }
 import ./settling
 
 // The words of what matches, with ordinary spaces between them.

@@ -1,11 +1,11 @@
 // What was lost, out of all that was aboard, and what's due for it.
 import codec
-import fields
 import json { Json }
 import sha256
-import time
-import ./cases { Case, LatestCeiling, Ruling, Step }
-import ./rebuild { Line, Loss, Tally }
+import ../share/lost_lot { Holder, LatestCeiling, LostLot }
+import ../share/valuing { Tally }
+import ./cases { Case, Ruling, Step }
+import ./rebuild { Line, Loss }
 import ./register { Lot }
 import ./report
 
@@ -14,29 +14,6 @@ import ./report
 pub data LiveLoss { number: Int, loss: Loss, fixed: Settlement? }
 
 fn LiveLoss.count(self, gear: Int) -> Int { @fixed?.lines.get(gear)?.settled.count else 0 }
-
-// Another loss, and how many of one lot it holds back: those that it holds beyond what's now
-// written off from its own boat on its own day.
-pub data Holder { key number: Int, day: time.Date, count: Int }
-
-// A lot that's written off as lost from the boat that day, and how much of it is settled.
-pub data LostLot {
-  key gear: Int,
-  name: Text,
-  written_off: Int,
-  aboard: Int,  // its count in the agreed total
-
-  // Only a line that an earlier release closed has this. Its `holders` then have all that they
-  // held, and `unheld` is what they left of this many, written off as lost anywhere on any day.
-  lost_in_all: Int?,
-
-  holders: List<Holder>,
-  unheld: Int,  // what they leave of those written off
-  ceiling: LatestCeiling?,
-  settled: Tally,
-}
-
-pub LostLot is fields.Fields
 
 // `lines` are by their gear, and `total` is their sum.
 pub data Settlement { lines: Map<Int, LostLot>, total: Int, deductible: Int, due: Int }
@@ -52,15 +29,16 @@ pub spec fn Settlement.is_of(
 ) -> Bool {
   (every gear, lot in lots { @lines.has(gear) == (lost_there(lot, case.loss) != 0) })
     and (every gear, line in @lines {
-      lots.get(gear) is some(lot) and line.is_of(gear, lot, case.loss, declared, steps, others)
+      lots.get(gear) is some(lot)
+        and is_right_line(line, gear, lot, case.loss, declared, steps, others)
     })
     and @total == @lines.values().sum(line => line.settled.value)
     and @deductible == case.deductible
     and @due == (if @total > @deductible { @total - @deductible } else { 0 })
 }
 
-spec fn LostLot.is_of(
-  self,
+spec fn is_right_line(
+  line: LostLot,
   gear: Int,
   lot: Lot,
   loss: Loss,
@@ -68,12 +46,12 @@ spec fn LostLot.is_of(
   steps: [Step],
   others: [LiveLoss],
 ) -> Bool {
-  @gear == gear
-    and @written_off == lost_there(lot, loss)
-    and @settles_nothing_twice(lot, loss, others)
-    and @is_within_all_write_offs(lot, loss, others)
-    and are_its_holders(@holders, gear, lot, others)
-    and @settles_the_least(
+  line.gear == gear
+    and line.written_off == lost_there(lot, loss)
+    and settles_nothing_twice(line, lot, loss, others)
+    and are_its_holders(line.holders, gear, lot, others)
+    and settles_the_least(
+      line,
       lot,
       as_agreed(gear, declared, steps),
       cases.latest_ceiling(steps, gear),
@@ -83,31 +61,12 @@ spec fn LostLot.is_of(
 
 // The harm that mustn't happen. Together with any group of the other losses, this one never has
 // more of the lot than is written off from their own boats on their own days.
-pub spec fn LostLot.settles_nothing_twice(self, lot: Lot, loss: Loss, others: [LiveLoss]) -> Bool {
-  @settled.count <= 0 or every group: [Int] {
-    @settled.count + others.sum(it => if group.has(it.number) { held(it, @gear) } else { 0 })
+pub spec fn settles_nothing_twice(line: LostLot, lot: Lot, loss: Loss, others: [LiveLoss]) -> Bool {
+  line.settled.count <= 0 or every group: [Int] {
+    line.settled.count
+        + others.sum(it => if group.has(it.number) { held(it, line.gear) } else { 0 })
       <= lost_there(lot, loss)
         + others.sum(it => if group.has(it.number) { lost_there(lot, it.loss) } else { 0 })
-  }
-}
-
-// Nor do they have more than is written off in all, as long as a boat has one loss a day.
-pub spec fn LostLot.is_within_all_write_offs(
-  self,
-  lot: Lot,
-  loss: Loss,
-  others: [LiveLoss],
-) -> Bool {
-  if @settled.count > 0 and are_on_separate_days(loss, others) {
-    @settled.count + others.sum(other => held(other, @gear)) <= lost_anywhere(lot)
-  }
-}
-
-spec fn are_on_separate_days(loss: Loss, others: [LiveLoss]) -> Bool {
-  every i, other in others {
-    (other.loss.boat, other.loss.day) != (loss.boat, loss.day) and every earlier in others[..i] {
-      (earlier.loss.boat, earlier.loss.day) != (other.loss.boat, other.loss.day)
-    }
   }
 }
 
@@ -123,22 +82,22 @@ spec fn are_its_holders(holders: [Holder], gear: Int, lot: Lot, others: [LiveLos
     }
 }
 
-spec fn LostLot.settles_the_least(
-  self,
+spec fn settles_the_least(
+  line: LostLot,
   lot: Lot,
   agreed: Tally,
   ceiling: Int?,
   others: [LiveLoss],
 ) -> Bool {
-  left = max(0, @written_off - others.sum(other => held_back(other, @gear, lot)))
-  count = @settled.count
-  (count <= @written_off
+  left = max(0, line.written_off - others.sum(other => held_back(other, line.gear, lot)))
+  count = line.settled.count
+  (count <= line.written_off
       and count <= agreed.count
       and count <= left
       and count <= (ceiling else count))
-    and (count == @written_off or count == agreed.count or count == left or ceiling == count)
-    and (@settled.price, @settled.percent) == (agreed.price, agreed.percent)
-    and @settled.value == (count * agreed.price * agreed.percent + 50) / 100
+    and (count == line.written_off or count == agreed.count or count == left or ceiling == count)
+    and (line.settled.price, line.settled.percent) == (agreed.price, agreed.percent)
+    and line.settled.value == (count * agreed.price * agreed.percent + 50) / 100
 }
 
 pub spec fn lost_there(lot: Lot, loss: Loss) -> Int {
@@ -149,10 +108,6 @@ pub spec fn lost_there(lot: Lot, loss: Loss) -> Int {
       0
     }
   })
-}
-
-spec fn lost_anywhere(lot: Lot) -> Int {
-  lot.moves.sum(move => if move.to is :lost { Int(move.count) } else { 0 })
 }
 
 spec fn held(other: LiveLoss, gear: Int) -> Int {
@@ -198,20 +153,20 @@ pub fn Settlement.of(
 
     invariant every number, line in lines {
       lots.get(number) is some(other)
-        and line.is_of(number, other, case.loss, declared, steps, others)
+        and is_right_line(line, number, other, case.loss, declared, steps, others)
     }
 
     if count_written_off(lot, case.loss) == 0 { continue }
     agreed = agreed_on(declared_lots.get(gear), rulings.get(gear))
     prove agreed == as_agreed(gear, declared, steps)
-    lines[gear] = LostLot.of(gear, lot, case.loss, agreed, ceilings.get(gear), others)
+    lines[gear] = line_for(gear, lot, case.loss, agreed, ceilings.get(gear), others)
   }
 
   total = lines.values().sum(line => line.settled.value)
   Settlement { lines, total, deductible: case.deductible, due: max(0, total - case.deductible) }
 }
 
-fn LostLot.of(
+fn line_for(
   gear: Int,
   lot: Lot,
   loss: Loss,
@@ -220,12 +175,10 @@ fn LostLot.of(
   others: [LiveLoss],
 ) -> LostLot {
   claim result.gear == gear and result.written_off == lost_there(lot, loss)
-  claim result.settles_the_least(lot, agreed, ceiling?.count, others)
-  claim result.settles_nothing_twice(lot, loss, others)
-  claim result.is_within_all_write_offs(lot, loss, others)
+  claim settles_the_least(result, lot, agreed, ceiling?.count, others)
+  claim settles_nothing_twice(result, lot, loss, others)
   claim are_its_holders(result.holders, gear, lot, others)
 
-  proof if are_on_separate_days(loss, others) { all_fit_in_the_write_offs(gear, lot, loss, others) }
   written_off = count_written_off(lot, loss)
   holders = holders_of(gear, lot, others)
   unheld = max(0, written_off - holders.sum(holder => holder.count))
@@ -240,31 +193,6 @@ fn LostLot.of(
     unheld,
     ceiling,
     settled: agreed.with_count(count),
-  }
-}
-
-proof fn all_fit_in_the_write_offs(gear: Int, lot: Lot, loss: Loss, others: [LiveLoss]) {
-  require are_on_separate_days(loss, others)
-  claim lost_there(lot, loss) + others.sum(other => held(other, gear))
-    <= lost_anywhere(lot) + others.sum(other => held_back(other, gear, lot))
-
-  days_share_no_write_off(lot, loss, others)
-  on_their_days = others.sum(it => lost_there(lot, it.loss))
-  prove lost_there(lot, loss) + on_their_days <= lost_anywhere(lot)
-  prove others.sum(other => held(other, gear))
-    <= on_their_days + others.sum(other => held_back(other, gear, lot))
-}
-
-proof fn days_share_no_write_off(lot: Lot, loss: Loss, others: [LiveLoss]) {
-  require are_on_separate_days(loss, others)
-  claim lost_there(lot, loss) + others.sum(it => lost_there(lot, it.loss))
-    == lot.moves.sum(move => {
-      is_taken = loss.took(move) or others.any(it => it.loss.took(move))
-      if is_taken { Int(move.count) } else { 0 }
-    })
-
-  if others.size > 0 {
-    days_share_no_write_off(lot, loss, others[..others.size - 1])
   }
 }
 

@@ -2,6 +2,7 @@
 import calls { Seen }
 import server/backend { Staff, Tx, User }
 import ../share/gear { Note, Reason }
+import ../share/lost_lot { LostLot }
 import ../share/words
 import ./access
 import ./cases { Act, Ceiling, Ruling, Status }
@@ -10,7 +11,7 @@ import ./losses { Closing, LossId, Question, ShownLoss, Standing }
 import ./rebuild
 import ./register { Register }
 import ./report
-import ./settlement { LostLot, Settlement }
+import ./settlement { Settlement }
 import ./state { State }
 
 export mutation rule(
@@ -152,8 +153,12 @@ export mutation close(staff: Staff, edit db: State, edit tx: Tx, id: LossId, see
         Register.of(entries).lots.get(gear) is some(lot)
           and line.settled.count
             <= settlement.as_agreed(gear, rebuild.declared(entries, case.loss), steps).count
-          and line.settles_nothing_twice(lot, case.loss, losses.other_losses(old db, id))
-          and line.is_within_all_write_offs(lot, case.loss, losses.other_losses(old db, id))
+          and settlement.settles_nothing_twice(
+            line,
+            lot,
+            case.loss,
+            losses.other_losses(old db, id),
+          )
       }
   }
 

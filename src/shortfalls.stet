@@ -1,5 +1,6 @@
 // Finds the lots of which a closed loss would settle more, if it were reopened.
-import ./settlement { Holder, LostLot, Settlement }
+import ../share/lost_lot { Holder, LostLot }
+import ./settlement { Settlement }
 
 // `released` has the losses that hold less back than at the closing, each with what it still does.
 pub data Shortfall {
@@ -46,10 +47,9 @@ pub fn find(fixed: Settlement, reopened: Settlement) -> List<Shortfall> {
 }
 
 fn released(was: LostLot, now: LostLot) -> List<Holder> {
-  // An earlier release's line has holders even where they held nothing back.
-  if was.unheld >= was.written_off { return [] }
-  was.holders.filter_map(holder => {
-    count = now.holders.first_where(it => it.number == holder.number)?.count else 0
+  still = now.held_back_by()
+  was.held_back_by().filter_map(holder => {
+    count = still.first_where(it => it.number == holder.number)?.count else 0
     if count < holder.count { Holder { ..holder, count } } else { none }
   })
 }

@@ -3,8 +3,9 @@ import icons { Icon }
 import time
 import extra/data_table
 import ../../share/gear { Boat }
+import ../../share/valuing { Tally }
 import ../../share/words
-import ../../src/rebuild { Line, Tally }
+import ../../src/rebuild { Line }
 import ../../src/report { Difference, Report }
 import ../../src/wording { Wording }
 import ./parts { EntryText, GearName, KindBar, Share }

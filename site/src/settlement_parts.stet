@@ -1,10 +1,11 @@
 // What was lost, and what's due for it.
 import calls { Seen }
 import extra/data_table
+import ../../share/lost_lot { Holder, LostLot }
 import ../../share/words
 import ../../src/losses { LossId, ShownLoss }
 import ../../src/nearby { NearbyLot }
-import ../../src/settlement { Holder, LostLot, Settlement }
+import ../../src/settlement { Settlement }
 import ../../src/settling
 import ../../src/shortfalls { Shortfall }
 import ./layout { Field, NumberField }
@@ -112,18 +113,11 @@ view WhyFewer(skipper_id: Text, line: LostLot, is_fixed: Bool) {
   if line.aboard < line.written_off {
     <small class="why">"The agreed total has {words.number(line.aboard)} aboard."</small>
   }
-  if line.unheld < line.written_off {
-    for holder in line.holders {
-      <small class="why">
-        <HolderLink skipper_id={skipper_id} holder={holder}/>
-        " {if is_fixed { "then held" } else { "holds" }} {words.number(holder.count)} "
-        if line.lost_in_all is some(all) {
-          "of the {words.number(all)} written off as lost in all."
-        } else {
-          "back."
-        }
-      </small>
-    }
+  for holder in line.held_back_by() {
+    <small class="why">
+      <HolderLink skipper_id={skipper_id} holder={holder}/>
+      " {if is_fixed { "then held" } else { "holds" }} {line.words_for(holder)}."
+    </small>
   }
   if line.ceiling is some(ceiling) {
     <small class="why">
