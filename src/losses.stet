@@ -228,7 +228,7 @@ pub spec fn ShownLoss.is_true_to(self, db: State, user: User, id: LossId) -> Boo
       question.gear == lot and is_all_owned(question.owned, lot, entries, case.loss)
     })
     and @standing.status == db.status_of(id.skipper_id, id.number)
-    and @standing.is_of(steps, @report.declared, @report.differences)
+    and @standing.is_of(steps, @report.declared, @report.unworded_differences())
 }
 
 spec fn Standing.is_of(self, steps: [Step], declared: [Line], differences: [Difference]) -> Bool {
@@ -317,19 +317,6 @@ pub fn read_loss(user: User, db: State, id: LossId) -> ShownLoss {
   Figures { compared, standing, settled, .. } = figures
   entries = books.ledger.entries
   report = Report.worded(books.ledger, case.loss, compared)
-  prove every it in compared.differences {
-    report.differences.any(
-      other => (other.gear, other.with_late, other.owned) == (it.gear, it.with_late, it.owned)
-    )
-  }
-
-  prove every it in report.differences {
-    compared.differences.any(
-      other => (other.gear, other.with_late, other.owned) == (it.gear, it.with_late, it.owned)
-    )
-  }
-
-  prove standing.is_of(steps, report.declared, report.differences)
   ShownLoss {
     boat: fleet.find_boat(entries, case.loss.boat),
     skipper: account.name_of(db, id.skipper_id),

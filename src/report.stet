@@ -18,7 +18,23 @@ pub data Difference {
   with_late: Line?,
   moved_that_day: Bool,
   owned: Tally,  // all that the skipper had of the lot that day, going by all entries
+}
+
+// The same, with the late entries that bear on it. A reply has all of these side by side.
+pub data ShownDifference {
+  key gear: Int,
+  name: Text,
+  kind: Kind,
+  declared: Line?,
+  with_late: Line?,
+  moved_that_day: Bool,
+  owned: Tally,
   entries: List<Wording>,
+}
+
+fn Difference.shown_with(self, take entries: List<Wording>) -> ShownDifference {
+  Difference { gear, name, kind, declared, with_late, moved_that_day, owned } = self
+  ShownDifference { gear, name, kind, declared, with_late, moved_that_day, owned, entries }
 }
 
 pub data Report {
@@ -29,7 +45,7 @@ pub data Report {
   declared: List<Line>,
   declared_total: Int,
   total_with_late: Int,
-  differences: List<Difference>,
+  differences: List<ShownDifference>,
   lost: List<Wording>,  // These write gear off as lost from the boat that day.
   late: List<Wording>,  // This has every entry since the loss, whatever it's about.
 
@@ -38,8 +54,7 @@ pub data Report {
   written_off_before: Stamp?,
 }
 
-// A report's figures. Putting the entries into words takes far longer, so these differences have
-// none.
+// A report's figures, for when its words aren't needed. Those take far longer.
 pub data Comparison { declared: List<Line>, with_late: List<Line>, differences: List<Difference> }
 
 pub spec fn Comparison.is_of(self, entries: [Entry], loss: Loss) -> Bool {
@@ -48,13 +63,20 @@ pub spec fn Comparison.is_of(self, entries: [Entry], loss: Loss) -> Bool {
     and are_the_differences(@differences, entries, loss)
 }
 
+pub spec fn Report.unworded_differences(self) -> [Difference] {
+  @differences.map(shown => {
+    ShownDifference { gear, name, kind, declared, with_late, moved_that_day, owned, .. } = shown
+    Difference { gear, name, kind, declared, with_late, moved_that_day, owned }
+  })
+}
+
 // Whether a report has the right figures for this register and this loss.
 pub spec fn Report.is_of(self, entries: [Entry], loss: Loss) -> Bool {
   (@day, @time_of_day, @rates) == (loss.day, loss.time_of_day, loss.rates)
     and @declared == rebuild.declared(entries, loss)
     and @declared_total == @declared.sum(line => line.value)
     and @total_with_late == rebuild.aboard(entries, loss).sum(line => line.value)
-    and are_the_differences(@differences, entries, loss)
+    and are_the_differences(@unworded_differences(), entries, loss)
     and (if register.is_numbered(entries) { @accounts_for(entries, loss) })
     and warns_of_its_time(@written_off_before, entries, loss)
 }
@@ -167,7 +189,6 @@ pub fn Comparison.of(ledger: Ledger, loss: Loss, always: [Int] = []) -> Comparis
       with_late: lots_with_late.get(number),
       moved_that_day: moved.has(number) and lots.has(number),
       owned: all_owned(ledger, number, listed, loss),
-      entries: [],
     })
     .filter(it => it.declared != it.with_late or it.moved_that_day or always.has(it.gear))
 
@@ -205,8 +226,7 @@ pub fn Comparison.of(ledger: Ledger, loss: Loss, always: [Int] = []) -> Comparis
 pub fn Report.worded(ledger: Ledger, loss: Loss, compared: Comparison) -> Report {
   claim if compared.is_of(ledger.entries, loss) { result.is_of(ledger.entries, loss) }
   claim identical(result.declared, compared.declared)
-  claim result.differences.map(it => Difference { ..it, entries: [] })
-    == compared.differences.map(it => Difference { ..it, entries: [] })
+  claim result.unworded_differences() == compared.differences
 
   Ledger { entries, latest, lots, .. } = ledger
   lines = wording.describe(entries)
@@ -221,9 +241,7 @@ pub fn Report.worded(ledger: Ledger, loss: Loss, compared: Comparison) -> Report
   }
 
   bearing = bearing_on(late, loss.day)
-  differences =
-    compared.differences.map(it => Difference { ..it, entries: bearing.get(it.gear) else [] })
-
+  differences = compared.differences.map(it => it.shown_with(bearing.get(it.gear) else []))
   Report {
     day: loss.day,
     time_of_day: loss.time_of_day,

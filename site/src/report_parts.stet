@@ -6,7 +6,7 @@ import ../../share/gear { Boat }
 import ../../share/valuing { Tally }
 import ../../share/words
 import ../../src/rebuild { Line }
-import ../../src/report { Difference, Report }
+import ../../src/report { Report, ShownDifference }
 import ../../src/wording { Wording }
 import ./parts { EntryText, GearName, KindBar, Share }
 
@@ -146,7 +146,7 @@ pub view LateEntries(report: Report, children: view()) {
   </section>
 }
 
-pub view DifferenceCard(difference: Difference, day: time.Date, children: view()) {
+pub view DifferenceCard(difference: ShownDifference, day: time.Date, children: view()) {
   live change = (difference.with_late?.value else 0) - (difference.declared?.value else 0)
 
   <article class="card difference">
