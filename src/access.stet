@@ -3,7 +3,7 @@
 import calls
 import server/backend { Tx, User }
 import server/private_rows { Private }
-import ./cases { Case, Step }
+import ./cases { Case, LossId, Step }
 import ./register { Entry }
 import ./roles { Role }
 import ./state { State, inside }
@@ -112,14 +112,6 @@ pub fn steps(db: State, user: User, skipper_id: Str, number: Int) -> List<Step> 
   rows.map(((_, stored)) => open(user, stored))
 }
 
-// Whether the losses and steps under a user's id have them as their owner.
-pub spec fn owns_their_rows(db: State, user: User) -> Bool {
-  opaque
-  db.loss_rows(user.id).all(row => row.1.owner == user.id) and every number: Int {
-    db.step_rows(user.id, number).all(row => row.1.owner == user.id)
-  }
-}
-
 // The members insure one another, so an assessor may well have a boat.
 pub fn may_assess(user_id: Str, rank: Int, skipper_id: Str) -> Bool {
   is_staff(rank) and user_id != skipper_id
@@ -137,3 +129,43 @@ pub fn may_pay(user_id: Str, rank: Int, skipper_id: Str) -> Bool {
 
 // That goes for both the reduction and the deductible.
 pub fn may_add_settings(rank: Int) -> Bool { rank >= Role.admin.rank() }
+
+// ## What claims say of who can read
+
+// Whether the loss and its boat exist, and the user may read all that's needed to show it.
+pub spec fn can_read_loss(db: State, user: User, id: LossId) -> Bool {
+  opaque
+  can_read_books(db, user, id.skipper_id)
+    and (user.role > 0
+      or (db.losses.row((user.id, id.number))?.owner == user.id
+        and db.step_rows(user.id, id.number).all(row => row.1.owner == user.id)))
+    and db.case(id.skipper_id, id.number) is some(case)
+    and db.entry_rows(id.skipper_id)
+      .any(row => inside(row.1).subject == case.loss.boat and inside(row.1).fact is :boat(_))
+}
+
+// The same for a skipper's register and all their losses, from which any one is worked out.
+pub spec fn can_read_books(db: State, user: User, skipper_id: Text) -> Bool {
+  (user.role > 0
+      or (skipper_id == user.id and db.entry_rows(user.id).all(row => row.1.owner == user.id)))
+    and can_read_their_losses(db, user, skipper_id)
+    and db.names.has(skipper_id)
+}
+
+pub spec fn can_read_their_losses(db: State, user: User, skipper_id: Text) -> Bool {
+  opaque
+  user.role > 0
+    or (skipper_id == user.id
+      and db.loss_rows(user.id).all(
+        row => row.1.owner == user.id
+          and db.step_rows(user.id, row.0.1).all(step => step.1.owner == user.id)
+      ))
+}
+
+// Whether the losses and steps under a user's id have them as their owner.
+pub spec fn owns_their_rows(db: State, user: User) -> Bool {
+  opaque
+  db.loss_rows(user.id).all(row => row.1.owner == user.id) and every number: Int {
+    db.step_rows(user.id, number).all(row => row.1.owner == user.id)
+  }
+}

@@ -4,9 +4,10 @@ import server/request_search
 import server/scenarios { TestClient, anonymous }
 import server/two_worlds
 import ../share/gear { Gear, Move, Remark }
+import ./cases { LossId }
 import ./entering
 import ./fleet
-import ./losses { LossId }
+import ./losses
 import ./main { play }
 import ./paying
 import ./people

@@ -7,6 +7,9 @@ import ./deductible { Deductible }
 import ./rebuild { Line, Loss }
 import ./settlement { Settlement }
 
+// A skipper's losses are numbered from 1, so that a number says nothing of anyone else's.
+pub data LossId { skipper_id: Text, number: Int }
+
 // `deductible` is the one that applied when the loss happened.
 pub data Case {
   loss: Loss,

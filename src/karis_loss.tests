@@ -4,11 +4,12 @@ import test_tabs { BrowserTab }
 import time
 import server/scenarios { TestClient, move_clock }
 import ../share/gear { Amount, Count, Gear, Move, Place }
+import ./cases { LossId }
 import ./deductible { Deductible }
 import ./entering
 import ./fleet
 import ./logbook
-import ./losses { LossId, ShownLoss }
+import ./losses
 import ./paying
 import ./samples { crab_pots, day, first_loading, havorn, havorn_number, load, pots }
 import ./scenes {
@@ -16,6 +17,7 @@ import ./scenes {
   set_deductible, signed_in,
 }
 import ./settling
+import ./shown_loss { ShownLoss }
 
 // Kari, the mutual's staff, and one of her losses.
 pub data Storm { kari: TestClient, astrid: TestClient, admin: TestClient, id: LossId }

@@ -3,8 +3,8 @@
 // set pots to 15% at 14:00 on 5 March.
 import test_tabs
 import server/scenarios { move_clock }
+import ./cases { LossId }
 import ./karis_loss { Storm }
-import ./losses { LossId }
 import ./main { play_on }
 import ./scenes { id_of, shown, signed_in }
 

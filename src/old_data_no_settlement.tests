@@ -3,8 +3,9 @@
 // aboard on 9 January 2027, and wrote off 20.
 import test_tabs { css }
 import server/scenarios { TestClient, anonymous, checkpoint }
+import ./figures { Balance }
 import ./karis_loss { Storm, payment }
-import ./losses { Balance }
+import ./losses
 import ./main { play_on }
 import ./reset
 import ./scenes { mailed_code, set_deductible, shown, signed_in }

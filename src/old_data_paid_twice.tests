@@ -6,8 +6,9 @@
 // closed with 0 kr due.
 import test_tabs
 import server/scenarios { move_clock }
+import ./cases { LossId }
+import ./figures { Balance }
 import ./karis_loss { Storm }
-import ./losses { Balance, LossId }
 import ./main { play_on }
 import ./samples { crab_pots }
 import ./scenes { id_of, shown, signed_in }

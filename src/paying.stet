@@ -4,10 +4,12 @@ import server/backend { Staff, Tx, User }
 import ../share/gear { Amount, Day, Reason, Reference }
 import ../share/words
 import ./access
-import ./cases { Payment }
-import ./losses { LossId, ShownLoss, Standing }
+import ./cases { LossId, Payment }
+import ./figures { Standing }
 import ./norway
+import ./shown_loss { ShownLoss }
 import ./state { State }
+import ./stepping
 
 export mutation pay(
   staff: Staff,
@@ -21,8 +23,8 @@ export mutation pay(
 ) {
   // What's saved is what was sent, by an admin who had been shown every payment and decision.
   claim if succeeds {
-    seen.value == losses.read_loss(User.of_staff(staff), old db, id).standing
-      and losses.last_step(db, id) is some(saved)
+    seen.value == ShownLoss.read(User.of_staff(staff), old db, id).standing
+      and stepping.last_step(db, id) is some(saved)
       and saved.act == :pay(Payment { amount, day })
       and saved.text == reference
   }
@@ -40,7 +42,7 @@ export mutation pay(
   }
 
   check_day(day, loss, tx.now)
-  losses.add_step(edit db, tx, id, :pay(Payment { amount, day }), reference)
+  stepping.add_step(edit db, tx, id, :pay(Payment { amount, day }), reference)
 }
 
 // Takes money back, or undoes a payment that was recorded by mistake.
@@ -56,8 +58,8 @@ export mutation repay(
 ) {
   // What's saved is what was sent, by an admin who had been shown every payment and decision.
   claim if succeeds {
-    seen.value == losses.read_loss(User.of_staff(staff), old db, id).standing
-      and losses.last_step(db, id) is some(saved)
+    seen.value == ShownLoss.read(User.of_staff(staff), old db, id).standing
+      and stepping.last_step(db, id) is some(saved)
       and saved.act == :repay(Payment { amount, day })
       and saved.text == reason
   }
@@ -69,7 +71,7 @@ export mutation repay(
   }
 
   check_day(day, loss, tx.now)
-  losses.add_step(edit db, tx, id, :repay(Payment { amount, day }), reason)
+  stepping.add_step(edit db, tx, id, :repay(Payment { amount, day }), reason)
 }
 
 fn loss_as_seen(staff: Staff, db: State, tx: Tx, id: LossId, seen: Seen<Standing>) -> ShownLoss {
@@ -77,7 +79,7 @@ fn loss_as_seen(staff: Staff, db: State, tx: Tx, id: LossId, seen: Seen<Standing
     fail calls.forbidden("Only an admin records payments, and never on their own loss.")
   }
 
-  loss = losses.read_loss(User.of_staff(staff), db, id)
+  loss = ShownLoss.read(User.of_staff(staff), db, id)
   seen.check_unchanged(loss.standing)
   loss
 }

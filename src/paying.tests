@@ -2,8 +2,9 @@ import calls
 import tasks
 import test_tabs { BrowserTab, css }
 import server/scenarios { TestClient, becomes_true, kill, move_clock, start, wait }
+import ./figures { Balance }
 import ./karis_loss { Storm, payment, repayment, that_evening }
-import ./losses { Balance }
+import ./losses
 import ./main { play }
 import ./people
 import ./scenes { invited, seen_by, shown }

@@ -8,13 +8,17 @@ import server/backend { Now, User }
 import ../share/gear { Day }
 import ./access
 import ./account
+import ./books
+import ./cases { LossId }
 import ./deductible
 import ./fleet
 import ./inventory
+import ./listed_loss { ListedLoss }
 import ./logbook
-import ./losses { ListedLoss, LossId }
+import ./losses
 import ./rebuild
 import ./reduction
+import ./shown_loss { ShownLoss }
 import ./state { State }
 
 // Everyone's name, the reduction and the deductible are the same in both, and so are the skipper's
@@ -147,9 +151,9 @@ pub fn my_name_hides_others(a: State, b: State, user: User) -> ProofOnly<Bool> f
 // ## Lemmas
 
 spec fn is_same_loss(a: State, b: State, user: User, id: LossId) -> Bool {
-  losses.can_read(a, user, id) == losses.can_read(b, user, id)
-    and (if losses.read_loss(user, a, id) returns x {
-      if losses.read_loss(user, b, id) returns y { identical(x, y) }
+  access.can_read_loss(a, user, id) == access.can_read_loss(b, user, id)
+    and (if ShownLoss.read(user, a, id) returns x {
+      if ShownLoss.read(user, b, id) returns y { identical(x, y) }
     })
 }
 
@@ -163,9 +167,11 @@ proof fn same_loss(a: State, b: State, user: User, id: LossId) {
 }
 
 spec fn is_same_row(a: State, b: State, user: User, id: LossId) -> Bool {
-  losses.can_read(a, user, id) == losses.can_read(b, user, id)
+  access.can_read_loss(a, user, id) == access.can_read_loss(b, user, id)
     and every x: ListedLoss, y: ListedLoss {
-      if id.skipper_id == user.id and losses.is_its_row(x, a, id) and losses.is_its_row(y, b, id) {
+      if id.skipper_id == user.id
+          and listed_loss.is_its_row(x, a, id)
+          and listed_loss.is_its_row(y, b, id) {
         x == y
       }
     }
@@ -182,10 +188,10 @@ proof fn same_row(a: State, b: State, user: User, id: LossId) {
 
 proof fn same_live_losses(a: State, b: State, user: User, id: LossId) {
   require differ_only_in_others(a, b, user)
-  claim losses.can_read_losses(a, user, id.skipper_id)
-    == losses.can_read_losses(b, user, id.skipper_id)
+  claim access.can_read_their_losses(a, user, id.skipper_id)
+    == access.can_read_their_losses(b, user, id.skipper_id)
   claim if id.skipper_id == user.id {
-    identical(losses.live_losses(a, user.id), losses.live_losses(b, user.id))
+    identical(books.live_losses(a, user.id), books.live_losses(b, user.id))
   }
 
   same_losses(a, b, user)

@@ -7,8 +7,9 @@ import time
 import server/backend { Now, User }
 import ../share/gear { Day }
 import ./access
+import ./cases { LossId }
 import ./fleet
-import ./losses { LossId }
+import ./losses
 import ./norway
 import ./rebuild { Loss }
 import ./reduction { RateChange }

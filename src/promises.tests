@@ -7,6 +7,7 @@ import ../share/gear { Gear, Place, Price }
 import ../share/valuing { Percent, Rates, starting_rates }
 import ./cases { Status }
 import ./entering
+import ./figures { Standing }
 import ./fleet
 import ./karis_loss { Storm, morning_after }
 import ./losses
@@ -186,7 +187,7 @@ fn play_out(actions: [Action]) {
 
       loss = kari.send(Server.losses.one(id))
       expect loss.questions.has(crab_pots) == model.has_question()
-      expect loss.standing == losses.Standing {
+      expect loss.standing == Standing {
         status: model.status,
         agreed_total: model.agreed_total(),
         undecided: if model.is_undecided() { 1 } else { 0 },

@@ -12,16 +12,19 @@ import ../share/gear { Count, Gear }
 import ../share/lost_lot { LostLot }
 import ../share/valuing { Percent, Rates, starting_rates }
 import ./account
+import ./cases { LossId }
 import ./deductible { Deductible }
 import ./entering
+import ./figures { Question, Standing }
 import ./logbook
-import ./losses { Closing, LossId, Question, Standing }
+import ./losses
 import ./people
 import ./reduction
 import ./reset
 import ./roles { Role }
 import ./samples { boat, crab_pots, day, havorn, havorn_number, load, pots }
 import ./settling
+import ./shown_loss { Closing }
 
 // The words of what matches, with ordinary spaces between them.
 pub fn shown(tab: BrowserTab, selector: Str) -> List<Text> {

@@ -3,9 +3,9 @@ import tasks
 import test_tabs { css }
 import server/scenarios { becomes_true, move_clock }
 import ../share/gear { Count, Gear, Move, Place }
+import ./cases { LossId }
 import ./entering
 import ./karis_loss { Storm, before_the_storm, payment, that_evening, until_that_evening }
-import ./losses { LossId }
 import ./main { play }
 import ./people
 import ./samples { crab_pots, day, havorn, load, pots }

@@ -5,14 +5,17 @@ import ../share/gear { Note, Reason }
 import ../share/lost_lot { LostLot }
 import ../share/words
 import ./access
-import ./cases { Act, Ceiling, Ruling, Status }
+import ./books
+import ./cases { Act, Ceiling, LossId, Ruling, Status }
+import ./figures { Question, Standing }
 import ./fleet
-import ./losses { Closing, LossId, Question, ShownLoss, Standing }
 import ./rebuild
 import ./register { Register }
 import ./report
 import ./settlement { Settlement }
+import ./shown_loss { Closing, ShownLoss }
 import ./state { State }
+import ./stepping
 
 export mutation rule(
   staff: Staff,
@@ -104,7 +107,7 @@ export mutation set_ceiling(
   claim if succeeds {
     last_act(db, id) is some(:limit(saved))
       and (saved.gear, saved.count) == (seen.value.gear, count)
-      and losses.read_loss(User.of_staff(staff), old db, id).settlement?.lines.get(saved.gear)
+      and ShownLoss.read(User.of_staff(staff), old db, id).settlement?.lines.get(saved.gear)
         == seen.value
       and 0 <= count <= seen.value.written_off
   }
@@ -128,7 +131,7 @@ export mutation set_ceiling(
 export mutation close(staff: Staff, edit db: State, edit tx: Tx, id: LossId, seen: Seen<Closing>) {
   // A loss is closed only once all is decided, and at the agreed total that the assessor was shown.
   claim if succeeds {
-    seen.value.standing == losses.read_loss(User.of_staff(staff), old db, id).standing
+    seen.value.standing == ShownLoss.read(User.of_staff(staff), old db, id).standing
       and seen.value.standing.undecided == 0
       and last_act(db, id) == :close(seen.value.standing.agreed_total)
   }
@@ -136,10 +139,10 @@ export mutation close(staff: Staff, edit db: State, edit tx: Tx, id: LossId, see
   // It fixes the settlement as it stands, whose amount due and fingerprint are those that were
   // shown.
   claim if succeeds {
-    shown = losses.read_loss(User.of_staff(staff), old db, id)
+    shown = ShownLoss.read(User.of_staff(staff), old db, id)
     seen.value == shown.closing
       and shown.settlement is some(settled)
-      and identical(losses.last_step(db, id)?.settlement?.value, some(settled))
+      and identical(stepping.last_step(db, id)?.settlement?.value, some(settled))
       and settled.due == seen.value.due
   }
 
@@ -148,17 +151,12 @@ export mutation close(staff: Staff, edit db: State, edit tx: Tx, id: LossId, see
     entries = access.entries(old db, User.of_staff(staff), id.skipper_id)
     steps = (old db).steps_of(id.skipper_id, id.number)
     (old db).case(id.skipper_id, id.number) is some(case)
-      and losses.last_step(db, id)?.settlement is some(fixed)
+      and stepping.last_step(db, id)?.settlement is some(fixed)
       and every gear, line in fixed.lines {
         Register.of(entries).lots.get(gear) is some(lot)
           and line.settled.count
             <= settlement.as_agreed(gear, rebuild.declared(entries, case.loss), steps).count
-          and settlement.settles_nothing_twice(
-            line,
-            lot,
-            case.loss,
-            losses.other_losses(old db, id),
-          )
+          and settlement.settles_nothing_twice(line, lot, case.loss, books.other_losses(old db, id))
       }
   }
 
@@ -179,7 +177,7 @@ export mutation close(staff: Staff, edit db: State, edit tx: Tx, id: LossId, see
   }
 
   decide(edit db, tx, id, standing, :close(standing.agreed_total), "", settled: loss.settlement)
-  prove identical(losses.last_step(db, id)?.settlement?.value, loss.settlement)
+  prove identical(stepping.last_step(db, id)?.settlement?.value, loss.settlement)
 }
 
 export mutation drop(
@@ -191,7 +189,7 @@ export mutation drop(
   reason: Reason,
 ) {
   claim if succeeds {
-    seen.value == losses.read_loss(User.of_staff(staff), old db, id).standing
+    seen.value == ShownLoss.read(User.of_staff(staff), old db, id).standing
   }
 
   loss = loss_to_decide(staff, db, tx, id)
@@ -214,7 +212,7 @@ export mutation reopen(
   reason: Reason,
 ) {
   claim if succeeds {
-    seen.value == losses.read_loss(User.of_staff(staff), old db, id).standing
+    seen.value == ShownLoss.read(User.of_staff(staff), old db, id).standing
   }
 
   claim if succeeds and (old db).status_of(id.skipper_id, id.number) is :dropped {
@@ -235,7 +233,7 @@ export mutation reopen(
 
 fn loss_to_decide(staff: Staff, db: State, tx: Tx, id: LossId) -> ShownLoss {
   access.check_assessor(tx, id.skipper_id)
-  losses.read_loss(User.of_staff(staff), db, id)
+  ShownLoss.read(User.of_staff(staff), db, id)
 }
 
 fn question_as_seen(loss: ShownLoss, seen: Seen<Question>) -> Question {
@@ -257,7 +255,7 @@ fn decide(
   proved require standing.status == db.status_of(id.skipper_id, id.number)
 
   check_turn(standing.status, act)
-  losses.add_step(edit db, tx, id, act, note, settled: settled)
+  stepping.add_step(edit db, tx, id, act, note, settled: settled)
 }
 
 fn check_turn(status: Status, act: Act) {
@@ -269,4 +267,4 @@ fn check_turn(status: Status, act: Act) {
   }
 }
 
-spec fn last_act(db: State, id: LossId) -> Act? { losses.last_step(db, id)?.act }
+spec fn last_act(db: State, id: LossId) -> Act? { stepping.last_step(db, id)?.act }

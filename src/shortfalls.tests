@@ -4,8 +4,8 @@ import test_tabs { css }
 import server/scenarios { becomes_true, move_clock }
 import ../share/gear { Count, Gear }
 import ./entering
+import ./figures { Balance }
 import ./karis_loss { Storm, before_the_storm, payment, that_evening, until_that_evening }
-import ./losses { Balance }
 import ./main { play }
 import ./samples { crab_pots, havorn, pots }
 import ./scenes { answer, shown }

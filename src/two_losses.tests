@@ -4,8 +4,9 @@ import calls { Seen }
 import server/scenarios { kill, move_clock, start }
 import ../share/gear { Amount }
 import ./cases { Status }
+import ./figures { Balance }
 import ./karis_loss { Storm, payment, repayment, that_evening }
-import ./losses { Balance }
+import ./losses
 import ./main { play }
 import ./samples { crab_pots }
 import ./scenes { answer, attempt, closing_seen_by, seen_by }

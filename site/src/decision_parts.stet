@@ -3,7 +3,9 @@ import calls { Seen }
 import icons { Icon }
 import ../../share/words
 import ../../src/doubles { Double }
-import ../../src/losses { Closing, LossId, Question, Standing }
+import ../../src/cases { LossId }
+import ../../src/figures { Question, Standing }
+import ../../src/shown_loss { Closing }
 import ../../src/settling
 import ./layout { Field, NumberField }
 import ./parts { FormButtons, FormDialog }

@@ -1,7 +1,9 @@
 // One recorded loss. Its skipper and the assessors see the same figures.
 import avatar { Avatar }
 import ../../share/words
-import ../../src/losses { LossId, ShownStep }
+import ../../src/cases { LossId }
+import ../../src/losses
+import ../../src/shown_loss { ShownStep }
 import ./decision_parts { AgreedTotal, Answer, CaseButtons, DoubleWarning }
 import ./layout { Shell }
 import ./losses_screen { StatusBadge }

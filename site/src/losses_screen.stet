@@ -3,7 +3,9 @@ import icons { Icon }
 import extra/data_table { DataTable }
 import ../../share/words
 import ../../src/account
-import ../../src/losses { ListedLoss, Standing }
+import ../../src/figures { Standing }
+import ../../src/listed_loss { ListedLoss }
+import ../../src/losses
 import ./layout { Shell }
 
 view LossesScreen() at "/losses" in Shell {

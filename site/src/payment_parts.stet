@@ -2,7 +2,9 @@
 import calls { Seen }
 import locale
 import ../../share/words
-import ../../src/losses { LossId, ShownLoss, ShownStep, Standing }
+import ../../src/cases { LossId }
+import ../../src/figures { Standing }
+import ../../src/shown_loss { ShownLoss, ShownStep }
 import ../../src/paying
 import ./layout { Field, NumberField }
 import ./parts { FormButtons, FormDialog }

@@ -3,7 +3,8 @@ import calls { Seen }
 import extra/data_table
 import ../../share/lost_lot { Holder, LostLot }
 import ../../share/words
-import ../../src/losses { LossId, ShownLoss }
+import ../../src/cases { LossId }
+import ../../src/shown_loss { ShownLoss }
 import ../../src/nearby { NearbyLot }
 import ../../src/settlement { Settlement }
 import ../../src/settling
