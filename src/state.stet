@@ -55,17 +55,85 @@ pub State is saved_state.Stored {
   staff_role = Role.assessor.rank()  // The lowest rank for an export that takes `Staff`.
 
   // This runs after every change, whichever mutation or job made it. If a rule is broken, nothing
-  // is saved.
+  // is saved. state_rules.stet has the test for each.
   fn rules(before: State, after: State, edit tx: Tx) {
-    // A new table won't compile until it's listed here. Give it rules in state_rules.stet.
-    State { names: _, entries: _, losses: _, steps: _, rate_changes: _, deductibles: _ } = after
+    // A new table won't compile until it's listed here.
+    State { names: _, entries: _, losses: _, steps: _, rate_changes, deductibles } = after
+    change = Change { before, after, user_id: tx.user_id, role: tx.role, now: tx.now }
 
-    guard_names(before, after, edit tx)
-    guard_entries(before, after, edit tx)
-    guard_losses(before, after, edit tx)
-    guard_steps(before, after, edit tx)
-    guard_payments(before, after, edit tx)
-    guard_settings(before, after, edit tx)
+    // Names
+    tx.guard_rule("only staff can set someone else's name", change.names_are_their_own())
+    tx.guard_rule("only staff add an account", change.accounts_are_invited())
+
+    // Entries
+    keep(edit tx, "no entry is ever changed or removed", change.entries_stay())
+    keep(edit tx, "only a skipper writes in their register", change.entries_are_their_own())
+    keep(edit tx, "an entry is stamped with when it was made", change.entries_are_stamped())
+    keep(edit tx, "a new entry takes the next number", change.entries_come_next())
+    tx.guard_rule("a register always adds up", change.entries_add_up())
+
+    // Losses
+    keep(edit tx, "no recorded loss is ever changed or removed", change.losses_stay())
+    keep(
+      edit tx,
+      "a loss is recorded afterward, by an assessor whose boat it isn't",
+      change.losses_are_fairly_recorded(),
+    )
+    keep(
+      edit tx,
+      "a loss has its own day's cutoff and reduction, and the register as it stands",
+      change.losses_are_true_to_their_day(),
+    )
+    keep(
+      edit tx,
+      "a loss has the deductible that applied when it happened",
+      change.losses_have_their_deductible(),
+    )
+    keep(edit tx, "a loss has its assessor's name and a stamp", change.losses_are_signed())
+
+    // Steps
+    keep(edit tx, "no step is ever changed or removed", change.steps_stay())
+    keep(
+      edit tx,
+      "what's said about a loss has its author's name and a stamp",
+      change.steps_are_signed(),
+    )
+    keep(
+      edit tx,
+      "a loss is decided by an assessor whose boat it isn't",
+      change.steps_are_fairly_decided(),
+    )
+    keep(
+      edit tx,
+      "a loss is between its skipper and the assessors",
+      change.steps_are_theirs_to_take(),
+    )
+    keep(edit tx, "a step comes last, and only an open loss is decided", change.steps_are_in_turn())
+
+    // Steps that are payments or repayments
+    keep(
+      edit tx,
+      "a payment is an admin's, and has a reference or a reason",
+      change.payments_are_fair(),
+    )
+    keep(edit tx, "a payment's day is from the loss's to today", change.payments_are_dated())
+    keep(
+      edit tx,
+      "no more is paid than is due, or repaid than is paid, and a paid loss isn't dropped",
+      change.payments_are_covered(),
+    )
+
+    // The reduction and the deductible
+    keep(
+      edit tx,
+      "only an admin adds a reduction, and never for the past",
+      change.settings_are_fair(before.rate_changes, rate_changes),
+    )
+    keep(
+      edit tx,
+      "only an admin adds a deductible, and never for the past",
+      change.settings_are_fair(before.deductibles, deductibles),
+    )
 
     // This is what promises.stet needs of a change. The rules above guard it.
     if not tx.skips_proof {
@@ -94,6 +162,14 @@ pub State is saved_state.Stored {
     guards.guard_rule("a loss's last entry is in its register", has_last_entry)
     proved require if before.is_valid() and guards.have_passed() { after.is_valid() }
   }
+}
+
+// Guards a rule as `guard_rule` does, and also has it proved of every change that the server can
+// make. Call it from `State.rules` itself, whose own `proved require` passes that on to each
+// change.
+fn keep(edit tx: Tx, rule: Literal, holds: Bool) {
+  is_kept = tx.keeps_rule(rule, holds)
+  proved require is_kept
 }
 
 // Only rules and claims may call this, since it doesn't ask who is reading. main.stet enforces

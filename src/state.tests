@@ -144,8 +144,7 @@ test "a register always adds up" {
   expect broken_rule("kari", db => put_entry(edit db, "kari", entry)) == "a register always adds up"
 }
 
-const reduction_rule =
-  "an admin adds each reduction in turn, with a name and a stamp, and never for the past"
+const reduction_rule = "only an admin adds a reduction, and never for the past"
 
 test "only an admin sets the reduction, and never for the past" {
   rule = reduction_rule
@@ -181,8 +180,7 @@ fn with_a_deductible() -> State {
   before
 }
 
-const deductible_rule =
-  "an admin adds each deductible in turn, with a name and a stamp, and never for the past"
+const deductible_rule = "only an admin adds a deductible, and never for the past"
 
 test "an admin adds each deductible, in turn, with a name and a stamp" {
   (rule, before) = (deductible_rule, with_a_deductible())
