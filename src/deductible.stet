@@ -23,6 +23,10 @@ pub data DeductibleChange {
 
 pub DeductibleChange is Setting {
   fn saving(self) -> Saving {
+    // The claims and rules on settings go by this, so only these would notice a slip in it.
+    claim result.made_at == @made_at and result.applies_from == @applies_from
+    claim result.author_id == @author_id
+
     Saving { made_at: @made_at, author_id: @author_id, applies_from: @applies_from }
   }
 }
