@@ -165,8 +165,8 @@ pub State is saved_state.Stored {
 }
 
 // Guards a rule as `guard_rule` does, and also has it proved of every change that the server can
-// make. Call it from `State.rules` itself, whose own `proved require` passes that on to each
-// change.
+// make. Call it only from `State.rules`, since that's what passes the proof on to each change. If
+// the proof fails, Stet points here, and names the mutation but not the rule.
 fn keep(edit tx: Tx, rule: Literal, holds: Bool) {
   is_kept = tx.keeps_rule(rule, holds)
   proved require is_kept
