@@ -43,7 +43,7 @@ This command runs the proofs and the tests, which take about half an hour and al
 - An open loss's settlement has the lines, values and amount due that NOTES.md gives. The list of losses has the same figures as each loss's own screen.
 - A loss is closed only when no lot that the assessor is asked about is undecided, and with the amount due that they were shown. That stays until it's reopened, and no payment takes what's paid above it.
 - No line settles more than was agreed aboard. If it settles any of a lot, then with any of the skipper's other losses, it has no more than is written off from their own boats on their own days. That goes by the counts at the closing, so the same gear can still be paid for twice, in the ways under Limits.
-- The time warning and the two marks come exactly when NOTES.md says.
+- The server gives the time warning and the two marks exactly when NOTES.md says. Where a page shows them is only tested.
 - What a skipper can look up, by the queries in src/privacy.stet, doesn't depend on anyone else's entries or losses. A request to join always fails.
 
 The proofs don't cover the screens, so "shown" means what the page says that it showed. They trust Stet's store and sign-in, and say nothing of a call that panics or runs out of time. They're also about one release. A declared total is worked out afresh each time, so a release that counted or valued gear differently would change past totals.
