@@ -34,7 +34,7 @@ None.
 
 ## Other rules that a user would notice
 ### People, days and numbers
-- The sign-in screen says to ask the mutual for an invitation. Assessors can invite and disable skippers, and admins can demote or disable each other. The fleet marks the skippers who are disabled.
+- The sign-in screen says to ask the mutual for an invitation. A sign-in lasts 30 days. Assessors can invite and disable skippers, and admins can demote or disable each other. The fleet marks the skippers who are disabled.
 - The app is in English, with kroner. Days and times are Norwegian. A time that the clocks repeat or skip is taken at its earliest.
 - A price, a deductible, a payment or a ceiling may be typed with an ordinary or a no-break space between its thousands, and so may a count when gear is listed, an entry is corrected or an assessor gives one.
 

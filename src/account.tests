@@ -1,5 +1,6 @@
 import test_tabs { css, open_tab }
-import server/scenarios { anonymous, checkpoint, wait }
+import server/scenarios { anonymous, checkpoint, move_clock, wait }
+import ./logbook
 import ./main { play }
 import ./scenes { new_skipper, sign_in_by_form }
 
@@ -37,5 +38,15 @@ test "a request to join is refused, and makes no account and sends no mail" with
     wait(1m)
     expect since.outgoing_calls("MAIL ole@example.com").is_empty()
     expect anonymous().send(Server.account.sign_in("ole@example.com", "a-password")) fails _
+  })
+}
+
+test "a sign-in lasts 30 days, even if it's used" with scenarios {
+  play(() => {
+    ann = new_skipper("ann")
+    move_clock(24h * 30 - 1h)
+    _ = ann.send(Server.logbook.mine())
+    move_clock(2h)
+    expect ann.post_call(Server.logbook.mine()).status() == 401
   })
 }

@@ -9,12 +9,12 @@ import ./cases { Status }
 import ./entering
 import ./figures { Standing }
 import ./fleet
-import ./karis_loss { Storm, morning_after }
+import ./karis_loss { morning_after }
 import ./losses
 import ./main { play }
 import ./reduction
 import ./samples { crab_pots, day, first_loading, havorn, havorn_number, load, pots }
-import ./scenes { attempt, closing_seen_by, seen_by, set_reduction }
+import ./scenes { attempt, closing_seen_by, seen_by, set_reduction, signed_in }
 import ./settling
 
 with scenarios
@@ -153,8 +153,8 @@ fn steepen_the_reduction(admin: TestClient) {
 fn play_out(actions: [Action]) {
   play(() => {
     storm = morning_after(aboard: 40)
-    Storm { kari, astrid, admin, id } = storm
-    storm.record(clock: "")
+    id = storm.record(clock: "").id
+    var (kari, astrid, admin) = (copy storm.kari, copy storm.astrid, copy storm.admin)
     var model = Model {}
     for action in actions {
       (is_open, seen) = (model.status is :open, seen_by(astrid, id))
@@ -178,7 +178,12 @@ fn play_out(actions: [Action]) {
         :reopen => if attempt(astrid, Server.settling.reopen(id, seen, "Why"), not is_open) {
           model.turn(:open)
         }
-        :next_day => move_clock(24h)
+        :next_day => {
+          move_clock(24h)
+
+          // A history can outlast a sign-in.
+          (kari, astrid, admin) = (signed_in("kari"), signed_in("astrid"), signed_in("admin"))
+        }
         :crash => {
           kill()
           start([])
@@ -221,3 +226,5 @@ test "a loss follows the model through every kind of step" {
     :sell_earlier, :count_fifty, :decline, :close,
   ])
 }
+
+test "a loss follows the model for a month" { play_out(List.filled(30, Action.next_day)) }
