@@ -1,7 +1,6 @@
 // The list makes a row for every loss, so a row mustn't copy its skipper's register. These tests
 // count bytes and not seconds, so they give the same answer on any machine.
 import sim
-import ../share/gear { Place }
 import ./cases { Act }
 import ./checks
 import ./rebuild { Loss }

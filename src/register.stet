@@ -21,19 +21,19 @@ pub data Register { boats: Map<Int, Boat> = Map(), lots: Map<Int, Lot> = Map() }
 // A register's entries with what they come to, for working that out once and using it many times.
 pub type Ledger {
   pub readonly entries: List<Entry>,
-  pub readonly latest: Map<Int, Entry>,
+  pub readonly moves: Map<Int, Move>,
   pub readonly lots: Map<Int, Lot>,
   pub readonly listings: Map<Int, Gear>,
 }
-  claim latest_entries(@entries) returns _ and identical(@latest, latest_entries(@entries))
+  claim latest_moves(@entries) returns _ and identical(@moves, latest_moves(@entries))
   claim Register.of(@entries) returns _ and identical(@lots, Register.of(@entries).lots)
   claim all_gear(@entries) returns _ and identical(@listings, all_gear(@entries))
 
 pub fn Ledger.of(take entries: List<Entry>) -> Ledger {
   claim identical(result.entries, entries)
 
-  (latest, lots, listings) = (latest_entries(entries), Register.of(entries).lots, all_gear(entries))
-  Ledger { entries, latest, lots, listings }
+  (moves, lots, listings) = (latest_moves(entries), Register.of(entries).lots, all_gear(entries))
+  Ledger { entries, moves, lots, listings }
 }
 
 // The day that a fact tells of, which may be long before its entry was made.
@@ -45,8 +45,10 @@ pub fn Fact.day(self) -> time.Date? {
   }
 }
 
-// The latest entry on each subject, in the order that the subjects were first entered.
-pub fn latest_entries(entries: [Entry]) -> Map<Int, Entry> {
+// The latest entry on each subject, in the order that the subjects were first entered. They're
+// borrowed, since this runs for every row in the list of losses, and copies would take most of its
+// time.
+pub fn latest_entries(entries: [Entry]) -> Map<Int, read Entry> {
   claim every subject: Int {
     result.get(subject) == entries.last_where(entry => entry.subject == subject)
   }
@@ -54,7 +56,7 @@ pub fn latest_entries(entries: [Entry]) -> Map<Int, Entry> {
   // A lot only gets the moves that follow it, so a correction mustn't take it out of its turn.
   claim result.entry_list().map(item => item.key) == subjects_in(entries)
 
-  var latest = Map<Int, Entry>()
+  var latest = Map<Int, read Entry>()
   for entry in entries { latest[entry.subject] = entry }
   latest
 }
@@ -63,6 +65,21 @@ spec fn subjects_in(entries: [Entry]) -> [Int] {
   last = entries.last() else return []
   earlier = subjects_in(entries[..entries.size - 1])
   if earlier.has(last.subject) { earlier } else { earlier + [last.subject] }
+}
+
+// Each move as it was last corrected, unless the move itself has been withdrawn.
+pub fn latest_moves(entries: [Entry]) -> Map<Int, Move> {
+  claim every subject, move in result { latest_entries(entries).get(subject)?.fact == :move(move) }
+  claim every subject, entry in latest_entries(entries) {
+    if entry.fact is :move(_) { result.has(subject) }
+  }
+
+  var moves = Map<Int, Move>()
+  for subject, entry in latest_entries(entries) {
+    if entry.fact is :move(move) { moves[subject] = move }
+  }
+
+  moves
 }
 
 // Gear that has been withdrawn takes its moves with it.
@@ -103,7 +120,7 @@ pub fn Register.of(entries: [Entry]) -> Register {
   register
 }
 
-spec fn moves_of(number: Int, items: [MapEntry<Int, Entry>]) -> [Move] {
+spec fn moves_of(number: Int, items: [MapEntry<Int, read Entry>]) -> [Move] {
   items.flat_map(item => if item.value.fact is :move(move) and move.gear == number {
     [move]
   } else {

@@ -1,6 +1,6 @@
 // What a skipper and an assessor both read about one boat's day.
 import time
-import ../share/gear { Boat, Gear, Kind, Place }
+import ../share/gear { Boat, Gear, Kind, Move, Place }
 import ../share/valuing { Rates, Tally }
 import ../share/words { Stamp }
 import ./norway
@@ -176,10 +176,10 @@ pub fn Report.of(entries: [Entry], loss: Loss) -> Report {
 pub fn Comparison.of(ledger: Ledger, loss: Loss, always: [Int] = []) -> Comparison {
   claim result.is_of(ledger.entries, loss)
 
-  Ledger { entries, latest, lots, listings } = ledger
+  Ledger { entries, moves, lots, listings } = ledger
   (declared, with_late) = (rebuild.declared(entries, loss), rebuild.lines_of(lots, loss))
   (declared_lots, lots_with_late) = (by_lot(declared), by_lot(with_late))
-  moved = moved_late_that_day(entries, latest, loss)
+  moved = moved_late_that_day(entries, moves, loss)
   differences = listings
     .map((number, listed) => Difference {
       gear: number,
@@ -228,7 +228,7 @@ pub fn Report.worded(ledger: Ledger, loss: Loss, compared: Comparison) -> Report
   claim identical(result.declared, compared.declared)
   claim result.unworded_differences() == compared.differences
 
-  Ledger { entries, latest, lots, .. } = ledger
+  Ledger { entries, lots, .. } = ledger
   lines = wording.describe(entries)
   late = entries.filter(entry => loss.is_late(entry)).map(entry => copy lines[entry.number - 1])
   spec in_time = rebuild.declared_entries(entries, loss)
@@ -251,7 +251,7 @@ pub fn Report.worded(ledger: Ledger, loss: Loss, compared: Comparison) -> Report
     declared_total: rebuild.total(compared.declared),
     total_with_late: rebuild.total(compared.with_late),
     differences,
-    lost: write_offs(latest, lots, loss).map(entry => copy lines[entry.number - 1]),
+    lost: write_offs(entries, lots, loss).map(entry => copy lines[entry.number - 1]),
     late,
     written_off_before: first_write_off_before(entries, loss),
   }
@@ -295,17 +295,15 @@ fn bearing_on(lines: [Wording], day: time.Date) -> Map<Int, List<Wording>> {
 }
 
 // The lots that went on or off the boat that day, by a move that was entered or corrected late.
-fn moved_late_that_day(entries: [Entry], latest: Map<Int, Entry>, loss: Loss) -> Set<Int> {
-  proved require latest == register.latest_entries(entries)
+fn moved_late_that_day(entries: [Entry], moves: Map<Int, Move>, loss: Loss) -> Set<Int> {
+  proved require moves == register.latest_moves(entries)
   claim every entry in entries {
     if late_trip_of(entry, entries, loss) is some(lot) { result.has(lot) }
   }
 
   var lots = Set<Int>()
   for entry in entries {
-    if loss.is_late(entry)
-        and latest.get(entry.subject)?.fact is some(:move(move))
-        and loss.is_unsure_of(move) {
+    if loss.is_late(entry) and moves.get(entry.subject) is some(move) and loss.is_unsure_of(move) {
       lots.add(move.gear)
     }
   }
@@ -324,8 +322,8 @@ fn first_write_off_before(entries: [Entry], loss: Loss) -> Stamp? {
   norway.stamp((try early.min_by(entry => entry.made_at)).made_at)
 }
 
-fn write_offs(latest: Map<Int, Entry>, lots: Map<Int, Lot>, loss: Loss) -> List<Entry> {
-  latest.values().filter(entry => {
+fn write_offs(entries: [Entry], lots: Map<Int, Lot>, loss: Loss) -> List<read Entry> {
+  register.latest_entries(entries).values().filter(entry => {
     entry.fact is :move(move) and loss.took(move) and lots.has(move.gear)
   })
 }
