@@ -301,11 +301,11 @@ fn moved_late_that_day(entries: [Entry], moves: Map<Int, Move>, loss: Loss) -> S
     if late_trip_of(entry, entries, loss) is some(lot) { result.has(lot) }
   }
 
+  // Few moves are on any one day, so these are far quicker to look in than all of them.
+  trips = moves.filter((_, move) => loss.is_unsure_of(move))
   var lots = Set<Int>()
   for entry in entries {
-    if loss.is_late(entry) and moves.get(entry.subject) is some(move) and loss.is_unsure_of(move) {
-      lots.add(move.gear)
-    }
+    if loss.is_late(entry) and trips.get(entry.subject) is some(move) { lots.add(move.gear) }
   }
 
   lots
