@@ -9,7 +9,6 @@ import ./books { Books }
 import ./cases { Case, LossId, Step }
 import ./figures { Balance, Figures, Standing }
 import ./rebuild
-import ./register
 import ./shown_loss { ShownLoss }
 import ./state { State }
 
@@ -49,7 +48,7 @@ fn ListedLoss.of(
   case: Case,
   steps: [Step],
 ) -> ListedLoss? {
-  boat = try register.all_boats(books.ledger.entries).get(case.loss.boat)
+  boat = try books.ledger.boats.get(case.loss.boat)
   figures = Figures.of(books, id.number, case, steps)
   ListedLoss {
     id,

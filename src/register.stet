@@ -21,10 +21,12 @@ pub data Register { boats: Map<Int, Boat> = Map(), lots: Map<Int, Lot> = Map() }
 // A register's entries with what they come to, for working that out once and using it many times.
 pub type Ledger {
   pub readonly entries: List<Entry>,
+  pub readonly boats: Map<Int, Boat>,
   pub readonly moves: Map<Int, Move>,
   pub readonly lots: Map<Int, Lot>,
   pub readonly listings: Map<Int, Gear>,
 }
+  claim all_boats(@entries) returns _ and identical(@boats, all_boats(@entries))
   claim latest_moves(@entries) returns _ and identical(@moves, latest_moves(@entries))
   claim Register.of(@entries) returns _ and identical(@lots, Register.of(@entries).lots)
   claim all_gear(@entries) returns _ and identical(@listings, all_gear(@entries))
@@ -32,8 +34,9 @@ pub type Ledger {
 pub fn Ledger.of(take entries: List<Entry>) -> Ledger {
   claim identical(result.entries, entries)
 
-  (moves, lots, listings) = (latest_moves(entries), Register.of(entries).lots, all_gear(entries))
-  Ledger { entries, moves, lots, listings }
+  (boats, moves) = (all_boats(entries), latest_moves(entries))
+  (lots, listings) = (Register.of(entries).lots, all_gear(entries))
+  Ledger { entries, boats, moves, lots, listings }
 }
 
 // The day that a fact tells of, which may be long before its entry was made.

@@ -176,7 +176,7 @@ pub fn Report.of(entries: [Entry], loss: Loss) -> Report {
 pub fn Comparison.of(ledger: Ledger, loss: Loss, always: [Int] = []) -> Comparison {
   claim result.is_of(ledger.entries, loss)
 
-  Ledger { entries, moves, lots, listings } = ledger
+  Ledger { entries, moves, lots, listings, .. } = ledger
   (declared, with_late) = (rebuild.declared(entries, loss), rebuild.lines_of(lots, loss))
   (declared_lots, lots_with_late) = (by_lot(declared), by_lot(with_late))
   moved = moved_late_that_day(entries, moves, loss)
