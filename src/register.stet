@@ -26,6 +26,7 @@ pub type Ledger {
   pub readonly lots: Map<Int, Lot>,
   pub readonly listings: Map<Int, Gear>,
 }
+  claim latest_entries(@entries) returns _
   claim all_boats(@entries) returns _ and identical(@boats, all_boats(@entries))
   claim latest_moves(@entries) returns _ and identical(@moves, latest_moves(@entries))
   claim Register.of(@entries) returns _ and identical(@lots, Register.of(@entries).lots)
@@ -71,7 +72,7 @@ spec fn subjects_in(entries: [Entry]) -> [Int] {
 }
 
 // Each move as it was last corrected, unless the move itself has been withdrawn.
-pub fn latest_moves(entries: [Entry]) -> Map<Int, Move> {
+fn latest_moves(entries: [Entry]) -> Map<Int, Move> {
   claim every subject, move in result { latest_entries(entries).get(subject)?.fact == :move(move) }
   claim every subject, entry in latest_entries(entries) {
     if entry.fact is :move(_) { result.has(subject) }

@@ -1,6 +1,6 @@
 // What a skipper and an assessor both read about one boat's day.
 import time
-import ../share/gear { Boat, Gear, Kind, Move, Place }
+import ../share/gear { Boat, Gear, Kind, Place }
 import ../share/valuing { Rates, Tally }
 import ../share/words { Stamp }
 import ./norway
@@ -176,10 +176,10 @@ pub fn Report.of(entries: [Entry], loss: Loss) -> Report {
 pub fn Comparison.of(ledger: Ledger, loss: Loss, always: [Int] = []) -> Comparison {
   claim result.is_of(ledger.entries, loss)
 
-  Ledger { entries, moves, lots, listings, .. } = ledger
+  Ledger { entries, lots, listings, .. } = ledger
   (declared, with_late) = (rebuild.declared(entries, loss), rebuild.lines_of(lots, loss))
   (declared_lots, lots_with_late) = (by_lot(declared), by_lot(with_late))
-  moved = moved_late_that_day(entries, moves, loss)
+  moved = moved_late_that_day(ledger, loss)
   differences = listings
     .map((number, listed) => Difference {
       gear: number,
@@ -295,11 +295,12 @@ fn bearing_on(lines: [Wording], day: time.Date) -> Map<Int, List<Wording>> {
 }
 
 // The lots that went on or off the boat that day, by a move that was entered or corrected late.
-fn moved_late_that_day(entries: [Entry], moves: Map<Int, Move>, loss: Loss) -> Set<Int> {
-  proved require moves == register.latest_moves(entries)
-  claim every entry in entries {
-    if late_trip_of(entry, entries, loss) is some(lot) { result.has(lot) }
+fn moved_late_that_day(ledger: Ledger, loss: Loss) -> Set<Int> {
+  claim every entry in ledger.entries {
+    if late_trip_of(entry, ledger.entries, loss) is some(lot) { result.has(lot) }
   }
+
+  Ledger { entries, moves, .. } = ledger
 
   // Few moves are on any one day, so these are far quicker to look in than all of them.
   trips = moves.filter((_, move) => loss.is_unsure_of(move))
