@@ -110,12 +110,8 @@ fn closing(entries: [Entry], case: Case) -> List<Step> {
   steps
 }
 
-fn main() {
-  first_loss = if Env.get("HISTORY") == "before" { moves_each - losses_each + 1 } else { 1 }
-  is_closed = Env.get("STATUS") == "closed"
-  entries = history(first_loss)
-  checks.check(entries)
-  files = List.filled_by(losses_each, i => {
+fn losses_in(entries: [Entry], first_loss: Int, is_closed: Bool) -> List<(Case, List<Step>)> {
+  List.filled_by(losses_each, i => {
     day = day_of(first_loss + i)
     cutoff = norway.moment_at(day, none)
     rates = valuing.starting_rates
@@ -123,7 +119,14 @@ fn main() {
     case = Case { loss, description: "Storm", assessor_id: "skipper-0", recorded_at: cutoff + 24h }
     (copy case, if is_closed { closing(entries, case) } else { List<Step>() })
   })
+}
 
+fn main() {
+  first_loss = if Env.get("HISTORY") == "before" { moves_each - losses_each + 1 } else { 1 }
+  is_closed = Env.get("STATUS") == "closed"
+  entries = history(first_loss)
+  checks.check(entries)
+  files = losses_in(entries, first_loss, is_closed)
   with saved_state.Store = database.open(state.store_options) {
     for skipper in 1..=skippers {
       id: Text = "skipper-{skipper}"

@@ -15,6 +15,12 @@ import time
 sys.path.append(str(pathlib.Path(__file__).resolve().parent.parent / "test"))
 from serving import running_server
 
+# The day, the declared total and what's due once it's closed, of a skipper's first and last loss.
+EXPECTED = {
+    "before": [("2023-12-26", 900_000, 15_000), ("2025-11-09", 410_000, 10_000)],
+    "after": [("2016-02-06", 3_000_000, 50_000), ("2017-12-21", 1_845_000, 45_000)],
+}
+
 for history, status in itertools.product(["before", "after"], ["open", "closed"]):
     settings = {**os.environ, "HISTORY": history, "STATUS": status}
     subprocess.run([os.environ["WRITER"]], env=settings, check=True, stderr=subprocess.DEVNULL)
@@ -25,6 +31,12 @@ for history, status in itertools.product(["before", "after"], ["open", "closed"]
         print(f"{status} losses, with most entries made {history} them: {seconds:.1f} s")
         assert seconds < 10
         assert [row["standing"]["status"] for row in rows] == [status] * 4_000
+        for number, (day, declared, due) in zip([1, 20], EXPECTED[history]):
+            assert [
+                (row["day"], row["declared_total"], row["balance"].get("due"))
+                for row in rows
+                if row["id"]["number"] == number
+            ] == [(day, declared, due if status == "closed" else None)] * 200
         for row in rows[::97]:
             loss = admin("losses/one", id=row["id"])
             assert row["declared_total"] == loss["report"]["declared_total"] > 0
