@@ -50,8 +50,7 @@ pub fn Fact.day(self) -> time.Date? {
 }
 
 // The latest entry on each subject, in the order that the subjects were first entered. They're
-// borrowed, since this runs for every row in the list of losses, and copies would take most of its
-// time.
+// borrowed and not copied, since this runs for every row in the list of losses.
 pub fn latest_entries(entries: [Entry]) -> Map<Int, read Entry> {
   claim every subject: Int {
     result.get(subject) == entries.last_where(entry => entry.subject == subject)
